@@ -1,0 +1,21 @@
+// How the cells lie in the dish. They're listed a row at a time, from the bottom left.
+
+pub const columns = 24
+pub const most_rows = 14
+pub const cell_count = columns * most_rows
+
+// The height of the dish's rim, in the sizes that cells use.
+pub const rim_height = 14_000
+
+pub type Rows = Int where 0 <= it <= most_rows
+
+pub fn are_neighbors(a: Size, b: Size) -> Bool {
+  (a - b).abs() == columns or ((a - b).abs() == 1 and a / columns == b / columns)
+}
+
+// Whether a cell is in the top row, when the dish holds `count` cells.
+pub fn is_on_top(index: Size, count: Size) -> Bool { index >= count - columns }
+
+expect are_neighbors(0, 1) and are_neighbors(25, 1)
+expect not are_neighbors(23, 24) and not are_neighbors(0, 25) and not are_neighbors(3, 3)
+expect is_on_top(24, 48) and not is_on_top(23, 48)

@@ -1,0 +1,51 @@
+// Finds the pockets that have an open path to the air.
+import ./grid { are_neighbors, columns, is_on_top }
+
+// Whether a chain of burst pockets, each beside the last, leads from this one to the top in
+// `steps` steps.
+pub spec fn reaches_air(burst: [Bool], index: Size, steps: Int) -> Bool {
+  decreases steps
+
+  if index >= burst.size or not burst[index] { return false }
+  if steps <= 0 { return is_on_top(index, burst.size) }
+  any next in 0..burst.size {
+    are_neighbors(index, next) and reaches_air(burst, next, steps - 1)
+  }
+}
+
+pub spec fn has_open_path(burst: [Bool], index: Size) -> Bool {
+  any steps: Size { reaches_air(burst, index, steps) }
+}
+
+// For each pocket, how many steps its gas takes to reach the top, or none if it's sealed in. The
+// search spreads inward from the surface.
+pub fn steps_to_air(burst: [Bool]) -> List<Size?> {
+  claim result.size == burst.size
+  claim every i in 0..burst.size {
+    if result[i] is some(steps) { reaches_air(burst, i, steps) }
+  }
+
+  var found: List<Size?> = List.filled(burst.size, none)
+  var frontier = List<Size>()
+  for index in 0..burst.size {
+    if burst[index] and is_on_top(index, burst.size) {
+      found[index] = 0
+      frontier.push(index)
+    }
+  }
+
+  while frontier.pop() is some(from) {
+    steps = found[from] else panic("only pockets that have been found join the frontier")
+    for next in [from - columns, from - 1, from + 1, from + columns] {
+      if 0 <= next < burst.size
+          and are_neighbors(next, from)
+          and burst[next]
+          and found[next] is none {
+        found[next] = steps + 1
+        frontier.push(next)
+      }
+    }
+  }
+
+  found
+}
