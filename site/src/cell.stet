@@ -1,7 +1,7 @@
 // One cell of batter: a little egg and water around one pocket of gas. Everything is a whole
 // number, so that the rules can be proved exactly.
 
-pub const ticks_per_second = 30
+pub const ticks_per_second = 20
 
 // Temperatures are in thousandths of a degree Celsius.
 pub const degree = 1000
@@ -14,7 +14,7 @@ const absolute_zero = -273 * degree
 // How much a cell cools when one unit of its water turns to steam.
 const latent_heat = 15
 
-pub const ticks_to_set = 5 * ticks_per_second
+pub const ticks_to_set = 150
 pub const solids_per_cell = 4000
 pub const water_per_cell = 10_000
 
@@ -114,7 +114,7 @@ fn Cell.gas(self) -> Int {
 // A soft wall follows its gas. A set one can't stretch, and sinks only slowly and only so far.
 fn Cell.swell_or_sag(edit self) {
   lift = if @is_burst { @gas() / 2 } else { @gas() }
-  held = @widest * @firmness() * (if @is_burst { 45 } else { 80 }) / 10_000
+  held = @widest * @firmness() * (if @is_burst { 40 } else { 62 }) / 10_000
   goal = min(max(lift, held), largest_pocket)
   if goal < @pocket {
     @pocket -= (@pocket - goal).ceil_div(20 + @firmness())

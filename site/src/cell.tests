@@ -39,7 +39,7 @@ test "a set wall holds most of its height in the cold" {
   risen = cell.pocket
   hold_at(edit cell, 0, 60)
   expect cell.is_set and cell.steam < 20
-  expect risen * 3 / 4 < cell.pocket < risen
+  expect risen * 3 / 5 < cell.pocket < risen
 }
 
 test "a jolt bursts a swollen pocket, and spares a small one" {

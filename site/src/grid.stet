@@ -7,8 +7,6 @@ pub const cell_count = columns * most_rows
 // The height of the dish's rim, in the sizes that cells use.
 pub const rim_height = 14_000
 
-pub type Rows = Int where 0 <= it <= most_rows
-
 pub fn are_neighbors(a: Size, b: Size) -> Bool {
   (a - b).abs() == columns or ((a - b).abs() == 1 and a / columns == b / columns)
 }

@@ -1,0 +1,55 @@
+// What can be measured of a soufflé, by the cook or by the guest.
+import ./cell { degree, water_per_cell }
+import ./grid { columns, rim_height }
+import ./souffle { Souffle }
+
+// A cell is five millimeters wide.
+const millimeter = 200
+
+// The browning of a perfect crust.
+pub const golden = 2000
+
+// `rise` is the average height above the rim in millimeters, and `crust` is 100 when it's golden.
+// `soft`, `raw` and `burst` are percentages of the cells, and a raw cell counts as soft too. `core`
+// is the temperature at the center, in degrees.
+pub data Measures {
+  rise: Int,
+  crust: Int = 0,
+  soft: Int = 100,
+  raw: Int = 100,
+  burst: Int = 0,
+  core: Int = 20,
+}
+
+pub fn measure(dish: Souffle) -> Measures {
+  cells = dish.cells
+  rise = (cells.sum(c => c.height()) / columns - rim_height) / millimeter
+  if cells.is_empty() { return Measures { rise } }
+  Measures {
+    rise,
+    crust: cells[cells.size - columns..].sum(c => c.browning) * 100 / (columns * golden),
+    soft: cells.count(c => not c.is_set) * 100 / cells.size,
+    raw: cells.count(c => c.is_raw()) * 100 / cells.size,
+    burst: cells.count(c => c.is_burst) * 100 / cells.size,
+    core: cells[dish.rows() / 2 * columns + columns / 2].temperature / degree,
+  }
+}
+
+pub data Water { liquid: Int, steam: Int, escaped: Int }
+
+// Where the batch's water is now. What's still in the bowl is liquid.
+pub fn water_in(dish: Souffle) -> Water {
+  claim result.liquid + result.steam + result.escaped == souffle.batch_water
+
+  var liquid = dish.in_bowl * water_per_cell, steam = 0, escaped = 0
+  for index, c in dish.cells {
+    invariant liquid + steam + escaped
+      == dish.in_bowl * water_per_cell + dish.cells[..index].sum(done => done.water())
+
+    liquid += c.liquid
+    steam += c.steam
+    escaped += c.escaped
+  }
+
+  Water { liquid, steam, escaped }
+}

@@ -1,0 +1,132 @@
+// One batch of batter, in the bowl and then in the dish. Other modules can only change it through
+// these methods, so its rules hold whatever the player and the restaurant do.
+import random
+import ./cell { Cell, setting_temperature, solids_per_cell, ticks_to_set, water_per_cell }
+import ./grid { are_neighbors, cell_count, columns }
+import ./heat { Climate }
+import ./vents
+
+pub const batch_solids = cell_count * solids_per_cell
+pub const batch_water = cell_count * water_per_cell
+
+// `cells` are in the dish, and `in_bowl` counts those that haven't been poured.
+pub type Souffle { pub readonly cells: List<Cell>, pub readonly in_bowl: Size }
+  // The solids never change, and all the water is liquid, steam or escaped.
+  claim @cells.sum(c => c.solids) + @in_bowl * solids_per_cell == batch_solids
+  claim @cells.sum(c => c.water()) + @in_bowl * water_per_cell == batch_water
+  // A cell is set just when it has had enough time hot.
+  claim every c in @cells { c.is_set == (c.ticks_hot >= ticks_to_set) }
+
+pub fn Souffle.new() -> Souffle { Souffle { cells: [], in_bowl: cell_count } }
+
+pub fn Souffle.rows(self) -> Size { @cells.size / columns }
+
+// Moves a row of batter from the bowl to the dish. `air` is how much each of its cells holds.
+pub fn Souffle.pour_row(edit self, air: [Size; columns], seed: Int) {
+  claim @cells.size == old @cells.size + (if old @in_bowl >= columns { columns } else { 0 })
+  claim every i in 0..old @cells.size { @cells[i] == (old @cells)[i] }
+  claim every i in old @cells.size..@cells.size {
+    @cells[i].ticks_hot == 0 and @cells[i].escaped == 0
+  }
+
+  if @in_bowl < columns { return }
+  var chance = random.new(seed +% @cells.size)
+  for amount in air {
+    @cells.push(Cell { air: amount, pocket: amount, wall: 320 + chance.below(600) })
+    @in_bowl -= 1
+  }
+}
+
+pub fn Souffle.tick(edit self, climate: Climate) {
+  claim @cells.size == old @cells.size
+  claim every i in 0..@cells.size { has_cooked_one_tick((old @cells)[i], @cells[i]) }
+
+  // Steam and air leave the dish only from a pocket that has an open path to the top.
+  claim every i in 0..@cells.size {
+    has_kept_its_gas((old @cells)[i], @cells[i]) or vents.has_open_path(burst_pockets(@cells), i)
+  }
+
+  // A pocket that's still whole hasn't passed any water to its neighbors either.
+  claim every i in 0..@cells.size {
+    @cells[i].is_burst or @cells[i].water() == (old @cells)[i].water()
+  }
+
+  warmth = heat.warmth_for(@cells, climate)
+  for index in 0..@cells.size { @cells[index].tick(warmth[index]) }
+  share_steam(edit @cells)
+  vent(edit @cells)
+}
+
+// Shakes the dish. The top sways most, and so takes the worst of it.
+pub fn Souffle.jolt(edit self, force: Int) {
+  claim @cells.size == old @cells.size
+  claim every i in 0..@cells.size { differs_only_in_wall((old @cells)[i], @cells[i]) }
+
+  rows = @rows()
+  for index in 0..@cells.size {
+    @cells[index].shake(force * (rows + index / columns) / (2 * rows))
+  }
+}
+
+// For each pocket, whether its gas can get out.
+pub fn Souffle.open_pockets(self) -> List<Bool> {
+  vents.steps_to_air(burst_pockets(@cells)).map(steps => steps is not none)
+}
+
+spec fn has_cooked_one_tick(before: Cell, after: Cell) -> Bool {
+  after.solids == before.solids
+    and (after.is_set or not before.is_set)
+    and after.ticks_hot
+      == before.ticks_hot + (if before.temperature >= setting_temperature { 1 } else { 0 })
+}
+
+spec fn has_kept_its_gas(before: Cell, after: Cell) -> Bool {
+  after.escaped == before.escaped and after.air == before.air
+}
+
+spec fn differs_only_in_wall(before: Cell, after: Cell) -> Bool {
+  after == Cell { ..before, wall: after.wall, is_burst: after.is_burst }
+}
+
+spec fn differs_only_in_steam(before: Cell, after: Cell) -> Bool {
+  after == Cell { ..before, steam: after.steam }
+    and (before.is_burst or after.steam == before.steam)
+}
+
+fn burst_pockets(cells: [Cell]) -> List<Bool> { cells.map(c => c.is_burst) }
+
+// Burst pockets that touch are one cave, and their steam evens out.
+fn share_steam(edit cells: List<Cell>) {
+  claim cells.size == old cells.size
+  claim cells.sum(c => c.water()) == (old cells).sum(c => c.water())
+  claim cells.sum(c => c.solids) == (old cells).sum(c => c.solids)
+  claim every i in 0..cells.size { differs_only_in_steam((old cells)[i], cells[i]) }
+
+  for index in 0..cells.size {
+    if index % columns > 0 { even_out(edit cells, index, index - 1) }
+    if index >= columns { even_out(edit cells, index, index - columns) }
+  }
+}
+
+fn even_out(edit cells: List<Cell>, a: Size, b: Size) {
+  proved require are_neighbors(a, b)
+
+  if not (cells[a].is_burst and cells[b].is_burst) { return }
+  flow = (cells[a].steam - cells[b].steam) / 16
+  cells[a].steam -= flow
+  cells[b].steam += flow
+}
+
+fn vent(edit cells: List<Cell>) {
+  claim burst_pockets(cells) == burst_pockets(old cells)
+  claim every i in 0..cells.size {
+    cells[i] == (old cells)[i] or vents.has_open_path(burst_pockets(old cells), i)
+  }
+
+  claim every i in 0..cells.size { cells[i].water() == (old cells)[i].water() }
+  claim every i in 0..cells.size { cells[i].is_burst == (old cells)[i].is_burst }
+
+  for index, steps in vents.steps_to_air(burst_pockets(cells)) {
+    if steps is not none { cells[index].vent() }
+  }
+}

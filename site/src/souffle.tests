@@ -1,0 +1,72 @@
+import ./measures { measure, water_in }
+
+const gale = Climate { temperature: -10_000, breeze: 400 }
+
+fn filled(rows: Int, air: Size = 360) -> Souffle {
+  var dish = Souffle()
+  for _ in 0..rows { dish.pour_row([air; columns], 1) }
+  dish
+}
+
+fn left_in(take dish: Souffle, climate: Climate, seconds: Int) -> Souffle {
+  for _ in 0..seconds * cell.ticks_per_second { dish.tick(climate) }
+  dish
+}
+
+fn baked(degrees: Int, seconds: Int) -> Souffle {
+  left_in(filled(13), heat.oven_at(degrees), seconds)
+}
+
+test "the bowl runs out after fourteen rows" {
+  expect filled(20).rows() == 14 and filled(20).in_bowl == 0
+}
+
+test "it rises, browns and sets from the outside in" {
+  dish = baked(190, 27)
+  found = measure(dish)
+  expect measure(filled(13)).rise < 0 and found.rise > 45
+  expect 70 < found.crust < 130
+  expect dish.cells[6 * columns].is_set and not dish.cells[6 * columns + 12].is_set
+}
+
+test "flat batter hardly rises" {
+  expect measure(left_in(filled(13, air: 120), heat.oven_at(190), 27)).rise < 0
+}
+
+test "a fierce oven burns the top before the middle cooks, and a slow one leaves it pale" {
+  (fierce, slow) = (measure(baked(250, 20)), measure(baked(140, 45)))
+  expect fierce.crust > 170 and fierce.raw > 10
+  expect slow.crust < 40 and slow.raw == 0
+}
+
+test "it sinks as it waits, and faster in a draft" {
+  dish = baked(190, 27)
+  calm = measure(left_in(dish, heat.still_room, 10)).rise
+  expect measure(left_in(dish, gale, 10)).rise + 10 < calm < measure(dish).rise
+}
+
+test "an underbaked one falls below the rim, where a set one stays above it" {
+  expect measure(left_in(baked(190, 10), heat.still_room, 90)).rise < 0
+  expect measure(left_in(baked(190, 30), heat.still_room, 90)).rise > 10
+}
+
+test "a hard jolt opens paths, and steam escapes by them" {
+  var shaken = baked(190, 27)
+  steady = left_in(shaken, heat.still_room, 8)
+  shaken.jolt(600)
+  shaken = left_in(shaken, heat.still_room, 8)
+  expect water_in(shaken).escaped > water_in(steady).escaped
+  expect measure(shaken).rise + 10 < measure(steady).rise
+}
+
+test "a burst pocket keeps its gas until the one above it bursts too" {
+  var dish = filled(2)
+  dish.cells[5].is_burst = true
+  dish = left_in(dish, heat.oven_at(60), 10)
+  expect dish.cells[5].steam > 0 and water_in(dish).escaped == 0
+
+  dish.cells[columns + 5].is_burst = true
+  dish = left_in(dish, heat.oven_at(60), 10)
+  expect dish.cells[5].escaped > 0 and dish.cells[5].air == 0
+  expect dish.open_pockets().count(is_open => is_open) == 2
+}
