@@ -8,7 +8,7 @@ pub const degree = 1000
 pub const room_temperature = 20 * degree
 pub const creamy_temperature = 62 * degree
 pub const setting_temperature = 80 * degree
-const browning_temperature = 108 * degree
+const browning_temperature = 98 * degree
 const absolute_zero = -273 * degree
 
 // How much a cell cools when one unit of its water turns to steam.
@@ -81,7 +81,10 @@ fn Cell.cook(edit self) {
   if @temperature >= setting_temperature { @ticks_hot += 1 }
   if @ticks_hot >= ticks_to_set { @is_set = true }
   @hottest = max(@hottest, @temperature)
-  @browning += max(@temperature - browning_temperature, 0) / degree
+
+  // Browning gathers pace as the cell gets hotter, so a fierce oven scorches.
+  excess = ((@temperature - browning_temperature) / degree).clamp(0, 44)
+  @browning += excess + excess * excess / 30
 }
 
 // Turns water to steam, or steam back to water if the pocket has more than its warmth can keep.

@@ -5,7 +5,7 @@ import ./grid { columns, is_on_top, rim_height }
 // These are the thousandths of a difference in temperature that cross in a tick.
 const through_batter = 32
 const through_china = 7
-const through_surface = 9
+const through_surface = 10
 
 // The air around the dish. `breeze` is how quickly it carries heat, where the oven's fan is 100.
 pub data Climate { temperature: Int, breeze: Int }

@@ -1,0 +1,204 @@
+// Paints the soufflé and its dish, cut down the middle.
+import gpu
+import graphics as g
+import shading {
+  Quad, Rgb, Rgba, Vec2, abs, cos, mix, noise, rgb, saturate, smoothstep, srgb, transparent, vec2,
+  white,
+}
+import ./flavor { Flavor }
+import ./grid { columns }
+import ./paint { box_distance, coverage, line_distance, nearest_speck, oval_distance, over }
+import ./section { Doneness, Patch, china_thickness, half_width, rim }
+import ./souffle { Souffle }
+
+pub const egg_white = srgb(0xfff6e0)
+const china = srgb(0xfbf8f2)
+const china_shadow = srgb(0x9ea4b8)
+const cobalt = srgb(0x2a4fa0)
+const charcoal = srgb(0x1a100c)
+
+// `at` is under the middle of the dish, and `lean` is how far the soufflé has swayed to the right.
+pub data Pose { at: Vec2, lean: F32 = 0, shows_heat: Bool = false }
+
+pub type Picture { patches: g.Grid<Patch>, rows: F32, pose: Pose, base: Rgb, crust: Rgb }
+
+pub fn Picture.new(dish: Souffle, flavor: Flavor, pose: Pose) -> Picture {
+  var patches = g.Grid.filled(columns, max(dish.rows(), 1), Patch {})
+  if dish.rows() > 0 {
+    patches.cells = gpu.Buffer.of(section.patches(dish, pose.lean * 0.025))
+  }
+
+  Picture {
+    patches,
+    rows: F32(dish.rows()),
+    pose,
+    base: srgb(flavor.base),
+    crust: srgb(flavor.crust),
+  }
+}
+
+// `blur` is the size of a pixel.
+pub fn Picture.draw(self, edit pass: g.RenderPass, blur: F32) {
+  pass.draw_quads(
+    gpu.Buffer.of([@pose.at + vec2(0, china_thickness)]),
+    :premultiplied,
+    origin => Quad.rectangle(origin + vec2(0, 19), vec2(44, 44), 0),
+    (pixel, origin) => @color_at(pixel.position_2d() - origin, blur),
+  )
+}
+
+fn Picture.color_at(self, at: Vec2, blur: F32) -> Rgba {
+  batter = @batter_at(at, blur)
+  inside = far_side_of_dish(at, blur) * (1 - batter.a) + batter
+  with_cut_china(inside, at, blur)
+}
+
+fn far_side_of_dish(at: Vec2, blur: F32) -> Rgba {
+  across = at.x / half_width
+  flutes = cos(across * (26 + 12 * across * across)) * smoothstep(rim - 2.6, rim - 3.4, at.y)
+  color = china
+    .mix(china_shadow, saturate(0.4 + across.powi(4) * 0.4 + flutes * 0.12 + (rim - at.y) * 0.015))
+    .mix(cobalt, coverage(abs(at.y - rim + 1.4) - 0.3, blur))
+  color.opaque() * coverage(
+    box_distance(at - vec2(0, rim / 2 - 0.3), vec2(half_width + 0.5, rim / 2 + 0.3), 0),
+    blur,
+  )
+}
+
+fn with_cut_china(under: Rgba, at: Vec2, blur: F32) -> Rgba {
+  outer_size = vec2(half_width + china_thickness, (rim + china_thickness) / 2)
+  outer = box_distance(at - vec2(0, rim - outer_size.y), outer_size, 1.2)
+  hollow = box_distance(at - vec2(0, rim), vec2(half_width, rim), 0.7)
+  lip = box_distance(vec2(abs(at.x) - half_width - 1, at.y - rim + 0.7), vec2(1, 0.8), 0.6)
+  distance = min(max(outer, -hollow), lip)
+  over(under, cobalt.mix(china, coverage(distance + 0.2, blur)), coverage(distance, blur))
+}
+
+fn Picture.batter_at(self, seen_at: Vec2, blur: F32) -> Rgba {
+  // Above the rim, the soufflé spreads a little and is free to sway.
+  sway = @pose.lean * (max(seen_at.y - rim, 0) / 10).pow(1.4)
+  at = vec2((seen_at.x - sway) / (1 + 0.13 * smoothstep(rim - 0.5, rim + 4, seen_at.y)), seen_at.y)
+  across = 0.5 + at.x / (2 * half_width)
+  top = @level(across, 1)
+  if @rows == 0 or at.y > top + 1.5 or at.y < -0.5 or abs(at.x) > half_width + 1 {
+    return transparent
+  }
+
+  place = vec2(across, @share_below(across, at.y))
+  doneness = @patches.sample(place, (a, b, t) => Patch {
+    doneness: a.doneness + (b.doneness - a.doneness) * t,
+  }).doneness
+
+  depth = -outline_distance(at, top, doneness.set)
+  grain = place * vec2(columns, @rows * 1.5)
+  flesh = if @pose.shows_heat {
+    heat_color(doneness.degrees)
+  } else {
+    @flesh(doneness, grain, depth, at.y)
+  }
+
+  @with_pockets(flesh, at, place, smoothstep(0.3, 1.1, depth), blur).opaque()
+    * coverage(-depth, blur)
+}
+
+// The level of the top of the cells at a place in the grid, which runs from 0 to 1 each way.
+fn Picture.level(self, across: F32, up: F32) -> F32 {
+  @patches.sample(vec2(across, up), (a, b, t) => Patch { top: mix(a.top, b.top, t) }).top
+}
+
+// The share of a column's cells that lie below the level y.
+fn Picture.share_below(self, across: F32, y: F32) -> F32 {
+  var below: F32 = 0, bottom: F32 = 0
+  for row in 0..@patches.height {
+    top = @level(across, (F32(row) + 0.5) / @rows)
+    below += saturate((y - bottom) / (top - bottom))
+    bottom = top
+  }
+
+  below / @rows
+}
+
+// The shoulders round off as they clear the rim, and the surface turns craggy as it sets.
+fn outline_distance(at: Vec2, top: F32, set: F32) -> F32 {
+  shoulder = saturate((top - rim) / 5) * 2.6
+  crags = (noise(at * 0.55) - 0.5) * 0.8 + (noise(at * 1.9) - 0.5) * 0.3
+  is_free = smoothstep(-2, 0, at.y - min(top, rim + 1))
+  box_distance(at, vec2(half_width + 0.2, top), shoulder) + crags * is_free * (0.2 + 0.8 * set)
+}
+
+// Raw batter is dull, cream is rich and glossy, and set crumb is pale and spongy.
+fn Picture.flesh(self, doneness: Doneness, grain: Vec2, depth: F32, y: F32) -> Rgb {
+  (speck, size) = nearest_speck(grain * 2.1)
+  pore = smoothstep(0.1 + size * 0.22, size * 0.15, speck.length())
+  gloss = smoothstep(0.55, 0.9, noise(grain * vec2(0.25, 0.7) + noise(grain * 0.4) * 2))
+  cream = paler(@base, 0.06 + gloss * 0.22)
+  crumb = paler(@base, 0.5 + noise(grain * 1.3) * 0.16 - pore * 0.35)
+  inside = paler(@base, 0.36 + pore * 0.14).mix(cream, doneness.cooked).mix(crumb, doneness.set)
+
+  // The crust shades into the crumb, and is darkest at its skin.
+  skin = smoothstep(1.6, 0, min(depth, y))
+  browning = doneness.browning * (0.5 + 0.65 * skin) * (0.8 + 0.4 * noise(grain * 0.9))
+  inside.mix(@crust, 1 - (browning * -2.4).exp()).mix(charcoal, smoothstep(1.1, 3, browning))
+    * (1 - 0.35 * smoothstep(0.4, 0, depth))
+}
+
+// The base with this much egg white in it. Mixing the roots keeps a dark base from turning gray.
+pub fn paler(base: Rgb, whites: F32) -> Rgb {
+  root = base.map(x => x.sqrt().sqrt()).mix(egg_white.map(x => x.sqrt().sqrt()), whites)
+  root * root * root * root
+}
+
+// A whole pocket is a bubble, bright with steam. Burst ones are dark, and joined by their cracks.
+fn Picture.with_pockets(self, flesh: Rgb, at: Vec2, place: Vec2, strength: F32, blur: F32) -> Rgb {
+  column = (place.x * columns).to_int_clamped(0, columns - 1)
+  row = (place.y * @rows).to_int_clamped(0, grid.most_rows - 1)
+  ragged = at + (vec2(noise(at * 2.2), noise(at * 2.2 + 9)) - 0.5) * 0.45
+  var color = flesh, cave: F32 = 9, openness: F32 = 0
+  for y in row - 1..=row + 1 {
+    for x in column - 1..=column + 1 {
+      patch = @patches.at(x, y)
+      if patch.is_burst {
+        distance = cave_distance(ragged, patch, @patches.at(x + 1, y), @patches.at(x, y + 1))
+        if distance < cave {
+          (cave, openness) = (distance, if patch.is_open { 1 } else { 0 })
+        }
+      } else {
+        color = with_bubble(color, flesh, at - patch.center, patch.radii, patch.steam, blur)
+      }
+    }
+  }
+
+  shadow = flesh * rgb(0.6, 0.42, 0.3).mix(rgb(0.3, 0.16, 0.1), openness)
+  flesh.mix(color.mix(shadow, coverage(cave, blur + 0.06)), 0.35 + 0.65 * strength)
+}
+
+fn cave_distance(at: Vec2, patch: Patch, beside: Patch, above: Patch) -> F32 {
+  var distance = oval_distance(at - patch.center, patch.radii * 0.85)
+  if beside.is_burst {
+    distance = min(distance, line_distance(at, patch.center, beside.center) - 0.04)
+  }
+
+  if above.is_burst {
+    distance = min(distance, line_distance(at, patch.center, above.center) - 0.04)
+  }
+
+  distance
+}
+
+fn with_bubble(under: Rgb, flesh: Rgb, at: Vec2, radii: Vec2, steam: F32, blur: F32) -> Rgb {
+  inside = at / radii
+  hollow = (flesh * rgb(0.72, 0.58, 0.45)).mix(
+    flesh.mix(white, 0.04 + steam * 0.42),
+    smoothstep(1.15, 0.6, (inside - vec2(0.15, -0.25)).length()),
+  )
+  under.mix(hollow, coverage(oval_distance(at, radii), blur))
+}
+
+// Blue is cold, and the bright line is where egg begins to set.
+fn heat_color(degrees: F32) -> Rgb {
+  rgb(0.02, 0.1, 0.5)
+    .mix(rgb(0.35, 0.03, 0.35), smoothstep(15, 55, degrees))
+    .mix(rgb(0.9, 0.08, 0.03), smoothstep(50, 82, degrees))
+    .mix(rgb(1, 0.75, 0.1), smoothstep(80, 115, degrees))
+    .mix(white, smoothstep(1, 0.3, abs(degrees - 80)) * 0.7)
+}
