@@ -7,12 +7,12 @@ test "the soufflé rises above its dish" with test_tabs {
   tab.resize(400, 400)
   tab.visit("/")
   wait(50ms)
-  expect tab.color_at(css("canvas"), 200.0, 300.0).g > 150
-  expect tab.color_at(css("canvas"), 200.0, 180.0).g < 50
+  expect tab.color_at(css("canvas"), 346.0, 235.0).g > 150
+  expect tab.color_at(css("canvas"), 346.0, 210.0).g < 90
   tab.set_gpu_drawing(false)
   tab.set_frame_rate(15)
   wait(12s)
   tab.set_gpu_drawing(true)
   wait(150ms)
-  expect tab.color_at(css("canvas"), 200.0, 180.0).g > 150
+  expect tab.color_at(css("canvas"), 346.0, 210.0).g > 150
 }

@@ -83,8 +83,8 @@ fn Cell.cook(edit self) {
   @hottest = max(@hottest, @temperature)
 
   // Browning gathers pace as the cell gets hotter, so a fierce oven scorches.
-  excess = ((@temperature - browning_temperature) / degree).clamp(0, 44)
-  @browning += excess + excess * excess / 30
+  excess = ((@temperature - browning_temperature) / degree).clamp(0, 54)
+  @browning += excess + excess * excess / 15
 }
 
 // Turns water to steam, or steam back to water if the pocket has more than its warmth can keep.

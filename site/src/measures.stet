@@ -7,7 +7,7 @@ import ./souffle { Souffle }
 const millimeter = 200
 
 // The browning of a perfect crust.
-pub const golden = 9800
+pub const golden = 13_500
 
 // `rise` is the average height above the rim in millimeters, and `crust` is 100 when it's golden.
 // `soft`, `raw` and `burst` are percentages of the cells, and a raw cell counts as soft too. `core`

@@ -1,7 +1,12 @@
 // A soufflé in the oven.
 import browser
 import graphics as g
-import shading { Camera2d, srgb, vec2 }
+import shading { black, vec2 }
+import ./backdrop
+import ./camera { Camera }
+import ./kitchen_art
+import ./plan
+import ./sketch
 import ./grid
 import ./heat
 import ./section_art { Picture, Pose }
@@ -22,11 +27,18 @@ pub fn World.step(edit self) {
 
 pub fn World.draw(self, canvas: HTMLCanvasElement) {
   frame = g.Frame.new(canvas)
-  blur = 40 / F32(frame.height)
-  width = blur * F32(frame.width)
-  picture = Picture(@souffle, :cheese, Pose { at: vec2(0, 0) })
-  frame.render_to_screen(srgb(0x30140c), (edit pass) => {
-    pass.camera = Camera2d { top_left: vec2(-width / 2, 35), size: vec2(width, -40) }
+  camera = Camera {
+    center: vec2(60, 70),
+    span: vec2(170, 170),
+    aspect: F32(frame.width) / F32(frame.height),
+  }
+
+  (blur, time) = (camera.size().y / F32(frame.height), F32(@steps) / 60)
+  picture = Picture(@souffle, :cheese, Pose { at: plan.oven_place })
+  frame.render_to_screen(black, (edit pass) => {
+    pass.camera = camera.view()
+    pass.fill(pixel => backdrop.color_at(pixel.position_2d(), camera.center.x, time, blur))
+    sketch.draw(edit pass, kitchen_art.furniture() + kitchen_art.oven(0.5, time), blur)
     picture.draw(edit pass, blur)
   })
 }

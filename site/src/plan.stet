@@ -1,0 +1,19 @@
+// Where things stand in the restaurant, which is seen from the side. The unit is the width of a
+// cell of batter, and y runs up from the foot of the back wall.
+import shading { vec2 }
+
+pub const counter_top: F32 = 48
+pub const bowl_place = vec2(0, 68.5)
+pub const dish_place = vec2(46, counter_top)
+pub const oven_place = vec2(122, counter_top)
+pub const oven_size = vec2(50, 44)
+
+// The first door leads out of the kitchen, and each table has a lamp over it.
+pub const doors: [F32; 3] = [220, 745, 1275]
+pub const windows: [F32; 5] = [325, 535, 855, 1065, 1385]
+pub const tables: [F32; 5] = [420, 630, 950, 1160, 1480]
+pub const far_wall: F32 = 1580
+
+pub const table_top: F32 = 44
+pub const sill: F32 = 62
+pub const ceiling: F32 = 146
