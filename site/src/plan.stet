@@ -17,3 +17,6 @@ pub const far_wall: F32 = 1580
 pub const table_top: F32 = 44
 pub const sill: F32 = 62
 pub const ceiling: F32 = 146
+
+// The length of one of the chef's steps.
+pub const stride: F32 = 32
