@@ -1,0 +1,87 @@
+// Who has ordered what, and how they judge what they get.
+import ./flavor { Flavor }
+import ./measures { Measures }
+import ./plan
+
+// `soft` is the percentage of the cells that shouldn't have set.
+pub table Middle | label: Str | soft: Int {
+  molten         | "molten"   | 46
+  creamy         | "creamy"   | 30
+  just_set       | "just set" | 14
+}
+
+// They sit in this order, each further from the kitchen than the last.
+pub table Guest | label: Str        | flavor: Flavor | middle: Middle {
+  odile         | "Madame Odile"    | :cheese        | :creamy
+  colonel       | "The Colonel"     | :chocolate     | :molten
+  margot        | "Young Margot"    | :raspberry     | :creamy
+  professor     | "Professor Amadi" | :pistachio     | :just_set
+  critic        | "The Critic"      | :orange        | :creamy
+}
+
+pub fn Guest.table_x(self) -> F32 { plan.tables[Int(self)] }
+
+// What earns three stars.
+pub const fine_rise = 32
+pub const crust_leeway = 28
+pub const middle_leeway = 9
+
+pub type Stars = Int where 0 <= it <= 3
+pub data Mark { stars: Stars, remark: Text }
+pub data Verdict { found: Measures, height: Mark, crust: Mark, middle: Mark }
+
+pub fn Verdict.stars(self) -> Int { @height.stars + @crust.stars + @middle.stars }
+
+pub fn judge(found: Measures, wanted: Middle) -> Verdict {
+  Verdict {
+    found,
+    height: judge_height(found.rise),
+    crust: judge_crust(found.crust),
+    middle: judge_middle(found, wanted),
+  }
+}
+
+fn judge_height(rise: Int) -> Mark {
+  if rise >= fine_rise { return Mark { stars: 3, remark: "It towers!" } }
+  if rise >= 22 { return Mark { stars: 2, remark: "A decent rise." } }
+  if rise >= 8 { return Mark { stars: 1, remark: "It looks tired." } }
+  Mark { stars: 0, remark: "I didn't order an omelette." }
+}
+
+fn judge_crust(crust: Int) -> Mark {
+  stars = stars_for(crust - 100, crust_leeway)
+  Mark { stars, remark: crust_remark(stars, crust > 100) }
+}
+
+fn judge_middle(found: Measures, wanted: Middle) -> Mark {
+  if found.raw > 3 {
+    return Mark { stars: if found.raw > 15 { 0 } else { 1 }, remark: "The center is raw." }
+  }
+
+  if found.soft == 0 {
+    return Mark { stars: if wanted == :just_set { 1 } else { 0 }, remark: "Dry right through." }
+  }
+
+  stars = stars_for(found.soft - wanted.soft, middle_leeway)
+  Mark { stars, remark: middle_remark(stars, found.soft > wanted.soft) }
+}
+
+// A star is lost each time that the error passes another `leeway`.
+fn stars_for(error: Int, leeway: Int) -> Stars { (3 - (error.abs() - 1) / leeway).clamp(0, 3) }
+
+table crust_remark(stars: Stars, is_dark: Bool) -> Str {
+  3 | _     => "Perfectly golden."
+  2 | false => "A shade pale."
+  _ | false => "Has it met the oven?"
+  2 | true  => "A shade dark."
+  1 | true  => "Rather scorched."
+  _ | true  => "Is this coal?"
+}
+
+table middle_remark(stars: Stars, is_loose: Bool) -> Str {
+  3 | _     => "Just as I asked."
+  2 | true  => "A little loose."
+  _ | true  => "More of a soup."
+  2 | false => "A little firm."
+  _ | false => "Far too firm."
+}
