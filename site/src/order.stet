@@ -1,0 +1,180 @@
+// One guest's soufflé, from the bowl to the spoon.
+import shading { Vec2, abs, saturate, vec2 }
+import ./bowl { Bowl }
+import ./cell
+import ./grid
+import ./guests { Guest, Verdict }
+import ./hazards
+import ./heat { Climate }
+import ./measures { measure }
+import ./plan
+import ./souffle { Souffle }
+import ./tray { Jolt, Tray }
+
+pub const steps_per_second = 60
+pub const step_seconds: F32 = 1 / F32(steps_per_second)
+
+pub const fewest_rows = 5
+const steps_per_row = 18
+
+// The seconds after the dish arrives at which the spoon goes in, and the guest speaks.
+pub const spoon_time: F32 = 2
+pub const verdict_time: F32 = 4
+
+pub const coolest_oven = 140
+pub const hottest_oven = 250
+pub type OvenSetting = Int where coolest_oven <= it <= hottest_oven
+
+pub type Stage = folding | filling | baking | carrying | tasting
+
+// What the player's hands are doing. `pressed` is the place in the world where the pointer is held
+// down, and `steering` is the velocity that the keys ask for.
+pub data Controls { pressed: Vec2? = none, steering: Vec2 = Vec2.zero() }
+
+pub type Order {
+  pub readonly guest: Guest,
+  pub readonly stage: Stage = :folding,
+  pub readonly bowl: Bowl = Bowl(),
+  pub readonly souffle: Souffle = Souffle(),
+  pub readonly tray: Tray = Tray(plan.dish_place),
+  pub oven: OvenSetting,
+  // From 0, when the bowl is upright, to 1, when it's pouring.
+  pub readonly tilt: F32 = 0,
+  pub readonly keeps_pouring: Bool = false,
+  // What the guest found when the spoon went in.
+  pub readonly verdict: Verdict? = none,
+  steps: Int = 0,
+  stage_began: Int = 0,
+  // The folds that were asked for by the button, and how far the spatula has got through them.
+  folds_asked: F32 = 0,
+  folds_done: F32 = 0,
+  // Where on the dish the pointer has hold.
+  grip: Vec2? = none,
+  is_pressed: Bool = false,
+  seed: Int,
+}
+
+pub fn Order.new(guest: Guest, oven: OvenSetting, seed: Int) -> Order {
+  Order { guest, oven, seed }
+}
+
+pub fn Order.time(self) -> F32 { F32(@steps) * step_seconds }
+
+pub fn Order.stage_time(self) -> F32 { F32(@steps - @stage_began) * step_seconds }
+
+pub fn Order.spoken_verdict(self) -> Verdict? {
+  if @stage_time() >= verdict_time { @verdict } else { none }
+}
+
+pub fn Order.can_bake(self) -> Bool {
+  (@stage == :filling and @souffle.rows() >= fewest_rows) or (@stage == :carrying and @is_at_oven())
+}
+
+// ## Buttons
+
+pub fn Order.fold_once(edit self) {
+  @folds_asked = min(@folds_asked + 1, @folds_done.floor() + 3)
+}
+
+pub fn Order.start_filling(edit self) {
+  if @stage == :folding { @begin(:filling) }
+}
+
+pub fn Order.toggle_pouring(edit self) { @keeps_pouring = not @keeps_pouring }
+
+pub fn Order.bake(edit self) {
+  if @can_bake() { @begin(:baking) }
+}
+
+pub fn Order.take_out(edit self) {
+  if @stage == :baking { @begin(:carrying) }
+}
+
+// ## Time passing
+
+// Returns the jolt that the soufflé took in this step, if any.
+pub fn Order.step(edit self, controls: Controls) -> Jolt? {
+  @steps += 1
+  @update_grip(controls.pressed)
+  @pour(@stage == :filling and (@keeps_pouring or controls.pressed is not none))
+
+  var jolt: Jolt? = none
+  match @stage {
+    :folding => @fold(controls.pressed)
+    :filling => {}
+    :baking => @tray.glide(plan.oven_place, step_seconds)
+    :carrying => jolt = @carry(controls)
+    :tasting => @taste()
+  }
+
+  if jolt is some(felt) { @souffle.jolt(felt.force.to_int_clamped()) }
+  if @steps % (steps_per_second / cell.ticks_per_second) == 0 { @souffle.tick(@climate()) }
+  jolt
+}
+
+fn Order.begin(edit self, stage: Stage) { (@stage, @stage_began) = (stage, @steps) }
+
+fn Order.is_at_oven(self) -> Bool { (@tray.at - plan.oven_place).length() < 28 }
+
+fn Order.climate(self) -> Climate {
+  if @stage == :baking and @is_at_oven() { return heat.oven_at(@oven) }
+  hazards.climate_at(@tray.crown(), @time())
+}
+
+// Pressing on the dish picks it up, and letting go at the oven puts it in.
+fn Order.update_grip(edit self, pressed: Vec2?) {
+  was_pressed = replace(edit @is_pressed, pressed is not none)
+  at = pressed else {
+    if @grip.take() is not none { @bake() }
+    return
+  }
+
+  if @grip is not none { return }
+  can_lift = @stage is :baking | :carrying or (@can_bake() and not was_pressed)
+  if can_lift and (at - @tray.at - vec2(0, 12)).length() < 19 {
+    @grip = at - @tray.at
+    @begin(:carrying)
+  } else if @stage == :carrying {
+    @grip = vec2(0, 10)
+  }
+}
+
+fn Order.fold(edit self, pressed: Vec2?) {
+  var goal = @bowl.spatula
+  if pressed is some(at) {
+    goal = at - plan.bowl_place
+  } else if @folds_done < @folds_asked {
+    @folds_done = min(@folds_done + step_seconds * 1.3, @folds_asked)
+    goal = bowl.fold_path(@folds_done)
+  }
+
+  @bowl.move_spatula(goal, step_seconds)
+}
+
+fn Order.pour(edit self, is_tipping: Bool) {
+  // The bowl takes a moment to get from the counter to the dish.
+  is_ready = is_tipping and @souffle.in_bowl > 0 and @stage_time() > 0.4
+  @tilt = saturate(@tilt + step_seconds * (if is_ready { 3 } else { -3 }))
+  if @tilt >= 1 and @steps % steps_per_row == 0 {
+    @souffle.pour_row(@bowl.air_for_row(@souffle.rows()), @seed)
+  }
+}
+
+fn Order.carry(edit self, controls: Controls) -> Jolt? {
+  if abs(@tray.at.x - @guest.table_x()) < 24 {
+    @begin(:tasting)
+    haste = @tray.velocity.length() - tray.walking_speed - 10
+    return if haste > 0 { Jolt { force: haste * 4, cause: :landing } } else { none }
+  }
+
+  var wanted = controls.steering
+  if controls.pressed is some(at) and @grip is some(grip) { wanted = (at - grip - @tray.at) * 2.5 }
+  @tray.carry(wanted, hazards.doors_at(@time()), step_seconds)
+}
+
+fn Order.taste(edit self) {
+  @tray.glide(vec2(@guest.table_x(), plan.table_top), step_seconds)
+  if @verdict is none and @stage_time() >= spoon_time {
+    @verdict = guests.judge(measure(@souffle), @guest.middle)
+  }
+}

@@ -1,0 +1,48 @@
+fn run(edit order: Order, seconds: F32, controls: Controls = Controls {}) {
+  for _ in 0..(seconds * 60).to_int_clamped() { _ = order.step(controls) }
+}
+
+fn pressing(x: F32, y: F32) -> Controls { Controls { pressed: vec2(x, y) } }
+
+fn poured_for(seconds: F32) -> Order {
+  var order = Order(:odile, 190, 1)
+  order.start_filling()
+  run(edit order, seconds, controls: pressing(0, 90))
+  run(edit order, 1)
+  order
+}
+
+test "batter pours only while the pointer is held, and a splash isn't enough to bake" {
+  var splash = poured_for(1.6)
+  splash.bake()
+  expect splash.souffle.rows() == 3 and splash.stage == :filling
+  expect poured_for(9).souffle.rows() == grid.most_rows
+}
+
+test "holding the pointer on the dish pours to the end without picking it up" {
+  var order = Order(:odile, 190, 1)
+  order.start_filling()
+  run(edit order, 8, controls: pressing(46, 58))
+  expect order.souffle.in_bowl == 0 and order.stage == :filling
+}
+
+test "the dish is dragged into the oven, and only heats once it's let go" {
+  var order = poured_for(9)
+  run(edit order, 0.1, controls: pressing(46, 58))
+  run(edit order, 4, controls: pressing(122, 58))
+  expect order.stage == :carrying and order.souffle.cells[0].temperature == 20_000
+
+  run(edit order, 5)
+  hot = order.souffle.cells[0].temperature
+  expect order.stage == :baking and hot > 70_000
+
+  run(edit order, 5, controls: pressing(122, 58))
+  expect order.stage == :carrying and order.souffle.cells[0].temperature < hot
+}
+
+test "a press beside the oven doesn't take the dish out" {
+  var order = poured_for(9)
+  order.bake()
+  run(edit order, 3, controls: pressing(170, 58))
+  expect order.stage == :baking
+}
