@@ -5,7 +5,7 @@ import ./plan
 
 // `soft` is the percentage of the cells that shouldn't have set.
 pub table Middle | label: Str | soft: Int {
-  molten         | "molten"   | 46
+  molten         | "molten"   | 41
   creamy         | "creamy"   | 30
   just_set       | "just set" | 14
 }
@@ -20,6 +20,9 @@ pub table Guest | label: Str        | flavor: Flavor | middle: Middle {
 }
 
 pub fn Guest.table_x(self) -> F32 { plan.tables[Int(self)] }
+
+// How soft the soufflé should be when it comes out. It goes on setting all the way to the table.
+pub fn Guest.soft_at_oven(self) -> Int { @middle.soft + min(13 + 3 * Int(self), 21) }
 
 // What earns three stars.
 pub const fine_rise = 32

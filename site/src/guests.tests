@@ -16,7 +16,7 @@ test "raw batter and a cinder get nothing" {
 }
 
 test "one guest's perfect middle is another's soup" {
-  found = Measures { rise: 40, crust: 100, soft: 46, raw: 0 }
+  found = Measures { rise: 40, crust: 100, soft: 42, raw: 0 }
   expect judge(found, :molten).stars() == 9
   expect judge(found, :just_set).middle == Mark { stars: 0, remark: "More of a soup." }
 }

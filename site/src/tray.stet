@@ -11,7 +11,7 @@ pub const highest: F32 = 84
 const half_width: F32 = 15
 
 // A soufflé can sway this far without harm.
-const safe_sway: F32 = 2.6
+const safe_sway: F32 = 2.9
 
 pub type Cause = door | lurch | footfall | landing
 pub data Jolt { force: F32, cause: Cause }

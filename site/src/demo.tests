@@ -1,0 +1,27 @@
+import ./guests { Guest, Verdict }
+
+// The chef cooks. If there's a `speed`, he then goes straight to the table at that speed.
+fn served(guest: Guest, speed: F32? = none) -> (Verdict, List<tray.Jolt>) {
+  var order = Order(guest, 190, 1), jolts = List<tray.Jolt>()
+  for _ in 0..180 * 60 {
+    var controls = play(edit order)
+    if speed is some(pace) { controls.steering.x = pace }
+    if order.step(controls) is some(jolt) { jolts.push(jolt) }
+    if order.verdict is some(verdict) { return (verdict, jolts) }
+  }
+
+  panic("the soufflé never arrived")
+}
+
+test "a careful cook can get nine stars from every guest, without a jolt" {
+  set_time_limit(60s)
+  (verdict, jolts) = served(Guest.all[each(0..5)])
+  expect verdict.stars() == 9
+  expect jolts.is_empty()
+}
+
+test "both charging and dawdling cost height" {
+  set_time_limit(60s)
+  expect served(:critic, speed: 150).0.height.stars < 2
+  expect served(:critic, speed: 35).0.height.stars < 2
+}
