@@ -2,14 +2,22 @@
 import browser
 import gpu
 import graphics
+import shading { vec2 }
+import ./order
+import ./panel { Panel, TopBar }
+import ./scene
+import ./tray
 import ./world { World }
 
-const step_seconds = 1.0 / 60.0
+const step_seconds = F64(order.step_seconds)
 
+var world = World()
 var screen: HTMLCanvasElement? = none
 var has_gpu: Bool? = none
+var held_keys = Set<Text>()
 
-// A browser may take its GPU away, as after a long sleep, and then have none for a while.
+// A browser may take its GPU away, as after a long sleep. The world keeps nothing there, so it just
+// waits.
 task find_gpu {
   loop {
     @has_gpu = await gpu.start()
@@ -25,7 +33,6 @@ task find_gpu {
 task play {
   run while @has_gpu == true and @screen is some(canvas)
 
-  var world = World()
   var last_frame = await Window.next_frame(), unspent = step_seconds / 4.0
   loop {
     now = await Window.next_frame()
@@ -34,22 +41,62 @@ task play {
     unspent = min(unspent + (now - last_frame) / 1000.0, 0.26)
     last_frame = now
     graphics.resize_to_display(canvas)
+    @world.camera.aspect = F32(max(canvas.width, 1)) / F32(max(canvas.height, 1))
+    @world.steering = vec2(
+      key_axis("ArrowLeft", "ArrowRight") * tray.walking_speed,
+      key_axis("ArrowDown", "ArrowUp") * 50,
+    )
     while unspent >= step_seconds {
-      world.step()
+      @world.step()
       unspent -= step_seconds
     }
 
-    world.draw(canvas)
+    scene.draw(@world, canvas)
   }
 }
 
+// A key that's let go in another window is never reported.
+task release_keys {
+  loop {
+    await Window.wait_for(["blur"])
+    @held_keys.clear()
+  }
+}
+
+fn key_axis(less: Str, more: Str) -> F32 {
+  if @held_keys.has(more) == @held_keys.has(less) {
+    0
+  } else if @held_keys.has(more) {
+    1
+  } else {
+    -1
+  }
+}
+
+fn press_at(event: PointerEvent) {
+  @world.is_demo = false
+  @world.pointer = vec2(F32(event.x / max(event.width, 1.0)), F32(event.y / max(event.height, 1.0)))
+}
+
 view Page() {
-  <main>
+  <main
+    class="dark"
+    on.keydown={_ = @held_keys.add(event.key)}
+    on.keyup={_ = @held_keys.swap_remove(event.key)}
+  >
+    <TopBar world={edit @world}/>
     <canvas
       role="img"
-      aria-label="A soufflé in cross-section"
+      aria-label="A restaurant seen from the side, with a soufflé in cross-section"
       on.mount={@screen = element}
+      on.pointerdown={if event.button == 0 { press_at(event) }}
+      on.pointermove={if @world.pointer is not none { press_at(event) }}
+      on.pointerup={@world.pointer = none}
+      on.pointercancel={@world.pointer = none}
     ></canvas>
-    if @has_gpu == false { <p>"This page needs WebGPU."</p> }
+    if @has_gpu == false {
+      <p class="alert danger" role="alert">"This page needs WebGPU."</p>
+    }
+    <Panel world={edit @world}/>
   </main>
 }

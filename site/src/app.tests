@@ -1,18 +1,115 @@
-import test_tabs { css, open_blank_tab, wait }
+import test_tabs { BrowserTab, TestColor, becomes_true, css, open_blank_tab, open_tab, role, wait }
 
-test "the soufflé rises above its dish" with test_tabs {
-  set_time_limit(120s)
+with test_tabs
+
+// The software GPU is slow, so the page gets few frames, and only draws when a test looks.
+fn open_restaurant() -> BrowserTab {
   tab = open_blank_tab()
   tab.add_gpu()
-  tab.resize(400, 400)
-  tab.visit("/")
-  wait(50ms)
-  expect tab.color_at(css("canvas"), 346.0, 235.0).g > 150
-  expect tab.color_at(css("canvas"), 346.0, 210.0).g < 90
+  tab.resize(640, 500)
   tab.set_gpu_drawing(false)
-  tab.set_frame_rate(15)
-  wait(12s)
+  tab.set_frame_rate(4)
+  tab.visit("/")
+  wait(500ms)
+  tab
+}
+
+// A drawn frame, in which the camera is centered on (x, y) and shows `height` of the world.
+data Shot { tab: BrowserTab, x: F64, y: F64, height: F64 }
+
+fn look(tab: BrowserTab, x: F64, y: F64, height: F64) -> Shot {
   tab.set_gpu_drawing(true)
-  wait(150ms)
-  expect tab.color_at(css("canvas"), 346.0, 210.0).g > 150
+  wait(500ms)
+  Shot { tab, x, y, height }
+}
+
+fn skip(tab: BrowserTab, time: Duration) {
+  tab.set_gpu_drawing(false)
+  wait(time)
+}
+
+fn Shot.pixel(self, x: F64, y: F64) -> (F64, F64) {
+  canvas = @tab.bounding_box(css("canvas"))
+  scale = canvas.height / @height
+  (canvas.width / 2 + (x - @x) * scale, canvas.height / 2 - (y - @y) * scale)
+}
+
+fn Shot.color(self, x: F64, y: F64) -> TestColor {
+  (across, down) = @pixel(x, y)
+  @tab.color_at(css("canvas"), across, down)
+}
+
+fn Shot.point_at(self, x: F64, y: F64) {
+  (across, down) = @pixel(x, y)
+  @tab.point_at(css("canvas"), across, down)
+}
+
+fn is_white(c: TestColor) -> Bool { min(c.r, min(c.g, c.b)) > 170 and c.r - c.b < 50 }
+fn is_yellow(c: TestColor) -> Bool { c.r > 190 and c.g > 140 and c.r - c.b > 50 }
+fn is_red(c: TestColor) -> Bool { c.r > 110 and c.r > 2 * c.g }
+fn is_brown(c: TestColor) -> Bool { 120 < c.r < 215 and 60 < c.g < 135 and c.b < 80 }
+fn is_blue(c: TestColor) -> Bool { c.b > c.r + 25 }
+
+fn readings(tab: BrowserTab) -> List<Text> { tab.texts(css(".gauge b")) }
+
+test "a browser without WebGPU is told so" {
+  expect open_tab("/").is_visible("This page needs WebGPU.")
+}
+
+test "the bowl shows whites on the base, and the spatula follows a drag" {
+  set_time_limit(120s)
+  tab = open_restaurant()
+  expect tab.texts(css("#ticket > *"))
+    == ["Table 1 · Madame Odile", "Gruyère", "Tall, golden and creamy"]
+  expect readings(tab) == ["27%", "0%"]
+  shot = look(tab, -10, 78, 68)
+  expect is_white(shot.color(8, 63.5)) and is_yellow(shot.color(0, 53))
+  expect is_red(shot.color(0, 72.5))
+
+  shot.point_at(0, 54)
+  tab.pointer_down()
+  wait(500ms)
+  expect is_red(shot.color(0, 54)) and not is_red(shot.color(0, 72.5))
+  expect readings(tab)[0] != "27%"
+}
+
+test "batter pours into the dish, and rises and browns in the oven" {
+  set_time_limit(180s)
+  tab = open_restaurant()
+  for _ in 0..4 {
+    tab.click("Fold once")
+    tab.click("Fold once")
+    wait(1750ms)
+  }
+
+  expect tab.has_text(role(:status), "ready for the dish")
+  tab.click("Fill the dish")
+  expect tab.is_disabled("Into the oven")
+  wait(2s)
+  counter = look(tab, 24, 81, 80)
+  expect is_white(counter.color(52, 56))
+  tab.click("Pour")
+  wait(750ms)
+  expect is_yellow(counter.color(44.5, 72))
+  skip(tab, 5s)
+  expect is_yellow(look(tab, 24, 81, 80).color(52, 56)) and readings(tab) == ["100%"]
+
+  tab.click("Into the oven")
+  expect tab.texts(css("#water"))
+    == ["Center 20 °C · Water 100.0% liquid, 0.0% steam, 0.0% escaped"]
+  tab.type("Oven heat", "250")
+  expect tab.is_visible("250 °C")
+  skip(tab, 2s)
+  oven = look(tab, 122, 66, 58)
+  expect oven.color(122, 70).g < 90
+  expect is_yellow(oven.color(122, 41.5))
+  tab.click("Show heat")
+  wait(500ms)
+  expect is_blue(oven.color(122, 56))
+  tab.click("Show heat")
+
+  skip(tab, 17s)
+  expect is_yellow(look(tab, 122, 66, 58).color(122, 68))
+  expect List.filled_by(10, k => 72 + F64(k) / 2).any(y => is_brown(oven.color(122, y)))
+  expect tab.has_text(role(:status), "scorching")
 }

@@ -65,6 +65,8 @@ pub fn Bowl.move_spatula(edit self, toward: Vec2, seconds: F32) {
   }
 }
 
+pub fn Bowl.is_ready(self) -> Bool { @air > 380 and @evenness() > 0.85 }
+
 pub fn Bowl.is_overworked(self) -> Bool { @work > patience }
 
 // From 0, when the whites and the base are apart, to 1, when no streaks are left.

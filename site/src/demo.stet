@@ -32,9 +32,7 @@ pub fn play(edit order: Order) -> Controls {
   Controls {}
 }
 
-fn is_folded(order: Order) -> Bool {
-  order.bowl.is_overworked() or (order.bowl.air > 385 and order.bowl.evenness() > 0.85)
-}
+fn is_folded(order: Order) -> Bool { order.bowl.is_overworked() or order.bowl.is_ready() }
 
 fn steering(order: Order) -> Vec2 {
   height: F32 = if is_gust_ahead(order) { tray.lowest } else { 50 }

@@ -19,6 +19,8 @@ pub table Guest | label: Str        | flavor: Flavor | middle: Middle {
   critic        | "The Critic"      | :orange        | :creamy
 }
 
+pub fn Guest.is_last(self) -> Bool { Int(self) == Guest.all.size - 1 }
+
 pub fn Guest.table_x(self) -> F32 { plan.tables[Int(self)] }
 
 // How soft the soufflé should be when it comes out. It goes on setting all the way to the table.

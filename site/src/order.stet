@@ -40,6 +40,8 @@ pub type Order {
   pub oven: OvenSetting,
   // From 0, when the bowl is upright, to 1, when it's pouring.
   pub readonly tilt: F32 = 0,
+  // From 0, when the bowl is on the counter, to 1, when it's over the dish.
+  pub readonly lift: F32 = 0,
   pub readonly keeps_pouring: Bool = false,
   // What the guest found when the spoon went in.
   pub readonly verdict: Verdict? = none,
@@ -152,8 +154,8 @@ fn Order.fold(edit self, pressed: Vec2?) {
 }
 
 fn Order.pour(edit self, is_tipping: Bool) {
-  // The bowl takes a moment to get from the counter to the dish.
-  is_ready = is_tipping and @souffle.in_bowl > 0 and @stage_time() > 0.4
+  @lift = saturate(@lift + step_seconds * (if @stage == :filling { 2.4 } else { -2.4 }))
+  is_ready = is_tipping and @souffle.in_bowl > 0 and @lift >= 1
   @tilt = saturate(@tilt + step_seconds * (if is_ready { 3 } else { -3 }))
   if @tilt >= 1 and @steps % steps_per_row == 0 {
     @souffle.pour_row(@bowl.air_for_row(@souffle.rows()), @seed)

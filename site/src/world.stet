@@ -1,44 +1,66 @@
-// A soufflé in the oven.
-import browser
-import graphics as g
-import shading { black, vec2 }
-import ./backdrop
+// An evening at the restaurant: one order after another, and the camera that follows them.
+import shading { Vec2, vec2 }
 import ./camera { Camera }
-import ./kitchen_art
+import ./demo
+import ./guests { Guest, Verdict }
+import ./order { Controls, Order, step_seconds }
 import ./plan
-import ./sketch
-import ./grid
-import ./heat
-import ./section_art { Picture, Pose }
-import ./souffle { Souffle }
 
-pub type World { souffle: Souffle, steps: Int = 0 }
+// `stars` has what each guest so far has given. `pointer` is where the pointer is held down, from
+// (0, 0) to (1, 1) across the picture.
+pub type World {
+  pub order: Order,
+  pub camera: Camera,
+  pub pointer: Vec2? = none,
+  pub steering: Vec2 = Vec2.zero(),
+  pub is_demo: Bool = false,
+  pub shows_heat: Bool = false,
+  pub readonly stars: List<Int> = [],
+  orders_taken: Int = 1,
+}
 
 pub fn World.new() -> World {
-  var souffle = Souffle()
-  for _ in 0..13 { souffle.pour_row([360; grid.columns], 1) }
-  World { souffle }
+  order = Order(:odile, 185, 1)
+  World { order, camera: framing(order) }
 }
 
 pub fn World.step(edit self) {
-  @steps += 1
-  if @steps % 3 == 0 { @souffle.tick(heat.oven_at(190)) }
-}
-
-pub fn World.draw(self, canvas: HTMLCanvasElement) {
-  frame = g.Frame.new(canvas)
-  camera = Camera {
-    center: vec2(60, 70),
-    span: vec2(170, 170),
-    aspect: F32(frame.width) / F32(frame.height),
+  controls = if @is_demo {
+    demo.play(edit @order)
+  } else {
+    Controls { pressed: @pointer.map(point => @camera.to_world(point)), steering: @steering }
   }
 
-  (blur, time) = (camera.size().y / F32(frame.height), F32(@steps) / 60)
-  picture = Picture(@souffle, :cheese, Pose { at: plan.oven_place })
-  frame.render_to_screen(black, (edit pass) => {
-    pass.camera = camera.view()
-    pass.fill(pixel => backdrop.color_at(pixel.position_2d(), camera.center.x, time, blur))
-    sketch.draw(edit pass, kitchen_art.furniture() + kitchen_art.oven(0.5, time), blur)
-    picture.draw(edit pass, blur)
-  })
+  _ = @order.step(controls)
+  goal = framing(@order)
+  @camera.center = @camera.center.mix(goal.center, step_seconds * 3.5)
+  @camera.span = @camera.span.mix(goal.span, step_seconds * 3)
+  if @is_demo and @order.stage == :tasting and @order.stage_time() > 10 { @next_guest() }
+}
+
+// After the last guest, a new evening begins.
+pub fn World.next_guest(edit self) {
+  verdict = @order.verdict else return
+  @stars.push(verdict.stars())
+  if @stars.size == Guest.all.size { @stars.clear() }
+  @start_again()
+}
+
+pub fn World.start_again(edit self) {
+  @orders_taken += 1
+  @order = Order(Guest.all[@stars.size], @order.oven, @orders_taken)
+}
+
+pub fn World.stars_tonight(self) -> Int {
+  @stars.sum() + (@order.spoken_verdict().map(verdict => verdict.stars()) else 0)
+}
+
+fn framing(order: Order) -> Camera {
+  match order.stage {
+    :folding => Camera { center: vec2(-10, 78), span: vec2(84, 68) }
+    :filling => Camera { center: vec2(24, 81), span: vec2(96, 80) }
+    :baking => Camera { center: plan.oven_place + vec2(0, 18), span: vec2(60, 58) }
+    :carrying => Camera { center: vec2(order.tray.at.x + 10, 66), span: vec2(190, 166) }
+    :tasting => Camera { center: vec2(order.guest.table_x() + 14, 72), span: vec2(92, 74) }
+  }
 }

@@ -1,0 +1,48 @@
+// What the page tells the player to do next.
+import ./bowl
+import ./guests { Guest }
+import ./hazards
+import ./measures { Measures }
+import ./order { Order, Stage }
+
+pub table title(stage: Stage) -> Str {
+  :folding  => "Fold"
+  :filling  => "Fill"
+  :baking   => "Bake"
+  :carrying => "Hurry"
+  :tasting  => "The spoon"
+}
+
+pub fn hint(order: Order, found: Measures) -> Str {
+  match order.stage {
+    :folding if order.bowl.is_overworked() => "That's too much! Every stroke now knocks air out."
+    :folding if order.bowl.speed > bowl.gentle_speed => "Gently! Beating tires the foam."
+    :folding if order.bowl.is_ready() => "Light and even. It's ready for the dish."
+    :folding => "Drag in loops: down through the batter, then up into the air."
+    :filling if order.souffle.rows() >= 12 => "That's plenty. Drag the dish into the oven."
+    :filling => "Press and hold to pour. A full dish rises higher, but cooks more slowly."
+    :baking if found.crust > 135 => "It's scorching! Grab the dish and go."
+    :baking if found.soft <= order.guest.soft_at_oven() + 2 =>
+      "Now! Grab the dish. It will go on setting as you walk."
+    :baking => "A fierce oven browns the top first. A slow one sets the middle first."
+    :carrying if found.raw == 100 => "It's still raw. Let go of it in the oven."
+    :carrying if order.tray.stagger > 0 => "Ouch! Wait for the door to swing clear."
+    :carrying if hazards.draft_at(order.tray.crown(), order.time()) > 0.4 =>
+      "Brr! Duck below the sill, or push on."
+    :carrying =>
+      "Drag it right, or use the arrow keys. Time the doors, duck the drafts, and don't run."
+    :tasting => "Hold your breath…"
+  }
+}
+
+pub fn farewell(guest: Guest, stars_tonight: Int) -> Str {
+  if not guest.is_last() { return "The next table is further from the kitchen." }
+  headline(stars_tonight)
+}
+
+table headline(stars_tonight: Int) -> Str {
+  0..=17  => "Tomorrow's paper: “A restaurant that has fallen flat.”"
+  18..=29 => "Tomorrow's paper: “Ups and downs. Bring a coat.”"
+  30..=39 => "Tomorrow's paper: “A kitchen on the rise.”"
+  else    => "Tomorrow's paper: “I have eaten a cloud.”"
+}

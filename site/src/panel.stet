@@ -1,0 +1,203 @@
+// The words, buttons and gauges around the picture.
+import icons { Icon }
+import ./advice
+import ./bowl
+import ./grid
+import ./guests { Guest, Mark, Verdict }
+import ./measures { Measures, measure, water_in }
+import ./order { Order, coolest_oven, hottest_oven }
+import ./souffle { batch_water }
+import ./world { World }
+
+pub view TopBar(edit world: World) {
+  <header>
+    <h1>"Get the Soufflé There"</h1>
+    <p id="tally">"★ {@world.stars_tonight()} of {9 * Guest.all.size}"</p>
+    <button
+      class="ghost small"
+      aria-label="Show heat"
+      aria-pressed={@world.shows_heat}
+      on.click={@world.shows_heat = not @world.shows_heat}
+    >
+      <Icon name={icons.thermometer}/><span class="wide-only">"Show heat"</span>
+    </button>
+    <button
+      class="ghost small"
+      aria-label="Watch the chef"
+      aria-pressed={@world.is_demo}
+      on.click={@world.is_demo = not @world.is_demo}
+    >
+      <Icon name={icons.chef_hat}/><span class="wide-only">"Watch the chef"</span>
+    </button>
+    <button class="ghost small" aria-label="Fresh batter" on.click={@world.start_again()}>
+      <Icon name={icons.rotate_ccw}/><span class="wide-only">"Fresh batter"</span>
+    </button>
+  </header>
+}
+
+pub view Panel(edit world: World) {
+  live found = measure(@world.order.souffle)
+  live guest = @world.order.guest
+
+  <footer>
+    <div id="ticket">
+      <small>"Table {Int(@guest) + 1} · {@guest.label}"</small>
+      <strong>{@guest.flavor.label}</strong>
+      <span>"Tall, golden and {@guest.middle.label}"</span>
+    </div>
+    <section id="task">
+      if @world.order.spoken_verdict() is some(verdict) {
+        <p role="status">
+          <strong>"{verdict.stars()} of 9 stars"</strong>" "
+          {advice.farewell(@guest, @world.stars_tonight())}
+        </p>
+      } else {
+        <p role="status">
+          <strong>{advice.title(@world.order.stage)}</strong>" "{advice.hint(@world.order, @found)}
+        </p>
+      }
+      <Buttons world={edit @world}/>
+    </section>
+    if @world.order.spoken_verdict() is some(verdict) {
+      <Review verdict={verdict}/>
+    } else {
+      <Gauges order={@world.order} found={@found}/>
+    }
+  </footer>
+}
+
+view Buttons(edit world: World) {
+  <div class="row">
+    match @world.order.stage {
+      :folding => {
+        <button on.click={@world.order.fold_once()}>"Fold once"</button>
+        <button class="primary" on.click={@world.order.start_filling()}>"Fill the dish"</button>
+      }
+      :filling => {
+        <button
+          autofocus
+          aria-pressed={@world.order.keeps_pouring}
+          on.click={@world.order.toggle_pouring()}
+        >
+          "Pour"
+        </button>
+        <button
+          class="primary"
+          disabled={not @world.order.can_bake()}
+          on.click={@world.order.bake()}
+        >
+          "Into the oven"
+        </button>
+      }
+      :baking => {
+        <input
+          type="range"
+          aria-label="Oven heat"
+          min={coolest_oven}
+          max={hottest_oven}
+          value={edit @world.order.oven}
+        />
+        <output>"{@world.order.oven} °C"</output>
+        <button autofocus class="primary" on.click={@world.order.take_out()}>"Take it out"</button>
+      }
+      :carrying => if @world.order.can_bake() {
+        <button on.click={@world.order.bake()}>"Into the oven"</button>
+      }
+      :tasting => if @world.order.spoken_verdict() is not none {
+        <button on.click={@world.start_again()}>"Try again"</button>
+        <button autofocus class="primary" on.click={@world.next_guest()}>
+          if @world.order.guest.is_last() { "Another evening" } else { "Next guest" }
+        </button>
+      }
+    }
+  </div>
+}
+
+view Gauges(order: Order, found: Measures) {
+  <div id="gauges">
+    match order.stage {
+      :folding => {
+        air = (order.bowl.air * 100 / bowl.most_air).to_int_clamped()
+        evenness = (order.bowl.evenness() * 100).to_int_clamped()
+        <Gauge label="Air" reading="{air}%" value={air} from={92} to={100}/>
+        <Gauge label="Evenness" reading="{evenness}%" value={evenness} from={85} to={100}/>
+      }
+      :filling => {
+        poured = order.souffle.rows() * 100 / grid.most_rows
+        <Gauge label="Poured" reading="{poured}%" value={poured} from={85} to={100}/>
+      }
+      else => {
+        set = 100
+          - (if order.stage == :baking {
+            order.guest.soft_at_oven()
+          } else {
+            order.guest.middle.soft
+          })
+        leeway = if order.stage == :baking { 4 } else { guests.middle_leeway }
+        <Gauge
+          label="Height"
+          reading="{found.rise} mm"
+          value={found.rise}
+          from={guests.fine_rise}
+          to={70}
+          most={70}
+        />
+        <Gauge
+          label="Crust"
+          reading="{found.crust}%"
+          value={found.crust}
+          from={100 - guests.crust_leeway}
+          to={100 + guests.crust_leeway}
+          most={200}
+        />
+        <Gauge
+          label="Set"
+          reading="{100 - found.soft}%"
+          value={100 - found.soft}
+          from={set - leeway}
+          to={set + leeway}
+        />
+        water = water_in(order.souffle)
+        <small id="water">
+          "Center {found.core} °C · Water {share(water.liquid)} liquid, {share(water.steam)} steam, {share(water.escaped)} escaped"
+        </small>
+      }
+    }
+  </div>
+}
+
+fn share(water: Int) -> Text { "{(F64(water) * 100 / batch_water).to_fixed(1)}%" }
+
+// A needle on a scale, where the part to aim for is marked.
+view Gauge(label: Str, reading: Str, value: Int, from: Int, to: Int, most: Int = 100) {
+  <div class="gauge" class.good={from <= value <= to}>
+    <span>{label}</span>
+    <div class="scale">
+      <div
+        class="aim"
+        style.left="{from * 100 / most}%"
+        style.width="{(to - from) * 100 / most}%"
+      ></div>
+      <div class="needle" style.left="{value.clamp(0, most) * 100 / most}%"></div>
+    </div>
+    <b>{reading}</b>
+  </div>
+}
+
+view Review(verdict: Verdict) {
+  <ul id="review">
+    <Remark subject="Height, {verdict.found.rise} mm" mark={verdict.height}/>
+    <Remark subject="Crust, {verdict.found.crust}%" mark={verdict.crust}/>
+    <Remark subject="Middle, {100 - verdict.found.soft}% set" mark={verdict.middle}/>
+  </ul>
+}
+
+view Remark(subject: Str, mark: Mark) {
+  <li>
+    <span class="stars" role="img" aria-label="{mark.stars} of 3 stars">
+      {"★".repeat(mark.stars) + "☆".repeat(3 - mark.stars)}
+    </span>
+    <q>{mark.remark}</q>
+    <small>{subject}</small>
+  </li>
+}
