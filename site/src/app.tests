@@ -113,3 +113,43 @@ test "batter pours into the dish, and rises and browns in the oven" {
   expect List.filled_by(10, k => 72 + F64(k) / 2).any(y => is_brown(oven.color(122, y)))
   expect tab.has_text(role(:status), "scorching")
 }
+
+fn wait_for_advice(tab: BrowserTab, words: Str) {
+  tab.set_gpu_drawing(false)
+  expect becomes_true(90s, () => tab.has_text(role(:status), words))
+}
+
+// Leaves the chef standing at the oven with a raw soufflé.
+fn pick_up_raw_batter(tab: BrowserTab) {
+  tab.click("Fill the dish")
+  tab.click("Pour")
+  wait(4s)
+  tab.click("Into the oven")
+  wait(2s)
+  tab.click("Take it out")
+  wait(2s)
+}
+
+fn walk_right(tab: BrowserTab, time: Duration) {
+  tab.key_down("right")
+  skip(tab, time)
+  tab.key_up("right")
+  wait(2s)
+}
+
+test "a door swings and signals, and beyond it are a window, a table and a lamp" {
+  set_time_limit(180s)
+  tab = open_restaurant()
+  pick_up_raw_batter(tab)
+  kitchen = look(tab, 132, 66, 166)
+  expect is_red(kitchen.color(220, 134)) and not is_red(kitchen.color(195, 72))
+  skip(tab, 500ms)
+  expect look(tab, 132, 66, 166).color(220, 134).g > 200 and is_red(kitchen.color(195, 72))
+
+  skip(tab, 1750ms)
+  walk_right(tab, 3s)
+  room = look(tab, 402, 66, 166)
+  expect is_blue(room.color(315, 122))
+  expect is_yellow(room.color(420, 124)) and is_white(room.color(426, 30))
+  expect is_yellow(room.color(392, 54))
+}

@@ -14,6 +14,9 @@ pub fn Camera.to_world(self, point: Vec2) -> Vec2 {
   @center + (point - 0.5) * @size() * vec2(1, -1)
 }
 
+// Whether any part of something that stands at x might be in the picture.
+pub fn Camera.is_near(self, x: F32) -> Bool { (x - @center.x).abs() < @size().x / 2 + 110 }
+
 pub fn Camera.view(self) -> Camera2d {
   Camera2d { top_left: @to_world(Vec2.zero()), size: @size() * vec2(1, -1) }
 }

@@ -4,10 +4,14 @@ import graphics as g
 import shading { black }
 import ./backdrop
 import ./bowl_art
+import ./dining_art
+import ./hazards
 import ./kitchen_art
+import ./plan
+import ./window_art
 import ./order { coolest_oven, hottest_oven }
 import ./section_art { Pose }
-import ./sketch
+import ./sketch { Shape }
 import ./world { World }
 
 pub fn draw(world: World, canvas: HTMLCanvasElement) {
@@ -21,15 +25,33 @@ pub fn draw(world: World, canvas: HTMLCanvasElement) {
   frame.render_to_screen(black, (edit pass) => {
     pass.camera = camera.view()
     pass.fill(pixel => backdrop.color_at(pixel.position_2d(), camera.center.x, time, blur))
+    window_art.draw(edit pass, camera.center.x, time, blur)
     sketch.draw(edit pass, scenery(world), blur)
     bowl.draw(edit pass, blur)
     souffle.draw(edit pass, blur)
-    sketch.draw(edit pass, bowl_art.utensils(order), blur)
+    sketch.draw(edit pass, foreground(world), blur)
   })
 }
 
-fn scenery(world: World) -> List<sketch.Shape> {
-  order = world.order
+fn scenery(world: World) -> List<Shape> {
+  (order, camera) = (world.order, world.camera)
   heat = F32(order.oven - coolest_oven) / (hottest_oven - coolest_oven)
-  kitchen_art.furniture() + kitchen_art.oven(heat, order.time())
+  var shapes = List<Shape>()
+  if camera.is_near(plan.dish_place.x) { shapes += kitchen_art.furniture() }
+  if camera.is_near(plan.oven_place.x) { shapes += kitchen_art.oven(heat, order.time()) }
+  for door in hazards.doors_at(order.time()) { shapes += dining_art.door(door) }
+  for x in plan.tables {
+    if camera.is_near(x) { shapes += dining_art.table_at(x, order.time()) }
+  }
+
+  shapes
+}
+
+fn foreground(world: World) -> List<Shape> {
+  var shapes = bowl_art.utensils(world.order)
+  for x in plan.windows {
+    if world.camera.is_near(x) { shapes += window_art.draft(x, world.order.time()) }
+  }
+
+  shapes
 }
