@@ -137,7 +137,7 @@ fn walk_right(tab: BrowserTab, time: Duration) {
   wait(2s)
 }
 
-test "a door swings and signals, and beyond it are a window, a table and a lamp" {
+test "a door swings and signals, and beyond it are a window, a table and a guest" {
   set_time_limit(180s)
   tab = open_restaurant()
   pick_up_raw_batter(tab)
@@ -152,4 +152,8 @@ test "a door swings and signals, and beyond it are a window, a table and a lamp"
   expect is_blue(room.color(315, 122))
   expect is_yellow(room.color(420, 124)) and is_white(room.color(426, 30))
   expect is_yellow(room.color(392, 54))
+
+  // These are the chef's apron and his hat, and Madame Odile's dress.
+  expect is_blue(room.color(358, 34)) and room.color(362, 111).g > 170
+  expect is_blue(room.color(467, 50))
 }

@@ -5,6 +5,8 @@ import shading { black }
 import ./backdrop
 import ./bowl_art
 import ./dining_art
+import ./guest_art
+import ./guests { Guest }
 import ./hazards
 import ./kitchen_art
 import ./plan
@@ -40,11 +42,19 @@ fn scenery(world: World) -> List<Shape> {
   if camera.is_near(plan.dish_place.x) { shapes += kitchen_art.furniture() }
   if camera.is_near(plan.oven_place.x) { shapes += kitchen_art.oven(heat, order.time()) }
   for door in hazards.doors_at(order.time()) { shapes += dining_art.door(door) }
-  for x in plan.tables {
-    if camera.is_near(x) { shapes += dining_art.table_at(x, order.time()) }
+  for guest in Guest.all {
+    if camera.is_near(guest.table_x()) { shapes += dining(world, guest) }
   }
 
-  shapes
+  shapes + world.chef.shapes(order)
+}
+
+// Those who have eaten go on showing what they thought of it.
+fn dining(world: World, guest: Guest) -> List<Shape> {
+  time = world.order.time()
+  joy = world.stars_from(guest).map(stars => F32(stars) / 4.5 - 1) else 0.2
+  guest_art.seated(guest, joy, 0, guest_art.resting_hand, time)
+    + dining_art.table_at(guest.table_x(), time)
 }
 
 fn foreground(world: World) -> List<Shape> {

@@ -1,6 +1,7 @@
 // An evening at the restaurant: one order after another, and the camera that follows them.
 import shading { Vec2, vec2 }
 import ./camera { Camera }
+import ./chef { Chef }
 import ./demo
 import ./guests { Guest, Verdict }
 import ./order { Controls, Order, step_seconds }
@@ -16,6 +17,7 @@ pub type World {
   pub is_demo: Bool = false,
   pub shows_heat: Bool = false,
   pub readonly stars: List<Int> = [],
+  pub readonly chef: Chef = Chef(),
   orders_taken: Int = 1,
 }
 
@@ -31,7 +33,8 @@ pub fn World.step(edit self) {
     Controls { pressed: @pointer.map(point => @camera.to_world(point)), steering: @steering }
   }
 
-  _ = @order.step(controls)
+  if @order.step(controls) is some(jolt) { @chef.alarm = min(@chef.alarm + jolt.force / 150, 1) }
+  @chef.follow(@order)
   goal = framing(@order)
   @camera.center = @camera.center.mix(goal.center, step_seconds * 3.5)
   @camera.span = @camera.span.mix(goal.span, step_seconds * 3)
@@ -49,11 +52,15 @@ pub fn World.next_guest(edit self) {
 pub fn World.start_again(edit self) {
   @orders_taken += 1
   @order = Order(Guest.all[@stars.size], @order.oven, @orders_taken)
+  @chef = Chef()
 }
 
-pub fn World.stars_tonight(self) -> Int {
-  @stars.sum() + (@order.spoken_verdict().map(verdict => verdict.stars()) else 0)
+pub fn World.stars_from(self, guest: Guest) -> Int? {
+  if guest != @order.guest { return @stars.get(Int(guest)) }
+  @order.spoken_verdict().map(verdict => verdict.stars())
 }
+
+pub fn World.stars_tonight(self) -> Int { Guest.all.sum(guest => @stars_from(guest) else 0) }
 
 fn framing(order: Order) -> Camera {
   match order.stage {
