@@ -66,6 +66,9 @@ test "the bowl shows whites on the base, and the spatula follows a drag" {
   expect is_white(shot.color(8, 63.5)) and is_yellow(shot.color(0, 53))
   expect is_red(shot.color(0, 72.5))
 
+  // This is a dot of the loop that shows how to fold.
+  expect shot.color(1.33, 52.58).g < shot.color(0, 53).g - 20
+
   shot.point_at(0, 54)
   tab.pointer_down()
   wait(500ms)
@@ -111,6 +114,7 @@ test "batter pours into the dish, and rises and browns in the oven" {
   skip(tab, 17s)
   expect is_yellow(look(tab, 122, 66, 58).color(122, 68))
   expect List.filled_by(10, k => 72 + F64(k) / 2).any(y => is_brown(oven.color(122, y)))
+  expect List.filled_by(10, k => 113 + F64(k) * 2).any(x => oven.color(x, 78).b > 60)  // Steam.
   expect tab.has_text(role(:status), "scorching")
 }
 
@@ -156,4 +160,28 @@ test "a door swings and signals, and beyond it are a window, a table and a guest
   // These are the chef's apron and his hat, and Madame Odile's dress.
   expect is_blue(room.color(358, 34)) and room.color(362, 111).g > 170
   expect is_blue(room.color(467, 50))
+}
+
+test "the chef serves a guest, whose spoon digs in, and the next order comes" {
+  set_time_limit(240s)
+  tab = open_restaurant()
+  tab.click("Watch the chef")
+  wait_for_advice(tab, "The spoon")
+  tab.click("Watch the chef")
+  wait(3250ms)
+  table = look(tab, 422, 73, 72)
+  expect is_yellow(table.color(430, 80)) and is_brown(table.color(422, 64))
+  expect table.color(402, 69).g > table.color(402, 69).r
+
+  wait_for_advice(tab, "9 of 9 stars")
+  expect not is_yellow(look(tab, 422, 73, 72).color(430, 80))
+  expect tab.texts(css("#review q")) == ["It towers!", "Perfectly golden.", "Just as I asked."]
+  expect tab.texts(css("#tally")) == ["★ 9 of 45"]
+
+  tab.click("Next guest")
+  expect tab.texts(css("#ticket > *"))
+    == ["Table 2 · The Colonel", "Chocolate", "Tall, golden and molten"]
+  expect tab.texts(css("#tally")) == ["★ 9 of 45"]
+  skip(tab, 3s)
+  expect look(tab, -10, 78, 68).color(0, 53).g < 70
 }

@@ -19,7 +19,7 @@ const steps_per_row = 18
 
 // The seconds after the dish arrives at which the spoon goes in, and the guest speaks.
 pub const spoon_time: F32 = 2
-pub const verdict_time: F32 = 4
+pub const verdict_time: F32 = 5.8
 
 pub const coolest_oven = 140
 pub const hottest_oven = 250
@@ -178,5 +178,6 @@ fn Order.taste(edit self) {
   @tray.glide(vec2(@guest.table_x(), plan.table_top), step_seconds)
   if @verdict is none and @stage_time() >= spoon_time {
     @verdict = guests.judge(measure(@souffle), @guest.middle)
+    @souffle.pierce()
   }
 }

@@ -7,9 +7,11 @@ import ./bowl_art
 import ./dining_art
 import ./guest_art
 import ./guests { Guest }
+import ./guides
 import ./hazards
 import ./kitchen_art
 import ./plan
+import ./tasting
 import ./window_art
 import ./order { coolest_oven, hottest_oven }
 import ./section_art { Pose }
@@ -20,7 +22,13 @@ pub fn draw(world: World, canvas: HTMLCanvasElement) {
   frame = g.Frame.new(canvas)
   (order, camera) = (world.order, world.camera)
   (blur, time) = (camera.size().y / F32(frame.height), order.time())
-  pose = Pose { at: order.tray.at, lean: order.tray.sway, shows_heat: world.shows_heat }
+  pose = Pose {
+    at: order.tray.at,
+    lean: order.tray.sway,
+    shows_heat: world.shows_heat,
+    spoonful: tasting.pose_of(order).spoonful,
+  }
+
   souffle = section_art.Picture(order.souffle, order.guest.flavor, pose)
   bowl = bowl_art.Picture(order)
 
@@ -52,13 +60,17 @@ fn scenery(world: World) -> List<Shape> {
 // Those who have eaten go on showing what they thought of it.
 fn dining(world: World, guest: Guest) -> List<Shape> {
   time = world.order.time()
+  pose = if guest == world.order.guest { tasting.pose_of(world.order) } else { tasting.waiting }
   joy = world.stars_from(guest).map(stars => F32(stars) / 4.5 - 1) else 0.2
-  guest_art.seated(guest, joy, 0, guest_art.resting_hand, time)
+  guest_art.seated(guest, joy, pose.gape, pose.hand, time)
     + dining_art.table_at(guest.table_x(), time)
 }
 
 fn foreground(world: World) -> List<Shape> {
-  var shapes = bowl_art.utensils(world.order)
+  var shapes = bowl_art.utensils(world.order) + tasting.ruler(world.order)
+  shapes += tasting.spoon(tasting.pose_of(world.order), world.order.guest.table_x())
+  shapes += world.puffs.shapes()
+  if not world.is_demo { shapes += guides.shapes(world.order) }
   for x in plan.windows {
     if world.camera.is_near(x) { shapes += window_art.draft(x, world.order.time()) }
   }

@@ -49,6 +49,20 @@ pub fn patches(dish: Souffle, slosh: F32) -> List<Patch> {
   laid
 }
 
+// The places on the surface where a pocket has burst.
+pub fn vent_mouths(dish: Souffle) -> List<Vec2> {
+  var levels: [F32; columns] = [0; columns], mouths = List<Vec2>()
+  for index, height in drawn_heights(dish.cells) {
+    column = index % columns
+    levels[column] += height
+    if dish.cells[index].is_burst and grid.is_on_top(index, dish.cells.size) {
+      mouths.push(vec2(F32(column) + 0.5 - half_width, levels[column]))
+    }
+  }
+
+  mouths
+}
+
 // How high each cell is drawn. A row keeps its total, but rising batter flows, so the swelling is
 // shared along the row, and heaps up away from the dish's walls. A sag stays near where it happens.
 fn drawn_heights(cells: [Cell]) -> List<F32> {

@@ -18,7 +18,15 @@ const cobalt = srgb(0x2a4fa0)
 const charcoal = srgb(0x1a100c)
 
 // `at` is under the middle of the dish, and `lean` is how far the soufflé has swayed to the right.
-pub data Pose { at: Vec2, lean: F32 = 0, shows_heat: Bool = false }
+pub data Pose { at: Vec2, lean: F32, shows_heat: Bool, spoonful: Spoonful }
+
+// The piece that's been cut out, down to `tip`, and how far the cream has oozed into its place.
+pub data Spoonful {
+  tip: Vec2 = vec2(0, 99),
+  moved: Vec2 = Vec2.zero(),
+  size: F32 = 0,
+  ooze: F32 = 0,
+}
 
 pub type Picture { patches: g.Grid<Patch>, rows: F32, pose: Pose, base: Rgb, crust: Rgb }
 
@@ -39,18 +47,41 @@ pub fn Picture.new(dish: Souffle, flavor: Flavor, pose: Pose) -> Picture {
 
 // `blur` is the size of a pixel.
 pub fn Picture.draw(self, edit pass: g.RenderPass, blur: F32) {
+  origin = @pose.at + vec2(0, china_thickness)
   pass.draw_quads(
-    gpu.Buffer.of([@pose.at + vec2(0, china_thickness)]),
+    gpu.Buffer.of([F32(0), 1]),
     :premultiplied,
-    origin => Quad.rectangle(origin + vec2(0, 19), vec2(44, 44), 0),
-    (pixel, origin) => @color_at(pixel.position_2d() - origin, blur),
+    lifted => Quad.square(
+      origin + vec2(0, 22) + @pose.spoonful.moved * lifted,
+      if lifted > 0 and @pose.spoonful.size <= 0 { 0 } else { 25 },
+    ),
+    (pixel, lifted) => @color_at(pixel.position_2d() - origin, lifted > 0, blur),
   )
 }
 
-fn Picture.color_at(self, at: Vec2, blur: F32) -> Rgba {
-  batter = @batter_at(at, blur)
-  inside = far_side_of_dish(at, blur) * (1 - batter.a) + batter
-  with_cut_china(inside, at, blur)
+// The spoonful is the same picture again, moved, with all but the piece cut away.
+fn Picture.color_at(self, seen_at: Vec2, is_spoonful: Bool, blur: F32) -> Rgba {
+  piece = @pose.spoonful
+  at = if is_spoonful {
+    piece.tip + (seen_at - piece.moved - piece.tip) / piece.size
+  } else {
+    seen_at
+  }
+
+  cut = oval_distance(at - piece.tip - vec2(0, 15), vec2(5.2, 15.5)) + noise(at * 0.9) * 0.7 - 0.35
+  whole = @batter_at(at, blur)
+  if is_spoonful { return whole * coverage(cut, blur) }
+  batter = whole.mix(@hollow_color(at, cut, blur).opaque() * whole.a, coverage(cut, blur))
+  with_cut_china(far_side_of_dish(at, blur) * (1 - batter.a) + batter, at, blur)
+}
+
+// The far side of the spoon's hole, with a pool in it if the middle is soft.
+fn Picture.hollow_color(self, at: Vec2, cut: F32, blur: F32) -> Rgb {
+  offset = at - @pose.spoonful.tip
+  wall = paler(@base, 0.2 + noise(at * 1.6) * 0.25) * rgb(0.6, 0.34, 0.26)
+    * (0.5 + 0.5 * smoothstep(0, -3, cut))
+  pool = offset.y + 1 - @pose.spoonful.ooze * (5.5 + offset.x * offset.x * 0.14)
+  wall.mix(paler(@base, 0.08 + 0.4 * smoothstep(0.3, 0.05, abs(pool + 0.5))), coverage(pool, blur))
 }
 
 fn far_side_of_dish(at: Vec2, blur: F32) -> Rgba {

@@ -8,6 +8,7 @@ import ./vents
 
 pub const batch_solids = cell_count * solids_per_cell
 pub const batch_water = cell_count * water_per_cell
+const spoon_column = 17
 
 // `cells` are in the dish, and `in_bowl` counts those that haven't been poured.
 pub type Souffle { pub readonly cells: List<Cell>, pub readonly in_bowl: Size }
@@ -65,6 +66,16 @@ pub fn Souffle.jolt(edit self, force: Int) {
   rows = @rows()
   for index in 0..@cells.size {
     @cells[index].shake(force * (rows + index / columns) / (2 * rows))
+  }
+}
+
+// A spoon bursts the pockets in its way, from the crust down to the middle.
+pub fn Souffle.pierce(edit self) {
+  claim @cells.size == old @cells.size
+  claim every i in 0..@cells.size { differs_only_in_wall((old @cells)[i], @cells[i]) }
+
+  for index in @cells.size / 2..@cells.size {
+    if index % columns == spoon_column { @cells[index].is_burst = true }
   }
 }
 

@@ -70,3 +70,11 @@ test "a burst pocket keeps its gas until the one above it bursts too" {
   expect dish.cells[5].escaped > 0 and dish.cells[5].air == 0
   expect dish.open_pockets().count(is_open => is_open) == 2
 }
+
+test "the spoon lets the steam out of the middle" {
+  var dish = baked(190, 27)
+  middle = 7 * columns + 17
+  expect dish.cells[middle].escaped == 0
+  dish.pierce()
+  expect left_in(dish, heat.still_room, 1).cells[middle].escaped > 0
+}

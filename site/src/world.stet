@@ -6,6 +6,7 @@ import ./demo
 import ./guests { Guest, Verdict }
 import ./order { Controls, Order, step_seconds }
 import ./plan
+import ./puffs { Puffs }
 
 // `stars` has what each guest so far has given. `pointer` is where the pointer is held down, from
 // (0, 0) to (1, 1) across the picture.
@@ -18,6 +19,7 @@ pub type World {
   pub shows_heat: Bool = false,
   pub readonly stars: List<Int> = [],
   pub readonly chef: Chef = Chef(),
+  pub readonly puffs: Puffs = Puffs(),
   orders_taken: Int = 1,
 }
 
@@ -33,8 +35,13 @@ pub fn World.step(edit self) {
     Controls { pressed: @pointer.map(point => @camera.to_world(point)), steering: @steering }
   }
 
-  if @order.step(controls) is some(jolt) { @chef.alarm = min(@chef.alarm + jolt.force / 150, 1) }
+  if @order.step(controls) is some(jolt) {
+    @chef.alarm = min(@chef.alarm + jolt.force / 150, 1)
+    @puffs.add_crumbs(@order.tray.crown(), jolt.force)
+  }
+
   @chef.follow(@order)
+  @puffs.step(@order)
   goal = framing(@order)
   @camera.center = @camera.center.mix(goal.center, step_seconds * 3.5)
   @camera.span = @camera.span.mix(goal.span, step_seconds * 3)
@@ -52,7 +59,7 @@ pub fn World.next_guest(edit self) {
 pub fn World.start_again(edit self) {
   @orders_taken += 1
   @order = Order(Guest.all[@stars.size], @order.oven, @orders_taken)
-  @chef = Chef()
+  (@chef, @puffs) = (Chef(), Puffs())
 }
 
 pub fn World.stars_from(self, guest: Guest) -> Int? {
@@ -68,6 +75,6 @@ fn framing(order: Order) -> Camera {
     :filling => Camera { center: vec2(24, 81), span: vec2(96, 80) }
     :baking => Camera { center: plan.oven_place + vec2(0, 18), span: vec2(60, 58) }
     :carrying => Camera { center: vec2(order.tray.at.x + 10, 66), span: vec2(190, 166) }
-    :tasting => Camera { center: vec2(order.guest.table_x() + 14, 72), span: vec2(92, 74) }
+    :tasting => Camera { center: vec2(order.guest.table_x() + 2, 73), span: vec2(108, 72) }
   }
 }
