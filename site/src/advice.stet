@@ -27,10 +27,10 @@ pub fn hint(order: Order, found: Measures) -> Str {
     :baking => "A fierce oven browns the top first. A slow one sets the middle first."
     :carrying if found.raw == 100 => "It's still raw. Let go of it in the oven."
     :carrying if order.tray.stagger > 0 => "Ouch! Wait for the door to swing clear."
+    :carrying if order.tray.is_running() => "Not so fast! Every step is a jolt."
     :carrying if hazards.draft_at(order.tray.crown(), order.time()) > 0.4 =>
       "Brr! Duck below the sill, or push on."
-    :carrying =>
-      "Drag it right, or use the arrow keys. Time the doors, duck the drafts, and don't run."
+    :carrying => "Drag, or use the arrows. Time the doors, duck the drafts, don't run."
     :tasting => "Hold your breath…"
   }
 }

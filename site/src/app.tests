@@ -162,6 +162,13 @@ test "a door swings and signals, and beyond it are a window, a table and a guest
   expect is_blue(room.color(467, 50))
 }
 
+// Counts the dark pixels in a patch of crumb by the rim, on the first table.
+fn dark_pockets(table: Shot) -> Int {
+  List
+    .filled_by(16, k => table.color(412 + F64(k % 4), 59 + F64(k / 4)))
+    .count(color => color.g < 135)
+}
+
 test "the chef serves a guest, whose spoon digs in, and the next order comes" {
   set_time_limit(240s)
   tab = open_restaurant()
@@ -171,6 +178,7 @@ test "the chef serves a guest, whose spoon digs in, and the next order comes" {
   wait(3250ms)
   table = look(tab, 422, 73, 72)
   expect is_yellow(table.color(430, 80)) and is_brown(table.color(422, 64))
+  expect dark_pockets(table) == 0
   expect table.color(402, 69).g > table.color(402, 69).r
 
   wait_for_advice(tab, "9 of 9 stars")
@@ -184,4 +192,47 @@ test "the chef serves a guest, whose spoon digs in, and the next order comes" {
   expect tab.texts(css("#tally")) == ["★ 9 of 45"]
   skip(tab, 3s)
   expect look(tab, -10, 78, 68).color(0, 53).g < 70
+}
+
+test "dragging the dish hard into a door bursts its pockets, and the guest notices" {
+  set_time_limit(240s)
+  tab = open_restaurant()
+  tab.click("Watch the chef")
+  wait_for_advice(tab, "Now!")
+  oven = look(tab, 122, 66, 58)
+  oven.point_at(122, 68)
+  tab.pointer_down()
+  skip(tab, 2500ms)
+  oven.point_at(175, 68)
+  wait_for_advice(tab, "Ouch!")
+  wait_for_advice(tab, "of 9 stars")
+  table = look(tab, 422, 73, 72)
+  expect dark_pockets(table) >= 3
+  expect tab.texts(css("#review q"))[0] != "It towers!"
+}
+
+test "the batter is still there after the GPU is lost" {
+  set_time_limit(120s)
+  tab = open_restaurant()
+  tab.click("Fold once")
+  wait(1s)
+  folded = readings(tab)
+  tab.lose_gpu(missing_for: 1s)
+  wait(5s)
+  expect readings(tab) == folded and folded[0] != "27%"
+  expect is_yellow(look(tab, -10, 78, 68).color(-7, 52))
+}
+
+test "the page fits a phone" {
+  set_time_limit(120s)
+  tab = open_restaurant()
+  tab.resize(390, 780)
+  tab.click("Fill the dish")
+  tab.click("Pour")
+  wait(3s)
+  tab.click("Into the oven")
+  expect not tab.overflows_horizontally(css("header"))
+    and not tab.overflows_horizontally(css("footer"))
+  water = tab.bounding_box(css("#water"))
+  expect water.y + water.height <= 780
 }

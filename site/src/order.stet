@@ -165,8 +165,8 @@ fn Order.pour(edit self, is_tipping: Bool) {
 fn Order.carry(edit self, controls: Controls) -> Jolt? {
   if abs(@tray.at.x - @guest.table_x()) < 24 {
     @begin(:tasting)
-    haste = @tray.velocity.length() - tray.walking_speed - 10
-    return if haste > 0 { Jolt { force: haste * 4, cause: :landing } } else { none }
+    if not @tray.is_running() { return none }
+    return Jolt { force: @tray.haste() * 4, cause: :landing }
   }
 
   var wanted = controls.steering

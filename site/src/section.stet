@@ -37,9 +37,9 @@ pub fn patches(dish: Souffle, slosh: F32) -> List<Patch> {
     offset = vec2(random(3 * index), random(3 * index + 1)) - 0.5
     laid.push(Patch {
       top: bottom + height,
-      doneness: doneness_of(here),
+      doneness: Doneness { ..doneness_of(here), browning: browning_near(dish.cells, index) },
       center: vec2(x + offset.x * 0.7, bottom + height * (0.5 + offset.y * 0.7)),
-      radii: pocket_radii(here) * (0.55 + 0.75 * random(3 * index + 2).powi(2)),
+      radii: pocket_radii(here) * (0.45 + 0.8 * random(3 * index + 2).powi(3)),
       steam: saturate(F32(here.steam) / 1000),
       is_burst: here.is_burst,
       is_open: open[index],
@@ -75,7 +75,7 @@ fn drawn_heights(cells: [Cell]) -> List<F32> {
       dome = 1.0 / 3 - ((F32(column) + 0.5) / half_width - 1).powi(2)
       own_height = near(row, column, c => c.height()) - height
       own_sag = near(row, column, c => c.widest - c.pocket) - sag
-      heights.push((height + 0.27 * swelling * dome + 0.2 * own_height - 0.8 * own_sag) / 1000)
+      heights.push((height + 0.2 * swelling * dome + 0.2 * own_height - 0.55 * own_sag) / 1000)
     }
   }
 
@@ -95,6 +95,18 @@ fn near(row: [Cell], column: Size, value: fn(Cell) -> Int) -> F32 {
   F32(total) / 16
 }
 
+// Only the outermost cells brown, but their color soaks into the cells that they touch.
+fn browning_near(cells: [Cell], index: Size) -> F32 {
+  var most = cells[index].browning
+  for other in [index - 1, index + 1, index + columns] {
+    if 0 <= other < cells.size and grid.are_neighbors(index, other) {
+      most = max(most, cells[other].browning * 3 / 5)
+    }
+  }
+
+  F32(most) / measures.golden
+}
+
 fn pocket_radii(of: Cell) -> Vec2 {
   size = F32(max(of.pocket, 1)) / 1000
   vec2(0.46, 0.4 + 0.17 * size) * sqrt(size)
@@ -104,7 +116,6 @@ fn doneness_of(of: Cell) -> Doneness {
   Doneness {
     cooked: saturate(F32(of.hottest - cell.creamy_temperature) / (6 * degree) + 0.5),
     set: if of.is_set { 1 } else { F32(of.firmness()) / 250 },
-    browning: F32(of.browning) / measures.golden,
     degrees: F32(of.temperature) / degree,
   }
 }

@@ -128,8 +128,13 @@ fn Picture.batter_at(self, seen_at: Vec2, blur: F32) -> Rgba {
     @flesh(doneness, grain, depth, at.y)
   }
 
-  @with_pockets(flesh, at, place, smoothstep(0.3, 1.1, depth), blur).opaque()
-    * coverage(-depth, blur)
+  @with_pockets(
+    flesh,
+    at,
+    place,
+    smoothstep(0.6, 2.6, depth) * (1 - 0.6 * doneness.cooked * (1 - doneness.set)),
+    blur,
+  ).opaque() * coverage(-depth, blur)
 }
 
 // The level of the top of the cells at a place in the grid, which runs from 0 to 1 each way.
@@ -167,9 +172,9 @@ fn Picture.flesh(self, doneness: Doneness, grain: Vec2, depth: F32, y: F32) -> R
   inside = paler(@base, 0.36 + pore * 0.14).mix(cream, doneness.cooked).mix(crumb, doneness.set)
 
   // The crust shades into the crumb, and is darkest at its skin.
-  skin = smoothstep(1.6, 0, min(depth, y))
+  skin = smoothstep(2.2, 0, min(depth, y))
   browning = doneness.browning * (0.5 + 0.65 * skin) * (0.8 + 0.4 * noise(grain * 0.9))
-  inside.mix(@crust, 1 - (browning * -2.4).exp()).mix(charcoal, smoothstep(1.1, 3, browning))
+  inside.mix(@crust, 1 - (browning * -2.4).exp()).mix(charcoal, smoothstep(1.3, 3.2, browning))
     * (1 - 0.35 * smoothstep(0.4, 0, depth))
 }
 
@@ -199,18 +204,20 @@ fn Picture.with_pockets(self, flesh: Rgb, at: Vec2, place: Vec2, strength: F32, 
     }
   }
 
-  shadow = flesh * rgb(0.6, 0.42, 0.3).mix(rgb(0.3, 0.16, 0.1), openness)
-  flesh.mix(color.mix(shadow, coverage(cave, blur + 0.06)), 0.35 + 0.65 * strength)
+  shadow = flesh * rgb(0.55, 0.32, 0.2).mix(rgb(0.28, 0.12, 0.07), openness)
+  flesh
+    .mix(color, 0.15 + 0.85 * strength)
+    .mix(shadow, coverage(cave, blur + 0.06) * (0.55 + 0.45 * strength))
 }
 
 fn cave_distance(at: Vec2, patch: Patch, beside: Patch, above: Patch) -> F32 {
-  var distance = oval_distance(at - patch.center, patch.radii * 0.85)
+  var distance = oval_distance(at - patch.center, patch.radii * 1.1)
   if beside.is_burst {
-    distance = min(distance, line_distance(at, patch.center, beside.center) - 0.04)
+    distance = min(distance, line_distance(at, patch.center, beside.center) - 0.08)
   }
 
   if above.is_burst {
-    distance = min(distance, line_distance(at, patch.center, above.center) - 0.04)
+    distance = min(distance, line_distance(at, patch.center, above.center) - 0.08)
   }
 
   distance
@@ -219,7 +226,7 @@ fn cave_distance(at: Vec2, patch: Patch, beside: Patch, above: Patch) -> F32 {
 fn with_bubble(under: Rgb, flesh: Rgb, at: Vec2, radii: Vec2, steam: F32, blur: F32) -> Rgb {
   inside = at / radii
   hollow = (flesh * rgb(0.72, 0.58, 0.45)).mix(
-    flesh.mix(white, 0.04 + steam * 0.42),
+    paler(flesh, 0.1 + steam * 0.55 * flesh.r),
     smoothstep(1.15, 0.6, (inside - vec2(0.15, -0.25)).length()),
   )
   under.mix(hollow, coverage(oval_distance(at, radii), blur))

@@ -43,7 +43,7 @@ pub fn pose_of(order: Order) -> Pose {
     .mix(waiting.spoon, lowered)
   grip = (resting_hand - waiting.spoon)
     .mix(handle, raised)
-    .mix(vec2(12, -7), lifted)
+    .mix(vec2(13, -4), lifted)
     .mix(vec2(-8, -10), carried)
     .mix(resting_hand - waiting.spoon, lowered)
   Pose {
@@ -56,7 +56,7 @@ pub fn pose_of(order: Order) -> Pose {
       Spoonful {
         tip,
         moved: spoon - pit,
-        size: 1 - eaten,
+        size: (1 - eaten) * (1 - 0.25 * lifted),
         ooze: smoothstep(1, 5, time) * min(softness, 1.4),
       }
     },
@@ -74,7 +74,8 @@ pub fn spoon(pose: Pose, table_x: F32) -> List<Shape> {
   )
 }
 
-// It's marked in centimeters from the rim, and is green where a soufflé earns three stars.
+// It's marked in centimeters from the rim, and is green where a soufflé earns three stars. A red
+// mark keeps the height that was judged, since the soufflé goes on sinking.
 pub fn ruler(order: Order) -> List<Shape> {
   if order.stage != :tasting { return [] }
   fine = F32(guests.fine_rise) / 5
@@ -84,6 +85,10 @@ pub fn ruler(order: Order) -> List<Shape> {
   ]
   for k in 0..=7 {
     shapes.push(box(0.6, F32(k) * 2, 1.6, 0.25, 0x2a1814, rounding: 0).finished(:flat))
+  }
+
+  if order.verdict is some(verdict) {
+    shapes.push(box(0.8, F32(verdict.found.rise) / 5 - 0.4, 5.5, 0.8, 0xe02a1e))
   }
 
   alpha = smoothstep(0.6, 1.1, order.stage_time())

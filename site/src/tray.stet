@@ -30,6 +30,11 @@ pub fn Tray.new(at: Vec2) -> Tray { Tray { at } }
 // The part of the soufflé that stands above the rim, and feels the drafts.
 pub fn Tray.crown(self) -> Vec2 { @at + vec2(0, 20) }
 
+// How much faster than a brisk walk the dish is going.
+pub fn Tray.haste(self) -> F32 { max(abs(@velocity.x) - walking_speed - 10, 0) }
+
+pub fn Tray.is_running(self) -> Bool { @haste() > 0 }
+
 // Moves for one short step, gathering speed toward the `wanted` velocity.
 pub fn Tray.carry(edit self, wanted: Vec2, doors: [Door], seconds: F32) -> Jolt? {
   from = @at
@@ -90,7 +95,6 @@ fn Tray.meet(edit self, door: Door) -> Jolt? {
 }
 
 fn Tray.footfall(self, from: Vec2) -> Jolt? {
-  haste = abs(@velocity.x) - walking_speed - 10
-  if haste <= 0 or floor(from.x / plan.stride) == floor(@at.x / plan.stride) { return none }
-  Jolt { force: haste * 0.45, cause: :footfall }
+  if not @is_running() or floor(from.x / plan.stride) == floor(@at.x / plan.stride) { return none }
+  Jolt { force: @haste() * 0.45, cause: :footfall }
 }

@@ -1,0 +1,53 @@
+fn run_until(edit world: World, is_done: fn(World) -> Bool) {
+  for _ in 0..600 * 60 {
+    if is_done(world) { return }
+    world.step()
+  }
+
+  panic("it didn't happen in ten minutes")
+}
+
+test "an evening adds up its five guests' stars, and then starts afresh" {
+  set_time_limit(120s)
+  var world = World()
+  world.is_demo = true
+  run_until(edit world, now => now.stars_from(:critic) is not none)
+  expect world.stars_tonight() == 45
+  world.next_guest()
+  expect world.order.guest == :odile and world.stars_tonight() == 0
+}
+
+test "trying again gives the stars back, and nobody is skipped unfed" {
+  set_time_limit(60s)
+  var world = World()
+  world.is_demo = true
+  run_until(edit world, now => now.stars_tonight() > 0)
+  world.start_again()
+  world.next_guest()
+  expect world.order.guest == :odile and world.stars_tonight() == 0
+}
+
+type Move = press(x: u8, y: u8) | release | fill | pour | bake | take_out | watch
+
+test "whatever the player does, the dish stays in the restaurant" (moves: [Move; 10]) {
+  set_time_limit(120s)
+  var world = World()
+  world.order.start_filling()
+  world.order.toggle_pouring()
+  run_until(edit world, now => now.order.can_bake())
+  for move in moves {
+    match move {
+      :press(x, y) => world.pointer = vec2(F32(x), F32(y)) / 128 - 0.5
+      :release => world.pointer = none
+      :fill => world.order.start_filling()
+      :pour => world.order.toggle_pouring()
+      :bake => world.order.bake()
+      :take_out => world.order.take_out()
+      :watch => world.is_demo = not world.is_demo
+    }
+
+    for _ in 0..40 { world.step() }
+    at = world.order.tray.at
+    expect 20 < at.x < plan.far_wall and 20 < at.y < 92
+  }
+}
