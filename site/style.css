@@ -49,5 +49,7 @@ footer { display: grid; grid-template-columns: 13.5rem 1fr minmax(19rem, 26rem);
 }
 
 @media (max-width: 36rem) {
-  footer { grid-template: auto 5.9rem 1fr / minmax(0, 1fr); height: 16rem; }
+  footer { grid-template: auto 5.9rem 1fr / minmax(0, 1fr); height: 15.5rem; }
+  header button { padding-inline: 0.35rem; }
+  #tally { margin-left: 0.4rem; }
 }

@@ -22,8 +22,7 @@ pub fn hint(order: Order, found: Measures) -> Str {
     :filling if order.souffle.rows() >= 12 => "That's plenty. Drag the dish into the oven."
     :filling => "Press and hold to pour. A full dish rises higher, but cooks more slowly."
     :baking if found.crust > 135 => "It's scorching! Grab the dish and go."
-    :baking if found.soft <= order.guest.soft_at_oven() + 2 =>
-      "Now! Grab the dish. It will go on setting as you walk."
+    :baking if order.is_done() => "Now! Grab the dish. It will go on setting as you walk."
     :baking => "A fierce oven browns the top first. A slow one sets the middle first."
     :carrying if found.raw == 100 => "It's still raw. Let go of it in the oven."
     :carrying if order.tray.stagger > 0 => "Ouch! Wait for the door to swing clear."

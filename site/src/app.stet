@@ -6,6 +6,7 @@ import shading { vec2 }
 import ./order
 import ./panel { Panel, TopBar }
 import ./scene
+import ./sound
 import ./tray
 import ./world { World }
 
@@ -51,6 +52,7 @@ task play {
       unspent -= step_seconds
     }
 
+    if @world.cue.take() is some(cue) { sound.play(cue) }
     scene.draw(@world, canvas)
   }
 }
@@ -73,6 +75,11 @@ fn key_axis(less: Str, more: Str) -> F32 {
   }
 }
 
+fn press_key(key: Str) {
+  sound.wake()
+  _ = @held_keys.add(key)
+}
+
 fn press_at(event: PointerEvent) {
   @world.is_demo = false
   @world.pointer = vec2(F32(event.x / max(event.width, 1.0)), F32(event.y / max(event.height, 1.0)))
@@ -81,7 +88,8 @@ fn press_at(event: PointerEvent) {
 view Page() {
   <main
     class="dark"
-    on.keydown={_ = @held_keys.add(event.key)}
+    on.pointerup={sound.wake()}
+    on.keydown={press_key(event.key)}
     on.keyup={_ = @held_keys.swap_remove(event.key)}
   >
     <TopBar world={edit @world}/>

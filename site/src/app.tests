@@ -60,7 +60,7 @@ test "the bowl shows whites on the base, and the spatula follows a drag" {
   set_time_limit(120s)
   tab = open_restaurant()
   expect tab.texts(css("#ticket > *"))
-    == ["Table 1 · Madame Odile", "Gruyère", "Tall, golden and creamy"]
+    == ["Table 1 · Madame Odile", "Gruyère", "46 mm, golden, creamy"]
   expect readings(tab) == ["27%", "0%"]
   shot = look(tab, -10, 78, 68)
   expect is_white(shot.color(8, 63.5)) and is_yellow(shot.color(0, 53))
@@ -188,7 +188,7 @@ test "the chef serves a guest, whose spoon digs in, and the next order comes" {
 
   tab.click("Next guest")
   expect tab.texts(css("#ticket > *"))
-    == ["Table 2 · The Colonel", "Chocolate", "Tall, golden and molten"]
+    == ["Table 2 · The Colonel", "Chocolate", "40 mm, golden, molten"]
   expect tab.texts(css("#tally")) == ["★ 9 of 45"]
   skip(tab, 3s)
   expect look(tab, -10, 78, 68).color(0, 53).g < 70

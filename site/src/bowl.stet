@@ -51,7 +51,8 @@ pub fn fold_path(turn: F32) -> Vec2 {
 }
 
 pub fn Bowl.move_spatula(edit self, toward: Vec2, seconds: F32) {
-  to = @spatula.mix(within_reach(toward), saturate(seconds * 25))
+  gap = within_reach(toward) - @spatula
+  to = @spatula + gap.normalize_or_zero() * min(gap.length() * 25, 2 * gentle_speed) * seconds
   @speed = mix(@speed, (to - @spatula).length() / seconds, 0.2)
   @spatula = to
   if to.y > surface { @carried = 1 }
@@ -106,7 +107,7 @@ fn Bowl.stir(edit self, stroke: Vec2) {
     @whites_at(at - flow_at(at, @stirred_from, stroke))
   })
 
-  @work += 1 + min((max(@speed - gentle_speed, 0) / 50).powi(2), 4)
+  @work += 1 + min((max(@speed - gentle_speed, 0) / 50).powi(2), 6)
   @air += (most_air - @air) * 0.028 * @carried
   @air = min(@air, max(most_air - max(@work - patience, 0) * 0.35, 60))
   @carried *= 0.93

@@ -10,13 +10,14 @@ pub table Middle | label: Str | soft: Int {
   just_set       | "just set" | 14
 }
 
-// They sit in this order, each further from the kitchen than the last.
-pub table Guest | label: Str        | flavor: Flavor | middle: Middle {
-  odile         | "Madame Odile"    | :cheese        | :creamy
-  colonel       | "The Colonel"     | :chocolate     | :molten
-  margot        | "Young Margot"    | :raspberry     | :creamy
-  professor     | "Professor Amadi" | :pistachio     | :just_set
-  critic        | "The Critic"      | :orange        | :creamy
+// They sit in this order, each further from the kitchen than the last. `rise` is the height that
+// they hope for, in millimeters.
+pub table Guest | label: Str        | flavor: Flavor | middle: Middle | rise: Int {
+  odile         | "Madame Odile"    | :cheese        | :creamy        | 46
+  colonel       | "The Colonel"     | :chocolate     | :molten        | 40
+  margot        | "Young Margot"    | :raspberry     | :creamy        | 38
+  professor     | "Professor Amadi" | :pistachio     | :just_set      | 42
+  critic        | "The Critic"      | :orange        | :creamy        | 34
 }
 
 pub fn Guest.is_last(self) -> Bool { Int(self) == Guest.all.size - 1 }
@@ -27,7 +28,6 @@ pub fn Guest.table_x(self) -> F32 { plan.tables[Int(self)] }
 pub fn Guest.soft_at_oven(self) -> Int { @middle.soft + min(13 + 3 * Int(self), 21) }
 
 // What earns three stars.
-pub const fine_rise = 32
 pub const crust_leeway = 28
 pub const middle_leeway = 9
 
@@ -37,19 +37,19 @@ pub data Verdict { found: Measures, height: Mark, crust: Mark, middle: Mark }
 
 pub fn Verdict.stars(self) -> Int { @height.stars + @crust.stars + @middle.stars }
 
-pub fn judge(found: Measures, wanted: Middle) -> Verdict {
+pub fn judge(found: Measures, guest: Guest) -> Verdict {
   Verdict {
     found,
-    height: judge_height(found.rise),
+    height: judge_height(found.rise, guest.rise),
     crust: judge_crust(found.crust),
-    middle: judge_middle(found, wanted),
+    middle: judge_middle(found, guest.middle),
   }
 }
 
-fn judge_height(rise: Int) -> Mark {
-  if rise >= fine_rise { return Mark { stars: 3, remark: "It towers!" } }
-  if rise >= 22 { return Mark { stars: 2, remark: "A decent rise." } }
-  if rise >= 8 { return Mark { stars: 1, remark: "It looks tired." } }
+fn judge_height(rise: Int, hoped: Int) -> Mark {
+  if rise >= hoped { return Mark { stars: 3, remark: "It towers!" } }
+  if rise >= hoped * 3 / 4 { return Mark { stars: 2, remark: "A decent rise." } }
+  if rise >= hoped / 3 { return Mark { stars: 1, remark: "It looks tired." } }
   Mark { stars: 0, remark: "I didn't order an omelette." }
 }
 

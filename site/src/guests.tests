@@ -1,22 +1,22 @@
-fn stars_given(found: Measures, wanted: Middle = :creamy) -> (Int, Int, Int) {
-  verdict = judge(found, wanted)
+fn stars_given(found: Measures) -> (Int, Int, Int) {
+  verdict = judge(found, :odile)
   (verdict.height.stars, verdict.crust.stars, verdict.middle.stars)
 }
 
 test "full marks reach to the edges of what was ordered, and no further" {
-  expect stars_given(Measures { rise: 32, crust: 72, soft: 39, raw: 3 }) == (3, 3, 3)
+  expect stars_given(Measures { rise: 46, crust: 72, soft: 39, raw: 3 }) == (3, 3, 3)
   expect stars_given(Measures { rise: 60, crust: 128, soft: 21, raw: 0 }) == (3, 3, 3)
-  expect stars_given(Measures { rise: 31, crust: 71, soft: 40, raw: 0 }) == (2, 2, 2)
+  expect stars_given(Measures { rise: 45, crust: 71, soft: 40, raw: 0 }) == (2, 2, 2)
 }
 
 test "raw batter and a cinder get nothing" {
   expect stars_given(Measures { rise: -5 }) == (0, 0, 0)
-  cinder = judge(Measures { rise: 5, crust: 900, soft: 0, raw: 0 }, :molten)
+  cinder = judge(Measures { rise: 5, crust: 900, soft: 0, raw: 0 }, :colonel)
   expect cinder.stars() == 0 and cinder.crust.remark == "Is this coal?"
 }
 
 test "one guest's perfect middle is another's soup" {
   found = Measures { rise: 40, crust: 100, soft: 42, raw: 0 }
-  expect judge(found, :molten).stars() == 9
-  expect judge(found, :just_set).middle == Mark { stars: 0, remark: "More of a soup." }
+  expect judge(found, :colonel).stars() == 9
+  expect judge(found, :professor).middle == Mark { stars: 0, remark: "More of a soup." }
 }

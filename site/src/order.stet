@@ -68,6 +68,12 @@ pub fn Order.spoken_verdict(self) -> Verdict? {
   if @stage_time() >= verdict_time { @verdict } else { none }
 }
 
+// Whether it's time to take the dish out. This comes a little early, to give the player time to
+// act.
+pub fn Order.is_done(self) -> Bool {
+  @stage == :baking and measure(@souffle).soft <= @guest.soft_at_oven() + 2
+}
+
 pub fn Order.can_bake(self) -> Bool {
   (@stage == :filling and @souffle.rows() >= fewest_rows) or (@stage == :carrying and @is_at_oven())
 }
@@ -177,7 +183,7 @@ fn Order.carry(edit self, controls: Controls) -> Jolt? {
 fn Order.taste(edit self) {
   @tray.glide(vec2(@guest.table_x(), plan.table_top), step_seconds)
   if @verdict is none and @stage_time() >= spoon_time {
-    @verdict = guests.judge(measure(@souffle), @guest.middle)
+    @verdict = guests.judge(measure(@souffle), @guest)
     @souffle.pierce()
   }
 }

@@ -7,6 +7,7 @@ import ./guests { Guest, Mark, Verdict }
 import ./measures { Measures, measure, water_in }
 import ./order { Order, coolest_oven, hottest_oven }
 import ./souffle { batch_water }
+import ./sound
 import ./world { World }
 
 pub view TopBar(edit world: World) {
@@ -32,6 +33,14 @@ pub view TopBar(edit world: World) {
     <button class="ghost small" aria-label="Fresh batter" on.click={@world.start_again()}>
       <Icon name={icons.rotate_ccw}/><span class="wide-only">"Fresh batter"</span>
     </button>
+    <button
+      class="ghost small"
+      aria-label="Sound"
+      aria-pressed={sound.is_on}
+      on.click={sound.toggle()}
+    >
+      <Icon name={if sound.is_on { icons.volume_2 } else { icons.volume_x }}/>
+    </button>
   </header>
 }
 
@@ -43,7 +52,7 @@ pub view Panel(edit world: World) {
     <div id="ticket">
       <small>"Table {Int(@guest) + 1} · {@guest.label}"</small>
       <strong>{@guest.flavor.label}</strong>
-      <span>"Tall, golden and {@guest.middle.label}"</span>
+      <span>"{@guest.rise} mm, golden, {@guest.middle.label}"</span>
     </div>
     <section id="task">
       if @world.order.spoken_verdict() is some(verdict) {
@@ -138,7 +147,7 @@ view Gauges(order: Order, found: Measures) {
           label="Height"
           reading="{found.rise} mm"
           value={found.rise}
-          from={guests.fine_rise}
+          from={order.guest.rise}
           to={70}
           most={70}
         />

@@ -2,11 +2,13 @@
 import shading { Vec2, vec2 }
 import ./camera { Camera }
 import ./chef { Chef }
+import ./cues { Cue, Heard }
 import ./demo
 import ./guests { Guest, Verdict }
 import ./order { Controls, Order, step_seconds }
 import ./plan
 import ./puffs { Puffs }
+import ./tray { Jolt }
 
 // `stars` has what each guest so far has given. `pointer` is where the pointer is held down, from
 // (0, 0) to (1, 1) across the picture.
@@ -20,6 +22,9 @@ pub type World {
   pub readonly stars: List<Int> = [],
   pub readonly chef: Chef = Chef(),
   pub readonly puffs: Puffs = Puffs(),
+  // The latest sound, until the page takes it to play.
+  pub cue: Cue? = none,
+  heard: Heard = Heard {},
   orders_taken: Int = 1,
 }
 
@@ -35,17 +40,25 @@ pub fn World.step(edit self) {
     Controls { pressed: @pointer.map(point => @camera.to_world(point)), steering: @steering }
   }
 
-  if @order.step(controls) is some(jolt) {
-    @chef.alarm = min(@chef.alarm + jolt.force / 150, 1)
-    @puffs.add_crumbs(@order.tray.crown(), jolt.force)
-  }
-
-  @chef.follow(@order)
-  @puffs.step(@order)
+  jolt = @order.step(controls)
+  @react(jolt)
   goal = framing(@order)
   @camera.center = @camera.center.mix(goal.center, step_seconds * 3.5)
   @camera.span = @camera.span.mix(goal.span, step_seconds * 3)
   if @is_demo and @order.stage == :tasting and @order.stage_time() > 10 { @next_guest() }
+}
+
+// Brings everything that's only for show up to date with the order.
+fn World.react(edit self, jolt: Jolt?) {
+  if jolt is some(felt) {
+    @chef.alarm = min(@chef.alarm + felt.force / 150, 1)
+    @puffs.add_crumbs(@order.tray.crown(), felt.force)
+  }
+
+  @chef.follow(@order)
+  @puffs.step(@order)
+  before = replace(edit @heard, cues.listen(@order))
+  if cues.between(before, @heard, jolt) is some(cue) { @cue = cue }
 }
 
 // After the last guest, a new evening begins.

@@ -27,6 +27,19 @@ test "trying again gives the stars back, and nobody is skipped unfed" {
   expect world.order.guest == :odile and world.stars_tonight() == 0
 }
 
+test "the bell rings once as it finishes baking, and the verdict is heard last" {
+  set_time_limit(60s)
+  var world = World(), heard = List<Cue>()
+  world.is_demo = true
+  while world.stars_tonight() == 0 {
+    world.step()
+    if world.cue.take() is some(cue) { heard.push(cue) }
+  }
+
+  expect heard.count(cue => cue == :bell) == 1 and heard.has(:plop) and heard.has(:pop)
+  expect heard.last() == some(Cue.applause(9))
+}
+
 type Move = press(x: u8, y: u8) | release | fill | pour | bake | take_out | watch
 
 test "whatever the player does, the dish stays in the restaurant" (moves: [Move; 10]) {
