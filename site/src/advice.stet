@@ -24,7 +24,7 @@ pub fn hint(order: Order, found: Measures) -> Str {
     :baking if found.crust > 135 => "It's scorching! Grab the dish and go."
     :baking if order.is_done() => "Now! Grab the dish. It will go on setting as you walk."
     :baking => "A fierce oven browns the top first. A slow one sets the middle first."
-    :carrying if found.raw == 100 => "It's still raw. Let go of it in the oven."
+    :carrying if order.is_unbaked() => "It's still raw. Let go of it in the oven."
     :carrying if order.tray.stagger > 0 => "Ouch! Wait for the door to swing clear."
     :carrying if order.tray.is_running() => "Not so fast! Every step is a jolt."
     :carrying if hazards.draft_at(order.tray.crown(), order.time()) > 0.4 =>

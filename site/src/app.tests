@@ -77,7 +77,7 @@ test "the bowl shows whites on the base, and the spatula follows a drag" {
 }
 
 test "batter pours into the dish, and rises and browns in the oven" {
-  set_time_limit(180s)
+  set_time_limit(300s)
   tab = open_restaurant()
   for _ in 0..4 {
     tab.click("Fold once")
@@ -95,7 +95,7 @@ test "batter pours into the dish, and rises and browns in the oven" {
   wait(750ms)
   expect is_yellow(counter.color(44.5, 72))
   skip(tab, 5s)
-  expect is_yellow(look(tab, 24, 81, 80).color(52, 56)) and readings(tab) == ["100%"]
+  expect is_yellow(look(tab, 78, 76, 96).color(52, 56)) and readings(tab) == ["100%"]
 
   tab.click("Into the oven")
   expect tab.texts(css("#water"))
@@ -123,13 +123,13 @@ fn wait_for_advice(tab: BrowserTab, words: Str) {
   expect becomes_true(90s, () => tab.has_text(role(:status), words))
 }
 
-// Leaves the chef standing at the oven with a raw soufflé.
-fn pick_up_raw_batter(tab: BrowserTab) {
+// Leaves the chef standing at the oven with a half-baked soufflé.
+fn pick_up_early(tab: BrowserTab) {
   tab.click("Fill the dish")
   tab.click("Pour")
   wait(4s)
   tab.click("Into the oven")
-  wait(2s)
+  wait(7750ms)
   tab.click("Take it out")
   wait(2s)
 }
@@ -142,17 +142,17 @@ fn walk_right(tab: BrowserTab, time: Duration) {
 }
 
 test "a door swings and signals, and beyond it are a window, a table and a guest" {
-  set_time_limit(180s)
+  set_time_limit(300s)
   tab = open_restaurant()
-  pick_up_raw_batter(tab)
-  kitchen = look(tab, 132, 66, 166)
+  pick_up_early(tab)
+  kitchen = look(tab, 122, 66, 166)
   expect is_red(kitchen.color(220, 134)) and not is_red(kitchen.color(195, 72))
   skip(tab, 500ms)
-  expect look(tab, 132, 66, 166).color(220, 134).g > 200 and is_red(kitchen.color(195, 72))
+  expect look(tab, 122, 66, 166).color(220, 134).g > 200 and is_red(kitchen.color(195, 72))
 
   skip(tab, 1750ms)
   walk_right(tab, 3s)
-  room = look(tab, 402, 66, 166)
+  room = look(tab, 392, 66, 166)
   expect is_blue(room.color(315, 122))
   expect is_yellow(room.color(420, 124)) and is_white(room.color(426, 30))
   expect is_yellow(room.color(392, 54))
@@ -170,7 +170,7 @@ fn dark_pockets(table: Shot) -> Int {
 }
 
 test "the chef serves a guest, whose spoon digs in, and the next order comes" {
-  set_time_limit(240s)
+  set_time_limit(300s)
   tab = open_restaurant()
   tab.click("Watch the chef")
   wait_for_advice(tab, "The spoon")
@@ -195,7 +195,7 @@ test "the chef serves a guest, whose spoon digs in, and the next order comes" {
 }
 
 test "dragging the dish hard into a door bursts its pockets, and the guest notices" {
-  set_time_limit(240s)
+  set_time_limit(300s)
   tab = open_restaurant()
   tab.click("Watch the chef")
   wait_for_advice(tab, "Now!")

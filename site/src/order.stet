@@ -74,6 +74,8 @@ pub fn Order.is_done(self) -> Bool {
   @stage == :baking and measure(@souffle).soft <= @guest.soft_at_oven() + 2
 }
 
+pub fn Order.is_unbaked(self) -> Bool { @souffle.cells.all(c => c.is_raw()) }
+
 pub fn Order.can_bake(self) -> Bool {
   (@stage == :filling and @souffle.rows() >= fewest_rows) or (@stage == :carrying and @is_at_oven())
 }

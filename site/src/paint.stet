@@ -1,5 +1,5 @@
 // Small tools for shaders. A distance to a shape is negative inside it.
-import shading { Rgb, Rgba, Vec2, abs, fract, random, saturate, sin, smoothstep, vec2 }
+import shading { Rgb, Rgba, Vec2, abs, fract, saturate, vec2 }
 
 pub fn box_distance(at: Vec2, half_size: Vec2, rounding: F32) -> F32 {
   outside = at.abs() - half_size + rounding

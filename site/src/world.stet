@@ -25,6 +25,8 @@ pub type World {
   // The latest sound, until the page takes it to play.
   pub cue: Cue? = none,
   heard: Heard = Heard {},
+  // What the zoom has done to the pointer's place during this drag, reversed.
+  slack: Vec2 = Vec2.zero(),
   orders_taken: Int = 1,
 }
 
@@ -37,15 +39,27 @@ pub fn World.step(edit self) {
   controls = if @is_demo {
     demo.play(edit @order)
   } else {
-    Controls { pressed: @pointer.map(point => @camera.to_world(point)), steering: @steering }
+    Controls {
+      pressed: @pointer.map(point => @camera.to_world(point) + @slack),
+      steering: @steering,
+    }
   }
 
   jolt = @order.step(controls)
   @react(jolt)
-  goal = framing(@order)
+  @move_camera()
+  if @is_demo and @order.stage == :tasting and @order.stage_time() > 10 { @next_guest() }
+}
+
+fn World.move_camera(edit self) {
+  (goal, size) = (framing(@order), @camera.size())
   @camera.center = @camera.center.mix(goal.center, step_seconds * 3.5)
   @camera.span = @camera.span.mix(goal.span, step_seconds * 3)
-  if @is_demo and @order.stage == :tasting and @order.stage_time() > 10 { @next_guest() }
+  if @pointer is some(point) {
+    @slack += (point - 0.5) * (size - @camera.size()) * vec2(1, -1)
+  } else {
+    @slack = Vec2.zero()
+  }
 }
 
 // Brings everything that's only for show up to date with the order.
@@ -83,11 +97,16 @@ pub fn World.stars_from(self, guest: Guest) -> Int? {
 pub fn World.stars_tonight(self) -> Int { Guest.all.sum(guest => @stars_from(guest) else 0) }
 
 fn framing(order: Order) -> Camera {
+  // The dish is dragged to the oven in one still view, so that the oven doesn't move as it's aimed
+  // at.
+  kitchen = Camera { center: vec2(78, 76), span: vec2(160, 96) }
   match order.stage {
+    :filling if order.can_bake() and order.tilt <= 0 => kitchen
+    :carrying if order.is_unbaked() and order.tray.at.x < 165 => kitchen
     :folding => Camera { center: vec2(-10, 78), span: vec2(84, 68) }
     :filling => Camera { center: vec2(24, 81), span: vec2(96, 80) }
     :baking => Camera { center: plan.oven_place + vec2(0, 18), span: vec2(60, 58) }
-    :carrying => Camera { center: vec2(order.tray.at.x + 10, 66), span: vec2(190, 166) }
+    :carrying => Camera { center: vec2(order.tray.at.x, 66), span: vec2(190, 166) }
     :tasting => Camera { center: vec2(order.guest.table_x() + 2, 73), span: vec2(108, 72) }
   }
 }

@@ -40,6 +40,32 @@ test "the bell rings once as it finishes baking, and the verdict is heard last" 
   expect heard.last() == some(Cue.applause(9))
 }
 
+fn wait(edit world: World, seconds: Int) {
+  for _ in 0..seconds * 60 { world.step() }
+}
+
+fn press_on(edit world: World, place: Vec2) {
+  world.pointer = (place - world.camera.center) / world.camera.size() * vec2(1, -1) + 0.5
+}
+
+test "the dish stays put under a still pointer, on the counter and as the camera leaves the oven" {
+  var world = World()
+  world.order.start_filling()
+  world.order.toggle_pouring()
+  wait(edit world, 9)
+  press_on(edit world, vec2(50, 53))
+  wait(edit world, 3)
+  expect world.order.stage == :carrying and (world.order.tray.at - plan.dish_place).length() < 1
+
+  press_on(edit world, vec2(126, 53))
+  wait(edit world, 2)
+  world.pointer = none
+  wait(edit world, 12)
+  press_on(edit world, vec2(130, 52))
+  wait(edit world, 3)
+  expect world.order.stage == :carrying and (world.order.tray.at - plan.oven_place).length() < 1
+}
+
 type Move = press(x: u8, y: u8) | release | fill | pour | bake | take_out | watch
 
 test "whatever the player does, the dish stays in the restaurant" (moves: [Move; 10]) {
