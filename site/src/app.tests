@@ -157,9 +157,12 @@ test "a door swings and signals, and beyond it are a window, a table and a guest
   expect is_yellow(room.color(420, 124)) and is_white(room.color(426, 30))
   expect is_yellow(room.color(392, 54))
 
-  // These are the chef's apron and his hat, and Madame Odile's dress.
+  // A gust lifts the curtain, and blows blue air and snow across the wallpaper.
+  expect becomes_true(7s, () => room.color(281, 76).g > 120 and room.color(272, 100).b > 85)
+
+  // These are the chef's apron and his hat, and Madame Odile's dress and her spoon.
   expect is_blue(room.color(358, 34)) and room.color(362, 111).g > 170
-  expect is_blue(room.color(467, 50))
+  expect is_blue(room.color(467, 50)) and is_white(room.color(441, 60))
 }
 
 // Counts the dark pixels in a patch of crumb by the rim, on the first table.

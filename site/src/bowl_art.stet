@@ -5,12 +5,12 @@ import shading {
   Quad, Rgb, Rgba, Vec2, abs, direction, exp, mix, noise, sin, smoothstep, srgb, vec2, white,
 }
 import ./bowl { radius }
+import ./flavor { paler }
 import ./grid
 import ./order { Order }
 import ./paint { coverage, nearest_speck, over }
 import ./plan
-import ./section_art { paler }
-import ./sketch { Shape, line, oval }
+import ./sketch { Shape, line }
 
 const copper = srgb(0xe58a4c)
 const dark_copper = srgb(0x6e2f18)

@@ -10,12 +10,12 @@ import ./guests { Guest }
 import ./guides
 import ./hazards
 import ./kitchen_art
-import ./plan
-import ./tasting
-import ./window_art
 import ./order { coolest_oven, hottest_oven }
+import ./plan
 import ./section_art { Pose }
 import ./sketch { Shape }
+import ./tasting
+import ./window_art
 import ./world { World }
 
 pub fn draw(world: World, canvas: HTMLCanvasElement) {

@@ -10,6 +10,9 @@ pub const half_width: F32 = F32(columns) / 2
 pub const rim: F32 = F32(grid.rim_height) / 1000
 pub const china_thickness: F32 = 1.3
 
+// However badly one patch sags, it mustn't be drawn inside out.
+const thinnest: F32 = 0.1
+
 // What the batter is like at one place. These are blended from cell to cell. `browning` is 1 when
 // it's golden.
 pub data Doneness { cooked: F32 = 0, set: F32 = 0, browning: F32 = 0, degrees: F32 = 0 }
@@ -75,7 +78,8 @@ fn drawn_heights(cells: [Cell]) -> List<F32> {
       dome = 1.0 / 3 - ((F32(column) + 0.5) / half_width - 1).powi(2)
       own_height = near(row, column, c => c.height()) - height
       own_sag = near(row, column, c => c.widest - c.pocket) - sag
-      heights.push((height + 0.2 * swelling * dome + 0.2 * own_height - 0.55 * own_sag) / 1000)
+      drawn = height + 0.2 * swelling * dome + 0.2 * own_height - 0.55 * own_sag
+      heights.push(max(drawn / 1000, thinnest))
     }
   }
 

@@ -5,16 +5,14 @@ import shading {
   Quad, Rgb, Rgba, Vec2, abs, cos, mix, noise, rgb, saturate, smoothstep, srgb, transparent, vec2,
   white,
 }
-import ./flavor { Flavor }
+import ./china_art { far_side_of_dish, with_cut_china }
+import ./flavor { Flavor, paler }
 import ./grid { columns }
-import ./paint { box_distance, coverage, line_distance, nearest_speck, oval_distance, over }
+import ./paint { box_distance, coverage, nearest_speck, oval_distance }
+import ./pocket_art { with_pockets }
 import ./section { Doneness, Patch, china_thickness, half_width, rim }
 import ./souffle { Souffle }
 
-pub const egg_white = srgb(0xfff6e0)
-const china = srgb(0xfbf8f2)
-const china_shadow = srgb(0x9ea4b8)
-const cobalt = srgb(0x2a4fa0)
 const charcoal = srgb(0x1a100c)
 
 // `at` is under the middle of the dish, and `lean` is how far the soufflé has swayed to the right.
@@ -84,27 +82,6 @@ fn Picture.hollow_color(self, at: Vec2, cut: F32, blur: F32) -> Rgb {
   wall.mix(paler(@base, 0.08 + 0.4 * smoothstep(0.3, 0.05, abs(pool + 0.5))), coverage(pool, blur))
 }
 
-fn far_side_of_dish(at: Vec2, blur: F32) -> Rgba {
-  across = at.x / half_width
-  flutes = cos(across * (26 + 12 * across * across)) * smoothstep(rim - 2.6, rim - 3.4, at.y)
-  color = china
-    .mix(china_shadow, saturate(0.4 + across.powi(4) * 0.4 + flutes * 0.12 + (rim - at.y) * 0.015))
-    .mix(cobalt, coverage(abs(at.y - rim + 1.4) - 0.3, blur))
-  color.opaque() * coverage(
-    box_distance(at - vec2(0, rim / 2 - 0.3), vec2(half_width + 0.5, rim / 2 + 0.3), 0),
-    blur,
-  )
-}
-
-fn with_cut_china(under: Rgba, at: Vec2, blur: F32) -> Rgba {
-  outer_size = vec2(half_width + china_thickness, (rim + china_thickness) / 2)
-  outer = box_distance(at - vec2(0, rim - outer_size.y), outer_size, 1.2)
-  hollow = box_distance(at - vec2(0, rim), vec2(half_width, rim), 0.7)
-  lip = box_distance(vec2(abs(at.x) - half_width - 1, at.y - rim + 0.7), vec2(1, 0.8), 0.6)
-  distance = min(max(outer, -hollow), lip)
-  over(under, cobalt.mix(china, coverage(distance + 0.2, blur)), coverage(distance, blur))
-}
-
 fn Picture.batter_at(self, seen_at: Vec2, blur: F32) -> Rgba {
   // Above the rim, the soufflé spreads a little and is free to sway.
   sway = @pose.lean * (max(seen_at.y - rim, 0) / 10).pow(1.4)
@@ -128,13 +105,9 @@ fn Picture.batter_at(self, seen_at: Vec2, blur: F32) -> Rgba {
     @flesh(doneness, grain, depth, at.y)
   }
 
-  @with_pockets(
-    flesh,
-    at,
-    place,
-    smoothstep(0.6, 2.6, depth) * (1 - 0.6 * doneness.cooked * (1 - doneness.set)),
-    blur,
-  ).opaque() * coverage(-depth, blur)
+  // Bubbles are faint in the crust and in the cream, so that those stand out.
+  boldness = smoothstep(0.6, 2.6, depth) * (1 - 0.6 * doneness.cooked * (1 - doneness.set))
+  with_pockets(flesh, @patches, at, place, boldness, blur).opaque() * coverage(-depth, blur)
 }
 
 // The level of the top of the cells at a place in the grid, which runs from 0 to 1 each way.
@@ -158,8 +131,8 @@ fn Picture.share_below(self, across: F32, y: F32) -> F32 {
 fn outline_distance(at: Vec2, top: F32, set: F32) -> F32 {
   shoulder = saturate((top - rim) / 5) * 2.6
   crags = (noise(at * 0.55) - 0.5) * 0.8 + (noise(at * 1.9) - 0.5) * 0.3
-  is_free = smoothstep(-2, 0, at.y - min(top, rim + 1))
-  box_distance(at, vec2(half_width + 0.2, top), shoulder) + crags * is_free * (0.2 + 0.8 * set)
+  freedom = smoothstep(-2, 0, at.y - min(top, rim + 1))
+  box_distance(at, vec2(half_width + 0.2, top), shoulder) + crags * freedom * (0.2 + 0.8 * set)
 }
 
 // Raw batter is dull, cream is rich and glossy, and set crumb is pale and spongy.
@@ -176,60 +149,6 @@ fn Picture.flesh(self, doneness: Doneness, grain: Vec2, depth: F32, y: F32) -> R
   browning = doneness.browning * (0.5 + 0.65 * skin) * (0.8 + 0.4 * noise(grain * 0.9))
   inside.mix(@crust, 1 - (browning * -2.4).exp()).mix(charcoal, smoothstep(1.3, 3.2, browning))
     * (1 - 0.35 * smoothstep(0.4, 0, depth))
-}
-
-// The base with this much egg white in it. Mixing the roots keeps a dark base from turning gray.
-pub fn paler(base: Rgb, whites: F32) -> Rgb {
-  root = base.map(x => x.sqrt().sqrt()).mix(egg_white.map(x => x.sqrt().sqrt()), whites)
-  root * root * root * root
-}
-
-// A whole pocket is a bubble, bright with steam. Burst ones are dark, and joined by their cracks.
-fn Picture.with_pockets(self, flesh: Rgb, at: Vec2, place: Vec2, strength: F32, blur: F32) -> Rgb {
-  column = (place.x * columns).to_int_clamped(0, columns - 1)
-  row = (place.y * @rows).to_int_clamped(0, grid.most_rows - 1)
-  ragged = at + (vec2(noise(at * 2.2), noise(at * 2.2 + 9)) - 0.5) * 0.45
-  var color = flesh, cave: F32 = 9, openness: F32 = 0
-  for y in row - 1..=row + 1 {
-    for x in column - 1..=column + 1 {
-      patch = @patches.at(x, y)
-      if patch.is_burst {
-        distance = cave_distance(ragged, patch, @patches.at(x + 1, y), @patches.at(x, y + 1))
-        if distance < cave {
-          (cave, openness) = (distance, if patch.is_open { 1 } else { 0 })
-        }
-      } else {
-        color = with_bubble(color, flesh, at - patch.center, patch.radii, patch.steam, blur)
-      }
-    }
-  }
-
-  shadow = flesh * rgb(0.55, 0.32, 0.2).mix(rgb(0.28, 0.12, 0.07), openness)
-  flesh
-    .mix(color, 0.15 + 0.85 * strength)
-    .mix(shadow, coverage(cave, blur + 0.06) * (0.55 + 0.45 * strength))
-}
-
-fn cave_distance(at: Vec2, patch: Patch, beside: Patch, above: Patch) -> F32 {
-  var distance = oval_distance(at - patch.center, patch.radii * 1.1)
-  if beside.is_burst {
-    distance = min(distance, line_distance(at, patch.center, beside.center) - 0.08)
-  }
-
-  if above.is_burst {
-    distance = min(distance, line_distance(at, patch.center, above.center) - 0.08)
-  }
-
-  distance
-}
-
-fn with_bubble(under: Rgb, flesh: Rgb, at: Vec2, radii: Vec2, steam: F32, blur: F32) -> Rgb {
-  inside = at / radii
-  hollow = (flesh * rgb(0.72, 0.58, 0.45)).mix(
-    paler(flesh, 0.1 + steam * 0.55 * flesh.r),
-    smoothstep(1.15, 0.6, (inside - vec2(0.15, -0.25)).length()),
-  )
-  under.mix(hollow, coverage(oval_distance(at, radii), blur))
 }
 
 // Blue is cold, and the bright line is where egg begins to set.

@@ -1,7 +1,7 @@
 // Furniture and people are collages of boxes, ovals and glows, which one shader paints.
 import gpu
 import graphics as g
-import shading { Quad, Rgb, Rgba, Vec2, direction, saturate, smoothstep, srgb, vec2, white }
+import shading { Quad, Rgb, Rgba, Vec2, direction, saturate, smoothstep, srgb, vec2 }
 import ./light { light_at }
 import ./paint { box_distance, coverage, oval_distance }
 

@@ -4,7 +4,7 @@ import ./camera { Camera }
 import ./chef { Chef }
 import ./cues { Cue, Heard }
 import ./demo
-import ./guests { Guest, Verdict }
+import ./guests { Guest }
 import ./order { Controls, Order, step_seconds }
 import ./plan
 import ./puffs { Puffs }
