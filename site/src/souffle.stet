@@ -17,6 +17,8 @@ pub type Souffle { pub readonly cells: List<Cell>, pub readonly in_bowl: Size }
   claim @cells.sum(c => c.water()) + @in_bowl * water_per_cell == batch_water
   // A cell is set just when it has had enough time hot.
   claim every c in @cells { c.is_set == (c.ticks_hot >= ticks_to_set) }
+  // Every row is full, so the last one is the whole surface.
+  claim @cells.size % columns == 0
 
 pub fn Souffle.new() -> Souffle { Souffle { cells: [], in_bowl: cell_count } }
 
@@ -129,6 +131,8 @@ fn even_out(edit cells: List<Cell>, a: Size, b: Size) {
 }
 
 fn vent(edit cells: List<Cell>) {
+  proved require cells.size % columns == 0
+
   claim burst_pockets(cells) == burst_pockets(old cells)
   claim every i in 0..cells.size {
     cells[i] == (old cells)[i] or vents.has_open_path(burst_pockets(old cells), i)

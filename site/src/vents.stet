@@ -1,5 +1,5 @@
 // Finds the pockets that have an open path to the air.
-import ./grid { are_neighbors, columns, is_on_top }
+import ./grid { are_neighbors, columns, is_in_last_row, is_on_top, share_a_wall }
 
 // Whether a chain of burst pockets, each beside the last, leads from this one to the top in
 // `steps` steps.
@@ -7,9 +7,9 @@ pub spec fn reaches_air(burst: [Bool], index: Size, steps: Int) -> Bool {
   decreases steps
 
   if index >= burst.size or not burst[index] { return false }
-  if steps <= 0 { return is_on_top(index, burst.size) }
+  if steps <= 0 { return is_in_last_row(index, burst.size) }
   any next in 0..burst.size {
-    are_neighbors(index, next) and reaches_air(burst, next, steps - 1)
+    share_a_wall(index, next) and reaches_air(burst, next, steps - 1)
   }
 }
 
@@ -20,6 +20,8 @@ pub spec fn has_open_path(burst: [Bool], index: Size) -> Bool {
 // For each pocket, how many steps its gas takes to reach the top, or none if it's sealed in. The
 // search spreads inward from the surface.
 pub fn steps_to_air(burst: [Bool]) -> List<Size?> {
+  require burst.size % columns == 0
+
   claim result.size == burst.size
   claim every i in 0..burst.size {
     if result[i] is some(steps) { reaches_air(burst, i, steps) }
