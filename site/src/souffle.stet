@@ -49,6 +49,11 @@ pub fn Souffle.tick(edit self, climate: Climate) {
     has_kept_its_gas((old @cells)[i], @cells[i]) or vents.has_open_path(burst_pockets(@cells), i)
   }
 
+  // A pocket that has such a path does vent.
+  claim every i in 0..@cells.size {
+    if vents.has_open_path(burst_pockets(@cells), i) { has_vented((old @cells)[i], @cells[i]) }
+  }
+
   // A pocket that's still whole hasn't passed any water to its neighbors either.
   claim every i in 0..@cells.size {
     @cells[i].is_burst or @cells[i].water() == (old @cells)[i].water()
@@ -83,6 +88,9 @@ pub fn Souffle.pierce(edit self) {
 
 // For each pocket, whether its gas can get out.
 pub fn Souffle.open_pockets(self) -> List<Bool> {
+  claim result.size == @cells.size
+  claim every i in 0..@cells.size { result[i] == vents.has_open_path(burst_pockets(@cells), i) }
+
   vents.steps_to_air(burst_pockets(@cells)).map(steps => steps is not none)
 }
 
@@ -95,6 +103,12 @@ spec fn has_cooked_one_tick(before: Cell, after: Cell) -> Bool {
 
 spec fn has_kept_its_gas(before: Cell, after: Cell) -> Bool {
   after.escaped == before.escaped and after.air == before.air
+}
+
+// It lost some air if it had any, and it only has steam left if some escaped.
+spec fn has_vented(before: Cell, after: Cell) -> Bool {
+  (before.air == 0 or after.air < before.air)
+    and (after.steam == 0 or after.escaped > before.escaped)
 }
 
 spec fn differs_only_in_wall(before: Cell, after: Cell) -> Bool {
@@ -136,6 +150,10 @@ fn vent(edit cells: List<Cell>) {
   claim burst_pockets(cells) == burst_pockets(old cells)
   claim every i in 0..cells.size {
     cells[i] == (old cells)[i] or vents.has_open_path(burst_pockets(old cells), i)
+  }
+
+  claim every i in 0..cells.size {
+    if vents.has_open_path(burst_pockets(old cells), i) { has_vented((old cells)[i], cells[i]) }
   }
 
   claim every i in 0..cells.size { cells[i].water() == (old cells)[i].water() }

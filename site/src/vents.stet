@@ -27,6 +27,8 @@ pub fn steps_to_air(burst: [Bool]) -> List<Size?> {
     if result[i] is some(steps) { reaches_air(burst, i, steps) }
   }
 
+  claim every i in 0..burst.size { (result[i] is not none) == has_open_path(burst, i) }
+
   var found: List<Size?> = List.filled(burst.size, none)
   var frontier = List<Size>()
   for index in 0..burst.size {
@@ -37,6 +39,11 @@ pub fn steps_to_air(burst: [Bool]) -> List<Size?> {
   }
 
   while frontier.pop() is some(from) {
+    invariant has_the_surface(burst, found)
+    invariant every i in 0..burst.size {
+      found[i] is none or frontier.has(i) or has_spread_from(burst, found, i)
+    }
+
     steps = found[from] else panic("only pockets that have been found join the frontier")
     for next in [from - columns, from - 1, from + 1, from + columns] {
       if 0 <= next < burst.size
@@ -49,5 +56,42 @@ pub fn steps_to_air(burst: [Bool]) -> List<Size?> {
     }
   }
 
+  prove every i in 0..burst.size {
+    every steps: Size {
+      if reaches_air(burst, i, steps) { found[i] is not none }
+    }
+  } by {
+    misses_no_path(burst, found, i, steps)
+  }
+
   found
+}
+
+spec fn has_the_surface(burst: [Bool], found: [Size?]) -> Bool {
+  found.size == burst.size and every i in 0..burst.size {
+    if burst[i] and is_in_last_row(i, burst.size) { found[i] is not none }
+  }
+}
+
+spec fn has_spread_from(burst: [Bool], found: [Size?], from: Size) -> Bool {
+  found.size == burst.size and every i in 0..burst.size {
+    if burst[i] and share_a_wall(i, from) { found[i] is not none }
+  }
+}
+
+// A search that has the surface, and can spread no further, has the far end of every path.
+proof fn misses_no_path(burst: [Bool], found: [Size?], index: Size, steps: Int) {
+  require has_the_surface(burst, found)
+  require every i in 0..burst.size { found[i] is none or has_spread_from(burst, found, i) }
+  decreases steps
+
+  claim if reaches_air(burst, index, steps) { found[index] is not none }
+
+  if steps > 0 {
+    prove every next in 0..burst.size {
+      if reaches_air(burst, next, steps - 1) { found[next] is not none }
+    } by {
+      misses_no_path(burst, found, next, steps - 1)
+    }
+  }
 }
