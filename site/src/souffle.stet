@@ -1,6 +1,7 @@
 // One batch of batter, in the bowl and then in the dish. Other modules can only change it through
 // these methods, so its rules hold whatever the player and the restaurant do.
 import random
+import ./caves { is_sealed, is_walled_in, water_held }
 import ./cell { Cell, setting_temperature, solids_per_cell, ticks_to_set, water_per_cell }
 import ./grid { are_neighbors, cell_count, columns }
 import ./heat { Climate }
@@ -54,6 +55,13 @@ pub fn Souffle.tick(edit self, climate: Climate) {
     if vents.has_open_path(burst_pockets(@cells), i) { has_vented((old @cells)[i], @cells[i]) }
   }
 
+  // A sealed cave keeps all of its water, so none can leave by way of some other pocket.
+  claim every cave: List<Bool> {
+    if is_sealed(burst_pockets(@cells), cave) {
+      water_held(@cells, cave) == water_held(old @cells, cave)
+    }
+  }
+
   // A pocket that's still whole hasn't passed any water to its neighbors either.
   claim every i in 0..@cells.size {
     @cells[i].is_burst or @cells[i].water() == (old @cells)[i].water()
@@ -61,8 +69,28 @@ pub fn Souffle.tick(edit self, climate: Climate) {
 
   warmth = heat.warmth_for(@cells, climate)
   for index in 0..@cells.size { @cells[index].tick(warmth[index]) }
+  spec cooked = @cells
   share_steam(edit @cells)
+  spec shared = @cells
   vent(edit @cells)
+
+  prove burst_pockets(cooked) == burst_pockets(@cells)
+  prove every cave: List<Bool> {
+    if is_sealed(burst_pockets(@cells), cave) {
+      water_held(@cells, cave) == water_held(old @cells, cave)
+    }
+  } by {
+    caves.holds_the_same(old @cells, cooked, cave)
+    prove every i in 0..@cells.size {
+      every steps: Size {
+        if vents.reaches_air(burst_pockets(@cells), i, steps) { not cave[i] }
+      }
+    } by {
+      caves.no_path_leaves(burst_pockets(@cells), cave, i, steps)
+    }
+
+    caves.holds_the_same(shared, @cells, cave)
+  }
 }
 
 // Shakes the dish. The top sways most, and so takes the worst of it.
@@ -120,6 +148,14 @@ spec fn differs_only_in_steam(before: Cell, after: Cell) -> Bool {
     and (before.is_burst or after.steam == before.steam)
 }
 
+spec fn has_kept_to_its_caves(before: [Cell], after: [Cell]) -> Bool {
+  every cave: List<Bool> {
+    if is_walled_in(burst_pockets(before), cave) {
+      water_held(after, cave) == water_held(before, cave)
+    }
+  }
+}
+
 fn burst_pockets(cells: [Cell]) -> List<Bool> { cells.map(c => c.is_burst) }
 
 // Burst pockets that touch are one cave, and their steam evens out.
@@ -128,8 +164,12 @@ fn share_steam(edit cells: List<Cell>) {
   claim cells.sum(c => c.water()) == (old cells).sum(c => c.water())
   claim cells.sum(c => c.solids) == (old cells).sum(c => c.solids)
   claim every i in 0..cells.size { differs_only_in_steam((old cells)[i], cells[i]) }
+  claim has_kept_to_its_caves(old cells, cells)
 
   for index in 0..cells.size {
+    invariant burst_pockets(cells) == burst_pockets(old cells)
+    invariant has_kept_to_its_caves(old cells, cells)
+
     if index % columns > 0 { even_out(edit cells, index, index - 1) }
     if index >= columns { even_out(edit cells, index, index - columns) }
   }
@@ -138,10 +178,24 @@ fn share_steam(edit cells: List<Cell>) {
 fn even_out(edit cells: List<Cell>, a: Size, b: Size) {
   proved require are_neighbors(a, b)
 
+  claim burst_pockets(cells) == burst_pockets(old cells)
+  claim has_kept_to_its_caves(old cells, cells)
+
   if not (cells[a].is_burst and cells[b].is_burst) { return }
   flow = (cells[a].steam - cells[b].steam) / 16
   cells[a].steam -= flow
+  spec halfway = cells
   cells[b].steam += flow
+
+  prove every cave: List<Bool> {
+    if is_walled_in(burst_pockets(old cells), cave) {
+      water_held(cells, cave) == water_held(old cells, cave)
+    }
+  } by {
+    prove cave[a] == cave[b]
+    caves.one_cell_changes(old cells, halfway, cave, a)
+    caves.one_cell_changes(halfway, cells, cave, b)
+  }
 }
 
 fn vent(edit cells: List<Cell>) {

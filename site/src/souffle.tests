@@ -71,6 +71,31 @@ test "a burst pocket keeps its gas until the one above it bursts too" {
   expect dish.open_pockets().count(is_open => is_open) == 2
 }
 
+test "steam doesn't cross a whole pocket to reach a hole in the crust" {
+  var dish = filled(3)
+  (sealed, hole) = (5, 2 * columns + 5)
+  for index in [sealed, hole] { dish.cells[index].is_burst = true }
+  dish = left_in(dish, heat.oven_at(60), 20)
+  expect dish.cells[hole].air == 0 and dish.cells[sealed].steam > 0
+  expect dish.cells[sealed].liquid + dish.cells[sealed].steam == 10_000
+}
+
+test "steam spreads through a sealed cave, but not past a corner or around the dish's side" {
+  // The corner cell has the most air, and so makes the most steam.
+  var dish = filled(3)
+  dish.cells[0].air = 600
+  dish = left_in(dish, heat.oven_at(60), 10)
+  cave = [0, 1, columns]
+  cracks = [2 * columns + 1, columns - 1, 2 * columns - 1, 3 * columns - 1]
+  for index in cave { dish.cells[index].is_burst = true }
+  for index in cracks { dish.cells[index].is_burst = true }
+  dish = left_in(dish, heat.oven_at(60), 20)
+
+  held = cave.map(index => dish.cells[index].liquid + dish.cells[index].steam)
+  expect held.sum() == 30_000 and held.all(water => water != 10_000)
+  expect cracks.all(index => dish.cells[index].escaped > 0)
+}
+
 test "the spoon lets the steam out of the middle" {
   var dish = baked(190, 27)
   middle = 7 * columns + 17
