@@ -8,7 +8,7 @@ import ./hazards
 import ./heat { Climate }
 import ./measures { measure }
 import ./plan
-import ./souffle { Souffle }
+import ./souffle { Souffle, has_lived_one_tick, has_only_been_handled, stays_set }
 import ./tray { Jolt, Tray }
 
 pub const steps_per_second = 60
@@ -54,6 +54,25 @@ pub type Order {
   grip: Vec2? = none,
   is_pressed: Bool = false,
   seed: Int,
+}
+  // No cell is set until the order has had 7.5 seconds.
+  claim every c in @souffle.cells { 3 * c.ticks_hot <= @steps }
+  claim @steps >= 0
+  claim every pub method { stays_set(old @souffle.cells, @souffle.cells) }
+  // No button touches the batter or its clock.
+  claim every pub method except [step] {
+    identical(@souffle, old @souffle) and @steps == old @steps
+  }
+
+// Every third step is one tick, in any stage, and the other two cook nothing.
+pub spec fn is_one_step_on(before: Order, after: Order) -> Bool {
+  (was, now) = (before.souffle.cells, after.souffle.cells)
+  after.steps == before.steps + 1
+    and if after.steps % 3 == 0 {
+      has_lived_one_tick(was, now)
+    } else {
+      has_only_been_handled(was, now)
+    }
 }
 
 pub fn Order.new(guest: Guest, oven: OvenSetting, seed: Int) -> Order {
@@ -104,6 +123,8 @@ pub fn Order.take_out(edit self) {
 
 // Returns the jolt that the soufflé took in this step, if any.
 pub fn Order.step(edit self, controls: Controls) -> Jolt? {
+  claim is_one_step_on(old self, self)
+
   @steps += 1
   @update_grip(controls.pressed)
   @pour(@stage == :filling and (@keeps_pouring or controls.pressed is not none))

@@ -46,3 +46,42 @@ test "a press beside the oven doesn't take the dish out" {
   run(edit order, 3, controls: pressing(170, 58))
   expect order.stage == :baking
 }
+
+// Runs the order, and keeps its own count of the steps that each cell begins at 80 °C or more. A
+// cell needs 450 of them to set, which is 7.5 seconds.
+fn run_timed(
+  edit order: Order,
+  edit hot_steps: [Int],
+  seconds: Int,
+  controls: Controls = Controls {},
+) {
+  for _ in 0..seconds * 60 {
+    for index, c in order.souffle.cells {
+      if c.temperature >= 80_000 { hot_steps[index] += 1 }
+    }
+
+    _ = order.step(controls)
+    expect order.souffle.cells.map(c => c.is_set) == hot_steps.map(steps => steps >= 450)
+  }
+}
+
+fn set_count(order: Order) -> Int { order.souffle.cells.count(c => c.is_set) }
+
+test "a half-baked dish that cools and goes back in the oven carries on from where it stopped" {
+  set_time_limit(60s)
+  var order = poured_for(9), hot_steps = List.filled(grid.cell_count, 0)
+  order.bake()
+  run_timed(edit order, edit hot_steps, 18)
+
+  is_by_hand = each(false, true)
+  hand = if is_by_hand { pressing(122, 58) } else { Controls {} }
+  if not is_by_hand { order.take_out() }
+  run_timed(edit order, edit hot_steps, 40, controls: hand)
+  half_baked = set_count(order)
+  expect order.stage == :carrying and order.souffle.cells.all(c => c.temperature < 80_000)
+  expect 0 < half_baked < grid.cell_count / 2 and hot_steps.any(steps => 0 < steps < 450)
+
+  if not is_by_hand { order.bake() }
+  run_timed(edit order, edit hot_steps, 40)
+  expect order.stage == :baking and set_count(order) == grid.cell_count
+}

@@ -20,6 +20,8 @@ pub type Souffle { pub readonly cells: List<Cell>, pub readonly in_bowl: Size }
   claim every c in @cells { c.is_set == (c.ticks_hot >= ticks_to_set) }
   // Every row is full, so the last one is the whole surface.
   claim @cells.size % columns == 0
+  // Only a tick can cook, cool or vent a cell, whatever methods are added later.
+  claim every method except [tick] { has_only_been_handled(old @cells, @cells) }
 
 pub fn Souffle.new() -> Souffle { Souffle { cells: [], in_bowl: cell_count } }
 
@@ -30,7 +32,9 @@ pub fn Souffle.pour_row(edit self, air: [Size; columns], seed: Int) {
   claim @cells.size == old @cells.size + (if old @in_bowl >= columns { columns } else { 0 })
   claim every i in 0..old @cells.size { @cells[i] == (old @cells)[i] }
   claim every i in old @cells.size..@cells.size {
-    @cells[i].ticks_hot == 0 and @cells[i].escaped == 0
+    @cells[i].ticks_hot == 0
+      and @cells[i].escaped == 0
+      and @cells[i].temperature == cell.room_temperature
   }
 
   if @in_bowl < columns { return }
@@ -120,6 +124,29 @@ pub fn Souffle.open_pockets(self) -> List<Bool> {
   claim every i in 0..@cells.size { result[i] == vents.has_open_path(burst_pockets(@cells), i) }
 
   vents.steps_to_air(burst_pockets(@cells)).map(steps => steps is not none)
+}
+
+// Walls may have weakened or burst, and fresh batter may have been poured on top.
+pub spec fn has_only_been_handled(before: [Cell], after: [Cell]) -> Bool {
+  has_only_fresh_added(before, after)
+    and every i in 0..before.size { differs_only_in_wall(before[i], after[i]) }
+}
+
+pub spec fn has_lived_one_tick(before: [Cell], after: [Cell]) -> Bool {
+  has_only_fresh_added(before, after)
+    and every i in 0..before.size { has_cooked_one_tick(before[i], after[i]) }
+}
+
+pub spec fn stays_set(before: [Cell], after: [Cell]) -> Bool {
+  before.size <= after.size and every i in 0..before.size {
+    if before[i].is_set { after[i].is_set }
+  }
+}
+
+spec fn has_only_fresh_added(before: [Cell], after: [Cell]) -> Bool {
+  before.size <= after.size and every i in before.size..after.size {
+    after[i].ticks_hot == 0 and after[i].solids == solids_per_cell
+  }
 }
 
 spec fn has_cooked_one_tick(before: Cell, after: Cell) -> Bool {
