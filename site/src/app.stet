@@ -3,12 +3,20 @@ import browser
 import gpu
 import graphics
 import shading { vec2 }
-import ./order
+import ./order { Order }
 import ./panel { Panel, TopBar }
 import ./scene
+import ./souffle { Souffle }
 import ./sound
 import ./tray
 import ./world { World }
+
+// Time only reaches the batter through the frame loop, so no button can give it an extra tick. A
+// new batch only comes with a new order.
+claim never uses Souffle.tick except [Order.step]
+claim never uses Order.step except [World.step]
+claim never uses World.step except [play]
+claim never uses Souffle.new except [World.new, World.start_again]
 
 const step_seconds = F64(order.step_seconds)
 

@@ -3,7 +3,7 @@ import shading { Vec2, abs, vec2 }
 import ./guests { Middle }
 import ./hazards
 import ./measures { measure }
-import ./order { Controls, Order, OvenSetting }
+import ./order { Controls, Order, OvenSetting, has_the_same_batter }
 import ./tray
 
 table oven_for(middle: Middle) -> OvenSetting {
@@ -14,6 +14,8 @@ table oven_for(middle: Middle) -> OvenSetting {
 
 // Presses whichever button is due, and returns what the chef's hands do in this step.
 pub fn play(edit order: Order) -> Controls {
+  claim has_the_same_batter(old order, order)
+
   match order.stage {
     :folding => if is_folded(order) { order.start_filling() } else { order.fold_once() }
     :filling => if order.souffle.rows() >= 13 {

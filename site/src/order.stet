@@ -64,6 +64,10 @@ pub type Order {
     identical(@souffle, old @souffle) and @steps == old @steps
   }
 
+pub spec fn has_the_same_batter(before: Order, after: Order) -> Bool {
+  identical(after.souffle, before.souffle) and after.steps == before.steps
+}
+
 // Every third step is one tick, in any stage, and the other two cook nothing.
 pub spec fn is_one_step_on(before: Order, after: Order) -> Bool {
   (was, now) = (before.souffle.cells, after.souffle.cells)

@@ -5,9 +5,10 @@ import ./chef { Chef }
 import ./cues { Cue, Heard }
 import ./demo
 import ./guests { Guest }
-import ./order { Controls, Order, step_seconds }
+import ./order { Controls, Order, is_one_step_on, step_seconds }
 import ./plan
 import ./puffs { Puffs }
+import ./souffle { stays_set }
 import ./tray { Jolt }
 
 // `stars` has what each guest so far has given. `pointer` is where the pointer is held down, from
@@ -36,6 +37,13 @@ pub fn World.new() -> World {
 }
 
 pub fn World.step(edit self) {
+  // The same soufflé moves on by one step, unless the chef has served it and takes the next order.
+  claim if @orders_taken == old @orders_taken {
+    is_one_step_on(old @order, @order) and stays_set(old @order.souffle.cells, @order.souffle.cells)
+  } else {
+    old @is_demo and has_been_served(old @order) and has_begun_afresh(old self, self)
+  }
+
   controls = if @is_demo {
     demo.play(edit @order)
   } else {
@@ -77,6 +85,12 @@ fn World.react(edit self, jolt: Jolt?) {
 
 // After the last guest, a new evening begins.
 pub fn World.next_guest(edit self) {
+  claim if (old @order.verdict) is none {
+    identical(self, old self)
+  } else {
+    has_begun_afresh(old self, self)
+  }
+
   verdict = @order.verdict else return
   @stars.push(verdict.stars())
   if @stars.size == Guest.all.size { @stars.clear() }
@@ -84,6 +98,8 @@ pub fn World.next_guest(edit self) {
 }
 
 pub fn World.start_again(edit self) {
+  claim has_begun_afresh(old self, self)
+
   @orders_taken += 1
   @order = Order(Guest.all[@stars.size], @order.oven, @orders_taken)
   (@chef, @puffs) = (Chef(), Puffs())
@@ -95,6 +111,14 @@ pub fn World.stars_from(self, guest: Guest) -> Int? {
 }
 
 pub fn World.stars_tonight(self) -> Int { Guest.all.sum(guest => @stars_from(guest) else 0) }
+
+spec fn has_been_served(order: Order) -> Bool {
+  order.stage == :tasting or order.verdict is not none
+}
+
+spec fn has_begun_afresh(before: World, after: World) -> Bool {
+  after.orders_taken == before.orders_taken + 1 and after.order.souffle.cells.is_empty()
+}
 
 fn framing(order: Order) -> Camera {
   // The dish is dragged to the oven in one still view, so that the oven doesn't move as it's aimed

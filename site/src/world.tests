@@ -68,25 +68,50 @@ test "the dish stays put under a still pointer, on the counter and as the camera
 
 type Move = press(x: u8, y: u8) | release | fill | pour | bake | take_out | watch
 
-test "whatever the player does, the dish stays in the restaurant" (moves: [Move; 10]) {
-  set_time_limit(120s)
+fn make(edit world: World, move: Move) {
+  match move {
+    :press(x, y) => world.pointer = vec2(F32(x), F32(y)) / 128 - 0.5
+    :release => world.pointer = none
+    :fill => world.order.start_filling()
+    :pour => world.order.toggle_pouring()
+    :bake => world.order.bake()
+    :take_out => world.order.take_out()
+    :watch => world.is_demo = not world.is_demo
+  }
+}
+
+fn ready_to_bake() -> World {
   var world = World()
   world.order.start_filling()
   world.order.toggle_pouring()
   run_until(edit world, now => now.order.can_bake())
-  for move in moves {
-    match move {
-      :press(x, y) => world.pointer = vec2(F32(x), F32(y)) / 128 - 0.5
-      :release => world.pointer = none
-      :fill => world.order.start_filling()
-      :pour => world.order.toggle_pouring()
-      :bake => world.order.bake()
-      :take_out => world.order.take_out()
-      :watch => world.is_demo = not world.is_demo
-    }
+  world
+}
 
+test "whatever the player does, the dish stays in the restaurant" (moves: [Move; 10]) {
+  set_time_limit(120s)
+  var world = ready_to_bake()
+  for move in moves {
+    make(edit world, move)
     for _ in 0..40 { world.step() }
     at = world.order.tray.at
     expect 20 < at.x < plan.far_wall and 20 < at.y < 92
+  }
+}
+
+// The proofs say nothing of a step that panics, so this plays on with a hot dish too.
+test "whatever the player does to a half-baked dish, its set cells stay set" (moves: [Move; 10]) {
+  set_time_limit(120s)
+  var world = ready_to_bake()
+  world.order.bake()
+  run_until(edit world, now => now.order.souffle.cells.any(c => c.is_set))
+  for move in moves {
+    before = world.order.souffle.cells
+    make(edit world, move)
+    wait(edit world, 1)
+    for index, was in before {
+      now = world.order.souffle.cells[index]
+      expect (now.is_set or not was.is_set) and 0 <= now.ticks_hot - was.ticks_hot <= 20
+    }
   }
 }
