@@ -1,4 +1,5 @@
 import test_tabs { BrowserTab, TestColor, becomes_true, css, open_blank_tab, open_tab, role, wait }
+import ./order { Controls }
 
 with test_tabs
 
@@ -132,6 +133,63 @@ fn pick_up_early(tab: BrowserTab) {
   wait(7750ms)
   tab.click("Take it out")
   wait(2s)
+}
+
+// Lets the same time pass for the page, and for an order that the test has cooked alongside it.
+fn wait_with(edit twin: Order, seconds: Int) {
+  wait(1s * seconds)
+  for _ in 0..seconds * 60 { _ = twin.step(Controls {}) }
+}
+
+data Percentages { steam: F64, escaped: F64, set: Int }
+
+// Checks the page's figures against the twin's cells, and returns them. The batch has 336 cells
+// with 10,000 of water each, so one percent is 33,600.
+fn read_figures(tab: BrowserTab, twin: Order) -> Percentages {
+  cells = twin.souffle.cells
+  steam = F64(cells.sum(c => c.steam)) / 33_600
+  escaped = F64(cells.sum(c => c.escaped)) / 33_600
+  shown = [100 - steam - escaped, steam, escaped].map(percent => percent.to_fixed(1))
+  expect tab.texts(css("#water"))[0].cut_text(" · ").1
+    == "Water {shown[0]}% liquid, {shown[1]}% steam, {shown[2]}% escaped"
+
+  set = (cells.count(c => c.is_set) * 100).ceil_div(cells.size)
+  expect readings(tab)[2] == "{set}%"
+  Percentages { steam, escaped, set }
+}
+
+test "steam condenses out of the oven, but escaped water stays gone and set egg stays set" {
+  set_time_limit(300s)
+  tab = open_restaurant()
+  var twin = Order(:odile, 185, 1)
+  for _ in 0..15 { _ = twin.step(Controls {}) }  // The page has had one frame.
+  tab.click("Fill the dish")
+  twin.start_filling()
+  tab.click("Pour")
+  twin.toggle_pouring()
+  wait_with(edit twin, 4)
+
+  tab.click("Into the oven")
+  twin.bake()
+  wait_with(edit twin, 18)
+  hot = read_figures(tab, twin)
+  expect hot.steam > hot.escaped + 0.5 and hot.escaped > 0.5
+  expect twin.souffle.in_bowl > 0  // What's left in the bowl has to count as liquid.
+
+  tab.click("Take it out")
+  twin.take_out()
+  wait_with(edit twin, 40)
+  cooled = read_figures(tab, twin)
+  expect cooled.steam < hot.steam / 2 and cooled.escaped >= hot.escaped
+  expect 0 < hot.set <= cooled.set < 100
+
+  tab.click("Into the oven")
+  twin.bake()
+  wait_with(edit twin, 1)
+  expect read_figures(tab, twin).set == cooled.set
+  wait_with(edit twin, 35)
+  dried = read_figures(tab, twin)
+  expect dried.escaped > dried.steam + 5 and dried.set == 100
 }
 
 fn walk_right(tab: BrowserTab, time: Duration) {

@@ -40,6 +40,9 @@ pub data Water { liquid: Int, steam: Int, escaped: Int }
 // Where the batch's water is now. What's still in the bowl is liquid.
 pub fn water_in(dish: Souffle) -> Water {
   claim result.liquid + result.steam + result.escaped == souffle.batch_water
+  claim result.liquid == dish.cells.sum(c => c.liquid) + dish.in_bowl * water_per_cell
+  claim result.steam == dish.cells.sum(c => c.steam)
+  claim result.escaped == dish.cells.sum(c => c.escaped)
 
   var liquid = dish.in_bowl * water_per_cell, steam = 0, escaped = 0
   for index, c in dish.cells {
