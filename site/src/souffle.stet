@@ -2,7 +2,7 @@
 // these methods, so its rules hold whatever the player and the restaurant do.
 import random
 import ./caves { is_sealed, is_walled_in, water_held }
-import ./cell { Cell, setting_temperature, solids_per_cell, ticks_to_set, water_per_cell }
+import ./cell { Cell, solids_per_cell, water_per_cell }
 import ./grid { are_neighbors, cell_count, columns }
 import ./heat { Climate }
 import ./vents
@@ -16,8 +16,9 @@ pub type Souffle { pub readonly cells: List<Cell>, pub readonly in_bowl: Size }
   // The solids never change, and all the water is liquid, steam or escaped.
   claim @cells.sum(c => c.solids) + @in_bowl * solids_per_cell == batch_solids
   claim @cells.sum(c => c.water()) + @in_bowl * water_per_cell == batch_water
-  // A cell is set just when it has had enough time hot.
-  claim every c in @cells { c.is_set == (c.ticks_hot >= ticks_to_set) }
+  // A cell is set just when it has had enough time hot. The claims spell out the 150 ticks and the
+  // 80 °C, so that a slip in the cell's constants can't move the rule with it.
+  claim every c in @cells { c.is_set == (c.ticks_hot >= 150) }
   // Every row is full, so the last one is the whole surface.
   claim @cells.size % columns == 0
   // Only a tick can cook, cool or vent a cell, whatever methods are added later.
@@ -58,6 +59,9 @@ pub fn Souffle.tick(edit self, climate: Climate) {
   claim every i in 0..@cells.size {
     if vents.has_open_path(burst_pockets(@cells), i) { has_vented((old @cells)[i], @cells[i]) }
   }
+
+  // What has left the dish never comes back.
+  claim every i in 0..@cells.size { has_regained_nothing((old @cells)[i], @cells[i]) }
 
   // A sealed cave keeps all of its water, so none can leave by way of some other pocket.
   claim every cave: List<Bool> {
@@ -152,12 +156,15 @@ spec fn has_only_fresh_added(before: [Cell], after: [Cell]) -> Bool {
 spec fn has_cooked_one_tick(before: Cell, after: Cell) -> Bool {
   after.solids == before.solids
     and (after.is_set or not before.is_set)
-    and after.ticks_hot
-      == before.ticks_hot + (if before.temperature >= setting_temperature { 1 } else { 0 })
+    and after.ticks_hot == before.ticks_hot + (if before.temperature >= 80_000 { 1 } else { 0 })
 }
 
 spec fn has_kept_its_gas(before: Cell, after: Cell) -> Bool {
   after.escaped == before.escaped and after.air == before.air
+}
+
+spec fn has_regained_nothing(before: Cell, after: Cell) -> Bool {
+  after.escaped >= before.escaped and after.air <= before.air
 }
 
 // It lost some air if it had any, and it only has steam left if some escaped.
@@ -237,6 +244,7 @@ fn vent(edit cells: List<Cell>) {
     if vents.has_open_path(burst_pockets(old cells), i) { has_vented((old cells)[i], cells[i]) }
   }
 
+  claim every i in 0..cells.size { has_regained_nothing((old cells)[i], cells[i]) }
   claim every i in 0..cells.size { cells[i].water() == (old cells)[i].water() }
   claim every i in 0..cells.size { cells[i].is_burst == (old cells)[i].is_burst }
 

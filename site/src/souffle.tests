@@ -1,4 +1,4 @@
-import ./measures { measure, water_in }
+import ./measures { Water, measure, water_in }
 
 const gale = Climate { temperature: -10_000, breeze: 400 }
 
@@ -102,4 +102,60 @@ test "the spoon lets the steam out of the middle" {
   expect dish.cells[middle].escaped == 0
   dish.pierce()
   expect left_in(dish, heat.still_room, 1).cells[middle].escaped > 0
+}
+
+test "an oven just below the setting point never sets anything" {
+  set_time_limit(60s)
+  expect baked(79, 600).cells.all(c => 78_000 < c.hottest <= 79_000 and not c.is_set)
+}
+
+test "a dish that's forgotten in the fiercest oven boils dry, and the bowl's water is left" {
+  set_time_limit(60s)
+  expect water_in(baked(250, 900)) == Water { liquid: 240_000, steam: 0, escaped: 3_120_000 }
+}
+
+// For ten seconds, no cell gets hotter than both the air and the hottest cell, except by the 0.015
+// °C that each unit of steam gives back as it condenses.
+fn watch_heat(edit dish: Souffle, climate: Climate) {
+  for _ in 0..200 {
+    before = dish.cells
+    hottest = before.map(c => c.temperature).max() else return
+    dish.tick(climate)
+    for index, c in dish.cells {
+      condensed = c.liquid - before[index].liquid
+      expect c.temperature <= max(hottest, climate.temperature) + 15 * condensed
+    }
+  }
+}
+
+test "condensing steam can take a cell just past the air's temperature" {
+  var dish = filled(1, air: 0)
+  watch_heat(edit dish, Climate { temperature: 101_000, breeze: 357 })
+  expect dish.cells[0].hottest == 101_003
+}
+
+// These cover all that the bowl, the oven and the windows can give.
+type Air = Size where it <= 1000
+type Degrees = Int where -15 <= it <= 250
+type Breeze = Int where 75 <= it <= 625
+type Treatment = pour([Air; columns]) | leave(Degrees, Breeze) | jolt(u16) | pierce
+
+test "no treatment makes it panic, or makes heat from nowhere" (treatments: [Treatment; 12]) {
+  set_time_limit(60s)
+  var dish = Souffle()
+  for treatment in treatments {
+    match treatment {
+      :pour(air) => {
+        var row: [Size; columns] = [0; columns]
+        for column, amount in air { row[column] = amount }
+        dish.pour_row(row, 1)
+      }
+      :leave(degrees, breeze) =>
+        watch_heat(edit dish, Climate { temperature: degrees * 1000, breeze })
+      :jolt(force) => dish.jolt(force)
+      :pierce => dish.pierce()
+    }
+
+    expect dish.cells.all(c => c.pocket >= 0)
+  }
 }

@@ -1,4 +1,5 @@
 // Finds the pockets that have an open path to the air.
+import ./caves
 import ./grid { are_neighbors, columns, is_in_last_row, is_on_top, share_a_wall }
 
 // Whether a chain of burst pockets, each beside the last, leads from this one to the top in
@@ -28,6 +29,9 @@ pub fn steps_to_air(burst: [Bool]) -> List<Size?> {
   }
 
   claim every i in 0..burst.size { (result[i] is not none) == has_open_path(burst, i) }
+
+  // The rest are sealed in, so the rule about sealed caves covers every pocket that has no path.
+  claim caves.is_sealed(burst, result.map(steps => steps is none))
 
   var found: List<Size?> = List.filled(burst.size, none)
   var frontier = List<Size>()
