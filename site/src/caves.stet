@@ -50,8 +50,6 @@ pub proof fn holds_the_same(before: [Cell], after: [Cell], cave: [Bool]) {
   require every i in 0..before.size { held_at(after, cave, i) == held_at(before, cave, i) }
 
   claim water_held(after, cave) == water_held(before, cave)
-
-  sum_same(range_list(0, before.size), i => held_at(after, cave, i), i => held_at(before, cave, i))
 }
 
 pub proof fn one_cell_changes(before: [Cell], after: [Cell], cave: [Bool], at: Size) {

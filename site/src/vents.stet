@@ -43,6 +43,7 @@ pub fn steps_to_air(burst: [Bool]) -> List<Size?> {
   }
 
   while frontier.pop() is some(from) {
+    // The surface is found, and each pocket that's found is either waiting or has been spread from.
     invariant has_the_surface(burst, found)
     invariant every i in 0..burst.size {
       found[i] is none or frontier.has(i) or has_spread_from(burst, found, i)
