@@ -190,7 +190,12 @@ spec fn has_kept_to_its_caves(before: [Cell], after: [Cell]) -> Bool {
   }
 }
 
-fn burst_pockets(cells: [Cell]) -> List<Bool> { cells.map(c => c.is_burst) }
+fn burst_pockets(cells: [Cell]) -> List<Bool> {
+  // The code and the claims both use this, so it has a claim of its own.
+  claim result.size == cells.size and every i, c in cells { result[i] == c.is_burst }
+
+  cells.map(c => c.is_burst)
+}
 
 // Burst pockets that touch are one cave, and their steam evens out.
 fn share_steam(edit cells: List<Cell>) {
