@@ -19,26 +19,33 @@ The buttons and the arrow keys can do each step too. *Show heat* colors the insi
 The dish holds up to 24 by 14 cells, each with one pocket, in whole numbers. These are **proved** in site/src/souffle.stet, for any climate and any jolt. No other module can change a cell in the dish.
 
 - **The solids never change,** in any cell, or in the bowl and the dish together.
-- **All the water is liquid, steam or escaped.** The three always add up to what the batch began with, and so do the totals that the page turns into percentages.
+- **All the water is liquid, steam or escaped.** The three always add up to what the batch began with, and what has escaped never comes back. Each of the three totals that the page turns into percentages is the true one, with the bowl's water counted as liquid (measures.stet).
 - **A cell sets only after enough time hot, and never unsets.** It's set exactly when it has begun 150 ticks at 80 °C or more.
-- **A pocket vents only through an open path to the air.** If steam or air leaves the dish from a pocket, a chain of burst pockets, each beside the last, joins it to the top row. A pocket that hasn't burst neither gains nor loses water.
+  - Every third step of an order is one tick, in or out of the oven, and the other two cook nothing. An order's buttons leave the batter as it was, and so does the chef when he presses them (order.stet, demo.stet).
+  - A step of the world is one step of the same order, unless the chef has served it and begins the next with an empty dish (world.stet).
+- **A pocket vents only through an open path to the air.** If steam or air leaves the dish from a pocket, a chain of burst pockets joins it to the top row. Each is one step up, down, left or right from the last, which grid.stet states apart from the code's own arithmetic.
+  - A sealed cave keeps all its water, and a pocket that hasn't burst neither gains nor loses any.
+  - The search finds every pocket that has an open path (vents.stet), and each of those does vent.
 
-The proofs are about calls that return. Overflow and indexes are checked as the program runs.
+**The compiler checks** that only the page's frame loop can make time pass for the batter, and that a new batch only comes with a new world or a new order (app.stet).
+
+**Where the proofs stop.** They're about calls that return. Overflow and indexes are checked as the program runs. They take a cell's temperature, and whether it has burst, as the cooking gives them. They follow one soufflé through time, so they wouldn't stop the page from keeping an old copy and putting it back, as an undo would. It has no such thing.
 
 These are **only tested:**
 
-- That a pocket with an open path does vent, and that the search finds every such pocket.
-- Which cells count as neighbors or as the top row, which the proof of venting takes as given.
-- The cooking: that it rises, browns, sinks faster in a draft, and falls after a jolt.
+- That heat doesn't come from nowhere, and that rough treatment or a quarter of an hour in the oven causes no panic.
+- The cooking: that it rises, browns, sinks faster in a draft, and falls after a jolt, and that steam spreads through a cave.
 - Folding, pouring, carrying, the doors and the guests' marks, and that a careful cook can earn all 45 stars.
-- The page's words, and the picture, of which the tests read some pixels on a software GPU.
+- That a half-baked dish can go back in the oven and finish, and that the page takes 60 steps a second.
+- The page's words and figures. Each percentage of water is rounded by itself, so the three may add up to 99.9 or 100.1.
+- The picture, of which the tests read some pixels on a software GPU.
 
 No test looks for the sway, the crumbs or the arrows in the picture. The tests check which sound is chosen, but not how it sounds. The spoonful that a guest eats is only in the picture, and takes no cells from the dish. The picture also spreads each row's rise sideways, to make a dome.
 
 ## The code
 It's all in site/src.
 
-- **The batter:** cell, grid, heat, vents, souffle and measures.
+- **The batter:** cell, grid, heat, vents, souffle and measures. caves has what the proofs need to say that a cave is sealed.
 - **The game:** order takes one soufflé from the bowl to the spoon, with bowl, tray, hazards and guests. world strings orders into an evening, and demo is the chef's own play.
 - **The picture:** scene draws it from far to near. There are no images: section_art, bowl_art, window_art and backdrop have shaders, and everything else is a collage of sketch's shapes.
 - **The page:** app, panel, advice and sound.
