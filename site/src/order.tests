@@ -40,6 +40,21 @@ test "the dish is dragged into the oven, and only heats once it's let go" {
   expect order.stage == :carrying and order.souffle.cells[0].temperature < hot
 }
 
+// Presses at one place, moves evenly to another, and lets go without a pause.
+fn drag(edit order: Order, from: Vec2, to: Vec2, steps: Int) {
+  for step in 0..=steps {
+    _ = order.step(Controls { pressed: from.mix(to, F32(step) / F32(steps)) })
+  }
+
+  _ = order.step(Controls {})
+}
+
+test "a drag of one second gets the dish into the oven" {
+  var order = poured_for(9)
+  drag(edit order, vec2(46, 56), vec2(122, 56), 60)
+  expect order.stage == :baking
+}
+
 test "a press beside the oven doesn't take the dish out" {
   var order = poured_for(9)
   order.bake()
