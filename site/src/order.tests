@@ -55,6 +55,32 @@ test "a drag of one second gets the dish into the oven" {
   expect order.stage == :baking
 }
 
+// A point in a box of this size, measured from the middle of its bottom edge.
+fn point_in(size: Vec2, place: (u8, u8)) -> Vec2 {
+  (vec2(F32(place.0), F32(place.1)) / 255 - vec2(0.5, 0)) * size
+}
+
+test "letting go over the oven puts the dish in, at any pace" (
+  from: (u8, u8),
+  to: (u8, u8),
+  steps: u8,
+) {
+  set_time_limit(120s)
+  var order = poured_for(2.5)
+  on_dish = plan.dish_place + point_in(vec2(26, 15), from)
+  drag(edit order, on_dish, plan.oven_place + point_in(plan.oven_size, to), Int(steps) + 1)
+  expect order.stage == :baking
+}
+
+test "a dish can't be thrown into the oven from beyond the kitchen door" {
+  var order = poured_for(2.5)
+  run(edit order, 0.1, controls: pressing(46, 56))
+  run(edit order, 12, controls: pressing(290, 56))
+  expect order.tray.at.x > 280
+  drag(edit order, vec2(290, 56), vec2(122, 56), 5)
+  expect order.stage == :carrying
+}
+
 test "a press beside the oven doesn't take the dish out" {
   var order = poured_for(9)
   order.bake()
