@@ -52,7 +52,8 @@ pub type Order {
   folds_done: F32 = 0,
   // Where on the dish the pointer has hold.
   grip: Vec2? = none,
-  is_pressed: Bool = false,
+  // Where the pointer was held down in the last step.
+  pressed: Vec2? = none,
   seed: Int,
 }
   // No cell is set until the order has had 7.5 seconds.
@@ -158,19 +159,29 @@ fn Order.climate(self) -> Climate {
 
 // Pressing on the dish picks it up, and letting go at the oven puts it in.
 fn Order.update_grip(edit self, pressed: Vec2?) {
-  was_pressed = replace(edit @is_pressed, pressed is not none)
+  last = replace(edit @pressed, pressed)
   at = pressed else {
-    if @grip.take() is not none { @bake() }
+    if @grip.take() is not none and last is some(place) { @let_go(place) }
     return
   }
 
   if @grip is not none { return }
-  can_lift = @stage is :baking | :carrying or (@can_bake() and not was_pressed)
+  can_lift = @stage is :baking | :carrying or (@can_bake() and last is none)
   if can_lift and (at - @tray.at - vec2(0, 12)).length() < 19 {
     @grip = at - @tray.at
     @begin(:carrying)
   } else if @stage == :carrying {
     @grip = vec2(0, 10)
+  }
+}
+
+// The dish trails the pointer, so it's enough for either of them to have reached the oven.
+fn Order.let_go(edit self, pointer: Vec2) {
+  is_in_kitchen = @tray.at.x < plan.doors[0] - hazards.door_width
+  if @stage == :carrying and is_in_kitchen and plan.is_over_oven(pointer) {
+    @begin(:baking)
+  } else {
+    @bake()
   }
 }
 

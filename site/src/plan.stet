@@ -1,6 +1,6 @@
 // Where things stand in the restaurant, which is seen from the side. The unit is the width of a
 // cell of batter, and y runs up from the foot of the back wall.
-import shading { vec2 }
+import shading { Vec2, vec2 }
 
 pub const counter_top: F32 = 48
 pub const bowl_place = vec2(0, 68.5)
@@ -20,3 +20,9 @@ pub const ceiling: F32 = 146
 
 // The length of one of the chef's steps.
 pub const stride: F32 = 32
+
+// Whether a place is in the oven's mouth.
+pub fn is_over_oven(at: Vec2) -> Bool {
+  offset = at - oven_place
+  offset.x.abs() <= oven_size.x / 2 and 0 <= offset.y <= oven_size.y
+}
