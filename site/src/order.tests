@@ -81,6 +81,15 @@ test "a dish can't be thrown into the oven from beyond the kitchen door" {
   expect order.stage == :carrying
 }
 
+test "a half-filled dish can be topped up after a press has picked it up" {
+  var order = poured_for(2.5)
+  expect order.souffle.rows() == 6
+  run(edit order, 1, controls: pressing(46, 56))
+  run(edit order, 1)
+  run(edit order, 5, controls: pressing(24, 87))
+  expect order.souffle.rows() == 14
+}
+
 test "a press beside the oven doesn't take the dish out" {
   var order = poured_for(9)
   order.bake()
