@@ -90,6 +90,23 @@ test "a half-filled dish can be topped up after a press has picked it up" {
   expect order.souffle.rows() == 14
 }
 
+test "raw batter that's put back on the counter can be topped up, wherever it has been" (
+  stops: [(u8, u8); 2],
+) {
+  set_time_limit(120s)
+  var order = poured_for(2.5)
+  run(edit order, 0.1, controls: pressing(46, 56))
+  for stop in stops {
+    run(edit order, 1, controls: Controls { pressed: vec2(78, 28) + point_in(vec2(160, 96), stop) })
+  }
+
+  run(edit order, 2, controls: pressing(46, 56))
+  run(edit order, 1)
+  expect order.souffle.rows() == 6 and (order.tray.at - plan.dish_place).length() < 0.5
+  run(edit order, 1, controls: pressing(24, 87))
+  expect order.souffle.rows() > 6
+}
+
 test "a press beside the oven doesn't take the dish out" {
   var order = poured_for(9)
   order.bake()
