@@ -8,7 +8,7 @@ Bake a soufflé in cross-section, then hurry it through a drafty restaurant whil
 
 ## What you can do
 1. **Fold.** Drag the spatula in loops, down through the batter and up into the air. Streaks that you leave become flat patches, and too much or too fast knocks the air out.
-2. **Fill.** Hold to pour, and drag the dish to the oven.
+2. **Fill.** Hold the bowl to pour, and drag the dish to the oven. While it's still raw, you can put it back on the counter and pour more.
 3. **Bake.** Set the heat. Warmth moves inward, steam swells the pockets, and the egg sets around them. It goes on setting after it comes out.
 4. **Hurry.** Drag the dish to the table. Doors, running and sudden turns burst weak pockets. Gusts from the windows chill it, unless you crouch under the sill, which is slow. It's warm just under the lamps.
 5. **Watch the spoon.** The guest gives up to three stars each for the height, the crust and the middle.

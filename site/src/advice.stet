@@ -20,7 +20,7 @@ pub fn hint(order: Order, found: Measures) -> Str {
     :folding if order.bowl.is_ready() => "Light and even. It's ready for the dish."
     :folding => "Drag in loops: down through the batter, then up into the air."
     :filling if order.souffle.rows() >= 12 => "That's plenty. Drag the dish into the oven."
-    :filling => "Press and hold to pour. A full dish rises higher, but cooks more slowly."
+    :filling => "Hold the bowl to pour. A full dish rises higher, but cooks more slowly."
     :baking if found.crust > 135 => "It's scorching! Grab the dish and go."
     :baking if order.is_done() => "Now! Grab the dish. It will go on setting as you walk."
     :baking => "A fierce oven browns the top first. A slow one sets the middle first."

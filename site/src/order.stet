@@ -137,7 +137,7 @@ pub fn Order.step(edit self, controls: Controls) -> Jolt? {
   var jolt: Jolt? = none
   match @stage {
     :folding => @fold(controls.pressed)
-    :filling => {}
+    :filling => @tray.glide(plan.dish_place, step_seconds)
     :baking => @tray.glide(plan.oven_place, step_seconds)
     :carrying => jolt = @carry(controls)
     :tasting => @taste()
@@ -157,7 +157,7 @@ fn Order.climate(self) -> Climate {
   hazards.climate_at(@tray.crown(), @time())
 }
 
-// Pressing on the dish picks it up, and letting go at the oven puts it in.
+// Pressing on the dish picks it up, and letting go can put it in the oven or back on the counter.
 fn Order.update_grip(edit self, pressed: Vec2?) {
   last = replace(edit @pressed, pressed)
   at = pressed else {
@@ -175,13 +175,16 @@ fn Order.update_grip(edit self, pressed: Vec2?) {
   }
 }
 
-// The dish trails the pointer, so it's enough for either of them to have reached the oven.
 fn Order.let_go(edit self, pointer: Vec2) {
+  if @stage != :carrying { return }
+
+  // The dish trails the pointer, so it's enough for either of them to have reached the oven.
   is_in_kitchen = @tray.at.x < plan.doors[0] - hazards.door_width
-  if @stage == :carrying and is_in_kitchen and plan.is_over_oven(pointer) {
+  if @is_at_oven() or (is_in_kitchen and plan.is_over_oven(pointer)) {
     @begin(:baking)
-  } else {
-    @bake()
+  } else if @is_unbaked() and (@tray.at - plan.dish_place).length() < 12 {
+    @keeps_pouring = false
+    @begin(:filling)
   }
 }
 
