@@ -272,6 +272,17 @@ test "dragging the dish hard into a door bursts its pockets, and the guest notic
   expect tab.texts(css("#review q"))[0] != "It towers!"
 }
 
+test "turning up the oven takes over from the chef" {
+  set_time_limit(120s)
+  tab = open_restaurant()
+  tab.click("Watch the chef")
+  wait_for_advice(tab, "A fierce oven")
+  tab.type("Oven heat", "250")
+  wait(1s)
+  expect tab.texts(css("output")) == ["250 °C"]
+  expect tab.attribute("Watch the chef", "aria-pressed") == "false"
+}
+
 test "the batter is still there after the GPU is lost" {
   set_time_limit(120s)
   tab = open_restaurant()
