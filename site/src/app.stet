@@ -2,14 +2,13 @@
 import browser
 import gpu
 import graphics
-import shading { vec2 }
+import shading { Vec2, vec2 }
 import ./order { Order }
 import ./panel { Panel, TopBar }
 import ./scene
 import ./souffle { Souffle }
 import ./sound
-import ./tray
-import ./world { World }
+import ./world { Arrows, World }
 
 // Time only reaches the batter through the frame loop, so no button can give it an extra tick. A
 // new batch only comes with a new order.
@@ -51,10 +50,11 @@ task play {
     last_frame = now
     graphics.resize_to_display(canvas)
     @world.camera.aspect = F32(max(canvas.width, 1)) / F32(max(canvas.height, 1))
-    @world.steering = vec2(
-      key_axis("ArrowLeft", "ArrowRight") * tray.walking_speed,
-      key_axis("ArrowDown", "ArrowUp") * 50,
-    )
+    @world.steer(Arrows {
+      right: key_axis("ArrowLeft", "ArrowRight"),
+      up: key_axis("ArrowDown", "ArrowUp"),
+    })
+
     while unspent >= step_seconds {
       @world.step()
       unspent -= step_seconds
@@ -73,7 +73,7 @@ task release_keys {
   }
 }
 
-fn key_axis(less: Str, more: Str) -> F32 {
+fn key_axis(less: Str, more: Str) -> Int {
   if @held_keys.has(more) == @held_keys.has(less) {
     0
   } else if @held_keys.has(more) {
@@ -88,9 +88,8 @@ fn press_key(key: Str) {
   _ = @held_keys.add(key)
 }
 
-fn press_at(event: PointerEvent) {
-  @world.is_demo = false
-  @world.pointer = vec2(F32(event.x / max(event.width, 1.0)), F32(event.y / max(event.height, 1.0)))
+fn place_of(event: PointerEvent) -> Vec2 {
+  vec2(F32(event.x / max(event.width, 1.0)), F32(event.y / max(event.height, 1.0)))
 }
 
 view Page() {
@@ -105,10 +104,10 @@ view Page() {
       role="img"
       aria-label="A restaurant seen from the side, with a soufflé in cross-section"
       on.mount={@screen = element}
-      on.pointerdown={if event.button == 0 { press_at(event) }}
-      on.pointermove={if @world.pointer is not none { press_at(event) }}
-      on.pointerup={@world.pointer = none}
-      on.pointercancel={@world.pointer = none}
+      on.pointerdown={if event.button == 0 { @world.press(place_of(event)) }}
+      on.pointermove={@world.drag(place_of(event))}
+      on.pointerup={@world.release()}
+      on.pointercancel={@world.release()}
     ></canvas>
     if @has_gpu == false {
       <p class="alert danger" role="alert">"This page needs WebGPU."</p>

@@ -26,7 +26,7 @@ pub view TopBar(edit world: World) {
       class="ghost small"
       aria-label="Watch the chef"
       aria-pressed={@world.is_demo}
-      on.click={@world.is_demo = not @world.is_demo}
+      on.click={@world.toggle_chef()}
     >
       <Icon name={icons.chef_hat}/><span class="wide-only">"Watch the chef"</span>
     </button>
@@ -79,21 +79,21 @@ view Buttons(edit world: World) {
   <div class="row">
     match @world.order.stage {
       :folding => {
-        <button on.click={@world.order.fold_once()}>"Fold once"</button>
-        <button class="primary" on.click={@world.order.start_filling()}>"Fill the dish"</button>
+        <button on.click={@world.command(:fold)}>"Fold once"</button>
+        <button class="primary" on.click={@world.command(:fill)}>"Fill the dish"</button>
       }
       :filling => {
         <button
           autofocus
           aria-pressed={@world.order.keeps_pouring}
-          on.click={@world.order.toggle_pouring()}
+          on.click={@world.command(:pour)}
         >
           "Pour"
         </button>
         <button
           class="primary"
           disabled={not @world.order.can_bake()}
-          on.click={@world.order.bake()}
+          on.click={@world.command(:bake)}
         >
           "Into the oven"
         </button>
@@ -104,13 +104,16 @@ view Buttons(edit world: World) {
           aria-label="Oven heat"
           min={coolest_oven}
           max={hottest_oven}
-          value={edit @world.order.oven}
+          value={@world.order.oven}
+          on.input={@world.command(:heat(value))}
         />
         <output>"{@world.order.oven} °C"</output>
-        <button autofocus class="primary" on.click={@world.order.take_out()}>"Take it out"</button>
+        <button autofocus class="primary" on.click={@world.command(:take_out)}>
+          "Take it out"
+        </button>
       }
       :carrying => if @world.order.can_bake() {
-        <button on.click={@world.order.bake()}>"Into the oven"</button>
+        <button on.click={@world.command(:bake)}>"Into the oven"</button>
       }
       :tasting => if @world.order.spoken_verdict() is not none {
         <button on.click={@world.start_again()}>"Try again"</button>

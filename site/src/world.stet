@@ -5,20 +5,26 @@ import ./chef { Chef }
 import ./cues { Cue, Heard }
 import ./demo
 import ./guests { Guest }
-import ./order { Controls, Order, is_one_step_on, step_seconds }
+import ./order { Controls, Order, OvenSetting, is_one_step_on, step_seconds }
 import ./plan
 import ./puffs { Puffs }
 import ./souffle { stays_set }
 import ./tray { Jolt }
 
+// What the player can ask of an order from the panel.
+pub type Command = fold | fill | pour | bake | heat(OvenSetting) | take_out
+
+// The way that the arrow keys point. Each is -1, 0 or 1.
+pub data Arrows { right: Int = 0, up: Int = 0 }
+
 // `stars` has what each guest so far has given. `pointer` is where the pointer is held down, from
 // (0, 0) to (1, 1) across the picture.
 pub type World {
-  pub order: Order,
+  pub readonly order: Order,
   pub camera: Camera,
-  pub pointer: Vec2? = none,
-  pub steering: Vec2 = Vec2.zero(),
-  pub is_demo: Bool = false,
+  pointer: Vec2? = none,
+  arrows: Arrows = Arrows {},
+  pub readonly is_demo: Bool = false,
   pub shows_heat: Bool = false,
   pub readonly stars: List<Int> = [],
   pub readonly chef: Chef = Chef(),
@@ -30,11 +36,50 @@ pub type World {
   slack: Vec2 = Vec2.zero(),
   orders_taken: Int = 1,
 }
+  // The chef never cooks while the player is holding the pointer or steering, and he stops as soon
+  // as the player changes anything about the order.
+  claim if @is_demo { @pointer is none and @arrows == Arrows {} }
+  claim every pub method except [step, next_guest, start_again] {
+    identical(@order, old @order) or not @is_demo
+  }
 
 pub fn World.new() -> World {
   order = Order(:odile, 185, 1)
   World { order, camera: framing(order) }
 }
+
+// ## The player
+
+pub fn World.toggle_chef(edit self) {
+  @is_demo = not @is_demo
+  (@pointer, @arrows) = (none, Arrows {})
+}
+
+pub fn World.command(edit self, command: Command) {
+  match command {
+    :fold => @order.fold_once()
+    :fill => @order.start_filling()
+    :pour => @order.toggle_pouring()
+    :bake => @order.bake()
+    :heat(degrees) => @order.oven = degrees
+    :take_out => @order.take_out()
+  }
+}
+
+pub fn World.steer(edit self, arrows: Arrows) { @arrows = arrows }
+
+pub fn World.press(edit self, at: Vec2) {
+  @is_demo = false
+  @pointer = at
+}
+
+pub fn World.drag(edit self, to: Vec2) {
+  if @pointer is not none { @pointer = to }
+}
+
+pub fn World.release(edit self) { @pointer = none }
+
+// ## Time passing
 
 pub fn World.step(edit self) {
   // The same soufflé moves on by one step, unless the chef has served it and takes the next order.
@@ -49,7 +94,7 @@ pub fn World.step(edit self) {
   } else {
     Controls {
       pressed: @pointer.map(point => @camera.to_world(point) + @slack),
-      steering: @steering,
+      steering: vec2(F32(@arrows.right) * tray.walking_speed, F32(@arrows.up) * 50),
     }
   }
 

@@ -10,7 +10,7 @@ fn run_until(edit world: World, is_done: fn(World) -> Bool) {
 test "an evening adds up its five guests' stars, and then starts afresh" {
   set_time_limit(120s)
   var world = World()
-  world.is_demo = true
+  world.toggle_chef()
   run_until(edit world, now => now.stars_from(:critic) is not none)
   expect world.stars_tonight() == 45
   world.next_guest()
@@ -20,7 +20,7 @@ test "an evening adds up its five guests' stars, and then starts afresh" {
 test "trying again gives the stars back, and nobody is skipped unfed" {
   set_time_limit(60s)
   var world = World()
-  world.is_demo = true
+  world.toggle_chef()
   run_until(edit world, now => now.stars_tonight() > 0)
   world.start_again()
   world.next_guest()
@@ -30,7 +30,7 @@ test "trying again gives the stars back, and nobody is skipped unfed" {
 test "the bell rings once as it finishes baking, and the verdict is heard last" {
   set_time_limit(60s)
   var world = World(), heard = List<Cue>()
-  world.is_demo = true
+  world.toggle_chef()
   while world.stars_tonight() == 0 {
     world.step()
     if world.cue.take() is some(cue) { heard.push(cue) }
@@ -45,13 +45,13 @@ fn wait(edit world: World, seconds: Int) {
 }
 
 fn press_on(edit world: World, place: Vec2) {
-  world.pointer = (place - world.camera.center) / world.camera.size() * vec2(1, -1) + 0.5
+  world.press((place - world.camera.center) / world.camera.size() * vec2(1, -1) + 0.5)
 }
 
 test "the dish stays put under a still pointer, on the counter and as the camera leaves the oven" {
   var world = World()
-  world.order.start_filling()
-  world.order.toggle_pouring()
+  world.command(:fill)
+  world.command(:pour)
   wait(edit world, 9)
   press_on(edit world, vec2(50, 53))
   wait(edit world, 3)
@@ -59,7 +59,7 @@ test "the dish stays put under a still pointer, on the counter and as the camera
 
   press_on(edit world, vec2(126, 53))
   wait(edit world, 2)
-  world.pointer = none
+  world.release()
   wait(edit world, 12)
   press_on(edit world, vec2(130, 52))
   wait(edit world, 3)
@@ -70,20 +70,20 @@ type Move = press(x: u8, y: u8) | release | fill | pour | bake | take_out | watc
 
 fn make(edit world: World, move: Move) {
   match move {
-    :press(x, y) => world.pointer = vec2(F32(x), F32(y)) / 128 - 0.5
-    :release => world.pointer = none
-    :fill => world.order.start_filling()
-    :pour => world.order.toggle_pouring()
-    :bake => world.order.bake()
-    :take_out => world.order.take_out()
-    :watch => world.is_demo = not world.is_demo
+    :press(x, y) => world.press(vec2(F32(x), F32(y)) / 128 - 0.5)
+    :release => world.release()
+    :fill => world.command(:fill)
+    :pour => world.command(:pour)
+    :bake => world.command(:bake)
+    :take_out => world.command(:take_out)
+    :watch => world.toggle_chef()
   }
 }
 
 fn ready_to_bake() -> World {
   var world = World()
-  world.order.start_filling()
-  world.order.toggle_pouring()
+  world.command(:fill)
+  world.command(:pour)
   run_until(edit world, now => now.order.can_bake())
   world
 }
@@ -103,7 +103,7 @@ test "whatever the player does, the dish stays in the restaurant" (moves: [Move;
 test "whatever the player does to a half-baked dish, its set cells stay set" (moves: [Move; 10]) {
   set_time_limit(120s)
   var world = ready_to_bake()
-  world.order.bake()
+  world.command(:bake)
   run_until(edit world, now => now.order.souffle.cells.any(c => c.is_set))
   for move in moves {
     before = world.order.souffle.cells
