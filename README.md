@@ -13,7 +13,7 @@ Bake a soufflé in cross-section, then hurry it through a drafty restaurant whil
 4. **Hurry.** Drag the dish to the table. Doors, running and sudden turns burst weak pockets. Gusts from the windows chill it, unless you crouch under the sill, which is slow. It's warm just under the lamps.
 5. **Watch the spoon.** The guest gives up to three stars each for the height, the crust and the middle.
 
-The buttons and the arrow keys can do each step too. *Show heat* colors the inside by its temperature, and *Watch the chef* has him cook by himself until you take over.
+The buttons and the arrow keys can do each step too. *Show heat* colors the inside by its temperature, and *Watch the chef* has him cook by himself until you take over, with the pointer, an arrow key or any of the cooking controls.
 
 ## Its rules
 The dish holds up to 24 by 14 cells, each with one pocket, in whole numbers. These are **proved** in site/src/souffle.stet, for any climate and any jolt. No other module can change a cell in the dish.

@@ -56,6 +56,7 @@ pub fn World.toggle_chef(edit self) {
 }
 
 pub fn World.command(edit self, command: Command) {
+  @is_demo = false
   match command {
     :fold => @order.fold_once()
     :fill => @order.start_filling()
@@ -66,7 +67,10 @@ pub fn World.command(edit self, command: Command) {
   }
 }
 
-pub fn World.steer(edit self, arrows: Arrows) { @arrows = arrows }
+pub fn World.steer(edit self, arrows: Arrows) {
+  if arrows != (Arrows {}) { @is_demo = false }
+  @arrows = arrows
+}
 
 pub fn World.press(edit self, at: Vec2) {
   @is_demo = false
