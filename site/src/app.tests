@@ -283,6 +283,33 @@ test "turning up the oven takes over from the chef" {
   expect tab.attribute("Watch the chef", "aria-pressed") == "false"
 }
 
+test "a second finger on the screen neither pulls the dish nor drops it" {
+  set_time_limit(120s)
+  tab = open_restaurant()
+  tab.click("Fill the dish")
+  tab.click("Pour")
+  wait(8s)
+  kitchen = Shot { tab, x: 78, y: 76, height: 96 }
+  (dish, oven, stray) = (kitchen.pixel(46, 56), kitchen.pixel(122, 56), kitchen.pixel(20, 100))
+  tab.finger_down(css("canvas"), dish.0, dish.1)
+  wait(500ms)
+  tab.finger_move(css("canvas"), oven.0, oven.1)
+  wait(2s)
+
+  // This button is only there while the dish is being held at the oven.
+  tab.finger_down(css("canvas"), stray.0, stray.1, finger: 2)
+  tab.finger_move(css("canvas"), stray.0 + 20, stray.1, finger: 2)
+  wait(1s)
+  expect tab.is_visible("Into the oven")
+  tab.finger_up(finger: 2)
+  wait(500ms)
+  expect tab.is_visible("Into the oven")
+
+  tab.finger_up()
+  wait(500ms)
+  expect tab.is_visible("Take it out")
+}
+
 test "the batter is still there after the GPU is lost" {
   set_time_limit(120s)
   tab = open_restaurant()
