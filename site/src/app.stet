@@ -2,13 +2,13 @@
 import browser
 import gpu
 import graphics
-import shading { Vec2, vec2 }
+import shading { vec2 }
 import ./order { Order }
 import ./panel { Panel, TopBar }
 import ./scene
 import ./souffle { Souffle }
 import ./sound
-import ./world { Arrows, World }
+import ./world { Arrows, Pointer, World }
 
 // Time only reaches the batter through the frame loop, so no button can give it an extra tick. A
 // new batch only comes with a new order.
@@ -88,8 +88,9 @@ fn press_key(key: Str) {
   _ = @held_keys.add(key)
 }
 
-fn place_of(event: PointerEvent) -> Vec2 {
-  vec2(F32(event.x / max(event.width, 1.0)), F32(event.y / max(event.height, 1.0)))
+fn pointer_of(event: PointerEvent) -> Pointer {
+  at = vec2(F32(event.x / max(event.width, 1.0)), F32(event.y / max(event.height, 1.0)))
+  Pointer { id: event.id, at }
 }
 
 view Page() {
@@ -104,10 +105,10 @@ view Page() {
       role="img"
       aria-label="A restaurant seen from the side, with a soufflé in cross-section"
       on.mount={@screen = element}
-      on.pointerdown={if event.button == 0 { @world.press(place_of(event)) }}
-      on.pointermove={@world.drag(place_of(event))}
-      on.pointerup={@world.release()}
-      on.pointercancel={@world.release()}
+      on.pointerdown={if event.button == 0 { @world.press(pointer_of(event)) }}
+      on.pointermove={@world.drag(pointer_of(event))}
+      on.pointerup={@world.release(event.id)}
+      on.pointercancel={@world.release(event.id)}
     ></canvas>
     if @has_gpu == false {
       <p class="alert danger" role="alert">"This page needs WebGPU."</p>

@@ -17,12 +17,14 @@ pub type Command = fold | fill | pour | bake | heat(OvenSetting) | take_out
 // The way that the arrow keys point. Each is -1, 0 or 1.
 pub data Arrows { right: Int = 0, up: Int = 0 }
 
-// `stars` has what each guest so far has given. `pointer` is where the pointer is held down, from
-// (0, 0) to (1, 1) across the picture.
+// A mouse or a finger. `at` runs from (0, 0) to (1, 1) across the picture.
+pub data Pointer { id: Int, at: Vec2 }
+
+// `stars` has what each guest so far has given, and `pointer` is the one that's held down.
 pub type World {
   pub readonly order: Order,
   pub camera: Camera,
-  pointer: Vec2? = none,
+  pointer: Pointer? = none,
   arrows: Arrows = Arrows {},
   pub readonly is_demo: Bool = false,
   pub shows_heat: Bool = false,
@@ -72,16 +74,37 @@ pub fn World.steer(edit self, arrows: Arrows) {
   @arrows = arrows
 }
 
-pub fn World.press(edit self, at: Vec2) {
+pub fn World.press(edit self, pointer: Pointer) {
+  claim if is_held_by_another(old self, pointer.id) {
+    identical(self, old self)
+  } else {
+    identical(@pointer, some(pointer))
+  }
+
   @is_demo = false
-  @pointer = at
+  @pointer = pointer
 }
 
-pub fn World.drag(edit self, to: Vec2) {
-  if @pointer is not none { @pointer = to }
+pub fn World.drag(edit self, pointer: Pointer) {
+  claim if (old @pointer) is none or is_held_by_another(old self, pointer.id) {
+    identical(self, old self)
+  } else {
+    identical(@pointer, some(pointer))
+  }
+
+  if @pointer is not none { @pointer = pointer }
 }
 
-pub fn World.release(edit self) { @pointer = none }
+pub fn World.release(edit self, id: Int) {
+  claim if is_held_by_another(old self, id) { identical(self, old self) } else { @pointer is none }
+
+  @pointer = none
+}
+
+// The first finger down is in charge until it lifts.
+spec fn is_held_by_another(world: World, id: Int) -> Bool {
+  world.pointer is some(held) and held.id != id
+}
 
 // ## Time passing
 
@@ -97,7 +120,7 @@ pub fn World.step(edit self) {
     demo.play(edit @order)
   } else {
     Controls {
-      pressed: @pointer.map(point => @camera.to_world(point) + @slack),
+      pressed: @pointer.map(held => @camera.to_world(held.at) + @slack),
       steering: vec2(F32(@arrows.right) * tray.walking_speed, F32(@arrows.up) * 50),
     }
   }
@@ -112,8 +135,8 @@ fn World.move_camera(edit self) {
   (goal, size) = (framing(@order), @camera.size())
   @camera.center = @camera.center.mix(goal.center, step_seconds * 3.5)
   @camera.span = @camera.span.mix(goal.span, step_seconds * 3)
-  if @pointer is some(point) {
-    @slack += (point - 0.5) * (size - @camera.size()) * vec2(1, -1)
+  if @pointer is some(held) {
+    @slack += (held.at - 0.5) * (size - @camera.size()) * vec2(1, -1)
   } else {
     @slack = Vec2.zero()
   }

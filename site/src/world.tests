@@ -45,7 +45,10 @@ fn wait(edit world: World, seconds: Int) {
 }
 
 fn press_on(edit world: World, place: Vec2) {
-  world.press((place - world.camera.center) / world.camera.size() * vec2(1, -1) + 0.5)
+  world.press(Pointer {
+    id: 1,
+    at: (place - world.camera.center) / world.camera.size() * vec2(1, -1) + 0.5,
+  })
 }
 
 test "the dish stays put under a still pointer, on the counter and as the camera leaves the oven" {
@@ -59,7 +62,7 @@ test "the dish stays put under a still pointer, on the counter and as the camera
 
   press_on(edit world, vec2(126, 53))
   wait(edit world, 2)
-  world.release()
+  world.release(1)
   wait(edit world, 12)
   press_on(edit world, vec2(130, 52))
   wait(edit world, 3)
@@ -70,8 +73,8 @@ type Move = press(x: u8, y: u8) | release | fill | pour | bake | take_out | watc
 
 fn make(edit world: World, move: Move) {
   match move {
-    :press(x, y) => world.press(vec2(F32(x), F32(y)) / 128 - 0.5)
-    :release => world.release()
+    :press(x, y) => world.press(Pointer { id: 1, at: vec2(F32(x), F32(y)) / 128 - 0.5 })
+    :release => world.release(1)
     :fill => world.command(:fill)
     :pour => world.command(:pour)
     :bake => world.command(:bake)
