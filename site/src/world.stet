@@ -81,6 +81,7 @@ pub fn World.press(edit self, pointer: Pointer) {
     identical(@pointer, some(pointer))
   }
 
+  if @pointer is some(held) and held.id != pointer.id { return }
   @is_demo = false
   @pointer = pointer
 }
@@ -92,13 +93,13 @@ pub fn World.drag(edit self, pointer: Pointer) {
     identical(@pointer, some(pointer))
   }
 
-  if @pointer is not none { @pointer = pointer }
+  if @pointer?.id == pointer.id { @pointer = pointer }
 }
 
 pub fn World.release(edit self, id: Int) {
   claim if is_held_by_another(old self, id) { identical(self, old self) } else { @pointer is none }
 
-  @pointer = none
+  if @pointer?.id == id { @pointer = none }
 }
 
 // The first finger down is in charge until it lifts.
