@@ -20,3 +20,11 @@ test "one guest's perfect middle is another's soup" {
   expect judge(found, :colonel).stars() == 9
   expect judge(found, :professor).middle == Mark { stars: 0, remark: "More of a soup." }
 }
+
+// These are what the professor finds after 20 and 22 seconds at 185 °C.
+test "a raw center doesn't beat one that was baked a little longer" {
+  raw = judge(Measures { rise: 40, soft: 57, raw: 6 }, :professor).middle
+  runny = judge(Measures { rise: 40, soft: 51, raw: 0 }, :professor).middle
+  expect runny == Mark { stars: 0, remark: "More of a soup." }
+  expect raw == Mark { stars: 0, remark: "The center is raw." }
+}
