@@ -46,6 +46,25 @@ pub fn judge(found: Measures, guest: Guest) -> Verdict {
   }
 }
 
+// A soufflé that comes nearer to what was ordered never gets fewer stars for it.
+pub proof fn better_cooking_never_costs_stars(better: Measures, worse: Measures, guest: Guest) {
+  claim if better.rise >= worse.rise {
+    judge(better, guest).height.stars >= judge(worse, guest).height.stars
+  }
+
+  claim if is_between(better.crust, 100, worse.crust) {
+    judge(better, guest).crust.stars >= judge(worse, guest).crust.stars
+  }
+
+  claim if better.raw <= worse.raw
+      and worse.soft >= 0
+      and is_between(better.soft, guest.middle.soft, worse.soft) {
+    judge(better, guest).middle.stars >= judge(worse, guest).middle.stars
+  }
+}
+
+spec fn is_between(value: Int, a: Int, b: Int) -> Bool { min(a, b) <= value <= max(a, b) }
+
 fn judge_height(rise: Int, hoped: Int) -> Mark {
   if rise >= hoped { return Mark { stars: 3, remark: "It towers!" } }
   if rise >= hoped * 3 / 4 { return Mark { stars: 2, remark: "A decent rise." } }
