@@ -78,16 +78,18 @@ fn judge_crust(crust: Int) -> Mark {
 }
 
 fn judge_middle(found: Measures, wanted: Middle) -> Mark {
-  if found.raw > 3 {
-    return Mark { stars: if found.raw > 15 { 0 } else { 1 }, remark: "The center is raw." }
-  }
+  mark = judge_softness(found.soft, wanted)
+  if found.raw <= 3 { return mark }
+  Mark { stars: if found.raw > 15 { 0 } else { min(mark.stars, 1) }, remark: "The center is raw." }
+}
 
-  if found.soft == 0 {
+fn judge_softness(soft: Int, wanted: Middle) -> Mark {
+  if soft == 0 {
     return Mark { stars: if wanted == :just_set { 1 } else { 0 }, remark: "Dry right through." }
   }
 
-  stars = stars_for(found.soft - wanted.soft, middle_leeway)
-  Mark { stars, remark: middle_remark(stars, found.soft > wanted.soft) }
+  stars = stars_for(soft - wanted.soft, middle_leeway)
+  Mark { stars, remark: middle_remark(stars, soft > wanted.soft) }
 }
 
 // A star is lost each time that the error passes another `leeway`.
