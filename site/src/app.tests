@@ -192,6 +192,21 @@ test "steam condenses out of the oven, but escaped water stays gone and set egg 
   expect dried.escaped > dried.steam + 5 and dried.set == 100
 }
 
+test "the water on the page adds up to 100% all through a bake" {
+  set_time_limit(120s)
+  tab = open_restaurant()
+  tab.click("Fill the dish")
+  tab.click("Pour")
+  wait(4s)
+  tab.click("Into the oven")
+  for _ in 0..20 {
+    wait(1s)
+    line = tab.texts(css("#water"))[0]
+    percents = line.split(' ').list().filter_map(word => (try word.strip_suffix("%")).to_float())
+    expect percents.sum().to_fixed(1) == "100.0"
+  }
+}
+
 fn walk_right(tab: BrowserTab, time: Duration) {
   tab.key_down("right")
   skip(tab, time)
