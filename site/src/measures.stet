@@ -1,7 +1,7 @@
 // What can be measured of a soufflé, by the cook or by the guest.
 import ./cell { degree, water_per_cell }
 import ./grid { columns, rim_height }
-import ./souffle { Souffle }
+import ./souffle { Souffle, batch_water }
 
 // A cell is five millimeters wide.
 const millimeter = 200
@@ -39,7 +39,7 @@ pub data Water { liquid: Int, steam: Int, escaped: Int }
 
 // Where the batch's water is now. What's still in the bowl is liquid.
 pub fn water_in(dish: Souffle) -> Water {
-  claim result.liquid + result.steam + result.escaped == souffle.batch_water
+  claim result.liquid + result.steam + result.escaped == batch_water
   claim result.liquid == dish.cells.sum(c => c.liquid) + dish.in_bowl * water_per_cell
   claim result.steam == dish.cells.sum(c => c.steam)
   claim result.escaped == dish.cells.sum(c => c.escaped)
@@ -55,4 +55,23 @@ pub fn water_in(dish: Souffle) -> Water {
   }
 
   Water { liquid, steam, escaped }
+}
+
+// The same in thousandths of the batch, which is how the page shows it.
+pub fn water_shares(dish: Souffle) -> Water {
+  claim result.liquid + result.steam + result.escaped == 1000
+  claim is_share_of(result.liquid, water_in(dish).liquid)
+    and is_share_of(result.steam, water_in(dish).steam)
+    and is_share_of(result.escaped, water_in(dish).escaped)
+
+  water = water_in(dish)
+  (liquid, escaped) = (thousandths(water.liquid), thousandths(water.escaped))
+  Water { liquid, steam: thousandths(water.steam), escaped }
+}
+
+fn thousandths(water: Int) -> Int { (water * 1000 + batch_water / 2) / batch_water }
+
+// It's less than a thousandth out, so it's exact when there's none.
+spec fn is_share_of(share: Int, water: Int) -> Bool {
+  (share * batch_water - water * 1000).abs() < batch_water
 }

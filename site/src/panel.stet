@@ -4,9 +4,8 @@ import ./advice
 import ./bowl
 import ./grid
 import ./guests { Guest, Mark, Verdict }
-import ./measures { Measures, measure, water_in }
+import ./measures { Measures, measure, water_shares }
 import ./order { Order, coolest_oven, hottest_oven }
-import ./souffle { batch_water }
 import ./sound
 import ./world { World }
 
@@ -169,7 +168,7 @@ view Gauges(order: Order, found: Measures) {
           from={set - leeway}
           to={set + leeway}
         />
-        water = water_in(order.souffle)
+        water = water_shares(order.souffle)
         <small id="water">
           "Center {found.core} °C · Water {share(water.liquid)} liquid, {share(water.steam)} steam, {share(water.escaped)} escaped"
         </small>
@@ -178,7 +177,7 @@ view Gauges(order: Order, found: Measures) {
   </div>
 }
 
-fn share(water: Int) -> Text { "{(F64(water) * 100 / batch_water).to_fixed(1)}%" }
+fn share(thousandths: Int) -> Text { "{thousandths / 10}.{thousandths % 10}%" }
 
 // A needle on a scale, where the part to aim for is marked.
 view Gauge(label: Str, reading: Str, value: Int, from: Int, to: Int, most: Int = 100) {
