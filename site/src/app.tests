@@ -149,7 +149,8 @@ fn read_figures(tab: BrowserTab, twin: Order) -> Percentages {
   cells = twin.souffle.cells
   steam = F64(cells.sum(c => c.steam)) / 33_600
   escaped = F64(cells.sum(c => c.escaped)) / 33_600
-  shown = [100 - steam - escaped, steam, escaped].map(percent => percent.to_fixed(1))
+  (wet, gone) = (((100 - steam - escaped) * 10).round(), (escaped * 10).round())
+  shown = [wet, 1000 - wet - gone, gone].map(tenths => (tenths / 10).to_fixed(1))
   expect tab.texts(css("#water"))[0].cut_text(" · ").1
     == "Water {shown[0]}% liquid, {shown[1]}% steam, {shown[2]}% escaped"
 

@@ -64,9 +64,11 @@ pub fn water_shares(dish: Souffle) -> Water {
     and is_share_of(result.steam, water_in(dish).steam)
     and is_share_of(result.escaped, water_in(dish).escaped)
 
+  // The steam takes up the rounding, so that the escaped share never appears to fall.
   water = water_in(dish)
-  (liquid, escaped) = (thousandths(water.liquid), thousandths(water.escaped))
-  Water { liquid, steam: thousandths(water.steam), escaped }
+  liquid = 1000 - thousandths(water.steam + water.escaped)
+  escaped = thousandths(water.escaped)
+  Water { liquid, steam: 1000 - liquid - escaped, escaped }
 }
 
 fn thousandths(water: Int) -> Int { (water * 1000 + batch_water / 2) / batch_water }
