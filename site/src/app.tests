@@ -208,6 +208,24 @@ test "the water on the page adds up to 100% all through a bake" {
   }
 }
 
+test "a soufflé that rises off the end of the scale still shows as high enough" {
+  set_time_limit(300s)
+  tab = open_restaurant()
+  for _ in 0..12 {
+    tab.click("Fold once")
+    wait(1s)
+  }
+
+  tab.click("Fill the dish")
+  tab.click("Pour")
+  wait(6s)
+  tab.click("Into the oven")
+  tab.type("Oven heat", "140")
+  expect tab.count(css(".gauge.good")) == 0
+  expect becomes_true(60s, () => readings(tab)[0] == "71 mm")
+  expect tab.count(css(".gauge.good"), showing: "Height") == 1
+}
+
 fn walk_right(tab: BrowserTab, time: Duration) {
   tab.key_down("right")
   skip(tab, time)
