@@ -28,8 +28,21 @@ pub fn Guest.table_x(self) -> F32 { plan.tables[Int(self)] }
 pub fn Guest.soft_at_oven(self) -> Int { @middle.soft + min(13 + 3 * Int(self), 21) }
 
 // What earns three stars.
-pub const crust_leeway = 28
-pub const middle_leeway = 9
+const crust_leeway = 28
+const middle_leeway = 9
+
+// The readings that a gauge shows in green. `to` is none if there's no such thing as too much.
+pub data Aim { from: Int, to: Int? = none }
+
+pub fn Aim.has(self, value: Int) -> Bool { @from <= value <= (@to else value) }
+
+pub fn aim_around(best: Int, leeway: Int) -> Aim { Aim { from: best - leeway, to: best + leeway } }
+
+pub const crust_aim = aim_around(100, crust_leeway)
+
+pub fn Guest.height_aim(self) -> Aim { Aim { from: @rise, to: 70 } }
+
+pub fn Guest.set_aim(self) -> Aim { aim_around(100 - @middle.soft, middle_leeway) }
 
 pub type Stars = Int where 0 <= it <= 3
 pub data Mark { stars: Stars, remark: Text }
@@ -61,6 +74,16 @@ pub proof fn better_cooking_never_costs_stars(better: Measures, worse: Measures,
       and is_between(better.soft, guest.middle.soft, worse.soft) {
     judge(better, guest).middle.stars >= judge(worse, guest).middle.stars
   }
+}
+
+// The Set gauge doesn't show whether the center is raw, which a guest marks down too.
+pub proof fn green_means_three_stars(found: Measures, guest: Guest) {
+  require 0 <= found.soft <= 100
+
+  claim guest.height_aim().has(found.rise) == (judge(found, guest).height.stars == 3)
+  claim crust_aim.has(found.crust) == (judge(found, guest).crust.stars == 3)
+  claim (guest.set_aim().has(100 - found.soft) and found.raw <= 3)
+    == (judge(found, guest).middle.stars == 3)
 }
 
 spec fn is_between(value: Int, a: Int, b: Int) -> Bool { min(a, b) <= value <= max(a, b) }

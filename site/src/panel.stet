@@ -3,7 +3,7 @@ import icons { Icon }
 import ./advice
 import ./bowl
 import ./grid
-import ./guests { Guest, Mark, Verdict }
+import ./guests { Aim, Guest, Mark, Verdict }
 import ./measures { Measures, measure, water_shares }
 import ./order { Order, coolest_oven, hottest_oven }
 import ./sound
@@ -130,44 +130,34 @@ view Gauges(order: Order, found: Measures) {
       :folding => {
         air = (order.bowl.air * 100 / bowl.most_air).to_int_clamped()
         evenness = (order.bowl.evenness() * 100).to_int_clamped()
-        <Gauge label="Air" reading="{air}%" value={air} from={92} to={100}/>
-        <Gauge label="Evenness" reading="{evenness}%" value={evenness} from={85} to={100}/>
+        <Gauge label="Air" reading="{air}%" value={air} aim={Aim { from: 92 }}/>
+        <Gauge label="Evenness" reading="{evenness}%" value={evenness} aim={Aim { from: 85 }}/>
       }
       :filling => {
         poured = order.souffle.rows() * 100 / grid.most_rows
-        <Gauge label="Poured" reading="{poured}%" value={poured} from={85} to={100}/>
+        <Gauge label="Poured" reading="{poured}%" value={poured} aim={Aim { from: 85 }}/>
       }
       else => {
-        set = 100
-          - (if order.stage == :baking {
-            order.guest.soft_at_oven()
-          } else {
-            order.guest.middle.soft
-          })
-        leeway = if order.stage == :baking { 4 } else { guests.middle_leeway }
+        set_aim = if order.stage == :baking {
+          guests.aim_around(100 - order.guest.soft_at_oven(), 4)
+        } else {
+          order.guest.set_aim()
+        }
         <Gauge
           label="Height"
           reading="{found.rise} mm"
           value={found.rise}
-          from={order.guest.rise}
-          to={70}
+          aim={order.guest.height_aim()}
           most={70}
         />
         <Gauge
           label="Crust"
           reading="{found.crust}%"
           value={found.crust}
-          from={100 - guests.crust_leeway}
-          to={100 + guests.crust_leeway}
+          aim={guests.crust_aim}
           most={200}
         />
-        <Gauge
-          label="Set"
-          reading="{100 - found.soft}%"
-          value={100 - found.soft}
-          from={set - leeway}
-          to={set + leeway}
-        />
+        <Gauge label="Set" reading="{100 - found.soft}%" value={100 - found.soft} aim={set_aim}/>
         water = water_shares(order.souffle)
         <small id="water">
           "Center {found.core} °C · Water {share(water.liquid)} liquid, {share(water.steam)} steam, {share(water.escaped)} escaped"
@@ -180,14 +170,14 @@ view Gauges(order: Order, found: Measures) {
 fn share(thousandths: Int) -> Text { "{thousandths / 10}.{thousandths % 10}%" }
 
 // A needle on a scale, where the part to aim for is marked.
-view Gauge(label: Str, reading: Str, value: Int, from: Int, to: Int, most: Int = 100) {
-  <div class="gauge" class.good={from <= value <= to}>
+view Gauge(label: Str, reading: Str, value: Int, aim: Aim, most: Int = 100) {
+  <div class="gauge" class.good={aim.has(value)}>
     <span>{label}</span>
     <div class="scale">
       <div
         class="aim"
-        style.left="{from * 100 / most}%"
-        style.width="{(to - from) * 100 / most}%"
+        style.left="{aim.from * 100 / most}%"
+        style.width="{((aim.to else most) - aim.from) * 100 / most}%"
       ></div>
       <div class="needle" style.left="{value.clamp(0, most) * 100 / most}%"></div>
     </div>
