@@ -40,7 +40,7 @@ pub fn aim_around(best: Int, leeway: Int) -> Aim { Aim { from: best - leeway, to
 
 pub const crust_aim = aim_around(100, crust_leeway)
 
-pub fn Guest.height_aim(self) -> Aim { Aim { from: @rise, to: 70 } }
+pub fn Guest.height_aim(self) -> Aim { Aim { from: @rise } }
 
 pub fn Guest.set_aim(self) -> Aim { aim_around(100 - @middle.soft, middle_leeway) }
 
