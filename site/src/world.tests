@@ -40,6 +40,20 @@ test "the bell rings once as it finishes baking, and the verdict is heard last" 
   expect heard.last() == some(Cue.applause(9))
 }
 
+// What the page plays after a frame of this many steps.
+fn frame(edit world: World, steps: Int) -> List<Cue> {
+  for _ in 0..steps { world.step() }
+  if world.cue.take() is some(cue) { [cue] } else { [] }
+}
+
+test "the bell rings for every guest on a machine that draws four frames a second" {
+  set_time_limit(120s)
+  var world = World(), heard = List<Cue>()
+  world.toggle_chef()
+  while world.stars_from(:critic) is none { heard += frame(edit world, 15) }
+  expect heard.count(cue => cue == :bell) == 5
+}
+
 fn wait(edit world: World, seconds: Int) {
   for _ in 0..seconds * 60 { world.step() }
 }
