@@ -132,3 +132,22 @@ test "whatever the player does to a half-baked dish, its set cells stay set" (mo
     }
   }
 }
+
+type FrameSteps = Int where 1 <= it <= 15
+
+test "the same sounds are heard however the steps fall into frames" (frames: [FrameSteps; 12]) {
+  set_time_limit(120s)
+  var slow = ready_to_bake()
+
+  // Running with the dish makes a thud at every stride.
+  slow.command(:bake)
+  slow.command(:take_out)
+  slow.press(Pointer { id: 1, at: vec2(2, 0.5) })
+  _ = frame(edit slow, 0)
+  var fast = copy slow
+  for steps in frames {
+    var heard = List<Cue>()
+    for _ in 0..steps { heard += frame(edit fast, 1) }
+    expect frame(edit slow, steps) == heard
+  }
+}
