@@ -60,7 +60,7 @@ task play {
       unspent -= step_seconds
     }
 
-    if @world.cue.take() is some(cue) { sound.play(cue) }
+    for cue in @world.take_cues() { sound.play(cue) }
     scene.draw(@world, canvas)
   }
 }

@@ -31,8 +31,8 @@ pub type World {
   pub readonly stars: List<Int> = [],
   pub readonly chef: Chef = Chef(),
   pub readonly puffs: Puffs = Puffs(),
-  // The latest sound, until the page takes it to play.
-  pub cue: Cue? = none,
+  // The sounds that the page has yet to play.
+  unplayed: List<Cue> = [],
   heard: Heard = Heard {},
   // What the zoom has done to the pointer's place during this drag, reversed.
   slack: Vec2 = Vec2.zero(),
@@ -153,8 +153,10 @@ fn World.react(edit self, jolt: Jolt?) {
   @chef.follow(@order)
   @puffs.step(@order)
   before = replace(edit @heard, cues.listen(@order))
-  if cues.between(before, @heard, jolt) is some(cue) { @cue = cue }
+  if cues.between(before, @heard, jolt) is some(cue) { @unplayed.push(cue) }
 }
+
+pub fn World.take_cues(edit self) -> List<Cue> { replace(edit @unplayed, []) }
 
 // After the last guest, a new evening begins.
 pub fn World.next_guest(edit self) {

@@ -33,7 +33,7 @@ test "the bell rings once as it finishes baking, and the verdict is heard last" 
   world.toggle_chef()
   while world.stars_tonight() == 0 {
     world.step()
-    if world.cue.take() is some(cue) { heard.push(cue) }
+    heard += world.take_cues()
   }
 
   expect heard.count(cue => cue == :bell) == 1 and heard.has(:plop) and heard.has(:pop)
@@ -43,7 +43,7 @@ test "the bell rings once as it finishes baking, and the verdict is heard last" 
 // What the page plays after a frame of this many steps.
 fn frame(edit world: World, steps: Int) -> List<Cue> {
   for _ in 0..steps { world.step() }
-  if world.cue.take() is some(cue) { [cue] } else { [] }
+  world.take_cues()
 }
 
 test "the bell rings for every guest on a machine that draws four frames a second" {
@@ -143,7 +143,7 @@ test "the same sounds are heard however the steps fall into frames" (frames: [Fr
   slow.command(:bake)
   slow.command(:take_out)
   slow.press(Pointer { id: 1, at: vec2(2, 0.5) })
-  _ = frame(edit slow, 0)
+  _ = slow.take_cues()
   var fast = copy slow
   for steps in frames {
     var heard = List<Cue>()
