@@ -369,3 +369,15 @@ test "the page fits a phone" {
   water = tab.bounding_box(css("#water"))
   expect water.y + water.height <= 780
 }
+
+test "the whole line about water shows on a narrow phone" {
+  set_time_limit(120s)
+  tab = open_restaurant()
+  tab.resize(320, 568)
+  tab.click("Fill the dish")
+  tab.click("Pour")
+  wait(3s)
+  tab.click("Into the oven")
+  water = tab.bounding_box(css("#water"))
+  expect water.y + water.height <= 568
+}
