@@ -381,3 +381,18 @@ test "the whole line about water shows on a narrow phone" {
   water = tab.bounding_box(css("#water"))
   expect water.y + water.height <= 568
 }
+
+test "all of the panel is in the window, at each stage and on each side of each change of layout" {
+  set_time_limit(300s)
+  tab = open_restaurant()
+  tab.click("Watch the chef")
+  for words in ["Fold", "Fill", "A fierce oven", "Hurry", "of 9 stars"] {
+    wait_for_advice(tab, words)
+    for width in [320, 360, 576, 577, 960, 961] {
+      tab.resize(width, 568)
+      outside = tab.bounding_boxes(css("footer *"))
+        .count(box => box.x + box.width > F64(width) or box.y + box.height > 568)
+      expect (words, width, outside) == (words, width, 0)
+    }
+  }
+}
