@@ -15,8 +15,8 @@ header { display: flex; align-items: center; gap: 0.3rem; padding: 0.4rem 1rem; 
 h1 { font: italic 600 1.3rem var(--font-heading); }
 #tally { margin: 0 auto 0 0.8rem; color: var(--gold); }
 
-/* The panel keeps one height, so that the picture doesn't jump from stage to stage. */
-footer { display: grid; grid-template-columns: 13.5rem 1fr minmax(19rem, 26rem); align-items: center; gap: 0.5rem 2rem; height: 8rem; padding: 0 1.25rem; border-top: 2px solid #8a6428; }
+/* The panel keeps one height, so that the picture doesn't jump from stage to stage. It only grows if its words would be cut off. */
+footer { display: grid; grid-template-columns: 13.5rem 1fr minmax(19rem, 26rem); align-items: center; gap: 0.5rem 2rem; min-height: 8rem; padding: 0 1.25rem; border-top: 2px solid #8a6428; }
 
 #ticket { display: grid; padding: 0.55rem 0.9rem; rotate: -1.5deg; font-family: var(--font-heading); font-size: 0.9rem; color: #3a2418; background: #f8efd9; }
 #ticket strong { font-size: 1.4rem; font-style: italic; }
@@ -42,14 +42,14 @@ footer { display: grid; grid-template-columns: 13.5rem 1fr minmax(19rem, 26rem);
 @media (max-width: 60rem) {
   h1 { font-size: 1rem; }
   header { gap: 0; padding-inline: 0.6rem; font-size: 0.85rem; }
-  footer { grid-template: auto 1fr / 1fr 1fr; align-items: start; gap: 0.3rem 1rem; height: 9.5rem; padding: 0.5rem 0.8rem; font-size: 0.85rem; }
+  footer { grid-template: auto 1fr / 1fr 1fr; align-items: start; gap: 0.3rem 1rem; min-height: 9.5rem; padding: 0.5rem 0.8rem 0; font-size: 0.85rem; }
   #ticket { grid-column: 1 / -1; display: flex; flex-wrap: wrap; align-items: baseline; justify-content: space-between; padding: 0.15rem 0.5rem; rotate: none; font-size: 0.75rem; }
   #ticket strong { font-size: 0.95rem; }
   #task strong { font-size: 1.1rem; }
 }
 
 @media (max-width: 36rem) {
-  footer { grid-template: auto 5.9rem 1fr / minmax(0, 1fr); height: 15.5rem; }
+  footer { grid-template: auto 5.9rem 1fr / minmax(0, 1fr); min-height: 16.75rem; }
   header button { padding-inline: 0.35rem; }
   #tally { margin-left: 0.4rem; }
 }
