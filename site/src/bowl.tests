@@ -43,3 +43,14 @@ test "unfolded batter pours its airy whites first, and its flat base last" {
   expect Bowl().air_for_row(0).all(air => air > 180)
   expect Bowl().air_for_row(13).all(air => air < 50)
 }
+
+// The share of all the batter that's whites. The grid's corners are outside the bowl.
+fn share_of_whites(bowl: Bowl) -> F32 {
+  inside = List.filled_by(across * down, index => index).filter(i => place_of(i).length() < radius)
+  inside.sum(index => bowl.whites[index]) / F32(inside.size)
+}
+
+test "eight folds leave as much of the base in the bowl as there was" {
+  expect share_of_whites(Bowl()).to_fixed(2) == "0.43"
+  expect share_of_whites(folded(8)).to_fixed(2) == "0.43"
+}
