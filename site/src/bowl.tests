@@ -54,3 +54,17 @@ test "eight folds leave as much of the base in the bowl as there was" {
   expect share_of_whites(Bowl()).to_fixed(2) == "0.43"
   expect share_of_whites(folded(8)).to_fixed(2) == "0.43"
 }
+
+test "any stirring only moves the whites and the base about" (stops: [(i8, i8); 4]) {
+  set_time_limit(120s)
+  var bowl = Bowl()
+  share = share_of_whites(bowl)
+  for (x, y) in stops {
+    for _ in 0..6 {
+      bowl.move_spatula(vec2(F32(x), F32(y)) / 6 - vec2(0, 8), 1.0 / 60)
+    }
+
+    expect share_of_whites(bowl).is_near(share, 0.0001)
+    expect bowl.whites.all(whites => -0.0001 < whites < 1.0001)
+  }
+}
