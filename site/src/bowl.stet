@@ -12,6 +12,7 @@ pub const depth: F32 = radius + surface
 pub const across = 95
 pub const down = 40
 const spacing: F32 = 0.4
+const in_bowl = List.filled_by(across * down, i => i).filter(i => place_of(i).length() < radius)
 
 // How far from itself the spatula moves the batter.
 const reach: F32 = 13
@@ -101,16 +102,29 @@ fn Bowl.samples(self) -> List<F32> {
 }
 
 fn Bowl.stir(edit self, stroke: Vec2) {
-  @whites = List.filled_by(across * down, index => {
+  var stirred = List.filled_by(across * down, index => {
     at = place_of(index)
     if (at - @stirred_from).length_squared() >= reach * reach { return @whites[index] }
     @whites_at(at - flow_at(at, @stirred_from, stroke))
   })
 
+  restore_total(edit stirred, in_bowl.sum(index => @whites[index]))
+  @whites = stirred
+
   @work += 1 + min((max(@speed - gentle_speed, 0) / 50).powi(2), 6)
   @air += (most_air - @air) * 0.028 * @carried
   @air = min(@air, max(most_air - max(@work - patience, 0) * 0.35, 60))
   @carried *= 0.93
+}
+
+// Reading between the grid's points makes or loses a little of the whites. That happens where they
+// meet the base, so it's put right there.
+fn restore_total(edit whites: [F32], total: F32) {
+  excess = in_bowl.sum(index => whites[index]) - total
+  mixed = in_bowl.sum(index => whites[index] * (1 - whites[index]))
+  for index in in_bowl {
+    whites[index] -= excess / mixed * whites[index] * (1 - whites[index])
+  }
 }
 
 // How far a stroke moves the batter at a place. Batter can't be squeezed, so it's made to run along
