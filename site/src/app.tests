@@ -297,7 +297,7 @@ test "dragging the dish hard into a door bursts its pockets, and the guest notic
   oven = look(tab, 122, 66, 58)
   oven.point_at(122, 68)
   tab.pointer_down()
-  skip(tab, 2500ms)
+  skip(tab, 2s)  // From here, a run meets the door as it shuts.
   oven.point_at(175, 68)
   wait_for_advice(tab, "Ouch!")
   wait_for_advice(tab, "of 9 stars")
