@@ -226,11 +226,23 @@ test "a soufflé that rises off the end of the scale still shows as high enough"
   expect tab.count(css(".gauge.good"), showing: "Height") == 1
 }
 
-fn walk_right(tab: BrowserTab, time: Duration) {
-  tab.key_down("right")
+fn hold_key(tab: BrowserTab, key: Str, time: Duration) {
+  tab.key_down(key)
   skip(tab, time)
-  tab.key_up("right")
+  tab.key_up(key)
   wait(2s)
+}
+
+test "the arrow keys carry the dish each way" {
+  set_time_limit(120s)
+  tab = open_restaurant()
+  pick_up_early(tab)
+
+  // The oven is out of reach from as high as the dish goes, but not from as low.
+  for (key, is_at_oven) in [("up", false), ("down", true), ("left", false), ("right", true)] {
+    hold_key(tab, key, 1s)
+    expect tab.is_visible("Into the oven") == is_at_oven
+  }
 }
 
 test "a door swings and signals, and beyond it are a window, a table and a guest" {
@@ -243,7 +255,7 @@ test "a door swings and signals, and beyond it are a window, a table and a guest
   expect look(tab, 122, 66, 166).color(220, 134).g > 200 and is_red(kitchen.color(195, 72))
 
   skip(tab, 1750ms)
-  walk_right(tab, 3s)
+  hold_key(tab, "right", 3s)
   room = look(tab, 392, 66, 166)
   expect is_blue(room.color(315, 122))
   expect is_yellow(room.color(420, 124)) and is_white(room.color(426, 30))

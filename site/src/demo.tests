@@ -25,3 +25,24 @@ test "both charging and dawdling cost height" {
   expect served(:critic, speed: 150).0.height.stars < 2
   expect served(:critic, speed: 35).0.height.stars < 2
 }
+
+test "running up to the table lands the dish with a jolt" {
+  set_time_limit(60s)
+  var order = Order(:odile, 190, 1), last: tray.Jolt? = none
+  while order.stage != :carrying { _ = order.step(play(edit order)) }
+  while order.stage == :carrying { last = order.step(Controls { steering: vec2(150, 0) }) }
+  expect last is some(jolt) and jolt.cause == :landing and jolt.force > 150
+}
+
+test "the spoon opens the middle, after the guest has judged it" {
+  set_time_limit(60s)
+  var order = Order(:odile, 190, 1), before = copy order
+  while order.verdict is none {
+    before = order
+    _ = order.step(play(edit order))
+  }
+
+  middle = 7 * 24 + 17
+  expect order.verdict?.found == measure(before.souffle)
+  expect order.souffle.open_pockets()[middle] and not before.souffle.open_pockets()[middle]
+}

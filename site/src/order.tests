@@ -152,3 +152,13 @@ test "a half-baked dish that cools and goes back in the oven carries on from whe
   run_timed(edit order, edit hot_steps, 40)
   expect order.stage == :baking and set_count(order) == grid.cell_count
 }
+
+test "nothing more is poured once the dish has left the counter, even with Pour left on" {
+  var order = Order(:odile, 190, 1)
+  order.start_filling()
+  order.toggle_pouring()
+  while not order.can_bake() { _ = order.step(Controls {}) }
+  if each(false, true) { order.bake() } else { run(edit order, 0.1, controls: pressing(46, 56)) }
+  run(edit order, 3, controls: pressing(80, 80))
+  expect order.souffle.rows() == 5
+}

@@ -134,6 +134,18 @@ test "condensing steam can take a cell just past the air's temperature" {
   expect dish.cells[0].hottest == 101_003
 }
 
+// Each unit of steam took 0.015 °C from the cell that made it.
+fn heat_in(dish: Souffle) -> Int {
+  dish.cells.sum(c => c.temperature + 15 * (c.steam + c.escaped))
+}
+
+test "with no air to carry it, heat is neither made nor lost, however much steam condenses" {
+  set_time_limit(60s)
+  var dish = baked(250, each(10, 20, 40))
+  dish.jolt(each(0, 400))
+  expect heat_in(left_in(dish, Climate { temperature: 0, breeze: 0 }, 20)) == heat_in(dish)
+}
+
 // These cover all that the bowl, the oven and the windows can give.
 type Air = Size where it <= 1000
 type Degrees = Int where -15 <= it <= 250

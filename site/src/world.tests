@@ -116,6 +116,19 @@ test "whatever the player does, the dish stays in the restaurant" (moves: [Move;
   }
 }
 
+test "whatever the player has done, the chef can finish the order" (moves: [Move; 6]) {
+  set_time_limit(300s)
+  var world = ready_to_bake()
+  world.command(:bake)
+  for move in moves {
+    make(edit world, move)
+    wait(edit world, 1)
+  }
+
+  if not world.is_demo { world.toggle_chef() }
+  run_until(edit world, now => now.order.verdict is not none)
+}
+
 // The proofs say nothing of a step that panics, so this plays on with a hot dish too.
 test "whatever the player does to a half-baked dish, its set cells stay set" (moves: [Move; 10]) {
   set_time_limit(120s)
