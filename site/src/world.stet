@@ -38,6 +38,10 @@ pub type World {
   slack: Vec2 = Vec2.zero(),
   orders_taken: Int = 1,
 }
+  // No method unsets a cell, even one that's added later. It can only start on an empty dish.
+  claim every pub method {
+    stays_set(old @order.souffle.cells, @order.souffle.cells) or @order.souffle.cells.is_empty()
+  }
   // The chef never cooks while the player is holding the pointer or steering, and he stops as soon
   // as the player changes anything about the order.
   claim if @is_demo { @pointer is none and @arrows == Arrows {} }
