@@ -12,7 +12,10 @@ pub const depth: F32 = radius + surface
 pub const across = 95
 pub const down = 40
 const spacing: F32 = 0.4
-const in_bowl = List.filled_by(across * down, i => i).filter(i => place_of(i).length() < radius)
+
+// The grid is a rectangle, and these are the points that lie inside the bowl.
+const batter_points =
+  List.filled_by(across * down, i => i).filter(i => place_of(i).length() < radius)
 
 // How far from itself the spatula moves the batter.
 const reach: F32 = 13
@@ -108,7 +111,7 @@ fn Bowl.stir(edit self, stroke: Vec2) {
     @whites_at(at - flow_at(at, @stirred_from, stroke))
   })
 
-  restore_total(edit stirred, in_bowl.sum(index => @whites[index]))
+  restore_total(edit stirred, batter_points.sum(index => @whites[index]))
   @whites = stirred
 
   @work += 1 + min((max(@speed - gentle_speed, 0) / 50).powi(2), 6)
@@ -120,9 +123,9 @@ fn Bowl.stir(edit self, stroke: Vec2) {
 // Reading between the grid's points makes or loses a little of the whites. That happens where they
 // meet the base, so it's put right there.
 fn restore_total(edit whites: [F32], total: F32) {
-  excess = in_bowl.sum(index => whites[index]) - total
-  mixed = in_bowl.sum(index => whites[index] * (1 - whites[index]))
-  for index in in_bowl {
+  excess = batter_points.sum(index => whites[index]) - total
+  mixed = batter_points.sum(index => whites[index] * (1 - whites[index]))
+  for index in batter_points {
     whites[index] -= excess / mixed * whites[index] * (1 - whites[index])
   }
 }
