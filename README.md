@@ -18,29 +18,44 @@ The buttons and the arrow keys can do each step too. *Show heat* colors the insi
 ## Its rules
 The dish holds up to 24 by 14 cells, each with one pocket, in whole numbers. These are **proved** in site/src/souffle.stet, for any climate and any jolt. No other module can change a cell in the dish.
 
-- **The solids never change,** in any cell, or in the bowl and the dish together.
-- **All the water is liquid, steam or escaped.** The three always add up to what the batch began with, and what has escaped never comes back. Each of the three totals that the page turns into percentages is the true one, with the bowl's water counted as liquid (measures.stet).
+- **The solids never change,** in any cell, or in the bowl and the dish together. This counts the bowl as so many cells. That folding keeps its whites and its base in proportion is only tested.
+- **All the water is liquid, steam or escaped.** The three always add up to what the batch began with, and what has escaped never comes back. Each of the three totals that the page turns into percentages is the true one, with the bowl's water counted as liquid. The percentages add up to exactly 100, and each is less than 0.1 out (measures.stet).
 - **A cell sets only after enough time hot, and never unsets.** It's set exactly when it has begun 150 ticks at 80 °C or more.
   - Every third step of an order is one tick, in or out of the oven, and the other two cook nothing. An order's buttons leave the batter as it was, and so does the chef when he presses them (order.stet, demo.stet).
-  - A step of the world is one step of the same order, unless the chef has served it and begins the next with an empty dish (world.stet).
+  - A step of the world is one step of the same order, unless the chef has served it and begins the next with an empty dish. Nothing that the page can ask of the world unsets a cell, short of emptying the dish (world.stet).
 - **A pocket vents only through an open path to the air.** If steam or air leaves the dish from a pocket, a chain of burst pockets joins it to the top row. Each is one step up, down, left or right from the last, which grid.stet states apart from the code's own arithmetic.
   - A sealed cave keeps all its water, and a pocket that hasn't burst neither gains nor loses any.
   - The search finds every pocket that has an open path (vents.stet), and each of those does vent.
 
+These rules of the game are **proved** too.
+
+- **Better cooking never costs stars.** A taller soufflé, a crust nearer to golden, or a middle that's nearer to the order and no more raw, gets at least as many for that mark (guests.stet). Measuring the dish is only tested.
+- **Green means three stars.** The ranges that the Height, Crust and Set gauges are given on the way to the table are just those that earn three, except that a raw center loses stars whatever Set says. Drawing them is not proved.
+- **The chef stops** when the player presses on the picture, steers, or changes the order that's being cooked (world.stet).
+- **The first finger down is in charge.** Another that presses, moves or lifts on the picture changes nothing. Passing the browser's events to the world is only tested.
+
 **The compiler checks** that only the page's frame loop can make time pass for the batter, and that a new batch only comes with a new world or a new order (app.stet).
 
-**Where the proofs stop.** They're about calls that return. Overflow and indexes are checked as the program runs. They take a cell's temperature, and whether it has burst, as the cooking gives them. They follow one soufflé through time, so they wouldn't stop the page from keeping an old copy and putting it back, as an undo would. It has no such thing.
+**Where the proofs stop.** They're about calls that return. Overflow and indexes are checked as the program runs. They take a cell's temperature, and whether it has burst, as the cooking gives them. They follow one world through time, so they wouldn't stop the page from keeping an old copy of the whole world and putting it back. It does no such thing.
 
 These are **only tested:**
 
-- That heat doesn't come from nowhere, and that rough treatment or a quarter of an hour in the oven causes no panic.
+- That heat is neither made nor lost inside the dish, and that rough treatment or a quarter of an hour in the oven causes no panic.
 - The cooking: that it rises, browns, sinks faster in a draft, and falls after a jolt, and that steam spreads through a cave.
 - Folding, pouring, carrying, the doors and the guests' marks, and that a careful cook can earn all 45 stars.
 - That a half-baked dish can go back in the oven and finish, and that the page takes 60 steps a second.
-- The page's words and figures. Each percentage of water is rounded by itself, so the three may add up to 99.9 or 100.1.
+- That letting go over the oven puts the dish in at any pace, and that the chef can finish what a player began.
+- The page's words and figures, and that they fit windows from 320 pixels wide.
 - The picture, of which the tests read some pixels on a software GPU.
 
-No test looks for the sway, the crumbs or the arrows in the picture. The tests check which sound is chosen, but not how it sounds. The spoonful that a guest eats is only in the picture, and takes no cells from the dish. The picture also spreads each row's rise sideways, to make a dome.
+No test looks for the sway, the crumbs or the arrows in the picture. The tests check which sounds are chosen, at any frame rate, but not how it sounds. The spoonful that a guest eats is only in the picture, and takes no cells from the dish. The picture also spreads each row's rise sideways, to make a dome.
+
+## Questions for the owner
+The spec leaves these open.
+
+- **Should the sides vent above the rim?** Only the top row counts as open air, so a burst pocket in the bare side stays sealed. Opening the sides would make jolts cost more, and the guests' heights would need tuning again.
+- **Should the spoon take real cells?** It bursts one column, and the wider hole is only drawn. Taking cells would need "eaten" as another place for the solids and the water.
+- **Should an evening survive a reload, and should *Fresh batter* ask first?** Nothing is saved, and that button throws the order away at once, with any stars that it has just earned.
 
 ## The code
 It's all in site/src.
