@@ -16,6 +16,12 @@ Bake a soufflé in cross-section, then hurry it through a drafty restaurant whil
 The buttons and the arrow keys can do each step too. *Show heat* colors the inside by its temperature, and *Watch the chef* has him cook by himself until you take over, with the pointer, an arrow key or any of the cooking controls.
 
 ## Its rules
+- Only the top row is open air. The sides stay sealed, even above the rim.
+- The spoonful is only drawn, and takes no cells.
+- An evening is one sitting, and a reload begins a new one.
+- The arrow keys walk, and never run.
+- *Fresh batter* asks first whenever there's batter in the dish. The answers are *Keep it* and *Throw it away*, and Escape means *Keep it*. Nothing cooks, cools or moves while it asks. Keeping it goes on from that same moment, with the chef still cooking if he was. With an empty dish it acts at once, and *Try again* never asks.
+
 The dish holds up to 24 by 14 cells, each with one pocket, in whole numbers. These are **proved** in site/src/souffle.stet, for any climate and any jolt. No other module can change a cell in the dish.
 
 - **The solids never change,** in any cell, or in the bowl and the dish together. This counts the bowl as so many cells. That folding keeps its whites and its base in proportion is only tested.
@@ -48,14 +54,7 @@ These are **only tested:**
 - The page's words and figures, and that they fit windows from 320 pixels wide.
 - The picture, of which the tests read some pixels on a software GPU.
 
-No test looks for the sway, the crumbs or the arrows in the picture. The tests check which sounds are chosen, at any frame rate, but not how it sounds. The spoonful that a guest eats is only in the picture, and takes no cells from the dish. The picture also spreads each row's rise sideways, to make a dome.
-
-## Questions for the owner
-The spec leaves these open.
-
-- **Should the sides vent above the rim?** Only the top row counts as open air, so a burst pocket in the bare side stays sealed. Opening the sides would make jolts cost more, and the guests' heights would need tuning again.
-- **Should the spoon take real cells?** It bursts one column, and the wider hole is only drawn. Taking cells would need "eaten" as another place for the solids and the water.
-- **Should an evening survive a reload, and should *Fresh batter* ask first?** Nothing is saved, and that button throws the order away at once, with any stars that it has just earned.
+No test looks for the sway, the crumbs or the arrows in the picture. The tests check which sounds are chosen, at any frame rate, but not how it sounds. The picture spreads each row's rise sideways, to make a dome.
 
 ## The code
 It's all in site/src.
