@@ -164,3 +164,73 @@ test "the same sounds are heard however the steps fall into frames" (frames: [Fr
     expect frame(edit slow, steps) == heard
   }
 }
+
+fn pour_rows(edit world: World, rows: Int) {
+  world.command(:fill)
+  world.command(:pour)
+  run_until(edit world, now => now.order.souffle.rows() == rows)
+  world.command(:pour)
+}
+
+// Lets time pass, and expects the dish to stay within a cell's width of a place, with no jolt.
+fn expect_to_stay(edit world: World, place: Vec2, seconds: Int) {
+  for _ in 0..seconds * 60 {
+    expect not frame(edit world, 1).any(cue => cue is :thud(_))
+    expect (world.order.tray.at - place).length() < 1
+  }
+}
+
+// The view is on its way from the bowl to the whole kitchen.
+fn pressed_after_pouring(steps_later: Int) -> World {
+  var world = World()
+  pour_rows(edit world, 12)
+  _ = frame(edit world, steps_later)
+  press_on(edit world, vec2(46, 58))
+  world
+}
+
+test "a dish that's pressed just after pouring stays on the counter, and can be topped up" {
+  var world = pressed_after_pouring(each(0, 18, 30, 60))
+  expect_to_stay(edit world, plan.dish_place, 3)
+  expect world.order.stage == :carrying
+  world.release(1)
+  expect_to_stay(edit world, plan.dish_place, 1)
+  world.command(:pour)
+  wait(edit world, 3)
+  expect world.order.stage == :filling and world.order.souffle.rows() == 14
+}
+
+test "a dish that's pressed just after pouring can be dragged to where the oven is now seen" {
+  var world = pressed_after_pouring(each(0, 18, 30, 60))
+  _ = frame(edit world, each(1, 20, 180))
+  press_on(edit world, vec2(122, 60))
+  _ = frame(edit world, each(1, 60))
+  world.release(1)
+  wait(edit world, 2)
+  expect world.order.stage == :baking and (world.order.tray.at - plan.oven_place).length() < 1
+}
+
+test "a raw dish that's pressed in the oven stays there, and bakes again when it's let go" {
+  var world = World()
+  pour_rows(edit world, 14)
+  wait(edit world, 2)
+  world.command(:bake)
+  wait(edit world, 2)
+  press_on(edit world, vec2(122, 58))
+  expect_to_stay(edit world, plan.oven_place, 3)
+  expect world.order.stage == :carrying
+  world.release(1)
+  expect_to_stay(edit world, plan.oven_place, 1)
+  expect world.order.stage == :baking
+}
+
+test "a press that follows the pouring within one frame still picks the dish up" {
+  var world = World()
+  world.command(:fill)
+  press_on(edit world, plan.bowl_place)
+  run_until(edit world, now => now.order.souffle.rows() == 12)
+  world.release(1)
+  press_on(edit world, vec2(46, 58))
+  expect_to_stay(edit world, plan.dish_place, 3)
+  expect world.order.stage == :carrying and world.order.souffle.rows() == 12
+}
