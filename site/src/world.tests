@@ -234,3 +234,119 @@ test "a press that follows the pouring within one frame still picks the dish up"
   expect_to_stay(edit world, plan.dish_place, 3)
   expect world.order.stage == :carrying and world.order.souffle.rows() == 12
 }
+
+// The places where a dish can be at rest, each soon after something has set the view moving.
+type Rest = on_counter | in_oven | taken_out | after_walking
+
+fn resting(rest: Rest, is_raw: Bool, aspect: F32, steps_later: u8) -> World {
+  var world = World()
+  world.camera.aspect = aspect
+  pour_rows(edit world, 5)
+  if rest != :on_counter {
+    world.command(:bake)
+    _ = frame(edit world, if is_raw { 90 } else { 360 })
+  }
+
+  if rest is :taken_out | :after_walking { world.command(:take_out) }
+  if rest == :after_walking {
+    world.steer(Arrows { right: -1 })
+    _ = frame(edit world, 30)
+    world.steer(Arrows {})
+    _ = frame(edit world, 50)
+  }
+
+  _ = frame(edit world, Int(steps_later) / 2)
+  world
+}
+
+// This runs from a tall phone to a very wide window.
+fn aspect_of(shape: u8) -> F32 { 0.6 + F32(shape) / 100 }
+
+fn point_on_dish(world: World, spot: (u8, u8)) -> Vec2 {
+  world.order.tray.at + (vec2(F32(spot.0), F32(spot.1)) / 255 - vec2(0.5, 0)) * vec2(26, 24)
+}
+
+test "a still pointer holds a resting dish still, whatever the view and the window do" (
+  is_raw: Bool,
+  shapes: (u8, u8),
+  steps_later: u8,
+  spot: (u8, u8),
+) {
+  set_time_limit(120s)
+  var world = resting(Rest.all[each(0..4)], is_raw, aspect_of(shapes.0), steps_later)
+  place = world.order.tray.at
+  press_on(edit world, point_on_dish(world, spot))
+  expect_to_stay(edit world, place, 1)
+  world.camera.aspect = aspect_of(shapes.1)
+  expect_to_stay(edit world, place, 2)
+  expect world.order.stage == :carrying
+}
+
+test "a finger that slips by a few pixels moves the dish no further than that" (
+  is_raw: Bool,
+  shape: u8,
+  steps_later: u8,
+  slip: (i8, i8),
+) {
+  set_time_limit(120s)
+  var world = resting(Rest.all[each(0..4)], is_raw, aspect_of(shape), steps_later)
+  place = world.order.tray.at
+  press_on(edit world, place + vec2(0, 10))
+  _ = frame(edit world, 5)
+  held = world.pointer else panic("it was pressed")
+  moved = vec2(F32(slip.0), F32(slip.1)) / 128 * 0.4 / world.camera.size()
+  world.drag(Pointer { ..held, at: held.at + moved })
+  expect_to_stay(edit world, place, 3)
+}
+
+// Moves the pointer evenly to a place, following it on the screen as the view moves.
+fn drag_to(edit world: World, place: Vec2, steps: Int) {
+  from = world.camera.to_world(world.pointer?.at else panic("it wasn't pressed"))
+  for step in 1..=steps {
+    press_on(edit world, from.mix(place, F32(step) / F32(steps)))
+    world.step()
+  }
+}
+
+test "a drag to the oven bakes the dish, whenever it's begun and however the view has moved" (
+  shape: u8,
+  steps: (u8, u8, u8),
+  spot: (u8, u8),
+) {
+  set_time_limit(120s)
+  var world = resting(:on_counter, true, aspect_of(shape), steps.0)
+  press_on(edit world, point_on_dish(world, spot))
+  _ = frame(edit world, Int(steps.1) + 1)
+  drag_to(edit world, vec2(122, 70), Int(steps.2) + 1)
+  world.release(1)
+  world.step()
+  expect world.order.stage == :baking
+}
+
+test "a drag from the oven puts a raw dish back on the counter, whenever it's begun" (
+  shape: u8,
+  steps: (u8, u8, u8),
+) {
+  set_time_limit(120s)
+  var world = resting(:in_oven, true, aspect_of(shape), steps.0 / 8)
+  press_on(edit world, plan.oven_place + vec2(0, 10))
+  _ = frame(edit world, Int(steps.1) + 1)
+  drag_to(edit world, plan.dish_place + vec2(0, 10), Int(steps.2) + 1)
+  wait(edit world, 2)
+  world.release(1)
+  world.step()
+  expect world.order.stage == :filling
+}
+
+// The speeds are in cell widths a second, and the pointer's lead is a share of the picture's width.
+test "a pointer that's held ahead carries the dish down the room, faster the further ahead" {
+  (lead, speed) = each((F32(0.05), F32(19.8)), (F32(0.15), F32(59.5)))
+  var world = resting(:taken_out, false, 1.6, 0)
+  wait(edit world, 4)
+  press_on(edit world, plan.oven_place + vec2(0, 10))
+  world.step()
+  held = world.pointer else panic("it was pressed")
+  world.drag(Pointer { ..held, at: held.at + vec2(lead, 0) })
+  run_until(edit world, now => now.order.tray.at.x > 390)
+  expect world.order.tray.velocity.x.is_near(speed, 0.5)
+}
