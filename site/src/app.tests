@@ -356,6 +356,22 @@ test "a second finger on the screen neither pulls the dish nor drops it" {
   expect tab.is_visible("Take it out")
 }
 
+test "a press on the dish as the view pulls back from the bowl doesn't send it to the oven" {
+  set_time_limit(120s)
+  tab = open_restaurant()
+  tab.click("Fill the dish")
+  tab.click("Pour")
+  wait_for_advice(tab, "That's plenty")
+  tab.click("Pour")
+  Shot { tab, x: 24, y: 81, height: 80 }.point_at(46, 62)
+  tab.pointer_down()
+  wait(3s)
+  expect tab.has_text(role(:status), "still raw") and is_yellow(look(tab, 78, 76, 96).color(36, 56))
+  tab.pointer_up()
+  wait(500ms)
+  expect tab.is_visible("Pour") and readings(tab) == ["85%"]
+}
+
 test "the batter is still there after the GPU is lost" {
   set_time_limit(120s)
   tab = open_restaurant()

@@ -28,8 +28,9 @@ pub type OvenSetting = Int where coolest_oven <= it <= hottest_oven
 pub type Stage = folding | filling | baking | carrying | tasting
 
 // What the player's hands are doing. `pressed` is the place in the world where the pointer is held
-// down, and `steering` is the velocity that the keys ask for.
-pub data Controls { pressed: Vec2? = none, steering: Vec2 = Vec2.zero() }
+// down, and `aim` is where it's seen to be, if the view has moved the two apart. `steering` is the
+// velocity that the keys ask for.
+pub data Controls { pressed: Vec2? = none, aim: Vec2? = none, steering: Vec2 = Vec2.zero() }
 
 pub type Order {
   pub readonly guest: Guest,
@@ -52,8 +53,8 @@ pub type Order {
   folds_done: F32 = 0,
   // Where on the dish the pointer has hold.
   grip: Vec2? = none,
-  // Where the pointer was held down in the last step.
-  pressed: Vec2? = none,
+  // Where the pointer was aimed in the last step, if it was held down.
+  aimed: Vec2? = none,
   seed: Int,
 }
   // No cell is set until the order has had 7.5 seconds.
@@ -100,6 +101,10 @@ pub fn Order.is_done(self) -> Bool {
 
 pub fn Order.is_unbaked(self) -> Bool { @souffle.cells.all(c => c.is_raw()) }
 
+pub fn Order.is_on_dish(self, place: Vec2) -> Bool {
+  (place - @tray.at - vec2(0, 12)).length() < 19
+}
+
 pub fn Order.can_bake(self) -> Bool {
   (@stage == :filling and @souffle.rows() >= fewest_rows) or (@stage == :carrying and @is_at_oven())
 }
@@ -131,7 +136,7 @@ pub fn Order.step(edit self, controls: Controls) -> Jolt? {
   claim is_one_step_on(old self, self)
 
   @steps += 1
-  @update_grip(controls.pressed)
+  @update_grip(controls)
   @pour(@stage == :filling and (@keeps_pouring or controls.pressed is not none))
 
   var jolt: Jolt? = none
@@ -158,16 +163,16 @@ fn Order.climate(self) -> Climate {
 }
 
 // Pressing on the dish picks it up, and letting go can put it in the oven or back on the counter.
-fn Order.update_grip(edit self, pressed: Vec2?) {
-  last = replace(edit @pressed, pressed)
-  at = pressed else {
+fn Order.update_grip(edit self, controls: Controls) {
+  last = replace(edit @aimed, controls.pressed.map(place => controls.aim else place))
+  at = controls.pressed else {
     if @grip.take() is not none and last is some(place) { @let_go(place) }
     return
   }
 
   if @grip is not none { return }
   can_lift = @stage is :baking | :carrying or (@can_bake() and last is none)
-  if can_lift and (at - @tray.at - vec2(0, 12)).length() < 19 {
+  if can_lift and @is_on_dish(at) {
     @grip = at - @tray.at
     @begin(:carrying)
   } else if @stage == :carrying {

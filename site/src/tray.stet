@@ -23,6 +23,7 @@ pub type Tray {
   pub readonly sway: F32 = 0,
   pub readonly stagger: F32 = 0,
   sway_speed: F32 = 0,
+  last_speed: F32 = 0,
 }
 
 pub fn Tray.new(at: Vec2) -> Tray { Tray { at } }
@@ -35,9 +36,13 @@ pub fn Tray.haste(self) -> F32 { max(abs(@velocity.x) - walking_speed - 10, 0) }
 
 pub fn Tray.is_running(self) -> Bool { @haste() > 0 }
 
+// A dish that's turning back has no speed for an instant, but it isn't resting.
+pub fn Tray.is_resting(self) -> Bool { max(@velocity.length(), @last_speed) < 1 }
+
 // Moves for one short step, gathering speed toward the `wanted` velocity.
 pub fn Tray.carry(edit self, wanted: Vec2, doors: [Door], seconds: F32) -> Jolt? {
   from = @at
+  @last_speed = @velocity.length()
   change = (@possible(wanted) - @velocity) * seconds * 4.5
   @velocity += change
   @at += @velocity * seconds
@@ -53,6 +58,7 @@ pub fn Tray.carry(edit self, wanted: Vec2, doors: [Door], seconds: F32) -> Jolt?
 
 // Moves smoothly to a resting place, with no risk of a jolt.
 pub fn Tray.glide(edit self, to: Vec2, seconds: F32) {
+  @last_speed = @velocity.length()
   change = ((to - @at) * 3.5 - @velocity) * seconds * 14
   @velocity += change
   @at += @velocity * seconds

@@ -5,6 +5,7 @@ import ./chef { Chef }
 import ./cues { Cue, Heard }
 import ./demo
 import ./guests { Guest }
+import ./hand { Hand, Hold }
 import ./order { Controls, Order, OvenSetting, is_one_step_on, step_seconds }
 import ./plan
 import ./puffs { Puffs }
@@ -34,8 +35,9 @@ pub type World {
   // The sounds that the page has yet to play.
   unplayed: List<Cue> = [],
   heard: Heard = Heard {},
-  // What the zoom has done to the pointer's place during this drag, reversed.
-  slack: Vec2 = Vec2.zero(),
+  // Where the pointer had hold in the last step, and whether it has been lifted since.
+  hand: Hand? = none,
+  was_lifted: Bool = false,
   orders_taken: Int = 1,
 }
   // No method unsets a cell, even one that's added later. It can only start on an empty dish.
@@ -103,7 +105,7 @@ pub fn World.drag(edit self, pointer: Pointer) {
 pub fn World.release(edit self, id: Int) {
   claim if is_held_by_another(old self, id) { identical(self, old self) } else { @pointer is none }
 
-  if @pointer?.id == id { @pointer = none }
+  if @pointer?.id == id { (@pointer, @was_lifted) = (none, true) }
 }
 
 // The first finger down is in charge until it lifts.
@@ -121,11 +123,13 @@ pub fn World.step(edit self) {
     old @is_demo and has_been_served(old @order) and has_begun_afresh(old self, self)
   }
 
+  @move_hand()
   controls = if @is_demo {
     demo.play(edit @order)
   } else {
     Controls {
-      pressed: @pointer.map(held => @camera.to_world(held.at) + @slack),
+      pressed: @hand?.place,
+      aim: @hand.map(hand => hand.aim()),
       steering: vec2(F32(@arrows.right) * tray.walking_speed, F32(@arrows.up) * 50),
     }
   }
@@ -136,15 +140,24 @@ pub fn World.step(edit self) {
   if @is_demo and @order.stage == :tasting and @order.stage_time() > 10 { @next_guest() }
 }
 
+// A lift always lasts for one step, even if the next press came in the same frame.
+fn World.move_hand(edit self) {
+  was_lifted = replace(edit @was_lifted, false)
+  if @pointer is some(held) and not was_lifted {
+    if edit @hand is some(hand) {
+      hand.follow(held.at, @camera, hold_on(@order))
+    } else {
+      @hand = Hand(held.at, @camera, @order.is_on_dish(@camera.to_world(held.at)))
+    }
+  } else {
+    @hand = none
+  }
+}
+
 fn World.move_camera(edit self) {
-  (goal, size) = (framing(@order), @camera.size())
+  goal = framing(@order)
   @camera.center = @camera.center.mix(goal.center, step_seconds * 3.5)
   @camera.span = @camera.span.mix(goal.span, step_seconds * 3)
-  if @pointer is some(held) {
-    @slack += (held.at - 0.5) * (size - @camera.size()) * vec2(1, -1)
-  } else {
-    @slack = Vec2.zero()
-  }
 }
 
 // Brings everything that's only for show up to date with the order.
@@ -199,13 +212,23 @@ spec fn has_begun_afresh(before: World, after: World) -> Bool {
   after.orders_taken == before.orders_taken + 1 and after.order.souffle.cells.is_empty()
 }
 
+// The dish is dragged to the oven in one still view, so that the oven doesn't move as it's aimed
+// at.
+fn is_bound_for_oven(order: Order) -> Bool { order.is_unbaked() and order.tray.at.x < 165 }
+
+fn hold_on(order: Order) -> Hold {
+  match order.stage {
+    :carrying if is_bound_for_oven(order) => :in_kitchen
+    :carrying => :followed(order.tray.is_resting())
+    else => :empty
+  }
+}
+
 fn framing(order: Order) -> Camera {
-  // The dish is dragged to the oven in one still view, so that the oven doesn't move as it's aimed
-  // at.
   kitchen = Camera { center: vec2(78, 76), span: vec2(160, 96) }
   match order.stage {
     :filling if order.can_bake() and order.tilt <= 0 => kitchen
-    :carrying if order.is_unbaked() and order.tray.at.x < 165 => kitchen
+    :carrying if is_bound_for_oven(order) => kitchen
     :folding => Camera { center: vec2(-10, 78), span: vec2(84, 68) }
     :filling => Camera { center: vec2(24, 81), span: vec2(96, 80) }
     :baking => Camera { center: plan.oven_place + vec2(0, 18), span: vec2(60, 58) }

@@ -350,3 +350,16 @@ test "a pointer that's held ahead carries the dish down the room, faster the fur
   run_until(edit world, now => now.order.tray.at.x > 390)
   expect world.order.tray.velocity.x.is_near(speed, 0.5)
 }
+
+test "a raw dish that's eased out of the kitchen's view stays put as the view comes after it" {
+  var world = resting(:on_counter, true, 2.4, 255)
+  press_on(edit world, plan.dish_place + vec2(0, 10))
+  world.step()
+  drag_to(edit world, vec2(160, 58), 600)
+  drag_to(edit world, vec2(164.8, 58), 600)
+  wait(edit world, 3)
+  expect world.camera.center.x < 79
+  drag_to(edit world, vec2(165.1, 58), 1)
+  expect_to_stay(edit world, vec2(165, 48), 3)
+  expect world.camera.center.x > 164
+}
