@@ -363,3 +363,36 @@ test "a raw dish that's eased out of the kitchen's view stays put as the view co
   expect_to_stay(edit world, vec2(165, 48), 3)
   expect world.camera.center.x > 164
 }
+
+fn sent_to_oven() -> World {
+  var world = World()
+  pour_rows(edit world, 14)
+  wait(edit world, 2)
+  world.command(:bake)
+  world
+}
+
+fn expect_no_jolt(edit world: World, steps: Int) {
+  expect not frame(edit world, steps).any(cue => cue is :thud(_))
+}
+
+test "Take it out does nothing just after Into the oven, and works two seconds after" {
+  var world = sent_to_oven()
+  steps_later = each(3, 9, 15)
+  expect_no_jolt(edit world, steps_later)
+  world.command(:take_out)
+  expect_no_jolt(edit world, 120 - steps_later)
+  expect world.order.stage == :baking and world.order.souffle.cells[0].temperature > 30_000
+
+  world.command(:take_out)
+  expect_to_stay(edit world, plan.oven_place, 2)
+  expect world.order.stage == :carrying
+}
+
+test "a press on the dish as it slides to the oven doesn't stop it" {
+  var world = sent_to_oven()
+  expect_no_jolt(edit world, each(3, 9, 15))
+  press_on(edit world, world.order.tray.at + vec2(0, 10))
+  expect_no_jolt(edit world, 180)
+  expect world.order.stage == :baking and (world.order.tray.at - plan.oven_place).length() < 1
+}
