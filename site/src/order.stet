@@ -65,6 +65,12 @@ pub type Order {
   claim every pub method except [step] {
     identical(@souffle, old @souffle) and @steps == old @steps
   }
+  // Nothing takes the dish out of the oven until it has come to rest there.
+  claim every pub method {
+    if old @stage == :baking and @stage != :baking {
+      (old @tray).is_resting() and (old @tray.at - plan.oven_place).length() < 1
+    }
+  }
 
 pub spec fn has_the_same_batter(before: Order, after: Order) -> Bool {
   identical(after.souffle, before.souffle) and after.steps == before.steps

@@ -162,3 +162,32 @@ test "nothing more is poured once the dish has left the counter, even with Pour 
   run(edit order, 3, controls: pressing(80, 80))
   expect order.souffle.rows() == 5
 }
+
+// The dish is thrown at the oven from anywhere in the kitchen, at any speed that a drag can give
+// it.
+test "the dish comes out at rest in the oven, within 1.5 seconds, however soon it's asked for" (
+  stop: (u8, u8),
+  steps: u8,
+  is_by_hand: Bool,
+) {
+  set_time_limit(120s)
+  var order = poured_for(2.5)
+  run(edit order, 0.1, controls: pressing(46, 56))
+  place = vec2(100, 28) + point_in(vec2(130, 96), stop)
+  run(edit order, F32(steps) / 128, controls: Controls { pressed: place })
+  drag(edit order, vec2(122, 60), vec2(122, 60), 1)
+  expect order.stage == :baking
+
+  for _ in 0..90 {
+    if order.stage != :baking { break }
+    if not is_by_hand { order.take_out() }
+    on_dish = if is_by_hand { some(order.tray.at + vec2(0, 10)) } else { none }
+    expect order.step(Controls { pressed: on_dish }) is none
+  }
+
+  expect order.stage == :carrying
+  for _ in 0..120 {
+    expect order.step(Controls { pressed: order.grip.map(grip => order.tray.at + grip) }) is none
+    expect (order.tray.at - plan.oven_place).length() < 1
+  }
+}
