@@ -132,7 +132,7 @@ pub fn Order.bake(edit self) {
 }
 
 pub fn Order.take_out(edit self) {
-  if @stage == :baking { @begin(:carrying) }
+  if @has_settled_in_oven() { @begin(:carrying) }
 }
 
 // ## Time passing
@@ -163,6 +163,10 @@ fn Order.begin(edit self, stage: Stage) { (@stage, @stage_began) = (stage, @step
 
 fn Order.is_at_oven(self) -> Bool { (@tray.at - plan.oven_place).length() < 28 }
 
+fn Order.has_settled_in_oven(self) -> Bool {
+  @stage == :baking and @tray.is_resting() and (@tray.at - plan.oven_place).length() < 0.5
+}
+
 fn Order.climate(self) -> Climate {
   if @stage == :baking and @is_at_oven() { return heat.oven_at(@oven) }
   hazards.climate_at(@tray.crown(), @time())
@@ -177,7 +181,7 @@ fn Order.update_grip(edit self, controls: Controls) {
   }
 
   if @grip is not none { return }
-  can_lift = @stage is :baking | :carrying or (@can_bake() and last is none)
+  can_lift = @stage == :carrying or @has_settled_in_oven() or (@can_bake() and last is none)
   if can_lift and @is_on_dish(at) {
     @grip = at - @tray.at
     @begin(:carrying)

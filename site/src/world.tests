@@ -154,6 +154,7 @@ test "the same sounds are heard however the steps fall into frames" (frames: [Fr
 
   // Running with the dish makes a thud at every stride.
   slow.command(:bake)
+  wait(edit slow, 2)
   slow.command(:take_out)
   slow.press(Pointer { id: 1, at: vec2(2, 0.5) })
   _ = slow.take_cues()
