@@ -1,3 +1,6 @@
+import ./heat
+import ./souffle { Souffle }
+
 fn stars_given(found: Measures) -> (Int, Int, Int) {
   verdict = judge(found, :odile)
   (verdict.height.stars, verdict.crust.stars, verdict.middle.stars)
@@ -27,4 +30,31 @@ test "a raw center doesn't beat one that was baked a little longer" {
   runny = judge(Measures { rise: 40, soft: 51, raw: 0 }, :professor).middle
   expect runny == Mark { stars: 0, remark: "More of a soup." }
   expect raw == Mark { stars: 0, remark: "The center is raw." }
+}
+
+// Bakes a full dish until just this many of its 336 cells have yet to set. The air is lopsided, so
+// that the cells don't set in pairs.
+fn dish_with_unset(count: Int) -> Measures {
+  var air: [Size; 24] = [360; 24]
+  air[..10].fill(100)
+  for degrees in 140..=250 {
+    var dish = Souffle()
+    for _ in 0..14 { dish.pour_row(air, 1) }
+    while dish.cells.count(c => not c.is_set) > count { dish.tick(heat.oven_at(degrees)) }
+    if dish.cells.count(c => not c.is_set) == count { return measures.measure(dish) }
+  }
+
+  panic("no oven leaves just that many")
+}
+
+test "a dish with a few soft cells is a little firm, and only one with none is dry" {
+  set_time_limit(60s)
+  nearly = dish_with_unset(each(1, 3, 4))
+  expect 100 - nearly.soft == 99 and nearly.raw == 0
+  expect judge(nearly, :professor).middle == Mark { stars: 2, remark: "A little firm." }
+  expect judge(nearly, :odile).middle == Mark { stars: 0, remark: "Far too firm." }
+
+  dry = dish_with_unset(0)
+  expect 100 - dry.soft == 100
+  expect judge(dry, :professor).middle == Mark { stars: 1, remark: "Dry right through." }
 }
