@@ -1,7 +1,8 @@
 // Who has ordered what, and how they judge what they get.
 import ./flavor { Flavor }
-import ./measures { Measures }
+import ./measures { Measures, measure }
 import ./plan
+import ./souffle { Souffle }
 
 // `soft` is the percentage of the cells that shouldn't have set.
 pub table Middle | label: Str | soft: Int {
@@ -84,6 +85,12 @@ pub proof fn green_means_three_stars(found: Measures, guest: Guest) {
   claim crust_aim.has(found.crust) == (judge(found, guest).crust.stars == 3)
   claim (guest.set_aim().has(100 - found.soft) and found.raw <= 3)
     == (judge(found, guest).middle.stars == 3)
+}
+
+pub proof fn only_a_set_dish_is_called_dry(dish: Souffle, guest: Guest) {
+  claim if judge(measure(dish), guest).middle.remark == "Dry right through." {
+    every c in dish.cells { c.is_set }
+  }
 }
 
 spec fn is_between(value: Int, a: Int, b: Int) -> Bool { min(a, b) <= value <= max(a, b) }

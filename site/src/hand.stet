@@ -9,8 +9,8 @@ const slip: F32 = 0.02
 // as the pointer is dragged.
 const catching_up: F32 = 2
 
-// What the hand holds: nothing, a dish in a view that's fixed on the kitchen, or a dish that the view
-// follows.
+// What the hand holds: nothing, a dish in a view that's fixed on the kitchen, or a dish that the
+// view follows.
 pub type Hold = empty | in_kitchen | followed(is_resting: Bool)
 
 // `place` is in the world. `at` and `pressed_at` run from (0, 0) to (1, 1) across `view`.
@@ -28,7 +28,9 @@ pub fn Hand.new(at: Vec2, view: Camera, pressed_on_dish: Bool) -> Hand {
 }
 
 // The place that the player means by letting go. After a drag, it's what is seen under the pointer.
-pub fn Hand.aim(self) -> Vec2 { if @is_dragged { @view.to_world(@at) } else { @place } }
+pub fn Hand.aim(self) -> Vec2 {
+  if @is_dragged { @view.to_world(@at) } else { @place }
+}
 
 pub fn Hand.follow(edit self, at: Vec2, view: Camera, hold: Hold) {
   // The view only takes the hand with it when it's following a dish that's on the move.

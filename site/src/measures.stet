@@ -22,6 +22,17 @@ pub data Measures {
 }
 
 pub fn measure(dish: Souffle) -> Measures {
+  // Nothing is soft just when there's batter and all of it has set.
+  claim (result.soft == 0) == (dish.cells.size > 0 and every c in dish.cells { c.is_set })
+
+  // Any other reading is the share of unset cells, rounded down, unless that's under 1%.
+  spec unset = dish.cells.count(c => not c.is_set)
+  claim if unset > 0 {
+    result.soft >= 1
+      and unset * 100 < (result.soft + 1) * dish.cells.size
+      and (result.soft == 1 or result.soft * dish.cells.size <= unset * 100)
+  }
+
   cells = dish.cells
   rise = (cells.sum(c => c.height()) / columns - rim_height) / millimeter
   if cells.is_empty() { return Measures { rise } }
