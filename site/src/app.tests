@@ -154,7 +154,8 @@ fn read_figures(tab: BrowserTab, twin: Order) -> Percentages {
   expect tab.texts(css("#water"))[0].cut_text(" · ").1
     == "Water {shown[0]}% liquid, {shown[1]}% steam, {shown[2]}% escaped"
 
-  set = (cells.count(c => c.is_set) * 100).ceil_div(cells.size)
+  most = if cells.all(c => c.is_set) { 100 } else { 99 }
+  set = min((cells.count(c => c.is_set) * 100).ceil_div(cells.size), most)
   expect readings(tab)[2] == "{set}%"
   Percentages { steam, escaped, set }
 }

@@ -26,20 +26,21 @@ pub fn measure(dish: Souffle) -> Measures {
   claim (result.soft == 0) == (dish.cells.size > 0 and every c in dish.cells { c.is_set })
 
   // Any other reading is the share of unset cells, rounded down, unless that's under 1%.
-  spec unset = dish.cells.count(c => not c.is_set)
-  claim if unset > 0 {
+  spec not_set = dish.cells.count(c => not c.is_set)
+  claim if not_set > 0 {
     result.soft >= 1
-      and unset * 100 < (result.soft + 1) * dish.cells.size
-      and (result.soft == 1 or result.soft * dish.cells.size <= unset * 100)
+      and not_set * 100 < (result.soft + 1) * dish.cells.size
+      and (result.soft == 1 or result.soft * dish.cells.size <= not_set * 100)
   }
 
   cells = dish.cells
   rise = (cells.sum(c => c.height()) / columns - rim_height) / millimeter
   if cells.is_empty() { return Measures { rise } }
+  unset = cells.count(c => not c.is_set)
   Measures {
     rise,
     crust: cells[cells.size - columns..].sum(c => c.browning) * 100 / (columns * golden),
-    soft: cells.count(c => not c.is_set) * 100 / cells.size,
+    soft: if unset == 0 { 0 } else { max(unset * 100 / cells.size, 1) },
     raw: cells.count(c => c.is_raw()) * 100 / cells.size,
     burst: cells.count(c => c.is_burst) * 100 / cells.size,
     core: cells[dish.rows() / 2 * columns + columns / 2].temperature / degree,
