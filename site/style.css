@@ -38,6 +38,7 @@ footer { display: grid; grid-template-columns: 13.5rem 1fr minmax(19rem, 26rem);
 #review li { display: grid; grid-template-columns: auto 1fr auto; align-items: baseline; gap: 0.6rem; margin: 0; }
 #review q { font: italic 1.05rem var(--font-heading); }
 .stars { color: var(--gold); }
+dialog .row { margin-top: 1rem; }
 
 @media (max-width: 60rem) {
   h1 { font-size: 1rem; }

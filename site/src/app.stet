@@ -4,7 +4,7 @@ import gpu
 import graphics
 import shading { vec2 }
 import ./order { Order }
-import ./panel { Panel, TopBar }
+import ./panel { FreshBatterQuestion, Panel, TopBar }
 import ./scene
 import ./souffle { Souffle }
 import ./sound
@@ -15,7 +15,11 @@ import ./world { Arrows, Pointer, World }
 claim never uses Souffle.tick except [Order.step]
 claim never uses Order.step except [World.step]
 claim never uses World.step except [play]
-claim never uses Souffle.new except [World.new, World.start_again]
+claim never uses Souffle.new except [World.new, World.take_order]
+claim never uses World.take_order except [World.next_guest, World.start_again]
+
+// Fresh batter can't go around its question. Try again is one of the panel's Buttons.
+claim never uses World.start_again except [World.ask_for_fresh_batter, World.answer, panel.Buttons]
 
 const step_seconds = F64(order.step_seconds)
 
@@ -114,5 +118,6 @@ view Page() {
       <p class="alert danger" role="alert">"This page needs WebGPU."</p>
     }
     <Panel world={edit @world}/>
+    if @world.is_asking { <FreshBatterQuestion world={edit @world}/> }
   </main>
 }

@@ -319,6 +319,97 @@ test "dragging the dish hard into a door bursts its pockets, and the guest notic
   expect tab.texts(css("#review q"))[0] != "It towers!"
 }
 
+fn figures(tab: BrowserTab) -> List<Text> { tab.texts(css(".gauge b, #water")) }
+
+test "Fresh batter stops the bake to ask, unless the dish is empty" {
+  set_time_limit(120s)
+  tab = open_restaurant()
+  var twin = Order(:odile, 185, 1)
+  for _ in 0..15 { _ = twin.step(Controls {}) }  // The page has had one frame.
+  tab.click("Fill the dish")
+  twin.start_filling()
+  tab.click("Pour")
+  twin.toggle_pouring()
+  wait_with(edit twin, 4)
+  tab.click("Into the oven")
+  twin.bake()
+  wait_with(edit twin, 10)
+
+  before = figures(tab)
+  tab.click("Fresh batter")
+  expect tab.texts(css("dialog button")) == ["Keep it", "Throw it away"]
+  expect tab.is_focused("Keep it")
+  wait(1m)
+  tab.click("Keep it")
+  expect figures(tab) == before
+  wait_with(edit twin, 3)
+  _ = read_figures(tab, twin)
+  expect figures(tab) != before
+
+  tab.click("Fresh batter")
+  tab.click("Throw it away")
+  expect tab.texts(css("#ticket small")) == ["Table 1 · Madame Odile"]
+  expect readings(tab) == ["27%", "0%"]
+
+  tab.click("Fold once")
+  wait(1s)
+  expect readings(tab) != ["27%", "0%"]
+  tab.click("Fresh batter")
+  expect tab.count(css("dialog")) == 0 and readings(tab) == ["27%", "0%"]
+}
+
+test "Escape keeps a verdict and its stars, and Try again doesn't ask" {
+  set_time_limit(120s)
+  tab = open_restaurant()
+  tab.click("Watch the chef")
+  wait_for_advice(tab, "9 of 9 stars")
+  tab.click("Fresh batter")
+  wait(20s)  // The chef would have moved on by now.
+  tab.press("escape")
+  wait(500ms)
+  expect tab.count(css("dialog")) == 0 and tab.texts(css("#tally")) == ["★ 9 of 45"]
+  expect tab.texts(css("#review q")) == ["It towers!", "Perfectly golden.", "Just as I asked."]
+  expect tab.attribute("Watch the chef", "aria-pressed") == "true"
+
+  tab.click("Try again")
+  expect tab.count(css("dialog")) == 0 and tab.texts(css("#tally")) == ["★ 0 of 45"]
+}
+
+test "an arrow key that's let go while Fresh batter asks doesn't stay down" {
+  set_time_limit(120s)
+  tab = open_restaurant()
+  pick_up_early(tab)
+  tab.key_down("left")
+  tab.click("Fresh batter")
+  wait(2s)
+  tab.key_up("left")
+  tab.click("Keep it")
+  wait(2s)
+  expect tab.is_visible("Into the oven")
+}
+
+test "a finger or a mouse that lets go while Fresh batter asks doesn't stay down" {
+  set_time_limit(120s)
+  is_finger = each(false, true)
+  tab = open_restaurant()
+  tab.click("Fill the dish")
+  if is_finger {
+    tab.finger_down(css("canvas"), 100, 100)
+  } else {
+    tab.point_at(css("canvas"), 100, 100)
+    tab.pointer_down()
+  }
+
+  wait(2s)
+  tab.press_in("Fresh batter", "enter")
+  poured = readings(tab)
+  wait(1s)
+  if is_finger { tab.finger_up() } else { tab.pointer_up() }
+  tab.click("Keep it")
+  wait(2s)
+  expect readings(tab) == poured and poured != ["0%"]
+}
+
 test "turning up the oven takes over from the chef" {
   set_time_limit(120s)
   tab = open_restaurant()

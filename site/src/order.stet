@@ -60,6 +60,8 @@ pub type Order {
   // No cell is set until the order has had 7.5 seconds.
   claim every c in @souffle.cells { 3 * c.ticks_hot <= @steps }
   claim @steps >= 0
+  // An empty dish never leaves the counter, so it earns no stars.
+  claim if @souffle.cells.is_empty() { @stage is :folding | :filling and @verdict is none }
   claim every pub method { stays_set(old @souffle.cells, @souffle.cells) }
   // No button touches the batter or its clock.
   claim every pub method except [step] {
@@ -159,7 +161,11 @@ pub fn Order.step(edit self, controls: Controls) -> Jolt? {
   jolt
 }
 
-fn Order.begin(edit self, stage: Stage) { (@stage, @stage_began) = (stage, @steps) }
+fn Order.begin(edit self, stage: Stage) {
+  proved require stage == :filling or not @souffle.cells.is_empty()
+
+  (@stage, @stage_began) = (stage, @steps)
+}
 
 fn Order.is_at_oven(self) -> Bool { (@tray.at - plan.oven_place).length() < 28 }
 
@@ -225,6 +231,8 @@ fn Order.pour(edit self, is_tipping: Bool) {
 }
 
 fn Order.carry(edit self, controls: Controls) -> Jolt? {
+  proved require @stage == :carrying
+
   if abs(@tray.at.x - @guest.table_x()) < 24 {
     @begin(:tasting)
     if not @tray.is_running() { return none }
@@ -237,6 +245,8 @@ fn Order.carry(edit self, controls: Controls) -> Jolt? {
 }
 
 fn Order.taste(edit self) {
+  proved require @stage == :tasting
+
   @tray.glide(vec2(@guest.table_x(), plan.table_top), step_seconds)
   if @verdict is none and @stage_time() >= spoon_time {
     @verdict = guests.judge(measure(@souffle), @guest)

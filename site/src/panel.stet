@@ -1,5 +1,6 @@
 // The words, buttons and gauges around the picture.
 import icons { Icon }
+import widgets/dialog
 import ./advice
 import ./bowl
 import ./grid
@@ -29,7 +30,7 @@ pub view TopBar(edit world: World) {
     >
       <Icon name={icons.chef_hat}/><span class="wide-only">"Watch the chef"</span>
     </button>
-    <button class="ghost small" aria-label="Fresh batter" on.click={@world.start_again()}>
+    <button class="ghost small" aria-label="Fresh batter" on.click={@world.ask_for_fresh_batter()}>
       <Icon name={icons.rotate_ccw}/><span class="wide-only">"Fresh batter"</span>
     </button>
     <button
@@ -41,6 +42,17 @@ pub view TopBar(edit world: World) {
       <Icon name={if sound.is_on { icons.volume_2 } else { icons.volume_x }}/>
     </button>
   </header>
+}
+
+pub view FreshBatterQuestion(edit world: World) {
+  <dialog.AlertDialog aria-labelledby="question" on.close={@world.answer(:keep)}>
+    <h2 id="question">"Throw this batter away?"</h2>
+    <p>"You'd start this order again, and lose any stars that it has earned."</p>
+    <div class="row">
+      <button autofocus class="primary" on.click={@world.answer(:keep)}>"Keep it"</button>
+      <button on.click={@world.answer(:throw_away)}>"Throw it away"</button>
+    </div>
+  </dialog.AlertDialog>
 }
 
 pub view Panel(edit world: World) {

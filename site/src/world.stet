@@ -15,6 +15,9 @@ import ./tray { Jolt }
 // What the player can ask of an order from the panel.
 pub type Command = fold | fill | pour | bake | heat(OvenSetting) | take_out
 
+// What the player can say when Fresh batter asks.
+pub type Answer = keep | throw_away
+
 // The way that the arrow keys point. Each is -1, 0 or 1.
 pub data Arrows { right: Int = 0, up: Int = 0 }
 
@@ -28,6 +31,8 @@ pub type World {
   pointer: Pointer? = none,
   arrows: Arrows = Arrows {},
   pub readonly is_demo: Bool = false,
+  // Whether Fresh batter is waiting for an answer. Time stands still until it has one.
+  pub readonly is_asking: Bool = false,
   pub shows_heat: Bool = false,
   pub readonly stars: List<Int> = [],
   pub readonly chef: Chef = Chef(),
@@ -47,9 +52,11 @@ pub type World {
   // The chef never cooks while the player is holding the pointer or steering, and he stops as soon
   // as the player changes anything about the order.
   claim if @is_demo { @pointer is none and @arrows == Arrows {} }
-  claim every pub method except [step, next_guest, start_again] {
+  claim every pub method except [step, next_guest, start_again, ask_for_fresh_batter, answer] {
     identical(@order, old @order) or not @is_demo
   }
+  // The order is for the first guest whose stars haven't been put by.
+  claim Int(@order.guest) == @stars.size
 
 pub fn World.new() -> World {
   order = Order(:odile, 185, 1)
@@ -76,6 +83,7 @@ pub fn World.command(edit self, command: Command) {
 }
 
 pub fn World.steer(edit self, arrows: Arrows) {
+  if @is_asking { return }
   if arrows != (Arrows {}) { @is_demo = false }
   @arrows = arrows
 }
@@ -117,12 +125,15 @@ spec fn is_held_by_another(world: World, id: Int) -> Bool {
 
 pub fn World.step(edit self) {
   // The same soufflé moves on by one step, unless the chef has served it and takes the next order.
-  claim if @orders_taken == old @orders_taken {
+  claim if old @is_asking {
+    identical(self, old self)
+  } else if @orders_taken == old @orders_taken {
     is_one_step_on(old @order, @order) and stays_set(old @order.souffle.cells, @order.souffle.cells)
   } else {
     old @is_demo and has_been_served(old @order) and has_begun_afresh(old self, self)
   }
 
+  if @is_asking { return }
   @move_hand()
   controls = if @is_demo {
     demo.play(edit @order)
@@ -184,17 +195,48 @@ pub fn World.next_guest(edit self) {
   }
 
   verdict = @order.verdict else return
-  @stars.push(verdict.stars())
-  if @stars.size == Guest.all.size { @stars.clear() }
-  @start_again()
+  @take_order(if @order.guest.is_last() { [] } else { @stars + [verdict.stars()] })
 }
 
 pub fn World.start_again(edit self) {
   claim has_begun_afresh(old self, self)
 
+  @take_order(@stars)
+}
+
+// `stars` are from the guests who have been served, and the order is for the next.
+fn World.take_order(edit self, take stars: List<Int>) {
   @orders_taken += 1
-  @order = Order(Guest.all[@stars.size], @order.oven, @orders_taken)
+  @order = Order(Guest.all[stars.size], @order.oven, @orders_taken)
+  @stars = stars
   (@chef, @puffs) = (Chef(), Puffs())
+}
+
+pub fn World.ask_for_fresh_batter(edit self) {
+  claim if (old @order.souffle.cells).is_empty() {
+    has_begun_afresh(old self, self)
+  } else {
+    identical(self, World { ..old self, is_asking: true })
+  }
+
+  // Whichever it does, no batter leaves the dish and no guest's stars are lost.
+  claim @order.souffle.cells == old @order.souffle.cells
+  claim every guest: Guest { @stars_from(guest) == (old self).stars_from(guest) }
+
+  if @order.souffle.cells.is_empty() { @start_again() } else { @is_asking = true }
+}
+
+pub fn World.answer(edit self, answer: Answer) {
+  claim if old @is_asking and answer == :throw_away {
+    has_begun_afresh(old self, self)
+      and not @is_asking
+      and @order.guest == old @order.guest
+      and @stars == old @stars
+  } else {
+    identical(self, World { ..old self, is_asking: false })
+  }
+
+  if replace(edit @is_asking, false) and answer == :throw_away { @start_again() }
 }
 
 pub fn World.stars_from(self, guest: Guest) -> Int? {

@@ -1,3 +1,5 @@
+import ./bowl { Bowl }
+
 fn run_until(edit world: World, is_done: fn(World) -> Bool) {
   for _ in 0..600 * 60 {
     if is_done(world) { return }
@@ -396,4 +398,29 @@ test "a press on the dish as it slides to the oven doesn't stop it" {
   press_on(edit world, world.order.tray.at + vec2(0, 10))
   expect_no_jolt(edit world, 180)
   expect world.order.stage == :baking and (world.order.tray.at - plan.oven_place).length() < 1
+}
+
+test "keeping the batter goes on from the same moment, and throwing it away keeps the guest" {
+  set_time_limit(60s)
+  var world = World()
+  world.toggle_chef()
+  run_until(edit world, now => now.order.guest == :colonel and now.order.stage == :baking)
+  wait(edit world, 10)
+  var unasked = copy world
+  world.ask_for_fresh_batter()
+  world.steer(Arrows { right: 1 })
+  wait(edit world, 60)
+  world.answer(:keep)
+  expect world == unasked
+  expect frame(edit world, 60) == frame(edit unasked, 60) and world == unasked and world.is_demo
+
+  world.ask_for_fresh_batter()
+  world.answer(:throw_away)
+  expect world.order.guest == :colonel and world.stars_tonight() == 9
+  expect world.order.stage == :folding and world.order.souffle.cells.is_empty()
+
+  wait(edit world, 2)
+  expect world.order.bowl != Bowl()
+  world.ask_for_fresh_batter()
+  expect not world.is_asking and world.order.bowl == Bowl()
 }
