@@ -302,6 +302,56 @@ test "the chef serves a guest, whose spoon digs in, and the next order comes" {
   expect look(tab, -10, 78, 68).color(0, 53).g < 70
 }
 
+fn is_golden(c: TestColor) -> Bool { 165 < c.r < 225 and 95 < c.g < 150 and c.b < 70 }
+fn is_black(c: TestColor) -> Bool { max(c.r, max(c.g, c.b)) < 70 }
+
+// The colors up a line, half a cell's width apart.
+fn Shot.column(self, x: F64, from: F64, to: F64) -> List<TestColor> {
+  List.filled_by(((to - from) * 2).to_int_clamped(0, 200), k => @color(x, from + F64(k) / 2))
+}
+
+test "a perfectly golden top is a dome of crust from shoulder to shoulder, and nowhere black" {
+  set_time_limit(300s)
+  tab = open_restaurant()
+  tab.click("Watch the chef")
+  wait_for_advice(tab, "The spoon")
+  wait(500ms)
+  table = look(tab, 422, 73, 72)
+
+  // Each line runs up from the rim, through the crumb and the crust, to the red wallpaper.
+  var tops = List<Int>()
+  for x in [409.0, 411.0, 415.0, 420.0, 425.0, 429.0, 431.0] {
+    colors = table.column(x, 59.5, 75)
+    top = colors.find_where(c => c.g < 80) else panic("no wallpaper")
+    expect is_golden(colors[top - 2]) and is_golden(colors[top - 3])
+    expect colors[..top - 3].any(c => is_yellow(c) and c.g > colors[top - 2].g + 60)
+    expect not colors.any(is_black)
+    tops.push(top)
+  }
+
+  expect tops[0] < tops[1] < tops[2] < tops[3] and tops[3] > tops[4] > tops[5] > tops[6]
+}
+
+// The color just under the crown of an unfolded soufflé, once the Crust gauge has reached a
+// reading.
+fn top_when_browned(tab: BrowserTab, crust: Int) -> TestColor {
+  tab.set_gpu_drawing(false)
+  expect becomes_true(60s, () => (readings(tab)[1].strip_suffix("%")?.to_int() else 0) >= crust)
+  look(tab, 122, 66, 58).color(122, 62.5)
+}
+
+test "pale, golden and scorched tops are told apart by their color" {
+  set_time_limit(300s)
+  tab = open_restaurant()
+  tab.click("Fill the dish")
+  tab.click("Pour")
+  wait(6s)
+  tab.click("Into the oven")
+  expect is_yellow(top_when_browned(tab, 35))
+  expect is_golden(top_when_browned(tab, 95))
+  expect top_when_browned(tab, 160).r < 110
+}
+
 test "dragging the dish hard into a door bursts its pockets, and the guest notices" {
   set_time_limit(300s)
   tab = open_restaurant()

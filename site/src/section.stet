@@ -78,7 +78,7 @@ fn drawn_heights(cells: [Cell]) -> List<F32> {
       dome = 1.0 / 3 - ((F32(column) + 0.5) / half_width - 1).powi(2)
       own_height = near(row, column, c => c.height()) - height
       own_sag = near(row, column, c => c.widest - c.pocket) - sag
-      drawn = height + 0.2 * swelling * dome + 0.2 * own_height - 0.55 * own_sag
+      drawn = height + 0.55 * swelling * dome + 0.2 * own_height - 0.3 * own_sag
       heights.push(max(drawn / 1000, thinnest))
     }
   }

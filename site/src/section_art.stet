@@ -2,12 +2,13 @@
 import gpu
 import graphics as g
 import shading {
-  Quad, Rgb, Rgba, Vec2, abs, cos, mix, noise, rgb, saturate, smoothstep, srgb, transparent, vec2,
-  white,
+  Quad, Rgb, Rgba, Vec2, abs, cos, mix, noise, rgb, saturate, smoothstep, sqrt, srgb, transparent,
+  vec2, white,
 }
 import ./china_art { far_side_of_dish, with_cut_china }
 import ./flavor { Flavor, paler }
 import ./grid { columns }
+import ./measures { measure }
 import ./paint { box_distance, coverage, nearest_speck, oval_distance }
 import ./pocket_art { with_pockets }
 import ./section { Doneness, Patch, china_thickness, half_width, rim }
@@ -26,7 +27,15 @@ pub data Spoonful {
   ooze: F32 = 0,
 }
 
-pub type Picture { patches: g.Grid<Patch>, rows: F32, pose: Pose, base: Rgb, crust: Rgb }
+// `browning` is what the Crust gauge reads, and is 1 when it's golden.
+pub type Picture {
+  patches: g.Grid<Patch>,
+  rows: F32,
+  browning: F32,
+  pose: Pose,
+  base: Rgb,
+  crust: Rgb,
+}
 
 pub fn Picture.new(dish: Souffle, flavor: Flavor, pose: Pose) -> Picture {
   var patches = g.Grid.filled(columns, max(dish.rows(), 1), Patch {})
@@ -37,6 +46,7 @@ pub fn Picture.new(dish: Souffle, flavor: Flavor, pose: Pose) -> Picture {
   Picture {
     patches,
     rows: F32(dish.rows()),
+    browning: F32(measure(dish).crust) / 100,
     pose,
     base: srgb(flavor.base),
     crust: srgb(flavor.crust),
@@ -85,7 +95,7 @@ fn Picture.hollow_color(self, at: Vec2, cut: F32, blur: F32) -> Rgb {
 fn Picture.batter_at(self, seen_at: Vec2, blur: F32) -> Rgba {
   // Above the rim, the soufflé spreads a little and is free to sway.
   sway = @pose.lean * (max(seen_at.y - rim, 0) / 10).pow(1.4)
-  at = vec2((seen_at.x - sway) / (1 + 0.13 * smoothstep(rim - 0.5, rim + 4, seen_at.y)), seen_at.y)
+  at = vec2((seen_at.x - sway) / (1 + 0.1 * smoothstep(rim - 0.5, rim + 4, seen_at.y)), seen_at.y)
   across = 0.5 + at.x / (2 * half_width)
   top = @level(across, 1)
   if @rows == 0 or at.y > top + 1.5 or at.y < -0.5 or abs(at.x) > half_width + 1 {
@@ -99,15 +109,17 @@ fn Picture.batter_at(self, seen_at: Vec2, blur: F32) -> Rgba {
 
   depth = -outline_distance(at, top, doneness.set)
   grain = place * vec2(columns, @rows * 1.5)
+  crust = @crust_cover(at, top, depth)
   flesh = if @pose.shows_heat {
     heat_color(doneness.degrees)
   } else {
-    @flesh(doneness, grain, depth, at.y)
+    @flesh(doneness, grain, depth, at.y).mix(@crust_color(at, depth), crust)
   }
 
   // Bubbles are faint in the crust and in the cream, so that those stand out.
   boldness = smoothstep(0.6, 2.6, depth) * (1 - 0.6 * doneness.cooked * (1 - doneness.set))
-  with_pockets(flesh, @patches, at, place, boldness, blur).opaque() * coverage(-depth, blur)
+  with_pockets(flesh, @patches, at, place, boldness, blur).mix(flesh, crust * 0.85).opaque()
+    * coverage(-depth, blur)
 }
 
 // The level of the top of the cells at a place in the grid, which runs from 0 to 1 each way.
@@ -130,7 +142,7 @@ fn Picture.share_below(self, across: F32, y: F32) -> F32 {
 // The shoulders round off as they clear the rim, and the surface turns craggy as it sets.
 fn outline_distance(at: Vec2, top: F32, set: F32) -> F32 {
   shoulder = saturate((top - rim) / 5) * 2.6
-  crags = (noise(at * 0.55) - 0.5) * 0.8 + (noise(at * 1.9) - 0.5) * 0.3
+  crags = (noise(at * 0.55) - 0.5) * 0.55 + (noise(at * 1.9) - 0.5) * 0.3
   freedom = smoothstep(-2, 0, at.y - min(top, rim + 1))
   box_distance(at, vec2(half_width + 0.2, top), shoulder) + crags * freedom * (0.2 + 0.8 * set)
 }
@@ -144,11 +156,37 @@ fn Picture.flesh(self, doneness: Doneness, grain: Vec2, depth: F32, y: F32) -> R
   crumb = paler(@base, 0.5 + noise(grain * 1.3) * 0.16 - pore * 0.35)
   inside = paler(@base, 0.36 + pore * 0.14).mix(cream, doneness.cooked).mix(crumb, doneness.set)
 
-  // The crust shades into the crumb, and is darkest at its skin.
-  skin = smoothstep(2.2, 0, min(depth, y))
-  browning = doneness.browning * (0.5 + 0.65 * skin) * (0.8 + 0.4 * noise(grain * 0.9))
-  inside.mix(@crust, 1 - (browning * -2.4).exp()).mix(charcoal, smoothstep(1.3, 3.2, browning))
-    * (1 - 0.35 * smoothstep(0.4, 0, depth))
+  // The sides and the floor shade into the crumb, and are never darker than the top.
+  skin = smoothstep(1.8, 0, min(depth, y))
+  browning =
+    min(doneness.browning, @browning) * (0.15 + 0.6 * skin) * (0.8 + 0.4 * noise(grain * 0.9))
+  @browned(inside, browning) * (1 - 0.35 * smoothstep(0.4, 0, depth))
+}
+
+// The crust is a cap that runs from shoulder to shoulder, and is thickest at the crown.
+fn Picture.crust_cover(self, at: Vec2, top: F32, depth: F32) -> F32 {
+  crown = smoothstep(half_width + 1, 0, abs(at.x)) * saturate((top - rim) / 6)
+  thickness = (2 + 2.2 * crown) * (0.6 + 0.4 * min(@browning, 1.6)) + (noise(at * 1.1) - 0.5) * 0.8
+  under = min(top - at.y, depth + smoothstep(2, 7, top - at.y) * thickness)
+  smoothstep(thickness + 0.4, thickness - 0.7, under) * smoothstep(0, 0.2, @browning)
+}
+
+// The corner cells brown far faster than the rest, so the whole top is given their average, which
+// is what the guest judges. It's darkest at its skin, with a sheen just inside that.
+fn Picture.crust_color(self, at: Vec2, depth: F32) -> Rgb {
+  color = @browned(paler(@base, 0.5), @browning * (1 - 0.3 * smoothstep(1.2, 4, depth)))
+  mottling = 0.8 + 0.25 * noise(at * vec2(0.5, 1.2)) + 0.15 * noise(at * 2.6)
+  sheen = smoothstep(0.45, 0, abs(depth - 0.8)) * smoothstep(8, 1, abs(at.x + 4)) * noise(at * 1.4)
+  paler(color, sheen * 0.25) * mottling * (1 - 0.3 * smoothstep(0.4, 0, depth))
+}
+
+// This keeps pace with the guests' marks: straw, then gold from 0.7 to 1.3, and coal by 1.9.
+fn Picture.browned(self, color: Rgb, browning: F32) -> Rgb {
+  baked = color.map(sqrt).mix(@crust.map(sqrt), saturate(browning * (1.3 - 0.3 * min(browning, 1))))
+  root = baked
+    .mix(baked * rgb(0.5, 0.4, 0.5), smoothstep(1.15, 1.65, browning))
+    .mix(charcoal.map(sqrt), smoothstep(1.45, 2, browning))
+  root * root
 }
 
 // Blue is cold, and the bright line is where egg begins to set.
