@@ -285,12 +285,18 @@ test "the chef serves a guest, whose spoon digs in, and the next order comes" {
   tab.click("Watch the chef")
   wait(3250ms)
   table = look(tab, 422, 73, 72)
-  expect is_yellow(table.color(430, 80)) and is_brown(table.color(422, 64))
+  expect is_brown(table.color(422, 64))
+
+  // The spoonful lies along the spoon, from its crust to its cream, and doesn't stand up out of it.
+  expect is_white(table.color(430, 74.7))
+  expect is_golden(table.color(426.5, 77.5))
+  expect is_yellow(table.color(430, 77.5)) and is_yellow(table.color(432.5, 77))
+  expect table.column(429, 81.5, 86).all(c => c.g < 120)
   expect dark_pockets(table) == 0
   expect table.color(402, 69).g > table.color(402, 69).r
 
   wait_for_advice(tab, "9 of 9 stars")
-  expect not is_yellow(look(tab, 422, 73, 72).color(430, 80))
+  expect not is_yellow(look(tab, 422, 73, 72).color(430, 77.5))
   expect tab.texts(css("#review q")) == ["It towers!", "Perfectly golden.", "Just as I asked."]
   expect tab.texts(css("#tally")) == ["★ 9 of 45"]
 

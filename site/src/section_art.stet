@@ -2,8 +2,8 @@
 import gpu
 import graphics as g
 import shading {
-  Quad, Rgb, Rgba, Vec2, abs, cos, mix, noise, rgb, saturate, smoothstep, sqrt, srgb, transparent,
-  vec2, white,
+  Quad, Rgb, Rgba, Vec2, abs, cos, direction, mix, noise, rgb, saturate, smoothstep, sqrt, srgb,
+  transparent, vec2, white,
 }
 import ./china_art { far_side_of_dish, with_cut_china }
 import ./flavor { Flavor, paler }
@@ -19,10 +19,13 @@ const charcoal = srgb(0x1a100c)
 // `at` is under the middle of the dish, and `lean` is how far the soufflé has swayed to the right.
 pub data Pose { at: Vec2, lean: F32, shows_heat: Bool, spoonful: Spoonful }
 
-// The piece that's been cut out, down to `tip`, and how far the cream has oozed into its place.
+// The piece that's been cut out, from the top down to `tip`. Its middle has been `moved`, and it
+// has been turned by `angle`. `ooze` is how far the cream has run into its place.
 pub data Spoonful {
   tip: Vec2 = vec2(0, 99),
+  length: F32 = 0,
   moved: Vec2 = Vec2.zero(),
+  angle: F32 = 0,
   size: F32 = 0,
   ooze: F32 = 0,
 }
@@ -67,18 +70,24 @@ pub fn Picture.draw(self, edit pass: g.RenderPass, blur: F32) {
   )
 }
 
-// The spoonful is the same picture again, moved, with all but the piece cut away.
+// The spoonful is the same picture again, moved and turned, with all but the piece cut away.
 fn Picture.color_at(self, seen_at: Vec2, is_spoonful: Bool, blur: F32) -> Rgba {
   piece = @pose.spoonful
+  middle = piece.tip + vec2(0, piece.length / 2)
   at = if is_spoonful {
-    piece.tip + (seen_at - piece.moved - piece.tip) / piece.size
+    middle + (seen_at - piece.moved - middle).rotate(direction(-piece.angle)) / piece.size
   } else {
     seen_at
   }
 
   cut = oval_distance(at - piece.tip - vec2(0, 15), vec2(5.2, 15.5)) + noise(at * 0.9) * 0.7 - 0.35
   whole = @batter_at(at, blur)
-  if is_spoonful { return whole * coverage(cut, blur) }
+  if is_spoonful {
+    // It slumps to a rounder shape as it's turned over.
+    rounded = oval_distance(at - middle, vec2(5.2, piece.length / 2 + 1)) - 4 * cos(piece.angle)
+    return whole * coverage(max(cut, rounded), blur / piece.size)
+  }
+
   batter = whole.mix(@hollow_color(at, cut, blur).opaque() * whole.a, coverage(cut, blur))
   with_cut_china(far_side_of_dish(at, blur) * (1 - batter.a) + batter, at, blur)
 }

@@ -1,6 +1,6 @@
 // How the tasting is acted out: a ruler goes up, and the spoon digs, shows what it found, and is
 // eaten from. The spoonful is only in the picture, and takes no cells from the dish.
-import shading { Vec2, smoothstep, vec2 }
+import shading { Vec2, mix, smoothstep, vec2 }
 import ./guest_art { mouth, resting_hand }
 import ./measures { measure }
 import ./order { Order, spoon_time, verdict_time }
@@ -12,8 +12,9 @@ import ./sketch { Shape, box, line, oval, placed }
 const silver = 0xdfe6f0
 const handle = vec2(15, 6)
 
-// `spoon` is its bowl, measured from the floor under the table, and `gape` is the guest's mouth.
-pub data Pose { spoon: Vec2, hand: Vec2, gape: F32, spoonful: Spoonful }
+// `spoon` is its bowl, measured from the floor under the table. `level` is 1 while that's held flat
+// under a spoonful, and `gape` is the guest's mouth.
+pub data Pose { spoon: Vec2, hand: Vec2, level: F32 = 0, gape: F32, spoonful: Spoonful }
 
 pub const waiting = Pose {
   spoon: resting_hand + vec2(-2, 13),
@@ -32,30 +33,38 @@ pub fn pose_of(order: Order) -> Pose {
     (smoothstep(last - 0.8, last - 0.3, time), smoothstep(last - 0.2, last + 0.6, time))
 
   found = order.verdict?.found else measure(order.souffle)
-  (tip, softness) = (vec2(2, (rim + F32(found.rise) / 5) * 0.42), F32(found.soft) / 30)
+  (height, softness) = (rim + F32(found.rise) / 5, F32(found.soft) / 30)
+  (tip, length) = (vec2(2, height * 0.42), height * 0.63)
+
+  // The piece falls on its side as it comes clear, and shrinks to fit the spoon.
+  laid = smoothstep(0.7, 1.4, time)
+  size = mix(1, min(9.2 / length, 0.62), laid) * (1 - eaten)
   pit = tip + vec2(0, plan.table_top + china_thickness)
   spoon = waiting.spoon
     .mix(pit + vec2(2, 20), raised)
     .mix(pit, dug)
     .mix(pit + vec2(8, 19), lifted)
-    .mix(mouth, carried)
+    .mix(mouth - vec2(4, 0.5), carried)
     .mix(waiting.spoon, lowered)
   grip = (resting_hand - waiting.spoon)
     .mix(handle, raised)
-    .mix(vec2(13, -4), lifted)
-    .mix(vec2(-8, -10), carried)
+    .mix(vec2(14, -2), lifted)
+    .mix(vec2(-12, -4), carried)
     .mix(resting_hand - waiting.spoon, lowered)
   Pose {
     spoon,
     hand: spoon + grip,
+    level: lifted * (1 - lowered),
     gape: max(carried, lifted * 0.4) * (1 - smoothstep(last - 0.3, last - 0.1, time)),
     spoonful: if time < 0.5 {
       Spoonful {}
     } else {
       Spoonful {
         tip,
-        moved: spoon - pit,
-        size: (1 - eaten) * (1 - 0.25 * lifted),
+        length,
+        moved: spoon - pit + vec2(0, (0.6 + 3 * size - length / 2) * laid),
+        angle: laid * 1.4,
+        size,
         ooze: smoothstep(1, 5, time) * min(softness, 1.4),
       }
     },
@@ -67,7 +76,8 @@ pub fn spoon(pose: Pose, table_x: F32) -> List<Shape> {
   placed(
     [
       line(pose.spoon, pose.hand, 1, silver),
-      oval(pose.spoon.x, pose.spoon.y, 7.5, 3.6, silver).turned(along.y.atan2(along.x)),
+      oval(pose.spoon.x, pose.spoon.y, 10, 3.6, silver)
+        .turned(along.y.atan2(along.x) * (1 - pose.level)),
     ],
     vec2(table_x, 0),
   )
