@@ -285,13 +285,18 @@ test "the chef serves a guest, whose spoon digs in, and the next order comes" {
   tab.click("Watch the chef")
   wait(3250ms)
   table = look(tab, 422, 73, 72)
-  expect is_brown(table.color(422, 64))
+
+  // The hole is hollow. The red wallpaper shows through its mouth, and it's shaded at the side,
+  // with cream behind and at the bottom.
+  expect is_red(table.color(422, 68)) and is_brown(table.color(418.7, 62))
+  expect is_yellow(table.color(422.5, 60)) and is_yellow(table.color(422, 56.5))
 
   // The spoonful lies along the spoon, from its crust to its cream, and doesn't stand up out of it.
   expect is_white(table.color(430, 74.7))
   expect is_golden(table.color(426.5, 77.5))
   expect is_yellow(table.color(430, 77.5)) and is_yellow(table.color(432.5, 77))
   expect table.column(429, 81.5, 86).all(c => c.g < 120)
+
   expect dark_pockets(table) == 0
   expect table.color(402, 69).g > table.color(402, 69).r
 

@@ -20,13 +20,15 @@ const charcoal = srgb(0x1a100c)
 pub data Pose { at: Vec2, lean: F32, shows_heat: Bool, spoonful: Spoonful }
 
 // The piece that's been cut out, from the top down to `tip`. Its middle has been `moved`, and it
-// has been turned by `angle`. `ooze` is how far the cream has run into its place.
+// has been turned by `angle`. `softness` is 1 for a creamy middle, and `ooze` runs to 1 as that
+// settles in the hole.
 pub data Spoonful {
   tip: Vec2 = vec2(0, 99),
   length: F32 = 0,
   moved: Vec2 = Vec2.zero(),
   angle: F32 = 0,
   size: F32 = 0,
+  softness: F32 = 0,
   ooze: F32 = 0,
 }
 
@@ -88,17 +90,34 @@ fn Picture.color_at(self, seen_at: Vec2, is_spoonful: Bool, blur: F32) -> Rgba {
     return whole * coverage(max(cut, rounded), blur / piece.size)
   }
 
-  batter = whole.mix(@hollow_color(at, cut, blur).opaque() * whole.a, coverage(cut, blur))
+  batter = whole.mix(@hollow_color(at, cut, blur) * whole.a, coverage(cut, blur))
   with_cut_china(far_side_of_dish(at, blur) * (1 - batter.a) + batter, at, blur)
 }
 
-// The far side of the spoon's hole, with a pool in it if the middle is soft.
-fn Picture.hollow_color(self, at: Vec2, cut: F32, blur: F32) -> Rgb {
-  offset = at - @pose.spoonful.tip
-  wall = paler(@base, 0.2 + noise(at * 1.6) * 0.25) * rgb(0.6, 0.34, 0.26)
-    * (0.5 + 0.5 * smoothstep(0, -3, cut))
-  pool = offset.y + 1 - @pose.spoonful.ooze * (5.5 + offset.x * offset.x * 0.14)
-  wall.mix(paler(@base, 0.08 + 0.4 * smoothstep(0.3, 0.05, abs(pool + 0.5))), coverage(pool, blur))
+// The far side of the spoon's hole. The room shows over its broken lip, and the wall is in the
+// shade of the near side. It turns to cream lower down, with a pool at the bottom, if the middle is
+// soft.
+fn Picture.hollow_color(self, at: Vec2, cut: F32, blur: F32) -> Rgba {
+  piece = @pose.spoonful
+  offset = at - piece.tip
+  lip = offset.y
+    - piece.length * (0.6 + offset.x * offset.x * 0.009)
+    + (noise(at * 1.2) - 0.5) * 0.9
+  scrapes = noise(vec2(offset.x * 9 / (offset.y + 5), offset.y * 0.2) + 7)
+  cream_line = offset.y - piece.length * 0.45 * piece.softness + scrapes * 1.5
+  wall = paler(@base, 0.4 + noise(at * 2.2) * 0.2)
+    .mix(paler(@base, scrapes * 0.15), smoothstep(1.5, -0.5, cream_line))
+    .mix(@crust_color(at, -lip), smoothstep(-1.2, -0.7, lip) * smoothstep(0, 0.2, @browning))
+  light = smoothstep(0, -3.5, cut + 1.2 * smoothstep(2, -3, offset.x))
+  shaded = wall * rgb(0.42, 0.27, 0.16).mix(rgb(0.9, 0.8, 0.66), light)
+
+  // The pool's surface is seen from a little above, and catches the lamp.
+  from_surface = offset - vec2(0, piece.softness * (1.8 + 2 * piece.ooze) - 1.2)
+  surface = oval_distance(from_surface, vec2(4.2, 0.9))
+  glint = oval_distance(from_surface - vec2(0.6, 0.15), vec2(1.3, 0.22))
+  pool = paler(@base, 0.04 + 0.22 * coverage(surface, blur) + 0.6 * coverage(glint, blur))
+  in_pool = coverage(min(surface, from_surface.y), blur) * saturate(piece.softness * 8)
+  shaded.mix(pool, in_pool).opaque() * coverage(lip, blur)
 }
 
 fn Picture.batter_at(self, seen_at: Vec2, blur: F32) -> Rgba {

@@ -36,7 +36,7 @@ pub fn pose_of(order: Order) -> Pose {
   (height, softness) = (rim + F32(found.rise) / 5, F32(found.soft) / 30)
   (tip, length) = (vec2(2, height * 0.42), height * 0.63)
 
-  // The piece falls on its side as it comes clear, and shrinks to fit the spoon.
+  // The piece shrinks to fit the spoon as it comes clear, and a long one falls on its side.
   laid = smoothstep(0.7, 1.4, time)
   size = mix(1, min(9.2 / length, 0.62), laid) * (1 - eaten)
   pit = tip + vec2(0, plan.table_top + china_thickness)
@@ -62,10 +62,11 @@ pub fn pose_of(order: Order) -> Pose {
       Spoonful {
         tip,
         length,
-        moved: spoon - pit + vec2(0, (0.6 + 3 * size - length / 2) * laid),
-        angle: laid * 1.4,
+        moved: spoon - pit + vec2(0, (1 + min(length / 2, 2.4) * size - length / 2) * laid),
+        angle: if length > 8 { laid * 1.4 } else { 0 },
         size,
-        ooze: smoothstep(1, 5, time) * min(softness, 1.4),
+        softness: min(softness, 1.4),
+        ooze: smoothstep(1, 5, time),
       }
     },
   }
