@@ -1,3 +1,4 @@
+import shading { vec2 }
 import test_tabs { BrowserTab, TestColor, becomes_true, css, open_blank_tab, open_tab, role, wait }
 import ./order { Controls }
 
@@ -246,6 +247,40 @@ test "the arrow keys carry the dish each way" {
   }
 }
 
+// Where a line across the picture has a color that passes a test.
+fn Shot.places_across(
+  self,
+  y: F64,
+  from: F64,
+  to: F64,
+  is_wanted: fn(TestColor) -> Bool,
+) -> List<F64> {
+  List
+    .filled_by(((to - from) * 2).to_int_clamped(0, 200), k => from + F64(k) / 2)
+    .filter(x => is_wanted(@color(x, y)))
+}
+
+fn is_bright(c: TestColor) -> Bool { min(c.r, c.g) > 200 }
+
+// This is brighter than the chef's coat, which is where arrows on the left would be.
+fn is_chalk(c: TestColor) -> Bool { c.r > 245 and c.g > 236 and 185 < c.b < 208 }
+
+test "the arrows beside a dish that's standing still point to the guest's table" {
+  set_time_limit(120s)
+  tab = open_restaurant()
+  tab.resize(800, 640)
+  pick_up_early(tab)
+  kitchen = look(tab, 122, 66, 166)
+  expect kitchen.places_across(58, 76, 107, is_chalk).is_empty()
+
+  // An arrow's point is further right than its barbs.
+  point = kitchen.places_across(58, 137, 168, is_bright).last() else panic("no arrows on the right")
+  for y in [55.0, 61.0] {
+    barb = kitchen.places_across(y, 137, 168, is_bright).last() else panic("no barbs")
+    expect point - 5 < barb < point - 1
+  }
+}
+
 test "a door swings and signals, and beyond it are a window, a table and a guest" {
   set_time_limit(300s)
   tab = open_restaurant()
@@ -363,6 +398,73 @@ test "pale, golden and scorched tops are told apart by their color" {
   expect top_when_browned(tab, 160).r < 110
 }
 
+// Lets frames pass for the page, and for a world that the test plays alongside it to know where the
+// dish and the camera are.
+fn play_frames(edit twin: World, frames: Int) {
+  wait(250ms * frames)
+  for _ in 0..15 * frames { twin.step() }
+}
+
+// Draws one more frame, whose places are measured from under the middle of the dish.
+fn look_at_dish(tab: BrowserTab, edit twin: World) -> Shot {
+  tab.set_gpu_drawing(true)
+  play_frames(edit twin, 1)
+  center = twin.camera.center - twin.order.tray.at
+  Shot { tab, x: F64(center.x), y: F64(center.y), height: F64(twin.camera.size().y) }
+}
+
+// How far to the right of the dish's middle the top of the soufflé is drawn.
+fn lean(dish: Shot) -> F64 {
+  top = dish.places_across(22, -18, 18, c => is_yellow(c) and c.r > 215 and c.b < 150)
+  top.sum() / F64(top.size)
+}
+
+fn is_crumb(c: TestColor) -> Bool {
+  c.r > 250 and (c.g - 216).abs() < 5 and (c.b - 138).abs() < 8
+}
+
+// This looks beside the soufflé and above it, since it's the same color inside.
+fn crumbs_around(dish: Shot) -> Int {
+  List.filled_by(8, k => 15 + 3 * F64(k)).sum(y => {
+    if y > 31 {
+      dish.places_across(y, -28, 28, is_crumb).size
+    } else {
+      dish.places_across(y, -30, -19, is_crumb).size + dish.places_across(y, 19, 30, is_crumb).size
+    }
+  })
+}
+
+test "the soufflé leans back as it sets off, and throws crumbs when the door knocks it" {
+  set_time_limit(300s)
+  tab = open_restaurant()
+  tab.resize(800, 640)
+  canvas = tab.bounding_box(css("canvas"))
+  var twin = World()
+  twin.camera.aspect = F32(canvas.width / canvas.height)
+  for _ in 0..30 { twin.step() }  // The page has had half a second.
+  tab.click("Watch the chef")
+  twin.toggle_chef()
+  play_frames(edit twin, 4 * 30)
+  tab.click("Take it out")
+  twin.command(:take_out)
+  play_frames(edit twin, 10)  // From here, a run meets the door as it shuts.
+  at_rest = lean(look_at_dish(tab, edit twin))
+
+  tab.key_down("right")
+  twin.steer(Arrows { right: 1 })
+  walking = look_at_dish(tab, edit twin)
+  expect at_rest.abs() < 1 and lean(walking) < at_rest - 1.5
+  expect crumbs_around(walking) == 0
+
+  tab.point_at(css("canvas"), canvas.width * 0.9, canvas.height * 0.55)
+  tab.pointer_down()
+  twin.press(Pointer { id: 1, at: vec2(0.9, 0.55) })
+  tab.set_gpu_drawing(false)
+  while twin.order.tray.stagger <= 0 and twin.order.stage == :carrying { play_frames(edit twin, 1) }
+  expect tab.has_text(role(:status), "Ouch!")
+  expect crumbs_around(look_at_dish(tab, edit twin)) >= 8
+}
+
 test "dragging the dish hard into a door bursts its pockets, and the guest notices" {
   set_time_limit(300s)
   tab = open_restaurant()
@@ -386,7 +488,7 @@ test "Fresh batter stops the bake to ask, unless the dish is empty" {
   set_time_limit(120s)
   tab = open_restaurant()
   var twin = Order(:odile, 185, 1)
-  for _ in 0..15 { _ = twin.step(Controls {}) }  // The page has had one frame.
+  for _ in 0..30 { _ = twin.step(Controls {}) }  // The page has had half a second.
   tab.click("Fill the dish")
   twin.start_filling()
   tab.click("Pour")
