@@ -584,6 +584,32 @@ test "turning up the oven takes over from the chef" {
   expect tab.attribute("Watch the chef", "aria-pressed") == "false"
 }
 
+test "a second Enter leaves the dish on its way to the oven, and a later one takes it out" {
+  set_time_limit(120s)
+  tab = open_restaurant()
+  tab.click("Fill the dish")
+  tab.click("Pour")
+  wait(6s)
+  tab.press_in("Into the oven", "enter")
+  wait(250ms)
+  expect tab.is_focused("Take it out")
+  tab.press("enter")
+  wait(1750ms)
+  expect tab.is_focused("Take it out")
+  tab.press("enter")
+  expect tab.is_visible("Into the oven")
+}
+
+test "a reload begins a new evening" {
+  set_time_limit(120s)
+  tab = open_restaurant()
+  tab.click("Watch the chef")
+  wait_for_advice(tab, "9 of 9 stars")
+  tab.click("Next guest")
+  tab.reload()
+  expect tab.texts(css("#tally, #ticket small")) == ["★ 0 of 45", "Table 1 · Madame Odile"]
+}
+
 test "a second finger on the screen neither pulls the dish nor drops it" {
   set_time_limit(120s)
   tab = open_restaurant()

@@ -424,3 +424,16 @@ test "keeping the batter goes on from the same moment, and throwing it away keep
   world.ask_for_fresh_batter()
   expect not world.is_asking and world.order.bowl == Bowl()
 }
+
+test "the arrow keys never run, in either direction or on a slant" {
+  var world = resting(:taken_out, false, 1.6, 0)
+  for right in [-1, 1] {
+    world.steer(Arrows { right, up: each(-1..=1) })
+    for _ in 0..55 {
+      world.step()
+      expect not world.order.tray.is_running()
+    }
+
+    expect world.order.tray.velocity.x * F32(right) > 20
+  }
+}
