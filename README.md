@@ -20,6 +20,9 @@ The buttons and the arrow keys can do each step too. *Show heat* colors the insi
 - The spoonful is only drawn, and takes no cells.
 - An evening is one sitting, and a reload begins a new one.
 - The arrow keys walk, and never run.
+- A resting dish never moves or takes a jolt just because the view moved. A pointer that slips by less than 2% of the picture's height only nudges it. In the kitchen, a longer drag brings the dish back under the pointer, and letting go counts where the pointer is seen.
+- Until the dish has come to rest in the oven, which takes 1.5 seconds at most, neither *Take it out* nor a press takes it out. A press that's still on the dish by then picks it up.
+- While any cell is unset, the dish counts as at least 1% soft.
 - *Fresh batter* asks first whenever there's batter in the dish. The answers are *Keep it* and *Throw it away*, and Escape means *Keep it*. Nothing cooks, cools or moves while it asks. Keeping it goes on from that same moment, with the chef still cooking if he was. With an empty dish it acts at once, and *Try again* never asks.
 
 The dish holds up to 24 by 14 cells, each with one pocket, in whole numbers. These are **proved** in site/src/souffle.stet, for any climate and any jolt. No other module can change a cell in the dish.
@@ -28,19 +31,23 @@ The dish holds up to 24 by 14 cells, each with one pocket, in whole numbers. The
 - **All the water is liquid, steam or escaped.** The three always add up to what the batch began with, and what has escaped never comes back. Each of the three totals that the page turns into percentages is the true one, with the bowl's water counted as liquid. The percentages add up to exactly 100, and each is less than 0.1 out (measures.stet).
 - **A cell sets only after enough time hot, and never unsets.** It's set exactly when it has begun 150 ticks at 80 °C or more.
   - Every third step of an order is one tick, in or out of the oven, and the other two cook nothing. An order's buttons leave the batter as it was, and so does the chef when he presses them (order.stet, demo.stet).
-  - A step of the world is one step of the same order, unless the chef has served it and begins the next with an empty dish. Nothing that the page can ask of the world unsets a cell, short of emptying the dish (world.stet).
+  - A step of the world is one step of the same order, unless *Fresh batter* is asking, or the chef has served it and begins the next with an empty dish. Nothing that the page can ask of the world unsets a cell, short of emptying the dish (world.stet).
 - **A pocket vents only through an open path to the air.** If steam or air leaves the dish from a pocket, a chain of burst pockets joins it to the top row. Each is one step up, down, left or right from the last, which grid.stet states apart from the code's own arithmetic.
   - A sealed cave keeps all its water, and a pocket that hasn't burst neither gains nor loses any.
   - The search finds every pocket that has an open path (vents.stet), and each of those does vent.
 
 These rules of the game are **proved** too.
 
-- **Better cooking never costs stars.** A taller soufflé, a crust nearer to golden, or a middle that's nearer to the order and no more raw, gets at least as many for that mark (guests.stet). Measuring the dish is only tested.
+- **Better cooking never costs stars.** A taller soufflé, a crust nearer to golden, or a middle that's nearer to the order and no more raw, gets at least as many for that mark (guests.stet). Measuring the height, the crust and what's raw is only tested.
+- **The dish measures 100% set, and a guest says "Dry right through," only when every cell has set** (measures.stet, guests.stet). Showing the figure is only tested.
+- ***Fresh batter* loses no poured batter and no stars without a yes.** While it asks, a step changes nothing, and *Keep it* only closes the question. *Throw it away* keeps the guest, and the stars from earlier tables (world.stet). That the dialog sends the right answer is only tested, and it's the browser that blocks the other controls meanwhile.
+- **Nothing takes the dish out of the oven until it's at rest there** (order.stet). That it comes to rest in time is only tested.
+- **A still pointer keeps its place in the world,** unless the view is following a dish that's on the move (hand.stet). Telling when that is, and that the dish then stays put, are only tested.
 - **Green means three stars.** The ranges that the Height, Crust and Set gauges are given on the way to the table are just those that earn three, except that a raw center loses stars whatever Set says. Drawing them is not proved.
-- **The chef stops** when the player presses on the picture, steers, or changes the order that's being cooked (world.stet).
+- **The chef stops** when the player presses on the picture, steers while nothing is being asked, or uses a cooking control that changes the order (world.stet).
 - **The first finger down is in charge.** Another that presses, moves or lifts on the picture changes nothing. Passing the browser's events to the world is only tested.
 
-**The compiler checks** that only the page's frame loop can make time pass for the batter, and that a new batch only comes with a new world or a new order (app.stet).
+**The compiler checks** that only the page's frame loop can make time pass for the batter, that a new batch only comes with a new world or a new order, and that the top bar can't start an order again without going through the question (app.stet).
 
 **Where the proofs stop.** They're about calls that return. Overflow and indexes are checked as the program runs. They take a cell's temperature, and whether it has burst, as the cooking gives them. They follow one world through time, so they wouldn't stop the page from keeping an old copy of the whole world and putting it back. It does no such thing.
 
@@ -52,16 +59,16 @@ These are **only tested:**
 - That a half-baked dish can go back in the oven and finish, and that the page takes 60 steps a second.
 - That letting go over the oven puts the dish in at any pace, and that the chef can finish what a player began.
 - The page's words and figures, and that they fit windows from 320 pixels wide.
-- The picture, of which the tests read some pixels on a software GPU.
+- The picture, of which the tests read some pixels on a software GPU. They look for the crust's dome and color, the spoonful and its hole, the sway, the crumbs and the arrows.
 
-No test looks for the sway, the crumbs or the arrows in the picture. The tests check which sounds are chosen, at any frame rate, but not how it sounds. The picture spreads each row's rise sideways, to make a dome.
+The tests check which sounds are chosen, at any frame rate, but not how it sounds. The picture spreads each row's rise sideways, to make a dome, and gives the whole top the color of the Crust gauge's reading, though the corner cells are browner.
 
 ## The code
 It's all in site/src.
 
 - **The batter:** cell, grid, heat, vents, souffle and measures. caves has what the proofs need to say that a cave is sealed.
-- **The game:** order takes one soufflé from the bowl to the spoon, with bowl, tray, hazards and guests. world strings orders into an evening, and demo is the chef's own play.
+- **The game:** order takes one soufflé from the bowl to the spoon, with bowl, tray, hazards and guests. world strings orders into an evening, hand keeps the pointer's hold as the view moves, and demo is the chef's own play.
 - **The picture:** scene draws it from far to near. There are no images: section_art, bowl_art, window_art and backdrop have shaders, and everything else is a collage of sketch's shapes.
 - **The page:** app, panel, advice and sound.
 
-The page uses Stet's look and icons. It leaves out dialog and toasts, which would cover the soufflé as the verdict comes, and shortcuts, since the arrow keys are held and not pressed. The verdict is three remarks with nothing to sort, so it's a list and not a data_table.
+The page uses Stet's look and icons, and its dialog for *Fresh batter*. It leaves out toasts, which would cover the soufflé as the verdict comes, and shortcuts, since the arrow keys are held and not pressed. The verdict is three remarks with nothing to sort, so it's a list and not a data_table.
