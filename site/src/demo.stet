@@ -15,6 +15,8 @@ table oven_for(middle: Middle) -> OvenSetting {
 // Presses whichever button is due, and returns what the chef's hands do in this step.
 pub fn play(edit order: Order) -> Controls {
   claim has_the_same_batter(old order, order)
+  claim identical(order.verdict, old order.verdict)
+    and (order.stage == :tasting) == (old order.stage == :tasting)
 
   match order.stage {
     :folding => if is_folded(order) { order.start_filling() } else { order.fold_once() }

@@ -142,6 +142,7 @@ pub fn Order.take_out(edit self) {
 // Returns the jolt that the soufflé took in this step, if any.
 pub fn Order.step(edit self, controls: Controls) -> Jolt? {
   claim is_one_step_on(old self, self)
+  claim if old @stage != :tasting { identical(@verdict, old @verdict) }
 
   @steps += 1
   @update_grip(controls)
