@@ -15,10 +15,27 @@ Bake a soufflé in cross-section, then hurry it through a drafty restaurant whil
 
 The buttons and the arrow keys can do each step too. *Show heat* colors the inside by its temperature, and *Watch the chef* has him cook by himself until you take over, with the pointer, an arrow key or any of the cooking controls.
 
+## The evenings
+| Evening | The orders, in table order | Trolleys | Spare batches |
+|-|-|-|-|
+| Wednesday | All golden: creamy, molten, creamy, just set, creamy | no | no limit |
+| Thursday | Dark and molten, blond and creamy, golden and just set, blond and molten, dark and creamy | no | two |
+| Friday | Wednesday's crusts and middles | yes | two |
+| Saturday | Five different pairs of the nine, drawn each time that it begins, and kept through a retry | yes | two |
+
+- **Crusts.** Three stars go to blond at 55% give or take 15, golden at 100% give or take 28, and dark at 155% give or take 25. Each further such step loses a star.
+- **Heights.** The chef can earn all 45 stars on any evening. Each order asks for a little less height than he reaches.
+- **Trolleys.** One rolls to and fro in each dining room, clear of the doors' swing and of the tables. A dish that's held high clears it. A lower one is knocked as by a door, but can still be lifted or drawn back. A bell and a sign come at least two seconds before, at a walk.
+- **Spare batter.** *Try again* and *Throw it away* each use a spare. *Fresh batter* is free while the dish is empty. With no spares, poured batter must be served.
+- **The book.** *Evenings* and *Another evening* open it, and time stands still. An evening is entered whenever its fifth verdict is spoken, counting each guest's last dish, and a best never falls. Wednesday is always open, and a best of 30 or more opens the next evening.
+- **The chef's dishes.** A dish is his if he had charge at any time between its fresh bowl and its reaching the table. Its stars count in the tally, but not in the book. Left alone, he repeats the same evening.
+- **Choosing an evening** begins it afresh. It asks first if the present one is unfinished, and has poured batter or stars to lose.
+- **Saving.** The book outlasts a reload, and tabs share it. If it can't be saved or read, the page says so, and plays on.
+
 ## Its rules
 - Only the top row is open air. The sides stay sealed, even above the rim.
 - The spoonful is only drawn, and takes no cells.
-- An evening is one sitting, and a reload begins a new one.
+- An evening is one sitting, and a reload begins the furthest open evening afresh.
 - The arrow keys walk, and never run.
 - A resting dish never moves or takes a jolt just because the view moved. A pointer that slips by less than 2% of the picture's height only nudges it. In the kitchen, a longer drag brings the dish back under the pointer, and letting go counts where the pointer is seen.
 - Until the dish has come to rest in the oven, which takes 1.5 seconds at most, neither *Take it out* nor a press takes it out. A press that's still on the dish by then picks it up.
