@@ -1,6 +1,6 @@
 // What the page tells the player to do next.
 import ./bowl
-import ./guests { Guest }
+import ./guests { Crust, Guest }
 import ./hazards
 import ./measures { Measures }
 import ./order { Order, Stage }
@@ -14,6 +14,7 @@ pub table title(stage: Stage) -> Str {
 }
 
 pub fn hint(order: Order, found: Measures) -> Str {
+  crust = order.wish.crust
   match order.stage {
     :folding if order.bowl.is_overworked() => "That's too much! Every stroke now knocks air out."
     :folding if order.bowl.speed > bowl.gentle_speed => "Gently! Beating tires the foam."
@@ -21,9 +22,9 @@ pub fn hint(order: Order, found: Measures) -> Str {
     :folding => "Drag in loops: down through the batter, then up into the air."
     :filling if order.souffle.rows() >= 12 => "That's plenty. Drag the dish into the oven."
     :filling => "Hold the bowl to pour. A full dish rises higher, but cooks more slowly."
-    :baking if found.crust > 135 => "It's scorching! Grab the dish and go."
+    :baking if found.crust > crust.best + crust.leeway + 7 => too_brown(crust)
     :baking if order.is_done() => "Now! Grab the dish. It will go on setting as you walk."
-    :baking => "A fierce oven browns the top first. A slow one sets the middle first."
+    :baking => oven_hint(crust)
     :carrying if order.is_unbaked() => "It's still raw. Let go of it in the oven."
     :carrying if order.tray.stagger > 0 => "Ouch! Wait for the door to swing clear."
     :carrying if order.tray.is_running() => "Not so fast! Every step is a jolt."
@@ -32,6 +33,17 @@ pub fn hint(order: Order, found: Measures) -> Str {
     :carrying => "Drag, or use the arrows. Time the doors, duck the drafts, don't run."
     :tasting => "Hold your breath…"
   }
+}
+
+table oven_hint(crust: Crust) -> Str {
+  :blond  => "For a blond top, go gently. A slow oven sets the middle first."
+  :golden => "A fierce oven browns the top first. A slow one sets the middle first."
+  :dark   => "For a dark top, be bold. A fierce oven browns the top first."
+}
+
+table too_brown(crust: Crust) -> Str {
+  :blond           => "It's past blond! Grab the dish and go."
+  :golden or :dark => "It's scorching! Grab the dish and go."
 }
 
 pub fn farewell(guest: Guest, stars_tonight: Int) -> Str {

@@ -1,5 +1,6 @@
 import shading { vec2 }
 import test_tabs { BrowserTab, TestColor, becomes_true, css, open_blank_tab, open_tab, role, wait }
+import ./guests { usual_wish }
 import ./order { Controls }
 
 with test_tabs
@@ -164,7 +165,7 @@ fn read_figures(tab: BrowserTab, twin: Order) -> Percentages {
 test "steam condenses out of the oven, but escaped water stays gone and set egg stays set" {
   set_time_limit(300s)
   tab = open_restaurant()
-  var twin = Order(:odile, 185, 1)
+  var twin = Order(:odile, usual_wish(:odile), 185, 1)
   for _ in 0..15 { _ = twin.step(Controls {}) }  // The page has had one frame.
   tab.click("Fill the dish")
   twin.start_filling()
@@ -487,7 +488,7 @@ fn figures(tab: BrowserTab) -> List<Text> { tab.texts(css(".gauge b, #water")) }
 test "Fresh batter stops the bake to ask, unless the dish is empty" {
   set_time_limit(120s)
   tab = open_restaurant()
-  var twin = Order(:odile, 185, 1)
+  var twin = Order(:odile, usual_wish(:odile), 185, 1)
   for _ in 0..30 { _ = twin.step(Controls {}) }  // The page has had half a second.
   tab.click("Fill the dish")
   twin.start_filling()

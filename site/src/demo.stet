@@ -26,8 +26,8 @@ pub fn play(edit order: Order) -> Controls {
       order.toggle_pouring()
     }
     :baking => {
-      order.oven = oven_for(order.guest.middle)
-      if measure(order.souffle).soft <= order.guest.soft_at_oven() { order.take_out() }
+      order.oven = oven_for(order.wish.middle)
+      if measure(order.souffle).soft <= order.soft_at_oven() { order.take_out() }
     }
     :carrying if order.is_unbaked() and order.can_bake() => order.bake()
     :carrying => return Controls { steering: steering(order) }

@@ -11,14 +11,31 @@ pub table Middle | label: Str | soft: Int {
   just_set       | "just set" | 14
 }
 
-// They sit in this order, each further from the kitchen than the last. `rise` is the height that
-// they hope for, in millimeters.
-pub table Guest | label: Str        | flavor: Flavor | middle: Middle | rise: Int {
-  odile         | "Madame Odile"    | :cheese        | :creamy        | 46
-  colonel       | "The Colonel"     | :chocolate     | :molten        | 40
-  margot        | "Young Margot"    | :raspberry     | :creamy        | 38
-  professor     | "Professor Amadi" | :pistachio     | :just_set      | 42
-  critic        | "The Critic"      | :orange        | :creamy        | 34
+// `best` is a reading of the Crust gauge, and three stars go to any that's within `leeway` of it.
+pub table Crust | label: Str | best: Int | leeway: Int {
+  blond         | "blond"    | 55        | 15
+  golden        | "golden"   | 100       | 28
+  dark          | "dark"     | 155       | 25
+}
+
+// They sit in this order, each further from the kitchen than the last.
+pub table Guest | label: Str        | flavor: Flavor {
+  odile         | "Madame Odile"    | :cheese
+  colonel       | "The Colonel"     | :chocolate
+  margot        | "Young Margot"    | :raspberry
+  professor     | "Professor Amadi" | :pistachio
+  critic        | "The Critic"      | :orange
+}
+
+// What a guest has ordered. `rise` is the height that they hope for, in millimeters.
+pub data Wish { crust: Crust, middle: Middle, rise: Int }
+
+pub table usual_wish(guest: Guest) -> Wish {
+  :odile     => Wish { crust: :golden, middle: :creamy, rise: 46 }
+  :colonel   => Wish { crust: :golden, middle: :molten, rise: 40 }
+  :margot    => Wish { crust: :golden, middle: :creamy, rise: 38 }
+  :professor => Wish { crust: :golden, middle: :just_set, rise: 42 }
+  :critic    => Wish { crust: :golden, middle: :creamy, rise: 34 }
 }
 
 pub fn Guest.is_last(self) -> Bool { Int(self) == Guest.all.size - 1 }
@@ -26,10 +43,11 @@ pub fn Guest.is_last(self) -> Bool { Int(self) == Guest.all.size - 1 }
 pub fn Guest.table_x(self) -> F32 { plan.tables[Int(self)] }
 
 // How soft the soufflé should be when it comes out. It goes on setting all the way to the table.
-pub fn Guest.soft_at_oven(self) -> Int { @middle.soft + min(13 + 3 * Int(self), 21) }
+pub fn Guest.soft_at_oven(self, wish: Wish) -> Int {
+  wish.middle.soft + min(13 + 3 * Int(self), 21)
+}
 
 // What earns three stars.
-const crust_leeway = 28
 const middle_leeway = 9
 
 // The readings that a gauge shows in green. `to` is none if there's no such thing as too much.
@@ -39,11 +57,11 @@ pub fn Aim.has(self, value: Int) -> Bool { @from <= value <= (@to else value) }
 
 pub fn aim_around(best: Int, leeway: Int) -> Aim { Aim { from: best - leeway, to: best + leeway } }
 
-pub const crust_aim = aim_around(100, crust_leeway)
+pub fn Wish.crust_aim(self) -> Aim { aim_around(@crust.best, @crust.leeway) }
 
-pub fn Guest.height_aim(self) -> Aim { Aim { from: @rise } }
+pub fn Wish.height_aim(self) -> Aim { Aim { from: @rise } }
 
-pub fn Guest.set_aim(self) -> Aim { aim_around(100 - @middle.soft, middle_leeway) }
+pub fn Wish.set_aim(self) -> Aim { aim_around(100 - @middle.soft, middle_leeway) }
 
 pub type Stars = Int where 0 <= it <= 3
 pub data Mark { stars: Stars, remark: Text }
@@ -51,44 +69,44 @@ pub data Verdict { found: Measures, height: Mark, crust: Mark, middle: Mark }
 
 pub fn Verdict.stars(self) -> Int { @height.stars + @crust.stars + @middle.stars }
 
-pub fn judge(found: Measures, guest: Guest) -> Verdict {
+pub fn judge(found: Measures, wish: Wish) -> Verdict {
   Verdict {
     found,
-    height: judge_height(found.rise, guest.rise),
-    crust: judge_crust(found.crust),
-    middle: judge_middle(found, guest.middle),
+    height: judge_height(found.rise, wish.rise),
+    crust: judge_crust(found.crust, wish.crust),
+    middle: judge_middle(found, wish.middle),
   }
 }
 
 // A soufflé that comes nearer to what was ordered never gets fewer stars for it.
-pub proof fn better_cooking_never_costs_stars(better: Measures, worse: Measures, guest: Guest) {
+pub proof fn better_cooking_never_costs_stars(better: Measures, worse: Measures, wish: Wish) {
   claim if better.rise >= worse.rise {
-    judge(better, guest).height.stars >= judge(worse, guest).height.stars
+    judge(better, wish).height.stars >= judge(worse, wish).height.stars
   }
 
-  claim if is_between(better.crust, 100, worse.crust) {
-    judge(better, guest).crust.stars >= judge(worse, guest).crust.stars
+  claim if is_between(better.crust, wish.crust.best, worse.crust) {
+    judge(better, wish).crust.stars >= judge(worse, wish).crust.stars
   }
 
   claim if better.raw <= worse.raw
       and worse.soft >= 0
-      and is_between(better.soft, guest.middle.soft, worse.soft) {
-    judge(better, guest).middle.stars >= judge(worse, guest).middle.stars
+      and is_between(better.soft, wish.middle.soft, worse.soft) {
+    judge(better, wish).middle.stars >= judge(worse, wish).middle.stars
   }
 }
 
 // The Set gauge doesn't show whether the center is raw, which a guest marks down too.
-pub proof fn green_means_three_stars(found: Measures, guest: Guest) {
+pub proof fn green_means_three_stars(found: Measures, wish: Wish) {
   require 0 <= found.soft <= 100
 
-  claim guest.height_aim().has(found.rise) == (judge(found, guest).height.stars == 3)
-  claim crust_aim.has(found.crust) == (judge(found, guest).crust.stars == 3)
-  claim (guest.set_aim().has(100 - found.soft) and found.raw <= 3)
-    == (judge(found, guest).middle.stars == 3)
+  claim wish.height_aim().has(found.rise) == (judge(found, wish).height.stars == 3)
+  claim wish.crust_aim().has(found.crust) == (judge(found, wish).crust.stars == 3)
+  claim (wish.set_aim().has(100 - found.soft) and found.raw <= 3)
+    == (judge(found, wish).middle.stars == 3)
 }
 
-pub proof fn only_a_set_dish_is_called_dry(dish: Souffle, guest: Guest) {
-  claim if judge(measure(dish), guest).middle.remark == "Dry right through." {
+pub proof fn only_a_set_dish_is_called_dry(dish: Souffle, wish: Wish) {
+  claim if judge(measure(dish), wish).middle.remark == "Dry right through." {
     every c in dish.cells { c.is_set }
   }
 }
@@ -102,9 +120,9 @@ fn judge_height(rise: Int, hoped: Int) -> Mark {
   Mark { stars: 0, remark: "I didn't order an omelette." }
 }
 
-fn judge_crust(crust: Int) -> Mark {
-  stars = stars_for(crust - 100, crust_leeway)
-  Mark { stars, remark: crust_remark(stars, crust > 100) }
+fn judge_crust(crust: Int, wanted: Crust) -> Mark {
+  stars = stars_for(crust - wanted.best, wanted.leeway)
+  Mark { stars, remark: crust_remark(wanted, stars, crust > wanted.best) }
 }
 
 fn judge_middle(found: Measures, wanted: Middle) -> Mark {
@@ -125,13 +143,20 @@ fn judge_softness(soft: Int, wanted: Middle) -> Mark {
 // A star is lost each time that the error passes another `leeway`.
 fn stars_for(error: Int, leeway: Int) -> Stars { (3 - (error.abs() - 1) / leeway).clamp(0, 3) }
 
-table crust_remark(stars: Stars, is_dark: Bool) -> Str {
-  3 | _     => "Perfectly golden."
-  2 | false => "A shade pale."
-  _ | false => "Has it met the oven?"
-  2 | true  => "A shade dark."
-  1 | true  => "Rather scorched."
-  _ | true  => "Is this coal?"
+// A crust that's too brown to be blond needn't be scorched, and one that's too pale to be dark has
+// still been baked.
+table crust_remark(wanted: Crust, stars: Stars, is_browner: Bool) -> Str {
+  :blond  | 3 | _     => "Beautifully blond."
+  :golden | 3 | _     => "Perfectly golden."
+  :dark   | 3 | _     => "Gloriously dark."
+  _       | 2 | false => "A shade pale."
+  :dark   | _ | false => "I asked for dark."
+  _       | _ | false => "Has it met the oven?"
+  :dark   | 2 | true  => "A shade too dark."
+  _       | 2 | true  => "A shade dark."
+  :blond  | _ | true  => "I asked for blond."
+  _       | 1 | true  => "Rather scorched."
+  _       | _ | true  => "Is this coal?"
 }
 
 table middle_remark(stars: Stars, is_loose: Bool) -> Str {

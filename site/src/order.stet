@@ -3,7 +3,7 @@ import shading { Vec2, abs, saturate, vec2 }
 import ./bowl { Bowl }
 import ./cell
 import ./grid
-import ./guests { Guest, Verdict }
+import ./guests { Guest, Verdict, Wish }
 import ./hazards
 import ./heat { Climate }
 import ./measures { measure }
@@ -34,6 +34,7 @@ pub data Controls { pressed: Vec2? = none, aim: Vec2? = none, steering: Vec2 = V
 
 pub type Order {
   pub readonly guest: Guest,
+  pub readonly wish: Wish,
   pub readonly stage: Stage = :folding,
   pub readonly bowl: Bowl = Bowl(),
   pub readonly souffle: Souffle = Souffle(),
@@ -89,8 +90,8 @@ pub spec fn is_one_step_on(before: Order, after: Order) -> Bool {
     }
 }
 
-pub fn Order.new(guest: Guest, oven: OvenSetting, seed: Int) -> Order {
-  Order { guest, oven, seed }
+pub fn Order.new(guest: Guest, wish: Wish, oven: OvenSetting, seed: Int) -> Order {
+  Order { guest, wish, oven, seed }
 }
 
 pub fn Order.time(self) -> F32 { F32(@steps) * step_seconds }
@@ -104,8 +105,10 @@ pub fn Order.spoken_verdict(self) -> Verdict? {
 // Whether it's time to take the dish out. This comes a little early, to give the player time to
 // act.
 pub fn Order.is_done(self) -> Bool {
-  @stage == :baking and measure(@souffle).soft <= @guest.soft_at_oven() + 2
+  @stage == :baking and measure(@souffle).soft <= @soft_at_oven() + 2
 }
+
+pub fn Order.soft_at_oven(self) -> Int { @guest.soft_at_oven(@wish) }
 
 pub fn Order.is_unbaked(self) -> Bool { @souffle.cells.all(c => c.is_raw()) }
 
@@ -250,7 +253,7 @@ fn Order.taste(edit self) {
 
   @tray.glide(vec2(@guest.table_x(), plan.table_top), step_seconds)
   if @verdict is none and @stage_time() >= spoon_time {
-    @verdict = guests.judge(measure(@souffle), @guest)
+    @verdict = guests.judge(measure(@souffle), @wish)
     @souffle.pierce()
   }
 }

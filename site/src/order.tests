@@ -1,3 +1,5 @@
+import ./guests { usual_wish }
+
 fn run(edit order: Order, seconds: F32, controls: Controls = Controls {}) {
   for _ in 0..(seconds * 60).to_int_clamped() { _ = order.step(controls) }
 }
@@ -5,7 +7,7 @@ fn run(edit order: Order, seconds: F32, controls: Controls = Controls {}) {
 fn pressing(x: F32, y: F32) -> Controls { Controls { pressed: vec2(x, y) } }
 
 fn poured_for(seconds: F32) -> Order {
-  var order = Order(:odile, 190, 1)
+  var order = Order(:odile, usual_wish(:odile), 190, 1)
   order.start_filling()
   run(edit order, seconds, controls: pressing(0, 90))
   run(edit order, 1)
@@ -20,7 +22,7 @@ test "batter pours only while the pointer is held, and a splash isn't enough to 
 }
 
 test "holding the pointer on the dish pours to the end without picking it up" {
-  var order = Order(:odile, 190, 1)
+  var order = Order(:odile, usual_wish(:odile), 190, 1)
   order.start_filling()
   run(edit order, 8, controls: pressing(46, 58))
   expect order.souffle.in_bowl == 0 and order.stage == :filling
@@ -154,7 +156,7 @@ test "a half-baked dish that cools and goes back in the oven carries on from whe
 }
 
 test "nothing more is poured once the dish has left the counter, even with Pour left on" {
-  var order = Order(:odile, 190, 1)
+  var order = Order(:odile, usual_wish(:odile), 190, 1)
   order.start_filling()
   order.toggle_pouring()
   while not order.can_bake() { _ = order.step(Controls {}) }

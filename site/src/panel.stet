@@ -58,12 +58,13 @@ pub view FreshBatterQuestion(edit world: World) {
 pub view Panel(edit world: World) {
   live found = measure(@world.order.souffle)
   live guest = @world.order.guest
+  live wish = @world.order.wish
 
   <footer>
     <div id="ticket">
       <small>"Table {Int(@guest) + 1} · {@guest.label}"</small>
       <strong>{@guest.flavor.label}</strong>
-      <span>"{@guest.rise} mm, golden, {@guest.middle.label}"</span>
+      <span>"{@wish.rise} mm, {@wish.crust.label}, {@wish.middle.label}"</span>
     </div>
     <section id="task">
       if @world.order.spoken_verdict() is some(verdict) {
@@ -151,22 +152,22 @@ view Gauges(order: Order, found: Measures) {
       }
       else => {
         set_aim = if order.stage == :baking {
-          guests.aim_around(100 - order.guest.soft_at_oven(), 4)
+          guests.aim_around(100 - order.soft_at_oven(), 4)
         } else {
-          order.guest.set_aim()
+          order.wish.set_aim()
         }
         <Gauge
           label="Height"
           reading="{found.rise} mm"
           value={found.rise}
-          aim={order.guest.height_aim()}
+          aim={order.wish.height_aim()}
           most={70}
         />
         <Gauge
           label="Crust"
           reading="{found.crust}%"
           value={found.crust}
-          aim={guests.crust_aim}
+          aim={order.wish.crust_aim()}
           most={200}
         />
         <Gauge label="Set" reading="{100 - found.soft}%" value={100 - found.soft} aim={set_aim}/>

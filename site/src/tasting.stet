@@ -88,7 +88,7 @@ pub fn spoon(pose: Pose, table_x: F32) -> List<Shape> {
 // mark keeps the height that was judged, since the soufflé goes on sinking.
 pub fn ruler(order: Order) -> List<Shape> {
   if order.stage != :tasting { return [] }
-  fine = F32(order.guest.rise) / 5
+  fine = F32(order.wish.rise) / 5
   var shapes: List<Shape> = [
     box(0, -rim - china_thickness, 3, rim + china_thickness + 15, 0xe8c48a),
     box(0, fine, 2.4, 14.7 - fine, 0x7cc468).finished(:flat),

@@ -59,7 +59,7 @@ pub type World {
   claim Int(@order.guest) == @stars.size
 
 pub fn World.new() -> World {
-  order = Order(:odile, 185, 1)
+  order = Order(:odile, guests.usual_wish(:odile), 185, 1)
   World { order, camera: framing(order) }
 }
 
@@ -207,7 +207,8 @@ pub fn World.start_again(edit self) {
 // `stars` are from the guests who have been served, and the order is for the next.
 fn World.take_order(edit self, take stars: List<Int>) {
   @orders_taken += 1
-  @order = Order(Guest.all[stars.size], @order.oven, @orders_taken)
+  guest = Guest.all[stars.size]
+  @order = Order(guest, guests.usual_wish(guest), @order.oven, @orders_taken)
   @stars = stars
   (@chef, @puffs) = (Chef(), Puffs())
 }

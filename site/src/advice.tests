@@ -1,0 +1,24 @@
+import ./guests { Wish }
+import ./order { Controls }
+
+fn in_oven(crust: Crust) -> Order {
+  var order = Order(:odile, Wish { crust, middle: :creamy, rise: 40 }, 190, 1)
+  order.start_filling()
+  order.toggle_pouring()
+  while not order.can_bake() { _ = order.step(Controls {}) }
+  order.bake()
+  order
+}
+
+test "the hints only warn of a top that's browner than was ordered" {
+  (crust, last, advice, warning) = each(
+    (Crust.blond, 77, "For a blond top", "It's past blond!"),
+    (Crust.golden, 135, "A fierce oven", "It's scorching!"),
+    (Crust.dark, 187, "For a dark top", "It's scorching!"),
+  )
+  order = in_oven(crust)
+  for reading in 0..=300 {
+    said = hint(order, Measures { rise: 40, crust: reading })
+    expect said.starts_with(if reading <= last { advice } else { warning })
+  }
+}
