@@ -350,6 +350,7 @@ test "the chef serves a guest, whose spoon digs in, and the next order comes" {
 }
 
 fn is_golden(c: TestColor) -> Bool { 165 < c.r < 225 and 95 < c.g < 150 and c.b < 70 }
+fn is_chestnut(c: TestColor) -> Bool { 110 < c.r < 165 and 45 < c.g < 95 and c.b < 50 }
 fn is_black(c: TestColor) -> Bool { max(c.r, max(c.g, c.b)) < 70 }
 
 // The colors up a line, half a cell's width apart.
@@ -387,7 +388,7 @@ fn top_when_browned(tab: BrowserTab, crust: Int) -> TestColor {
   look(tab, 122, 66, 58).color(122, 62.5)
 }
 
-test "pale, golden and scorched tops are told apart by their color" {
+test "blond, golden, dark and scorched tops are told apart by their color" {
   set_time_limit(300s)
   tab = open_restaurant()
   tab.click("Fill the dish")
@@ -395,8 +396,11 @@ test "pale, golden and scorched tops are told apart by their color" {
   wait(6s)
   tab.click("Into the oven")
   expect is_yellow(top_when_browned(tab, 35))
+  expect is_yellow(top_when_browned(tab, 55))
   expect is_golden(top_when_browned(tab, 95))
-  expect top_when_browned(tab, 160).r < 110
+  expect is_chestnut(top_when_browned(tab, 150)) and is_chestnut(top_when_browned(tab, 172))
+  expect top_when_browned(tab, 206).r < 110
+  expect is_black(top_when_browned(tab, 240))
 }
 
 // Lets frames pass for the page, and for a world that the test plays alongside it to know where the

@@ -39,7 +39,9 @@ pub type Picture {
   browning: F32,
   pose: Pose,
   base: Rgb,
-  crust: Rgb,
+  blond: Rgb,
+  golden: Rgb,
+  dark: Rgb,
 }
 
 pub fn Picture.new(dish: Souffle, flavor: Flavor, pose: Pose) -> Picture {
@@ -54,7 +56,9 @@ pub fn Picture.new(dish: Souffle, flavor: Flavor, pose: Pose) -> Picture {
     browning: F32(measure(dish).crust) / 100,
     pose,
     base: srgb(flavor.base),
-    crust: srgb(flavor.crust),
+    blond: srgb(flavor.blond),
+    golden: srgb(flavor.golden),
+    dark: srgb(flavor.dark),
   }
 }
 
@@ -200,20 +204,24 @@ fn Picture.crust_cover(self, at: Vec2, top: F32, depth: F32) -> F32 {
 }
 
 // The corner cells brown far faster than the rest, so the whole top is given their average, which
-// is what the guest judges. It's darkest at its skin, with a sheen just inside that.
+// is what the guest judges. It's darkest at its skin, with a sheen just inside that, which is a
+// glaze on a dark crust.
 fn Picture.crust_color(self, at: Vec2, depth: F32) -> Rgb {
   color = @browned(paler(@base, 0.5), @browning * (1 - 0.3 * smoothstep(1.2, 4, depth)))
   mottling = 0.8 + 0.25 * noise(at * vec2(0.5, 1.2)) + 0.15 * noise(at * 2.6)
   sheen = smoothstep(0.45, 0, abs(depth - 0.8)) * smoothstep(8, 1, abs(at.x + 4)) * noise(at * 1.4)
-  paler(color, sheen * 0.25) * mottling * (1 - 0.3 * smoothstep(0.4, 0, depth))
+  glaze = smoothstep(1.1, 1.4, @browning) * smoothstep(2.1, 1.8, @browning)
+  paler(color, sheen * (0.25 + 0.3 * glaze)) * mottling * (1 - 0.3 * smoothstep(0.4, 0, depth))
 }
 
-// This keeps pace with the guests' marks: straw, then gold from 0.7 to 1.3, and coal by 1.9.
+// This keeps pace with the guests' marks: blond from 0.4 to 0.7, golden to 1.3, dark to 1.8, and
+// only then on to coal.
 fn Picture.browned(self, color: Rgb, browning: F32) -> Rgb {
-  baked = color.map(sqrt).mix(@crust.map(sqrt), saturate(browning * (1.3 - 0.3 * min(browning, 1))))
-  root = baked
-    .mix(baked * rgb(0.5, 0.4, 0.5), smoothstep(1.15, 1.65, browning))
-    .mix(charcoal.map(sqrt), smoothstep(1.45, 2, browning))
+  root = color.map(sqrt)
+    .mix(@blond.map(sqrt), saturate(browning / 0.4))
+    .mix(@golden.map(sqrt), smoothstep(0.5, 0.92, browning))
+    .mix(@dark.map(sqrt), smoothstep(1.05, 1.55, browning))
+    .mix(charcoal.map(sqrt), smoothstep(1.7, 2.35, browning))
   root * root
 }
 
