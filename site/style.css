@@ -28,7 +28,7 @@ footer { display: grid; grid-template-columns: 13.5rem 1fr minmax(19rem, 26rem);
 #task input { flex: 0 1 14rem; min-width: 0; }
 
 #gauges, #review { display: grid; gap: 0.25rem; margin: 0; padding: 0; font-variant-numeric: tabular-nums; }
-#water, #review small { font-size: 0.75rem; color: #c0ae98; }
+#water, #credit, #review small { font-size: 0.75rem; color: #c0ae98; }
 .gauge { display: grid; grid-template-columns: 4.4rem 1fr 3.8rem; align-items: center; gap: 0.4rem; }
 .gauge b { text-align: right; white-space: nowrap; }
 .gauge.good b { color: #9fdc8a; }

@@ -340,6 +340,7 @@ test "the chef serves a guest, whose spoon digs in, and the next order comes" {
   expect not is_yellow(look(tab, 422, 73, 72).color(430, 77.5))
   expect tab.texts(css("#review q")) == ["It towers!", "Perfectly golden.", "Just as I asked."]
   expect tab.texts(css("#tally")) == ["★ 9 of 45"]
+  expect tab.is_visible("The chef's dish: its stars don't go in the book.")
 
   tab.click("Next guest")
   expect tab.texts(css("#ticket > *"))

@@ -80,7 +80,7 @@ pub view Panel(edit world: World) {
       <Buttons world={edit @world}/>
     </section>
     if @world.order.spoken_verdict() is some(verdict) {
-      <Review verdict={verdict}/>
+      <Review verdict={verdict} is_chefs={@world.is_chefs_dish}/>
     } else {
       <Gauges order={@world.order} found={@found}/>
     }
@@ -198,11 +198,14 @@ view Gauge(label: Str, reading: Str, value: Int, aim: Aim, most: Int = 100) {
   </div>
 }
 
-view Review(verdict: Verdict) {
+view Review(verdict: Verdict, is_chefs: Bool) {
   <ul id="review">
     <Remark subject="Height, {verdict.found.rise} mm" mark={verdict.height}/>
     <Remark subject="Crust, {verdict.found.crust}%" mark={verdict.crust}/>
     <Remark subject="Middle, {100 - verdict.found.soft}% set" mark={verdict.middle}/>
+    if is_chefs {
+      <li id="credit">"The chef's dish: its stars don't go in the book."</li>
+    }
   </ul>
 }
 

@@ -1,10 +1,12 @@
 // An evening at the restaurant: one order after another, and the camera that follows them.
 import shading { Vec2, vec2 }
+import ./book { Book }
 import ./camera { Camera }
 import ./chef { Chef }
 import ./cues { Cue, Heard }
 import ./demo
-import ./guests { Guest }
+import ./evening { Evening, Serving }
+import ./guests { Guest, Verdict }
 import ./hand { Hand, Hold }
 import ./order { Controls, Order, OvenSetting, is_one_step_on, step_seconds }
 import ./plan
@@ -24,9 +26,13 @@ pub data Arrows { right: Int = 0, up: Int = 0 }
 // A mouse or a finger. `at` runs from (0, 0) to (1, 1) across the picture.
 pub data Pointer { id: Int, at: Vec2 }
 
-// `stars` has what each guest so far has given, and `pointer` is the one that's held down.
+// `pointer` is the one that's held down.
 pub type World {
+  pub readonly evening: Evening,
   pub readonly order: Order,
+  // Whether the chef has had charge of this order before it reached the table.
+  pub readonly is_chefs_dish: Bool = false,
+  pub readonly book: Book,
   pub camera: Camera,
   pointer: Pointer? = none,
   arrows: Arrows = Arrows {},
@@ -34,7 +40,6 @@ pub type World {
   // Whether Fresh batter is waiting for an answer. Time stands still until it has one.
   pub readonly is_asking: Bool = false,
   pub shows_heat: Bool = false,
-  pub readonly stars: List<Int> = [],
   pub readonly chef: Chef = Chef(),
   pub readonly puffs: Puffs = Puffs(),
   // The sounds that the page has yet to play.
@@ -56,17 +61,18 @@ pub type World {
     identical(@order, old @order) or not @is_demo
   }
   // The order is for the first guest whose stars haven't been put by.
-  claim Int(@order.guest) == @stars.size
+  claim @order.guest == @evening.guest()
 
 pub fn World.new() -> World {
   order = Order(:odile, guests.usual_wish(:odile), 185, 1)
-  World { order, camera: framing(order) }
+  World { evening: Evening(:wednesday), order, book: Book(), camera: framing(order) }
 }
 
 // ## The player
 
 pub fn World.toggle_chef(edit self) {
   @is_demo = not @is_demo
+  if @is_demo and @order.stage != :tasting { @is_chefs_dish = true }
   (@pointer, @arrows) = (none, Arrows {})
 }
 
@@ -148,6 +154,7 @@ pub fn World.step(edit self) {
   jolt = @order.step(controls)
   @react(jolt)
   @move_camera()
+  if @own_total() is some(total) { @book.enter(@evening.night, total) }
   if @is_demo and @order.stage == :tasting and @order.stage_time() > 10 { @next_guest() }
 }
 
@@ -186,7 +193,7 @@ fn World.react(edit self, jolt: Jolt?) {
 
 pub fn World.take_cues(edit self) -> List<Cue> { replace(edit @unplayed, []) }
 
-// After the last guest, a new evening begins.
+// After the last guest, the same evening begins again.
 pub fn World.next_guest(edit self) {
   claim if (old @order.verdict) is none {
     identical(self, old self)
@@ -195,21 +202,27 @@ pub fn World.next_guest(edit self) {
   }
 
   verdict = @order.verdict else return
-  @take_order(if @order.guest.is_last() { [] } else { @stars + [verdict.stars()] })
+  @take_order(
+    if @order.guest.is_last() {
+      Evening(@evening.night)
+    } else {
+      @evening.moved_on(@serving(verdict))
+    }
+  )
 }
 
 pub fn World.start_again(edit self) {
   claim has_begun_afresh(old self, self)
 
-  @take_order(@stars)
+  @take_order(@evening)
 }
 
-// `stars` are from the guests who have been served, and the order is for the next.
-fn World.take_order(edit self, take stars: List<Int>) {
+// The order is for whoever is waiting in that evening.
+fn World.take_order(edit self, take evening: Evening) {
   @orders_taken += 1
-  guest = Guest.all[stars.size]
+  guest = evening.guest()
   @order = Order(guest, guests.usual_wish(guest), @order.oven, @orders_taken)
-  @stars = stars
+  (@evening, @is_chefs_dish) = (evening, @is_demo)
   (@chef, @puffs) = (Chef(), Puffs())
 }
 
@@ -232,7 +245,7 @@ pub fn World.answer(edit self, answer: Answer) {
     has_begun_afresh(old self, self)
       and not @is_asking
       and @order.guest == old @order.guest
-      and @stars == old @stars
+      and @evening == old @evening
   } else {
     identical(self, World { ..old self, is_asking: false })
   }
@@ -241,11 +254,22 @@ pub fn World.answer(edit self, answer: Answer) {
 }
 
 pub fn World.stars_from(self, guest: Guest) -> Int? {
-  if guest != @order.guest { return @stars.get(Int(guest)) }
+  if guest != @order.guest { return @evening.served.get(Int(guest))?.stars }
   @order.spoken_verdict().map(verdict => verdict.stars())
 }
 
 pub fn World.stars_tonight(self) -> Int { Guest.all.sum(guest => @stars_from(guest) else 0) }
+
+fn World.serving(self, verdict: Verdict) -> Serving {
+  Serving { stars: verdict.stars(), is_chefs: @is_chefs_dish }
+}
+
+// The stars that the player has earned alone. There's no total until the fifth verdict is spoken.
+pub fn World.own_total(self) -> Int? {
+  if not @order.guest.is_last() { return none }
+  last = @serving(try @order.spoken_verdict())
+  @evening.served.sum(serving => serving.own_stars()) + last.own_stars()
+}
 
 spec fn has_been_served(order: Order) -> Bool {
   order.stage == :tasting or order.verdict is not none

@@ -1,4 +1,5 @@
 import ./bowl { Bowl }
+import ./helpers { Recipe, recipe_for }
 
 fn run_until(edit world: World, is_done: fn(World) -> Bool) {
   for _ in 0..600 * 60 {
@@ -436,4 +437,110 @@ test "the arrow keys never run, in either direction or on a slant" {
 
     expect world.order.tray.velocity.x * F32(right) > 20
   }
+}
+
+// Cooks from a fresh bowl, and stops as the dish reaches the table.
+fn deliver(edit world: World, recipe: Recipe) {
+  for _ in 0..recipe.folds {
+    world.command(:fold)
+    wait(edit world, 1)
+  }
+
+  world.command(:fill)
+  world.command(:pour)
+  wait(edit world, recipe.pour)
+  world.command(:bake)
+  world.command(:heat(recipe.oven))
+  wait(edit world, recipe.bake)
+  world.command(:take_out)
+  wait(edit world, recipe.pause)
+  world.steer(Arrows { right: 1 })
+  run_until(edit world, now => now.order.stage == :tasting)
+  world.steer(Arrows {})
+}
+
+fn deliver_for(edit world: World, stars: Int) {
+  deliver(edit world, recipe_for(world.order.guest, stars) else panic("no recipe"))
+}
+
+fn hear_verdict(edit world: World) -> Int {
+  run_until(edit world, now => now.order.spoken_verdict() is not none)
+  world.stars_from(world.order.guest) else panic("it was spoken")
+}
+
+// Serves each of the next guests, and moves on from all but the Critic.
+fn earn(edit world: World, each_guest: [Int]) {
+  for stars in each_guest {
+    deliver_for(edit world, stars)
+    expect hear_verdict(edit world) == stars
+    if not world.order.guest.is_last() { world.next_guest() }
+  }
+}
+
+test "an evening is entered each time that its fifth verdict is spoken, and a best never falls" {
+  set_time_limit(120s)
+  var world = World()
+  earn(edit world, [6, 6, 6, 6])
+  deliver_for(edit world, 5)
+  run_until(edit world, now => now.order.verdict is not none)
+  expect world.book == Book()
+  expect hear_verdict(edit world) == 5
+  expect world.book.best(:wednesday) == 29 and not world.book.is_open(:thursday)
+
+  world.start_again()
+  earn(edit world, [6])
+  expect world.book.best(:wednesday) == 30
+  expect world.book.is_open(:thursday) and not world.book.is_open(:friday)
+
+  world.start_again()
+  earn(edit world, [2])
+  expect world.stars_tonight() == 26 and world.book.best(:wednesday) == 30
+}
+
+test "the chef's dishes count in the tally, but not in the book" {
+  set_time_limit(120s)
+  var world = World()
+  world.toggle_chef()
+  expect hear_verdict(edit world) == 9 and world.is_chefs_dish
+  world.toggle_chef()
+  world.next_guest()
+  earn(edit world, [7])
+
+  world.toggle_chef()
+  wait(edit world, 1)
+  deliver(edit world, Recipe { folds: 8, pour: 6, oven: 195, bake: 28, pause: 0 })
+  expect hear_verdict(edit world) == 8 and world.is_chefs_dish
+  world.next_guest()
+  earn(edit world, [7])
+
+  deliver_for(edit world, 6)
+  world.toggle_chef()
+  wait(edit world, 3)
+  world.toggle_chef()
+  expect hear_verdict(edit world) == 6 and not world.is_chefs_dish
+  expect world.stars_tonight() == 37 and world.book.best(:wednesday) == 20
+
+  world.toggle_chef()
+  run_until(edit world, now => now.order.guest == :odile)
+  run_until(edit world, now => now.stars_from(:critic) is not none)
+  expect world.stars_tonight() == 45 and world.evening.night == :wednesday
+  expect world.book.best(:wednesday) == 20 and not world.book.is_open(:thursday)
+}
+
+test "a dish is the chef's after a moment at any stage, and a fresh bowl is only if he stays" {
+  stage = each(order.Stage.folding, :filling, :baking, :carrying)
+  var world = World()
+  if stage != :folding { pour_rows(edit world, 5) }
+  if stage is :baking | :carrying { world.command(:bake) }
+  wait(edit world, 2)
+  if stage == :carrying { world.command(:take_out) }
+  expect world.order.stage == stage and not world.is_chefs_dish
+
+  world.toggle_chef()
+  stays = each(false, true)
+  if not stays { world.toggle_chef() }
+  expect world.is_chefs_dish
+  world.ask_for_fresh_batter()
+  world.answer(:throw_away)
+  expect world.is_chefs_dish == stays
 }

@@ -1,0 +1,13 @@
+fn open_nights(book: Book) -> List<Night> { Night.all.filter(night => book.is_open(night)) }
+
+test "a best of 30 opens the next evening and no other, and a worse evening doesn't shut it" {
+  var book = Book()
+  expect open_nights(book) == [:wednesday] and book.best(:wednesday) is none
+  for count, night in Night.all[..3] {
+    book.enter(night, 29)
+    expect open_nights(book) == Night.all[..count + 1]
+    book.enter(night, 30)
+    book.enter(night, 0)
+    expect open_nights(book) == Night.all[..count + 2] and book.best(night) == 30
+  }
+}
