@@ -6,6 +6,7 @@ html, body { margin: 0; height: 100%; overflow: hidden; background: #1d1412; }
 
 main { display: grid; grid-template: auto minmax(0, 1fr) auto / minmax(0, 1fr); height: 100dvh; color: #f6ead6; background: #1d1412; }
 main > .alert { position: fixed; inset: 40% 20% auto; }
+canvas, #signs { grid-area: 2 / 1; }
 canvas { width: 100%; height: 100%; touch-action: none; cursor: grab; }
 canvas:active { cursor: grabbing; }
 h1, p { margin: 0; }
@@ -14,6 +15,10 @@ button[aria-pressed="true"] { color: var(--gold); box-shadow: inset 0 0 0 1px va
 header { display: flex; align-items: center; gap: 0.3rem; padding: 0.4rem 1rem; white-space: nowrap; }
 h1 { font: italic 600 1.3rem var(--font-heading); }
 #tally { margin: 0 auto 0 0.8rem; color: var(--gold); }
+
+#signs { display: flex; flex-direction: column; align-items: start; gap: 0.4rem; padding: 0.5rem; overflow: hidden; pointer-events: none; }
+#evening { padding: 0.15rem 0.6rem; border-radius: 0.3rem; font-size: 0.85rem; background: #1d1412d0; }
+#evening strong { font: italic 600 1rem var(--font-heading); color: var(--gold); }
 
 /* The panel keeps one height, so that the picture doesn't jump from stage to stage. It only grows if its words would be cut off. */
 footer { display: grid; grid-template-columns: 13.5rem 1fr minmax(19rem, 26rem); align-items: center; gap: 0.5rem 2rem; min-height: 8rem; padding: 0 1.25rem; border-top: 2px solid #8a6428; }
@@ -39,6 +44,10 @@ footer { display: grid; grid-template-columns: 13.5rem 1fr minmax(19rem, 26rem);
 #review q { font: italic 1.05rem var(--font-heading); }
 .stars { color: var(--gold); }
 dialog .row { margin-top: 1rem; }
+#book .wrap { min-width: 0; }
+#book p { margin-block: 0.5rem; }
+#book small { display: block; color: #c0ae98; }
+#book .stars { white-space: nowrap; }
 
 @media (max-width: 60rem) {
   h1 { font-size: 1rem; }
@@ -53,4 +62,10 @@ dialog .row { margin-top: 1rem; }
   footer { grid-template: auto 5.9rem 1fr / minmax(0, 1fr); min-height: 16.75rem; }
   header button { padding-inline: 0.35rem; }
   #tally { margin-left: 0.4rem; }
+}
+
+@media (max-width: 26rem) {
+  #book { padding: 0.9rem; }
+  #book :is(td, th) { padding-inline: 0.25rem; }
+  h1 { width: min-content; min-width: 5rem; font-size: 0.85rem; line-height: 1; white-space: normal; }
 }

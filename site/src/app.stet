@@ -3,8 +3,9 @@ import browser
 import gpu
 import graphics
 import shading { vec2 }
+import ./book_view { BookDialog, LeavingQuestion }
 import ./order { Order }
-import ./panel { FreshBatterQuestion, Panel, TopBar }
+import ./panel { FreshBatterQuestion, Panel, Signs, TopBar }
 import ./scene
 import ./souffle { Souffle }
 import ./sound
@@ -16,7 +17,8 @@ claim never uses Souffle.tick except [Order.step]
 claim never uses Order.step except [World.step]
 claim never uses World.step except [play]
 claim never uses Souffle.new except [World.new, World.take_order]
-claim never uses World.take_order except [World.next_guest, World.start_again]
+claim never uses World.take_order except [World.next_guest, World.start_again, World.begin_evening]
+claim never uses World.begin_evening except [World.choose, World.answer]
 
 // Fresh batter can't go around its question. Try again is one of the panel's Buttons.
 claim never uses World.start_again except [World.ask_for_fresh_batter, World.answer, panel.Buttons]
@@ -114,10 +116,15 @@ view Page() {
       on.pointerup={@world.release(event.id)}
       on.pointercancel={@world.release(event.id)}
     ></canvas>
+    <Signs world={@world}/>
     if @has_gpu == false {
       <p class="alert danger" role="alert">"This page needs WebGPU."</p>
     }
     <Panel world={edit @world}/>
-    if @world.is_asking { <FreshBatterQuestion world={edit @world}/> }
+    if @world.pause is some(:fresh_batter) { <FreshBatterQuestion world={edit @world}/> }
+    if @world.pause is some(:book | :leaving(_)) { <BookDialog world={edit @world}/> }
+    if @world.pause is some(:leaving(chosen)) {
+      <LeavingQuestion world={edit @world} chosen={chosen}/>
+    }
   </main>
 }

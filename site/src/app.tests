@@ -1,6 +1,8 @@
 import shading { vec2 }
 import test_tabs { BrowserTab, TestColor, becomes_true, css, open_blank_tab, open_tab, role, wait }
-import ./guests { usual_wish }
+import ./guests { Guest, usual_wish }
+import ./helpers { Recipe, recipe_for }
+import ./night { Night }
 import ./order { Controls }
 
 with test_tabs
@@ -709,5 +711,100 @@ test "all of the panel is in the window, at each stage and on each side of each 
         .count(box => box.x + box.width > F64(width) or box.y + box.height > 568)
       expect (words, width, outside) == (words, width, 0)
     }
+  }
+}
+
+// ## The evenings
+
+// Cooks from a fresh bowl, and stops as the dish reaches the table.
+fn deliver(tab: BrowserTab, recipe: Recipe) {
+  for _ in 0..recipe.folds {
+    tab.click("Fold once")
+    wait(1s)
+  }
+
+  tab.click("Fill the dish")
+  tab.click("Pour")
+  wait(1s * recipe.pour)
+  tab.click("Into the oven")
+  tab.type("Oven heat", "{recipe.oven}")
+  wait(1s * recipe.bake)
+  tab.click("Take it out")
+  wait(1s * recipe.pause)
+  tab.key_down("right")
+  wait_for_advice(tab, "The spoon")
+  tab.key_up("right")
+}
+
+fn serve(tab: BrowserTab, guest: Guest, stars: Int) {
+  deliver(tab, recipe_for(guest, stars) else panic("no recipe"))
+  wait(6s)
+  expect tab.texts(css("#task strong")) == ["{stars} of 9 stars"]
+}
+
+// Serves the guests from the first on, and moves on from all but the Critic. The recipes are timed
+// from a fresh bowl.
+fn earn(tab: BrowserTab, each_guest: [Int]) {
+  tab.click("Fresh batter")
+  for index, stars in each_guest {
+    serve(tab, Guest.all[index], stars)
+    if index < 4 { tab.click("Next guest") }
+  }
+}
+
+// Each evening's best, or else that it's shut.
+fn read_book(tab: BrowserTab) -> List<Text> {
+  tab.click("Evenings")
+  bests = tab.texts(css("#book .stars"))
+  read: List<Text> = List.filled_by(4, k => {
+    if tab.is_disabled("Begin {Night.all[k].label}") { "shut" } else { copy bests[k] }
+  })
+
+  tab.click("Close")
+  read
+}
+
+fn tally(tab: BrowserTab) -> Text { tab.texts(css("#tally"))[0] }
+
+test "a Wednesday of 30 opens Thursday, and a worse retry doesn't take that away" {
+  set_time_limit(600s)
+  tab = open_restaurant()
+  expect tab.texts(css("#evening")) == ["Wednesday"]
+  earn(tab, [6, 6, 6, 6])
+  expect read_book(tab) == ["—", "shut", "shut", "shut"]
+  serve(tab, :critic, 5)
+  expect read_book(tab) == ["29 of 45", "shut", "shut", "shut"]
+  expect tab.count(css("#credit")) == 0
+
+  tab.click("Another evening")
+  expect tab.texts(css("#book small")) == [
+    "Every crust golden",
+    "Needs 30 stars on Wednesday",
+    "Needs 30 stars on Thursday",
+    "Needs 30 stars on Friday",
+  ]
+  tab.press("escape")
+
+  tab.click("Try again")
+  serve(tab, :critic, 6)
+  expect read_book(tab) == ["30 of 45", "—", "shut", "shut"]
+  tab.click("Try again")
+  serve(tab, :critic, 2)
+  expect tally(tab) == "★ 26 of 45" and read_book(tab) == ["30 of 45", "—", "shut", "shut"]
+
+  tab.click("Another evening")
+  tab.click("Begin Thursday")
+  expect tab.count(css("dialog")) == 0 and tab.texts(css("#evening strong")) == ["Thursday"]
+}
+
+test "the top bar and the book fit every width of window" {
+  set_time_limit(120s)
+  tab = open_restaurant()
+  tab.click("Evenings")
+  for width in [320, 360, 416, 417, 576, 577, 768, 769, 960, 961] {
+    tab.resize(width, 568)
+    outside = tab.bounding_boxes(css("header > *, #book, #book button"))
+      .count(box => box.x + box.width > F64(width) or box.y + box.height > 568)
+    expect (width, outside, tab.overflows_horizontally(css("header"))) == (width, 0, false)
   }
 }

@@ -1,10 +1,10 @@
 // The four nights of the week on which the restaurant opens.
 
-pub table Night | label: Str {
-  wednesday     | "Wednesday"
-  thursday      | "Thursday"
-  friday        | "Friday"
-  saturday      | "Saturday"
+pub table Night | label: Str  | blurb: Str {
+  wednesday     | "Wednesday" | "Every crust golden"
+  thursday      | "Thursday"  | "Blond and dark crusts too"
+  friday        | "Friday"    | "Mind the trolleys"
+  saturday      | "Saturday"  | "Trolleys, and any order at all"
 }
 
 pub fn Night.before(self) -> Night? {

@@ -14,6 +14,9 @@ pub view TopBar(edit world: World) {
   <header>
     <h1>"Get the Soufflé There"</h1>
     <p id="tally">"★ {@world.stars_tonight()} of {9 * Guest.all.size}"</p>
+    <button class="ghost small" aria-label="Evenings" on.click={@world.open_book()}>
+      <Icon name={icons.book_open}/><span class="wide-only">"Evenings"</span>
+    </button>
     <button
       class="ghost small"
       aria-label="Show heat"
@@ -42,6 +45,13 @@ pub view TopBar(edit world: World) {
       <Icon name={if sound.is_on { icons.volume_2 } else { icons.volume_x }}/>
     </button>
   </header>
+}
+
+// These lie over the top of the picture.
+pub view Signs(world: World) {
+  <div id="signs">
+    <p id="evening"><strong>{world.evening.night.label}</strong></p>
+  </div>
 }
 
 pub view FreshBatterQuestion(edit world: World) {
@@ -129,9 +139,11 @@ view Buttons(edit world: World) {
       }
       :tasting => if @world.order.spoken_verdict() is not none {
         <button on.click={@world.start_again()}>"Try again"</button>
-        <button autofocus class="primary" on.click={@world.next_guest()}>
-          if @world.order.guest.is_last() { "Another evening" } else { "Next guest" }
-        </button>
+        if @world.order.guest.is_last() {
+          <button autofocus class="primary" on.click={@world.open_book()}>"Another evening"</button>
+        } else {
+          <button autofocus class="primary" on.click={@world.next_guest()}>"Next guest"</button>
+        }
       }
     }
   </div>

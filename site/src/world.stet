@@ -8,6 +8,7 @@ import ./demo
 import ./evening { Evening, Serving }
 import ./guests { Guest, Verdict }
 import ./hand { Hand, Hold }
+import ./night { Night }
 import ./order { Controls, Order, OvenSetting, is_one_step_on, step_seconds }
 import ./plan
 import ./puffs { Puffs }
@@ -17,7 +18,11 @@ import ./tray { Jolt }
 // What the player can ask of an order from the panel.
 pub type Command = fold | fill | pour | bake | heat(OvenSetting) | take_out
 
-// What the player can say when Fresh batter asks.
+// What time is standing still for: Fresh batter's question, the open book, or the question whether
+// to leave this evening for one that was chosen there.
+pub type Pause = fresh_batter | book | leaving(Night)
+
+// What the player can say to either question.
 pub type Answer = keep | throw_away
 
 // The way that the arrow keys point. Each is -1, 0 or 1.
@@ -37,8 +42,7 @@ pub type World {
   pointer: Pointer? = none,
   arrows: Arrows = Arrows {},
   pub readonly is_demo: Bool = false,
-  // Whether Fresh batter is waiting for an answer. Time stands still until it has one.
-  pub readonly is_asking: Bool = false,
+  pub readonly pause: Pause? = none,
   pub shows_heat: Bool = false,
   pub readonly chef: Chef = Chef(),
   pub readonly puffs: Puffs = Puffs(),
@@ -57,11 +61,19 @@ pub type World {
   // The chef never cooks while the player is holding the pointer or steering, and he stops as soon
   // as the player changes anything about the order.
   claim if @is_demo { @pointer is none and @arrows == Arrows {} }
-  claim every pub method except [step, next_guest, start_again, ask_for_fresh_batter, answer] {
-    identical(@order, old @order) or not @is_demo
-  }
+  claim every pub method except [
+    step,
+    next_guest,
+    start_again,
+    ask_for_fresh_batter,
+    answer,
+    choose,
+  ] { identical(@order, old @order) or not @is_demo }
   // The order is for the first guest whose stars haven't been put by.
   claim @order.guest == @evening.guest()
+  // Only an open evening is ever played.
+  claim @book.is_open(@evening.night)
+  claim if @pause is some(:leaving(night)) { @book.is_open(night) }
 
 pub fn World.new() -> World {
   order = Order(:odile, guests.usual_wish(:odile), 185, 1)
@@ -89,7 +101,7 @@ pub fn World.command(edit self, command: Command) {
 }
 
 pub fn World.steer(edit self, arrows: Arrows) {
-  if @is_asking { return }
+  if @pause is not none { return }
   if arrows != (Arrows {}) { @is_demo = false }
   @arrows = arrows
 }
@@ -131,7 +143,7 @@ spec fn is_held_by_another(world: World, id: Int) -> Bool {
 
 pub fn World.step(edit self) {
   // The same soufflé moves on by one step, unless the chef has served it and takes the next order.
-  claim if old @is_asking {
+  claim if (old @pause) is not none {
     identical(self, old self)
   } else if @orders_taken == old @orders_taken {
     is_one_step_on(old @order, @order) and stays_set(old @order.souffle.cells, @order.souffle.cells)
@@ -139,7 +151,7 @@ pub fn World.step(edit self) {
     old @is_demo and has_been_served(old @order) and has_begun_afresh(old self, self)
   }
 
-  if @is_asking { return }
+  if @pause is not none { return }
   @move_hand()
   controls = if @is_demo {
     demo.play(edit @order)
@@ -230,28 +242,90 @@ pub fn World.ask_for_fresh_batter(edit self) {
   claim if (old @order.souffle.cells).is_empty() {
     has_begun_afresh(old self, self)
   } else {
-    identical(self, World { ..old self, is_asking: true })
+    identical(self, World { ..old self, pause: :fresh_batter })
   }
 
   // Whichever it does, no batter leaves the dish and no guest's stars are lost.
   claim @order.souffle.cells == old @order.souffle.cells
   claim every guest: Guest { @stars_from(guest) == (old self).stars_from(guest) }
 
-  if @order.souffle.cells.is_empty() { @start_again() } else { @is_asking = true }
+  if @order.souffle.cells.is_empty() { @start_again() } else { @pause = :fresh_batter }
 }
 
 pub fn World.answer(edit self, answer: Answer) {
-  claim if old @is_asking and answer == :throw_away {
-    has_begun_afresh(old self, self)
-      and not @is_asking
+  claim match (old @pause, answer) {
+    (some(:fresh_batter), :throw_away) => has_begun_afresh(old self, self)
+      and @pause is none
       and @order.guest == old @order.guest
       and @evening == old @evening
-  } else {
-    identical(self, World { ..old self, is_asking: false })
+    (some(:fresh_batter), :keep) => identical(self, World { ..old self, pause: none })
+    (some(:leaving(night)), :throw_away) => has_begun_evening(old self, self, night)
+    (some(:leaving(_)), :keep) => identical(self, World { ..old self, pause: :book })
+    else => identical(self, old self)
   }
 
-  if replace(edit @is_asking, false) and answer == :throw_away { @start_again() }
+  match @pause {
+    some(:fresh_batter) => {
+      @pause = none
+      if answer == :throw_away { @start_again() }
+    }
+    some(:leaving(night)) => if answer == :throw_away {
+      @begin_evening(night)
+    } else {
+      @pause = :book
+    }
+    else => {}
+  }
 }
+
+// ## The book
+
+pub fn World.open_book(edit self) {
+  claim identical(self, World { ..old self, pause: :book })
+
+  @pause = :book
+}
+
+pub fn World.close_book(edit self) {
+  claim identical(self, World { ..old self, pause: none })
+
+  @pause = none
+}
+
+pub fn World.choose(edit self, night: Night) {
+  spec has_something_to_lose = (old self).own_total() is none
+    and ((old @order.souffle.cells).size > 0 or (old self).stars_tonight() > 0)
+  claim if not (old @book).is_open(night) {
+    identical(self, old self)
+  } else if has_something_to_lose {
+    identical(self, World { ..old self, pause: :leaving(night) })
+  } else {
+    has_begun_evening(old self, self, night)
+  }
+
+  if not @book.is_open(night) { return }
+  is_untouched = @order.souffle.cells.is_empty() and @stars_tonight() == 0
+  if is_untouched or @own_total() is not none {
+    @begin_evening(night)
+  } else {
+    @pause = :leaving(night)
+  }
+}
+
+fn World.begin_evening(edit self, night: Night) {
+  @pause = none
+  @take_order(Evening(night))
+}
+
+spec fn has_begun_evening(before: World, after: World, night: Night) -> Bool {
+  has_begun_afresh(before, after)
+    and after.evening.night == night
+    and after.evening.served.is_empty()
+    and after.pause is none
+    and after.book == before.book
+}
+
+// ## Stars
 
 pub fn World.stars_from(self, guest: Guest) -> Int? {
   if guest != @order.guest { return @evening.served.get(Int(guest))?.stars }

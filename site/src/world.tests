@@ -423,7 +423,7 @@ test "keeping the batter goes on from the same moment, and throwing it away keep
   wait(edit world, 2)
   expect world.order.bowl != Bowl()
   world.ask_for_fresh_batter()
-  expect not world.is_asking and world.order.bowl == Bowl()
+  expect world.pause is none and world.order.bowl == Bowl()
 }
 
 test "the arrow keys never run, in either direction or on a slant" {
@@ -543,4 +543,58 @@ test "a dish is the chef's after a moment at any stage, and a fresh bowl is only
   world.ask_for_fresh_batter()
   world.answer(:throw_away)
   expect world.is_chefs_dish == stays
+}
+
+fn choose_from_book(edit world: World, night: Night) {
+  world.open_book()
+  world.choose(night)
+}
+
+test "a shut evening can't be chosen, and an open one only asks if there's something to lose" {
+  set_time_limit(120s)
+  var world = World()
+  choose_from_book(edit world, :thursday)
+  expect world.evening.night == :wednesday and world.pause == some(Pause.book)
+
+  world.close_book()
+  world.command(:fold)
+  wait(edit world, 1)
+  choose_from_book(edit world, :wednesday)
+  expect world.pause is none and world.order.bowl == Bowl()
+
+  pour_rows(edit world, 1)
+  choose_from_book(edit world, :wednesday)
+  expect world.pause == some(Pause.leaving(:wednesday))
+  world.answer(:throw_away)
+
+  earn(edit world, [6])
+  choose_from_book(edit world, :wednesday)
+  expect world.pause == some(Pause.leaving(:wednesday)) and world.stars_tonight() == 6
+  world.answer(:keep)
+  world.close_book()
+
+  earn(edit world, [6, 6, 6, 6])
+  var retrying = copy world
+  retrying.start_again()
+  choose_from_book(edit retrying, :thursday)
+  expect retrying.pause == some(Pause.leaving(:thursday))
+
+  choose_from_book(edit world, :thursday)
+  expect world.pause is none and world.evening.night == :thursday and world.stars_tonight() == 0
+}
+
+test "nothing moves while the book is open, and the arrow keys don't stop the chef" {
+  set_time_limit(60s)
+  var world = World()
+  world.toggle_chef()
+  wait(edit world, 25)
+  unread = copy world
+  world.open_book()
+  world.steer(Arrows { up: 1 })
+  wait(edit world, 60)
+  world.choose(:wednesday)
+  wait(edit world, 60)
+  world.answer(:keep)
+  world.close_book()
+  expect world == unread and world.order.stage == :baking
 }
