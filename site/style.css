@@ -17,7 +17,8 @@ h1 { font: italic 600 1.3rem var(--font-heading); }
 #tally { margin: 0 auto 0 0.8rem; color: var(--gold); }
 
 #signs { display: flex; flex-direction: column; align-items: start; gap: 0.4rem; padding: 0.5rem; overflow: hidden; pointer-events: none; }
-#evening { padding: 0.15rem 0.6rem; border-radius: 0.3rem; font-size: 0.85rem; background: #1d1412d0; }
+#signs p { padding: 0.15rem 0.6rem; border-radius: 0.3rem; font-size: 0.85rem; background: #1d1412d0; }
+.trouble { color: #ffb4a0; }
 #evening strong { font: italic 600 1rem var(--font-heading); color: var(--gold); }
 
 /* The panel keeps one height, so that the picture doesn't jump from stage to stage. It only grows if its words would be cut off. */

@@ -7,6 +7,7 @@ import ./book_view { BookDialog, LeavingQuestion }
 import ./order { Order }
 import ./panel { FreshBatterQuestion, Panel, Signs, TopBar }
 import ./scene
+import ./shelf
 import ./souffle { Souffle }
 import ./sound
 import ./world { Arrows, Pointer, World }
@@ -25,7 +26,7 @@ claim never uses World.start_again except [World.ask_for_fresh_batter, World.ans
 
 const step_seconds = F64(order.step_seconds)
 
-var world = World()
+var world = World(book: shelf.saved)
 var screen: HTMLCanvasElement? = none
 var has_gpu: Bool? = none
 var held_keys = Set<Text>()
@@ -69,6 +70,15 @@ task play {
     for cue in @world.take_cues() { sound.play(cue) }
     scene.draw(@world, canvas)
   }
+}
+
+// If two tabs save at the same moment, the one whose best was lost hears of it and saves again. A
+// save that failed is tried again when the next evening is finished.
+task share_book {
+  restart on @world.book, @world.own_total(), shelf.saved
+
+  @world.merge_book(shelf.saved)
+  shelf.save(@world.book)
 }
 
 // A key that's let go in another window is never reported.

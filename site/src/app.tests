@@ -8,8 +8,10 @@ import ./order { Controls }
 with test_tabs
 
 // The software GPU is slow, so the page gets few frames, and only draws when a test looks.
-fn open_restaurant() -> BrowserTab {
+fn open_restaurant(saved: Str? = none, can_save: Bool = true) -> BrowserTab {
   tab = open_blank_tab()
+  if saved is not none { tab.store(:local, "book", saved) }
+  tab.set_storage_full(not can_save)
   tab.add_gpu()
   tab.resize(640, 500)
   tab.set_gpu_drawing(false)
@@ -795,6 +797,10 @@ test "a Wednesday of 30 opens Thursday, and a worse retry doesn't take that away
   tab.click("Another evening")
   tab.click("Begin Thursday")
   expect tab.count(css("dialog")) == 0 and tab.texts(css("#evening strong")) == ["Thursday"]
+
+  tab.reload()
+  expect tab.texts(css("#evening strong")) == ["Thursday"]
+  expect read_book(tab) == ["30 of 45", "—", "shut", "shut"]
 }
 
 test "the top bar and the book fit every width of window" {
@@ -807,4 +813,73 @@ test "the top bar and the book fit every width of window" {
       .count(box => box.x + box.width > F64(width) or box.y + box.height > 568)
     expect (width, outside, tab.overflows_horizontally(css("header"))) == (width, 0, false)
   }
+}
+
+test "two tabs share the book, and the later, worse evening doesn't replace the better" {
+  set_time_limit(900s)
+  first = open_restaurant(saved: `{"bests":[20,null,null,null]}`)
+  second = open_restaurant()
+  expect read_book(second) == ["20 of 45", "shut", "shut", "shut"]
+  second.hide()
+  earn(first, [9, 9, 8, 7, 7])
+  first.hide()
+  second.show()
+  wait(1s)
+  earn(second, [6, 7, 8, 6, 6])
+  first.show()
+  expect (tally(first), tally(second)) == ("★ 40 of 45", "★ 33 of 45")
+  for tab in [first, second] { expect read_book(tab) == ["40 of 45", "—", "shut", "shut"] }
+  for tab in [first, second] {
+    tab.reload()
+    expect read_book(tab) == ["40 of 45", "—", "shut", "shut"]
+  }
+}
+
+test "a best that another tab's save wipes out at the same moment is saved again" {
+  set_time_limit(120s)
+  tab = open_tab("/")
+  tab.store(:local, "book", `{"bests":[40,12,null,null]}`)
+  tab.store(:local, "book", `{"bests":[33,31,null,null]}`)
+  expect read_book(tab) == ["40 of 45", "31 of 45", "—", "shut"]
+  tab.reload()
+  expect read_book(tab) == ["40 of 45", "31 of 45", "—", "shut"]
+  expect tab.texts(css("#evening strong")) == ["Friday"]
+}
+
+test "a browser that refuses to save still opens Thursday for that visit, and the page says so" {
+  set_time_limit(600s)
+  tab = open_restaurant(can_save: false)
+  earn(tab, [6, 7, 6, 6, 6])
+  expect read_book(tab) == ["31 of 45", "—", "shut", "shut"]
+  expect tab.has_text(role(:alert), "The book wasn't saved.") and tab.stored(:local, "book") is none
+
+  tab.set_storage_full(false)
+  tab.click("Another evening")
+  expect tab.has_text(css("#book"), "The book wasn't saved.")
+  tab.click("Begin Thursday")
+  expect tab.texts(css("#evening strong")) == ["Thursday"]
+  expect tab.count(css(".trouble")) == 0 and tab.stored(:local, "book") is not none
+}
+
+test "a saved book that's garbage is reported, and Wednesday begins with an empty one" {
+  set_time_limit(120s)
+  tab = open_blank_tab()
+  tab.store(
+    :local,
+    "book",
+    each(
+      "%garbage",
+      "",
+      "null",
+      `{}`,
+      `{"bests":[31]}`,
+      `{"bests":[46,null,null,null]}`,
+      `{"bests":[-1,null,null,null]}`,
+      `{"bests":["40",null,null,null]}`,
+    ),
+  )
+  tab.visit("/")
+  expect tab.has_text(css(".trouble"), "couldn't be read")
+  expect tab.texts(css("#evening")) == ["Wednesday"]
+  expect read_book(tab) == ["—", "shut", "shut", "shut"]
 }

@@ -11,3 +11,23 @@ test "a best of 30 opens the next evening and no other, and a worse evening does
     expect open_nights(book) == Night.all[..count + 2] and book.best(night) == 30
   }
 }
+
+type Entries = List<(Night, Total)> where it.size <= 8
+
+fn book_of(entries: [(Night, Total)]) -> Book {
+  var book = Book()
+  for (night, total) in entries { book.enter(night, total) }
+  book
+}
+
+test "two tabs' books, saved and merged, have the best that either tab earned" (
+  mine: Entries,
+  theirs: Entries,
+) {
+  var book = json.decode<Book>(json.encode(book_of(theirs)))
+  book.merge(book_of(mine))
+  for night in Night.all {
+    expect book.best(night)
+      == (mine + theirs).filter(entry => entry.0 == night).map(entry => entry.1).max()
+  }
+}

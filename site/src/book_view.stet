@@ -4,6 +4,7 @@ import extra/data_table
 import widgets/dialog
 import ./book { Book, stars_to_open }
 import ./night { Night }
+import ./shelf
 import ./world { World }
 
 data Line { night: Night, best: Text }
@@ -21,6 +22,7 @@ pub view BookDialog(edit world: World) {
   <dialog.Dialog id="book" aria-labelledby="book-title" on.close={@world.close_book()}>
     <h2 id="book-title">"Evenings"</h2>
     <p>"Only stars that you earn yourself, in one finished evening, go in the book."</p>
+    if shelf.trouble is some(words) { <p class="trouble">{words}</p> }
     <data_table.Table table={@table} label="Evenings" cards={false}>
       view cell(line, field) {
         match field {

@@ -7,6 +7,7 @@ import ./grid
 import ./guests { Aim, Guest, Mark, Verdict }
 import ./measures { Measures, measure, water_shares }
 import ./order { Order, coolest_oven, hottest_oven }
+import ./shelf
 import ./sound
 import ./world { World }
 
@@ -51,6 +52,7 @@ pub view TopBar(edit world: World) {
 pub view Signs(world: World) {
   <div id="signs">
     <p id="evening"><strong>{world.evening.night.label}</strong></p>
+    if shelf.trouble is some(words) { <p class="trouble" role="alert">{words}</p> }
   </div>
 }
 

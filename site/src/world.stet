@@ -75,9 +75,11 @@ pub type World {
   claim @book.is_open(@evening.night)
   claim if @pause is some(:leaving(night)) { @book.is_open(night) }
 
-pub fn World.new() -> World {
+pub fn World.new(book: Book = Book()) -> World {
+  claim result.book == book and result.evening.night == book.furthest_open()
+
   order = Order(:odile, guests.usual_wish(:odile), 185, 1)
-  World { evening: Evening(:wednesday), order, book: Book(), camera: framing(order) }
+  World { evening: Evening(book.furthest_open()), order, book, camera: framing(order) }
 }
 
 // ## The player
@@ -279,6 +281,13 @@ pub fn World.answer(edit self, answer: Answer) {
 }
 
 // ## The book
+
+// Takes in what other tabs have saved.
+pub fn World.merge_book(edit self, saved: Book) {
+  claim identical(self, World { ..old self, book: @book })
+
+  @book.merge(saved)
+}
 
 pub fn World.open_book(edit self) {
   claim identical(self, World { ..old self, pause: :book })
