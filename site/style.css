@@ -31,6 +31,8 @@ footer { display: grid; grid-template-columns: 13.5rem 1fr minmax(19rem, 26rem);
 #task { display: grid; gap: 0.6rem; }
 #task strong { margin-right: 0.7rem; font: italic 600 1.35rem var(--font-heading); color: var(--gold); }
 #task .row { min-height: 2.4rem; flex-wrap: nowrap; white-space: nowrap; }
+.retry { flex-direction: column; gap: 0; line-height: 1.1; }
+.retry small { font-size: 0.7rem; }
 #task input { flex: 0 1 14rem; min-width: 0; }
 
 #gauges, #review { display: grid; gap: 0.25rem; margin: 0; padding: 0; font-variant-numeric: tabular-nums; }

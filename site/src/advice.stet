@@ -46,6 +46,11 @@ table too_brown(crust: Crust) -> Str {
   :golden or :dark => "It's scorching! Grab the dish and go."
 }
 
+pub fn spares_left(count: Int) -> Text {
+  if count == 0 { return "No spare batter: serve what you pour" }
+  count.with_noun("spare batch", "spare batches")
+}
+
 pub fn farewell(guest: Guest, stars_tonight: Int) -> Str {
   if not guest.is_last() { return "The next table is further from the kitchen." }
   headline(stars_tonight)

@@ -883,3 +883,96 @@ test "a saved book that's garbage is reported, and Wednesday begins with an empt
   expect tab.texts(css("#evening")) == ["Wednesday"]
   expect read_book(tab) == ["—", "shut", "shut", "shut"]
 }
+
+const thursday_open = `{"bests":[30,null,null,null]}`
+
+fn evening_sign(tab: BrowserTab) -> Text { tab.texts(css("#evening"))[0] }
+
+fn pour_a_row(tab: BrowserTab) {
+  tab.click("Fill the dish")
+  tab.click("Pour")
+  expect becomes_true(2s, () => readings(tab) != ["0%"])
+  tab.click("Pour")
+}
+
+fn let_chef_serve(tab: BrowserTab) {
+  tab.click("Watch the chef")
+  wait_for_advice(tab, "of 9 stars")
+  tab.click("Watch the chef")
+}
+
+test "Thursday has two spares, and after those, poured batter has to be served" {
+  set_time_limit(300s)
+  tab = open_restaurant(saved: thursday_open)
+  tab.click("Fold once")
+  wait(1s)
+  tab.click("Fresh batter")
+  expect evening_sign(tab) == "Thursday · 2 spare batches" and readings(tab) == ["27%", "0%"]
+
+  pour_a_row(tab)
+  tab.click("Fresh batter")
+  tab.click("Keep it")
+  expect evening_sign(tab) == "Thursday · 2 spare batches"
+  tab.click("Fresh batter")
+  tab.click("Throw it away uses a spare")
+  expect evening_sign(tab) == "Thursday · 1 spare batch"
+
+  let_chef_serve(tab)
+  tab.click("Try again uses a spare")
+  expect evening_sign(tab) == "Thursday · No spare batter: serve what you pour"
+
+  pour_a_row(tab)
+  tab.click("Fresh batter")
+  expect tab.is_disabled("Throw it away no spares left")
+  expect tab.has_text(css("dialog"), "what you've poured has to be served")
+  tab.click("Keep it")
+  let_chef_serve(tab)
+  expect tab.is_disabled("Try again no spares left")
+
+  tab.click("Next guest")
+  tab.click("Fold once")
+  wait(1s)
+  expect readings(tab) != ["27%", "0%"]
+  tab.click("Fresh batter")
+  expect tab.count(css("dialog")) == 0 and readings(tab) == ["27%", "0%"]
+  tab.click("Fill the dish")
+  tab.click("Pour")
+  wait(6s)
+  expect readings(tab) == ["100%"]
+}
+
+test "the book stops a bake, and choosing an evening asks before it throws the bake away" {
+  set_time_limit(300s)
+  tab = open_restaurant(saved: thursday_open)
+  pour_a_row(tab)
+  tab.click("Fresh batter")
+  tab.click("Throw it away uses a spare")
+  let_chef_serve(tab)
+  tab.click("Next guest")
+  tab.click("Fill the dish")
+  tab.click("Pour")
+  wait(6s)
+  tab.click("Into the oven")
+  wait(10s)
+
+  before = figures(tab)
+  tab.click("Evenings")
+  wait(1m)
+  tab.click("Close")
+  expect figures(tab) == before
+
+  tab.click("Evenings")
+  tab.click("Begin Thursday")
+  expect tab.is_visible("Throw this evening away?") and tab.is_focused("Keep it")
+  tab.press("escape")
+  wait(2s)
+  expect not tab.is_visible("Throw this evening away?") and figures(tab) == before
+  expect tally(tab) == "★ 9 of 45" and evening_sign(tab) == "Thursday · 1 spare batch"
+
+  tab.click("Begin Thursday")
+  tab.click("Throw it away")
+  expect tab.count(css("dialog")) == 0
+  expect tab.texts(css("#tally, #ticket small")) == ["★ 0 of 45", "Table 1 · Madame Odile"]
+  expect evening_sign(tab) == "Thursday · 2 spare batches"
+  expect read_book(tab) == ["30 of 45", "—", "shut", "shut"]
+}

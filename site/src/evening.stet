@@ -1,4 +1,4 @@
-// One sitting of the restaurant: who has been served so far, and what they gave.
+// One sitting of the restaurant: who has been served so far, and what batter is to spare.
 import ./guests { Guest }
 import ./night { Night }
 
@@ -10,10 +10,27 @@ pub fn Serving.own_stars(self) -> Int {
 }
 
 // `served` is for the guests before the one who's waiting or eating.
-pub type Evening { pub readonly night: Night, pub readonly served: List<Serving> = [] }
+pub type Evening {
+  pub readonly night: Night,
+  pub readonly served: List<Serving> = [],
+  pub readonly spares: Int?,
+}
   claim @served.size < 5
+  claim if @night == :wednesday {
+    @spares is none
+  } else {
+    @spares is some(left) and 0 <= left <= 2
+  }
 
-pub fn Evening.new(night: Night) -> Evening { Evening { night } }
+pub fn Evening.new(night: Night) -> Evening { Evening { night, spares: night.spares } }
+
+pub fn Evening.can_retry(self) -> Bool { @spares != 0 }
+
+pub fn Evening.retried(self) -> Evening {
+  proved require @can_retry()
+
+  Evening { ..self, spares: @spares.map(left => left - 1) }
+}
 
 pub fn Evening.guest(self) -> Guest { Guest.all[@served.size] }
 

@@ -51,20 +51,45 @@ pub view TopBar(edit world: World) {
 // These lie over the top of the picture.
 pub view Signs(world: World) {
   <div id="signs">
-    <p id="evening"><strong>{world.evening.night.label}</strong></p>
+    <p id="evening">
+      <strong>{world.evening.night.label}</strong>
+      if world.evening.spares is some(left) { " · {advice.spares_left(left)}" }
+    </p>
     if shelf.trouble is some(words) { <p class="trouble" role="alert">{words}</p> }
   </div>
 }
 
 pub view FreshBatterQuestion(edit world: World) {
   <dialog.AlertDialog aria-labelledby="question" on.close={@world.answer(:keep)}>
-    <h2 id="question">"Throw this batter away?"</h2>
-    <p>"You'd start this order again, and lose any stars that it has earned."</p>
+    if @world.evening.can_retry() {
+      <h2 id="question">"Throw this batter away?"</h2>
+      <p>"You'd start this order again, and lose any stars that it has earned."</p>
+    } else {
+      <h2 id="question">"No spare batter"</h2>
+      <p>"Tonight's spare batches are gone, so what you've poured has to be served."</p>
+    }
     <div class="row">
       <button autofocus class="primary" on.click={@world.answer(:keep)}>"Keep it"</button>
-      <button on.click={@world.answer(:throw_away)}>"Throw it away"</button>
+      <RetryButton
+        label="Throw it away"
+        spares={@world.evening.spares}
+        on.click={@world.answer(:throw_away)}
+      />
     </div>
   </dialog.AlertDialog>
+}
+
+// A button that takes a spare batch. It says so, or that there's none to take.
+view RetryButton(label: Str, spares: Int?, ...button) {
+  <button class="retry" disabled={spares == 0} ...>
+    {label}
+    if spares is some(left) {
+      " "
+      <small>
+        if left > 0 { "uses a spare" } else { "no spares left" }
+      </small>
+    }
+  </button>
 }
 
 pub view Panel(edit world: World) {
@@ -140,7 +165,11 @@ view Buttons(edit world: World) {
         <button on.click={@world.command(:bake)}>"Into the oven"</button>
       }
       :tasting => if @world.order.spoken_verdict() is not none {
-        <button on.click={@world.start_again()}>"Try again"</button>
+        <RetryButton
+          label="Try again"
+          spares={@world.evening.spares}
+          on.click={@world.start_again()}
+        />
         if @world.order.guest.is_last() {
           <button autofocus class="primary" on.click={@world.open_book()}>"Another evening"</button>
         } else {

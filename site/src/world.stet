@@ -74,6 +74,19 @@ pub type World {
   // Only an open evening is ever played.
   claim @book.is_open(@evening.night)
   claim if @pause is some(:leaving(night)) { @book.is_open(night) }
+  claim if @pause is some(:fresh_batter) { not @order.souffle.cells.is_empty() }
+  // From Thursday on, no evening pours more than seven batches. The count goes up by one just when
+  // batter goes into an empty dish, and only a new evening brings it down.
+  claim @evening.night == :wednesday or batches_poured(@evening, @order) <= 7
+  claim every pub method {
+    old @evening.night == :wednesday
+      or batches_poured(@evening, @order)
+        == batches_poured(old @evening, old @order)
+          + max(dishes_filled(@order) - dishes_filled(old @order), 0)
+      or (@evening.served.is_empty()
+        and @evening.spares == @evening.night.spares
+        and dishes_filled(@order) == 0)
+  }
 
 pub fn World.new(book: Book = Book()) -> World {
   claim result.book == book and result.evening.night == book.furthest_open()
@@ -225,10 +238,21 @@ pub fn World.next_guest(edit self) {
   )
 }
 
+// This is free while the dish is empty. Otherwise it takes a spare, and does nothing without one.
 pub fn World.start_again(edit self) {
-  claim has_begun_afresh(old self, self)
+  claim if (old @order.souffle.cells).is_empty() {
+    has_begun_afresh(old self, self) and @evening == old @evening
+  } else if old @evening.spares == 0 {
+    identical(self, old self)
+  } else {
+    has_retried(old self, self)
+  }
 
-  @take_order(@evening)
+  if @order.souffle.cells.is_empty() {
+    @take_order(@evening)
+  } else if @evening.can_retry() {
+    @take_order(@evening.retried())
+  }
 }
 
 // The order is for whoever is waiting in that evening.
@@ -248,7 +272,7 @@ pub fn World.ask_for_fresh_batter(edit self) {
   }
 
   // Whichever it does, no batter leaves the dish and no guest's stars are lost.
-  claim @order.souffle.cells == old @order.souffle.cells
+  claim @order.souffle.cells == old @order.souffle.cells and @evening == old @evening
   claim every guest: Guest { @stars_from(guest) == (old self).stars_from(guest) }
 
   if @order.souffle.cells.is_empty() { @start_again() } else { @pause = :fresh_batter }
@@ -256,11 +280,9 @@ pub fn World.ask_for_fresh_batter(edit self) {
 
 pub fn World.answer(edit self, answer: Answer) {
   claim match (old @pause, answer) {
-    (some(:fresh_batter), :throw_away) => has_begun_afresh(old self, self)
-      and @pause is none
-      and @order.guest == old @order.guest
-      and @evening == old @evening
-    (some(:fresh_batter), :keep) => identical(self, World { ..old self, pause: none })
+    (some(:fresh_batter), :throw_away) if old @evening.spares != 0 =>
+      has_retried(old self, self) and @pause is none
+    (some(:fresh_batter), _) => identical(self, World { ..old self, pause: none })
     (some(:leaving(night)), :throw_away) => has_begun_evening(old self, self, night)
     (some(:leaving(_)), :keep) => identical(self, World { ..old self, pause: :book })
     else => identical(self, old self)
@@ -330,6 +352,7 @@ spec fn has_begun_evening(before: World, after: World, night: Night) -> Bool {
   has_begun_afresh(before, after)
     and after.evening.night == night
     and after.evening.served.is_empty()
+    and after.evening.spares == night.spares
     and after.pause is none
     and after.book == before.book
 }
@@ -360,6 +383,24 @@ spec fn has_been_served(order: Order) -> Bool {
 
 spec fn has_begun_afresh(before: World, after: World) -> Bool {
   after.orders_taken == before.orders_taken + 1 and after.order.souffle.cells.is_empty()
+}
+
+// The same guest waits for the same order, and there's one spare fewer if they're counted.
+spec fn has_retried(before: World, after: World) -> Bool {
+  has_begun_afresh(before, after)
+    and after.order.guest == before.order.guest
+    and after.order.wish == before.order.wish
+    and after.evening.night == before.evening.night
+    and after.evening.served == before.evening.served
+    and (after.evening.spares else -1) == (before.evening.spares else 0) - 1
+}
+
+spec fn dishes_filled(order: Order) -> Int {
+  if order.souffle.cells.is_empty() { 0 } else { 1 }
+}
+
+spec fn batches_poured(evening: Evening, order: Order) -> Int {
+  evening.served.size + 2 - (evening.spares else 2) + dishes_filled(order)
 }
 
 // The dish is dragged to the oven in one still view, so that the oven doesn't move as it's aimed

@@ -598,3 +598,67 @@ test "nothing moves while the book is open, and the arrow keys don't stop the ch
   world.close_book()
   expect world == unread and world.order.stage == :baking
 }
+
+// Begins on this evening, which is the furthest that's open.
+fn world_on(night: Night) -> World {
+  var book = Book()
+  for before in Night.all[..Int(night)] { book.enter(before, 30) }
+  World(book: book)
+}
+
+fn throw_away(edit world: World) {
+  world.ask_for_fresh_batter()
+  world.answer(:throw_away)
+}
+
+test "on Wednesday, ten retries in a row all work" {
+  set_time_limit(120s)
+  var world = World()
+  for _ in 0..10 {
+    deliver(edit world, Recipe { folds: 0, pour: 3, oven: 185, bake: 2, pause: 0 })
+    _ = hear_verdict(edit world)
+    world.start_again()
+    expect world.order.stage == :folding and world.evening.spares is none
+  }
+}
+
+type Waste = fresh_batter | throw_away | try_again | serve
+type Wastes = List<Waste> where it.size <= 8
+
+// The test keeps its own count of the batches, and then has the chef finish the evening.
+test "however batter is wasted, seven batches at most are poured, and all five guests are served" (
+  wastes: Wastes,
+) {
+  set_time_limit(300s)
+  var world = world_on(:thursday), spares = 2, batches = 0
+  for waste in wastes {
+    if world.order.guest.is_last() { break }
+    if waste != :fresh_batter and world.order.souffle.cells.is_empty() {
+      batches += 1
+      pour_rows(edit world, 1)
+    }
+
+    if waste is :try_again | :serve and world.order.stage != :tasting {
+      world.toggle_chef()
+      _ = hear_verdict(edit world)
+      world.toggle_chef()
+    }
+
+    is_poured = not world.order.souffle.cells.is_empty()
+    match waste {
+      :fresh_batter | :throw_away => throw_away(edit world)
+      :try_again => world.start_again()
+      :serve => world.next_guest()
+    }
+
+    is_retry = is_poured and waste != :serve
+    expect world.order.souffle.cells.is_empty() == (not is_retry or spares > 0)
+    if is_retry and spares > 0 { spares -= 1 }
+    expect world.evening.spares == spares
+  }
+
+  waiting = 5 - Int(world.order.guest) - (if world.order.souffle.cells.is_empty() { 0 } else { 1 })
+  world.toggle_chef()
+  run_until(edit world, now => now.own_total() is not none)
+  expect batches + waiting == 7 - spares
+}
