@@ -26,7 +26,10 @@ pub fn hint(order: Order, found: Measures) -> Str {
     :baking if order.is_done() => "Now! Grab the dish. It will go on setting as you walk."
     :baking => oven_hint(crust)
     :carrying if order.is_unbaked() => "It's still raw. Let go of it in the oven."
-    :carrying if order.tray.stagger > 0 => "Ouch! Wait for the door to swing clear."
+    :carrying if order.tray.stagger > 0 => match order.tray.blow {
+      :door => "Ouch! Wait for the door to swing clear."
+      :trolley(_) => "Ouch! Lift the dish over the trolley."
+    }
     :carrying if order.tray.is_running() => "Not so fast! Every step is a jolt."
     :carrying if hazards.draft_at(order.tray.crown(), order.time()) > 0.4 =>
       "Brr! Duck below the sill, or push on."

@@ -58,7 +58,7 @@ fn would_meet_door(order: Order) -> Bool {
   var trial = copy order.tray
   for step in 1..=45 {
     doors = hazards.doors_at(order.time() + F32(step) / 30)
-    _ = trial.carry(vec2(tray.walking_speed, (50 - trial.at.y) * 2.5), [], 1.0 / 30)
+    _ = trial.carry(vec2(tray.walking_speed, (50 - trial.at.y) * 2.5), [], [], 1.0 / 30)
     if doors.any(
       door => abs(door.angle) < hazards.clear_angle + 0.08 and abs(door.edge() - trial.at.x) < 19
     ) {

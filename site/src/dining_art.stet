@@ -1,10 +1,10 @@
 // The dining rooms' tables, lamps and doors.
 import math
-import shading { abs, cos, noise, sin, smoothstep, vec2 }
-import ./hazards { Door, clear_angle, door_width, lamp_height }
+import shading { abs, cos, direction, noise, sin, smoothstep, vec2 }
+import ./hazards { Door, Trolley, clear_angle, door_width, lamp_height }
 import ./kitchen_art { brass }
 import ./plan { table_top }
-import ./sketch { Shape, box, line, oval, placed }
+import ./sketch { Shape, box, disc, line, oval, placed }
 
 pub const dark_wood = 0x54301e
 const linen = 0xfff8ec
@@ -49,6 +49,50 @@ fn lamp() -> List<Shape> {
     oval(0, lamp_height, 7, 7, 0xfff6d0).finished(:bright),
     box(0, lamp_height, 19, 11, 0xf0a648, rounding: 1.5, taper: 0.42).finished(:bright),
     box(0, lamp_height - 0.6, 28, 1.6, brass),
+  ]
+}
+
+const silver = 0xdfe6f0
+
+// It's as wide and as tall as what knocks the dish.
+pub fn trolley(of: Trolley) -> List<Shape> {
+  (end, shelf) = (hazards.trolley_half_width, hazards.trolley_top - 22)
+  var shapes: List<Shape> = [oval(0, -12, 56, 9, 0).finished(:mist, alpha: 0.7)]
+  for x in [2.5 - end, end - 2.5] {
+    (hub, spoke) = (vec2(x, -7), direction(-of.x / 4.5) * 3)
+    shapes.extend([
+      line(hub, vec2(x, shelf), 2, brass),
+      disc(hub, 9, 0x2a1814),
+      line(hub - spoke, hub + spoke, 1.2, brass),
+    ])
+  }
+
+  for k in 0..5 {
+    shapes.push(box(-5, 9.5 + F32(k) * 2, 15, 1.8, linen, rounding: 0.9))
+  }
+
+  shapes += [
+    oval(8, 14, 9, 10, 0xf0a648),
+    box(0, 7, 2 * end, 2.5, dark_wood),
+    box(0, shelf - 12, 2 * end, 12, linen, rounding: 1.5),
+    box(0, shelf - 3, 2 * end, 3, 0x27467f),
+  ]
+  placed(shapes + placed(trolley_load(), vec2(0, shelf)), vec2(of.x, 0))
+}
+
+// A bottle, a cake on a stand, and a coffee pot.
+fn trolley_load() -> List<Shape> {
+  [
+    box(-13.5, 0, 6, 14, 0x2f8a4a, rounding: 2),
+    box(-13.5, 13, 2.6, 9, brass, taper: 0.1),
+    box(-13.5, 4, 5.4, 5, linen).finished(:flat),
+    box(0, 0, 5, 4, silver, taper: 0.5),
+    box(0, 4, 19, 1.4, silver),
+    box(0, 5.4, 16, 7, 0xf4a6b8, rounding: 1.5),
+    box(0, 12.2, 11, 6, linen, rounding: 1.5),
+    disc(vec2(0, 20), 4, 0xd8202e),
+    disc(vec2(13.5, 20.5), 3, silver),
+    box(13.5, 0, 6, 19.5, silver, rounding: 2, taper: 0.2),
   ]
 }
 

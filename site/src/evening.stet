@@ -1,6 +1,7 @@
 // One sitting of the restaurant: who has been served so far, and what batter is to spare.
 import ./guests { Guest }
 import ./night { Night }
+import ./order { Order, OvenSetting }
 
 // The last dish that a guest was brought.
 pub data Serving { stars: Int, is_chefs: Bool }
@@ -33,6 +34,11 @@ pub fn Evening.retried(self) -> Evening {
 }
 
 pub fn Evening.guest(self) -> Guest { Guest.all[@served.size] }
+
+// A fresh bowl for whoever is waiting.
+pub fn Evening.order(self, oven: OvenSetting, seed: Int) -> Order {
+  Order(@guest(), guests.usual_wish(@guest()), oven, seed, has_trolleys: @night.has_trolleys)
+}
 
 pub fn Evening.moved_on(self, serving: Serving) -> Evening {
   proved require not @guest().is_last()

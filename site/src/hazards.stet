@@ -1,5 +1,5 @@
-// The swinging doors and the drafts. They have no state, since the time alone says what each is
-// doing.
+// The swinging doors, the trolleys and the drafts. They have no state, since the time alone says
+// what each is doing.
 import shading { Vec2, abs, mix, sin, smoothstep, vec2 }
 import ./cell { degree }
 import ./heat { Climate }
@@ -28,6 +28,24 @@ pub fn Door.is_in_the_way(self) -> Bool { abs(@angle) < clear_angle }
 pub fn Door.edge(self) -> F32 { @hinge + sin(@angle) * door_width }
 
 pub fn Door.edge_speed(self) -> F32 { @angle.cos() * @spin * door_width }
+
+pub const trolley_half_width: F32 = 17
+
+// The top of a trolley's load.
+pub const trolley_top: F32 = 64
+
+// How far a trolley rolls to each side of the middle of its run.
+pub const trolley_reach: F32 = 33
+
+pub data Trolley { x: F32, speed: F32 }
+
+pub fn trolleys_at(time: F32) -> List<Trolley> {
+  plan.trolley_runs.map(middle => {
+    pace = 0.8 + middle / 8000
+    phase = time * pace + middle
+    Trolley { x: middle + trolley_reach * sin(phase), speed: trolley_reach * pace * phase.cos() }
+  })
+}
 
 // How hard the wind is blowing in at a window, from 0 to 1.
 pub fn gust_at(window: F32, time: F32) -> F32 {

@@ -1,11 +1,11 @@
 // The four nights of the week on which the restaurant opens.
 
 // `spares` is the spare batches of batter, and is none if there's no limit.
-pub table Night | label: Str  | spares: Int? | blurb: Str {
-  wednesday     | "Wednesday" | none         | "Every crust golden"
-  thursday      | "Thursday"  | 2            | "Blond and dark crusts too"
-  friday        | "Friday"    | 2            | "Mind the trolleys"
-  saturday      | "Saturday"  | 2            | "Trolleys, and any order at all"
+pub table Night | label: Str  | spares: Int? | has_trolleys: Bool | blurb: Str {
+  wednesday     | "Wednesday" | none         | false              | "Every crust golden"
+  thursday      | "Thursday"  | 2            | false              | "Blond and dark crusts too"
+  friday        | "Friday"    | 2            | true               | "Mind the trolleys"
+  saturday      | "Saturday"  | 2            | true               | "Trolleys, and any order at all"
 }
 
 pub fn Night.before(self) -> Night? {

@@ -4,7 +4,7 @@ import ./bowl { Bowl }
 import ./cell
 import ./grid
 import ./guests { Guest, Verdict, Wish }
-import ./hazards
+import ./hazards { Trolley }
 import ./heat { Climate }
 import ./measures { measure }
 import ./plan
@@ -35,6 +35,7 @@ pub data Controls { pressed: Vec2? = none, aim: Vec2? = none, steering: Vec2 = V
 pub type Order {
   pub readonly guest: Guest,
   pub readonly wish: Wish,
+  pub readonly has_trolleys: Bool,
   pub readonly stage: Stage = :folding,
   pub readonly bowl: Bowl = Bowl(),
   pub readonly souffle: Souffle = Souffle(),
@@ -90,8 +91,14 @@ pub spec fn is_one_step_on(before: Order, after: Order) -> Bool {
     }
 }
 
-pub fn Order.new(guest: Guest, wish: Wish, oven: OvenSetting, seed: Int) -> Order {
-  Order { guest, wish, oven, seed }
+pub fn Order.new(
+  guest: Guest,
+  wish: Wish,
+  oven: OvenSetting,
+  seed: Int,
+  has_trolleys: Bool = false,
+) -> Order {
+  Order { guest, wish, has_trolleys, oven, seed }
 }
 
 pub fn Order.time(self) -> F32 { F32(@steps) * step_seconds }
@@ -120,6 +127,10 @@ pub fn Order.can_bake(self) -> Bool {
   (@stage == :filling and @souffle.rows() >= fewest_rows) or (@stage == :carrying and @is_at_oven())
 }
 
+pub fn Order.trolleys(self) -> List<Trolley> {
+  if @has_trolleys { hazards.trolleys_at(@time()) } else { [] }
+}
+
 // ## Buttons
 
 pub fn Order.fold_once(edit self) {
@@ -146,6 +157,9 @@ pub fn Order.take_out(edit self) {
 pub fn Order.step(edit self, controls: Controls) -> Jolt? {
   claim is_one_step_on(old self, self)
   claim if old @stage != :tasting { identical(@verdict, old @verdict) }
+
+  // Nothing knocks a dish that has reached its table.
+  claim if old @stage == :tasting { result is none and @stage == :tasting }
 
   @steps += 1
   @update_grip(controls)
@@ -245,7 +259,7 @@ fn Order.carry(edit self, controls: Controls) -> Jolt? {
 
   var wanted = controls.steering
   if controls.pressed is some(at) and @grip is some(grip) { wanted = (at - grip - @tray.at) * 2.5 }
-  @tray.carry(wanted, hazards.doors_at(@time()), step_seconds)
+  @tray.carry(wanted, hazards.doors_at(@time()), @trolleys(), step_seconds)
 }
 
 fn Order.taste(edit self) {

@@ -14,6 +14,9 @@ pub const windows: [F32; 5] = [325, 535, 855, 1065, 1385]
 pub const tables: [F32; 5] = [420, 630, 950, 1160, 1480]
 pub const far_wall: F32 = 1580
 
+// The middle of each dining room's trolley run, which lies between the doors and the tables.
+pub const trolley_runs: [F32; 3] = [535, 859, 1389]
+
 pub const table_top: F32 = 44
 pub const sill: F32 = 62
 pub const ceiling: F32 = 146

@@ -54,7 +54,12 @@ fn scenery(world: World) -> List<Shape> {
     if camera.is_near(guest.table_x()) { shapes += dining(world, guest) }
   }
 
-  shapes + world.chef.shapes(order)
+  shapes += world.chef.shapes(order)
+  for trolley in order.trolleys() {
+    if camera.is_near(trolley.x) { shapes += dining_art.trolley(trolley) }
+  }
+
+  shapes
 }
 
 // Those who have eaten go on showing what they thought of it.

@@ -91,8 +91,9 @@ pub type World {
 pub fn World.new(book: Book = Book()) -> World {
   claim result.book == book and result.evening.night == book.furthest_open()
 
-  order = Order(:odile, guests.usual_wish(:odile), 185, 1)
-  World { evening: Evening(book.furthest_open()), order, book, camera: framing(order) }
+  evening = Evening(book.furthest_open())
+  order = evening.order(185, 1)
+  World { evening, order, book, camera: framing(order) }
 }
 
 // ## The player
@@ -258,8 +259,7 @@ pub fn World.start_again(edit self) {
 // The order is for whoever is waiting in that evening.
 fn World.take_order(edit self, take evening: Evening) {
   @orders_taken += 1
-  guest = evening.guest()
-  @order = Order(guest, guests.usual_wish(guest), @order.oven, @orders_taken)
+  @order = evening.order(@order.oven, @orders_taken)
   (@evening, @is_chefs_dish) = (evening, @is_demo)
   (@chef, @puffs) = (Chef(), Puffs())
 }
