@@ -16,9 +16,12 @@ header { display: flex; align-items: center; gap: 0.3rem; padding: 0.4rem 1rem; 
 h1 { font: italic 600 1.3rem var(--font-heading); }
 #tally { margin: 0 auto 0 0.8rem; color: var(--gold); }
 
-#signs { display: flex; flex-direction: column; align-items: start; gap: 0.4rem; padding: 0.5rem; overflow: hidden; pointer-events: none; }
+#signs { position: relative; display: flex; flex-direction: column; align-items: start; gap: 0.4rem; padding: 0.5rem; overflow: hidden; pointer-events: none; }
 #signs p { padding: 0.15rem 0.6rem; border-radius: 0.3rem; font-size: 0.85rem; background: #1d1412d0; }
 .trouble { color: #ffb4a0; }
+/* This is at the top, where neither a thumb nor the lifted dish is in its way. */
+#signs #trolley { position: absolute; top: 0.5rem; right: 0.5rem; display: flex; align-items: center; justify-content: center; gap: 0.4rem; min-height: 1.9rem; font: 700 1.05rem var(--font-heading); color: #2a1814; background: #ffcf3d; box-shadow: 0 0 0 2px #2a1814; }
+#signs #trolley.clear { background: #9fdc8a; }
 #evening strong { font: italic 600 1rem var(--font-heading); color: var(--gold); }
 
 /* The panel keeps one height, so that the picture doesn't jump from stage to stage. It only grows if its words would be cut off. */
@@ -65,6 +68,7 @@ dialog .row { margin-top: 1rem; }
   footer { grid-template: auto 5.9rem 1fr / minmax(0, 1fr); min-height: 16.75rem; }
   header button { padding-inline: 0.35rem; }
   #tally { margin-left: 0.4rem; }
+  #signs #trolley { left: 0.5rem; }
 }
 
 @media (max-width: 26rem) {

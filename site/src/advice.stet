@@ -31,6 +31,11 @@ pub fn hint(order: Order, found: Measures) -> Str {
       :trolley(_) => "Ouch! Lift the dish over the trolley."
     }
     :carrying if order.tray.is_running() => "Not so fast! Every step is a jolt."
+    :carrying if not order.trolley_warnings().is_empty() => if order.tray.clears_trolleys() {
+      "Hold it up there until you're past the trolley."
+    } else {
+      "A trolley! Drag the dish up high, or hold the up arrow."
+    }
     :carrying if hazards.draft_at(order.tray.crown(), order.time()) > 0.4 =>
       "Brr! Duck below the sill, or push on."
     :carrying => "Drag, or use the arrows. Time the doors, duck the drafts, don't run."

@@ -1,5 +1,8 @@
+import json
 import shading { vec2 }
 import test_tabs { BrowserTab, TestColor, becomes_true, css, open_blank_tab, open_tab, role, wait }
+import ./book { Book }
+import ./cues { Cue }
 import ./guests { Guest, usual_wish }
 import ./helpers { Recipe, recipe_for }
 import ./night { Night }
@@ -975,4 +978,86 @@ test "the book stops a bake, and choosing an evening asks before it throws the b
   expect tab.texts(css("#tally, #ticket small")) == ["★ 0 of 45", "Table 1 · Madame Odile"]
   expect evening_sign(tab) == "Thursday · 2 spare batches"
   expect read_book(tab) == ["30 of 45", "—", "shut", "shut"]
+}
+
+const friday_open = `{"bests":[30,30,null,null]}`
+
+// Leaves the chef at the oven on a phone, with the Colonel's soufflé, and a twin at the same place.
+fn set_off_on_friday(tab: BrowserTab) -> World {
+  tab.resize(390, 780)
+  canvas = tab.bounding_box(css("canvas"))
+  var twin = World(book: json.decode<Book>(friday_open))
+  twin.camera.aspect = F32(canvas.width / canvas.height)
+  for _ in 0..30 { twin.step() }  // The page has had half a second.
+  tab.click("Watch the chef")
+  twin.toggle_chef()
+  while not (twin.order.guest == :colonel and twin.order.stage == :carrying) {
+    play_frames(edit twin, 1)
+  }
+
+  tab.key_down("right")
+  twin.steer(Arrows { right: 1 })
+  while not tab.is_visible("Trolley! Lift the dish") { play_frames(edit twin, 1) }
+  twin
+}
+
+test "on a phone, a sign comes two seconds before a trolley's knock, and the dish can be lifted over" {
+  set_time_limit(600s)
+  tab = open_restaurant(saved: friday_open)
+  var twin = set_off_on_friday(tab)
+  sign = tab.bounding_box(css("#trolley"))
+  expect sign.x >= 0
+    and sign.x + sign.width <= 390
+    and sign.overlaps(tab.bounding_box(css("canvas")))
+  expect twin.take_cues().last() == some(Cue.trolley_bell)
+
+  var frames = 0, burst = 0
+  while not tab.has_text(role(:status), "Ouch! Lift the dish over the trolley.") {
+    expect tab.is_visible("Trolley! Lift the dish")
+    burst = twin.order.souffle.cells.count(c => c.is_burst)
+    play_frames(edit twin, 1)
+    frames += 1
+  }
+
+  expect frames > 8 and twin.order.trolleys()[0].speed < 0
+  expect twin.order.souffle.cells.count(c => c.is_burst) > burst + 10
+
+  // On a phone the crumbs are three pixels wide, and the draft tints them, so the twin says where
+  // to look.
+  dish = look_at_dish(tab, edit twin)
+  crumbs = twin.puffs.shapes()
+    .filter(puff => puff.finish == :bright)
+    .map(crumb => crumb.center - twin.order.tray.at)
+  expect crumbs
+      .map(at => dish.color(F64(at.x), F64(at.y)))
+      .count(c => c.r > 235 and 200 < c.g < 225 and 125 < c.b < 165)
+    >= 8
+
+  // These are the cake's cherry and the bottle.
+  trolley = vec2(twin.order.trolleys()[0].x, 0) - twin.order.tray.at
+  expect is_red(dish.color(F64(trolley.x), F64(trolley.y) + 62))
+  bottle = dish.color(F64(trolley.x) - 13.5, F64(trolley.y) + 53)
+  expect bottle.g > bottle.r + 20
+
+  tab.key_down("up")
+  wait_for_advice(tab, "The spoon")
+  expect tab.count(css("#trolley")) == 0
+}
+
+test "the up arrow, held from the warning on, passes a trolley with no jolt" {
+  set_time_limit(600s)
+  tab = open_restaurant(saved: friday_open)
+  var twin = set_off_on_friday(tab)
+  _ = twin.take_cues()
+  tab.key_down("up")
+  twin.steer(Arrows { right: 1, up: 1 })
+  play_frames(edit twin, 4)
+  expect tab.is_visible("Trolley! Keep it high")
+  while twin.order.stage == :carrying {
+    expect tab.has_text(role(:status), "Hurry") and not tab.has_text(role(:status), "Ouch!")
+    play_frames(edit twin, 1)
+  }
+
+  expect tab.has_text(role(:status), "The spoon")
+  expect not twin.take_cues().any(cue => cue is :thud(_))
 }

@@ -21,6 +21,9 @@ const steps_per_row = 18
 pub const spoon_time: F32 = 2
 pub const verdict_time: F32 = 5.8
 
+// The briskest walk takes a little over two seconds to go this far.
+const warning_distance: F32 = 210
+
 pub const coolest_oven = 140
 pub const hottest_oven = 250
 pub type OvenSetting = Int where coolest_oven <= it <= hottest_oven
@@ -129,6 +132,18 @@ pub fn Order.can_bake(self) -> Bool {
 
 pub fn Order.trolleys(self) -> List<Trolley> {
   if @has_trolleys { hazards.trolleys_at(@time()) } else { [] }
+}
+
+// The runs of the trolleys that the dish is in, or could walk into in the next two seconds. It's
+// taken to be heading for its table unless it's going the other way. Going by the whole run keeps
+// the warning steady as the trolley rolls.
+pub fn Order.trolley_warnings(self) -> List<F32> {
+  if not @has_trolleys or @stage != :carrying { return [] }
+  behind = if @tray.velocity.x < -10 { warning_distance } else { 0 }
+  plan.trolley_runs.filter(middle => {
+    middle < @guest.table_x()
+      and -warning_distance - tray.trolley_range < @tray.at.x - middle < tray.trolley_range + behind
+  })
 }
 
 // ## Buttons

@@ -1,3 +1,4 @@
+import ./cues
 import ./guests { usual_wish }
 
 fn run(edit order: Order, seconds: F32, controls: Controls = Controls {}) {
@@ -191,5 +192,72 @@ test "the dish comes out at rest in the oven, within 1.5 seconds, however soon i
   for _ in 0..120 {
     expect order.step(Controls { pressed: order.grip.map(grip => order.tray.at + grip) }) is none
     expect (order.tray.at - plan.oven_place).length() < 1
+  }
+}
+
+// A baked dish that has just been taken out, on an evening with trolleys.
+fn among_trolleys(guest: Guest, steps_later: Int) -> Order {
+  var order = Order(guest, usual_wish(guest), 190, 1, has_trolleys: true)
+  order.start_filling()
+  run(edit order, 2.5, controls: pressing(0, 90))
+  order.bake()
+  run(edit order, 5 + F32(steps_later) / 60)
+  order.take_out()
+  order
+}
+
+// At 99.9 a walk is as brisk as it can be. After each knock, the dish is lifted over the trolley.
+test "each trolley's bell and sign come two seconds before its knock, at any walk" (
+  steps_later: u8,
+  is_brisk: Bool,
+) {
+  set_time_limit(120s)
+  var order = among_trolleys(:critic, 2 * Int(steps_later))
+  speed: F32 = if is_brisk { 99.9 } else { 90 }
+  var rung = List<F32>(), knocks = 0, lifted_until: F32 = 0
+  while order.stage == :carrying {
+    before = cues.listen(order)
+    height: F32 = if order.tray.at.x < lifted_until { 80 } else { 48 }
+    jolt = order.step(Controls {
+      steering: vec2(speed, ((height - order.tray.at.y) * 2.5).clamp(-50, 50)),
+    })
+
+    if cues.between(before, cues.listen(order), jolt) is some(:trolley_bell)
+        and rung.size < 3
+        and order.trolley_warnings().has(plan.trolley_runs[rung.size]) {
+      rung.push(order.time())
+    }
+
+    if rung.size > knocks {
+      expect order.trolley_warnings().has(plan.trolley_runs[knocks])
+    }
+
+    if jolt?.cause == :trolley and order.tray.at.x > lifted_until {
+      expect order.time() - rung[knocks] >= 2
+      lifted_until = plan.trolley_runs[knocks] + 70
+      knocks += 1
+    }
+  }
+
+  expect knocks == 3
+}
+
+test "a dish on its way back is warned too, and one whose table comes first is never warned" {
+  set_time_limit(60s)
+  var order = among_trolleys(:margot, 0)
+  while order.tray.at.x < 900 {
+    run(edit order, 0.1, controls: Controls { steering: vec2(90, 50) })
+  }
+
+  while order.tray.at.x > 800 {
+    run(edit order, 0.1, controls: Controls { steering: vec2(-90, 0) })
+  }
+
+  expect order.trolley_warnings() == [535, 859]
+
+  var first = among_trolleys(:odile, 0)
+  while first.verdict is none {
+    expect first.step(Controls { steering: vec2(90, 0) })?.cause != :trolley
+    expect first.trolley_warnings().is_empty()
   }
 }

@@ -56,6 +56,13 @@ pub view Signs(world: World) {
       if world.evening.spares is some(left) { " · {advice.spares_left(left)}" }
     </p>
     if shelf.trouble is some(words) { <p class="trouble" role="alert">{words}</p> }
+    if not world.order.trolley_warnings().is_empty() {
+      is_clear = world.order.tray.clears_trolleys()
+      <p id="trolley" class.clear={is_clear} role="alert">
+        <Icon name={icons.concierge_bell}/>
+        if is_clear { "Trolley! Keep it high" } else { "Trolley! Lift the dish" }
+      </p>
+    }
   </div>
 }
 

@@ -21,6 +21,7 @@ pub fn play(cue: Cue) {
     :pop => tone(700 * variety, 0.025, 0.06, slide: 2)
     :thud(force) => tone(130, min(0.08 + F64(force) / 1000, 0.45), 0.25, slide: 0.35)
     :bell => tone(1760, 0.12, 1.6)
+    :trolley_bell => for delay in [0.0, 0.14, 0.28] { tone(2350, 0.12, 0.35, delay: delay) }
     :applause(stars) if stars < 4 => tone(260, 0.15, 1.4, slide: 0.5)
     :applause(stars) => for k, pitch in [
       392.0, 440.0, 523.3, 587.3, 659.3, 784.0, 880.0, 987.8, 1046.5,

@@ -11,7 +11,10 @@ pub const highest: F32 = 84
 const half_width: F32 = 15
 
 // A low dish touches a trolley when their middles are closer than this.
-pub const trolley_clearance = half_width + hazards.trolley_half_width
+const trolley_clearance = half_width + hazards.trolley_half_width
+
+// No trolley can touch a dish that's further than this from the middle of its run.
+pub const trolley_range = hazards.trolley_reach + trolley_clearance
 
 // A soufflé can sway this far without harm.
 const safe_sway: F32 = 2.9

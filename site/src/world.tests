@@ -662,3 +662,22 @@ test "however batter is wasted, seven batches at most are poured, and all five g
   run_until(edit world, now => now.own_total() is not none)
   expect batches + waiting == 7 - spares
 }
+
+test "only Friday and Saturday have trolleys" {
+  set_time_limit(60s)
+  night = Night.all[each(0..4)]
+  var world = world_on(night)
+  dash = Recipe { folds: 0, pour: 3, oven: 185, bake: 5, pause: 0 }
+  deliver(edit world, dash)
+  _ = hear_verdict(edit world)
+  world.next_guest()
+
+  pour_rows(edit world, 5)
+  world.command(:bake)
+  wait(edit world, 5)
+  world.command(:take_out)
+  world.steer(Arrows { right: 1 })
+  has_rung = frame(edit world, 15 * 60).has(:trolley_bell)
+  is_held_up = world.order.stage == :carrying
+  expect [has_rung, is_held_up] == [night is :friday | :saturday; 2]
+}
