@@ -42,9 +42,22 @@ pub fn Guest.is_last(self) -> Bool { Int(self) == Guest.all.size - 1 }
 
 pub fn Guest.table_x(self) -> F32 { plan.tables[Int(self)] }
 
+// Whether their table is beyond the first dining room.
+pub fn Guest.is_far(self) -> Bool { Int(self) >= Int(Guest.margot) }
+
 // How soft the soufflé should be when it comes out. It goes on setting all the way to the table.
 pub fn Guest.soft_at_oven(self, wish: Wish) -> Int {
-  wish.middle.soft + min(13 + 3 * Int(self), 21)
+  wish.middle.soft + min(13 + 3 * Int(self), 21) + extra_setting(self, wish.crust, wish.middle)
+}
+
+// On a long walk, a short bake runs out of heat, and a long, hot one has more in hand.
+table extra_setting(guest: Guest, crust: Crust, middle: Middle) -> Int {
+  :odile or :colonel | _       | _         => 0
+  :margot | _ | :molten => -3
+  _ | _ | :molten => -5
+  _                  | :dark   | :just_set => 5
+  :margot            | :golden | :just_set => 4
+  _                  | _       | _         => 0
 }
 
 // What earns three stars.
