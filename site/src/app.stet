@@ -26,7 +26,7 @@ claim never uses World.start_again except [World.ask_for_fresh_batter, World.ans
 
 const step_seconds = F64(order.step_seconds)
 
-var world = World(book: shelf.saved)
+var world = World(book: shelf.saved, luck: Random.below(1 << 32))
 var screen: HTMLCanvasElement? = none
 var has_gpu: Bool? = none
 var held_keys = Set<Text>()

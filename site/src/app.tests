@@ -802,7 +802,9 @@ test "a Wednesday of 30 opens Thursday, and a worse retry doesn't take that away
   expect tab.count(css("dialog")) == 0 and tab.texts(css("#evening strong")) == ["Thursday"]
 
   tab.reload()
-  expect tab.texts(css("#evening strong")) == ["Thursday"]
+  expect evening_sign(tab) == "Thursday · 2 spare batches"
+  expect tab.texts(css("#ticket > *"))
+    == ["Table 1 · Madame Odile", "Gruyère", "45 mm, dark, molten"]
   expect read_book(tab) == ["30 of 45", "—", "shut", "shut"]
 }
 
@@ -1060,4 +1062,43 @@ test "the up arrow, held from the warning on, passes a trolley with no jolt" {
 
   expect tab.has_text(role(:status), "The spoon")
   expect not twin.take_cues().any(cue => cue is :thud(_))
+}
+
+test "while a dark order bakes at 150%, the Crust gauge is green and no hint speaks of scorching" {
+  set_time_limit(300s)
+  tab = open_restaurant(saved: thursday_open)
+  tab.click("Fill the dish")
+  tab.click("Pour")
+  wait(6s)
+  tab.click("Into the oven")
+  var crust = 0, readings_near_150 = 0
+  while crust < 190 {
+    wait(500ms)
+    crust = readings(tab)[1].strip_suffix("%")?.to_int() else panic("no reading")
+    expect (tab.count(css(".gauge.good"), showing: "Crust") == 1) == (130 <= crust <= 180)
+    expect tab.has_text(role(:status), "scorch") == (crust > 187)
+    if 145 <= crust <= 155 { readings_near_150 += 1 }
+  }
+
+  expect readings_near_150 > 0
+}
+
+test "Saturday's orders are drawn again by a reload, and by choosing it" {
+  set_time_limit(300s)
+  tab = open_restaurant(saved: `{"bests":[30,30,30,null]}`)
+  is_by_reload = each(false, true)
+  var first_orders = Set<Text>()
+  for _ in 0..6 {
+    if is_by_reload {
+      tab.reload()
+    } else {
+      tab.click("Evenings")
+      tab.click("Begin Saturday")
+    }
+
+    expect evening_sign(tab) == "Saturday · 2 spare batches"
+    _ = first_orders.add(tab.texts(css("#ticket span"))[0])
+  }
+
+  expect first_orders.size >= 3
 }

@@ -1,5 +1,7 @@
-// One sitting of the restaurant: who has been served so far, and what batter is to spare.
-import ./guests { Guest }
+// One sitting of the restaurant: what was ordered, who has been served, and what batter is to
+// spare.
+import ./guests { Guest, Wish }
+import ./menu
 import ./night { Night }
 import ./order { Order, OvenSetting }
 
@@ -13,17 +15,20 @@ pub fn Serving.own_stars(self) -> Int {
 // `served` is for the guests before the one who's waiting or eating.
 pub type Evening {
   pub readonly night: Night,
+  pub readonly wishes: List<Wish>,
   pub readonly served: List<Serving> = [],
   pub readonly spares: Int?,
 }
-  claim @served.size < 5
+  claim @served.size < 5 and @wishes.size == 5
   claim if @night == :wednesday {
     @spares is none
   } else {
     @spares is some(left) and 0 <= left <= 2
   }
 
-pub fn Evening.new(night: Night) -> Evening { Evening { night, spares: night.spares } }
+pub fn Evening.new(night: Night, seed: Int) -> Evening {
+  Evening { night, wishes: menu.wishes_for(night, seed), spares: night.spares }
+}
 
 pub fn Evening.can_retry(self) -> Bool { @spares != 0 }
 
@@ -37,7 +42,7 @@ pub fn Evening.guest(self) -> Guest { Guest.all[@served.size] }
 
 // A fresh bowl for whoever is waiting.
 pub fn Evening.order(self, oven: OvenSetting, seed: Int) -> Order {
-  Order(@guest(), guests.usual_wish(@guest()), oven, seed, has_trolleys: @night.has_trolleys)
+  Order(@guest(), @wishes[@served.size], oven, seed, has_trolleys: @night.has_trolleys)
 }
 
 pub fn Evening.moved_on(self, serving: Serving) -> Evening {

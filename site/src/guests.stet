@@ -53,8 +53,8 @@ pub fn Guest.soft_at_oven(self, wish: Wish) -> Int {
 // On a long walk, a short bake runs out of heat, and a long, hot one has more in hand.
 table extra_setting(guest: Guest, crust: Crust, middle: Middle) -> Int {
   :odile or :colonel | _       | _         => 0
-  :margot | _ | :molten => -3
-  _ | _ | :molten => -5
+  :margot            | _       | :molten   => -3
+  _                  | _       | :molten   => -5
   _                  | :dark   | :just_set => 5
   :margot            | :golden | :just_set => 4
   _                  | _       | _         => 0

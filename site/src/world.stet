@@ -53,6 +53,8 @@ pub type World {
   hand: Hand? = none,
   was_lifted: Bool = false,
   orders_taken: Int = 1,
+  // What Saturday's orders are drawn by. It's different on each visit.
+  luck: Int,
 }
   // No method unsets a cell, even one that's added later. It can only start on an empty dish.
   claim every pub method {
@@ -70,7 +72,7 @@ pub type World {
     choose,
   ] { identical(@order, old @order) or not @is_demo }
   // The order is for the first guest whose stars haven't been put by.
-  claim @order.guest == @evening.guest()
+  claim @order.guest == @evening.guest() and @order.wish == @evening.wishes[@evening.served.size]
   // Only an open evening is ever played.
   claim @book.is_open(@evening.night)
   claim if @pause is some(:leaving(night)) { @book.is_open(night) }
@@ -88,12 +90,12 @@ pub type World {
         and dishes_filled(@order) == 0)
   }
 
-pub fn World.new(book: Book = Book()) -> World {
+pub fn World.new(book: Book = Book(), luck: Int = 0) -> World {
   claim result.book == book and result.evening.night == book.furthest_open()
 
-  evening = Evening(book.furthest_open())
+  evening = Evening(book.furthest_open(), luck)
   order = evening.order(185, 1)
-  World { evening, order, book, camera: framing(order) }
+  World { evening, order, book, luck, camera: framing(order) }
 }
 
 // ## The player
@@ -232,7 +234,7 @@ pub fn World.next_guest(edit self) {
   verdict = @order.verdict else return
   @take_order(
     if @order.guest.is_last() {
-      Evening(@evening.night)
+      @new_evening(@evening.night)
     } else {
       @evening.moved_on(@serving(verdict))
     }
@@ -255,6 +257,8 @@ pub fn World.start_again(edit self) {
     @take_order(@evening.retried())
   }
 }
+
+fn World.new_evening(self, night: Night) -> Evening { Evening(night, @luck +% @orders_taken) }
 
 // The order is for whoever is waiting in that evening.
 fn World.take_order(edit self, take evening: Evening) {
@@ -345,7 +349,7 @@ pub fn World.choose(edit self, night: Night) {
 
 fn World.begin_evening(edit self, night: Night) {
   @pause = none
-  @take_order(Evening(night))
+  @take_order(@new_evening(night))
 }
 
 spec fn has_begun_evening(before: World, after: World, night: Night) -> Bool {
@@ -391,6 +395,7 @@ spec fn has_retried(before: World, after: World) -> Bool {
     and after.order.guest == before.order.guest
     and after.order.wish == before.order.wish
     and after.evening.night == before.evening.night
+    and after.evening.wishes == before.evening.wishes
     and after.evening.served == before.evening.served
     and (after.evening.spares else -1) == (before.evening.spares else 0) - 1
 }

@@ -681,3 +681,54 @@ test "only Friday and Saturday have trolleys" {
   is_held_up = world.order.stage == :carrying
   expect [has_rung, is_held_up] == [night is :friday | :saturday; 2]
 }
+
+// Leaves the chef alone until the fifth verdict, and expects all the stars and no jolt.
+fn expect_a_perfect_evening(edit world: World) {
+  while world.own_total() is none { expect_no_jolt(edit world, 60) }
+  expect world.stars_tonight() == 45
+}
+
+test "left alone, the chef earns 45 with no knock on each evening, and then repeats it" {
+  set_time_limit(120s)
+  night = Night.all[each(0..4)]
+  var world = world_on(night)
+  world.toggle_chef()
+  for _ in 0..2 {
+    expect_a_perfect_evening(edit world)
+    run_until(edit world, now => now.order.guest == :odile)
+    expect world.evening.night == night and world.evening.spares == night.spares
+  }
+
+  expect world.book.best(night) == 0
+}
+
+test "twenty Saturdays each have five different pairs, which a retry keeps and the chef can cook" {
+  set_time_limit(300s)
+  var world = world_on(:saturday)
+  var seen = Set<(guests.Crust, guests.Middle)>()
+  var menus = Set<List<guests.Wish>>()
+  for count in 0..20 {
+    if count % 4 == 0 {
+      world = World(book: world.book, luck: 1000 * count)
+    } else {
+      choose_from_book(edit world, :saturday)
+    }
+
+    wishes = copy world.evening.wishes
+    pairs = wishes.map(wish => (wish.crust, wish.middle))
+    expect Set.of(pairs).size == 5
+    for pair in pairs { _ = seen.add(pair) }
+    _ = menus.add(wishes)
+
+    pour_rows(edit world, 1)
+    throw_away(edit world)
+    world.toggle_chef()
+    _ = hear_verdict(edit world)
+    world.start_again()
+    expect world.evening.spares == 0 and world.order.wish == wishes[0]
+    expect_a_perfect_evening(edit world)
+    expect world.evening.wishes == wishes
+  }
+
+  expect seen.size == 9 and menus.size == 20
+}
