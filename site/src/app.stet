@@ -3,6 +3,7 @@ import browser
 import gpu
 import graphics
 import shading { vec2 }
+import ./book { Book }
 import ./book_view { BookDialog, LeavingQuestion }
 import ./order { Order }
 import ./panel { FreshBatterQuestion, Panel, Signs, TopBar }
@@ -23,6 +24,11 @@ claim never uses World.begin_evening except [World.choose, World.answer]
 
 // Fresh batter can't go around its question. Try again is one of the panel's Buttons.
 claim never uses World.start_again except [World.ask_for_fresh_batter, World.answer, panel.Buttons]
+
+// Stars only get into the book from a step of the world, or from what's been saved.
+claim never uses Book.enter except [World.step, Book.merge]
+claim never uses World.merge_book except [share_book]
+claim never uses shelf.save except [share_book]
 
 const step_seconds = F64(order.step_seconds)
 

@@ -118,6 +118,15 @@ pub proof fn green_means_three_stars(found: Measures, wish: Wish) {
     == (judge(found, wish).middle.stars == 3)
 }
 
+// The figures are spelled out, so that a slip in the table can't move the rule with it.
+pub proof fn three_stars_go_to_the_crust_ordered(found: Measures, wish: Wish) {
+  claim (judge(found, wish).crust.stars == 3) == match wish.crust {
+    :blond => 40 <= found.crust <= 70
+    :golden => 72 <= found.crust <= 128
+    :dark => 130 <= found.crust <= 180
+  }
+}
+
 pub proof fn only_a_set_dish_is_called_dry(dish: Souffle, wish: Wish) {
   claim if judge(measure(dish), wish).middle.remark == "Dry right through." {
     every c in dish.cells { c.is_set }

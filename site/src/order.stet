@@ -171,7 +171,9 @@ pub fn Order.take_out(edit self) {
 // Returns the jolt that the soufflé took in this step, if any.
 pub fn Order.step(edit self, controls: Controls) -> Jolt? {
   claim is_one_step_on(old self, self)
-  claim if old @stage != :tasting { identical(@verdict, old @verdict) }
+  claim if old @stage != :tasting or (old @verdict) is not none {
+    identical(@verdict, old @verdict)
+  }
 
   // Nothing knocks a dish that has reached its table.
   claim if old @stage == :tasting { result is none and @stage == :tasting }

@@ -106,6 +106,7 @@ test "a trolley rolls under a dish that's held high, and knocks one that's lower
 ) {
   var tray = Tray(vec2(535, 70)), time = F32(moment) / 60
   expect pull_among(edit tray, edit time, 0, 0, 600).is_empty() and tray.at == vec2(535, 70)
+  expect hazards.climate_at(tray.crown(), time).temperature < 20_000  // The draft still reaches it.
   expect pull_among(edit tray, edit time, 0, -50, 180).any(jolt => jolt.cause == :trolley)
   expect abs(tray.at.x - hazards.trolleys_at(time)[0].x) > 30
 }

@@ -1,6 +1,6 @@
 // An evening at the restaurant: one order after another, and the camera that follows them.
 import shading { Vec2, vec2 }
-import ./book { Book }
+import ./book { Book, has_lost_nothing }
 import ./camera { Camera }
 import ./chef { Chef }
 import ./cues { Cue, Heard }
@@ -73,18 +73,35 @@ pub type World {
   ] { identical(@order, old @order) or not @is_demo }
   // The order is for the first guest whose stars haven't been put by.
   claim @order.guest == @evening.guest() and @order.wish == @evening.wishes[@evening.served.size]
+  // A dish is the chef's once he has had charge of it short of the table, and only then.
+  claim if @is_demo and @order.stage != :tasting { @is_chefs_dish }
+  claim every pub method {
+    had_it = @orders_taken == old @orders_taken and old @is_chefs_dish
+    @is_chefs_dish == (had_it or (@is_demo and @order.stage != :tasting))
+  }
+  // Stars are only put by with the verdict that gave them, and never change hands afterward.
+  claim every pub method {
+    @evening.served.is_empty()
+      or @evening.served == old @evening.served
+      or ((old @order.verdict) is some(verdict)
+        and @evening.served
+          == old @evening.served
+            + [Serving { stars: verdict.stars(), is_chefs: old @is_chefs_dish }])
+  }
+  // A best never falls. Apart from what other tabs bring, only a step can change the book.
+  claim every pub method { has_lost_nothing(old @book, @book) }
+  claim every pub method except [step, merge_book] { @book == old @book }
   // Only an open evening is ever played.
   claim @book.is_open(@evening.night)
   claim if @pause is some(:leaving(night)) { @book.is_open(night) }
   claim if @pause is some(:fresh_batter) { not @order.souffle.cells.is_empty() }
   // From Thursday on, no evening pours more than seven batches. The count goes up by one just when
   // batter goes into an empty dish, and only a new evening brings it down.
-  claim @evening.night == :wednesday or batches_poured(@evening, @order) <= 7
   claim every pub method {
+    begun = max(dishes_filled(@order) - dishes_filled(old @order), 0)
     old @evening.night == :wednesday
-      or batches_poured(@evening, @order)
-        == batches_poured(old @evening, old @order)
-          + max(dishes_filled(@order) - dishes_filled(old @order), 0)
+      or (batches_poured(old @evening, old @order) + begun == batches_poured(@evening, @order)
+        and batches_poured(@evening, @order) <= 7)
       or (@evening.served.is_empty()
         and @evening.spares == @evening.night.spares
         and dishes_filled(@order) == 0)
@@ -169,6 +186,16 @@ pub fn World.step(edit self) {
     old @is_demo and has_been_served(old @order) and has_begun_afresh(old self, self)
   }
 
+  // A best only changes to the total that the player has just earned, and that's always entered.
+  claim every night: Night {
+    @book.best(night) == (old @book).best(night)
+      or (night == @evening.night and @book.best(night) == @own_total())
+  }
+
+  claim if (old @pause) is none and @own_total() is some(total) {
+    (@book.best(@evening.night) else -1) >= total
+  }
+
   if @pause is not none { return }
   @move_hand()
   controls = if @is_demo {
@@ -181,11 +208,12 @@ pub fn World.step(edit self) {
     }
   }
 
+  was_tasted = @order.verdict is not none
   jolt = @order.step(controls)
   @react(jolt)
   @move_camera()
+  if @is_demo and was_tasted and @order.stage_time() > 10 { @next_guest() }
   if @own_total() is some(total) { @book.enter(@evening.night, total) }
-  if @is_demo and @order.stage == :tasting and @order.stage_time() > 10 { @next_guest() }
 }
 
 // A lift always lasts for one step, even if the next press came in the same frame.
@@ -231,6 +259,15 @@ pub fn World.next_guest(edit self) {
     has_begun_afresh(old self, self)
   }
 
+  // However few spares are left, the next guest gets a full bowl, and it costs none.
+  claim if (old @order.verdict) is not none and old @order.guest != :critic {
+    Int(@order.guest) == Int(old @order.guest) + 1
+      and @order.souffle.in_bowl == 24 * 14
+      and @evening.spares == old @evening.spares
+  }
+
+  claim @evening.night == old @evening.night
+
   verdict = @order.verdict else return
   @take_order(
     if @order.guest.is_last() {
@@ -262,7 +299,10 @@ fn World.new_evening(self, night: Night) -> Evening { Evening(night, @luck +% @o
 
 // The order is for whoever is waiting in that evening.
 fn World.take_order(edit self, take evening: Evening) {
+  proved require @book.is_open(evening.night)
+
   @orders_taken += 1
+  @pause = none
   @order = evening.order(@order.oven, @orders_taken)
   (@evening, @is_chefs_dish) = (evening, @is_demo)
   (@chef, @puffs) = (Chef(), Puffs())
@@ -329,7 +369,7 @@ pub fn World.close_book(edit self) {
 
 pub fn World.choose(edit self, night: Night) {
   spec has_something_to_lose = (old self).own_total() is none
-    and ((old @order.souffle.cells).size > 0 or (old self).stars_tonight() > 0)
+    and ((old @order.souffle.cells).size > 0 or (old self).stars_tonight() != 0)
   claim if not (old @book).is_open(night) {
     identical(self, old self)
   } else if has_something_to_lose {
@@ -348,7 +388,8 @@ pub fn World.choose(edit self, night: Night) {
 }
 
 fn World.begin_evening(edit self, night: Night) {
-  @pause = none
+  proved require @book.is_open(night)
+
   @take_order(@new_evening(night))
 }
 
@@ -376,6 +417,13 @@ fn World.serving(self, verdict: Verdict) -> Serving {
 
 // The stars that the player has earned alone. There's no total until the fifth verdict is spoken.
 pub fn World.own_total(self) -> Int? {
+  claim (result is not none) == (@evening.served.size == 4 and @order.spoken_verdict() is not none)
+  claim if result is some(total) and @order.verdict is some(verdict) {
+    total
+      == @evening.served.sum(dish => if dish.is_chefs { 0 } else { dish.stars })
+        + (if @is_chefs_dish { 0 } else { verdict.stars() })
+  }
+
   if not @order.guest.is_last() { return none }
   last = @serving(try @order.spoken_verdict())
   @evening.served.sum(serving => serving.own_stars()) + last.own_stars()
