@@ -1,6 +1,6 @@
 # Get the Soufflé There
 
-Bake a soufflé in cross-section, then hurry it through a drafty restaurant while its steam cools and its walls decide whether to hold. Five guests are waiting, each further from the kitchen than the last. It needs a browser that has WebGPU.
+Bake a soufflé in cross-section, then hurry it through a drafty restaurant while its steam cools and its walls decide whether to hold. Five guests are waiting, each further from the kitchen than the last, and the restaurant opens four nights a week. It needs a browser that has WebGPU.
 
     stet run      # serves it at http://127.0.0.1:8080
     stet test     # runs the tests, some of them in Chromium
@@ -10,7 +10,7 @@ Bake a soufflé in cross-section, then hurry it through a drafty restaurant whil
 1. **Fold.** Drag the spatula in loops, down through the batter and up into the air. Streaks that you leave become flat patches, and too much or too fast knocks the air out.
 2. **Fill.** Hold the bowl to pour, and drag the dish to the oven. While it's still raw, you can put it back on the counter and pour more.
 3. **Bake.** Set the heat. Warmth moves inward, steam swells the pockets, and the egg sets around them. It goes on setting after it comes out.
-4. **Hurry.** Drag the dish to the table. Doors, running and sudden turns burst weak pockets. Gusts from the windows chill it, unless you crouch under the sill, which is slow. It's warm just under the lamps.
+4. **Hurry.** Drag the dish to the table. Doors, running and sudden turns burst weak pockets. Gusts from the windows chill it, unless you crouch under the sill, which is slow. It's warm just under the lamps. On Friday and Saturday, lift the dish over the trolleys.
 5. **Watch the spoon.** The guest gives up to three stars each for the height, the crust and the middle.
 
 The buttons and the arrow keys can do each step too. *Show heat* colors the inside by its temperature, and *Watch the chef* has him cook by himself until you take over, with the pointer, an arrow key or any of the cooking controls.
@@ -23,14 +23,14 @@ The buttons and the arrow keys can do each step too. *Show heat* colors the insi
 | Friday | Wednesday's crusts and middles | yes | two |
 | Saturday | Five different pairs of the nine, drawn each time that it begins, and kept through a retry | yes | two |
 
-- **Crusts.** Three stars go to blond at 55% give or take 15, golden at 100% give or take 28, and dark at 155% give or take 25. Each further such step loses a star.
-- **Heights.** The chef can earn all 45 stars on any evening. Each order asks for a little less height than he reaches.
-- **Trolleys.** One rolls to and fro in each dining room, clear of the doors' swing and of the tables. A dish that's held high clears it. A lower one is knocked as by a door, but can still be lifted or drawn back. A bell and a sign come at least two seconds before, at a walk.
+- **Crusts.** Three stars go to blond at 55% give or take 15, golden at 100% give or take 28, and dark at 155% give or take 25. Each further such step loses a star. The picture goes by the reading and not by the order, so a top is only drawn scorched once it's past dark.
+- **Heights.** The chef can earn all 45 stars on any evening. Each order asks for a little less height than he reaches when he's left alone, so Friday's heights aren't Wednesday's.
+- **Trolleys.** One rolls to and fro in each dining room, clear of the doors' swing and of the tables. A dish that's held high clears it. A lower one is knocked as by a door, but can still be lifted or drawn back. A bell and a sign come at least two seconds before, at a walk, unless you turn back just after passing one. The first rolls beyond Madame Odile's table, since one before it would be too near the oven for that warning.
 - **Spare batter.** *Try again* and *Throw it away* each use a spare. *Fresh batter* is free while the dish is empty. With no spares, poured batter must be served.
 - **The book.** *Evenings* and *Another evening* open it, and time stands still. An evening is entered whenever its fifth verdict is spoken, counting each guest's last dish, and a best never falls. Wednesday is always open, and a best of 30 or more opens the next evening.
 - **The chef's dishes.** A dish is his if he had charge at any time between its fresh bowl and its reaching the table. Its stars count in the tally, but not in the book. Left alone, he repeats the same evening.
-- **Choosing an evening** begins it afresh. It asks first if the present one is unfinished, and has poured batter or stars to lose.
-- **Saving.** The book outlasts a reload, and tabs share it. If it can't be saved or read, the page says so, and plays on.
+- **Choosing an evening** begins it afresh. It asks first if the present one is unfinished, and has poured batter or stars to lose. Trying the Critic again makes it unfinished again. *Keep it* and Escape go back to the book, and *Throw it away* uses no spare here. If the chef was cooking, he goes on.
+- **Saving.** The book outlasts a reload, and tabs share it. If it can't be saved or read, the page says so, and plays on. A first visit saves the empty book, to find that out early.
 
 ## Its rules
 - Only the top row is open air. The sides stay sealed, even above the rim.
@@ -40,7 +40,7 @@ The buttons and the arrow keys can do each step too. *Show heat* colors the insi
 - A resting dish never moves or takes a jolt just because the view moved. A pointer that slips by less than 2% of the picture's height only nudges it. In the kitchen, a longer drag brings the dish back under the pointer, and letting go counts where the pointer is seen.
 - Until the dish has come to rest in the oven, which takes 1.5 seconds at most, neither *Take it out* nor a press takes it out. A press that's still on the dish by then picks it up.
 - While any cell is unset, the dish counts as at least 1% soft.
-- *Fresh batter* asks first whenever there's batter in the dish. The answers are *Keep it* and *Throw it away*, and Escape means *Keep it*. Nothing cooks, cools or moves while it asks. Keeping it goes on from that same moment, with the chef still cooking if he was. With an empty dish it acts at once, and *Try again* never asks.
+- *Fresh batter* asks first whenever there's batter in the dish. The answers are *Keep it* and *Throw it away*, and Escape means *Keep it*. Nothing cooks, cools or moves while it asks. Keeping it goes on from that same moment, with the chef still cooking if he was. With no spares it says so, and can only be kept. With an empty dish it acts at once, and *Try again* never asks.
 
 The dish holds up to 24 by 14 cells, each with one pocket, in whole numbers. These are **proved** in site/src/souffle.stet, for any climate and any jolt. No other module can change a cell in the dish.
 
@@ -48,23 +48,31 @@ The dish holds up to 24 by 14 cells, each with one pocket, in whole numbers. The
 - **All the water is liquid, steam or escaped.** The three always add up to what the batch began with, and what has escaped never comes back. Each of the three totals that the page turns into percentages is the true one, with the bowl's water counted as liquid. The percentages add up to exactly 100, and each is less than 0.1 out (measures.stet).
 - **A cell sets only after enough time hot, and never unsets.** It's set exactly when it has begun 150 ticks at 80 °C or more.
   - Every third step of an order is one tick, in or out of the oven, and the other two cook nothing. An order's buttons leave the batter as it was, and so does the chef when he presses them (order.stet, demo.stet).
-  - A step of the world is one step of the same order, unless *Fresh batter* is asking, or the chef has served it and begins the next with an empty dish. Nothing that the page can ask of the world unsets a cell, short of emptying the dish (world.stet).
+  - A step of the world is one step of the same order, unless a question or the book is open, or the chef has served it and begins the next with an empty dish. Nothing that the page can ask of the world unsets a cell, short of emptying the dish (world.stet).
 - **A pocket vents only through an open path to the air.** If steam or air leaves the dish from a pocket, a chain of burst pockets joins it to the top row. Each is one step up, down, left or right from the last, which grid.stet states apart from the code's own arithmetic.
   - A sealed cave keeps all its water, and a pocket that hasn't burst neither gains nor loses any.
   - The search finds every pocket that has an open path (vents.stet), and each of those does vent.
 
 These rules of the game are **proved** too.
 
-- **Better cooking never costs stars.** A taller soufflé, a crust nearer to golden, or a middle that's nearer to the order and no more raw, gets at least as many for that mark (guests.stet). Measuring the height, the crust and what's raw is only tested.
+- **Better cooking never costs stars.** A taller soufflé, a crust nearer to the one ordered, or a middle that's nearer to the order and no more raw, gets at least as many for that mark (guests.stet). Measuring the height, the crust and what's raw is only tested.
 - **The dish measures 100% set, and a guest says "Dry right through," only when every cell has set** (measures.stet, guests.stet). Showing the figure is only tested.
-- ***Fresh batter* loses no poured batter and no stars without a yes.** While it asks, a step changes nothing, and *Keep it* only closes the question. *Throw it away* keeps the guest, and the stars from earlier tables (world.stet). That the dialog sends the right answer is only tested, and it's the browser that blocks the other controls meanwhile.
+- ***Fresh batter* loses no poured batter and no stars without a yes.** While it asks, a step changes nothing, and *Keep it* only closes the question. *Throw it away* keeps the guest, the order and the stars from earlier tables (world.stet). That the dialog sends the right answer is only tested, and it's the browser that blocks the other controls meanwhile.
 - **Nothing takes the dish out of the oven until it's at rest there** (order.stet). That it comes to rest in time is only tested.
 - **A still pointer keeps its place in the world,** unless the view is following a dish that's on the move (hand.stet). Telling when that is, and that the dish then stays put, are only tested.
-- **Green means three stars.** The ranges that the Height, Crust and Set gauges are given on the way to the table are just those that earn three, except that a raw center loses stars whatever Set says. Drawing them is not proved.
-- **The chef stops** when the player presses on the picture, steers while nothing is being asked, or uses a cooking control that changes the order (world.stet).
+- **Green means three stars.** The ranges that the Height, Crust and Set gauges are given on the way to the table are just those that earn three, for every crust, except that a raw center loses stars whatever Set says. Drawing them is not proved.
+- **The chef stops** when the player presses on the picture, steers while no question or book is open, or uses a cooking control that changes the order (world.stet).
 - **The first finger down is in charge.** Another that presses, moves or lifts on the picture changes nothing. Passing the browser's events to the world is only tested.
+- **The book holds only stars that you earned yourself, in one finished evening, and a best never falls** (book.stet, world.stet).
+  - Apart from what's read from the browser, a best only changes to the sum of this evening's five verdicts, leaving out the chef's dishes, once the fifth is spoken. That sum is always entered.
+  - A dish is the chef's just when he has had charge of it short of the table.
+  - Merging two books keeps the better total for each evening. Saving, reading and hearing other tabs are only tested, and a book that's been edited by hand is believed.
+- **Only an open evening is played,** and one after Wednesday is open just when the one before has a best of 30. A new world begins on the furthest. Choosing one asks just when an unfinished evening has batter or stars to lose, and a step changes nothing while the book is open.
+- **From Thursday on, no evening pours more than seven batches.** *Try again* and *Throw it away* each take one spare, and do nothing without one. However few are left, the next guest gets a full bowl (world.stet). That a poured dish can always be got to the table is only tested.
+- **Saturday's five pairs are all different,** and a retry keeps them (menu.stet, world.stet). That all nine turn up, and that a reload draws again, are only tested.
+- **Nothing jolts a dish that has reached its table** (order.stet).
 
-**The compiler checks** that only the page's frame loop can make time pass for the batter, that a new batch only comes with a new world or a new order, and that the top bar can't start an order again without going through the question (app.stet).
+**The compiler checks** that only the page's frame loop can make time pass for the batter, that a new batch only comes with a new world or a new order, that the top bar can't start an order again without going through the question, and that stars only enter the book from a step of the world or from what's saved (app.stet).
 
 **Where the proofs stop.** They're about calls that return. Overflow and indexes are checked as the program runs. They take a cell's temperature, and whether it has burst, as the cooking gives them. They follow one world through time, so they wouldn't stop the page from keeping an old copy of the whole world and putting it back. It does no such thing.
 
@@ -72,11 +80,12 @@ These are **only tested:**
 
 - That heat is neither made nor lost inside the dish, and that rough treatment or a quarter of an hour in the oven causes no panic.
 - The cooking: that it rises, browns, sinks faster in a draft, and falls after a jolt, and that steam spreads through a cave.
-- Folding, pouring, carrying, the doors and the guests' marks, and that a careful cook can earn all 45 stars.
+- Folding, pouring, carrying, the doors and the guests' marks, and that the chef earns all 45 stars on each evening, with every order that Saturday can bring.
+- The trolleys: where they roll, that they knock a low dish without trapping it, that the up arrow clears them with no jolt, and the two seconds' warning.
 - That a half-baked dish can go back in the oven and finish, and that the page takes 60 steps a second.
 - That letting go over the oven puts the dish in at any pace, and that the chef can finish what a player began.
 - The page's words and figures, and that they fit windows from 320 pixels wide.
-- The picture, of which the tests read some pixels on a software GPU. They look for the crust's dome and color, the spoonful and its hole, the sway, the crumbs and the arrows.
+- The picture, of which the tests read some pixels on a software GPU. They look for the crust's dome and its colors, the spoonful and its hole, the sway, the crumbs, the arrows and a trolley.
 
 The tests check which sounds are chosen, at any frame rate, but not how it sounds. The picture spreads each row's rise sideways, to make a dome, and gives the whole top the color of the Crust gauge's reading, though the corner cells are browner.
 
@@ -84,8 +93,8 @@ The tests check which sounds are chosen, at any frame rate, but not how it sound
 It's all in site/src.
 
 - **The batter:** cell, grid, heat, vents, souffle and measures. caves has what the proofs need to say that a cave is sealed.
-- **The game:** order takes one soufflé from the bowl to the spoon, with bowl, tray, hazards and guests. world strings orders into an evening, hand keeps the pointer's hold as the view moves, and demo is the chef's own play.
+- **The game:** order takes one soufflé from the bowl to the spoon, with bowl, tray, hazards and guests. night and menu say what each evening brings, evening keeps its stars and spares, and book the bests. world strings orders into evenings, hand keeps the pointer's hold as the view moves, and demo is the chef's own play.
 - **The picture:** scene draws it from far to near. There are no images: section_art, bowl_art, window_art and backdrop have shaders, and everything else is a collage of sketch's shapes.
-- **The page:** app, panel, advice and sound.
+- **The page:** app, panel, book_view, advice and sound. shelf saves the book, whose saved type is recorded in saved/.
 
-The page uses Stet's look and icons, and its dialog for *Fresh batter*. It leaves out toasts, which would cover the soufflé as the verdict comes, and shortcuts, since the arrow keys are held and not pressed. The verdict is three remarks with nothing to sort, so it's a list and not a data_table.
+The page uses Stet's look and icons, its dialog for the questions and the book, and its data_table for the book's four lines. It leaves out toasts, which would cover the soufflé as the verdict comes, and which go away while a trolley's sign has to stay, and shortcuts, since the arrow keys are held and not pressed. The verdict is three remarks with nothing to sort, so it's a list and not a data_table.
