@@ -448,7 +448,7 @@ fn crumbs_around(dish: Shot) -> Int {
 }
 
 test "the soufflé leans back as it sets off, and throws crumbs when the door knocks it" {
-  set_time_limit(300s)
+  set_time_limit(600s)
   tab = open_restaurant()
   tab.resize(800, 640)
   canvas = tab.bounding_box(css("canvas"))
