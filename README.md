@@ -8,7 +8,7 @@ Bake a soufflé in cross-section, then hurry it through a drafty restaurant whil
 
 ## What you can do
 1. **Fold.** Drag the spatula in loops, down through the batter and up into the air. Streaks that you leave become flat patches, and too much or too fast knocks the air out.
-2. **Fill.** Hold the bowl to pour, and drag the dish to the oven. While it's still raw, you can put it back on the counter and pour more.
+2. **Fill.** Hold the bowl to pour, and drag the dish to the oven. While it's still raw, you can put it back on the counter and pour more. *Back in the bowl* tips it all back, to be folded some more.
 3. **Bake.** Set the heat. Warmth moves inward, steam swells the pockets, and the egg sets around them. It goes on setting after it comes out.
 4. **Hurry.** Drag the dish to the table. Doors, running and sudden turns burst weak pockets. Gusts from the windows chill it, unless you crouch under the sill, which is slow. It's warm just under the lamps. On Friday and Saturday, lift the dish over the trolleys.
 5. **Watch the spoon.** The guest gives up to three stars each for the height, the crust and the middle.
@@ -26,7 +26,7 @@ The buttons and the arrow keys can do each step too. *Show heat* colors the insi
 - **Crusts.** Three stars go to blond at 55% give or take 15, golden at 100% give or take 28, and dark at 155% give or take 25. Each further such step loses a star. The picture goes by the reading and not by the order, so a top is only drawn scorched once it's past dark.
 - **Heights.** The chef can earn all 45 stars on any evening. Each order asks for a little less height than he reaches when he's left alone, so Friday's heights aren't Wednesday's.
 - **Trolleys.** One rolls to and fro in each dining room, clear of the doors' swing and of the tables. A dish that's held high clears it. A lower one is knocked as by a door, but can still be lifted or drawn back. A bell and a sign come at least two seconds before, at a walk, unless you turn back just after passing one. The first rolls beyond Madame Odile's table, since one before it would be too near the oven for that warning.
-- **Spare batter.** *Try again* and *Throw it away* each use a spare. *Fresh batter* is free while the dish is empty. With no spares, poured batter must be served.
+- **Spare batter.** *Try again* and *Throw it away* each use a spare. *Fresh batter* is free until some of the batch has been poured. With no spares, poured batter must be served. Batter that's been tipped back still counts as poured here, or an evening could pour more than seven batches.
 - **The book.** *Evenings* and *Another evening* open it, and time stands still. An evening is entered whenever its fifth verdict is spoken, counting each guest's last dish, and a best never falls. Wednesday is always open, and a best of 30 or more opens the next evening.
 - **The chef's dishes.** A dish is his if he had charge at any time between its fresh bowl and its reaching the table. Its stars count in the tally, but not in the book. Left alone, he repeats the same evening.
 - **Choosing an evening** begins it afresh. It asks first if the present one is unfinished, and has poured batter or stars to lose. Trying the Critic again makes it unfinished again. *Keep it* and Escape go back to the book, and *Throw it away* uses no spare here. If the chef was cooking, he goes on.
@@ -40,7 +40,11 @@ The buttons and the arrow keys can do each step too. *Show heat* colors the insi
 - A resting dish never moves or takes a jolt just because the view moved. A pointer that slips by less than 2% of the picture's height only nudges it. In the kitchen, a longer drag brings the dish back under the pointer, and letting go counts where the pointer is seen.
 - Until the dish has come to rest in the oven, which takes 1.5 seconds at most, neither *Take it out* nor a press takes it out. A press that's still on the dish by then picks it up.
 - While any cell is unset, the dish counts as at least 1% soft.
-- *Fresh batter* asks first whenever there's batter in the dish. The answers are *Keep it* and *Throw it away*, and Escape means *Keep it*. Nothing cooks, cools or moves while it asks. Keeping it goes on from that same moment, with the chef still cooking if he was. With no spares it says so, and can only be kept. With an empty dish it acts at once, and *Try again* never asks.
+- *Back in the bowl* is there whenever *Pour* is. It empties the dish into the bowl and returns to folding, with no question, no spare and no limit.
+  - It's the same batter, and never lighter or more even than it was folded. The order, the tally and the spares stay as they were.
+  - Pouring stops. Folds that were still to come are forgotten, and a pointer that's held on the picture has to press again.
+  - Raw batter that has been warmed or knocked goes back too. It cools, its steam turns back to water, and it pours as it was folded, but the water that escaped stays gone.
+- *Fresh batter* asks first whenever there's batter in the dish, and from Thursday on, when batter has been tipped back. The answers are *Keep it* and *Throw it away*, and Escape means *Keep it*. Nothing cooks, cools or moves while it asks. Keeping it goes on from that same moment, with the chef still cooking if he was. With no spares it says so, and can only be kept. Otherwise it acts at once, and *Try again* never asks.
 
 The dish holds up to 24 by 14 cells, each with one pocket, in whole numbers. These are **proved** in site/src/souffle.stet, for any climate and any jolt. No other module can change a cell in the dish.
 
