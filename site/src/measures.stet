@@ -49,14 +49,16 @@ pub fn measure(dish: Souffle) -> Measures {
 
 pub data Water { liquid: Int, steam: Int, escaped: Int }
 
-// Where the batch's water is now. What's still in the bowl is liquid.
+// Where the batch's water is now. What's in the bowl is liquid, apart from any that escaped before
+// it was tipped back.
 pub fn water_in(dish: Souffle) -> Water {
   claim result.liquid + result.steam + result.escaped == batch_water
   claim result.liquid == dish.cells.sum(c => c.liquid) + dish.in_bowl * water_per_cell
+    - dish.bowl_escaped
   claim result.steam == dish.cells.sum(c => c.steam)
-  claim result.escaped == dish.cells.sum(c => c.escaped)
+  claim result.escaped == dish.cells.sum(c => c.escaped) + dish.bowl_escaped
 
-  var liquid = dish.in_bowl * water_per_cell, steam = 0, escaped = 0
+  var escaped: Int = dish.bowl_escaped, liquid = dish.in_bowl * water_per_cell - escaped, steam = 0
   for index, c in dish.cells {
     invariant liquid + steam + escaped
       == dish.in_bowl * water_per_cell + dish.cells[..index].sum(done => done.water())

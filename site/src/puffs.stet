@@ -15,7 +15,7 @@ pub type Puffs { all: List<Puff> = [], shown: Int = 0, count: Int = 0 }
 pub fn Puffs.new() -> Puffs { Puffs {} }
 
 pub fn Puffs.step(edit self, order: Order) {
-  escaped = order.souffle.cells.sum(c => c.escaped)
+  escaped = order.souffle.escaped()
   if escaped - @shown >= water_per_puff {
     @shown = escaped
     @add_steam(order)

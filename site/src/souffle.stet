@@ -11,22 +11,35 @@ pub const batch_solids = cell_count * solids_per_cell
 pub const batch_water = cell_count * water_per_cell
 const spoon_column = 17
 
-// `cells` are in the dish, and `in_bowl` counts those that haven't been poured.
-pub type Souffle { pub readonly cells: List<Cell>, pub readonly in_bowl: Size }
+// `cells` are in the dish, and `in_bowl` counts those that are still to be poured. `bowl_escaped`
+// is how much of the bowl's water escaped before it was tipped back.
+pub type Souffle {
+  pub readonly cells: List<Cell>,
+  pub readonly in_bowl: Size,
+  pub readonly bowl_escaped: Size = 0,
+}
   // The solids never change, and all the water is liquid, steam or escaped.
   claim @cells.sum(c => c.solids) + @in_bowl * solids_per_cell == batch_solids
   claim @cells.sum(c => c.water()) + @in_bowl * water_per_cell == batch_water
+  claim @bowl_escaped <= @in_bowl * water_per_cell
   // A cell is set just when it has had enough time hot. The claims spell out the 150 ticks and the
   // 80 °C, so that a slip in the cell's constants can't move the rule with it.
   claim every c in @cells { c.is_set == (c.ticks_hot >= 150) }
   // Every row is full, so the last one is the whole surface.
   claim @cells.size % columns == 0
   // Only a tick can cook, cool or vent a cell, whatever methods are added later.
-  claim every method except [tick] { has_only_been_handled(old @cells, @cells) }
+  claim every method except [tick, tip_back] { has_only_been_handled(old @cells, @cells) }
+  // What has escaped never comes back, not even by way of the bowl.
+  claim every method except [tick] { @escaped() == (old self).escaped() }
 
 pub fn Souffle.new() -> Souffle { Souffle { cells: [], in_bowl: cell_count } }
 
 pub fn Souffle.rows(self) -> Size { @cells.size / columns }
+
+// All the water that has left the batch.
+pub fn Souffle.escaped(self) -> Int { @cells.sum(c => c.escaped) + @bowl_escaped }
+
+pub fn Souffle.has_begun_to_set(self) -> Bool { @cells.any(c => c.ticks_hot > 0) }
 
 // Moves a row of batter from the bowl to the dish. `air` is how much each of its cells holds.
 pub fn Souffle.pour_row(edit self, air: [Size; columns], seed: Int) {
@@ -34,16 +47,36 @@ pub fn Souffle.pour_row(edit self, air: [Size; columns], seed: Int) {
   claim every i in 0..old @cells.size { @cells[i] == (old @cells)[i] }
   claim every i in old @cells.size..@cells.size {
     @cells[i].ticks_hot == 0
-      and @cells[i].escaped == 0
+      and (@cells[i].escaped == 0 or old @bowl_escaped > 0)
       and @cells[i].temperature == cell.room_temperature
   }
 
   if @in_bowl < columns { return }
   var chance = random.new(seed +% @cells.size)
   for amount in air {
-    @cells.push(Cell { air: amount, pocket: amount, wall: 320 + chance.below(600) })
+    escaped = @bowl_escaped / @in_bowl
+    @cells.push(Cell {
+      liquid: water_per_cell - escaped,
+      escaped,
+      air: amount,
+      pocket: amount,
+      wall: 320 + chance.below(600),
+    })
+
     @in_bowl -= 1
+    @bowl_escaped -= escaped
   }
+}
+
+// Empties the dish into the bowl, where the batter cools and its steam turns back to water.
+pub fn Souffle.tip_back(edit self) {
+  proved require not @has_begun_to_set()
+
+  claim @cells.is_empty() and @in_bowl == 24 * 14
+
+  @bowl_escaped = @escaped()
+  @in_bowl += @cells.size
+  @cells.clear()
 }
 
 pub fn Souffle.tick(edit self, climate: Climate) {
@@ -61,6 +94,7 @@ pub fn Souffle.tick(edit self, climate: Climate) {
   }
 
   // What has left the dish never comes back.
+  claim @bowl_escaped == old @bowl_escaped
   claim every i in 0..@cells.size { has_regained_nothing((old @cells)[i], @cells[i]) }
 
   // A sealed cave keeps all of its water, so none can leave by way of some other pocket.

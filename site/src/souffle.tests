@@ -21,6 +21,30 @@ test "the bowl runs out after fourteen rows" {
   expect filled(20).rows() == 14 and filled(20).in_bowl == 0
 }
 
+test "batter that's tipped back pours again just as it did the first time" {
+  var dish = filled(each(0, 1, 5, 14))
+  dish.tip_back()
+  expect dish == Souffle()
+}
+
+test "water that escaped before the batter was tipped back stays gone, however it's poured again" {
+  var dish = filled(6)
+  for rows in [0, 3, 14, 5] {
+    dish = left_in(dish, heat.oven_at(60), 5)
+    dish.jolt(3000)
+    dish = left_in(dish, heat.oven_at(60), 1)
+    warm = water_in(dish)
+    cooled = Water { liquid: warm.liquid + warm.steam, steam: 0, escaped: warm.escaped }
+    expect warm.escaped > 0 and (warm.steam > 0 or dish.rows() == 0)
+
+    dish.tip_back()
+    expect dish.rows() == 0 and water_in(dish) == cooled
+    for _ in 0..rows { dish.pour_row([360; columns], 1) }
+    expect dish.rows() == rows and water_in(dish) == cooled
+    expect dish.cells.all(c => (c.escaped - warm.escaped / cell_count).abs() <= 1)
+  }
+}
+
 test "it rises, browns and sets from the outside in" {
   dish = baked(190, 27)
   found = measure(dish)
@@ -150,7 +174,7 @@ test "with no air to carry it, heat is neither made nor lost, however much steam
 type Air = Size where it <= 1000
 type Degrees = Int where -15 <= it <= 250
 type Breeze = Int where 75 <= it <= 625
-type Treatment = pour([Air; columns]) | leave(Degrees, Breeze) | jolt(u16) | pierce
+type Treatment = pour([Air; columns]) | leave(Degrees, Breeze) | jolt(u16) | pierce | tip_back
 
 test "no treatment makes it panic, or makes heat from nowhere" (treatments: [Treatment; 12]) {
   set_time_limit(60s)
@@ -166,6 +190,7 @@ test "no treatment makes it panic, or makes heat from nowhere" (treatments: [Tre
         watch_heat(edit dish, Climate { temperature: degrees * 1000, breeze })
       :jolt(force) => dish.jolt(force)
       :pierce => dish.pierce()
+      :tip_back => if not dish.has_begun_to_set() { dish.tip_back() }
     }
 
     expect dish.cells.all(c => c.pocket >= 0)
