@@ -67,11 +67,14 @@ pub type Order {
   claim @steps >= 0
   // An empty dish never leaves the counter, so it earns no stars.
   claim if @souffle.cells.is_empty() { @stage is :folding | :filling and @verdict is none }
-  claim every pub method { stays_set(old @souffle.cells, @souffle.cells) }
-  // No button touches the batter or its clock.
-  claim every pub method except [step] {
+  claim if @verdict is not none { @stage == :tasting }
+  claim every pub method except [tip_back] { stays_set(old @souffle.cells, @souffle.cells) }
+  // No other button touches the batter or its clock.
+  claim every pub method except [step, tip_back] {
     identical(@souffle, old @souffle) and @steps == old @steps
   }
+  // Only folding changes how light and even the batter in the bowl is.
+  claim every pub method { old @stage == :folding or identical(@bowl, old @bowl) }
   // Nothing takes the dish out of the oven until it has come to rest there.
   claim every pub method {
     if old @stage == :baking and @stage != :baking {
@@ -158,6 +161,26 @@ pub fn Order.start_filling(edit self) {
 
 pub fn Order.toggle_pouring(edit self) { @keeps_pouring = not @keeps_pouring }
 
+pub fn Order.tip_back(edit self) {
+  claim if old @stage == :filling and every c in old @souffle.cells { c.ticks_hot == 0 } {
+    @stage == :folding and @souffle.cells.is_empty() and not @keeps_pouring
+  } else {
+    identical(self, old self)
+  }
+
+  claim identical(@bowl, old @bowl) and @steps == old @steps
+  claim @souffle.escaped() == (old @souffle).escaped()
+
+  // Only a raw dish gets back to the counter, but the proofs don't follow its temperature.
+  if @stage != :filling or @souffle.has_begun_to_set() { return }
+  @souffle.tip_back()
+  @keeps_pouring = false
+
+  // Folds that were cut short by filling would otherwise go on by themselves.
+  @folds_asked = @folds_done
+  @begin(:folding)
+}
+
 pub fn Order.bake(edit self) {
   if @can_bake() { @begin(:baking) }
 }
@@ -184,7 +207,12 @@ pub fn Order.step(edit self, controls: Controls) -> Jolt? {
 
   var jolt: Jolt? = none
   match @stage {
-    :folding => @fold(controls.pressed)
+    :folding => {
+      @fold(controls.pressed)
+
+      // The dish may have been tipped back before it had settled on the counter.
+      @tray.glide(plan.dish_place, step_seconds)
+    }
     :filling => @tray.glide(plan.dish_place, step_seconds)
     :baking => @tray.glide(plan.oven_place, step_seconds)
     :carrying => jolt = @carry(controls)
@@ -197,7 +225,7 @@ pub fn Order.step(edit self, controls: Controls) -> Jolt? {
 }
 
 fn Order.begin(edit self, stage: Stage) {
-  proved require stage == :filling or not @souffle.cells.is_empty()
+  proved require stage is :folding | :filling or not @souffle.cells.is_empty()
 
   (@stage, @stage_began) = (stage, @steps)
 }

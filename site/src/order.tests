@@ -110,6 +110,110 @@ test "raw batter that's put back on the counter can be topped up, wherever it ha
   expect order.souffle.rows() > 6
 }
 
+test "folds that were cut short by filling don't go on after tipping back, but new ones do" (
+  steps: u8,
+) {
+  set_time_limit(120s)
+  var order = Order(:odile, usual_wish(:odile), 190, 1)
+  for _ in 0..3 { order.fold_once() }
+  for _ in 0..steps / 2 { _ = order.step(Controls {}) }
+  folded = copy order.bowl
+  order.start_filling()
+  run(edit order, 1.6, controls: pressing(0, 90))
+  order.tip_back()
+  run(edit order, 3)
+  expect order.stage == :folding and order.souffle == Souffle()
+  expect order.bowl.air == folded.air and order.bowl.whites == folded.whites
+
+  order.fold_once()
+  run(edit order, 1)
+  expect order.bowl.air > folded.air and order.bowl.evenness() > folded.evenness()
+}
+
+test "streaky batter pours the same cells each time, so tipping it back doesn't mix it" {
+  var order = poured_for(9)
+  first = copy order.souffle
+  order.tip_back()
+  order.start_filling()
+  run(edit order, 9, controls: pressing(0, 90))
+  expect order.souffle.cells.map(c => (c.air, c.wall)) == first.cells.map(c => (c.air, c.wall))
+}
+
+// Takes the dish from the oven at the last step that it would still reach the counter raw, and lets
+// go of it there while it's still moving.
+fn put_back_warm(oven: OvenSetting) -> Order {
+  var baking = poured_for(9), warmest: Order? = none
+  baking.oven = oven
+  baking.bake()
+  while baking.is_unbaked() {
+    run(edit baking, 0.05)
+    var order = copy baking
+    run(edit order, 0.02, controls: pressing(122, 58))
+    if order.stage != :carrying { continue }
+    while order.tray.at.x > 54 { run(edit order, 0.02, controls: pressing(46, 64)) }
+    run(edit order, 0.02)
+    if order.stage == :filling { warmest = order }
+  }
+
+  warmest else panic("it never got back raw")
+}
+
+test "the warmest dish that can be put back on the counter can be tipped back, and then settles" {
+  set_time_limit(120s)
+  var order = put_back_warm(each(140, 185, 220))
+  expect order.souffle.cells.any(c => c.hottest > 60_000) and not order.tray.is_resting()
+  run(edit order, each(F32(0), 1, 60))
+  order.tip_back()
+  expect order.stage == :folding and order.souffle.in_bowl == grid.cell_count
+  run(edit order, 2)
+  expect order.tray.is_resting() and (order.tray.at - plan.dish_place).length() < 0.1
+}
+
+test "water that a warm dish lost at the kitchen door is still gone when it's poured again" {
+  set_time_limit(60s)
+  var order = Order(:odile, usual_wish(:odile), coolest_oven, 1)
+  for _ in 0..8 {
+    order.fold_once()
+    run(edit order, 1)
+  }
+
+  order.start_filling()
+  run(edit order, 9, controls: pressing(0, 90))
+  order.bake()
+  run(edit order, 2)
+  run(edit order, 0.1, controls: pressing(122, 58))
+  for _ in 0..4 {
+    run(edit order, 1, controls: pressing(260, 58))
+    run(edit order, 1, controls: pressing(160, 58))
+  }
+
+  run(edit order, 6, controls: pressing(46, 58))
+  run(edit order, 1)
+  lost = measures.water_in(order.souffle).escaped
+  expect order.stage == :filling and lost > 0
+
+  order.tip_back()
+  order.start_filling()
+  run(edit order, 9, controls: pressing(0, 90))
+  expect order.souffle.in_bowl == 0 and order.souffle.cells.sum(c => c.escaped) == lost
+  expect order.souffle.cells.sum(c => c.liquid + c.steam) == 3_360_000 - lost
+}
+
+test "nothing can be tipped back once the dish has left the counter" {
+  var order = poured_for(9)
+  order.bake()
+  for stage in [Stage.baking, :carrying, :tasting] {
+    before = copy order
+    order.tip_back()
+    expect order == before and order.stage == stage
+    run(edit order, 2)
+    order.take_out()
+    if stage == :carrying {
+      run(edit order, 20, controls: Controls { steering: vec2(90, 0) })
+    }
+  }
+}
+
 test "a press beside the oven doesn't take the dish out" {
   var order = poured_for(9)
   order.bake()
