@@ -25,6 +25,11 @@ claim never uses World.begin_evening except [World.choose, World.answer]
 // Fresh batter can't go around its question. Try again is one of the panel's Buttons.
 claim never uses World.start_again except [World.ask_for_fresh_batter, World.answer, panel.Buttons]
 
+// Only the player tips batter back.
+claim never uses Souffle.tip_back except [Order.tip_back]
+claim never uses Order.tip_back except [World.command]
+claim never uses World.command except [panel.Buttons]
+
 // Stars only get into the book from a step of the world, or from what's been saved.
 claim never uses Book.enter except [World.step, Book.merge]
 claim never uses World.merge_book except [share_book]

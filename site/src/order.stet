@@ -49,6 +49,7 @@ pub type Order {
   // From 0, when the bowl is on the counter, to 1, when it's over the dish.
   pub readonly lift: F32 = 0,
   pub readonly keeps_pouring: Bool = false,
+  pub readonly has_tipped_batter_back: Bool = false,
   // What the guest found when the spoon went in.
   pub readonly verdict: Verdict? = none,
   steps: Int = 0,
@@ -72,6 +73,11 @@ pub type Order {
   // No other button touches the batter or its clock.
   claim every pub method except [step, tip_back] {
     identical(@souffle, old @souffle) and @steps == old @steps
+  }
+  // It's never forgotten that batter has left the dish.
+  claim every pub method {
+    @has_tipped_batter_back
+      == (old @has_tipped_batter_back or @souffle.cells.size < old @souffle.cells.size)
   }
   // Only folding changes how light and even the batter in the bowl is.
   claim every pub method { old @stage == :folding or identical(@bowl, old @bowl) }
@@ -123,6 +129,9 @@ pub fn Order.is_done(self) -> Bool {
 
 pub fn Order.soft_at_oven(self) -> Int { @guest.soft_at_oven(@wish) }
 
+// A batch counts as poured from its first row on, even if it's been tipped back since.
+pub fn Order.has_poured(self) -> Bool { @has_tipped_batter_back or not @souffle.cells.is_empty() }
+
 pub fn Order.is_unbaked(self) -> Bool { @souffle.cells.all(c => c.is_raw()) }
 
 pub fn Order.is_on_dish(self, place: Vec2) -> Bool {
@@ -173,6 +182,7 @@ pub fn Order.tip_back(edit self) {
 
   // Only a raw dish gets back to the counter, but the proofs don't follow its temperature.
   if @stage != :filling or @souffle.has_begun_to_set() { return }
+  @has_tipped_batter_back = @has_poured()
   @souffle.tip_back()
   @keeps_pouring = false
 

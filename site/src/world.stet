@@ -16,7 +16,7 @@ import ./souffle { stays_set }
 import ./tray { Jolt }
 
 // What the player can ask of an order from the panel.
-pub type Command = fold | fill | pour | bake | heat(OvenSetting) | take_out
+pub type Command = fold | fill | pour | tip_back | bake | heat(OvenSetting) | take_out
 
 // What time is standing still for: Fresh batter's question, the open book, or the question whether
 // to leave this evening for one that was chosen there.
@@ -94,17 +94,17 @@ pub type World {
   // Only an open evening is ever played.
   claim @book.is_open(@evening.night)
   claim if @pause is some(:leaving(night)) { @book.is_open(night) }
-  claim if @pause is some(:fresh_batter) { not @order.souffle.cells.is_empty() }
+  claim if @pause is some(:fresh_batter) { @order.has_poured() }
   // From Thursday on, no evening pours more than seven batches. The count goes up by one just when
-  // batter goes into an empty dish, and only a new evening brings it down.
+  // a batch is first poured, and only a new evening brings it down.
   claim every pub method {
-    begun = max(dishes_filled(@order) - dishes_filled(old @order), 0)
+    begun = max(batches_begun(@order) - batches_begun(old @order), 0)
     old @evening.night == :wednesday
       or (batches_poured(old @evening, old @order) + begun == batches_poured(@evening, @order)
         and batches_poured(@evening, @order) <= 7)
       or (@evening.served.is_empty()
         and @evening.spares == @evening.night.spares
-        and dishes_filled(@order) == 0)
+        and batches_begun(@order) == 0)
   }
 
 pub fn World.new(book: Book = Book(), luck: Int = 0) -> World {
@@ -124,11 +124,26 @@ pub fn World.toggle_chef(edit self) {
 }
 
 pub fn World.command(edit self, command: Command) {
+  // No command changes the order, the tally or the spares, or asks a question.
+  claim @evening == old @evening and @pause == old @pause
+  claim @order.guest == old @order.guest and @order.wish == old @order.wish
+  claim if command == :tip_back { @stars_tonight() == (old self).stars_tonight() }
+
+  // Tipping back leaves the batter just as light and as even as it was folded.
+  claim if command == :tip_back { identical(@order.bowl, old @order.bowl) }
+  claim not @is_demo
+
   @is_demo = false
   match command {
     :fold => @order.fold_once()
     :fill => @order.start_filling()
     :pour => @order.toggle_pouring()
+    :tip_back => if @order.stage == :filling {
+      @order.tip_back()
+
+      // A finger that was holding the bowl would go on to stir it, and then to pour it again.
+      (@pointer, @hand) = (none, none)
+    }
     :bake => @order.bake()
     :heat(degrees) => @order.oven = degrees
     :take_out => @order.take_out()
@@ -278,9 +293,9 @@ pub fn World.next_guest(edit self) {
   )
 }
 
-// This is free while the dish is empty. Otherwise it takes a spare, and does nothing without one.
+// This is free until the batch is poured. Then it takes a spare, and does nothing without one.
 pub fn World.start_again(edit self) {
-  claim if (old @order.souffle.cells).is_empty() {
+  claim if batches_begun(old @order) == 0 {
     has_begun_afresh(old self, self) and @evening == old @evening
   } else if old @evening.spares == 0 {
     identical(self, old self)
@@ -288,7 +303,7 @@ pub fn World.start_again(edit self) {
     has_retried(old self, self)
   }
 
-  if @order.souffle.cells.is_empty() {
+  if not @order.has_poured() {
     @take_order(@evening)
   } else if @evening.can_retry() {
     @take_order(@evening.retried())
@@ -308,8 +323,10 @@ fn World.take_order(edit self, take evening: Evening) {
   (@chef, @puffs) = (Chef(), Puffs())
 }
 
+// It asks if that would empty the dish, or take a spare for batter that's been tipped back.
 pub fn World.ask_for_fresh_batter(edit self) {
-  claim if (old @order.souffle.cells).is_empty() {
+  spec is_free = old @evening.night == :wednesday or batches_begun(old @order) == 0
+  claim if (old @order.souffle.cells).is_empty() and is_free {
     has_begun_afresh(old self, self)
   } else {
     identical(self, World { ..old self, pause: :fresh_batter })
@@ -319,7 +336,12 @@ pub fn World.ask_for_fresh_batter(edit self) {
   claim @order.souffle.cells == old @order.souffle.cells and @evening == old @evening
   claim every guest: Guest { @stars_from(guest) == (old self).stars_from(guest) }
 
-  if @order.souffle.cells.is_empty() { @start_again() } else { @pause = :fresh_batter }
+  takes_spare = @order.has_poured() and @evening.spares is not none
+  if @order.souffle.cells.is_empty() and not takes_spare {
+    @start_again()
+  } else {
+    @pause = :fresh_batter
+  }
 }
 
 pub fn World.answer(edit self, answer: Answer) {
@@ -434,7 +456,7 @@ spec fn has_been_served(order: Order) -> Bool {
 }
 
 spec fn has_begun_afresh(before: World, after: World) -> Bool {
-  after.orders_taken == before.orders_taken + 1 and after.order.souffle.cells.is_empty()
+  after.orders_taken == before.orders_taken + 1 and batches_begun(after.order) == 0
 }
 
 // The same guest waits for the same order, and there's one spare fewer if they're counted.
@@ -448,12 +470,12 @@ spec fn has_retried(before: World, after: World) -> Bool {
     and (after.evening.spares else -1) == (before.evening.spares else 0) - 1
 }
 
-spec fn dishes_filled(order: Order) -> Int {
-  if order.souffle.cells.is_empty() { 0 } else { 1 }
+spec fn batches_begun(order: Order) -> Int {
+  if order.souffle.cells.is_empty() and not order.has_tipped_batter_back { 0 } else { 1 }
 }
 
 spec fn batches_poured(evening: Evening, order: Order) -> Int {
-  evening.served.size + 2 - (evening.spares else 2) + dishes_filled(order)
+  evening.served.size + 2 - (evening.spares else 2) + batches_begun(order)
 }
 
 // The dish is dragged to the oven in one still view, so that the oven doesn't move as it's aimed

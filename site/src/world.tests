@@ -86,7 +86,7 @@ test "the dish stays put under a still pointer, on the counter and as the camera
   expect world.order.stage == :carrying and (world.order.tray.at - plan.oven_place).length() < 1
 }
 
-type Move = press(x: u8, y: u8) | release | fill | pour | bake | take_out | watch
+type Move = press(x: u8, y: u8) | release | fill | pour | tip_back | bake | take_out | watch
 
 fn make(edit world: World, move: Move) {
   match move {
@@ -94,6 +94,7 @@ fn make(edit world: World, move: Move) {
     :release => world.release(1)
     :fill => world.command(:fill)
     :pour => world.command(:pour)
+    :tip_back => world.command(:tip_back)
     :bake => world.command(:bake)
     :take_out => world.command(:take_out)
     :watch => world.toggle_chef()
@@ -622,7 +623,81 @@ test "on Wednesday, ten retries in a row all work" {
   }
 }
 
-type Waste = fresh_batter | throw_away | try_again | serve
+test "tipping back is free, but throwing that batter away still asks and takes a spare" {
+  var world = world_on(:thursday)
+  world.command(:fill)
+  world.command(:tip_back)
+  world.ask_for_fresh_batter()
+  expect world.pause is none and world.evening.spares == 2
+
+  for spares in [2, 1, 0] {
+    pour_rows(edit world, 2)
+    world.command(:tip_back)
+    expect world.pause is none and world.evening.spares == spares
+
+    // Tipping back an empty dish doesn't make the batch new.
+    world.command(:fill)
+    world.command(:tip_back)
+    world.ask_for_fresh_batter()
+    expect world.pause == some(Pause.fresh_batter)
+    world.answer(:throw_away)
+    expect world.evening.spares == max(spares - 1, 0) and world.order.has_poured() == (spares == 0)
+  }
+}
+
+test "on Wednesday, Fresh batter acts at once on batter that's been tipped back" {
+  var world = World()
+  world.command(:fold)
+  wait(edit world, 1)
+  pour_rows(edit world, 2)
+  world.command(:tip_back)
+  world.ask_for_fresh_batter()
+  expect world.pause is none and world.order.bowl == Bowl()
+}
+
+test "a finger that's still holding the bowl as it's tipped back neither stirs nor pours" {
+  var world = World()
+  world.command(:fill)
+  press_on(edit world, vec2(0, 55))
+  wait(edit world, 2)
+  expect world.order.souffle.rows() > 0
+  world.command(:tip_back)
+  world.drag(Pointer { id: 1, at: vec2(0.6, 0.8) })
+  wait(edit world, 2)
+  expect world.order.bowl == Bowl()
+  world.command(:fill)
+  wait(edit world, 5)
+  expect world.order.souffle.rows() == 0
+
+  world.release(1)
+  press_on(edit world, vec2(0, 55))
+  wait(edit world, 2)
+  expect world.order.souffle.rows() > 0
+}
+
+test "whatever the player has done, all that's on the counter can be tipped back" (
+  moves: [Move; 10],
+) {
+  set_time_limit(120s)
+  var world = ready_to_bake()
+  for move in moves {
+    make(edit world, move)
+    _ = frame(edit world, 40)
+    var tipped = copy world
+    tipped.command(:tip_back)
+    if world.order.stage != :filling {
+      expect tipped == World { ..world, is_demo: false }
+      continue
+    }
+
+    wait(edit tipped, 1)
+    expect tipped.order.stage == :folding and tipped.order.souffle.in_bowl == 24 * 14
+    expect tipped.order.bowl.air == world.order.bowl.air
+    expect tipped.order.bowl.whites == world.order.bowl.whites
+  }
+}
+
+type Waste = fresh_batter | tip_back | throw_away | try_again | serve
 type Wastes = List<Waste> where it.size <= 8
 
 // The test keeps its own count of the batches, and then has the chef finish the evening.
@@ -630,11 +705,12 @@ test "however batter is wasted, seven batches at most are poured, and all five g
   wastes: Wastes,
 ) {
   set_time_limit(300s)
-  var world = world_on(:thursday), spares = 2, batches = 0
+  var world = world_on(:thursday), spares = 2, batches = 0, is_poured = false
   for waste in wastes {
     if world.order.guest.is_last() { break }
     if waste != :fresh_batter and world.order.souffle.cells.is_empty() {
-      batches += 1
+      if not is_poured { batches += 1 }
+      is_poured = true
       pour_rows(edit world, 1)
     }
 
@@ -644,20 +720,23 @@ test "however batter is wasted, seven batches at most are poured, and all five g
       world.toggle_chef()
     }
 
-    is_poured = not world.order.souffle.cells.is_empty()
+    if waste == :tip_back { world.command(:tip_back) }
+    was_empty = world.order.souffle.cells.is_empty()
     match waste {
-      :fresh_batter | :throw_away => throw_away(edit world)
+      :fresh_batter | :tip_back | :throw_away => throw_away(edit world)
       :try_again => world.start_again()
       :serve => world.next_guest()
     }
 
     is_retry = is_poured and waste != :serve
-    expect world.order.souffle.cells.is_empty() == (not is_retry or spares > 0)
+    is_poured = is_retry and spares == 0
+    expect world.order.has_poured() == is_poured
+    expect world.order.souffle.cells.is_empty() == (not is_poured or was_empty)
     if is_retry and spares > 0 { spares -= 1 }
     expect world.evening.spares == spares
   }
 
-  waiting = 5 - Int(world.order.guest) - (if world.order.souffle.cells.is_empty() { 0 } else { 1 })
+  waiting = 5 - Int(world.order.guest) - (if is_poured { 1 } else { 0 })
   world.toggle_chef()
   run_until(edit world, now => now.own_total() is not none)
   expect batches + waiting == 7 - spares
