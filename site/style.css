@@ -72,6 +72,7 @@ dialog .row { margin-top: 1rem; }
 }
 
 @media (max-width: 26rem) {
+  #task .small { padding-inline: 0.4rem; font-size: 0.8rem; }
   #book { padding: 0.9rem; }
   #book :is(td, th) { padding-inline: 0.25rem; }
   h1 { width: min-content; min-width: 5rem; font-size: 0.85rem; line-height: 1; white-space: normal; }

@@ -1102,3 +1102,167 @@ test "Saturday's orders are drawn again by a reload, and by choosing it" {
 
   expect first_orders.size >= 3
 }
+
+// ## Back in the bowl
+
+fn fold(tab: BrowserTab, times: Int) {
+  for _ in 0..times {
+    tab.click("Fold once")
+    wait(1s)
+  }
+}
+
+// Leaves Pour switched on.
+fn pour_until(tab: BrowserTab, poured: Str) {
+  tab.click("Fill the dish")
+  expect readings(tab) == ["0%"]
+  tab.click("Pour")
+  expect becomes_true(6s, () => readings(tab) == [poured])
+}
+
+fn stage_title(tab: BrowserTab) -> Text { tab.texts(css("#task strong"))[0] }
+
+test "a full dish that's tipped back after two folds can be folded six more times, and rises" {
+  set_time_limit(300s)
+  tab = open_restaurant()
+  fold(tab, 2)
+  expect readings(tab) == ["66%", "34%"]
+  pour_until(tab, "100%")
+  skip(tab, 2s)
+  poured = look(tab, 78, 76, 96)
+  expect is_yellow(poured.color(40, 52)) and not is_yellow(poured.color(24, 80))
+
+  tab.click("Back in the bowl")
+  skip(tab, 2s)
+  expect stage_title(tab) == "Fold" and readings(tab) == ["66%", "34%"]
+
+  // There's bare china at the bottom of the dish, and batter up to the top of the bowl.
+  tipped = look(tab, -10, 78, 68)
+  expect is_white(tipped.color(40, 52))
+  expect tipped.column(12, 56, 64.5).all(c => c.r > 190 and c.g > 140)
+  tab.set_gpu_drawing(false)
+
+  fold(tab, 6)
+  expect readings(tab) == ["96%", "89%"]
+  pour_until(tab, "100%")
+  tab.click("Into the oven")
+  let_chef_serve(tab)
+  height = tab.texts(css("#review small"))[0]
+  expect (height.strip_prefix("Height, ")?.strip_suffix(" mm")?.to_int() else 0) >= 60
+}
+
+test "with nothing poured, Back in the bowl just returns to folding" {
+  set_time_limit(120s)
+  tab = open_restaurant()
+  fold(tab, 3)
+  expect readings(tab) == ["77%", "49%"]
+  tab.click("Fill the dish")
+  tab.click("Back in the bowl")
+  wait(1s)
+  expect stage_title(tab) == "Fold" and readings(tab) == ["77%", "49%"]
+}
+
+test "overworked batter stays overworked, however often it's tipped back" {
+  set_time_limit(300s)
+  tab = open_restaurant()
+  fold(tab, 20)
+  expect readings(tab) == ["81%", "98%"] and tab.has_text(role(:status), "That's too much!")
+  for _ in 0..10 {
+    pour_until(tab, "35%")
+    tab.click("Back in the bowl")
+    wait(500ms)
+    expect readings(tab) == ["81%", "98%"] and tab.has_text(role(:status), "That's too much!")
+  }
+}
+
+test "tipping back switches Pour off" {
+  set_time_limit(120s)
+  tab = open_restaurant()
+  pour_until(tab, "21%")
+  expect tab.attribute("Pour", "aria-pressed") == "true"
+  tab.click("Back in the bowl")
+  tab.click("Fill the dish")
+  wait(5s)
+  expect tab.attribute("Pour", "aria-pressed") == "false"
+  expect readings(tab) == ["0%"] and tab.is_disabled("Into the oven")
+}
+
+test "tipping back asks nothing and keeps the order, the tally and the spares, even with none left" {
+  set_time_limit(300s)
+  (wasted, sign) = each((1, "1 spare batch"), (2, "No spare batter: serve what you pour"))
+  tab = open_restaurant(saved: thursday_open)
+  for _ in 0..wasted {
+    pour_a_row(tab)
+    tab.click("Fresh batter")
+    tab.click("Throw it away uses a spare")
+  }
+
+  let_chef_serve(tab)
+  tab.click("Next guest")
+  ticket = tab.texts(css("#ticket > *"))
+  expect ticket[0] == "Table 2 · The Colonel" and ticket[2].ends_with("blond, creamy")
+  pour_until(tab, "42%")
+  tab.click("Back in the bowl")
+  expect tab.count(css("dialog")) == 0 and stage_title(tab) == "Fold"
+  expect tab.texts(css("#ticket > *")) == ticket
+  expect tally(tab) == "★ 9 of 45" and evening_sign(tab) == "Thursday · {sign}"
+
+  // This batch has been poured, so a new one isn't free.
+  tab.click("Fresh batter")
+  expect tab.texts(css("dialog h2"))
+    == [if wasted == 1 { "Throw this batter away?" } else { "No spare batter" }]
+  tab.click("Keep it")
+
+  deliver(tab, Recipe { folds: 8, pour: 6, oven: 155, bake: 34, pause: 0 })
+  wait_for_advice(tab, "of 9 stars")
+  expect tab.is_visible("Next guest") and evening_sign(tab) == "Thursday · {sign}"
+}
+
+test "tipping back takes over from the chef, and leaves the gauges as he left them" {
+  set_time_limit(120s)
+  tab = open_restaurant()
+  var twin = World()
+  for _ in 0..30 { twin.step() }  // The page has had half a second.
+  tab.click("Watch the chef")
+  twin.toggle_chef()
+  while twin.order.souffle.rows() < 4 { play_frames(edit twin, 1) }
+  expect tab.attribute("Pour", "aria-pressed") == "true"
+
+  tab.click("Back in the bowl")
+  wait(5s)
+  expect tab.attribute("Watch the chef", "aria-pressed") == "false" and stage_title(tab) == "Fold"
+  left = [twin.order.bowl.air / 4, twin.order.bowl.evenness() * 100]
+  expect readings(tab) == left.map(percent => "{percent.to_int_clamped()}%")
+}
+
+test "Back in the bowl is there just when Pour is" {
+  set_time_limit(300s)
+  tab = open_restaurant()
+  tab.click("Watch the chef")
+  for words in ["Fold", "Fill", "A fierce oven", "Hurry", "The spoon", "of 9 stars"] {
+    wait_for_advice(tab, words)
+    expect [tab.is_visible("Back in the bowl"), tab.is_visible("Pour")] == [words == "Fill"; 2]
+  }
+}
+
+test "the three buttons for filling show whole on a narrow phone, and the keyboard can tip back" {
+  set_time_limit(120s)
+  tab = open_blank_tab()
+  if each(false, true) { tab.add_touch_screen() }
+  tab.resize(320, 568)
+  tab.visit("/")
+  tab.click("Fill the dish")
+  var edge: F64 = 0
+  for label in ["Pour", "Back in the bowl", "Into the oven"] {
+    box = tab.bounding_box(label)
+    expect box.x > edge and box.y + box.height <= 568 and not tab.overflows_horizontally(label)
+    edge = box.x + box.width
+  }
+
+  expect edge <= 320 and not tab.overflows_horizontally(css("#task .row"))
+  expect tab.is_focused("Pour")
+  tab.press("tab")
+  expect tab.is_focused("Back in the bowl")
+  tab.press("enter")
+  expect stage_title(tab) == "Fold"
+}

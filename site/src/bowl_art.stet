@@ -54,9 +54,12 @@ fn center_of(order: Order) -> Vec2 {
   plan.bowl_place.mix(over_dish, smoothstep(0, 1, order.lift))
 }
 
+// After tipping back, the chef puts the bowl down first.
+fn has_spatula(order: Order) -> Bool { order.stage == :folding and order.lift <= 0 }
+
 // Where the chef holds the spatula, or the bowl once he has lifted it.
 pub fn handhold(order: Order) -> Vec2 {
-  if order.stage == :folding {
+  if has_spatula(order) {
     return plan.bowl_place + order.bowl.spatula + handle_direction(order) * 26
   }
 
@@ -68,7 +71,7 @@ fn handle_direction(order: Order) -> Vec2 {
 }
 
 pub fn utensils(order: Order) -> List<Shape> {
-  if order.stage == :folding {
+  if has_spatula(order) {
     (tip, along) = (plan.bowl_place + order.bowl.spatula, handle_direction(order))
     return [
       line(tip, tip + along * 29, 1.7, 0xe0b078),

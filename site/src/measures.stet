@@ -53,8 +53,8 @@ pub data Water { liquid: Int, steam: Int, escaped: Int }
 // it was tipped back.
 pub fn water_in(dish: Souffle) -> Water {
   claim result.liquid + result.steam + result.escaped == batch_water
-  claim result.liquid == dish.cells.sum(c => c.liquid) + dish.in_bowl * water_per_cell
-    - dish.bowl_escaped
+  claim result.liquid
+    == dish.cells.sum(c => c.liquid) + dish.in_bowl * water_per_cell - dish.bowl_escaped
   claim result.steam == dish.cells.sum(c => c.steam)
   claim result.escaped == dish.cells.sum(c => c.escaped) + dish.bowl_escaped
 

@@ -146,6 +146,7 @@ view Buttons(edit world: World) {
         >
           "Pour"
         </button>
+        <button class="small" on.click={@world.command(:tip_back)}>"Back in the bowl"</button>
         <button
           class="primary"
           disabled={not @world.order.can_bake()}
