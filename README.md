@@ -29,7 +29,7 @@ The buttons and the arrow keys can do each step too. *Show heat* colors the insi
 - **Spare batter.** *Try again* and *Throw it away* each use a spare. *Fresh batter* is free until some of the batch has been poured. With no spares, poured batter must be served. Batter that's been tipped back still counts as poured here, or an evening could pour more than seven batches.
 - **The book.** *Evenings* and *Another evening* open it, and time stands still. An evening is entered whenever its fifth verdict is spoken, counting each guest's last dish, and a best never falls. Wednesday is always open, and a best of 30 or more opens the next evening.
 - **The chef's dishes.** A dish is his if he had charge at any time between its fresh bowl and its reaching the table. Its stars count in the tally, but not in the book. Left alone, he repeats the same evening.
-- **Choosing an evening** begins it afresh. It asks first if the present one is unfinished, and has poured batter or stars to lose. Trying the Critic again makes it unfinished again. *Keep it* and Escape go back to the book, and *Throw it away* uses no spare here. If the chef was cooking, he goes on.
+- **Choosing an evening** begins it afresh. It asks first if the present one is unfinished, and has batter in the dish or stars to lose. Trying the Critic again makes it unfinished again. *Keep it* and Escape go back to the book, and *Throw it away* uses no spare here. If the chef was cooking, he goes on.
 - **Saving.** The book outlasts a reload, and tabs share it. If it can't be saved or read, the page says so, and plays on. A first visit saves the empty book, to find that out early.
 
 ## Its rules
@@ -49,9 +49,10 @@ The buttons and the arrow keys can do each step too. *Show heat* colors the insi
 The dish holds up to 24 by 14 cells, each with one pocket, in whole numbers. These are **proved** in site/src/souffle.stet, for any climate and any jolt. No other module can change a cell in the dish.
 
 - **The solids never change,** in any cell, or in the bowl and the dish together. This counts the bowl as so many cells. That folding keeps its whites and its base in proportion is only tested.
-- **All the water is liquid, steam or escaped.** The three always add up to what the batch began with, and what has escaped never comes back. Each of the three totals that the page turns into percentages is the true one, with the bowl's water counted as liquid. The percentages add up to exactly 100, and each is less than 0.1 out (measures.stet).
+- **All the water is liquid, steam or escaped.** The three always add up to what the batch began with, and what has escaped never comes back, even if the batter is tipped back and poured again. Each of the three totals that the page turns into percentages is the true one, with the water that's left in the bowl counted as liquid. The percentages add up to exactly 100, and each is less than 0.1 out (measures.stet).
 - **A cell sets only after enough time hot, and never unsets.** It's set exactly when it has begun 150 ticks at 80 °C or more.
-  - Every third step of an order is one tick, in or out of the oven, and the other two cook nothing. An order's buttons leave the batter as it was, and so does the chef when he presses them (order.stet, demo.stet).
+  - Every third step of an order is one tick, in or out of the oven, and the other two cook nothing. An order's buttons, apart from *Back in the bowl*, leave the batter as it was, and so does the chef when he presses them (order.stet, demo.stet).
+  - *Back in the bowl* checks on every press that no cell has begun to set, and would otherwise leave the dish alone. That a dish on the counter always passes is only tested.
   - A step of the world is one step of the same order, unless a question or the book is open, or the chef has served it and begins the next with an empty dish. Nothing that the page can ask of the world unsets a cell, short of emptying the dish (world.stet).
 - **A pocket vents only through an open path to the air.** If steam or air leaves the dish from a pocket, a chain of burst pockets joins it to the top row. Each is one step up, down, left or right from the last, which grid.stet states apart from the code's own arithmetic.
   - A sealed cave keeps all its water, and a pocket that hasn't burst neither gains nor loses any.
@@ -61,7 +62,9 @@ These rules of the game are **proved** too.
 
 - **Better cooking never costs stars.** A taller soufflé, a crust nearer to the one ordered, or a middle that's nearer to the order and no more raw, gets at least as many for that mark (guests.stet). Measuring the height, the crust and what's raw is only tested.
 - **The dish measures 100% set, and a guest says "Dry right through," only when every cell has set** (measures.stet, guests.stet). Showing the figure is only tested.
-- ***Fresh batter* loses no poured batter and no stars without a yes.** While it asks, a step changes nothing, and *Keep it* only closes the question. *Throw it away* keeps the guest, the order and the stars from earlier tables (world.stet). That the dialog sends the right answer is only tested, and it's the browser that blocks the other controls meanwhile.
+- **Tipping back leaves the bowl's air and streaks exactly as they were folded,** and so does everything between *Fill the dish* and then. It empties the dish, fills the bowl, switches *Pour* off and returns to folding (order.stet). That the spatula then stays still, and that the batter pours as it did before, are only tested.
+- **Tipping back never changes the order, the tally or the spares,** and asks no question (world.stet).
+- ***Fresh batter* loses no batter from the dish and no stars without a yes,** and no spare either. While it asks, a step changes nothing, and *Keep it* only closes the question. *Throw it away* keeps the guest, the order and the stars from earlier tables (world.stet). That the dialog sends the right answer is only tested, and it's the browser that blocks the other controls meanwhile.
 - **Nothing takes the dish out of the oven until it's at rest there** (order.stet). That it comes to rest in time is only tested.
 - **A still pointer keeps its place in the world,** unless the view is following a dish that's on the move (hand.stet). Telling when that is, and that the dish then stays put, are only tested.
 - **Green means three stars.** The ranges that the Height, Crust and Set gauges are given on the way to the table are just those that earn three, for every crust, except that a raw center loses stars whatever Set says. Drawing them is not proved.
@@ -71,12 +74,12 @@ These rules of the game are **proved** too.
   - Apart from what's read from the browser, a best only changes to the sum of this evening's five verdicts, leaving out the chef's dishes, once the fifth is spoken. That sum is always entered.
   - A dish is the chef's just when he has had charge of it short of the table.
   - Merging two books keeps the better total for each evening. Saving, reading and hearing other tabs are only tested, and a book that's been edited by hand is believed.
-- **Only an open evening is played,** and one after Wednesday is open just when the one before has a best of 30. A new world begins on the furthest. Choosing one asks just when an unfinished evening has batter or stars to lose, and a step changes nothing while the book is open.
-- **From Thursday on, no evening pours more than seven batches.** *Try again* and *Throw it away* each take one spare, and do nothing without one. However few are left, the next guest gets a full bowl (world.stet). That a poured dish can always be got to the table is only tested.
+- **Only an open evening is played,** and one after Wednesday is open just when the one before has a best of 30. A new world begins on the furthest. Choosing one asks just when an unfinished evening has batter in the dish or stars to lose, and a step changes nothing while the book is open.
+- **From Thursday on, no evening pours more than seven batches.** A batch counts once, from its first row, however often it's tipped back. *Try again* and *Throw it away* each take one spare, and do nothing without one. However few are left, the next guest gets a full bowl (world.stet). That a poured dish can always be got to the table is only tested.
 - **Saturday's five pairs are all different,** and a retry keeps them (menu.stet, world.stet). That all nine turn up, and that a reload draws again, are only tested.
 - **Nothing jolts a dish that has reached its table** (order.stet).
 
-**The compiler checks** that only the page's frame loop can make time pass for the batter, that a new batch only comes with a new world or a new order, that the top bar can't start an order again without going through the question, and that stars only enter the book from a step of the world or from what's saved (app.stet).
+**The compiler checks** that only the page's frame loop can make time pass for the batter, that a new batch only comes with a new world or a new order, that the top bar can't start an order again without going through the question, that the chef never tips batter back, and that stars only enter the book from a step of the world or from what's saved (app.stet).
 
 **Where the proofs stop.** They're about calls that return. Overflow and indexes are checked as the program runs. They take a cell's temperature, and whether it has burst, as the cooking gives them. They follow one world through time, so they wouldn't stop the page from keeping an old copy of the whole world and putting it back. It does no such thing.
 

@@ -236,6 +236,7 @@ pub fn Order.step(edit self, controls: Controls) -> Jolt? {
 
 fn Order.begin(edit self, stage: Stage) {
   proved require stage is :folding | :filling or not @souffle.cells.is_empty()
+  proved require @stage != :tasting
 
   (@stage, @stage_began) = (stage, @steps)
 }

@@ -21,7 +21,7 @@ pub type Souffle {
   // The solids never change, and all the water is liquid, steam or escaped.
   claim @cells.sum(c => c.solids) + @in_bowl * solids_per_cell == batch_solids
   claim @cells.sum(c => c.water()) + @in_bowl * water_per_cell == batch_water
-  claim @bowl_escaped <= @in_bowl * water_per_cell
+  claim @cells.size + @in_bowl == cell_count and @bowl_escaped <= @in_bowl * water_per_cell
   // A cell is set just when it has had enough time hot. The claims spell out the 150 ticks and the
   // 80 °C, so that a slip in the cell's constants can't move the rule with it.
   claim every c in @cells { c.is_set == (c.ticks_hot >= 150) }
@@ -45,15 +45,15 @@ pub fn Souffle.has_begun_to_set(self) -> Bool { @cells.any(c => c.ticks_hot > 0)
 pub fn Souffle.pour_row(edit self, air: [Size; columns], seed: Int) {
   claim @cells.size == old @cells.size + (if old @in_bowl >= columns { columns } else { 0 })
   claim every i in 0..old @cells.size { @cells[i] == (old @cells)[i] }
-  claim every i in old @cells.size..@cells.size {
-    @cells[i].ticks_hot == 0
-      and (@cells[i].escaped == 0 or old @bowl_escaped > 0)
-      and @cells[i].temperature == cell.room_temperature
-  }
+  claim every i in old @cells.size..@cells.size { is_fresh(@cells[i], old @bowl_escaped) }
 
   if @in_bowl < columns { return }
   var chance = random.new(seed +% @cells.size)
   for amount in air {
+    invariant @cells.sum(c => c.escaped) + @bowl_escaped == (old self).escaped()
+    invariant @bowl_escaped <= old @bowl_escaped
+    invariant every i in old @cells.size..@cells.size { is_fresh(@cells[i], old @bowl_escaped) }
+
     escaped = @bowl_escaped / @in_bowl
     @cells.push(Cell {
       liquid: water_per_cell - escaped,
@@ -179,6 +179,13 @@ pub spec fn stays_set(before: [Cell], after: [Cell]) -> Bool {
   before.size <= after.size and every i in 0..before.size {
     if before[i].is_set { after[i].is_set }
   }
+}
+
+spec fn is_fresh(poured: Cell, bowl_escaped: Int) -> Bool {
+  poured.ticks_hot == 0
+    and poured.solids == solids_per_cell
+    and poured.escaped <= bowl_escaped
+    and poured.temperature == cell.room_temperature
 }
 
 spec fn has_only_fresh_added(before: [Cell], after: [Cell]) -> Bool {
