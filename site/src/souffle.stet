@@ -27,7 +27,7 @@ pub type Souffle {
   claim every c in @cells { c.is_set == (c.ticks_hot >= 150) }
   // Every row is full, so the last one is the whole surface.
   claim @cells.size % columns == 0
-  // Only a tick can cook, cool or vent a cell, whatever methods are added later.
+  // Only a tick can cook, cool or vent a cell in the dish, whatever methods are added later.
   claim every method except [tick, tip_back] { has_only_been_handled(old @cells, @cells) }
   // What has escaped never comes back, not even by way of the bowl.
   claim every method except [tick] { @escaped() == (old self).escaped() }
