@@ -46,42 +46,49 @@ The buttons and the arrow keys can do each step too. *Show heat* colors the insi
   - Raw batter that has been warmed or knocked goes back too. It cools, its steam turns back to water, and it pours as it was folded, but the water that escaped stays gone.
 - *Fresh batter* asks first whenever there's batter in the dish, and from Thursday on, when batter has been tipped back. The answers are *Keep it* and *Throw it away*, and Escape means *Keep it*. Nothing cooks, cools or moves while it asks. Keeping it goes on from that same moment, with the chef still cooking if he was. With no spares it says so, and can only be kept. Otherwise it acts at once, and *Try again* never asks.
 
-The dish holds up to 24 by 14 cells, each with one pocket, in whole numbers. These are **proved** in site/src/souffle.stet, for any climate and any jolt. No other module can change a cell in the dish.
+## What's proved
+The proofs are about the game's rules, and not the page around them. That the buttons, the keys and the pointer call on the right rule, and that the page shows its answer, are only tested. The files named here are in site/src.
 
-- **The solids never change,** in any cell, or in the bowl and the dish together. This counts the bowl as so many cells. That folding keeps its whites and its base in proportion is only tested.
-- **All the water is liquid, steam or escaped.** The three always add up to what the batch began with, and what has escaped never comes back, even if the batter is tipped back and poured again. Each of the three totals that the page turns into percentages is the true one, with the water that's left in the bowl counted as liquid. The percentages add up to exactly 100, and each is less than 0.1 out (measures.stet).
-- **A cell sets only after enough time hot, and never unsets.** It's set exactly when it has begun 150 ticks at 80 °C or more.
-  - Every third step of an order is one tick, in or out of the oven, and the other two cook nothing. An order's buttons, apart from *Back in the bowl*, leave the batter as it was, and so does the chef when he presses them (order.stet, demo.stet).
-  - *Back in the bowl* checks on every press that no cell has begun to set, and would otherwise leave the dish alone. That a dish on the counter always passes is only tested.
-  - A step of the world is one step of the same order, unless a question or the book is open, or the chef has served it and begins the next with an empty dish. Nothing that the page can ask of the world unsets a cell, short of emptying the dish (world.stet).
-- **A pocket vents only through an open path to the air.** If steam or air leaves the dish from a pocket, a chain of burst pockets joins it to the top row. Each is one step up, down, left or right from the last, which grid.stet states apart from the code's own arithmetic.
-  - A sealed cave keeps all its water, and a pocket that hasn't burst neither gains nor loses any.
-  - The search finds every pocket that has an open path (vents.stet), and each of those does vent.
+The dish holds up to 24 by 14 cells of batter, each with one pocket of gas. The batter cooks in ticks, 20 to a second of play. These rules are **proved** for any heat, draft or jolt (souffle.stet).
+
+- **The solids never change,** in any cell, or in the bowl and the dish together. The bowl counts as the cells that are still to be poured. That folding keeps its whites and its base in proportion is only tested.
+- **All the water is liquid, steam or escaped.** The three always add up to what the batch began with. What has escaped never comes back, even if the batter is tipped back and poured again. The three percentages add up to exactly 100, and each is within 0.1 of the truth, with the bowl's water counted as liquid (measures.stet).
+- **A cell sets only after enough time hot, and never unsets.** It's set just when it has spent 150 ticks, or 7.5 seconds in all, at 80 °C or more.
+  - Ticks come at the same pace in or out of the oven, and stop while a question or the book is open. No button cooks the batter, whether you or the chef presses it (order.stet, demo.stet, world.stet).
+  - Nothing that you can do unsets a cell, short of emptying the dish (world.stet).
+- **A pocket vents only through an open path to the air.** That's a chain of burst pockets up to the top row, each sharing a wall with the last. Every pocket that has such a path does vent (vents.stet).
+  - Pockets that are sealed in keep all their water between them, and one that hasn't burst neither gains nor loses any.
 
 These rules of the game are **proved** too.
 
-- **Better cooking never costs stars.** A taller soufflé, a crust nearer to the one ordered, or a middle that's nearer to the order and no more raw, gets at least as many for that mark (guests.stet). Measuring the height, the crust and what's raw is only tested.
-- **The dish measures 100% set, and a guest says "Dry right through," only when every cell has set** (measures.stet, guests.stet). Showing the figure is only tested.
-- **Tipping back leaves the bowl's air and streaks exactly as they were folded,** and so does everything between *Fill the dish* and then. It empties the dish, fills the bowl, switches *Pour* off and returns to folding (order.stet). That the spatula then stays still, and that the batter pours as it did before, are only tested.
+- **Better cooking never costs stars** (guests.stet). A taller soufflé gets at least as many for its height. So does a crust or a middle that moves toward the order without passing it, if the middle is no more raw. Too firm and too loose aren't compared, and a dish that's dry right through can get fewer stars than a loose one that's further off. Measuring the height, the crust and what's raw is only tested.
+- **The dish measures 100% set, and a guest says "Dry right through," only when every cell has set** (measures.stet, guests.stet).
+- **Green means three stars when the spoon goes in** (guests.stet). Out of the oven, the green ranges for Height, Crust and Set are just those that earn three, except that a raw center loses stars whatever Set says. The spoon comes two seconds after the dish, which goes on sinking and setting meanwhile.
+- **Tipping back leaves the bowl's air and streaks exactly as they were folded.** It empties the dish, fills the bowl, switches *Pour* off and returns to folding (order.stet). It checks on every press that no cell has begun to set, and would otherwise do nothing. That a dish on the counter always passes, that the spatula then stays still, and that the batter pours as before, are only tested.
 - **Tipping back never changes the order, the tally or the spares,** and asks no question (world.stet).
-- ***Fresh batter* loses no batter from the dish and no stars without a yes,** and no spare either. While it asks, a step changes nothing, and *Keep it* only closes the question. *Throw it away* keeps the guest, the order and the stars from earlier tables (world.stet). That the dialog sends the right answer is only tested, and it's the browser that blocks the other controls meanwhile.
-- **Nothing takes the dish out of the oven until it's at rest there** (order.stet). That it comes to rest in time is only tested.
-- **A still pointer keeps its place in the world,** unless the view is following a dish that's on the move (hand.stet). Telling when that is, and that the dish then stays put, are only tested.
-- **Green means three stars.** The ranges that the Height, Crust and Set gauges are given on the way to the table are just those that earn three, for every crust, except that a raw center loses stars whatever Set says. Drawing them is not proved.
-- **The chef stops** when the player presses on the picture, steers while no question or book is open, or uses a cooking control that changes the order (world.stet).
-- **The first finger down is in charge.** Another that presses, moves or lifts on the picture changes nothing. Passing the browser's events to the world is only tested.
+- ***Fresh batter* takes no batter from the dish, no stars and no spare without a yes.** *Keep it* only closes the question. *Throw it away* keeps the guest, the order and the stars from earlier tables (world.stet). It's the browser that blocks the other controls while it asks.
+- **The dish can't be taken out of the oven until it's at rest there** (order.stet). That it comes to rest in time is only tested.
+- **A pointer that's held still keeps hold of the same place in the room,** unless the view is following a dish that's on the move (hand.stet). Telling when that is, and that the dish then stays put, are only tested.
+- **You take over from the chef** by pressing on the picture, or by any control that folds, fills, pours, tips back or works the oven (world.stet). An arrow key takes over too, but that isn't proved. The proof doesn't stop folds that he has already asked for, or switch off his *Pour*.
+- **The first finger down is in charge.** Another that presses, moves or lifts on the picture changes nothing (world.stet).
 - **The book holds only stars that you earned yourself, in one finished evening, and a best never falls** (book.stet, world.stet).
-  - Apart from what's read from the browser, a best only changes to the sum of this evening's five verdicts, leaving out the chef's dishes, once the fifth is spoken. That sum is always entered.
-  - A dish is the chef's just when he has had charge of it short of the table.
+  - Once the fifth verdict is spoken, the evening's stars are always entered, leaving out the chef's dishes. Nothing else changes a best, apart from what's read from the browser.
+  - A dish is the chef's just when he had charge of it before it reached the table.
   - Merging two books keeps the better total for each evening. Saving, reading and hearing other tabs are only tested, and a book that's been edited by hand is believed.
-- **Only an open evening is played,** and one after Wednesday is open just when the one before has a best of 30. A new world begins on the furthest. Choosing one asks just when an unfinished evening has batter in the dish or stars to lose, and a step changes nothing while the book is open.
-- **From Thursday on, no evening pours more than seven batches.** A batch counts once, from its first row, however often it's tipped back. *Try again* and *Throw it away* each take one spare, and do nothing without one. However few are left, the next guest gets a full bowl (world.stet). That a poured dish can always be got to the table is only tested.
+- **Only an open evening is played.** One after Wednesday is open just when the one before has a best of 30 or more, and a visit begins on the furthest that's open (book.stet, world.stet).
+- **Choosing an evening asks first** just when the present one is unfinished, and has batter in the dish or stars in the tally (world.stet). Adding up the tally is only tested.
+- **From Thursday on, no evening pours more than seven batches.** A batch counts once, from its first row, however often it's tipped back. *Try again*, and *Throw it away* under *Fresh batter*, each take one spare, and do nothing without one. However few are left, the next guest gets a full bowl (world.stet). That a poured dish can always be got to the table is only tested.
 - **Saturday's five pairs are all different,** and a retry keeps them (menu.stet, world.stet). That all nine turn up, and that a reload draws again, are only tested.
-- **Nothing jolts a dish that has reached its table** (order.stet).
+- **Nothing jolts a dish after it has reached its table** (order.stet). Arriving at a run does jolt it.
 
-**The compiler checks** that only the page's frame loop can make time pass for the batter, that a new batch only comes with a new world or a new order, that the top bar can't start an order again without going through the question, that the chef never tips batter back, and that stars only enter the book from a step of the world or from what's saved (app.stet).
+**The compiler checks** these (app.stet, souffle.stet):
 
-**Where the proofs stop.** They're about calls that return. Overflow and indexes are checked as the program runs. They take a cell's temperature, and whether it has burst, as the cooking gives them. They follow one world through time, so they wouldn't stop the page from keeping an old copy of the whole world and putting it back. It does no such thing.
+- Only souffle.stet can change a cell in the dish, and only the page's frame loop can make time pass for it.
+- A new batch only comes with a new visit or a new order, and the top bar can't go round *Fresh batter*'s question.
+- The chef never tips batter back.
+- Stars only enter the book from play, or from what's saved.
+
+**Where the proofs stop.** They don't rule out a panic, since overflow and indexes are checked as the program runs. They don't say how hot a cell should get, or when it should burst. And they wouldn't stop the page from keeping an old copy of the whole game and putting it back. It does no such thing.
 
 These are **only tested:**
 
