@@ -34,3 +34,34 @@ Nothing panicked, and no best was lost. Tipping back kept the gauges, the tally 
 - **A gauge that's green at the table can still earn two stars,** since the guest judges two seconds later. Madame Odile's dish, after 36 seconds at 185 °C, arrives 76% set and green, and is judged at 80%, "A little firm". Height can drop 3 mm in that time.
 - **A middle that's nearer to the order can get fewer stars.** For "just set", which is 86%, a dish that's 100% set gets one star, and one that's 68% set gets two. It looks deliberate, but README.md called the opposite proved.
 - **A reload throws away the evening's stars with no warning,** though choosing an evening asks first.
+
+## 2027-01-08, a second look: dragging, and handing over to the chef
+
+**Tried.** What the review above left alone. On the page: dragging at a person's pace with a mouse and a finger, phones on their side, the picture of a raw, a tiny and a burnt dish, 5 to 144 frames a second, and the book, a hidden tab and a lost GPU in mid-walk. Through the rules: some 600 handovers to the chef all along Friday's longest walk, and walking back into a trolley.
+
+Nothing panicked, no key stuck, the frame rate didn't change the figures, and the chef always reached the table. The code hasn't changed, so the four bugs above still stand.
+
+### Bugs, worst first
+
+1. **A dish that's grabbed from the oven walks backward when the pointer comes back to stop it.**
+   - Input: at 1280 by 720, fold eight times, pour to 100% and bake for 29 seconds. Press on the dish, at once drag 300 pixels to the right in 0.3 seconds, and bring the pointer back as quickly to where it was pressed, as if to wait for the door. Hold it there, on the dish.
+   - Right: the dish stops, as it does if the same drag begins two seconds after the press. The page says "Now! Grab the dish", and README.md says that in the kitchen "a longer drag brings the dish back under the pointer".
+   - Seen: it walks away from the table, past the oven and all the way to the counter, under a pointer that isn't moving. A finger that goes 120 pixels out and back at 390 by 780 does the same. Through the rules, so do 100 pixels and half a second each way, and a dish can go left while the pointer is held 60 pixels to its right.
+
+2. **A raw dish that's dragged back to the counter and let go isn't put down, and can go back in the oven.**
+   - Input: at 1280 by 720, fold eight times, pour to 100%, press *Into the oven*, and press *Take it out* 1.6 seconds later. Wait two seconds. Drag the dish to where it stood on the counter in half a second, and let go as the pointer gets there.
+   - Right: the page says Fill, with *Pour* and *Back in the bowl*, as it does if the pointer waits there for a second first. README.md says that a raw dish can be put back, and that in the kitchen "letting go counts where the pointer is seen".
+   - Seen: the dish slides back into the oven and bakes. At 185 °C it's soon past being raw, and then it can't be topped up or tipped back. With a drag of one, one and a half or two seconds, it stops over the counter, but the page stays at Hurry, with no buttons, and says "Let go of it in the oven."
+
+3. **On a small phone that's held sideways, there's almost no picture.**
+   - Input: open the page in a window of 568 by 320.
+   - Right: the soufflé and the doors can be seen, as they can at 640 by 300, where the picture is 109 pixels high. README.md has the page fit "windows from 320 pixels wide".
+   - Seen: the picture is a strip 13 pixels high, which cuts off the sign with the evening and its spares. At 568 by 270 it has no height at all. The page doesn't scroll, or say to turn the phone.
+
+### For the owner to decide
+
+- **A raw dish that's dragged just past the oven runs off to the guest.** At 1280 by 720, drag it from the counter to 1160 pixels across, about 60 beyond the oven's side, and hold the pointer still. The view starts to follow, and the dish runs through the door and is served raw within four seconds, for no stars. At 1110 pixels it stays put. The claim about a still pointer leaves this case out.
+- **The chef serves a raw dish that he's handed.** Take it out after ten seconds, at 0% set, and press *Watch the chef*. He walks away from the oven with it, and earns one star. He does put back a dish that's wholly raw, but not if it's half a second's walk past the oven. Then it earns none, though the page was saying "It's still raw". From Thursday on, cooking it again costs a spare.
+- **The chef's *Pour* stays on when he's switched off.** On Thursday, switch him off as he starts to fill, at 0%. The dish fills to 100%, and *Fresh batter*, which was free, now takes a spare. README.md names this gap.
+- **The focus leaves *Watch the chef* as he cooks.** Start him with Enter, and press Enter again while he bakes, to stop him. That presses *Take it out*, on a dish that's 0% set.
+- **Walking back toward a trolley gives as little as half a second's warning,** even after standing for several seconds beyond it. Through the rules, it was 0.55 to 1.7 seconds. README.md excepts turning back "just after passing one".
