@@ -1266,3 +1266,67 @@ test "the three buttons for filling show whole on a narrow phone, and the keyboa
   tab.press("enter")
   expect stage_title(tab) == "Fold"
 }
+
+// ## The controls
+
+// Leaves eight folds' batter in a full dish, in a window of this size.
+fn open_with_full_dish(width: Int, height: Int) -> BrowserTab {
+  tab = open_restaurant()
+  tab.resize(width, height)
+  fold(tab, 8)
+  pour_until(tab, "100%")
+  wait(2s)
+  tab
+}
+
+// A mouse or a finger that's held down, at a pixel of the picture.
+data Press { tab: BrowserTab, is_finger: Bool, x: F64, y: F64 }
+
+fn Shot.press(self, x: F64, y: F64, is_finger: Bool = false) -> Press {
+  (across, down) = @pixel(x, y)
+  if is_finger {
+    @tab.finger_down(css("canvas"), across, down)
+  } else {
+    @point_at(x, y)
+    @tab.pointer_down()
+  }
+
+  Press { tab: @tab, is_finger, x: across, y: down }
+}
+
+// Moves evenly to the right, and lets no time pass once it's there.
+fn Press.slide(edit self, pixels: F64, time: Duration) {
+  moves = time.ms() / 50
+  for _ in 0..moves {
+    wait(50ms)
+    @x += pixels / F64(moves)
+    if @is_finger {
+      @tab.finger_move(css("canvas"), @x, @y)
+    } else {
+      @tab.point_at(css("canvas"), @x, @y)
+    }
+  }
+}
+
+test "the dish stops by the oven when a mouse or a finger that grabbed it comes straight back" {
+  set_time_limit(300s)
+  (width, height, pixels) = each((1280, 720, 300.0), (390, 780, 120.0))
+  tab = open_with_full_dish(width, height)
+  tab.click("Into the oven")
+  wait(29s)
+  var press = Shot { tab, x: 122, y: 66, height: 58 }.press(122, 62, is_finger: width == 390)
+  tab.set_frame_rate(20)
+  for way in [pixels, -pixels] { press.slide(way, 300ms) }
+  tab.set_frame_rate(4)
+
+  // The view follows the dish, so the left side of the oven's flue shows where the dish stands.
+  shown = max(166, 190 * tab.bounding_box(css("canvas")).height / F64(width))
+  var flues = List<F64>()
+  for time in [3500ms, 4500ms] {
+    skip(tab, time)
+    flue = look(tab, 0, 66, shown).places_across(133, -90, 10, is_black).first()
+    flues.push(flue else panic("no flue on the left"))
+  }
+
+  expect flues[0] == flues[1] and flues[0] <= -7
+}

@@ -811,3 +811,63 @@ test "twenty Saturdays each have five different pairs, which a retry keeps and t
 
   expect seen.size == 9 and menus.size == 20
 }
+
+// ## Grabbing the dish from the oven
+
+// The picture's size in pixels, in windows of 1280 by 720 and 390 by 780.
+const laptop = vec2(1280, 553)
+const phone = vec2(390, 472)
+
+fn full_dish_in_oven(picture: Vec2, steps: Int) -> World {
+  var world = World()
+  world.camera.aspect = picture.x / picture.y
+  for _ in 0..8 {
+    world.command(:fold)
+    wait(edit world, 1)
+  }
+
+  pour_rows(edit world, 14)
+  wait(edit world, 2)
+  world.command(:bake)
+  _ = frame(edit world, steps)
+  world
+}
+
+// Moves the pointer evenly by a share of the picture, and lets no time pass once it's there.
+fn slide(edit world: World, share: Vec2, steps: Int) {
+  held = world.pointer else panic("it wasn't pressed")
+  for step in 1..=steps {
+    world.step()
+    world.drag(Pointer { ..held, at: held.at + share * (F32(step) / F32(steps)) })
+  }
+}
+
+// Bakes for 29 seconds, presses on the dish, and at once drags it to the right and back.
+fn grabbed_and_brought_back(picture: Vec2, pixels: F32, steps: Int) -> World {
+  var world = full_dish_in_oven(picture, 29 * 60)
+  press_on(edit world, plan.oven_place + vec2(0, 10))
+  for way in [pixels, -pixels] { slide(edit world, vec2(way, 0) / picture, steps) }
+  world
+}
+
+test "a dish that's grabbed from the oven stops when the pointer comes straight back" {
+  set_time_limit(120s)
+  (picture, pixels, steps) =
+    each((laptop, F32(300), 18), (laptop, F32(100), 30), (phone, F32(120), 18))
+  var world = grabbed_and_brought_back(picture, pixels, steps)
+  wait(edit world, 4)
+  place = world.order.tray.at
+  expect world.order.tray.is_resting() and place.x >= plan.oven_place.x
+  expect_to_stay(edit world, place, 5)
+}
+
+test "a dish that's been stopped goes whichever way the pointer is then dragged" {
+  set_time_limit(120s)
+  var world = grabbed_and_brought_back(laptop, 300, 18)
+  wait(edit world, each(0, 4))
+  from = world.order.tray.at.x
+  pixels = each(F32(150), 60, -60, -150)
+  slide(edit world, vec2(pixels, 0) / laptop, 18)
+  wait(edit world, 1)
+  expect (world.order.tray.at.x - from) * pixels.sign() > 10
+}
