@@ -871,3 +871,76 @@ test "a dish that's been stopped goes whichever way the pointer is then dragged"
   wait(edit world, 1)
   expect (world.order.tray.at.x - from) * pixels.sign() > 10
 }
+
+// A move to a point of the picture. One of no steps is over before the next frame.
+data Stroke { to: (u8, u8), steps: StrokeSteps }
+type StrokeSteps = Int where 0 <= it <= 40
+
+fn slide_to(edit world: World, at: Vec2, steps: Int) {
+  held = world.pointer else panic("it wasn't pressed")
+  slide(edit world, at - held.at, steps)
+  world.drag(Pointer { ..held, at })
+}
+
+fn wander(edit world: World, strokes: [Stroke]) {
+  for stroke in strokes {
+    slide_to(edit world, vec2(F32(stroke.to.0), F32(stroke.to.1)) / 255, stroke.steps)
+  }
+}
+
+// Lets time pass, and says whether the dish was clear of the door and the table all the while.
+fn is_left_alone(edit world: World, seconds: Int) -> Bool {
+  for _ in 0..seconds * 60 {
+    world.step()
+    if world.order.tray.stagger > 0 or world.order.stage == :tasting { return false }
+  }
+
+  true
+}
+
+// Nobody comes back to the very same pixel, so the pointer misses by up to 1.5% of the picture.
+test "however a grabbed dish is dragged about, it stops when the pointer is back where it pressed" (
+  is_raw: Bool,
+  shape: u8,
+  steps_later: u8,
+  spot: (u8, u8),
+  strokes: [Stroke; 3],
+  steps_back: StrokeSteps,
+  miss: i8,
+) {
+  set_time_limit(120s)
+  var world = resting(Rest.all[each(1..4)], is_raw, aspect_of(shape), steps_later)
+  press_on(edit world, point_on_dish(world, spot))
+  pressed = world.pointer?.at else panic("it was pressed")
+  wander(edit world, strokes)
+  slide_to(edit world, pressed + vec2(F32(miss) / 128 * 0.015 / aspect_of(shape), 0), steps_back)
+  from = world.order.tray.at.x
+  if not is_left_alone(edit world, 4) { return }
+  place = world.order.tray.at
+  expect world.order.tray.is_resting() and world.order.stage == :carrying
+
+  // In the kitchen, a raw dish comes to rest under the pointer, however far that is.
+  expect is_raw or (place.x - from).abs() < 30
+  if is_left_alone(edit world, 5) { expect (world.order.tray.at - place).length() < 1 }
+}
+
+test "a baked dish never walks away from the side that the pointer has been dragged to" (
+  shape: u8,
+  steps_later: u8,
+  spot: (u8, u8),
+  strokes: [Stroke; 3],
+  is_on_dish: Bool,
+) {
+  set_time_limit(120s)
+  var world = resting(:taken_out, false, aspect_of(shape), steps_later)
+
+  // A press on the dish is measured from where it began, and any other from the dish.
+  press_on(edit world, if is_on_dish { point_on_dish(world, spot) } else { vec2(150, 60) })
+  start = if is_on_dish { world.pointer?.at.x else panic("it was pressed") } else { 0.5 }
+  wander(edit world, strokes)
+  side = ((world.pointer?.at.x else panic("it's held")) - start).sign()
+  if not is_left_alone(edit world, 2) { return }
+
+  // A dish that has reached the counter's end overshoots it a little, and comes back.
+  expect world.order.tray.velocity.x * side > -1 or world.order.tray.at.x < plan.dish_place.x + 1
+}
