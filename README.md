@@ -38,6 +38,7 @@ The buttons and the arrow keys can do each step too. *Show heat* colors the insi
 - An evening is one sitting, and a reload begins the furthest open evening afresh.
 - The arrow keys walk, and never run.
 - A resting dish never moves or takes a jolt just because the view moved. A pointer that slips by less than 2% of the picture's height only nudges it. In the kitchen, a longer drag brings the dish back under the pointer, and letting go counts where the pointer is seen.
+- Once the view is following the dish, it walks to whichever side you drag from where you pressed on it, and stops when the pointer is back there, give or take that 2%. If you pressed beside it, or took it raw from the counter, it stops when the pointer is in the middle of the picture.
 - Until the dish has come to rest in the oven, which takes 1.5 seconds at most, neither *Take it out* nor a press takes it out. A press that's still on the dish by then picks it up.
 - While any cell is unset, the dish counts as at least 1% soft.
 - *Back in the bowl* is there whenever *Pour* is. It empties the dish into the bowl and returns to folding, with no question, no spare and no limit.
@@ -97,6 +98,7 @@ These are **only tested:**
 - Folding, pouring, carrying, the doors and the guests' marks, and that the chef earns all 45 stars on each evening, with every order that Saturday can bring.
 - The trolleys: where they roll, that they knock a low dish without trapping it, that the up arrow clears them with no jolt, and the two seconds' warning.
 - That a half-baked dish can go back in the oven and finish, and that the page takes 60 steps a second.
+- That bringing the pointer back stops a grabbed dish, at any speed and in any shape of window.
 - That letting go over the oven puts the dish in at any pace, and that the chef can finish what a player began.
 - The page's words and figures, and that they fit windows from 320 pixels wide.
 - The picture, of which the tests read some pixels on a software GPU. They look for the crust's dome and its colors, the spoonful and its hole, the sway, the crumbs, the arrows and a trolley.

@@ -58,7 +58,7 @@ pub type Order {
   folds_asked: F32 = 0,
   folds_done: F32 = 0,
   // Where on the dish the pointer has hold.
-  grip: Vec2? = none,
+  pub readonly grip: Vec2? = none,
   // Where the pointer was aimed in the last step, if it was held down.
   aimed: Vec2? = none,
   seed: Int,

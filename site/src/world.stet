@@ -7,7 +7,7 @@ import ./cues { Cue, Heard }
 import ./demo
 import ./evening { Evening, Serving }
 import ./guests { Guest, Verdict }
-import ./hand { Hand, Hold }
+import ./hand { Dish, Hand, Hold }
 import ./night { Night }
 import ./order { Controls, Order, OvenSetting, is_one_step_on, step_seconds }
 import ./plan
@@ -31,6 +31,9 @@ pub data Arrows { right: Int = 0, up: Int = 0 }
 // A mouse or a finger. `at` runs from (0, 0) to (1, 1) across the picture.
 pub data Pointer { id: Int, at: Vec2 }
 
+// A press or a lift, at a point of the picture.
+type Touch = press(Vec2) | lift
+
 // `pointer` is the one that's held down.
 pub type World {
   pub readonly evening: Evening,
@@ -49,9 +52,9 @@ pub type World {
   // The sounds that the page has yet to play.
   unplayed: List<Cue> = [],
   heard: Heard = Heard {},
-  // Where the pointer had hold in the last step, and whether it has been lifted since.
+  // Where the pointer had hold in the last step, and the touches that no step has seen yet.
   hand: Hand? = none,
-  was_lifted: Bool = false,
+  touches: List<Touch> = [],
   orders_taken: Int = 1,
   // What Saturday's orders are drawn by. It's different on each visit.
   luck: Int,
@@ -118,9 +121,10 @@ pub fn World.new(book: Book = Book(), luck: Int = 0) -> World {
 // ## The player
 
 pub fn World.toggle_chef(edit self) {
+  @drop_pointer()
+  @arrows = Arrows {}
   @is_demo = not @is_demo
   if @is_demo and @order.stage != :tasting { @is_chefs_dish = true }
-  (@pointer, @arrows) = (none, Arrows {})
 }
 
 pub fn World.command(edit self, command: Command) {
@@ -142,7 +146,7 @@ pub fn World.command(edit self, command: Command) {
       @order.tip_back()
 
       // A finger that was holding the bowl would go on to stir it, and then to pour it again.
-      (@pointer, @hand) = (none, none)
+      @drop_pointer()
     }
     :bake => @order.bake()
     :heat(degrees) => @order.oven = degrees
@@ -165,6 +169,7 @@ pub fn World.press(edit self, pointer: Pointer) {
 
   if @pointer is some(held) and held.id != pointer.id { return }
   @is_demo = false
+  if @pointer is none { @touches.push(:press(pointer.at)) }
   @pointer = pointer
 }
 
@@ -181,8 +186,20 @@ pub fn World.drag(edit self, pointer: Pointer) {
 pub fn World.release(edit self, id: Int) {
   claim if is_held_by_another(old self, id) { identical(self, old self) } else { @pointer is none }
 
-  if @pointer?.id == id { (@pointer, @was_lifted) = (none, true) }
+  held = @pointer else return
+  if held.id != id { return }
+  @pointer = none
+
+  // A tap that's over before a step has seen it does nothing.
+  if @touches.last() == some(Touch.press(held.at)) {
+    _ = @touches.pop()
+  } else {
+    @touches.push(:lift)
+  }
 }
+
+// The pointer has to press again before it does anything more.
+fn World.drop_pointer(edit self) { (@pointer, @hand, @touches) = (none, none, []) }
 
 // The first finger down is in charge until it lifts.
 spec fn is_held_by_another(world: World, id: Int) -> Bool {
@@ -231,18 +248,25 @@ pub fn World.step(edit self) {
   if @own_total() is some(total) { @book.enter(@evening.night, total) }
 }
 
-// A lift always lasts for one step, even if the next press came in the same frame.
+// Each press and lift gets a step to itself, whatever else the pointer did in the same frame.
 fn World.move_hand(edit self) {
-  was_lifted = replace(edit @was_lifted, false)
-  if @pointer is some(held) and not was_lifted {
-    if edit @hand is some(hand) {
-      hand.follow(held.at, @camera, hold_on(@order))
-    } else {
-      @hand = Hand(held.at, @camera, @order.is_on_dish(@camera.to_world(held.at)))
+  if not @touches.is_empty() {
+    @hand = match @touches.remove(0) {
+      :press(at) => @new_hand(at)
+      :lift => none
     }
-  } else {
-    @hand = none
+  } else if @pointer is some(held) and edit @hand is some(hand) {
+    hand.follow(held.at, @camera, hold_on(@order))
   }
+}
+
+// A dish that's grabbed stops where it was pressed. One that's picked up from the counter or led
+// from afar stops under the pointer, in the middle of the view that follows it.
+fn World.new_hand(self, at: Vec2) -> Hand {
+  is_on_dish = @order.is_on_dish(@camera.to_world(at))
+  is_on_counter = @order.is_unbaked() and (@order.tray.at - plan.dish_place).length() < 12
+  is_grab = @order.stage == :baking or (is_on_dish and not is_on_counter)
+  Hand(at, @camera, is_on_dish, if is_grab { at.x } else { 0.5 })
 }
 
 fn World.move_camera(edit self) {
@@ -485,7 +509,11 @@ fn is_bound_for_oven(order: Order) -> Bool { order.is_unbaked() and order.tray.a
 fn hold_on(order: Order) -> Hold {
   match order.stage {
     :carrying if is_bound_for_oven(order) => :in_kitchen
-    :carrying => :followed(order.tray.is_resting())
+    :carrying => :followed(Dish {
+      x: order.tray.at.x,
+      grip: order.grip?.x else 0,
+      is_resting: order.tray.is_resting(),
+    })
     else => :empty
   }
 }

@@ -855,7 +855,7 @@ test "a dish that's grabbed from the oven stops when the pointer comes straight 
   (picture, pixels, steps) =
     each((laptop, F32(300), 18), (laptop, F32(100), 30), (phone, F32(120), 18))
   var world = grabbed_and_brought_back(picture, pixels, steps)
-  wait(edit world, 4)
+  _ = frame(edit world, 4 * 60)  // So sudden a turn is a jolt.
   place = world.order.tray.at
   expect world.order.tray.is_resting() and place.x >= plan.oven_place.x
   expect_to_stay(edit world, place, 5)
@@ -938,9 +938,23 @@ test "a baked dish never walks away from the side that the pointer has been drag
   press_on(edit world, if is_on_dish { point_on_dish(world, spot) } else { vec2(150, 60) })
   start = if is_on_dish { world.pointer?.at.x else panic("it was pressed") } else { 0.5 }
   wander(edit world, strokes)
-  side = ((world.pointer?.at.x else panic("it's held")) - start).sign()
-  if not is_left_alone(edit world, 2) { return }
+  lead = ((world.pointer?.at.x else panic("it's held")) - start) * aspect_of(shape)
+  if lead.abs() <= 0.02 {
+    if is_left_alone(edit world, 4) { expect world.order.tray.is_resting() }
+  } else if is_left_alone(edit world, 2) {
+    // A dish that has reached the counter's end overshoots it a little, and comes back.
+    dish = world.order.tray
+    expect dish.velocity.x * lead.sign() > -1 or dish.at.x < plan.dish_place.x + 1
+  }
+}
 
-  // A dish that has reached the counter's end overshoots it a little, and comes back.
-  expect world.order.tray.velocity.x * side > -1 or world.order.tray.at.x < plan.dish_place.x + 1
+test "a raw dish that's flung just past the kitchen's view stops there when the pointer comes back" {
+  var world = resting(:in_oven, true, 2.49, 0)
+  press_on(edit world, point_on_dish(world, (0, 0)))
+  pressed = world.pointer?.at else panic("it was pressed")
+  wander(edit world, [Stroke { to: (207, 0), steps: 3 }, Stroke { to: (248, 0), steps: 40 }])
+  slide_to(edit world, pressed, 0)
+  from = world.order.tray.at.x
+  wait(edit world, 4)
+  expect from > 165 and (world.order.tray.at.x - from).abs() < 1
 }
