@@ -1330,3 +1330,35 @@ test "the dish stops by the oven when a mouse or a finger that grabbed it comes 
 
   expect flues[0] == flues[1] and flues[0] <= -7
 }
+
+fn crust_reading(tab: BrowserTab) -> Int {
+  readings(tab)[1].strip_suffix("%")?.to_int() else panic("no reading")
+}
+
+fn double_click_at(tab: BrowserTab, label: Str, x: F64) {
+  tab.point_at(label, x, 15)
+  tab.double_click(label)
+}
+
+test "a double click on Into the oven bakes at 185 °C, wherever it lands" {
+  set_time_limit(300s)
+  tab = open_with_full_dish(each(390, 1000, 1280, 1920), 720)
+  width = tab.bounding_box("Into the oven").width
+  double_click_at(tab, "Into the oven", each(15.0, width / 2, width - 15))
+  expect stage_title(tab) == "Bake" and tab.texts(css("output")) == ["185 °C"]
+  wait(29s)
+  expect 95 <= crust_reading(tab) <= 103
+}
+
+fn heat_reading(tab: BrowserTab) -> Int { tab.value("Oven heat").to_int() else panic("no heat") }
+
+test "a click on the slider, a second after the dish goes in, sets the heat" {
+  set_time_limit(120s)
+  tab = open_with_full_dish(1280, 720)
+  tab.click("Into the oven")
+  wait(1s)
+  tab.point_at("Oven heat", tab.bounding_box("Oven heat").width - 3, 12)
+  tab.pointer_down()
+  tab.pointer_up()
+  expect heat_reading(tab) > 240 and tab.texts(css("output")) == ["{heat_reading(tab)} °C"]
+}
