@@ -40,6 +40,7 @@ The buttons and the arrow keys can do each step too. *Show heat* colors the insi
 - A resting dish never moves or takes a jolt just because the view moved. A pointer that slips by less than 2% of the picture's height only nudges it. In the kitchen, a longer drag brings the dish back under the pointer, and letting go counts where the pointer is seen.
 - Once the view is following the dish, it walks to whichever side you drag from where you pressed on it, and stops when the pointer is back there, give or take that 2%. If you pressed beside it, or took it raw from the counter, it stops when the pointer is in the middle of the picture.
 - Until the dish has come to rest in the oven, which takes 1.5 seconds at most, neither *Take it out* nor a press takes it out. A press that's still on the dish by then picks it up.
+- For the dish's first three quarters of a second in the oven, the heat's slider ignores the pointer, so that a double click can't move it. The keys still do.
 - While any cell is unset, the dish counts as at least 1% soft.
 - *Back in the bowl* is there whenever *Pour* is. It empties the dish into the bowl and returns to folding, with no question, no spare and no limit.
   - It's the same batter, and never lighter or more even than it was folded. The order, the tally and the spares stay as they were.
@@ -97,6 +98,7 @@ These are **only tested:**
 - The cooking: that it rises, browns, sinks faster in a draft, and falls after a jolt, and that steam spreads through a cave.
 - Folding, pouring, carrying, the doors and the guests' marks, and that the chef earns all 45 stars on each evening, with every order that Saturday can bring.
 - The trolleys: where they roll, that they knock a low dish without trapping it, that the up arrow clears them with no jolt, and the two seconds' warning.
+- That a double click or tap on a cooking button doesn't work the control that takes its place.
 - That a half-baked dish can go back in the oven and finish, and that the page takes 60 steps a second.
 - That bringing the pointer back stops a grabbed dish, at any speed and in any shape of window.
 - That letting go over the oven puts the dish in at any pace, and that the chef can finish what a player began.

@@ -37,6 +37,7 @@ footer { display: grid; grid-template-columns: 13.5rem 1fr minmax(19rem, 26rem);
 .retry { flex-direction: column; gap: 0; line-height: 1.1; }
 .retry small { font-size: 0.7rem; }
 #task input { flex: 0 1 14rem; min-width: 0; }
+.just-in input { pointer-events: none; }
 
 #gauges, #review { display: grid; gap: 0.25rem; margin: 0; padding: 0; font-variant-numeric: tabular-nums; }
 #water, #credit, #review small { font-size: 0.75rem; color: #c0ae98; }

@@ -1272,9 +1272,9 @@ test "the three buttons for filling show whole on a narrow phone, and the keyboa
 // Leaves eight folds' batter in a full dish, in a window of this size.
 fn open_with_full_dish(width: Int, height: Int) -> BrowserTab {
   tab = open_restaurant()
-  tab.resize(width, height)
   fold(tab, 8)
   pour_until(tab, "100%")
+  tab.resize(width, height)
   wait(2s)
   tab
 }
@@ -1346,6 +1346,7 @@ test "a double click on Into the oven bakes at 185 °C, wherever it lands" {
   width = tab.bounding_box("Into the oven").width
   double_click_at(tab, "Into the oven", each(15.0, width / 2, width - 15))
   expect stage_title(tab) == "Bake" and tab.texts(css("output")) == ["185 °C"]
+  expect tab.is_focused("Take it out")
   wait(29s)
   expect 95 <= crust_reading(tab) <= 103
 }

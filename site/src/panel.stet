@@ -99,12 +99,19 @@ view RetryButton(label: Str, spares: Int?, ...button) {
   </button>
 }
 
+// A double click takes up to half a second, and a slow frame can put the game's clock a quarter of
+// a second ahead.
+const double_click_time: F32 = 0.75
+
 pub view Panel(edit world: World) {
   live found = measure(@world.order.souffle)
   live guest = @world.order.guest
   live wish = @world.order.wish
 
-  <footer>
+  // Stet drops the rest of a double click, but the browser would still move the slider or the focus.
+  live is_just_in = @world.order.stage == :baking and @world.order.stage_time() < double_click_time
+
+  <footer class.just-in={@is_just_in} on.mousedown={if @is_just_in { event.prevent_default() }}>
     <div id="ticket">
       <small>"Table {Int(@guest) + 1} · {@guest.label}"</small>
       <strong>{@guest.flavor.label}</strong>
