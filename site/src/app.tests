@@ -1411,3 +1411,26 @@ test "no second press works the control that has just taken a button's place, in
     }
   }
 }
+
+test "a raw dish that's dragged back to the counter is put down at any pace, and can be tipped back" {
+  set_time_limit(300s)
+  tab = open_with_full_dish(1280, 720)
+  kitchen = Shot { tab, x: 78, y: 76, height: 96 }
+  for time in [250ms, 500ms, 1s, 2s] {
+    tab.click("Into the oven")
+    tab.set_frame_rate(20)
+    wait(1600ms)
+    tab.click("Take it out")
+    wait(1500ms)
+    var press = kitchen.press(122, 58)
+    press.slide(kitchen.pixel(46, 58).0 - press.x, time)
+    tab.pointer_up()
+    tab.set_frame_rate(4)
+    wait(3s)
+    expect (time, stage_title(tab), readings(tab)) == (time, "Fill", ["100%"])
+    expect tab.attribute("Pour", "aria-pressed") == "false"
+    tab.click("Back in the bowl")
+    expect readings(tab) == ["96%", "89%"]
+    pour_until(tab, "100%")
+  }
+}

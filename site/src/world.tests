@@ -958,3 +958,49 @@ test "a raw dish that's flung just past the kitchen's view stops there when the 
   wait(edit world, 4)
   expect from > 165 and (world.order.tray.at.x - from).abs() < 1
 }
+
+// ## Putting a raw dish down
+
+// Takes the dish out after 1.6 seconds, and lets the view settle on the kitchen.
+fn taken_out_raw() -> World {
+  var world = full_dish_in_oven(laptop, 96)
+  world.command(:take_out)
+  wait(edit world, 2)
+  world
+}
+
+fn seen_at(world: World, place: Vec2) -> Vec2 {
+  (place - world.camera.center) / world.camera.size() * vec2(1, -1) + 0.5
+}
+
+fn expect_on_counter(edit world: World, rows: Int) {
+  for _ in 0..3 * 60 {
+    world.step()
+    expect world.order.stage != :baking
+  }
+
+  expect world.order.stage == :filling and (world.order.tray.at - plan.dish_place).length() < 0.5
+  expect world.order.souffle.rows() == rows and not world.order.keeps_pouring
+}
+
+test "a raw dish that's let go as the pointer reaches the counter is put down" {
+  set_time_limit(120s)
+  var world = taken_out_raw()
+  press_on(edit world, plan.oven_place + vec2(0, 10))
+  slide_to(edit world, seen_at(world, plan.dish_place + vec2(0, 10)), each(15, 30, 60, 120))
+  world.release(1)
+  expect_on_counter(edit world, 14)
+}
+
+test "a baked dish that's let go over the counter is still being carried" {
+  var world = full_dish_in_oven(laptop, 29 * 60)
+  world.command(:take_out)
+  wait(edit world, 2)
+  press_on(edit world, plan.oven_place + vec2(0, 10))
+  slide_to(edit world, seen_at(world, plan.dish_place + vec2(0, 10)), 30)
+  run_until(edit world, now => now.order.tray.at.x < 47)
+  slide_to(edit world, seen_at(world, plan.dish_place + vec2(0, 10)), 1)
+  world.release(1)
+  wait(edit world, 3)
+  expect world.order.stage == :carrying
+}
