@@ -1004,3 +1004,40 @@ test "a baked dish that's let go over the counter is still being carried" {
   wait(edit world, 3)
   expect world.order.stage == :carrying
 }
+
+// Drags the dish about, and lets go in the same frame as the pointer reaches a place.
+fn wander_and_let_go(edit world: World, strokes: [Stroke], place: Vec2, steps: Int) {
+  wander(edit world, strokes)
+  slide_to(edit world, seen_at(world, place), steps)
+  slide_to(edit world, seen_at(world, place), 0)
+  world.release(1)
+}
+
+// The pointer is let go anywhere on the dish as it would stand, or above that.
+test "however a raw dish has been dragged, letting go over its place puts it down there" (
+  shape: u8,
+  steps_later: u8,
+  spots: [(u8, u8); 2],
+  strokes: [Stroke; 2],
+  steps: StrokeSteps,
+) {
+  set_time_limit(120s)
+  var world = resting(Rest.all[each(0..4)], true, aspect_of(shape), steps_later / 8)
+  press_on(edit world, point_on_dish(world, spots[0]))
+  spot = (vec2(F32(spots[1].0), F32(spots[1].1)) / 255 - vec2(0.5, 0)) * vec2(36, 50)
+  wander_and_let_go(edit world, strokes, plan.dish_place + spot, steps)
+  expect_on_counter(edit world, 5)
+}
+
+test "letting go over the oven puts the dish in, even in the frame that the pointer gets there" (
+  shape: u8,
+  spot: (u8, u8),
+  steps: StrokeSteps,
+) {
+  set_time_limit(120s)
+  var world = resting(:on_counter, true, aspect_of(shape), 255)
+  press_on(edit world, point_on_dish(world, spot))
+  wander_and_let_go(edit world, [], vec2(122, 70), steps)
+  wait(edit world, 1)
+  expect world.order.stage == :baking
+}
