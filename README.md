@@ -39,6 +39,7 @@ The buttons and the arrow keys can do each step too. *Show heat* colors the insi
 - The arrow keys walk, and never run.
 - A resting dish never moves or takes a jolt just because the view moved. A pointer that slips by less than 2% of the picture's height only nudges it. In the kitchen, a longer drag brings the dish back under the pointer, and letting go counts where the pointer is seen.
 - Once the view is following the dish, it walks to whichever side you drag from where you pressed on it, and stops when the pointer is back there, give or take that 2%. If you pressed beside it, or took it raw from the counter, it stops when the pointer is in the middle of the picture.
+- Letting go of a raw dish with the pointer over its place on the counter puts it down, at any height and however far the dish trails. So does letting go while the dish itself is there, unless the pointer is over the oven. Only a raw dish can be put down, and *Pour* is then off.
 - Until the dish has come to rest in the oven, which takes 1.5 seconds at most, neither *Take it out* nor a press takes it out. A press that's still on the dish by then picks it up.
 - For the dish's first three quarters of a second in the oven, the heat's slider ignores the pointer, so that a double click can't move it. The keys still do.
 - While any cell is unset, the dish counts as at least 1% soft.
@@ -101,7 +102,7 @@ These are **only tested:**
 - That a double click or tap on a cooking button doesn't work the control that takes its place.
 - That a half-baked dish can go back in the oven and finish, and that the page takes 60 steps a second.
 - That bringing the pointer back stops a grabbed dish, at any speed and in any shape of window.
-- That letting go over the oven puts the dish in at any pace, and that the chef can finish what a player began.
+- That letting go over the oven puts the dish in at any pace, that letting go over its place puts a raw one down, and that the chef can finish what a player began.
 - The page's words and figures, and that they fit windows from 320 pixels wide.
 - The picture, of which the tests read some pixels on a software GPU. They look for the crust's dome and its colors, the spoonful and its hole, the sway, the crumbs, the arrows and a trolley.
 

@@ -31,8 +31,8 @@ pub type OvenSetting = Int where coolest_oven <= it <= hottest_oven
 pub type Stage = folding | filling | baking | carrying | tasting
 
 // What the player's hands are doing. `pressed` is the place in the world where the pointer is held
-// down, and `aim` is where it's seen to be, if the view has moved the two apart. `steering` is the
-// velocity that the keys ask for.
+// down, and `aim` is where it's seen to be, or to be let go, if that's somewhere else. `steering`
+// is the velocity that the keys ask for.
 pub data Controls { pressed: Vec2? = none, aim: Vec2? = none, steering: Vec2 = Vec2.zero() }
 
 pub type Order {
@@ -133,6 +133,10 @@ pub fn Order.soft_at_oven(self) -> Int { @guest.soft_at_oven(@wish) }
 pub fn Order.has_poured(self) -> Bool { @has_tipped_batter_back or not @souffle.cells.is_empty() }
 
 pub fn Order.is_unbaked(self) -> Bool { @souffle.cells.all(c => c.is_raw()) }
+
+pub fn Order.is_raw_over_counter(self) -> Bool {
+  plan.is_over_dish_place(@tray.at) and @is_unbaked()
+}
 
 pub fn Order.is_on_dish(self, place: Vec2) -> Bool {
   (place - @tray.at - vec2(0, 12)).length() < 19
@@ -256,7 +260,7 @@ fn Order.climate(self) -> Climate {
 fn Order.update_grip(edit self, controls: Controls) {
   last = replace(edit @aimed, controls.pressed.map(place => controls.aim else place))
   at = controls.pressed else {
-    if @grip.take() is not none and last is some(place) { @let_go(place) }
+    if @grip.take() is not none and last is some(place) { @let_go(controls.aim else place) }
     return
   }
 
@@ -273,14 +277,23 @@ fn Order.update_grip(edit self, controls: Controls) {
 fn Order.let_go(edit self, pointer: Vec2) {
   if @stage != :carrying { return }
 
-  // The dish trails the pointer, so it's enough for either of them to have reached the oven.
+  // The dish trails the pointer, so it's enough for either of them to have reached the counter or
+  // the oven. If one is at each, the pointer decides.
   is_in_kitchen = @tray.at.x < plan.doors[0] - hazards.door_width
-  if @is_at_oven() or (is_in_kitchen and plan.is_over_oven(pointer)) {
+  if @is_unbaked() and plan.is_over_dish_place(pointer) {
+    @return_to_counter()
+  } else if @is_at_oven() or (is_in_kitchen and plan.is_over_oven(pointer)) {
     @begin(:baking)
-  } else if @is_unbaked() and (@tray.at - plan.dish_place).length() < 12 {
-    @keeps_pouring = false
-    @begin(:filling)
+  } else if @is_raw_over_counter() {
+    @return_to_counter()
   }
+}
+
+fn Order.return_to_counter(edit self) {
+  proved require @stage == :carrying
+
+  @keeps_pouring = false
+  @begin(:filling)
 }
 
 fn Order.fold(edit self, pressed: Vec2?) {

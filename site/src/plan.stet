@@ -24,6 +24,9 @@ pub const ceiling: F32 = 146
 // The length of one of the chef's steps.
 pub const stride: F32 = 32
 
+// Whether a place is in line with the dish's place on the counter, at any height.
+pub fn is_over_dish_place(at: Vec2) -> Bool { (at.x - dish_place.x).abs() <= 19 }
+
 // Whether a place is in the oven's mouth.
 pub fn is_over_oven(at: Vec2) -> Bool {
   offset = at - oven_place

@@ -31,8 +31,8 @@ pub data Arrows { right: Int = 0, up: Int = 0 }
 // A mouse or a finger. `at` runs from (0, 0) to (1, 1) across the picture.
 pub data Pointer { id: Int, at: Vec2 }
 
-// A press or a lift, at a point of the picture.
-type Touch = press(Vec2) | lift
+// A press or a lift, at a point of the picture. A lift is aimed by the view that the player saw.
+type Touch = press(Vec2) | lift(Vec2, Camera)
 
 // `pointer` is the one that's held down.
 pub type World {
@@ -194,7 +194,7 @@ pub fn World.release(edit self, id: Int) {
   if @touches.last() == some(Touch.press(held.at)) {
     _ = @touches.pop()
   } else {
-    @touches.push(:lift)
+    @touches.push(:lift(held.at, @camera))
   }
 }
 
@@ -229,13 +229,13 @@ pub fn World.step(edit self) {
   }
 
   if @pause is not none { return }
-  @move_hand()
+  aim = @move_hand()
   controls = if @is_demo {
     demo.play(edit @order)
   } else {
     Controls {
       pressed: @hand?.place,
-      aim: @hand.map(hand => hand.aim()),
+      aim,
       steering: vec2(F32(@arrows.right) * tray.walking_speed, F32(@arrows.up) * 50),
     }
   }
@@ -249,23 +249,29 @@ pub fn World.step(edit self) {
 }
 
 // Each press and lift gets a step to itself, whatever else the pointer did in the same frame.
-fn World.move_hand(edit self) {
+// Returns where the pointer is aimed, if it's down or has just lifted.
+fn World.move_hand(edit self) -> Vec2? {
   if not @touches.is_empty() {
-    @hand = match @touches.remove(0) {
-      :press(at) => @new_hand(at)
-      :lift => none
+    match @touches.remove(0) {
+      :press(at) => @hand = @new_hand(at)
+      :lift(at, view) => {
+        var lifted = try @hand.take()
+        lifted.follow(at, view, hold_on(@order))
+        return lifted.aim()
+      }
     }
   } else if @pointer is some(held) and edit @hand is some(hand) {
     hand.follow(held.at, @camera, hold_on(@order))
   }
+
+  @hand.map(hand => hand.aim())
 }
 
 // A dish that's grabbed stops where it was pressed. One that's picked up from the counter or led
 // from afar stops under the pointer, in the middle of the view that follows it.
 fn World.new_hand(self, at: Vec2) -> Hand {
   is_on_dish = @order.is_on_dish(@camera.to_world(at))
-  is_on_counter = @order.is_unbaked() and (@order.tray.at - plan.dish_place).length() < 12
-  is_grab = @order.stage == :baking or (is_on_dish and not is_on_counter)
+  is_grab = @order.stage == :baking or (is_on_dish and not @order.is_raw_over_counter())
   Hand(at, @camera, is_on_dish, if is_grab { at.x } else { 0.5 })
 }
 
