@@ -1331,7 +1331,8 @@ test "the dish stops by the oven when a mouse or a finger that grabbed it comes 
   expect flues[0] == flues[1] and flues[0] <= -7
 }
 
-fn crust_reading(tab: BrowserTab) -> Int {
+// The second gauge is Evenness at the bowl, and Crust from the oven on.
+fn second_reading(tab: BrowserTab) -> Int {
   readings(tab)[1].strip_suffix("%")?.to_int() else panic("no reading")
 }
 
@@ -1348,7 +1349,7 @@ test "a double click on Into the oven bakes at 185 °C, wherever it lands" {
   expect stage_title(tab) == "Bake" and tab.texts(css("output")) == ["185 °C"]
   expect tab.is_focused("Take it out")
   wait(29s)
-  expect 95 <= crust_reading(tab) <= 103
+  expect 95 <= second_reading(tab) <= 103
 }
 
 fn heat_reading(tab: BrowserTab) -> Int { tab.value("Oven heat").to_int() else panic("no heat") }
@@ -1433,4 +1434,68 @@ test "a raw dish that's dragged back to the counter is put down at any pace, and
     expect readings(tab) == ["96%", "89%"]
     pour_until(tab, "100%")
   }
+}
+
+// ## Taking over from the chef
+
+fn watch_for_a_second() -> BrowserTab {
+  tab = open_restaurant()
+  tab.click("Watch the chef")
+  wait(1s)
+  expect readings(tab) == ["54%", "17%"]
+  tab
+}
+
+type Interruption = switch_off | held_arrow | tapped_arrow
+
+test "the chef's folding stops when he's switched off, or an arrow key takes over" {
+  set_time_limit(120s)
+  tab = watch_for_a_second()
+  match Interruption.all[each(0..3)] {
+    :switch_off => tab.click("Watch the chef")
+    :held_arrow => tab.key_down("left")
+    :tapped_arrow => tab.press("left")
+  }
+
+  wait(5s)
+  expect readings(tab) == ["54%", "17%"]
+  expect tab.attribute("Watch the chef", "aria-pressed") == "false"
+}
+
+test "Fold once takes over with one fold, and two quick presses of one's own still make two" {
+  set_time_limit(120s)
+  tab = watch_for_a_second()
+  tab.click("Fold once")
+  wait(5s)
+  expect 17 < second_reading(tab) <= 50
+
+  tab.click("Fresh batter")
+  tab.click("Fold once")
+  tab.click("Fold once")
+  wait(5s)
+  expect readings(tab) == ["66%", "34%"]
+}
+
+test "the chef pours nothing once he's switched off, so Fresh batter is still free" {
+  set_time_limit(120s)
+  tab = open_restaurant(saved: thursday_open)
+  tab.click("Watch the chef")
+  expect becomes_true(20s, () => tab.count(css("#task [aria-pressed=true]")) == 1)
+  expect readings(tab) == ["0%"]
+  tab.click("Watch the chef")
+  wait(5s)
+  expect tab.attribute("Pour", "aria-pressed") == "false" and readings(tab) == ["0%"]
+  tab.click("Fresh batter")
+  expect tab.count(css("dialog")) == 0 and stage_title(tab) == "Fold"
+  expect evening_sign(tab) == "Thursday · 2 spare batches"
+}
+
+test "Pour takes over from the chef by switching his pouring off" {
+  set_time_limit(120s)
+  tab = open_restaurant(saved: thursday_open)
+  tab.click("Watch the chef")
+  expect becomes_true(20s, () => readings(tab) == ["21%"])
+  tab.click("Pour")
+  wait(5s)
+  expect tab.attribute("Pour", "aria-pressed") == "false" and readings(tab) == ["21%"]
 }

@@ -108,7 +108,8 @@ pub view Panel(edit world: World) {
   live guest = @world.order.guest
   live wish = @world.order.wish
 
-  // Stet drops the rest of a double click, but the browser would still move the slider or the focus.
+  // Stet drops the rest of a double click, but the browser would still move the slider or the
+  // focus.
   live is_just_in = @world.order.stage == :baking and @world.order.stage_time() < double_click_time
 
   <footer class.just-in={@is_just_in} on.mousedown={if @is_just_in { event.prevent_default() }}>
