@@ -92,6 +92,18 @@ pub spec fn has_the_same_batter(before: Order, after: Order) -> Bool {
   identical(after.souffle, before.souffle) and after.steps == before.steps
 }
 
+pub spec fn has_folds_to_come(order: Order) -> Bool { order.folds_done < order.folds_asked }
+
+// No button has left the spatula or the bowl with anything to do.
+pub spec fn is_idle(order: Order) -> Bool {
+  not has_folds_to_come(order) and not order.keeps_pouring
+}
+
+pub spec fn has_not_folded_or_poured(before: Order, after: Order) -> Bool {
+  identical(after.folds_done, before.folds_done)
+    and after.souffle.cells.size == before.souffle.cells.size
+}
+
 // Every third step is one tick, in any stage, and the other two cook nothing.
 pub spec fn is_one_step_on(before: Order, after: Order) -> Bool {
   (was, now) = (before.souffle.cells, after.souffle.cells)
@@ -214,6 +226,11 @@ pub fn Order.step(edit self, controls: Controls) -> Jolt? {
 
   // Nothing knocks a dish that has reached its table.
   claim if old @stage == :tasting { result is none and @stage == :tasting }
+
+  // Nothing is folded or poured unless a button or the pointer has asked for it.
+  claim if is_idle(old self) {
+    is_idle(self) and (controls.pressed is not none or has_not_folded_or_poured(old self, self))
+  }
 
   @steps += 1
   @update_grip(controls)

@@ -9,7 +9,10 @@ import ./evening { Evening, Serving }
 import ./guests { Guest, Verdict }
 import ./hand { Dish, Hand, Hold }
 import ./night { Night }
-import ./order { Controls, Order, OvenSetting, is_one_step_on, step_seconds }
+import ./order {
+  Controls, Order, OvenSetting, has_folds_to_come, has_not_folded_or_poured, is_idle,
+  is_one_step_on, step_seconds,
+}
 import ./plan
 import ./puffs { Puffs }
 import ./souffle { stays_set }
@@ -74,6 +77,11 @@ pub type World {
     answer,
     choose,
   ] { identical(@order, old @order) or not @is_demo }
+  // However the player takes over, none of the chef's folding or pouring is left to come. After
+  // that, only the player's own commands can start more.
+  claim every pub method except [command] {
+    if not @is_demo and (old @is_demo or is_idle(old @order)) { is_idle(@order) }
+  }
   // The order is for the first guest whose stars haven't been put by.
   claim @order.guest == @evening.guest() and @order.wish == @evening.wishes[@evening.served.size]
   // A dish is the chef's once he has had charge of it short of the table, and only then.
@@ -136,6 +144,14 @@ pub fn World.command(edit self, command: Command) {
   // Tipping back leaves the batter just as light and as even as it was folded.
   claim if command == :tip_back { identical(@order.bowl, old @order.bowl) }
   claim not @is_demo
+
+  // Pour switches whatever it showed. Only Fold once leaves a fold to come, and only Pour any
+  // pouring, unless the player had already asked for them.
+  claim if command == :pour { @order.keeps_pouring != old @order.keeps_pouring }
+  claim if old @is_demo or is_idle(old @order) {
+    (command == :fold or not has_folds_to_come(@order))
+      and (command == :pour or not @order.keeps_pouring)
+  }
 
   @is_demo = false
   match command {
@@ -206,6 +222,8 @@ spec fn is_held_by_another(world: World, id: Int) -> Bool {
   world.pointer is some(held) and held.id != id
 }
 
+spec fn is_hands_off(world: World) -> Bool { world.pointer is none and world.touches.is_empty() }
+
 // ## Time passing
 
 pub fn World.step(edit self) {
@@ -216,6 +234,11 @@ pub fn World.step(edit self) {
     is_one_step_on(old @order, @order) and stays_set(old @order.souffle.cells, @order.souffle.cells)
   } else {
     old @is_demo and has_been_served(old @order) and has_begun_afresh(old self, self)
+  }
+
+  // With the chef off and nothing asked for, no fold is made and no batter is poured.
+  claim if not old @is_demo and is_idle(old @order) and is_hands_off(old self) {
+    has_not_folded_or_poured(old @order, @order)
   }
 
   // A best only changes to the total that the player has just earned, and that's always entered.

@@ -1041,3 +1041,44 @@ test "letting go over the oven puts the dish in, even in the frame that the poin
   wait(edit world, 1)
   expect world.order.stage == :baking
 }
+
+// ## Taking over from the chef
+
+type Takeover = switch_off | arrow | tap | command(Command)
+type ChefsSteps = Int where 1 <= it <= 720
+
+// He folds for the first six seconds or so, and pours for the next five.
+test "however and whenever the player takes over, the batter only gets what that control asks for" (
+  steps: ChefsSteps,
+  takeover: Takeover,
+) {
+  set_time_limit(120s)
+  var world = World()
+  world.toggle_chef()
+  _ = frame(edit world, steps)
+  left = copy world.order
+  match takeover {
+    :switch_off => world.toggle_chef()
+    :arrow => world.steer(Arrows { up: 1 })
+    :tap => {
+      press_on(edit world, plan.bowl_place)
+      world.release(1)
+    }
+    :command(command) => world.command(command)
+  }
+
+  wait(edit world, 3)
+  expect not world.is_demo
+  if takeover == :command(:fold) and left.stage == :folding {
+    expect world.order.bowl.evenness() > left.bowl.evenness()
+    expect world.order.bowl.evenness() < left.bowl.evenness() + 0.3
+  } else {
+    expect world.order.bowl.air == left.bowl.air and world.order.bowl.whites == left.bowl.whites
+  }
+
+  starts_pouring = takeover == :command(:pour) and not left.keeps_pouring
+  expect world.order.keeps_pouring == starts_pouring
+  if not starts_pouring and takeover != :command(:tip_back) {
+    expect world.order.souffle.rows() == left.souffle.rows()
+  }
+}
