@@ -42,6 +42,7 @@ The buttons and the arrow keys can do each step too. *Show heat* colors the insi
 - Letting go of a raw dish with the pointer over its place on the counter puts it down, at any height and however far the dish trails. So does letting go while the dish itself is there, unless the pointer is over the oven. Only a raw dish can be put down, and *Pour* is then off.
 - Until the dish has come to rest in the oven, which takes 1.5 seconds at most, neither *Take it out* nor a press takes it out. A press that's still on the dish by then picks it up.
 - For the dish's first three quarters of a second in the oven, the heat's slider ignores the pointer, so that a double click can't move it. The keys still do.
+- However you take over from the chef, his folding and pouring stop at once, and the control that you pressed still does its job. *Fold once* makes one fold, *Pour* switches his pouring off, and a pointer that's held on the picture stirs or pours as usual.
 - While any cell is unset, the dish counts as at least 1% soft.
 - *Back in the bowl* is there whenever *Pour* is. It empties the dish into the bowl and returns to folding, with no question, no spare and no limit.
   - It's the same batter, and never lighter or more even than it was folded. The order, the tally and the spares stay as they were.
@@ -72,7 +73,8 @@ These rules of the game are **proved** too.
 - ***Fresh batter* takes no batter from the dish, no stars and no spare without a yes.** *Keep it* only closes the question. *Throw it away* keeps the guest, the order and the stars from earlier tables (world.stet). It's the browser that blocks the other controls while it asks.
 - **The dish can't be taken out of the oven until it's at rest there** (order.stet). That it comes to rest in time is only tested.
 - **A pointer that's held still keeps hold of the same place in the room,** unless the view is following a dish that's on the move (hand.stet). Telling when that is, and that the dish then stays put, are only tested.
-- **You take over from the chef** by pressing on the picture, or by any control that folds, fills, pours, tips back or works the oven (world.stet). An arrow key takes over too, but that isn't proved. The proof doesn't stop folds that he has already asked for, or switch off his *Pour*.
+- **You take over from the chef** by pressing on the picture, or by any control that folds, fills, pours, tips back or works the oven (world.stet). An arrow key takes over too, but that isn't proved.
+- **Once you've taken over, in any way, no fold is made and no batter is poured** until you press *Fold once*, *Pour* or the picture, or hand back to him (order.stet, world.stet). *Pour* always switches to the opposite of what it showed. That *Fold once* makes just one fold, and that a spatula with no fold to make leaves the gauges alone, are only tested.
 - **The first finger down is in charge.** Another that presses, moves or lifts on the picture changes nothing (world.stet).
 - **The book holds only stars that you earned yourself, in one finished evening, and a best never falls** (book.stet, world.stet).
   - Once the fifth verdict is spoken, the evening's stars are always entered, leaving out the chef's dishes. Nothing else changes a best, apart from what's read from the browser.

@@ -68,11 +68,7 @@ task play {
     last_frame = now
     graphics.resize_to_display(canvas)
     @world.camera.aspect = F32(max(canvas.width, 1)) / F32(max(canvas.height, 1))
-    @world.steer(Arrows {
-      right: key_axis("ArrowLeft", "ArrowRight"),
-      up: key_axis("ArrowDown", "ArrowUp"),
-    })
-
+    steer()
     while unspent >= step_seconds {
       @world.step()
       unspent -= step_seconds
@@ -110,9 +106,19 @@ fn key_axis(less: Str, more: Str) -> Int {
   }
 }
 
+fn steer() {
+  @world.steer(Arrows {
+    right: key_axis("ArrowLeft", "ArrowRight"),
+    up: key_axis("ArrowDown", "ArrowUp"),
+  })
+}
+
 fn press_key(key: Str) {
   sound.wake()
   _ = @held_keys.add(key)
+
+  // An arrow key takes over from the chef even if it's let go before the next frame.
+  steer()
 }
 
 fn pointer_of(event: PointerEvent) -> Pointer {

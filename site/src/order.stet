@@ -186,6 +186,9 @@ pub fn Order.start_filling(edit self) {
 
 pub fn Order.toggle_pouring(edit self) { @keeps_pouring = not @keeps_pouring }
 
+// Switches Pour off, and forgets the folds that were still to come.
+pub fn Order.stop_work(edit self) { (@keeps_pouring, @folds_asked) = (false, @folds_done) }
+
 pub fn Order.tip_back(edit self) {
   claim if old @stage == :filling and every c in old @souffle.cells { c.ticks_hot == 0 } {
     @stage == :folding and @souffle.cells.is_empty() and not @keeps_pouring
@@ -200,10 +203,9 @@ pub fn Order.tip_back(edit self) {
   if @stage != :filling or @souffle.has_begun_to_set() { return }
   @has_tipped_batter_back = @has_poured()
   @souffle.tip_back()
-  @keeps_pouring = false
 
   // Folds that were cut short by filling would otherwise go on by themselves.
-  @folds_asked = @folds_done
+  @stop_work()
   @begin(:folding)
 }
 
@@ -329,7 +331,7 @@ fn Order.pour(edit self, is_tipping: Bool) {
   @lift = saturate(@lift + step_seconds * (if @stage == :filling { 2.4 } else { -2.4 }))
   is_ready = is_tipping and @souffle.in_bowl > 0 and @lift >= 1
   @tilt = saturate(@tilt + step_seconds * (if is_ready { 3 } else { -3 }))
-  if @tilt >= 1 and @steps % steps_per_row == 0 {
+  if is_ready and @tilt >= 1 and @steps % steps_per_row == 0 {
     @souffle.pour_row(@bowl.air_for_row(@souffle.rows()), @seed)
   }
 }

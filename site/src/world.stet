@@ -131,8 +131,15 @@ pub fn World.new(book: Book = Book(), luck: Int = 0) -> World {
 pub fn World.toggle_chef(edit self) {
   @drop_pointer()
   @arrows = Arrows {}
-  @is_demo = not @is_demo
-  if @is_demo and @order.stage != :tasting { @is_chefs_dish = true }
+  if @is_demo { return @take_over() }
+  @is_demo = true
+  if @order.stage != :tasting { @is_chefs_dish = true }
+}
+
+fn World.take_over(edit self) {
+  if not @is_demo { return }
+  @order.stop_work()
+  @is_demo = false
 }
 
 pub fn World.command(edit self, command: Command) {
@@ -153,11 +160,13 @@ pub fn World.command(edit self, command: Command) {
       and (command == :pour or not @order.keeps_pouring)
   }
 
-  @is_demo = false
+  was_pouring = @order.keeps_pouring
+  @take_over()
   match command {
     :fold => @order.fold_once()
     :fill => @order.start_filling()
-    :pour => @order.toggle_pouring()
+    // If the chef was pouring, taking over has switched it off already.
+    :pour => if @order.keeps_pouring == was_pouring { @order.toggle_pouring() }
     :tip_back => if @order.stage == :filling {
       @order.tip_back()
 
@@ -172,7 +181,7 @@ pub fn World.command(edit self, command: Command) {
 
 pub fn World.steer(edit self, arrows: Arrows) {
   if @pause is not none { return }
-  if arrows != (Arrows {}) { @is_demo = false }
+  if arrows != (Arrows {}) { @take_over() }
   @arrows = arrows
 }
 
@@ -184,7 +193,7 @@ pub fn World.press(edit self, pointer: Pointer) {
   }
 
   if @pointer is some(held) and held.id != pointer.id { return }
-  @is_demo = false
+  @take_over()
   if @pointer is none { @touches.push(:press(pointer.at)) }
   @pointer = pointer
 }
@@ -285,6 +294,8 @@ fn World.move_hand(edit self) -> Vec2? {
     }
   } else if @pointer is some(held) and edit @hand is some(hand) {
     hand.follow(held.at, @camera, hold_on(@order))
+  } else {
+    @hand = none
   }
 
   @hand.map(hand => hand.aim())

@@ -686,7 +686,9 @@ test "whatever the player has done, all that's on the counter can be tipped back
     var tipped = copy world
     tipped.command(:tip_back)
     if world.order.stage != :filling {
-      expect tipped == World { ..world, is_demo: false }
+      var taken_over = copy world
+      if world.is_demo { taken_over.toggle_chef() }
+      expect tipped == taken_over
       continue
     }
 
