@@ -1499,3 +1499,35 @@ test "Pour takes over from the chef by switching his pouring off" {
   wait(5s)
   expect tab.attribute("Pour", "aria-pressed") == "false" and readings(tab) == ["21%"]
 }
+
+// ## Put it down
+
+test "the keyboard alone can put a raw dish back, top it up and serve it" {
+  set_time_limit(300s)
+  tab = open_restaurant()
+  tab.press_in("Fill the dish", "enter")
+  tab.press("enter")
+  expect becomes_true(6s, () => readings(tab) == ["42%"])
+  tab.press_in("Into the oven", "enter")
+  wait(2s)
+  tab.press("enter")
+  expect stage_title(tab) == "Hurry" and not tab.is_visible("Put it down")
+
+  hold_key(tab, "left", 3s)
+  expect tab.is_focused("Put it down")
+  tab.press("enter")
+  wait(1s)
+  expect stage_title(tab) == "Fill" and readings(tab) == ["42%"]
+  expect tab.attribute("Pour", "aria-pressed") == "false" and tab.is_visible("Back in the bowl")
+
+  tab.press("enter")
+  expect becomes_true(6s, () => readings(tab) == ["100%"])
+  tab.press_in("Into the oven", "enter")
+  wait(29s)
+  tab.press("enter")
+  hold_key(tab, "left", 3s)
+  expect stage_title(tab) == "Hurry" and tab.count(css("#task button")) == 0
+
+  tab.key_down("right")
+  wait_for_advice(tab, "of 9 stars")
+}
