@@ -7,6 +7,7 @@ import ./guests { Guest, usual_wish }
 import ./helpers { Recipe, recipe_for }
 import ./night { Night }
 import ./order { Controls }
+import ./world { Command }
 
 with test_tabs
 
@@ -1530,4 +1531,62 @@ test "the keyboard alone can put a raw dish back, top it up and serve it" {
 
   tab.key_down("right")
   wait_for_advice(tab, "of 9 stars")
+}
+
+// The stage that a world would come to, if its dish were pressed in the middle and let go.
+fn stage_on_letting_go(take world: World) -> order.Stage {
+  middle = world.order.tray.at + vec2(0, 5)
+  at = (middle - world.camera.center) / world.camera.size() * vec2(1, -1) + 0.5
+  world.press(Pointer { id: 1, at })
+  world.step()
+  world.release(1)
+  world.step()
+  world.order.stage
+}
+
+test "wherever the keys leave a dish, there's a button for what letting go of it there would do" {
+  set_time_limit(300s)
+  baking_frames = each(8, 40)
+  tab = open_restaurant()
+  var twin = World()
+  for _ in 0..30 { twin.step() }  // The page has had half a second.
+  for (label, command, frames) in [
+    ("Fill the dish", Command.fill, 0),
+    ("Pour", Command.pour, 12),
+    ("Into the oven", Command.bake, baking_frames),
+    ("Take it out", Command.take_out, 0),
+  ] {
+    tab.click(label)
+    twin.command(command)
+    play_frames(edit twin, frames)
+  }
+
+  // The dish goes to the counter and back a little at a time: level, high up and low down.
+  left = ("left", Arrows { right: -1 })
+  right = ("right", Arrows { right: 1 })
+  up = ("up", Arrows { up: 1 })
+  down = ("down", Arrows { up: -1 })
+  var stages = Set<order.Stage>()
+  for (key, arrows) in [left, up, right, left, down, down, right] {
+    for _ in 0..4 {
+      tab.key_down(key)
+      twin.steer(arrows)
+      play_frames(edit twin, 1)
+      tab.key_up(key)
+      twin.steer(Arrows {})
+      play_frames(edit twin, 3)
+
+      stage = stage_on_letting_go(twin)
+      _ = stages.add(stage)
+      expected: List<Text> = match stage {
+        :filling => ["Put it down"]
+        :baking => ["Into the oven"]
+        else => []
+      }
+
+      expect tab.texts(css("#task button")) == expected
+    }
+  }
+
+  expect stages.has(:baking) and stages.has(:filling) == (baking_frames == 8)
 }
