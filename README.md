@@ -8,7 +8,7 @@ Bake a soufflé in cross-section, then hurry it through a drafty restaurant whil
 
 ## What you can do
 1. **Fold.** Drag the spatula in loops, down through the batter and up into the air. Streaks that you leave become flat patches, and too much or too fast knocks the air out.
-2. **Fill.** Hold the bowl to pour, and drag the dish to the oven. While it's still raw, you can put it back on the counter and pour more. *Back in the bowl* tips it all back, to be folded some more.
+2. **Fill.** Hold the bowl to pour, and drag the dish to the oven. While it's still raw, you can put it back on the counter, by letting go there or with *Put it down*, and pour more. *Back in the bowl* tips it all back, to be folded some more.
 3. **Bake.** Set the heat. Warmth moves inward, steam swells the pockets, and the egg sets around them. It goes on setting after it comes out.
 4. **Hurry.** Drag the dish to the table. Doors, running and sudden turns burst weak pockets. Gusts from the windows chill it, unless you crouch under the sill, which is slow. It's warm just under the lamps. On Friday and Saturday, lift the dish over the trolleys.
 5. **Watch the spoon.** The guest gives up to three stars each for the height, the crust and the middle.
@@ -40,6 +40,7 @@ The buttons and the arrow keys can do each step too. *Show heat* colors the insi
 - A resting dish never moves or takes a jolt just because the view moved. A pointer that slips by less than 2% of the picture's height only nudges it. In the kitchen, a longer drag brings the dish back under the pointer, and letting go counts where the pointer is seen.
 - Once the view is following the dish, it walks to whichever side you drag from where you pressed on it, and stops when the pointer is back there, give or take that 2%. If you pressed beside it, or took it raw from the counter, it stops when the pointer is in the middle of the picture.
 - Letting go of a raw dish with the pointer over its place on the counter puts it down, at any height and however far the dish trails. So does letting go while the dish itself is there, unless the pointer is over the oven. Only a raw dish can be put down, and *Pour* is then off.
+- *Put it down* is there while a raw dish is carried over that place. It does what letting go does, and takes over from the chef. A pointer that's held on the picture has to press again.
 - Until the dish has come to rest in the oven, which takes 1.5 seconds at most, neither *Take it out* nor a press takes it out. A press that's still on the dish by then picks it up.
 - For the dish's first three quarters of a second in the oven, the heat's slider ignores the pointer, so that a double click can't move it. The keys still do.
 - However you take over from the chef, his folding and pouring stop at once, and the control that you pressed still does its job. *Fold once* makes one fold, *Pour* switches his pouring off, and a pointer that's held on the picture stirs or pours as usual.
@@ -72,8 +73,9 @@ These rules of the game are **proved** too.
 - **Tipping back never changes the order, the tally or the spares,** and asks no question (world.stet).
 - ***Fresh batter* takes no batter from the dish, no stars and no spare without a yes.** *Keep it* only closes the question. *Throw it away* keeps the guest, the order and the stars from earlier tables (world.stet). It's the browser that blocks the other controls while it asks.
 - **The dish can't be taken out of the oven until it's at rest there** (order.stet). That it comes to rest in time is only tested.
+- **Only a raw dish gets back to the counter,** and *Pour* is then off (order.stet). Raw means that no cell has reached 62 °C. That a raw dish does get back, by letting go or by *Put it down*, is only tested.
 - **A pointer that's held still keeps hold of the same place in the room,** unless the view is following a dish that's on the move (hand.stet). Telling when that is, and that the dish then stays put, are only tested.
-- **You take over from the chef** by pressing on the picture, or by any control that folds, fills, pours, tips back or works the oven (world.stet). An arrow key takes over too, but that isn't proved.
+- **You take over from the chef** by pressing on the picture, or by any control that folds, fills, pours, tips back, puts the dish down or works the oven (world.stet). An arrow key takes over too, but that isn't proved.
 - **Once you've taken over, in any way, no fold is made and no batter is poured** until you press *Fold once*, *Pour* or the picture, or hand back to him (order.stet, world.stet). *Pour* always switches to the opposite of what it showed. That *Fold once* makes just one fold, and that a spatula with no fold to make leaves the gauges alone, are only tested.
 - **The first finger down is in charge.** Another that presses, moves or lifts on the picture changes nothing (world.stet).
 - **The book holds only stars that you earned yourself, in one finished evening, and a best never falls** (book.stet, world.stet).
@@ -104,7 +106,7 @@ These are **only tested:**
 - That a double click or tap on a cooking button doesn't work the control that takes its place.
 - That a half-baked dish can go back in the oven and finish, and that the page takes 60 steps a second.
 - That bringing the pointer back stops a grabbed dish, at any speed and in any shape of window.
-- That letting go over the oven puts the dish in at any pace, that letting go over its place puts a raw one down, and that the chef can finish what a player began.
+- That letting go over the oven puts the dish in at any pace, and that the chef can finish what a player began.
 - The page's words and figures, and that they fit windows from 320 pixels wide.
 - The picture, of which the tests read some pixels on a software GPU. They look for the crust's dome and its colors, the spoonful and its hole, the sway, the crumbs, the arrows and a trolley.
 

@@ -7,6 +7,7 @@ import ./guests { Guest, usual_wish }
 import ./helpers { Recipe, recipe_for }
 import ./night { Night }
 import ./order { Controls }
+import ./plan
 import ./world { Command }
 
 with test_tabs
@@ -1584,9 +1585,28 @@ test "wherever the keys leave a dish, there's a button for what letting go of it
         else => []
       }
 
+      // A pointer can reach the oven's mouth with a dish that the keys have to lower first.
+      is_too_high = stage == :baking and (twin.order.tray.at - plan.oven_place).length() >= 28
       expect tab.texts(css("#task button")) == expected
+        or (is_too_high and twin.order.tray.at.y > 55)
     }
   }
 
   expect stages.has(:baking) and stages.has(:filling) == (baking_frames == 8)
+}
+
+test "Put it down takes over from the chef, and a double click on it doesn't reach Pour" {
+  set_time_limit(120s)
+  tab = open_restaurant()
+  pour_until(tab, "42%")
+  tab.click("Into the oven")
+  wait(2s)
+  tab.click("Take it out")
+  hold_key(tab, "left", 3s)
+  tab.click("Watch the chef")
+  expect tab.attribute("Watch the chef", "aria-pressed") == "true"
+  double_click_at(tab, "Put it down", 15)
+  wait(3s)
+  expect tab.attribute("Watch the chef", "aria-pressed") == "false"
+  expect stage_title(tab) == "Fill" and readings(tab) == ["42%"]
 }

@@ -81,6 +81,12 @@ pub type Order {
   }
   // Only folding changes how light and even the batter in the bowl is.
   claim every pub method { old @stage == :folding or identical(@bowl, old @bowl) }
+  // Only a raw dish gets back to the counter once it has left, and Pour is then off.
+  claim every pub method {
+    if old @stage is not :folding | :filling and @stage is :folding | :filling {
+      not @keeps_pouring and every c in old @souffle.cells { c.hottest < 62_000 }
+    }
+  }
   // Nothing takes the dish out of the oven until it has come to rest there.
   claim every pub method {
     if old @stage == :baking and @stage != :baking {
@@ -158,6 +164,8 @@ pub fn Order.can_bake(self) -> Bool {
   (@stage == :filling and @souffle.rows() >= fewest_rows) or (@stage == :carrying and @is_at_oven())
 }
 
+pub fn Order.can_put_down(self) -> Bool { @stage == :carrying and @is_raw_over_counter() }
+
 pub fn Order.trolleys(self) -> List<Trolley> {
   if @has_trolleys { hazards.trolleys_at(@time()) } else { [] }
 }
@@ -215,6 +223,10 @@ pub fn Order.bake(edit self) {
 
 pub fn Order.take_out(edit self) {
   if @has_settled_in_oven() { @begin(:carrying) }
+}
+
+pub fn Order.put_down(edit self) {
+  if @can_put_down() { @return_to_counter() }
 }
 
 // ## Time passing
@@ -303,8 +315,8 @@ fn Order.let_go(edit self, pointer: Vec2) {
     @return_to_counter()
   } else if @is_at_oven() or (is_in_kitchen and plan.is_over_oven(pointer)) {
     @begin(:baking)
-  } else if @is_raw_over_counter() {
-    @return_to_counter()
+  } else {
+    @put_down()
   }
 }
 

@@ -179,6 +179,8 @@ view Buttons(edit world: World) {
       }
       :carrying => if @world.order.can_bake() {
         <button on.click={@world.command(:bake)}>"Into the oven"</button>
+      } else if @world.order.can_put_down() {
+        <button autofocus on.click={@world.command(:put_down)}>"Put it down"</button>
       }
       :tasting => if @world.order.spoken_verdict() is not none {
         <RetryButton

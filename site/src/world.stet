@@ -19,7 +19,7 @@ import ./souffle { stays_set }
 import ./tray { Jolt }
 
 // What the player can ask of an order from the panel.
-pub type Command = fold | fill | pour | tip_back | bake | heat(OvenSetting) | take_out
+pub type Command = fold | fill | pour | tip_back | bake | heat(OvenSetting) | take_out | put_down
 
 // What time is standing still for: Fresh batter's question, the open book, or the question whether
 // to leave this evening for one that was chosen there.
@@ -176,6 +176,12 @@ pub fn World.command(edit self, command: Command) {
     :bake => @order.bake()
     :heat(degrees) => @order.oven = degrees
     :take_out => @order.take_out()
+    :put_down => if @order.can_put_down() {
+      @order.put_down()
+
+      // A finger that was holding the dish would go on to pour.
+      @drop_pointer()
+    }
   }
 }
 

@@ -86,7 +86,16 @@ test "the dish stays put under a still pointer, on the counter and as the camera
   expect world.order.stage == :carrying and (world.order.tray.at - plan.oven_place).length() < 1
 }
 
-type Move = press(x: u8, y: u8) | release | fill | pour | tip_back | bake | take_out | watch
+type Move =
+  | press(x: u8, y: u8)
+  | release
+  | fill
+  | pour
+  | tip_back
+  | bake
+  | take_out
+  | put_down
+  | watch
 
 fn make(edit world: World, move: Move) {
   match move {
@@ -97,6 +106,7 @@ fn make(edit world: World, move: Move) {
     :tip_back => world.command(:tip_back)
     :bake => world.command(:bake)
     :take_out => world.command(:take_out)
+    :put_down => world.command(:put_down)
     :watch => world.toggle_chef()
   }
 }
@@ -1042,6 +1052,15 @@ test "letting go over the oven puts the dish in, even in the frame that the poin
   wander_and_let_go(edit world, [], vec2(122, 70), steps)
   wait(edit world, 1)
   expect world.order.stage == :baking
+}
+
+test "Put it down lets go for a pointer that's still holding the dish, which then pours nothing" {
+  var world = resting(:on_counter, true, 1.6, 255)
+  press_on(edit world, plan.dish_place + vec2(0, 10))
+  wait(edit world, 1)
+  expect world.order.stage == :carrying
+  world.command(:put_down)
+  expect_on_counter(edit world, 5)
 }
 
 // ## Taking over from the chef
