@@ -24,8 +24,8 @@ The buttons and the arrow keys can do each step too. *Show heat* colors the insi
 | Saturday | Five different pairs of the nine, drawn each time that it begins, and kept through a retry | yes | two |
 
 - **Crusts.** Three stars go to blond at 55% give or take 15, golden at 100% give or take 28, and dark at 155% give or take 25. Each further such step loses a star. The picture goes by the reading and not by the order, so a top is only drawn scorched once it's past dark.
-- **Heights.** The chef can earn all 45 stars on any evening. Each order asks for a little less height than he reaches when he's left alone, so Friday's heights aren't Wednesday's.
-- **Trolleys.** One rolls to and fro in each dining room, clear of the doors' swing and of the tables. A dish that's held high clears it. A lower one is knocked as by a door, but can still be lifted or drawn back. A bell and a sign come at least two seconds before, at a walk, unless you turn back just after passing one. The first rolls beyond Madame Odile's table, since one before it would be too near the oven for that warning.
+- **Heights.** The chef can earn all 45 stars on any evening that he cooks unbroken. Each order asks for a little less height than he reaches when he's left alone, so Friday's heights aren't Wednesday's.
+- **Trolleys.** One rolls to and fro in each dining room, clear of the doors' swing and of the tables. A dish that's held high clears it. A lower one is knocked as by a door, but can still be lifted or drawn back. A bell and a sign come at least two seconds before, at a walk toward the table. The first rolls beyond Madame Odile's table, since one before it would be too near the oven for that warning.
 - **Spare batter.** *Try again* and *Throw it away* each use a spare. *Fresh batter* is free until some of the batch has been poured. With no spares, poured batter must be served. Batter that's been tipped back still counts as poured here, or an evening could pour more than seven batches.
 - **The book.** *Evenings* and *Another evening* open it, and time stands still. An evening is entered whenever its fifth verdict is spoken, counting each guest's last dish, and a best never falls. Wednesday is always open, and a best of 30 or more opens the next evening.
 - **The chef's dishes.** A dish is his if he had charge at any time between its fresh bowl and its reaching the table. Its stars count in the tally, but not in the book. Left alone, he repeats the same evening.
@@ -50,6 +50,11 @@ The buttons and the arrow keys can do each step too. *Show heat* colors the insi
   - Pouring stops. Folds that were still to come are forgotten, and a pointer that's held on the picture has to press again.
   - Raw batter that has been warmed or knocked goes back too. It cools, its steam turns back to water, and it pours as it was folded, but the water that escaped stays gone.
 - *Fresh batter* asks first whenever there's batter in the dish, and from Thursday on, when batter has been tipped back. The answers are *Keep it* and *Throw it away*, and Escape means *Keep it*. Nothing cooks, cools or moves while it asks. Keeping it goes on from that same moment, with the chef still cooking if he was. With no spares it says so, and can only be kept. Otherwise it acts at once, and *Try again* never asks.
+
+## Its limits
+- The chef's 45 stars are only promised for an unbroken evening. If a bowl has waited for him, or he's handed a dish, he may miss some.
+- The two seconds' warning of a trolley is only for walking toward the table. Walking back can give much less.
+- A narrow, low window, such as 568 by 320, has no room for the picture. The smallest sizes that work are 320 by 420, 577 by 300 and 961 by 280, which each leave it about 110 pixels high.
 
 ## What's proved
 The proofs are about the game's rules, and not the page around them. That the buttons, the keys and the pointer call on the right rule, and that the page shows its answer, are only tested. The files named here are in site/src.
@@ -101,13 +106,13 @@ These are **only tested:**
 
 - That heat is neither made nor lost inside the dish, and that rough treatment or a quarter of an hour in the oven causes no panic.
 - The cooking: that it rises, browns, sinks faster in a draft, and falls after a jolt, and that steam spreads through a cave.
-- Folding, pouring, carrying, the doors and the guests' marks, and that the chef earns all 45 stars on each evening, with every order that Saturday can bring.
+- Folding, pouring, carrying, the doors and the guests' marks, and that the chef earns all 45 stars on each unbroken evening, with every order that Saturday can bring.
 - The trolleys: where they roll, that they knock a low dish without trapping it, that the up arrow clears them with no jolt, and the two seconds' warning.
 - That a double click or tap on a cooking button doesn't work the control that takes its place.
 - That a half-baked dish can go back in the oven and finish, and that the page takes 60 steps a second.
 - That bringing the pointer back stops a grabbed dish, at any speed and in any shape of window.
 - That letting go over the oven puts the dish in at any pace, and that the chef can finish what a player began.
-- The page's words and figures, and that they fit windows from 320 pixels wide.
+- The page's words and figures, and that they fit windows from 320 pixels wide, and the smallest sizes above.
 - The picture, of which the tests read some pixels on a software GPU. They look for the crust's dome and its colors, the spoonful and its hole, the sway, the crumbs, the arrows and a trolley.
 
 The tests check which sounds are chosen, at any frame rate, but not how it sounds. The picture spreads each row's rise sideways, to make a dome, and gives the whole top the color of the Crust gauge's reading, though the corner cells are browner.

@@ -721,6 +721,22 @@ test "all of the panel is in the window, at each stage and on each side of each 
   }
 }
 
+test "the smallest windows that README.md gives have room for the picture and the panel" {
+  set_time_limit(300s)
+  tab = open_restaurant()
+  tab.click("Watch the chef")
+  for words in ["Fold", "Fill", "A fierce oven", "Hurry", "of 9 stars"] {
+    wait_for_advice(tab, words)
+    for (width, height) in [(320, 420), (577, 300), (961, 280)] {
+      tab.resize(width, height)
+      outside = tab.bounding_boxes(css("footer *"))
+        .count(box => box.x + box.width > F64(width) or box.y + box.height > F64(height))
+      has_room = tab.bounding_box(css("canvas")).height >= 105
+      expect (words, width, outside, has_room) == (words, width, 0, true)
+    }
+  }
+}
+
 // ## The evenings
 
 // Cooks from a fresh bowl, and stops as the dish reaches the table.
