@@ -42,7 +42,7 @@ The buttons and the arrow keys can do each step too. *Show heat* colors the insi
 - Letting go of a raw dish with the pointer over its place on the counter puts it down, at any height and however far the dish trails. So does letting go while the dish itself is there, unless the pointer is over the oven. Only a raw dish can be put down, and *Pour* is then off.
 - *Put it down* is there while a raw dish is carried over that place. It does what letting go does, and takes over from the chef. A pointer that's held on the picture has to press again.
 - Until the dish has come to rest in the oven, which takes 1.5 seconds at most, neither *Take it out* nor a press takes it out. A press that's still on the dish by then picks it up.
-- For the dish's first three quarters of a second in the oven, the heat's slider ignores the pointer, so that a double click can't move it. The keys still do.
+- For the dish's first three quarters of a second in the oven, the heat's slider ignores the pointer, so that a double click can't change the heat. The keys work at once.
 - However you take over from the chef, his folding and pouring stop at once, and the control that you pressed still does its job. *Fold once* makes one fold, *Pour* switches his pouring off, and a pointer that's held on the picture stirs or pours as usual.
 - While any cell is unset, the dish counts as at least 1% soft.
 - *Back in the bowl* is there whenever *Pour* is. It empties the dish into the bowl and returns to folding, with no question, no spare and no limit.
@@ -78,7 +78,7 @@ These rules of the game are **proved** too.
 - **Tipping back never changes the order, the tally or the spares,** and asks no question (world.stet).
 - ***Fresh batter* takes no batter from the dish, no stars and no spare without a yes.** *Keep it* only closes the question. *Throw it away* keeps the guest, the order and the stars from earlier tables (world.stet). It's the browser that blocks the other controls while it asks.
 - **The dish can't be taken out of the oven until it's at rest there** (order.stet). That it comes to rest in time is only tested.
-- **Only a raw dish gets back to the counter,** and *Pour* is then off (order.stet). Raw means that no cell has reached 62 °C. That a raw dish does get back, by letting go or by *Put it down*, is only tested.
+- **Only a raw dish can be put back on the counter,** and *Pour* is then off (order.stet). Raw means that no cell has reached 62 °C. That letting go and *Put it down* do put it back is only tested.
 - **A pointer that's held still keeps hold of the same place in the room,** unless the view is following a dish that's on the move (hand.stet). Telling when that is, and that the dish then stays put, are only tested.
 - **You take over from the chef** by pressing on the picture, or by any control that folds, fills, pours, tips back, puts the dish down or works the oven (world.stet). An arrow key takes over too, but that isn't proved.
 - **Once you've taken over, in any way, no fold is made and no batter is poured** until you press *Fold once*, *Pour* or the picture, or hand back to him (order.stet, world.stet). *Pour* always switches to the opposite of what it showed. That *Fold once* makes just one fold, and that a spatula with no fold to make leaves the gauges alone, are only tested.

@@ -16,8 +16,6 @@ pub type Hold = empty | in_kitchen | followed(Dish)
 // `x` is the dish's middle, and `grip` is how far to the right of that it's held.
 pub data Dish { x: F32, grip: F32, is_resting: Bool }
 
-fn Hold.is_walking(self) -> Bool { self is :followed(dish) and not dish.is_resting }
-
 // `place` is in the world. `at` and `pressed_at` run from (0, 0) to (1, 1) across `view`, and
 // `stop` is how far across it the pointer brings a followed dish to rest.
 pub type Hand {
@@ -41,11 +39,15 @@ pub fn Hand.aim(self) -> Vec2 {
 
 pub fn Hand.follow(edit self, at: Vec2, view: Camera, hold: Hold) {
   // The view only takes the hand with it when it's following a dish that's on the move.
-  claim if at == old @at and not hold.is_walking() { identical(@place, old @place) }
+  claim if at == old @at and hold is not :followed(Dish { is_resting: false, .. }) {
+    identical(@place, old @place)
+  }
 
   // That's how a pointer that's held ahead carries the dish down the room.
   is_leading = if @is_dragged { @lead() != 0 } else { not @pressed_on_dish }
-  if hold.is_walking() and is_leading { @place += view.center - @view.center }
+  if hold is :followed(dish) and not dish.is_resting and is_leading {
+    @place += view.center - @view.center
+  }
 
   @view = view
   if at != @at { @drag_to(at, hold) }

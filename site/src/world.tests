@@ -61,11 +61,12 @@ fn wait(edit world: World, seconds: Int) {
   for _ in 0..seconds * 60 { world.step() }
 }
 
+fn seen_at(world: World, place: Vec2) -> Vec2 {
+  (place - world.camera.center) / world.camera.size() * vec2(1, -1) + 0.5
+}
+
 fn press_on(edit world: World, place: Vec2) {
-  world.press(Pointer {
-    id: 1,
-    at: (place - world.camera.center) / world.camera.size() * vec2(1, -1) + 0.5,
-  })
+  world.press(Pointer { id: 1, at: seen_at(world, place) })
 }
 
 test "the dish stays put under a still pointer, on the counter and as the camera leaves the oven" {
@@ -979,10 +980,6 @@ fn taken_out_raw() -> World {
   world.command(:take_out)
   wait(edit world, 2)
   world
-}
-
-fn seen_at(world: World, place: Vec2) -> Vec2 {
-  (place - world.camera.center) / world.camera.size() * vec2(1, -1) + 0.5
 }
 
 fn expect_on_counter(edit world: World, rows: Int) {
