@@ -5,64 +5,21 @@ import ./book { Book }
 import ./cues { Cue }
 import ./guests { Guest, usual_wish }
 import ./helpers { Recipe, recipe_for }
-import ./night { Night }
 import ./order { Controls }
+import ./page_tests/helpers/visits {
+  deliver, double_click_at, evening_sign, figures, fold, friday_open, heat_reading, hold_key,
+  let_chef_serve, open_restaurant, open_with_full_dish, pick_up_early, pour_a_row, pour_for,
+  pour_until, read_book, readings, second_reading, skip, stage_title, tally, thursday_open,
+  wait_for_advice,
+}
+import ./page_tests/helpers/shots {
+  Shot, look, is_white, is_yellow, is_red, is_brown, is_blue, is_golden, is_chestnut, is_black,
+  is_bright, is_chalk, is_crumb,
+}
 import ./plan
 import ./world { Command }
 
 with test_tabs
-
-// The software GPU is slow, so the page gets few frames, and only draws when a test looks.
-fn open_restaurant(saved: Str? = none, can_save: Bool = true) -> BrowserTab {
-  tab = open_blank_tab()
-  if saved is not none { tab.store(:local, "book", saved) }
-  tab.set_storage_full(not can_save)
-  tab.add_gpu()
-  tab.resize(640, 500)
-  tab.set_gpu_drawing(false)
-  tab.set_frame_rate(4)
-  tab.visit("/")
-  wait(500ms)
-  tab
-}
-
-// A drawn frame, in which the camera is centered on (x, y) and shows `height` of the world.
-data Shot { tab: BrowserTab, x: F64, y: F64, height: F64 }
-
-fn look(tab: BrowserTab, x: F64, y: F64, height: F64) -> Shot {
-  tab.set_gpu_drawing(true)
-  wait(500ms)
-  Shot { tab, x, y, height }
-}
-
-fn skip(tab: BrowserTab, time: Duration) {
-  tab.set_gpu_drawing(false)
-  wait(time)
-}
-
-fn Shot.pixel(self, x: F64, y: F64) -> (F64, F64) {
-  canvas = @tab.bounding_box(css("canvas"))
-  scale = canvas.height / @height
-  (canvas.width / 2 + (x - @x) * scale, canvas.height / 2 - (y - @y) * scale)
-}
-
-fn Shot.color(self, x: F64, y: F64) -> TestColor {
-  (across, down) = @pixel(x, y)
-  @tab.color_at(css("canvas"), across, down)
-}
-
-fn Shot.point_at(self, x: F64, y: F64) {
-  (across, down) = @pixel(x, y)
-  @tab.point_at(css("canvas"), across, down)
-}
-
-fn is_white(c: TestColor) -> Bool { min(c.r, min(c.g, c.b)) > 170 and c.r - c.b < 50 }
-fn is_yellow(c: TestColor) -> Bool { c.r > 190 and c.g > 140 and c.r - c.b > 50 }
-fn is_red(c: TestColor) -> Bool { c.r > 110 and c.r > 2 * c.g }
-fn is_brown(c: TestColor) -> Bool { 120 < c.r < 215 and 60 < c.g < 135 and c.b < 80 }
-fn is_blue(c: TestColor) -> Bool { c.b > c.r + 25 }
-
-fn readings(tab: BrowserTab) -> List<Text> { tab.texts(css(".gauge b")) }
 
 test "a browser without WebGPU is told so" {
   expect open_tab("/").is_visible("This page needs WebGPU.")
@@ -130,22 +87,6 @@ test "batter pours into the dish, and rises and browns in the oven" {
   expect tab.has_text(role(:status), "scorching")
 }
 
-fn wait_for_advice(tab: BrowserTab, words: Str) {
-  tab.set_gpu_drawing(false)
-  expect becomes_true(90s, () => tab.has_text(role(:status), words))
-}
-
-// Leaves the chef standing at the oven with a half-baked soufflé.
-fn pick_up_early(tab: BrowserTab) {
-  tab.click("Fill the dish")
-  tab.click("Pour")
-  wait(4s)
-  tab.click("Into the oven")
-  wait(7750ms)
-  tab.click("Take it out")
-  wait(2s)
-}
-
 // Lets the same time pass for the page, and for an order that the test has cooked alongside it.
 fn wait_with(edit twin: Order, seconds: Int) {
   wait(1s * seconds)
@@ -208,9 +149,7 @@ test "steam condenses out of the oven, but escaped water stays gone and set egg 
 test "the water on the page adds up to 100% all through a bake" {
   set_time_limit(120s)
   tab = open_restaurant()
-  tab.click("Fill the dish")
-  tab.click("Pour")
-  wait(4s)
+  pour_for(tab, 4s)
   tab.click("Into the oven")
   for _ in 0..20 {
     wait(1s)
@@ -223,26 +162,13 @@ test "the water on the page adds up to 100% all through a bake" {
 test "a soufflé that rises off the end of the scale still shows as high enough" {
   set_time_limit(300s)
   tab = open_restaurant()
-  for _ in 0..12 {
-    tab.click("Fold once")
-    wait(1s)
-  }
-
-  tab.click("Fill the dish")
-  tab.click("Pour")
-  wait(6s)
+  fold(tab, 12)
+  pour_for(tab, 6s)
   tab.click("Into the oven")
   tab.type("Oven heat", "140")
   expect tab.count(css(".gauge.good")) == 0
   expect becomes_true(60s, () => readings(tab)[0] == "71 mm")
   expect tab.count(css(".gauge.good"), showing: "Height") == 1
-}
-
-fn hold_key(tab: BrowserTab, key: Str, time: Duration) {
-  tab.key_down(key)
-  skip(tab, time)
-  tab.key_up(key)
-  wait(2s)
 }
 
 test "the arrow keys carry the dish each way" {
@@ -256,24 +182,6 @@ test "the arrow keys carry the dish each way" {
     expect tab.is_visible("Into the oven") == is_at_oven
   }
 }
-
-// Where a line across the picture has a color that passes a test.
-fn Shot.places_across(
-  self,
-  y: F64,
-  from: F64,
-  to: F64,
-  is_wanted: fn(TestColor) -> Bool,
-) -> List<F64> {
-  List
-    .filled_by(((to - from) * 2).to_int_clamped(0, 200), k => from + F64(k) / 2)
-    .filter(x => is_wanted(@color(x, y)))
-}
-
-fn is_bright(c: TestColor) -> Bool { min(c.r, c.g) > 200 }
-
-// This is brighter than the chef's coat, which is where arrows on the left would be.
-fn is_chalk(c: TestColor) -> Bool { c.r > 245 and c.g > 236 and 185 < c.b < 208 }
 
 test "the arrows beside a dish that's standing still point to the guest's table" {
   set_time_limit(120s)
@@ -348,24 +256,15 @@ test "the chef serves a guest, whose spoon digs in, and the next order comes" {
   wait_for_advice(tab, "9 of 9 stars")
   expect not is_yellow(look(tab, 422, 73, 72).color(430, 77.5))
   expect tab.texts(css("#review q")) == ["It towers!", "Perfectly golden.", "Just as I asked."]
-  expect tab.texts(css("#tally")) == ["★ 9 of 45"]
+  expect tally(tab) == "★ 9 of 45"
   expect tab.is_visible("The chef's dish: its stars don't go in the book.")
 
   tab.click("Next guest")
   expect tab.texts(css("#ticket > *"))
     == ["Table 2 · The Colonel", "Chocolate", "40 mm, golden, molten"]
-  expect tab.texts(css("#tally")) == ["★ 9 of 45"]
+  expect tally(tab) == "★ 9 of 45"
   skip(tab, 3s)
   expect look(tab, -10, 78, 68).color(0, 53).g < 70
-}
-
-fn is_golden(c: TestColor) -> Bool { 165 < c.r < 225 and 95 < c.g < 150 and c.b < 70 }
-fn is_chestnut(c: TestColor) -> Bool { 110 < c.r < 165 and 45 < c.g < 95 and c.b < 50 }
-fn is_black(c: TestColor) -> Bool { max(c.r, max(c.g, c.b)) < 70 }
-
-// The colors up a line, half a cell's width apart.
-fn Shot.column(self, x: F64, from: F64, to: F64) -> List<TestColor> {
-  List.filled_by(((to - from) * 2).to_int_clamped(0, 200), k => @color(x, from + F64(k) / 2))
 }
 
 test "a perfectly golden top is a dome of crust from shoulder to shoulder, and nowhere black" {
@@ -394,16 +293,14 @@ test "a perfectly golden top is a dome of crust from shoulder to shoulder, and n
 // reading.
 fn top_when_browned(tab: BrowserTab, crust: Int) -> TestColor {
   tab.set_gpu_drawing(false)
-  expect becomes_true(60s, () => (readings(tab)[1].strip_suffix("%")?.to_int() else 0) >= crust)
+  expect becomes_true(60s, () => second_reading(tab) >= crust)
   look(tab, 122, 66, 58).color(122, 62.5)
 }
 
 test "blond, golden, dark and scorched tops are told apart by their color" {
   set_time_limit(300s)
   tab = open_restaurant()
-  tab.click("Fill the dish")
-  tab.click("Pour")
-  wait(6s)
+  pour_for(tab, 6s)
   tab.click("Into the oven")
   expect is_yellow(top_when_browned(tab, 35))
   expect is_yellow(top_when_browned(tab, 55))
@@ -432,10 +329,6 @@ fn look_at_dish(tab: BrowserTab, edit twin: World) -> Shot {
 fn lean(dish: Shot) -> F64 {
   top = dish.places_across(22, -18, 18, c => is_yellow(c) and c.r > 215 and c.b < 150)
   top.sum() / F64(top.size)
-}
-
-fn is_crumb(c: TestColor) -> Bool {
-  c.r > 250 and (c.g - 216).abs() < 5 and (c.b - 138).abs() < 8
 }
 
 // This looks beside the soufflé and above it, since it's the same color inside.
@@ -497,8 +390,6 @@ test "dragging the dish hard into a door bursts its pockets, and the guest notic
   expect tab.texts(css("#review q"))[0] != "It towers!"
 }
 
-fn figures(tab: BrowserTab) -> List<Text> { tab.texts(css(".gauge b, #water")) }
-
 test "Fresh batter stops the bake to ask, unless the dish is empty" {
   set_time_limit(120s)
   tab = open_restaurant()
@@ -529,8 +420,7 @@ test "Fresh batter stops the bake to ask, unless the dish is empty" {
   expect tab.texts(css("#ticket small")) == ["Table 1 · Madame Odile"]
   expect readings(tab) == ["27%", "0%"]
 
-  tab.click("Fold once")
-  wait(1s)
+  fold(tab, 1)
   expect readings(tab) != ["27%", "0%"]
   tab.click("Fresh batter")
   expect tab.count(css("dialog")) == 0 and readings(tab) == ["27%", "0%"]
@@ -545,12 +435,12 @@ test "Escape keeps a verdict and its stars, and Try again doesn't ask" {
   wait(20s)  // The chef would have moved on by now.
   tab.press("escape")
   wait(500ms)
-  expect tab.count(css("dialog")) == 0 and tab.texts(css("#tally")) == ["★ 9 of 45"]
+  expect tab.count(css("dialog")) == 0 and tally(tab) == "★ 9 of 45"
   expect tab.texts(css("#review q")) == ["It towers!", "Perfectly golden.", "Just as I asked."]
   expect tab.attribute("Watch the chef", "aria-pressed") == "true"
 
   tab.click("Try again")
-  expect tab.count(css("dialog")) == 0 and tab.texts(css("#tally")) == ["★ 0 of 45"]
+  expect tab.count(css("dialog")) == 0 and tally(tab) == "★ 0 of 45"
 }
 
 test "an arrow key that's let go while Fresh batter asks doesn't stay down" {
@@ -602,9 +492,7 @@ test "turning up the oven takes over from the chef" {
 test "a second Enter leaves the dish on its way to the oven, and a later one takes it out" {
   set_time_limit(120s)
   tab = open_restaurant()
-  tab.click("Fill the dish")
-  tab.click("Pour")
-  wait(6s)
+  pour_for(tab, 6s)
   tab.press_in("Into the oven", "enter")
   wait(250ms)
   expect tab.is_focused("Take it out")
@@ -628,9 +516,7 @@ test "a reload begins a new evening" {
 test "a second finger on the screen neither pulls the dish nor drops it" {
   set_time_limit(120s)
   tab = open_restaurant()
-  tab.click("Fill the dish")
-  tab.click("Pour")
-  wait(8s)
+  pour_for(tab, 8s)
   kitchen = Shot { tab, x: 78, y: 76, height: 96 }
   (dish, oven, stray) = (kitchen.pixel(46, 56), kitchen.pixel(122, 56), kitchen.pixel(20, 100))
   tab.finger_down(css("canvas"), dish.0, dish.1)
@@ -655,8 +541,7 @@ test "a second finger on the screen neither pulls the dish nor drops it" {
 test "a press on the dish as the view pulls back from the bowl doesn't send it to the oven" {
   set_time_limit(120s)
   tab = open_restaurant()
-  tab.click("Fill the dish")
-  tab.click("Pour")
+  pour_until(tab, "78%")
   wait_for_advice(tab, "That's plenty")
   tab.click("Pour")
   Shot { tab, x: 24, y: 81, height: 80 }.point_at(46, 62)
@@ -671,8 +556,7 @@ test "a press on the dish as the view pulls back from the bowl doesn't send it t
 test "the batter is still there after the GPU is lost" {
   set_time_limit(120s)
   tab = open_restaurant()
-  tab.click("Fold once")
-  wait(1s)
+  fold(tab, 1)
   folded = readings(tab)
   tab.lose_gpu(missing_for: 1s)
   wait(5s)
@@ -684,9 +568,7 @@ test "the page fits a phone" {
   set_time_limit(120s)
   tab = open_restaurant()
   tab.resize(390, 780)
-  tab.click("Fill the dish")
-  tab.click("Pour")
-  wait(3s)
+  pour_for(tab, 3s)
   tab.click("Into the oven")
   expect not tab.overflows_horizontally(css("header"))
     and not tab.overflows_horizontally(css("footer"))
@@ -698,9 +580,7 @@ test "the whole line about water shows on a narrow phone" {
   set_time_limit(120s)
   tab = open_restaurant()
   tab.resize(320, 568)
-  tab.click("Fill the dish")
-  tab.click("Pour")
-  wait(3s)
+  pour_for(tab, 3s)
   tab.click("Into the oven")
   water = tab.bounding_box(css("#water"))
   expect water.y + water.height <= 568
@@ -739,26 +619,6 @@ test "the smallest windows that README.md gives have room for the picture and th
 
 // ## The evenings
 
-// Cooks from a fresh bowl, and stops as the dish reaches the table.
-fn deliver(tab: BrowserTab, recipe: Recipe) {
-  for _ in 0..recipe.folds {
-    tab.click("Fold once")
-    wait(1s)
-  }
-
-  tab.click("Fill the dish")
-  tab.click("Pour")
-  wait(1s * recipe.pour)
-  tab.click("Into the oven")
-  tab.type("Oven heat", "{recipe.oven}")
-  wait(1s * recipe.bake)
-  tab.click("Take it out")
-  wait(1s * recipe.pause)
-  tab.key_down("right")
-  wait_for_advice(tab, "The spoon")
-  tab.key_up("right")
-}
-
 fn serve(tab: BrowserTab, guest: Guest, stars: Int) {
   deliver(tab, recipe_for(guest, stars) else panic("no recipe"))
   wait(6s)
@@ -774,20 +634,6 @@ fn earn(tab: BrowserTab, each_guest: [Int]) {
     if index < 4 { tab.click("Next guest") }
   }
 }
-
-// Each evening's best, or else that it's shut.
-fn read_book(tab: BrowserTab) -> List<Text> {
-  tab.click("Evenings")
-  bests = tab.texts(css("#book .stars"))
-  read: List<Text> = List.filled_by(4, k => {
-    if tab.is_disabled("Begin {Night.all[k].label}") { "shut" } else { copy bests[k] }
-  })
-
-  tab.click("Close")
-  read
-}
-
-fn tally(tab: BrowserTab) -> Text { tab.texts(css("#tally"))[0] }
 
 test "a Wednesday of 30 opens Thursday, and a worse retry doesn't take that away" {
   set_time_limit(600s)
@@ -907,28 +753,10 @@ test "a saved book that's garbage is reported, and Wednesday begins with an empt
   expect read_book(tab) == ["—", "shut", "shut", "shut"]
 }
 
-const thursday_open = `{"bests":[30,null,null,null]}`
-
-fn evening_sign(tab: BrowserTab) -> Text { tab.texts(css("#evening"))[0] }
-
-fn pour_a_row(tab: BrowserTab) {
-  tab.click("Fill the dish")
-  tab.click("Pour")
-  expect becomes_true(2s, () => readings(tab) != ["0%"])
-  tab.click("Pour")
-}
-
-fn let_chef_serve(tab: BrowserTab) {
-  tab.click("Watch the chef")
-  wait_for_advice(tab, "of 9 stars")
-  tab.click("Watch the chef")
-}
-
 test "Thursday has two spares, and after those, poured batter has to be served" {
   set_time_limit(300s)
   tab = open_restaurant(saved: thursday_open)
-  tab.click("Fold once")
-  wait(1s)
+  fold(tab, 1)
   tab.click("Fresh batter")
   expect evening_sign(tab) == "Thursday · 2 spare batches" and readings(tab) == ["27%", "0%"]
 
@@ -953,14 +781,11 @@ test "Thursday has two spares, and after those, poured batter has to be served" 
   expect tab.is_disabled("Try again no spares left")
 
   tab.click("Next guest")
-  tab.click("Fold once")
-  wait(1s)
+  fold(tab, 1)
   expect readings(tab) != ["27%", "0%"]
   tab.click("Fresh batter")
   expect tab.count(css("dialog")) == 0 and readings(tab) == ["27%", "0%"]
-  tab.click("Fill the dish")
-  tab.click("Pour")
-  wait(6s)
+  pour_for(tab, 6s)
   expect readings(tab) == ["100%"]
 }
 
@@ -972,9 +797,7 @@ test "the book stops a bake, and choosing an evening asks before it throws the b
   tab.click("Throw it away uses a spare")
   let_chef_serve(tab)
   tab.click("Next guest")
-  tab.click("Fill the dish")
-  tab.click("Pour")
-  wait(6s)
+  pour_for(tab, 6s)
   tab.click("Into the oven")
   wait(10s)
 
@@ -999,8 +822,6 @@ test "the book stops a bake, and choosing an evening asks before it throws the b
   expect evening_sign(tab) == "Thursday · 2 spare batches"
   expect read_book(tab) == ["30 of 45", "—", "shut", "shut"]
 }
-
-const friday_open = `{"bests":[30,30,null,null]}`
 
 // Leaves the chef at the oven on a phone, with the Colonel's soufflé, and a twin at the same place.
 fn set_off_on_friday(tab: BrowserTab) -> World {
@@ -1085,14 +906,12 @@ test "the up arrow, held from the warning on, passes a trolley with no jolt" {
 test "while a dark order bakes at 150%, the Crust gauge is green and no hint speaks of scorching" {
   set_time_limit(300s)
   tab = open_restaurant(saved: thursday_open)
-  tab.click("Fill the dish")
-  tab.click("Pour")
-  wait(6s)
+  pour_for(tab, 6s)
   tab.click("Into the oven")
   var crust = 0, readings_near_150 = 0
   while crust < 190 {
     wait(500ms)
-    crust = readings(tab)[1].strip_suffix("%")?.to_int() else panic("no reading")
+    crust = second_reading(tab)
     expect (tab.count(css(".gauge.good"), showing: "Crust") == 1) == (130 <= crust <= 180)
     expect tab.has_text(role(:status), "scorch") == (crust > 187)
     if 145 <= crust <= 155 { readings_near_150 += 1 }
@@ -1122,23 +941,6 @@ test "Saturday's orders are drawn again by a reload, and by choosing it" {
 }
 
 // ## Back in the bowl
-
-fn fold(tab: BrowserTab, times: Int) {
-  for _ in 0..times {
-    tab.click("Fold once")
-    wait(1s)
-  }
-}
-
-// Leaves Pour switched on.
-fn pour_until(tab: BrowserTab, poured: Str) {
-  tab.click("Fill the dish")
-  expect readings(tab) == ["0%"]
-  tab.click("Pour")
-  expect becomes_true(6s, () => readings(tab) == [poured])
-}
-
-fn stage_title(tab: BrowserTab) -> Text { tab.texts(css("#task strong"))[0] }
 
 test "a full dish that's tipped back after two folds can be folded six more times, and rises" {
   set_time_limit(300s)
@@ -1287,45 +1089,6 @@ test "the three buttons for filling show whole on a narrow phone, and the keyboa
 
 // ## The controls
 
-// Leaves eight folds' batter in a full dish, in a window of this size.
-fn open_with_full_dish(width: Int, height: Int) -> BrowserTab {
-  tab = open_restaurant()
-  fold(tab, 8)
-  pour_until(tab, "100%")
-  tab.resize(width, height)
-  wait(2s)
-  tab
-}
-
-// A mouse or a finger that's held down, at a pixel of the picture.
-data Press { tab: BrowserTab, is_finger: Bool, x: F64, y: F64 }
-
-fn Shot.press(self, x: F64, y: F64, is_finger: Bool = false) -> Press {
-  (across, down) = @pixel(x, y)
-  if is_finger {
-    @tab.finger_down(css("canvas"), across, down)
-  } else {
-    @point_at(x, y)
-    @tab.pointer_down()
-  }
-
-  Press { tab: @tab, is_finger, x: across, y: down }
-}
-
-// Moves evenly to the right, and lets no time pass once it's there.
-fn Press.slide(edit self, pixels: F64, time: Duration) {
-  moves = time.ms() / 50
-  for _ in 0..moves {
-    wait(50ms)
-    @x += pixels / F64(moves)
-    if @is_finger {
-      @tab.finger_move(css("canvas"), @x, @y)
-    } else {
-      @tab.point_at(css("canvas"), @x, @y)
-    }
-  }
-}
-
 test "the dish stops by the oven when a mouse or a finger that grabbed it comes straight back" {
   set_time_limit(300s)
   (width, height, pixels) = each((1280, 720, 300.0), (390, 780, 120.0))
@@ -1349,16 +1112,6 @@ test "the dish stops by the oven when a mouse or a finger that grabbed it comes 
   expect flues[0] == flues[1] and flues[0] <= -7
 }
 
-// The second gauge is Evenness at the bowl, and Crust from the oven on.
-fn second_reading(tab: BrowserTab) -> Int {
-  readings(tab)[1].strip_suffix("%")?.to_int() else panic("no reading")
-}
-
-fn double_click_at(tab: BrowserTab, label: Str, x: F64) {
-  tab.point_at(label, x, 15)
-  tab.double_click(label)
-}
-
 test "a double click on Into the oven bakes at 185 °C, wherever it lands" {
   set_time_limit(300s)
   tab = open_with_full_dish(each(390, 1000, 1280, 1920), 720)
@@ -1369,8 +1122,6 @@ test "a double click on Into the oven bakes at 185 °C, wherever it lands" {
   wait(29s)
   expect 95 <= second_reading(tab) <= 103
 }
-
-fn heat_reading(tab: BrowserTab) -> Int { tab.value("Oven heat").to_int() else panic("no heat") }
 
 test "a click on the slider, a second after the dish goes in, sets the heat" {
   set_time_limit(120s)
