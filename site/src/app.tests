@@ -1,7 +1,5 @@
-import json
 import shading { vec2 }
 import test_tabs { BrowserTab, TestColor, becomes_true, css, open_blank_tab, open_tab, role, wait }
-import ./book { Book }
 import ./cues { Cue }
 import ./guests { Guest, usual_wish }
 import ./helpers { Recipe, recipe_for }
@@ -16,8 +14,9 @@ import ./page_tests/helpers/shots {
   Shot, look, is_white, is_yellow, is_red, is_brown, is_blue, is_golden, is_chestnut, is_black,
   is_bright, is_chalk, is_crumb,
 }
+import ./page_tests/helpers/twins { Twin, open_twin }
 import ./plan
-import ./world { Command }
+import ./world { press_on }
 
 with test_tabs
 
@@ -87,62 +86,26 @@ test "batter pours into the dish, and rises and browns in the oven" {
   expect tab.has_text(role(:status), "scorching")
 }
 
-// Lets the same time pass for the page, and for an order that the test has cooked alongside it.
-fn wait_with(edit twin: Order, seconds: Int) {
-  wait(1s * seconds)
-  for _ in 0..seconds * 60 { _ = twin.step(Controls {}) }
-}
-
-data Percentages { steam: F64, escaped: F64, set: Int }
-
-// Checks the page's figures against the twin's cells, and returns them. The batch has 336 cells
-// with 10,000 of water each, so one percent is 33,600.
-fn read_figures(tab: BrowserTab, twin: Order) -> Percentages {
-  cells = twin.souffle.cells
-  steam = F64(cells.sum(c => c.steam)) / 33_600
-  escaped = F64(cells.sum(c => c.escaped)) / 33_600
-  (wet, gone) = (((100 - steam - escaped) * 10).round(), (escaped * 10).round())
-  shown = [wet, 1000 - wet - gone, gone].map(tenths => (tenths / 10).to_fixed(1))
-  expect tab.texts(css("#water"))[0].cut_text(" · ").1
-    == "Water {shown[0]}% liquid, {shown[1]}% steam, {shown[2]}% escaped"
-
-  most = if cells.all(c => c.is_set) { 100 } else { 99 }
-  set = min((cells.count(c => c.is_set) * 100).ceil_div(cells.size), most)
-  expect readings(tab)[2] == "{set}%"
-  Percentages { steam, escaped, set }
-}
-
 test "steam condenses out of the oven, but escaped water stays gone and set egg stays set" {
   set_time_limit(300s)
-  tab = open_restaurant()
-  var twin = Order(:odile, usual_wish(:odile), 185, 1)
-  for _ in 0..15 { _ = twin.step(Controls {}) }  // The page has had one frame.
-  tab.click("Fill the dish")
-  twin.start_filling()
-  tab.click("Pour")
-  twin.toggle_pouring()
-  wait_with(edit twin, 4)
-
-  tab.click("Into the oven")
-  twin.bake()
-  wait_with(edit twin, 18)
-  hot = read_figures(tab, twin)
+  var twin = open_twin()
+  twin.pour_and_bake(4s)
+  twin.play(18s)
+  hot = twin.read_figures()
   expect hot.steam > hot.escaped + 0.5 and hot.escaped > 0.5
-  expect twin.souffle.in_bowl > 0  // What's left in the bowl has to count as liquid.
+  expect twin.world.order.souffle.in_bowl > 0  // What's left in the bowl has to count as liquid.
 
-  tab.click("Take it out")
-  twin.take_out()
-  wait_with(edit twin, 40)
-  cooled = read_figures(tab, twin)
+  twin.click("Take it out", :take_out)
+  twin.play(40s)
+  cooled = twin.read_figures()
   expect cooled.steam < hot.steam / 2 and cooled.escaped >= hot.escaped
   expect 0 < hot.set <= cooled.set < 100
 
-  tab.click("Into the oven")
-  twin.bake()
-  wait_with(edit twin, 1)
-  expect read_figures(tab, twin).set == cooled.set
-  wait_with(edit twin, 35)
-  dried = read_figures(tab, twin)
+  twin.click("Into the oven", :bake)
+  twin.play(1s)
+  expect twin.read_figures().set == cooled.set
+  twin.play(35s)
+  dried = twin.read_figures()
   expect dried.escaped > dried.steam + 5 and dried.set == 100
 }
 
@@ -310,21 +273,6 @@ test "blond, golden, dark and scorched tops are told apart by their color" {
   expect is_black(top_when_browned(tab, 240))
 }
 
-// Lets frames pass for the page, and for a world that the test plays alongside it to know where the
-// dish and the camera are.
-fn play_frames(edit twin: World, frames: Int) {
-  wait(250ms * frames)
-  for _ in 0..15 * frames { twin.step() }
-}
-
-// Draws one more frame, whose places are measured from under the middle of the dish.
-fn look_at_dish(tab: BrowserTab, edit twin: World) -> Shot {
-  tab.set_gpu_drawing(true)
-  play_frames(edit twin, 1)
-  center = twin.camera.center - twin.order.tray.at
-  Shot { tab, x: F64(center.x), y: F64(center.y), height: F64(twin.camera.size().y) }
-}
-
 // How far to the right of the dish's middle the top of the soufflé is drawn.
 fn lean(dish: Shot) -> F64 {
   top = dish.places_across(22, -18, 18, c => is_yellow(c) and c.r > 215 and c.b < 150)
@@ -344,33 +292,28 @@ fn crumbs_around(dish: Shot) -> Int {
 
 test "the soufflé leans back as it sets off, and throws crumbs when the door knocks it" {
   set_time_limit(600s)
-  tab = open_restaurant()
-  tab.resize(800, 640)
-  canvas = tab.bounding_box(css("canvas"))
-  var twin = World()
-  twin.camera.aspect = F32(canvas.width / canvas.height)
-  for _ in 0..30 { twin.step() }  // The page has had half a second.
-  tab.click("Watch the chef")
-  twin.toggle_chef()
-  play_frames(edit twin, 4 * 30)
-  tab.click("Take it out")
-  twin.command(:take_out)
-  play_frames(edit twin, 10)  // From here, a run meets the door as it shuts.
-  at_rest = lean(look_at_dish(tab, edit twin))
+  var twin = open_twin()
+  tab = copy twin.tab
+  twin.resize(800, 640)
+  twin.watch_the_chef()
+  twin.play(30s)
+  twin.click("Take it out", :take_out)
+  twin.play(2500ms)  // From here, a run meets the door as it shuts.
+  at_rest = lean(twin.look_at_dish())
 
-  tab.key_down("right")
-  twin.steer(Arrows { right: 1 })
-  walking = look_at_dish(tab, edit twin)
+  twin.key_down("right", Arrows { right: 1 })
+  walking = twin.look_at_dish()
   expect at_rest.abs() < 1 and lean(walking) < at_rest - 1.5
   expect crumbs_around(walking) == 0
 
+  canvas = tab.bounding_box(css("canvas"))
   tab.point_at(css("canvas"), canvas.width * 0.9, canvas.height * 0.55)
   tab.pointer_down()
-  twin.press(Pointer { id: 1, at: vec2(0.9, 0.55) })
+  twin.world.press(Pointer { id: 1, at: vec2(0.9, 0.55) })
   tab.set_gpu_drawing(false)
-  while twin.order.tray.stagger <= 0 and twin.order.stage == :carrying { play_frames(edit twin, 1) }
+  twin.play_until(now => now.order.tray.stagger > 0 or now.order.stage != :carrying)
   expect tab.has_text(role(:status), "Ouch!")
-  expect crumbs_around(look_at_dish(tab, edit twin)) >= 8
+  expect crumbs_around(twin.look_at_dish()) >= 8
 }
 
 test "dragging the dish hard into a door bursts its pockets, and the guest notices" {
@@ -392,17 +335,10 @@ test "dragging the dish hard into a door bursts its pockets, and the guest notic
 
 test "Fresh batter stops the bake to ask, unless the dish is empty" {
   set_time_limit(120s)
-  tab = open_restaurant()
-  var twin = Order(:odile, usual_wish(:odile), 185, 1)
-  for _ in 0..30 { _ = twin.step(Controls {}) }  // The page has had half a second.
-  tab.click("Fill the dish")
-  twin.start_filling()
-  tab.click("Pour")
-  twin.toggle_pouring()
-  wait_with(edit twin, 4)
-  tab.click("Into the oven")
-  twin.bake()
-  wait_with(edit twin, 10)
+  var twin = open_twin()
+  tab = copy twin.tab
+  twin.pour_and_bake(4s)
+  twin.play(10s)
 
   before = figures(tab)
   tab.click("Fresh batter")
@@ -411,8 +347,8 @@ test "Fresh batter stops the bake to ask, unless the dish is empty" {
   wait(1m)
   tab.click("Keep it")
   expect figures(tab) == before
-  wait_with(edit twin, 3)
-  _ = read_figures(tab, twin)
+  twin.play(3s)
+  _ = twin.read_figures()
   expect figures(tab) != before
 
   tab.click("Fresh batter")
@@ -823,59 +759,51 @@ test "the book stops a bake, and choosing an evening asks before it throws the b
   expect read_book(tab) == ["30 of 45", "—", "shut", "shut"]
 }
 
-// Leaves the chef at the oven on a phone, with the Colonel's soufflé, and a twin at the same place.
-fn set_off_on_friday(tab: BrowserTab) -> World {
-  tab.resize(390, 780)
-  canvas = tab.bounding_box(css("canvas"))
-  var twin = World(book: json.decode<Book>(friday_open))
-  twin.camera.aspect = F32(canvas.width / canvas.height)
-  for _ in 0..30 { twin.step() }  // The page has had half a second.
-  tab.click("Watch the chef")
-  twin.toggle_chef()
-  while not (twin.order.guest == :colonel and twin.order.stage == :carrying) {
-    play_frames(edit twin, 1)
-  }
-
-  tab.key_down("right")
-  twin.steer(Arrows { right: 1 })
-  while not tab.is_visible("Trolley! Lift the dish") { play_frames(edit twin, 1) }
+// On a phone, walks the Colonel's soufflé from the oven until the first trolley's sign comes up.
+fn set_off_on_friday() -> Twin {
+  var twin = open_twin(saved: friday_open)
+  twin.resize(390, 780)
+  twin.watch_the_chef()
+  twin.play_until(now => now.order.guest == :colonel and now.order.stage == :carrying)
+  twin.key_down("right", Arrows { right: 1 })
+  while not twin.tab.is_visible("Trolley! Lift the dish") { twin.play(250ms) }
   twin
 }
 
 test "on a phone, a sign comes two seconds before a trolley's knock, and the dish can be lifted over" {
   set_time_limit(600s)
-  tab = open_restaurant(saved: friday_open)
-  var twin = set_off_on_friday(tab)
+  var twin = set_off_on_friday()
+  tab = copy twin.tab
   sign = tab.bounding_box(css("#trolley"))
   expect sign.x >= 0
     and sign.x + sign.width <= 390
     and sign.overlaps(tab.bounding_box(css("canvas")))
-  expect twin.take_cues().last() == some(Cue.trolley_bell)
+  expect twin.world.take_cues().last() == some(Cue.trolley_bell)
 
   var frames = 0, burst = 0
   while not tab.has_text(role(:status), "Ouch! Lift the dish over the trolley.") {
     expect tab.is_visible("Trolley! Lift the dish")
-    burst = twin.order.souffle.cells.count(c => c.is_burst)
-    play_frames(edit twin, 1)
+    burst = twin.world.order.souffle.cells.count(c => c.is_burst)
+    twin.play(250ms)
     frames += 1
   }
 
-  expect frames > 8 and twin.order.trolleys()[0].speed < 0
-  expect twin.order.souffle.cells.count(c => c.is_burst) > burst + 10
+  expect frames > 8 and twin.world.order.trolleys()[0].speed < 0
+  expect twin.world.order.souffle.cells.count(c => c.is_burst) > burst + 10
 
   // On a phone the crumbs are three pixels wide, and the draft tints them, so the twin says where
   // to look.
-  dish = look_at_dish(tab, edit twin)
-  crumbs = twin.puffs.shapes()
+  dish = twin.look_at_dish()
+  crumbs = twin.world.puffs.shapes()
     .filter(puff => puff.finish == :bright)
-    .map(crumb => crumb.center - twin.order.tray.at)
+    .map(crumb => crumb.center - twin.world.order.tray.at)
   expect crumbs
       .map(at => dish.color(F64(at.x), F64(at.y)))
       .count(c => c.r > 235 and 200 < c.g < 225 and 125 < c.b < 165)
     >= 8
 
   // These are the cake's cherry and the bottle.
-  trolley = vec2(twin.order.trolleys()[0].x, 0) - twin.order.tray.at
+  trolley = vec2(twin.world.order.trolleys()[0].x, 0) - twin.world.order.tray.at
   expect is_red(dish.color(F64(trolley.x), F64(trolley.y) + 62))
   bottle = dish.color(F64(trolley.x) - 13.5, F64(trolley.y) + 53)
   expect bottle.g > bottle.r + 20
@@ -887,20 +815,19 @@ test "on a phone, a sign comes two seconds before a trolley's knock, and the dis
 
 test "the up arrow, held from the warning on, passes a trolley with no jolt" {
   set_time_limit(600s)
-  tab = open_restaurant(saved: friday_open)
-  var twin = set_off_on_friday(tab)
-  _ = twin.take_cues()
-  tab.key_down("up")
-  twin.steer(Arrows { right: 1, up: 1 })
-  play_frames(edit twin, 4)
+  var twin = set_off_on_friday()
+  tab = copy twin.tab
+  _ = twin.world.take_cues()
+  twin.key_down("up", Arrows { right: 1, up: 1 })
+  twin.play(1s)
   expect tab.is_visible("Trolley! Keep it high")
-  while twin.order.stage == :carrying {
+  while twin.world.order.stage == :carrying {
     expect tab.has_text(role(:status), "Hurry") and not tab.has_text(role(:status), "Ouch!")
-    play_frames(edit twin, 1)
+    twin.play(250ms)
   }
 
   expect tab.has_text(role(:status), "The spoon")
-  expect not twin.take_cues().any(cue => cue is :thud(_))
+  expect not twin.world.take_cues().any(cue => cue is :thud(_))
 }
 
 test "while a dark order bakes at 150%, the Crust gauge is green and no hint speaks of scorching" {
@@ -1040,18 +967,16 @@ test "tipping back asks nothing and keeps the order, the tally and the spares, e
 
 test "tipping back takes over from the chef, and leaves the gauges as he left them" {
   set_time_limit(120s)
-  tab = open_restaurant()
-  var twin = World()
-  for _ in 0..30 { twin.step() }  // The page has had half a second.
-  tab.click("Watch the chef")
-  twin.toggle_chef()
-  while twin.order.souffle.rows() < 4 { play_frames(edit twin, 1) }
+  var twin = open_twin()
+  tab = copy twin.tab
+  twin.watch_the_chef()
+  twin.play_until(now => now.order.souffle.rows() >= 4)
   expect tab.attribute("Pour", "aria-pressed") == "true"
 
   tab.click("Back in the bowl")
   wait(5s)
   expect tab.attribute("Watch the chef", "aria-pressed") == "false" and stage_title(tab) == "Fold"
-  left = [twin.order.bowl.air / 4, twin.order.bowl.evenness() * 100]
+  left = [twin.world.order.bowl.air / 4, twin.world.order.bowl.evenness() * 100]
   expect readings(tab) == left.map(percent => "{percent.to_int_clamped()}%")
 }
 
@@ -1303,9 +1228,7 @@ test "the keyboard alone can put a raw dish back, top it up and serve it" {
 
 // The stage that a world would come to, if its dish were pressed in the middle and let go.
 fn stage_on_letting_go(take world: World) -> order.Stage {
-  middle = world.order.tray.at + vec2(0, 5)
-  at = (middle - world.camera.center) / world.camera.size() * vec2(1, -1) + 0.5
-  world.press(Pointer { id: 1, at })
+  press_on(edit world, world.order.tray.at + vec2(0, 5))
   world.step()
   world.release(1)
   world.step()
@@ -1314,20 +1237,12 @@ fn stage_on_letting_go(take world: World) -> order.Stage {
 
 test "wherever the keys leave a dish, there's a button for what letting go of it there would do" {
   set_time_limit(300s)
-  baking_frames = each(8, 40)
-  tab = open_restaurant()
-  var twin = World()
-  for _ in 0..30 { twin.step() }  // The page has had half a second.
-  for (label, command, frames) in [
-    ("Fill the dish", Command.fill, 0),
-    ("Pour", Command.pour, 12),
-    ("Into the oven", Command.bake, baking_frames),
-    ("Take it out", Command.take_out, 0),
-  ] {
-    tab.click(label)
-    twin.command(command)
-    play_frames(edit twin, frames)
-  }
+  baking = each(2s, 10s)
+  var twin = open_twin()
+  tab = copy twin.tab
+  twin.pour_and_bake(3s)
+  twin.play(baking)
+  twin.click("Take it out", :take_out)
 
   // The dish goes to the counter and back a little at a time: level, high up and low down.
   left = ("left", Arrows { right: -1 })
@@ -1337,14 +1252,13 @@ test "wherever the keys leave a dish, there's a button for what letting go of it
   var stages = Set<order.Stage>()
   for (key, arrows) in [left, up, right, left, down, down, right] {
     for _ in 0..4 {
-      tab.key_down(key)
-      twin.steer(arrows)
-      play_frames(edit twin, 1)
+      twin.key_down(key, arrows)
+      twin.play(250ms)
       tab.key_up(key)
-      twin.steer(Arrows {})
-      play_frames(edit twin, 3)
+      twin.world.steer(Arrows {})
+      twin.play(750ms)
 
-      stage = stage_on_letting_go(twin)
+      stage = stage_on_letting_go(twin.world)
       _ = stages.add(stage)
       expected: List<Text> = match stage {
         :filling => ["Put it down"]
@@ -1353,13 +1267,13 @@ test "wherever the keys leave a dish, there's a button for what letting go of it
       }
 
       // A pointer can reach the oven's mouth with a dish that the keys have to lower first.
-      is_too_high = stage == :baking and (twin.order.tray.at - plan.oven_place).length() >= 28
+      is_too_high = stage == :baking and (twin.world.order.tray.at - plan.oven_place).length() >= 28
       expect tab.texts(css("#task button")) == expected
-        or (is_too_high and twin.order.tray.at.y > 55)
+        or (is_too_high and twin.world.order.tray.at.y > 55)
     }
   }
 
-  expect stages.has(:baking) and stages.has(:filling) == (baking_frames == 8)
+  expect stages.has(:baking) and stages.has(:filling) == (baking == 2s)
 }
 
 test "Put it down takes over from the chef, and a double click on it doesn't reach Pour" {

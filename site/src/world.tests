@@ -65,7 +65,7 @@ fn seen_at(world: World, place: Vec2) -> Vec2 {
   (place - world.camera.center) / world.camera.size() * vec2(1, -1) + 0.5
 }
 
-fn press_on(edit world: World, place: Vec2) {
+pub fn press_on(edit world: World, place: Vec2) {
   world.press(Pointer { id: 1, at: seen_at(world, place) })
 }
 
