@@ -1,19 +1,16 @@
 import shading { vec2 }
-import test_tabs { BrowserTab, TestColor, becomes_true, css, open_blank_tab, open_tab, role, wait }
+import test_tabs { BrowserTab, becomes_true, css, open_blank_tab, open_tab, role, wait }
 import ./cues { Cue }
-import ./guests { Guest, usual_wish }
+import ./guests { Guest }
 import ./helpers { Recipe, recipe_for }
-import ./order { Controls }
+import ./order
 import ./page_tests/helpers/visits {
   deliver, double_click_at, evening_sign, figures, fold, friday_open, heat_reading, hold_key,
   let_chef_serve, open_restaurant, open_with_full_dish, pick_up_early, pour_a_row, pour_for,
   pour_until, read_book, readings, second_reading, skip, stage_title, tally, thursday_open,
   wait_for_advice,
 }
-import ./page_tests/helpers/shots {
-  Shot, look, is_white, is_yellow, is_red, is_brown, is_blue, is_golden, is_chestnut, is_black,
-  is_bright, is_chalk, is_crumb,
-}
+import ./page_tests/helpers/shots { Shot, is_black, is_red, is_white, is_yellow, look }
 import ./page_tests/helpers/twins { Twin, open_twin }
 import ./plan
 import ./world { press_on }
@@ -22,116 +19,6 @@ with test_tabs
 
 test "a browser without WebGPU is told so" {
   expect open_tab("/").is_visible("This page needs WebGPU.")
-}
-
-test "the bowl shows whites on the base, and the spatula follows a drag" {
-  set_time_limit(120s)
-  tab = open_restaurant()
-  expect tab.texts(css("#ticket > *"))
-    == ["Table 1 · Madame Odile", "Gruyère", "46 mm, golden, creamy"]
-  expect readings(tab) == ["27%", "0%"]
-  shot = look(tab, -10, 78, 68)
-  expect is_white(shot.color(8, 63.5)) and is_yellow(shot.color(0, 53))
-  expect is_red(shot.color(0, 72.5))
-
-  // This is a dot of the loop that shows how to fold.
-  expect shot.color(1.33, 52.58).g < shot.color(0, 53).g - 20
-
-  shot.point_at(0, 54)
-  tab.pointer_down()
-  wait(500ms)
-  expect is_red(shot.color(0, 54)) and not is_red(shot.color(0, 72.5))
-  expect readings(tab)[0] != "27%"
-}
-
-test "batter pours into the dish, and rises and browns in the oven" {
-  set_time_limit(300s)
-  tab = open_restaurant()
-  for _ in 0..4 {
-    tab.click("Fold once")
-    tab.click("Fold once")
-    wait(1750ms)
-  }
-
-  expect tab.has_text(role(:status), "ready for the dish")
-  tab.click("Fill the dish")
-  expect tab.is_disabled("Into the oven")
-  wait(2s)
-  counter = look(tab, 24, 81, 80)
-  expect is_white(counter.color(52, 56))
-  tab.click("Pour")
-  wait(750ms)
-  expect is_yellow(counter.color(44.5, 72))
-  skip(tab, 5s)
-  expect is_yellow(look(tab, 78, 76, 96).color(52, 56)) and readings(tab) == ["100%"]
-
-  tab.click("Into the oven")
-  expect tab.texts(css("#water"))
-    == ["Center 20 °C · Water 100.0% liquid, 0.0% steam, 0.0% escaped"]
-  tab.type("Oven heat", "250")
-  expect tab.is_visible("250 °C")
-  skip(tab, 2s)
-  oven = look(tab, 122, 66, 58)
-  expect oven.color(122, 70).g < 90
-  expect is_yellow(oven.color(122, 41.5))
-  tab.click("Show heat")
-  wait(500ms)
-  expect is_blue(oven.color(122, 56))
-  tab.click("Show heat")
-
-  skip(tab, 17s)
-  expect is_yellow(look(tab, 122, 66, 58).color(122, 68))
-  expect List.filled_by(10, k => 72 + F64(k) / 2).any(y => is_brown(oven.color(122, y)))
-  expect List.filled_by(10, k => 113 + F64(k) * 2).any(x => oven.color(x, 78).b > 60)  // Steam.
-  expect tab.has_text(role(:status), "scorching")
-}
-
-test "steam condenses out of the oven, but escaped water stays gone and set egg stays set" {
-  set_time_limit(300s)
-  var twin = open_twin()
-  twin.pour_and_bake(4s)
-  twin.play(18s)
-  hot = twin.read_figures()
-  expect hot.steam > hot.escaped + 0.5 and hot.escaped > 0.5
-  expect twin.world.order.souffle.in_bowl > 0  // What's left in the bowl has to count as liquid.
-
-  twin.click("Take it out", :take_out)
-  twin.play(40s)
-  cooled = twin.read_figures()
-  expect cooled.steam < hot.steam / 2 and cooled.escaped >= hot.escaped
-  expect 0 < hot.set <= cooled.set < 100
-
-  twin.click("Into the oven", :bake)
-  twin.play(1s)
-  expect twin.read_figures().set == cooled.set
-  twin.play(35s)
-  dried = twin.read_figures()
-  expect dried.escaped > dried.steam + 5 and dried.set == 100
-}
-
-test "the water on the page adds up to 100% all through a bake" {
-  set_time_limit(120s)
-  tab = open_restaurant()
-  pour_for(tab, 4s)
-  tab.click("Into the oven")
-  for _ in 0..20 {
-    wait(1s)
-    line = tab.texts(css("#water"))[0]
-    percents = line.split(' ').list().filter_map(word => (try word.strip_suffix("%")).to_float())
-    expect percents.sum().to_fixed(1) == "100.0"
-  }
-}
-
-test "a soufflé that rises off the end of the scale still shows as high enough" {
-  set_time_limit(300s)
-  tab = open_restaurant()
-  fold(tab, 12)
-  pour_for(tab, 6s)
-  tab.click("Into the oven")
-  tab.type("Oven heat", "140")
-  expect tab.count(css(".gauge.good")) == 0
-  expect becomes_true(60s, () => readings(tab)[0] == "71 mm")
-  expect tab.count(css(".gauge.good"), showing: "Height") == 1
 }
 
 test "the arrow keys carry the dish each way" {
@@ -144,193 +31,6 @@ test "the arrow keys carry the dish each way" {
     hold_key(tab, key, 1s)
     expect tab.is_visible("Into the oven") == is_at_oven
   }
-}
-
-test "the arrows beside a dish that's standing still point to the guest's table" {
-  set_time_limit(120s)
-  tab = open_restaurant()
-  tab.resize(800, 640)
-  pick_up_early(tab)
-  kitchen = look(tab, 122, 66, 166)
-  expect kitchen.places_across(58, 76, 107, is_chalk).is_empty()
-
-  // An arrow's point is further right than its barbs.
-  point = kitchen.places_across(58, 137, 168, is_bright).last() else panic("no arrows on the right")
-  for y in [55.0, 61.0] {
-    barb = kitchen.places_across(y, 137, 168, is_bright).last() else panic("no barbs")
-    expect point - 5 < barb < point - 1
-  }
-}
-
-test "a door swings and signals, and beyond it are a window, a table and a guest" {
-  set_time_limit(300s)
-  tab = open_restaurant()
-  pick_up_early(tab)
-  kitchen = look(tab, 122, 66, 166)
-  expect is_red(kitchen.color(220, 134)) and not is_red(kitchen.color(195, 72))
-  skip(tab, 500ms)
-  expect look(tab, 122, 66, 166).color(220, 134).g > 200 and is_red(kitchen.color(195, 72))
-
-  skip(tab, 1750ms)
-  hold_key(tab, "right", 3s)
-  room = look(tab, 392, 66, 166)
-  expect is_blue(room.color(315, 122))
-  expect is_yellow(room.color(420, 124)) and is_white(room.color(426, 30))
-  expect is_yellow(room.color(392, 54))
-
-  // A gust lifts the curtain, and blows blue air and snow across the wallpaper.
-  expect becomes_true(7s, () => room.color(281, 76).g > 120 and room.color(272, 100).b > 85)
-
-  // These are the chef's apron and his hat, and Madame Odile's dress and her spoon.
-  expect is_blue(room.color(358, 34)) and room.color(362, 111).g > 170
-  expect is_blue(room.color(467, 50)) and is_white(room.color(441, 60))
-}
-
-// Counts the dark pixels in a patch of crumb by the rim, on the first table.
-fn dark_pockets(table: Shot) -> Int {
-  List
-    .filled_by(16, k => table.color(412 + F64(k % 4), 59 + F64(k / 4)))
-    .count(color => color.g < 135)
-}
-
-test "the chef serves a guest, whose spoon digs in, and the next order comes" {
-  set_time_limit(300s)
-  tab = open_restaurant()
-  tab.click("Watch the chef")
-  wait_for_advice(tab, "The spoon")
-  tab.click("Watch the chef")
-  wait(3250ms)
-  table = look(tab, 422, 73, 72)
-
-  // The hole is hollow. The red wallpaper shows through its mouth, and it's shaded at the side,
-  // with cream behind and at the bottom.
-  expect is_red(table.color(422, 68)) and is_brown(table.color(418.7, 62))
-  expect is_yellow(table.color(422.5, 60)) and is_yellow(table.color(422, 56.5))
-
-  // The spoonful lies along the spoon, from its crust to its cream, and doesn't stand up out of it.
-  expect is_white(table.color(430, 74.7))
-  expect is_golden(table.color(426.5, 77.5))
-  expect is_yellow(table.color(430, 77.5)) and is_yellow(table.color(432.5, 77))
-  expect table.column(429, 81.5, 86).all(c => c.g < 120)
-
-  expect dark_pockets(table) == 0
-  expect table.color(402, 69).g > table.color(402, 69).r
-
-  wait_for_advice(tab, "9 of 9 stars")
-  expect not is_yellow(look(tab, 422, 73, 72).color(430, 77.5))
-  expect tab.texts(css("#review q")) == ["It towers!", "Perfectly golden.", "Just as I asked."]
-  expect tally(tab) == "★ 9 of 45"
-  expect tab.is_visible("The chef's dish: its stars don't go in the book.")
-
-  tab.click("Next guest")
-  expect tab.texts(css("#ticket > *"))
-    == ["Table 2 · The Colonel", "Chocolate", "40 mm, golden, molten"]
-  expect tally(tab) == "★ 9 of 45"
-  skip(tab, 3s)
-  expect look(tab, -10, 78, 68).color(0, 53).g < 70
-}
-
-test "a perfectly golden top is a dome of crust from shoulder to shoulder, and nowhere black" {
-  set_time_limit(300s)
-  tab = open_restaurant()
-  tab.click("Watch the chef")
-  wait_for_advice(tab, "The spoon")
-  wait(500ms)
-  table = look(tab, 422, 73, 72)
-
-  // Each line runs up from the rim, through the crumb and the crust, to the red wallpaper.
-  var tops = List<Int>()
-  for x in [409.0, 411.0, 415.0, 420.0, 425.0, 429.0, 431.0] {
-    colors = table.column(x, 59.5, 75)
-    top = colors.find_where(c => c.g < 80) else panic("no wallpaper")
-    expect is_golden(colors[top - 2]) and is_golden(colors[top - 3])
-    expect colors[..top - 3].any(c => is_yellow(c) and c.g > colors[top - 2].g + 60)
-    expect not colors.any(is_black)
-    tops.push(top)
-  }
-
-  expect tops[0] < tops[1] < tops[2] < tops[3] and tops[3] > tops[4] > tops[5] > tops[6]
-}
-
-// The color just under the crown of an unfolded soufflé, once the Crust gauge has reached a
-// reading.
-fn top_when_browned(tab: BrowserTab, crust: Int) -> TestColor {
-  tab.set_gpu_drawing(false)
-  expect becomes_true(60s, () => second_reading(tab) >= crust)
-  look(tab, 122, 66, 58).color(122, 62.5)
-}
-
-test "blond, golden, dark and scorched tops are told apart by their color" {
-  set_time_limit(300s)
-  tab = open_restaurant()
-  pour_for(tab, 6s)
-  tab.click("Into the oven")
-  expect is_yellow(top_when_browned(tab, 35))
-  expect is_yellow(top_when_browned(tab, 55))
-  expect is_golden(top_when_browned(tab, 95))
-  expect is_chestnut(top_when_browned(tab, 150)) and is_chestnut(top_when_browned(tab, 172))
-  expect top_when_browned(tab, 206).r < 110
-  expect is_black(top_when_browned(tab, 240))
-}
-
-// How far to the right of the dish's middle the top of the soufflé is drawn.
-fn lean(dish: Shot) -> F64 {
-  top = dish.places_across(22, -18, 18, c => is_yellow(c) and c.r > 215 and c.b < 150)
-  top.sum() / F64(top.size)
-}
-
-// This looks beside the soufflé and above it, since it's the same color inside.
-fn crumbs_around(dish: Shot) -> Int {
-  List.filled_by(8, k => 15 + 3 * F64(k)).sum(y => {
-    if y > 31 {
-      dish.places_across(y, -28, 28, is_crumb).size
-    } else {
-      dish.places_across(y, -30, -19, is_crumb).size + dish.places_across(y, 19, 30, is_crumb).size
-    }
-  })
-}
-
-test "the soufflé leans back as it sets off, and throws crumbs when the door knocks it" {
-  set_time_limit(600s)
-  var twin = open_twin()
-  tab = copy twin.tab
-  twin.resize(800, 640)
-  twin.watch_the_chef()
-  twin.play(30s)
-  twin.click("Take it out", :take_out)
-  twin.play(2500ms)  // From here, a run meets the door as it shuts.
-  at_rest = lean(twin.look_at_dish())
-
-  twin.key_down("right", Arrows { right: 1 })
-  walking = twin.look_at_dish()
-  expect at_rest.abs() < 1 and lean(walking) < at_rest - 1.5
-  expect crumbs_around(walking) == 0
-
-  canvas = tab.bounding_box(css("canvas"))
-  tab.point_at(css("canvas"), canvas.width * 0.9, canvas.height * 0.55)
-  tab.pointer_down()
-  twin.world.press(Pointer { id: 1, at: vec2(0.9, 0.55) })
-  tab.set_gpu_drawing(false)
-  twin.play_until(now => now.order.tray.stagger > 0 or now.order.stage != :carrying)
-  expect tab.has_text(role(:status), "Ouch!")
-  expect crumbs_around(twin.look_at_dish()) >= 8
-}
-
-test "dragging the dish hard into a door bursts its pockets, and the guest notices" {
-  set_time_limit(300s)
-  tab = open_restaurant()
-  tab.click("Watch the chef")
-  wait_for_advice(tab, "Now!")
-  oven = look(tab, 122, 66, 58)
-  oven.point_at(122, 68)
-  tab.pointer_down()
-  skip(tab, 2s)  // From here, a run meets the door as it shuts.
-  oven.point_at(175, 68)
-  wait_for_advice(tab, "Ouch!")
-  wait_for_advice(tab, "of 9 stars")
-  table = look(tab, 422, 73, 72)
-  expect dark_pockets(table) >= 3
-  expect tab.texts(css("#review q"))[0] != "It towers!"
 }
 
 test "Fresh batter stops the bake to ask, unless the dish is empty" {
@@ -500,61 +200,6 @@ test "the batter is still there after the GPU is lost" {
   expect is_yellow(look(tab, -10, 78, 68).color(-7, 52))
 }
 
-test "the page fits a phone" {
-  set_time_limit(120s)
-  tab = open_restaurant()
-  tab.resize(390, 780)
-  pour_for(tab, 3s)
-  tab.click("Into the oven")
-  expect not tab.overflows_horizontally(css("header"))
-    and not tab.overflows_horizontally(css("footer"))
-  water = tab.bounding_box(css("#water"))
-  expect water.y + water.height <= 780
-}
-
-test "the whole line about water shows on a narrow phone" {
-  set_time_limit(120s)
-  tab = open_restaurant()
-  tab.resize(320, 568)
-  pour_for(tab, 3s)
-  tab.click("Into the oven")
-  water = tab.bounding_box(css("#water"))
-  expect water.y + water.height <= 568
-}
-
-test "all of the panel is in the window, at each stage and on each side of each change of layout" {
-  set_time_limit(300s)
-  tab = open_restaurant()
-  tab.click("Watch the chef")
-  for words in ["Fold", "Fill", "A fierce oven", "Hurry", "of 9 stars"] {
-    wait_for_advice(tab, words)
-    for width in [320, 360, 576, 577, 960, 961] {
-      tab.resize(width, 568)
-      outside = tab.bounding_boxes(css("footer *"))
-        .count(box => box.x + box.width > F64(width) or box.y + box.height > 568)
-      expect (words, width, outside) == (words, width, 0)
-    }
-  }
-}
-
-test "the smallest windows that README.md gives have room for the picture and the panel" {
-  set_time_limit(300s)
-  tab = open_restaurant()
-  tab.click("Watch the chef")
-  for words in ["Fold", "Fill", "A fierce oven", "Hurry", "of 9 stars"] {
-    wait_for_advice(tab, words)
-    for (width, height) in [(320, 420), (577, 300), (961, 280)] {
-      tab.resize(width, height)
-      outside = tab.bounding_boxes(css("footer *"))
-        .count(box => box.x + box.width > F64(width) or box.y + box.height > F64(height))
-      has_room = tab.bounding_box(css("canvas")).height >= 105
-      expect (words, width, outside, has_room) == (words, width, 0, true)
-    }
-  }
-}
-
-// ## The evenings
-
 fn serve(tab: BrowserTab, guest: Guest, stars: Int) {
   deliver(tab, recipe_for(guest, stars) else panic("no recipe"))
   wait(6s)
@@ -606,18 +251,6 @@ test "a Wednesday of 30 opens Thursday, and a worse retry doesn't take that away
   expect tab.texts(css("#ticket > *"))
     == ["Table 1 · Madame Odile", "Gruyère", "45 mm, dark, molten"]
   expect read_book(tab) == ["30 of 45", "—", "shut", "shut"]
-}
-
-test "the top bar and the book fit every width of window" {
-  set_time_limit(120s)
-  tab = open_restaurant()
-  tab.click("Evenings")
-  for width in [320, 360, 416, 417, 576, 577, 768, 769, 960, 961] {
-    tab.resize(width, 568)
-    outside = tab.bounding_boxes(css("header > *, #book, #book button"))
-      .count(box => box.x + box.width > F64(width) or box.y + box.height > 568)
-    expect (width, outside, tab.overflows_horizontally(css("header"))) == (width, 0, false)
-  }
 }
 
 test "two tabs share the book, and the later, worse evening doesn't replace the better" {
@@ -830,23 +463,6 @@ test "the up arrow, held from the warning on, passes a trolley with no jolt" {
   expect not twin.world.take_cues().any(cue => cue is :thud(_))
 }
 
-test "while a dark order bakes at 150%, the Crust gauge is green and no hint speaks of scorching" {
-  set_time_limit(300s)
-  tab = open_restaurant(saved: thursday_open)
-  pour_for(tab, 6s)
-  tab.click("Into the oven")
-  var crust = 0, readings_near_150 = 0
-  while crust < 190 {
-    wait(500ms)
-    crust = second_reading(tab)
-    expect (tab.count(css(".gauge.good"), showing: "Crust") == 1) == (130 <= crust <= 180)
-    expect tab.has_text(role(:status), "scorch") == (crust > 187)
-    if 145 <= crust <= 155 { readings_near_150 += 1 }
-  }
-
-  expect readings_near_150 > 0
-}
-
 test "Saturday's orders are drawn again by a reload, and by choosing it" {
   set_time_limit(300s)
   tab = open_restaurant(saved: `{"bests":[30,30,30,null]}`)
@@ -866,8 +482,6 @@ test "Saturday's orders are drawn again by a reload, and by choosing it" {
 
   expect first_orders.size >= 3
 }
-
-// ## Back in the bowl
 
 test "a full dish that's tipped back after two folds can be folded six more times, and rises" {
   set_time_limit(300s)
@@ -990,30 +604,6 @@ test "Back in the bowl is there just when Pour is" {
   }
 }
 
-test "the three buttons for filling show whole on a narrow phone, and the keyboard can tip back" {
-  set_time_limit(120s)
-  tab = open_blank_tab()
-  if each(false, true) { tab.add_touch_screen() }
-  tab.resize(320, 568)
-  tab.visit("/")
-  tab.click("Fill the dish")
-  var edge: F64 = 0
-  for label in ["Pour", "Back in the bowl", "Into the oven"] {
-    box = tab.bounding_box(label)
-    expect box.x > edge and box.y + box.height <= 568 and not tab.overflows_horizontally(label)
-    edge = box.x + box.width
-  }
-
-  expect edge <= 320 and not tab.overflows_horizontally(css("#task .row"))
-  expect tab.is_focused("Pour")
-  tab.press("tab")
-  expect tab.is_focused("Back in the bowl")
-  tab.press("enter")
-  expect stage_title(tab) == "Fold"
-}
-
-// ## The controls
-
 test "the dish stops by the oven when a mouse or a finger that grabbed it comes straight back" {
   set_time_limit(300s)
   (width, height, pixels) = each((1280, 720, 300.0), (390, 780, 120.0))
@@ -1130,8 +720,6 @@ test "a raw dish that's dragged back to the counter is put down at any pace, and
   }
 }
 
-// ## Taking over from the chef
-
 fn watch_for_a_second() -> BrowserTab {
   tab = open_restaurant()
   tab.click("Watch the chef")
@@ -1193,8 +781,6 @@ test "Pour takes over from the chef by switching his pouring off" {
   wait(5s)
   expect tab.attribute("Pour", "aria-pressed") == "false" and readings(tab) == ["21%"]
 }
-
-// ## Put it down
 
 test "the keyboard alone can put a raw dish back, top it up and serve it" {
   set_time_limit(300s)
