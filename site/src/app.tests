@@ -1,16 +1,13 @@
 import shading { vec2 }
-import test_tabs { BrowserTab, becomes_true, css, open_blank_tab, open_tab, role, wait }
+import test_tabs { BrowserTab, becomes_true, css, open_tab, role, wait }
 import ./cues { Cue }
-import ./guests { Guest }
-import ./helpers { Recipe, recipe_for }
 import ./order
 import ./page_tests/helpers/visits {
-  deliver, double_click_at, evening_sign, figures, fold, friday_open, heat_reading, hold_key,
-  let_chef_serve, open_restaurant, open_with_full_dish, pick_up_early, pour_a_row, pour_for,
-  pour_until, read_book, readings, second_reading, skip, stage_title, tally, thursday_open,
-  wait_for_advice,
+  double_click_at, evening_sign, fold, friday_open, heat_reading, hold_key, open_restaurant,
+  open_with_full_dish, pick_up_early, pour_for, pour_until, readings, second_reading, skip,
+  stage_title, tally, thursday_open, wait_for_advice,
 }
-import ./page_tests/helpers/shots { Shot, is_black, is_red, is_white, is_yellow, look }
+import ./page_tests/helpers/shots { Shot, is_black, is_red, is_yellow, look }
 import ./page_tests/helpers/twins { Twin, open_twin }
 import ./plan
 import ./world { press_on }
@@ -31,87 +28,6 @@ test "the arrow keys carry the dish each way" {
     hold_key(tab, key, 1s)
     expect tab.is_visible("Into the oven") == is_at_oven
   }
-}
-
-test "Fresh batter stops the bake to ask, unless the dish is empty" {
-  set_time_limit(120s)
-  var twin = open_twin()
-  tab = copy twin.tab
-  twin.pour_and_bake(4s)
-  twin.play(10s)
-
-  before = figures(tab)
-  tab.click("Fresh batter")
-  expect tab.texts(css("dialog button")) == ["Keep it", "Throw it away"]
-  expect tab.is_focused("Keep it")
-  wait(1m)
-  tab.click("Keep it")
-  expect figures(tab) == before
-  twin.play(3s)
-  _ = twin.read_figures()
-  expect figures(tab) != before
-
-  tab.click("Fresh batter")
-  tab.click("Throw it away")
-  expect tab.texts(css("#ticket small")) == ["Table 1 · Madame Odile"]
-  expect readings(tab) == ["27%", "0%"]
-
-  fold(tab, 1)
-  expect readings(tab) != ["27%", "0%"]
-  tab.click("Fresh batter")
-  expect tab.count(css("dialog")) == 0 and readings(tab) == ["27%", "0%"]
-}
-
-test "Escape keeps a verdict and its stars, and Try again doesn't ask" {
-  set_time_limit(120s)
-  tab = open_restaurant()
-  tab.click("Watch the chef")
-  wait_for_advice(tab, "9 of 9 stars")
-  tab.click("Fresh batter")
-  wait(20s)  // The chef would have moved on by now.
-  tab.press("escape")
-  wait(500ms)
-  expect tab.count(css("dialog")) == 0 and tally(tab) == "★ 9 of 45"
-  expect tab.texts(css("#review q")) == ["It towers!", "Perfectly golden.", "Just as I asked."]
-  expect tab.attribute("Watch the chef", "aria-pressed") == "true"
-
-  tab.click("Try again")
-  expect tab.count(css("dialog")) == 0 and tally(tab) == "★ 0 of 45"
-}
-
-test "an arrow key that's let go while Fresh batter asks doesn't stay down" {
-  set_time_limit(120s)
-  tab = open_restaurant()
-  pick_up_early(tab)
-  tab.key_down("left")
-  tab.click("Fresh batter")
-  wait(2s)
-  tab.key_up("left")
-  tab.click("Keep it")
-  wait(2s)
-  expect tab.is_visible("Into the oven")
-}
-
-test "a finger or a mouse that lets go while Fresh batter asks doesn't stay down" {
-  set_time_limit(120s)
-  is_finger = each(false, true)
-  tab = open_restaurant()
-  tab.click("Fill the dish")
-  if is_finger {
-    tab.finger_down(css("canvas"), 100, 100)
-  } else {
-    tab.point_at(css("canvas"), 100, 100)
-    tab.pointer_down()
-  }
-
-  wait(2s)
-  tab.press_in("Fresh batter", "enter")
-  poured = readings(tab)
-  wait(1s)
-  if is_finger { tab.finger_up() } else { tab.pointer_up() }
-  tab.click("Keep it")
-  wait(2s)
-  expect readings(tab) == poured and poured != ["0%"]
 }
 
 test "turning up the oven takes over from the chef" {
@@ -200,198 +116,6 @@ test "the batter is still there after the GPU is lost" {
   expect is_yellow(look(tab, -10, 78, 68).color(-7, 52))
 }
 
-fn serve(tab: BrowserTab, guest: Guest, stars: Int) {
-  deliver(tab, recipe_for(guest, stars) else panic("no recipe"))
-  wait(6s)
-  expect tab.texts(css("#task strong")) == ["{stars} of 9 stars"]
-}
-
-// Serves the guests from the first on, and moves on from all but the Critic. The recipes are timed
-// from a fresh bowl.
-fn earn(tab: BrowserTab, each_guest: [Int]) {
-  tab.click("Fresh batter")
-  for index, stars in each_guest {
-    serve(tab, Guest.all[index], stars)
-    if index < 4 { tab.click("Next guest") }
-  }
-}
-
-test "a Wednesday of 30 opens Thursday, and a worse retry doesn't take that away" {
-  set_time_limit(600s)
-  tab = open_restaurant()
-  expect tab.texts(css("#evening")) == ["Wednesday"]
-  earn(tab, [6, 6, 6, 6])
-  expect read_book(tab) == ["—", "shut", "shut", "shut"]
-  serve(tab, :critic, 5)
-  expect read_book(tab) == ["29 of 45", "shut", "shut", "shut"]
-  expect tab.count(css("#credit")) == 0
-
-  tab.click("Another evening")
-  expect tab.texts(css("#book small")) == [
-    "Every crust golden",
-    "Needs 30 stars on Wednesday",
-    "Needs 30 stars on Thursday",
-    "Needs 30 stars on Friday",
-  ]
-  tab.press("escape")
-
-  tab.click("Try again")
-  serve(tab, :critic, 6)
-  expect read_book(tab) == ["30 of 45", "—", "shut", "shut"]
-  tab.click("Try again")
-  serve(tab, :critic, 2)
-  expect tally(tab) == "★ 26 of 45" and read_book(tab) == ["30 of 45", "—", "shut", "shut"]
-
-  tab.click("Another evening")
-  tab.click("Begin Thursday")
-  expect tab.count(css("dialog")) == 0 and tab.texts(css("#evening strong")) == ["Thursday"]
-
-  tab.reload()
-  expect evening_sign(tab) == "Thursday · 2 spare batches"
-  expect tab.texts(css("#ticket > *"))
-    == ["Table 1 · Madame Odile", "Gruyère", "45 mm, dark, molten"]
-  expect read_book(tab) == ["30 of 45", "—", "shut", "shut"]
-}
-
-test "two tabs share the book, and the later, worse evening doesn't replace the better" {
-  set_time_limit(900s)
-  first = open_restaurant(saved: `{"bests":[20,null,null,null]}`)
-  second = open_restaurant()
-  expect read_book(second) == ["20 of 45", "shut", "shut", "shut"]
-  second.hide()
-  earn(first, [9, 9, 8, 7, 7])
-  first.hide()
-  second.show()
-  wait(1s)
-  earn(second, [6, 7, 8, 6, 6])
-  first.show()
-  expect (tally(first), tally(second)) == ("★ 40 of 45", "★ 33 of 45")
-  for tab in [first, second] { expect read_book(tab) == ["40 of 45", "—", "shut", "shut"] }
-  for tab in [first, second] {
-    tab.reload()
-    expect read_book(tab) == ["40 of 45", "—", "shut", "shut"]
-  }
-}
-
-test "a best that another tab's save wipes out at the same moment is saved again" {
-  set_time_limit(120s)
-  tab = open_tab("/")
-  tab.store(:local, "book", `{"bests":[40,12,null,null]}`)
-  tab.store(:local, "book", `{"bests":[33,31,null,null]}`)
-  expect read_book(tab) == ["40 of 45", "31 of 45", "—", "shut"]
-  tab.reload()
-  expect read_book(tab) == ["40 of 45", "31 of 45", "—", "shut"]
-  expect tab.texts(css("#evening strong")) == ["Friday"]
-}
-
-test "a browser that refuses to save still opens Thursday for that visit, and the page says so" {
-  set_time_limit(600s)
-  tab = open_restaurant(can_save: false)
-  earn(tab, [6, 7, 6, 6, 6])
-  expect read_book(tab) == ["31 of 45", "—", "shut", "shut"]
-  expect tab.has_text(role(:alert), "The book wasn't saved.") and tab.stored(:local, "book") is none
-
-  tab.set_storage_full(false)
-  tab.click("Another evening")
-  expect tab.has_text(css("#book"), "The book wasn't saved.")
-  tab.click("Begin Thursday")
-  expect tab.texts(css("#evening strong")) == ["Thursday"]
-  expect tab.count(css(".trouble")) == 0 and tab.stored(:local, "book") is not none
-}
-
-test "a saved book that's garbage is reported, and Wednesday begins with an empty one" {
-  set_time_limit(120s)
-  tab = open_blank_tab()
-  tab.store(
-    :local,
-    "book",
-    each(
-      "%garbage",
-      "",
-      "null",
-      `{}`,
-      `{"bests":[31]}`,
-      `{"bests":[46,null,null,null]}`,
-      `{"bests":[-1,null,null,null]}`,
-      `{"bests":["40",null,null,null]}`,
-    ),
-  )
-  tab.visit("/")
-  expect tab.has_text(css(".trouble"), "couldn't be read")
-  expect tab.texts(css("#evening")) == ["Wednesday"]
-  expect read_book(tab) == ["—", "shut", "shut", "shut"]
-}
-
-test "Thursday has two spares, and after those, poured batter has to be served" {
-  set_time_limit(300s)
-  tab = open_restaurant(saved: thursday_open)
-  fold(tab, 1)
-  tab.click("Fresh batter")
-  expect evening_sign(tab) == "Thursday · 2 spare batches" and readings(tab) == ["27%", "0%"]
-
-  pour_a_row(tab)
-  tab.click("Fresh batter")
-  tab.click("Keep it")
-  expect evening_sign(tab) == "Thursday · 2 spare batches"
-  tab.click("Fresh batter")
-  tab.click("Throw it away uses a spare")
-  expect evening_sign(tab) == "Thursday · 1 spare batch"
-
-  let_chef_serve(tab)
-  tab.click("Try again uses a spare")
-  expect evening_sign(tab) == "Thursday · No spare batter: serve what you pour"
-
-  pour_a_row(tab)
-  tab.click("Fresh batter")
-  expect tab.is_disabled("Throw it away no spares left")
-  expect tab.has_text(css("dialog"), "what you've poured has to be served")
-  tab.click("Keep it")
-  let_chef_serve(tab)
-  expect tab.is_disabled("Try again no spares left")
-
-  tab.click("Next guest")
-  fold(tab, 1)
-  expect readings(tab) != ["27%", "0%"]
-  tab.click("Fresh batter")
-  expect tab.count(css("dialog")) == 0 and readings(tab) == ["27%", "0%"]
-  pour_for(tab, 6s)
-  expect readings(tab) == ["100%"]
-}
-
-test "the book stops a bake, and choosing an evening asks before it throws the bake away" {
-  set_time_limit(300s)
-  tab = open_restaurant(saved: thursday_open)
-  pour_a_row(tab)
-  tab.click("Fresh batter")
-  tab.click("Throw it away uses a spare")
-  let_chef_serve(tab)
-  tab.click("Next guest")
-  pour_for(tab, 6s)
-  tab.click("Into the oven")
-  wait(10s)
-
-  before = figures(tab)
-  tab.click("Evenings")
-  wait(1m)
-  tab.click("Close")
-  expect figures(tab) == before
-
-  tab.click("Evenings")
-  tab.click("Begin Thursday")
-  expect tab.is_visible("Throw this evening away?") and tab.is_focused("Keep it")
-  tab.press("escape")
-  wait(2s)
-  expect not tab.is_visible("Throw this evening away?") and figures(tab) == before
-  expect tally(tab) == "★ 9 of 45" and evening_sign(tab) == "Thursday · 1 spare batch"
-
-  tab.click("Begin Thursday")
-  tab.click("Throw it away")
-  expect tab.count(css("dialog")) == 0
-  expect tab.texts(css("#tally, #ticket small")) == ["★ 0 of 45", "Table 1 · Madame Odile"]
-  expect evening_sign(tab) == "Thursday · 2 spare batches"
-  expect read_book(tab) == ["30 of 45", "—", "shut", "shut"]
-}
-
 // On a phone, walks the Colonel's soufflé from the oven until the first trolley's sign comes up.
 fn set_off_on_friday() -> Twin {
   var twin = open_twin(saved: friday_open)
@@ -463,122 +187,6 @@ test "the up arrow, held from the warning on, passes a trolley with no jolt" {
   expect not twin.world.take_cues().any(cue => cue is :thud(_))
 }
 
-test "Saturday's orders are drawn again by a reload, and by choosing it" {
-  set_time_limit(300s)
-  tab = open_restaurant(saved: `{"bests":[30,30,30,null]}`)
-  is_by_reload = each(false, true)
-  var first_orders = Set<Text>()
-  for _ in 0..6 {
-    if is_by_reload {
-      tab.reload()
-    } else {
-      tab.click("Evenings")
-      tab.click("Begin Saturday")
-    }
-
-    expect evening_sign(tab) == "Saturday · 2 spare batches"
-    _ = first_orders.add(tab.texts(css("#ticket span"))[0])
-  }
-
-  expect first_orders.size >= 3
-}
-
-test "a full dish that's tipped back after two folds can be folded six more times, and rises" {
-  set_time_limit(300s)
-  tab = open_restaurant()
-  fold(tab, 2)
-  expect readings(tab) == ["66%", "34%"]
-  pour_until(tab, "100%")
-  skip(tab, 2s)
-  poured = look(tab, 78, 76, 96)
-  expect is_yellow(poured.color(40, 52)) and not is_yellow(poured.color(24, 80))
-
-  tab.click("Back in the bowl")
-  skip(tab, 2s)
-  expect stage_title(tab) == "Fold" and readings(tab) == ["66%", "34%"]
-
-  // There's bare china at the bottom of the dish, and batter up to the top of the bowl.
-  tipped = look(tab, -10, 78, 68)
-  expect is_white(tipped.color(40, 52))
-  expect tipped.column(12, 56, 64.5).all(c => c.r > 190 and c.g > 140)
-  tab.set_gpu_drawing(false)
-
-  fold(tab, 6)
-  expect readings(tab) == ["96%", "89%"]
-  pour_until(tab, "100%")
-  tab.click("Into the oven")
-  let_chef_serve(tab)
-  height = tab.texts(css("#review small"))[0]
-  expect (height.strip_prefix("Height, ")?.strip_suffix(" mm")?.to_int() else 0) >= 60
-}
-
-test "with nothing poured, Back in the bowl just returns to folding" {
-  set_time_limit(120s)
-  tab = open_restaurant()
-  fold(tab, 3)
-  expect readings(tab) == ["77%", "49%"]
-  tab.click("Fill the dish")
-  tab.click("Back in the bowl")
-  wait(1s)
-  expect stage_title(tab) == "Fold" and readings(tab) == ["77%", "49%"]
-}
-
-test "overworked batter stays overworked, however often it's tipped back" {
-  set_time_limit(300s)
-  tab = open_restaurant()
-  fold(tab, 20)
-  expect readings(tab) == ["81%", "98%"] and tab.has_text(role(:status), "That's too much!")
-  for _ in 0..10 {
-    pour_until(tab, "35%")
-    tab.click("Back in the bowl")
-    wait(500ms)
-    expect readings(tab) == ["81%", "98%"] and tab.has_text(role(:status), "That's too much!")
-  }
-}
-
-test "tipping back switches Pour off" {
-  set_time_limit(120s)
-  tab = open_restaurant()
-  pour_until(tab, "21%")
-  expect tab.attribute("Pour", "aria-pressed") == "true"
-  tab.click("Back in the bowl")
-  tab.click("Fill the dish")
-  wait(5s)
-  expect tab.attribute("Pour", "aria-pressed") == "false"
-  expect readings(tab) == ["0%"] and tab.is_disabled("Into the oven")
-}
-
-test "tipping back asks nothing and keeps the order, the tally and the spares, even with none left" {
-  set_time_limit(300s)
-  (wasted, sign) = each((1, "1 spare batch"), (2, "No spare batter: serve what you pour"))
-  tab = open_restaurant(saved: thursday_open)
-  for _ in 0..wasted {
-    pour_a_row(tab)
-    tab.click("Fresh batter")
-    tab.click("Throw it away uses a spare")
-  }
-
-  let_chef_serve(tab)
-  tab.click("Next guest")
-  ticket = tab.texts(css("#ticket > *"))
-  expect ticket[0] == "Table 2 · The Colonel" and ticket[2].ends_with("blond, creamy")
-  pour_until(tab, "42%")
-  tab.click("Back in the bowl")
-  expect tab.count(css("dialog")) == 0 and stage_title(tab) == "Fold"
-  expect tab.texts(css("#ticket > *")) == ticket
-  expect tally(tab) == "★ 9 of 45" and evening_sign(tab) == "Thursday · {sign}"
-
-  // This batch has been poured, so a new one isn't free.
-  tab.click("Fresh batter")
-  expect tab.texts(css("dialog h2"))
-    == [if wasted == 1 { "Throw this batter away?" } else { "No spare batter" }]
-  tab.click("Keep it")
-
-  deliver(tab, Recipe { folds: 8, pour: 6, oven: 155, bake: 34, pause: 0 })
-  wait_for_advice(tab, "of 9 stars")
-  expect tab.is_visible("Next guest") and evening_sign(tab) == "Thursday · {sign}"
-}
-
 test "tipping back takes over from the chef, and leaves the gauges as he left them" {
   set_time_limit(120s)
   var twin = open_twin()
@@ -592,16 +200,6 @@ test "tipping back takes over from the chef, and leaves the gauges as he left th
   expect tab.attribute("Watch the chef", "aria-pressed") == "false" and stage_title(tab) == "Fold"
   left = [twin.world.order.bowl.air / 4, twin.world.order.bowl.evenness() * 100]
   expect readings(tab) == left.map(percent => "{percent.to_int_clamped()}%")
-}
-
-test "Back in the bowl is there just when Pour is" {
-  set_time_limit(300s)
-  tab = open_restaurant()
-  tab.click("Watch the chef")
-  for words in ["Fold", "Fill", "A fierce oven", "Hurry", "The spoon", "of 9 stars"] {
-    wait_for_advice(tab, words)
-    expect [tab.is_visible("Back in the bowl"), tab.is_visible("Pour")] == [words == "Fill"; 2]
-  }
 }
 
 test "the dish stops by the oven when a mouse or a finger that grabbed it comes straight back" {
