@@ -1,58 +1,12 @@
-import shading { vec2 }
-import test_tabs { BrowserTab, becomes_true, css, open_tab, role, wait }
-import ./cues { Cue }
-import ./order
-import ./page_tests/helpers/visits {
-  double_click_at, evening_sign, fold, friday_open, heat_reading, hold_key, open_restaurant,
-  open_with_full_dish, pick_up_early, pour_for, pour_until, readings, second_reading, skip,
-  stage_title, tally, thursday_open, wait_for_advice,
-}
-import ./page_tests/helpers/shots { Shot, is_black, is_red, is_yellow, look }
-import ./page_tests/helpers/twins { Twin, open_twin }
-import ./plan
-import ./world { press_on }
+// Opening the page. The rest of its tests are in page_tests/, by subject.
+import test_tabs { css, open_tab, wait }
+import ./page_tests/helpers/visits { fold, open_restaurant, readings, tally, wait_for_advice }
+import ./page_tests/helpers/shots { is_yellow, look }
 
 with test_tabs
 
 test "a browser without WebGPU is told so" {
   expect open_tab("/").is_visible("This page needs WebGPU.")
-}
-
-test "the arrow keys carry the dish each way" {
-  set_time_limit(120s)
-  tab = open_restaurant()
-  pick_up_early(tab)
-
-  // The oven is out of reach from as high as the dish goes, but not from as low.
-  for (key, is_at_oven) in [("up", false), ("down", true), ("left", false), ("right", true)] {
-    hold_key(tab, key, 1s)
-    expect tab.is_visible("Into the oven") == is_at_oven
-  }
-}
-
-test "turning up the oven takes over from the chef" {
-  set_time_limit(120s)
-  tab = open_restaurant()
-  tab.click("Watch the chef")
-  wait_for_advice(tab, "A fierce oven")
-  tab.type("Oven heat", "250")
-  wait(1s)
-  expect tab.texts(css("output")) == ["250 °C"]
-  expect tab.attribute("Watch the chef", "aria-pressed") == "false"
-}
-
-test "a second Enter leaves the dish on its way to the oven, and a later one takes it out" {
-  set_time_limit(120s)
-  tab = open_restaurant()
-  pour_for(tab, 6s)
-  tab.press_in("Into the oven", "enter")
-  wait(250ms)
-  expect tab.is_focused("Take it out")
-  tab.press("enter")
-  wait(1750ms)
-  expect tab.is_focused("Take it out")
-  tab.press("enter")
-  expect tab.is_visible("Into the oven")
 }
 
 test "a reload begins a new evening" {
@@ -65,46 +19,6 @@ test "a reload begins a new evening" {
   expect tab.texts(css("#tally, #ticket small")) == ["★ 0 of 45", "Table 1 · Madame Odile"]
 }
 
-test "a second finger on the screen neither pulls the dish nor drops it" {
-  set_time_limit(120s)
-  tab = open_restaurant()
-  pour_for(tab, 8s)
-  kitchen = Shot { tab, x: 78, y: 76, height: 96 }
-  (dish, oven, stray) = (kitchen.pixel(46, 56), kitchen.pixel(122, 56), kitchen.pixel(20, 100))
-  tab.finger_down(css("canvas"), dish.0, dish.1)
-  wait(500ms)
-  tab.finger_move(css("canvas"), oven.0, oven.1)
-  wait(2s)
-
-  // This button is only there while the dish is being held at the oven.
-  tab.finger_down(css("canvas"), stray.0, stray.1, finger: 2)
-  tab.finger_move(css("canvas"), stray.0 + 20, stray.1, finger: 2)
-  wait(1s)
-  expect tab.is_visible("Into the oven")
-  tab.finger_up(finger: 2)
-  wait(500ms)
-  expect tab.is_visible("Into the oven")
-
-  tab.finger_up()
-  wait(500ms)
-  expect tab.is_visible("Take it out")
-}
-
-test "a press on the dish as the view pulls back from the bowl doesn't send it to the oven" {
-  set_time_limit(120s)
-  tab = open_restaurant()
-  pour_until(tab, "78%")
-  wait_for_advice(tab, "That's plenty")
-  tab.click("Pour")
-  Shot { tab, x: 24, y: 81, height: 80 }.point_at(46, 62)
-  tab.pointer_down()
-  wait(3s)
-  expect tab.has_text(role(:status), "still raw") and is_yellow(look(tab, 78, 76, 96).color(36, 56))
-  tab.pointer_up()
-  wait(500ms)
-  expect tab.is_visible("Pour") and readings(tab) == ["85%"]
-}
-
 test "the batter is still there after the GPU is lost" {
   set_time_limit(120s)
   tab = open_restaurant()
@@ -114,364 +28,4 @@ test "the batter is still there after the GPU is lost" {
   wait(5s)
   expect readings(tab) == folded and folded[0] != "27%"
   expect is_yellow(look(tab, -10, 78, 68).color(-7, 52))
-}
-
-// On a phone, walks the Colonel's soufflé from the oven until the first trolley's sign comes up.
-fn set_off_on_friday() -> Twin {
-  var twin = open_twin(saved: friday_open)
-  twin.resize(390, 780)
-  twin.watch_the_chef()
-  twin.play_until(now => now.order.guest == :colonel and now.order.stage == :carrying)
-  twin.key_down("right", Arrows { right: 1 })
-  while not twin.tab.is_visible("Trolley! Lift the dish") { twin.play(250ms) }
-  twin
-}
-
-test "on a phone, a sign comes two seconds before a trolley's knock, and the dish can be lifted over" {
-  set_time_limit(600s)
-  var twin = set_off_on_friday()
-  tab = copy twin.tab
-  sign = tab.bounding_box(css("#trolley"))
-  expect sign.x >= 0
-    and sign.x + sign.width <= 390
-    and sign.overlaps(tab.bounding_box(css("canvas")))
-  expect twin.world.take_cues().last() == some(Cue.trolley_bell)
-
-  var frames = 0, burst = 0
-  while not tab.has_text(role(:status), "Ouch! Lift the dish over the trolley.") {
-    expect tab.is_visible("Trolley! Lift the dish")
-    burst = twin.world.order.souffle.cells.count(c => c.is_burst)
-    twin.play(250ms)
-    frames += 1
-  }
-
-  expect frames > 8 and twin.world.order.trolleys()[0].speed < 0
-  expect twin.world.order.souffle.cells.count(c => c.is_burst) > burst + 10
-
-  // On a phone the crumbs are three pixels wide, and the draft tints them, so the twin says where
-  // to look.
-  dish = twin.look_at_dish()
-  crumbs = twin.world.puffs.shapes()
-    .filter(puff => puff.finish == :bright)
-    .map(crumb => crumb.center - twin.world.order.tray.at)
-  expect crumbs
-      .map(at => dish.color(F64(at.x), F64(at.y)))
-      .count(c => c.r > 235 and 200 < c.g < 225 and 125 < c.b < 165)
-    >= 8
-
-  // These are the cake's cherry and the bottle.
-  trolley = vec2(twin.world.order.trolleys()[0].x, 0) - twin.world.order.tray.at
-  expect is_red(dish.color(F64(trolley.x), F64(trolley.y) + 62))
-  bottle = dish.color(F64(trolley.x) - 13.5, F64(trolley.y) + 53)
-  expect bottle.g > bottle.r + 20
-
-  tab.key_down("up")
-  wait_for_advice(tab, "The spoon")
-  expect tab.count(css("#trolley")) == 0
-}
-
-test "the up arrow, held from the warning on, passes a trolley with no jolt" {
-  set_time_limit(600s)
-  var twin = set_off_on_friday()
-  tab = copy twin.tab
-  _ = twin.world.take_cues()
-  twin.key_down("up", Arrows { right: 1, up: 1 })
-  twin.play(1s)
-  expect tab.is_visible("Trolley! Keep it high")
-  while twin.world.order.stage == :carrying {
-    expect tab.has_text(role(:status), "Hurry") and not tab.has_text(role(:status), "Ouch!")
-    twin.play(250ms)
-  }
-
-  expect tab.has_text(role(:status), "The spoon")
-  expect not twin.world.take_cues().any(cue => cue is :thud(_))
-}
-
-test "tipping back takes over from the chef, and leaves the gauges as he left them" {
-  set_time_limit(120s)
-  var twin = open_twin()
-  tab = copy twin.tab
-  twin.watch_the_chef()
-  twin.play_until(now => now.order.souffle.rows() >= 4)
-  expect tab.attribute("Pour", "aria-pressed") == "true"
-
-  tab.click("Back in the bowl")
-  wait(5s)
-  expect tab.attribute("Watch the chef", "aria-pressed") == "false" and stage_title(tab) == "Fold"
-  left = [twin.world.order.bowl.air / 4, twin.world.order.bowl.evenness() * 100]
-  expect readings(tab) == left.map(percent => "{percent.to_int_clamped()}%")
-}
-
-test "the dish stops by the oven when a mouse or a finger that grabbed it comes straight back" {
-  set_time_limit(300s)
-  (width, height, pixels) = each((1280, 720, 300.0), (390, 780, 120.0))
-  tab = open_with_full_dish(width, height)
-  tab.click("Into the oven")
-  wait(29s)
-  var press = Shot { tab, x: 122, y: 66, height: 58 }.press(122, 62, is_finger: width == 390)
-  tab.set_frame_rate(20)
-  for way in [pixels, -pixels] { press.slide(way, 300ms) }
-  tab.set_frame_rate(4)
-
-  // The view follows the dish, so the left side of the oven's flue shows where the dish stands.
-  shown = max(166, 190 * tab.bounding_box(css("canvas")).height / F64(width))
-  var flues = List<F64>()
-  for time in [3500ms, 4500ms] {
-    skip(tab, time)
-    flue = look(tab, 0, 66, shown).places_across(133, -90, 10, is_black).first()
-    flues.push(flue else panic("no flue on the left"))
-  }
-
-  expect flues[0] == flues[1] and flues[0] <= -7
-}
-
-test "a double click on Into the oven bakes at 185 °C, wherever it lands" {
-  set_time_limit(300s)
-  tab = open_with_full_dish(each(390, 1000, 1280, 1920), 720)
-  width = tab.bounding_box("Into the oven").width
-  double_click_at(tab, "Into the oven", each(15.0, width / 2, width - 15))
-  expect stage_title(tab) == "Bake" and tab.texts(css("output")) == ["185 °C"]
-  expect tab.is_focused("Take it out")
-  wait(29s)
-  expect 95 <= second_reading(tab) <= 103
-}
-
-test "a click on the slider, a second after the dish goes in, sets the heat" {
-  set_time_limit(120s)
-  tab = open_with_full_dish(1280, 720)
-  tab.click("Into the oven")
-  wait(1s)
-  tab.point_at("Oven heat", tab.bounding_box("Oven heat").width - 3, 12)
-  tab.pointer_down()
-  tab.pointer_up()
-  expect heat_reading(tab) > 240 and tab.texts(css("output")) == ["{heat_reading(tab)} °C"]
-}
-
-// Presses twice, a share of the way across a button. A finger pauses in between.
-fn press_twice(tab: BrowserTab, label: Str, share: F64, finger_pause: Duration?) {
-  box = tab.bounding_box(label)
-  pause = finger_pause else return double_click_at(tab, label, box.width * share)
-  for _ in 0..2 {
-    tab.finger_down(css("main"), box.x + box.width * share, box.y + 15)
-    tab.finger_up()
-    wait(pause)
-  }
-}
-
-// These buttons each give way to other controls, and lead to a stage.
-const round_of_buttons: List<(Text, Text)> = [
-  ("Fill the dish", "Fill"),
-  ("Back in the bowl", "Fold"),
-  ("Fill the dish", "Fill"),
-  ("Into the oven", "Bake"),
-  ("Take it out", "Hurry"),
-  ("Into the oven", "Bake"),
-]
-
-test "no second press works the control that has just taken a button's place, in any window" {
-  set_time_limit(600s)
-  finger_pause: Duration? = each(none, some(100ms), some(450ms))
-  tab = open_restaurant()
-  for width in [320, 577, 961, 1280] {
-    tab.resize(width, 568)
-    for share in [0.1, 0.5, 0.9] {
-      for (label, stage) in round_of_buttons {
-        if stage == "Bake" and tab.is_visible("Pour") {
-          tab.click("Pour")
-          wait(2500ms)
-        }
-
-        press_twice(tab, label, share, finger_pause)
-        wait(if stage == "Bake" { 1500ms } else { 500ms })
-        heat = if stage == "Bake" { heat_reading(tab) } else { 185 }
-        switched_on = tab.count(css("#task [aria-pressed=true]"))
-        expect (width, share, label, stage_title(tab), heat, switched_on)
-          == (width, share, label, stage, 185, 0)
-      }
-
-      tab.click("Fresh batter")
-      tab.click("Throw it away")
-    }
-  }
-}
-
-test "a raw dish that's dragged back to the counter is put down at any pace, and can be tipped back" {
-  set_time_limit(300s)
-  tab = open_with_full_dish(1280, 720)
-  kitchen = Shot { tab, x: 78, y: 76, height: 96 }
-  for time in [250ms, 500ms, 1s, 2s] {
-    tab.click("Into the oven")
-    tab.set_frame_rate(20)
-    wait(1600ms)
-    tab.click("Take it out")
-    wait(1500ms)
-    var press = kitchen.press(122, 58)
-    press.slide(kitchen.pixel(46, 58).0 - press.x, time)
-    tab.pointer_up()
-    tab.set_frame_rate(4)
-    wait(3s)
-    expect (time, stage_title(tab), readings(tab)) == (time, "Fill", ["100%"])
-    expect tab.attribute("Pour", "aria-pressed") == "false"
-    tab.click("Back in the bowl")
-    expect readings(tab) == ["96%", "89%"]
-    pour_until(tab, "100%")
-  }
-}
-
-fn watch_for_a_second() -> BrowserTab {
-  tab = open_restaurant()
-  tab.click("Watch the chef")
-  wait(1s)
-  expect readings(tab) == ["54%", "17%"]
-  tab
-}
-
-type Interruption = switch_off | held_arrow | tapped_arrow
-
-test "the chef's folding stops when he's switched off, or an arrow key takes over" {
-  set_time_limit(120s)
-  tab = watch_for_a_second()
-  match Interruption.all[each(0..3)] {
-    :switch_off => tab.click("Watch the chef")
-    :held_arrow => tab.key_down("left")
-    :tapped_arrow => tab.press("left")
-  }
-
-  wait(5s)
-  expect readings(tab) == ["54%", "17%"]
-  expect tab.attribute("Watch the chef", "aria-pressed") == "false"
-}
-
-test "Fold once takes over with one fold, and two quick presses of one's own still make two" {
-  set_time_limit(120s)
-  tab = watch_for_a_second()
-  tab.click("Fold once")
-  wait(5s)
-  expect 17 < second_reading(tab) <= 50
-
-  tab.click("Fresh batter")
-  tab.click("Fold once")
-  tab.click("Fold once")
-  wait(5s)
-  expect readings(tab) == ["66%", "34%"]
-}
-
-test "the chef pours nothing once he's switched off, so Fresh batter is still free" {
-  set_time_limit(120s)
-  tab = open_restaurant(saved: thursday_open)
-  tab.click("Watch the chef")
-  expect becomes_true(20s, () => tab.count(css("#task [aria-pressed=true]")) == 1)
-  expect readings(tab) == ["0%"]
-  tab.click("Watch the chef")
-  wait(5s)
-  expect tab.attribute("Pour", "aria-pressed") == "false" and readings(tab) == ["0%"]
-  tab.click("Fresh batter")
-  expect tab.count(css("dialog")) == 0 and stage_title(tab) == "Fold"
-  expect evening_sign(tab) == "Thursday · 2 spare batches"
-}
-
-test "Pour takes over from the chef by switching his pouring off" {
-  set_time_limit(120s)
-  tab = open_restaurant(saved: thursday_open)
-  tab.click("Watch the chef")
-  expect becomes_true(20s, () => readings(tab) == ["21%"])
-  tab.click("Pour")
-  wait(5s)
-  expect tab.attribute("Pour", "aria-pressed") == "false" and readings(tab) == ["21%"]
-}
-
-test "the keyboard alone can put a raw dish back, top it up and serve it" {
-  set_time_limit(300s)
-  tab = open_restaurant()
-  tab.press_in("Fill the dish", "enter")
-  tab.press("enter")
-  expect becomes_true(6s, () => readings(tab) == ["42%"])
-  tab.press_in("Into the oven", "enter")
-  wait(2s)
-  tab.press("enter")
-  expect stage_title(tab) == "Hurry" and not tab.is_visible("Put it down")
-
-  hold_key(tab, "left", 3s)
-  expect tab.is_focused("Put it down")
-  tab.press("enter")
-  wait(1s)
-  expect stage_title(tab) == "Fill" and readings(tab) == ["42%"]
-  expect tab.attribute("Pour", "aria-pressed") == "false" and tab.is_visible("Back in the bowl")
-
-  tab.press("enter")
-  expect becomes_true(6s, () => readings(tab) == ["100%"])
-  tab.press_in("Into the oven", "enter")
-  wait(29s)
-  tab.press("enter")
-  hold_key(tab, "left", 3s)
-  expect stage_title(tab) == "Hurry" and tab.count(css("#task button")) == 0
-
-  tab.key_down("right")
-  wait_for_advice(tab, "of 9 stars")
-}
-
-// The stage that a world would come to, if its dish were pressed in the middle and let go.
-fn stage_on_letting_go(take world: World) -> order.Stage {
-  press_on(edit world, world.order.tray.at + vec2(0, 5))
-  world.step()
-  world.release(1)
-  world.step()
-  world.order.stage
-}
-
-test "wherever the keys leave a dish, there's a button for what letting go of it there would do" {
-  set_time_limit(300s)
-  baking = each(2s, 10s)
-  var twin = open_twin()
-  tab = copy twin.tab
-  twin.pour_and_bake(3s)
-  twin.play(baking)
-  twin.click("Take it out", :take_out)
-
-  // The dish goes to the counter and back a little at a time: level, high up and low down.
-  left = ("left", Arrows { right: -1 })
-  right = ("right", Arrows { right: 1 })
-  up = ("up", Arrows { up: 1 })
-  down = ("down", Arrows { up: -1 })
-  var stages = Set<order.Stage>()
-  for (key, arrows) in [left, up, right, left, down, down, right] {
-    for _ in 0..4 {
-      twin.key_down(key, arrows)
-      twin.play(250ms)
-      tab.key_up(key)
-      twin.world.steer(Arrows {})
-      twin.play(750ms)
-
-      stage = stage_on_letting_go(twin.world)
-      _ = stages.add(stage)
-      expected: List<Text> = match stage {
-        :filling => ["Put it down"]
-        :baking => ["Into the oven"]
-        else => []
-      }
-
-      // A pointer can reach the oven's mouth with a dish that the keys have to lower first.
-      is_too_high = stage == :baking and (twin.world.order.tray.at - plan.oven_place).length() >= 28
-      expect tab.texts(css("#task button")) == expected
-        or (is_too_high and twin.world.order.tray.at.y > 55)
-    }
-  }
-
-  expect stages.has(:baking) and stages.has(:filling) == (baking == 2s)
-}
-
-test "Put it down takes over from the chef, and a double click on it doesn't reach Pour" {
-  set_time_limit(120s)
-  tab = open_restaurant()
-  pour_until(tab, "42%")
-  tab.click("Into the oven")
-  wait(2s)
-  tab.click("Take it out")
-  hold_key(tab, "left", 3s)
-  tab.click("Watch the chef")
-  expect tab.attribute("Watch the chef", "aria-pressed") == "true"
-  double_click_at(tab, "Put it down", 15)
-  wait(3s)
-  expect tab.attribute("Watch the chef", "aria-pressed") == "false"
-  expect stage_title(tab) == "Fill" and readings(tab) == ["42%"]
 }
