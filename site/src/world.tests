@@ -78,7 +78,7 @@ test "the dish stays put under a still pointer, on the counter and as the camera
   wait(edit world, 3)
   expect world.order.stage == :carrying and (world.order.tray.at - plan.dish_place).length() < 1
 
-  press_on(edit world, vec2(126, 53))
+  slide_to(edit world, seen_at(world, vec2(126, 53)), 0)
   wait(edit world, 2)
   world.release(1)
   wait(edit world, 12)
@@ -112,17 +112,9 @@ fn make(edit world: World, move: Move) {
   }
 }
 
-fn ready_to_bake() -> World {
-  var world = World()
-  world.command(:fill)
-  world.command(:pour)
-  run_until(edit world, now => now.order.can_bake())
-  world
-}
-
 test "whatever the player does, the dish stays in the restaurant" (moves: [Move; 10]) {
   set_time_limit(120s)
-  var world = ready_to_bake()
+  var world = poured(5, keeps_pouring: true)
   for move in moves {
     make(edit world, move)
     for _ in 0..40 { world.step() }
@@ -133,7 +125,7 @@ test "whatever the player does, the dish stays in the restaurant" (moves: [Move;
 
 test "whatever the player has done, the chef can finish the order" (moves: [Move; 6]) {
   set_time_limit(300s)
-  var world = ready_to_bake()
+  var world = poured(5, keeps_pouring: true)
   world.command(:bake)
   for move in moves {
     make(edit world, move)
@@ -147,7 +139,7 @@ test "whatever the player has done, the chef can finish the order" (moves: [Move
 // The proofs say nothing of a step that panics, so this plays on with a hot dish too.
 test "whatever the player does to a half-baked dish, its set cells stay set" (moves: [Move; 10]) {
   set_time_limit(120s)
-  var world = ready_to_bake()
+  var world = poured(5, keeps_pouring: true)
   world.command(:bake)
   run_until(edit world, now => now.order.souffle.cells.any(c => c.is_set))
   for move in moves {
@@ -165,11 +157,10 @@ type FrameSteps = Int where 1 <= it <= 15
 
 test "the same sounds are heard however the steps fall into frames" (frames: [FrameSteps; 12]) {
   set_time_limit(120s)
-  var slow = ready_to_bake()
+  var slow = poured(5, keeps_pouring: true)
 
   // Running with the dish makes a thud at every stride.
-  slow.command(:bake)
-  wait(edit slow, 2)
+  bake_for(edit slow, 120)
   slow.command(:take_out)
   slow.press(Pointer { id: 1, at: vec2(2, 0.5) })
   _ = slow.take_cues()
@@ -181,25 +172,46 @@ test "the same sounds are heard however the steps fall into frames" (frames: [Fr
   }
 }
 
-fn pour_rows(edit world: World, rows: Int) {
+fn fold(edit world: World, times: Int) {
+  for _ in 0..times {
+    world.command(:fold)
+    wait(edit world, 1)
+  }
+}
+
+// Switches Pour off again, unless it's to be left on.
+fn pour_rows(edit world: World, rows: Int, keeps_pouring: Bool = false) {
   world.command(:fill)
   world.command(:pour)
   run_until(edit world, now => now.order.souffle.rows() == rows)
-  world.command(:pour)
+  if not keeps_pouring { world.command(:pour) }
+}
+
+// A first visit's dish, on the counter just as its last row lands. Five rows are enough to bake.
+fn poured(rows: Int, folds: Int = 0, aspect: F32 = 1.6, keeps_pouring: Bool = false) -> World {
+  var world = World()
+  world.camera.aspect = aspect
+  fold(edit world, folds)
+  pour_rows(edit world, rows, keeps_pouring: keeps_pouring)
+  world
+}
+
+fn bake_for(edit world: World, steps: Int) {
+  world.command(:bake)
+  _ = frame(edit world, steps)
 }
 
 // Lets time pass, and expects the dish to stay within a cell's width of a place, with no jolt.
 fn expect_to_stay(edit world: World, place: Vec2, seconds: Int) {
   for _ in 0..seconds * 60 {
-    expect not frame(edit world, 1).any(cue => cue is :thud(_))
+    expect_no_jolt(edit world, 1)
     expect (world.order.tray.at - place).length() < 1
   }
 }
 
 // The view is on its way from the bowl to the whole kitchen.
 fn pressed_after_pouring(steps_later: Int) -> World {
-  var world = World()
-  pour_rows(edit world, 12)
+  var world = poured(12)
   _ = frame(edit world, steps_later)
   press_on(edit world, vec2(46, 58))
   world
@@ -219,7 +231,7 @@ test "a dish that's pressed just after pouring stays on the counter, and can be 
 test "a dish that's pressed just after pouring can be dragged to where the oven is now seen" {
   var world = pressed_after_pouring(each(0, 18, 30, 60))
   _ = frame(edit world, each(1, 20, 180))
-  press_on(edit world, vec2(122, 60))
+  slide_to(edit world, seen_at(world, vec2(122, 60)), 0)
   _ = frame(edit world, each(1, 60))
   world.release(1)
   wait(edit world, 2)
@@ -227,11 +239,9 @@ test "a dish that's pressed just after pouring can be dragged to where the oven 
 }
 
 test "a raw dish that's pressed in the oven stays there, and bakes again when it's let go" {
-  var world = World()
-  pour_rows(edit world, 14)
+  var world = poured(14)
   wait(edit world, 2)
-  world.command(:bake)
-  wait(edit world, 2)
+  bake_for(edit world, 120)
   press_on(edit world, vec2(122, 58))
   expect_to_stay(edit world, plan.oven_place, 3)
   expect world.order.stage == :carrying
@@ -255,12 +265,9 @@ test "a press that follows the pouring within one frame still picks the dish up"
 type Rest = on_counter | in_oven | taken_out | after_walking
 
 fn resting(rest: Rest, is_raw: Bool, aspect: F32, steps_later: u8) -> World {
-  var world = World()
-  world.camera.aspect = aspect
-  pour_rows(edit world, 5)
+  var world = poured(5, aspect: aspect)
   if rest != :on_counter {
-    world.command(:bake)
-    _ = frame(edit world, if is_raw { 90 } else { 360 })
+    bake_for(edit world, if is_raw { 90 } else { 360 })
   }
 
   if rest is :taken_out | :after_walking { world.command(:take_out) }
@@ -309,17 +316,16 @@ test "a finger that slips by a few pixels moves the dish no further than that" (
   place = world.order.tray.at
   press_on(edit world, place + vec2(0, 10))
   _ = frame(edit world, 5)
-  held = world.pointer else panic("it was pressed")
   moved = vec2(F32(slip.0), F32(slip.1)) / 128 * 0.4 / world.camera.size()
-  world.drag(Pointer { ..held, at: held.at + moved })
+  slide_to(edit world, pointer_at(world) + moved, 0)
   expect_to_stay(edit world, place, 3)
 }
 
-// Moves the pointer evenly to a place, following it on the screen as the view moves.
-fn drag_to(edit world: World, place: Vec2, steps: Int) {
-  from = world.camera.to_world(world.pointer?.at else panic("it wasn't pressed"))
+// Takes the pointer evenly to a place in the room, wherever that's seen as the view moves.
+fn track_to(edit world: World, place: Vec2, steps: Int) {
+  from = world.camera.to_world(pointer_at(world))
   for step in 1..=steps {
-    press_on(edit world, from.mix(place, F32(step) / F32(steps)))
+    slide_to(edit world, seen_at(world, from.mix(place, F32(step) / F32(steps))), 0)
     world.step()
   }
 }
@@ -333,7 +339,7 @@ test "a drag to the oven bakes the dish, whenever it's begun and however the vie
   var world = resting(:on_counter, true, aspect_of(shape), steps.0)
   press_on(edit world, point_on_dish(world, spot))
   _ = frame(edit world, Int(steps.1) + 1)
-  drag_to(edit world, vec2(122, 70), Int(steps.2) + 1)
+  track_to(edit world, vec2(122, 70), Int(steps.2) + 1)
   world.release(1)
   world.step()
   expect world.order.stage == :baking
@@ -347,7 +353,7 @@ test "a drag from the oven puts a raw dish back on the counter, whenever it's be
   var world = resting(:in_oven, true, aspect_of(shape), steps.0 / 8)
   press_on(edit world, plan.oven_place + vec2(0, 10))
   _ = frame(edit world, Int(steps.1) + 1)
-  drag_to(edit world, plan.dish_place + vec2(0, 10), Int(steps.2) + 1)
+  track_to(edit world, plan.dish_place + vec2(0, 10), Int(steps.2) + 1)
   wait(edit world, 2)
   world.release(1)
   world.step()
@@ -361,8 +367,7 @@ test "a pointer that's held ahead carries the dish down the room, faster the fur
   wait(edit world, 4)
   press_on(edit world, plan.oven_place + vec2(0, 10))
   world.step()
-  held = world.pointer else panic("it was pressed")
-  world.drag(Pointer { ..held, at: held.at + vec2(lead, 0) })
+  slide_to(edit world, pointer_at(world) + vec2(lead, 0), 0)
   run_until(edit world, now => now.order.tray.at.x > 390)
   expect world.order.tray.velocity.x.is_near(speed, 0.5)
 }
@@ -371,21 +376,13 @@ test "a raw dish that's eased out of the kitchen's view stays put as the view co
   var world = resting(:on_counter, true, 2.4, 255)
   press_on(edit world, plan.dish_place + vec2(0, 10))
   world.step()
-  drag_to(edit world, vec2(160, 58), 600)
-  drag_to(edit world, vec2(164.8, 58), 600)
+  track_to(edit world, vec2(160, 58), 600)
+  track_to(edit world, vec2(164.8, 58), 600)
   wait(edit world, 3)
   expect world.camera.center.x < 79
-  drag_to(edit world, vec2(165.1, 58), 1)
+  track_to(edit world, vec2(165.1, 58), 1)
   expect_to_stay(edit world, vec2(165, 48), 3)
   expect world.camera.center.x > 164
-}
-
-fn sent_to_oven() -> World {
-  var world = World()
-  pour_rows(edit world, 14)
-  wait(edit world, 2)
-  world.command(:bake)
-  world
 }
 
 fn expect_no_jolt(edit world: World, steps: Int) {
@@ -393,7 +390,7 @@ fn expect_no_jolt(edit world: World, steps: Int) {
 }
 
 test "Take it out does nothing just after Into the oven, and works two seconds after" {
-  var world = sent_to_oven()
+  var world = full_dish_in_oven(laptop, 0)
   steps_later = each(3, 9, 15)
   expect_no_jolt(edit world, steps_later)
   world.command(:take_out)
@@ -406,7 +403,7 @@ test "Take it out does nothing just after Into the oven, and works two seconds a
 }
 
 test "a press on the dish as it slides to the oven doesn't stop it" {
-  var world = sent_to_oven()
+  var world = full_dish_in_oven(laptop, 0)
   expect_no_jolt(edit world, each(3, 9, 15))
   press_on(edit world, world.order.tray.at + vec2(0, 10))
   expect_no_jolt(edit world, 180)
@@ -427,8 +424,7 @@ test "keeping the batter goes on from the same moment, and throwing it away keep
   expect world == unasked
   expect frame(edit world, 60) == frame(edit unasked, 60) and world == unasked and world.is_demo
 
-  world.ask_for_fresh_batter()
-  world.answer(:throw_away)
+  throw_away(edit world)
   expect world.order.guest == :colonel and world.stars_tonight() == 9
   expect world.order.stage == :folding and world.order.souffle.cells.is_empty()
 
@@ -453,11 +449,7 @@ test "the arrow keys never run, in either direction or on a slant" {
 
 // Cooks from a fresh bowl, and stops as the dish reaches the table.
 fn deliver(edit world: World, recipe: Recipe) {
-  for _ in 0..recipe.folds {
-    world.command(:fold)
-    wait(edit world, 1)
-  }
-
+  fold(edit world, recipe.folds)
   world.command(:fill)
   world.command(:pour)
   wait(edit world, recipe.pour)
@@ -552,8 +544,7 @@ test "a dish is the chef's after a moment at any stage, and a fresh bowl is only
   stays = each(false, true)
   if not stays { world.toggle_chef() }
   expect world.is_chefs_dish
-  world.ask_for_fresh_batter()
-  world.answer(:throw_away)
+  throw_away(edit world)
   expect world.is_chefs_dish == stays
 }
 
@@ -569,8 +560,7 @@ test "a shut evening can't be chosen, and an open one only asks if there's somet
   expect world.evening.night == :wednesday and world.pause == some(Pause.book)
 
   world.close_book()
-  world.command(:fold)
-  wait(edit world, 1)
+  fold(edit world, 1)
   choose_from_book(edit world, :wednesday)
   expect world.pause is none and world.order.bowl == Bowl()
 
@@ -657,10 +647,7 @@ test "tipping back is free, but throwing that batter away still asks and takes a
 }
 
 test "on Wednesday, Fresh batter acts at once on batter that's been tipped back" {
-  var world = World()
-  world.command(:fold)
-  wait(edit world, 1)
-  pour_rows(edit world, 2)
+  var world = poured(2, folds: 1)
   world.command(:tip_back)
   world.ask_for_fresh_batter()
   expect world.pause is none and world.order.bowl == Bowl()
@@ -690,7 +677,7 @@ test "whatever the player has done, all that's on the counter can be tipped back
   moves: [Move; 10],
 ) {
   set_time_limit(120s)
-  var world = ready_to_bake()
+  var world = poured(5, keeps_pouring: true)
   for move in moves {
     make(edit world, move)
     _ = frame(edit world, 40)
@@ -711,6 +698,7 @@ test "whatever the player has done, all that's on the counter can be tipped back
 }
 
 type Waste = fresh_batter | tip_back | throw_away | try_again | serve
+
 type Wastes = List<Waste> where it.size <= 8
 
 // The test keeps its own count of the batches, and then has the chef finish the evening.
@@ -765,8 +753,7 @@ test "only Friday and Saturday have trolleys" {
   world.next_guest()
 
   pour_rows(edit world, 5)
-  world.command(:bake)
-  wait(edit world, 5)
+  bake_for(edit world, 5 * 60)
   world.command(:take_out)
   world.steer(Arrows { right: 1 })
   has_rung = frame(edit world, 15 * 60).has(:trolley_bell)
@@ -829,37 +816,24 @@ test "twenty Saturdays each have five different pairs, which a retry keeps and t
 
 // The picture's size in pixels, in windows of 1280 by 720 and 390 by 780.
 const laptop = vec2(1280, 553)
+
 const phone = vec2(390, 472)
 
 fn full_dish_in_oven(picture: Vec2, steps: Int) -> World {
-  var world = World()
-  world.camera.aspect = picture.x / picture.y
-  for _ in 0..8 {
-    world.command(:fold)
-    wait(edit world, 1)
-  }
-
-  pour_rows(edit world, 14)
+  var world = poured(14, folds: 8, aspect: picture.x / picture.y)
   wait(edit world, 2)
-  world.command(:bake)
-  _ = frame(edit world, steps)
+  bake_for(edit world, steps)
   world
-}
-
-// Moves the pointer evenly by a share of the picture, and lets no time pass once it's there.
-fn slide(edit world: World, share: Vec2, steps: Int) {
-  held = world.pointer else panic("it wasn't pressed")
-  for step in 1..=steps {
-    world.step()
-    world.drag(Pointer { ..held, at: held.at + share * (F32(step) / F32(steps)) })
-  }
 }
 
 // Bakes for 29 seconds, presses on the dish, and at once drags it to the right and back.
 fn grabbed_and_brought_back(picture: Vec2, pixels: F32, steps: Int) -> World {
   var world = full_dish_in_oven(picture, 29 * 60)
   press_on(edit world, plan.oven_place + vec2(0, 10))
-  for way in [pixels, -pixels] { slide(edit world, vec2(way, 0) / picture, steps) }
+  for way in [pixels, -pixels] {
+    slide_to(edit world, pointer_at(world) + vec2(way, 0) / picture, steps)
+  }
+
   world
 }
 
@@ -880,19 +854,28 @@ test "a dish that's been stopped goes whichever way the pointer is then dragged"
   wait(edit world, each(0, 4))
   from = world.order.tray.at.x
   pixels = each(F32(150), 60, -60, -150)
-  slide(edit world, vec2(pixels, 0) / laptop, 18)
+  slide_to(edit world, pointer_at(world) + vec2(pixels, 0) / laptop, 18)
   wait(edit world, 1)
   expect (world.order.tray.at.x - from) * pixels.sign() > 10
 }
 
 // A move to a point of the picture. One of no steps is over before the next frame.
 data Stroke { to: (u8, u8), steps: StrokeSteps }
+
 type StrokeSteps = Int where 0 <= it <= 40
 
+fn pointer_at(world: World) -> Vec2 { world.pointer?.at else panic("it wasn't pressed") }
+
+// Moves the pointer evenly to a point of the picture, and lets no time pass once it's there. With
+// no steps, it gets there before the next frame.
 fn slide_to(edit world: World, at: Vec2, steps: Int) {
-  held = world.pointer else panic("it wasn't pressed")
-  slide(edit world, at - held.at, steps)
-  world.drag(Pointer { ..held, at })
+  from = pointer_at(world)
+  for step in 1..=steps {
+    world.step()
+    world.drag(Pointer { id: 1, at: from.mix(at, F32(step) / F32(steps)) })
+  }
+
+  world.drag(Pointer { id: 1, at })
 }
 
 fn wander(edit world: World, strokes: [Stroke]) {
@@ -924,7 +907,7 @@ test "however a grabbed dish is dragged about, it stops when the pointer is back
   set_time_limit(120s)
   var world = resting(Rest.all[each(1..4)], is_raw, aspect_of(shape), steps_later)
   press_on(edit world, point_on_dish(world, spot))
-  pressed = world.pointer?.at else panic("it was pressed")
+  pressed = pointer_at(world)
   wander(edit world, strokes)
   slide_to(edit world, pressed + vec2(F32(miss) / 128 * 0.015 / aspect_of(shape), 0), steps_back)
   from = world.order.tray.at.x
@@ -949,9 +932,9 @@ test "a baked dish never walks away from the side that the pointer has been drag
 
   // A press on the dish is measured from where it began, and any other from the dish.
   press_on(edit world, if is_on_dish { point_on_dish(world, spot) } else { vec2(150, 60) })
-  start = if is_on_dish { world.pointer?.at.x else panic("it was pressed") } else { 0.5 }
+  start = if is_on_dish { pointer_at(world).x } else { 0.5 }
   wander(edit world, strokes)
-  lead = ((world.pointer?.at.x else panic("it's held")) - start) * aspect_of(shape)
+  lead = (pointer_at(world).x - start) * aspect_of(shape)
   if lead.abs() <= 0.02 {
     if is_left_alone(edit world, 4) { expect world.order.tray.is_resting() }
   } else if is_left_alone(edit world, 2) {
@@ -964,7 +947,7 @@ test "a baked dish never walks away from the side that the pointer has been drag
 test "a raw dish that's flung just past the kitchen's view stops there when the pointer comes back" {
   var world = resting(:in_oven, true, 2.49, 0)
   press_on(edit world, point_on_dish(world, (0, 0)))
-  pressed = world.pointer?.at else panic("it was pressed")
+  pressed = pointer_at(world)
   wander(edit world, [Stroke { to: (207, 0), steps: 3 }, Stroke { to: (248, 0), steps: 40 }])
   slide_to(edit world, pressed, 0)
   from = world.order.tray.at.x
@@ -1063,6 +1046,7 @@ test "Put it down lets go for a pointer that's still holding the dish, which the
 // ## Taking over from the chef
 
 type Takeover = switch_off | arrow | tap | command(Command)
+
 type ChefsSteps = Int where 1 <= it <= 720
 
 // He folds for the first six seconds or so, and pours for the next five.
