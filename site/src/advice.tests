@@ -22,3 +22,18 @@ test "the hints only warn of a top that's browner than was ordered" {
     expect said.starts_with(if reading <= last { advice } else { warning })
   }
 }
+
+test "only the Critic's verdict gives tomorrow's paper, which goes by the evening's stars" {
+  (fewest, most, paper) = each(
+    (0, 17, "A restaurant that has fallen flat."),
+    (18, 29, "Ups and downs. Bring a coat."),
+    (30, 39, "A kitchen on the rise."),
+    (40, 45, "I have eaten a cloud."),
+  )
+  for stars in fewest..=most {
+    expect farewell(:critic, stars) == "Tomorrow's paper: “{paper}”"
+    for guest in [Guest.odile, :colonel, :margot, :professor] {
+      expect farewell(guest, stars) == "The next table is further from the kitchen."
+    }
+  }
+}

@@ -1,6 +1,6 @@
 // Carrying the dish with the keys, a mouse or a finger, and putting it down.
 import shading { vec2 }
-import test_tabs { becomes_true, css, role, wait }
+import test_tabs { BrowserTab, becomes_true, css, role, wait }
 import ../cues { Cue }
 import ../order { Stage }
 import ../plan
@@ -13,6 +13,28 @@ import ./helpers/visits {
 }
 
 with test_tabs
+
+// Bakes a full dish for a time, and takes it out.
+fn taken_out_after(baking: Duration) -> BrowserTab {
+  tab = open_restaurant()
+  pour_until(tab, "100%")
+  tab.click("Into the oven")
+  wait(baking)
+  tab.click("Take it out")
+  tab
+}
+
+// Reads the hint on every frame, until the dish has reached its table.
+fn is_said_on_the_way(tab: BrowserTab, words: Str) -> Bool {
+  var is_said = false
+  while stage_title(tab) == "Hurry" {
+    if tab.has_text(role(:status), words) { is_said = true }
+    wait(250ms)
+  }
+
+  expect stage_title(tab) == "The spoon"
+  is_said
+}
 
 // The stage that a world would come to, if its dish were pressed in the middle and let go.
 fn stage_on_letting_go(take world: World) -> Stage {
@@ -46,6 +68,18 @@ test "the arrow keys carry the dish each way" {
     hold_key(tab, key, 1s)
     expect tab.is_visible("Into the oven") == is_at_oven
   }
+}
+
+test "the left and right arrows cancel each other, until one is let go" {
+  set_time_limit(120s)
+  tab = taken_out_after(10s)
+  tab.key_down("left")
+  tab.key_down("right")
+  wait(3s)
+  expect tab.is_visible("Into the oven")
+  tab.key_up("left")
+  wait(1s)
+  expect not tab.is_visible("Into the oven")
 }
 
 // ## The pointer
@@ -111,6 +145,35 @@ test "the dish stops by the oven when a mouse or a finger that grabbed it comes 
   }
 
   expect flues[0] == flues[1] and flues[0] <= -7
+}
+
+// ## Running and drafts
+
+test "a pointer at the edge of the picture is told not to run, and the right arrow never is" {
+  set_time_limit(120s)
+  is_by_pointer = each(false, true)
+  tab = taken_out_after(20s)
+  wait(2s)
+  if is_by_pointer {
+    canvas = tab.bounding_box(css("canvas"))
+    tab.point_at(css("canvas"), canvas.width - 1, canvas.height / 2)
+    tab.pointer_down()
+  } else {
+    tab.key_down("right")
+  }
+
+  expect is_said_on_the_way(tab, "Not so fast! Every step is a jolt.") == is_by_pointer
+}
+
+test "the hint warns of the draft on the way to the Colonel's table" {
+  set_time_limit(300s)
+  tab = open_restaurant()
+  tab.click("Watch the chef")
+  wait_for_advice(tab, "of 9 stars")
+  wait_for_advice(tab, "Hurry")
+  expect tab.texts(css("#ticket small")) == ["Table 2 · The Colonel"]
+  tab.key_down("right")
+  expect is_said_on_the_way(tab, "Brr! Duck below the sill, or push on.")
 }
 
 // ## Putting a raw dish down

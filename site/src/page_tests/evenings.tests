@@ -4,7 +4,7 @@ import ../guests { Guest }
 import ../helpers { recipe_for }
 import ./helpers/visits {
   deliver, evening_sign, figures, let_chef_serve, open_restaurant, pour_a_row, pour_for, read_book,
-  tally, thursday_open,
+  tally, thursday_open, wait_for_advice,
 }
 
 with test_tabs
@@ -116,6 +116,22 @@ test "Saturday's orders are drawn again by a reload, and by choosing it" {
   }
 
   expect first_orders.size >= 3
+}
+
+// ## The end of an evening
+
+test "four verdicts look to the next table, and the Critic's gives tomorrow's paper" {
+  set_time_limit(600s)
+  tab = open_restaurant()
+  tab.click("Watch the chef")
+  for _ in 0..4 {
+    wait_for_advice(tab, "of 9 stars")
+    expect tab.texts(role(:status)) == ["9 of 9 stars The next table is further from the kitchen."]
+    wait_for_advice(tab, "Fold")
+  }
+
+  wait_for_advice(tab, "of 9 stars")
+  expect tab.texts(role(:status)) == ["9 of 9 stars Tomorrow's paper: “I have eaten a cloud.”"]
 }
 
 // ## Saving the book

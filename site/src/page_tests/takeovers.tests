@@ -117,3 +117,21 @@ test "Put it down takes over from the chef, and a double click on it doesn't rea
   expect tab.attribute("Watch the chef", "aria-pressed") == "false"
   expect stage_title(tab) == "Fill" and readings(tab) == ["42%"]
 }
+
+// ## What doesn't take over
+
+test "Show heat, Sound and a right click leave the chef cooking, to the same verdict" {
+  set_time_limit(120s)
+  tab = watch_for_a_second()
+  if each(false, true) {
+    tab.click("Show heat")
+    tab.click("Sound")
+    tab.right_click(css("canvas"))
+    switches = ["Show heat", "Sound", "Watch the chef"]
+    expect switches.map(label => tab.attribute(label, "aria-pressed") else "")
+      == ["true", "false", "true"]
+  }
+
+  wait_for_advice(tab, "9 of 9 stars")
+  expect tab.texts(css("#review small")) == ["Height, 54 mm", "Crust, 110%", "Middle, 68% set"]
+}
