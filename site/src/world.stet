@@ -6,14 +6,14 @@ import ./chef { Chef }
 import ./cues { Cue, Heard }
 import ./demo
 import ./evening { Evening, Serving }
+import ./framing
 import ./guests { Guest, Verdict }
 import ./hand { Dish, Hand, Hold }
 import ./night { Night }
 import ./order {
   Controls, Order, OvenSetting, has_folds_to_come, has_not_folded_or_poured, is_idle,
-  is_one_step_on, step_seconds,
+  is_one_step_on,
 }
-import ./plan
 import ./puffs { Puffs }
 import ./souffle { stays_set }
 import ./tray { Jolt }
@@ -123,7 +123,7 @@ pub fn World.new(book: Book = Book(), luck: Int = 0) -> World {
 
   evening = Evening(book.furthest_open(), luck)
   order = evening.order(185, 1)
-  World { evening, order, book, luck, camera: framing(order) }
+  World { evening, order, book, luck, camera: framing.camera_for(order) }
 }
 
 // ## The player
@@ -281,7 +281,7 @@ pub fn World.step(edit self) {
   was_tasted = @order.verdict is not none
   jolt = @order.step(controls)
   @react(jolt)
-  @move_camera()
+  framing.follow(edit @camera, @order)
   if @is_demo and was_tasted and @order.stage_time() > 10 { @next_guest() }
   if @own_total() is some(total) { @book.enter(@evening.night, total) }
 }
@@ -313,12 +313,6 @@ fn World.new_hand(self, at: Vec2) -> Hand {
   is_on_dish = @order.is_on_dish(@camera.to_world(at))
   is_grab = @order.stage == :baking or (is_on_dish and not @order.is_raw_over_counter())
   Hand(at, @camera, is_on_dish, if is_grab { at.x } else { 0.5 })
-}
-
-fn World.move_camera(edit self) {
-  goal = framing(@order)
-  @camera.center = @camera.center.mix(goal.center, step_seconds * 3.5)
-  @camera.span = @camera.span.mix(goal.span, step_seconds * 3)
 }
 
 // Brings everything that's only for show up to date with the order.
@@ -548,31 +542,14 @@ spec fn batches_poured(evening: Evening, order: Order) -> Int {
   evening.served.size + 2 - (evening.spares else 2) + batches_begun(order)
 }
 
-// The dish is dragged to the oven in one still view, so that the oven doesn't move as it's aimed
-// at.
-fn is_bound_for_oven(order: Order) -> Bool { order.is_unbaked() and order.tray.at.x < 165 }
-
 fn hold_on(order: Order) -> Hold {
   match order.stage {
-    :carrying if is_bound_for_oven(order) => :in_kitchen
+    :carrying if framing.is_bound_for_oven(order) => :in_kitchen
     :carrying => :followed(Dish {
       x: order.tray.at.x,
       grip: order.grip?.x else 0,
       is_resting: order.tray.is_resting(),
     })
     else => :empty
-  }
-}
-
-fn framing(order: Order) -> Camera {
-  kitchen = Camera { center: vec2(78, 76), span: vec2(160, 96) }
-  match order.stage {
-    :filling if order.can_bake() and order.tilt <= 0 => kitchen
-    :carrying if is_bound_for_oven(order) => kitchen
-    :folding => Camera { center: vec2(-10, 78), span: vec2(84, 68) }
-    :filling => Camera { center: vec2(24, 81), span: vec2(96, 80) }
-    :baking => Camera { center: plan.oven_place + vec2(0, 18), span: vec2(60, 58) }
-    :carrying => Camera { center: vec2(order.tray.at.x, 66), span: vec2(190, 166) }
-    :tasting => Camera { center: vec2(order.guest.table_x() + 2, 73), span: vec2(108, 72) }
   }
 }

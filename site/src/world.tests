@@ -1,5 +1,6 @@
 import ./bowl { Bowl }
 import ./helpers { Recipe, recipe_for }
+import ./plan
 
 // ## Letting time pass
 
