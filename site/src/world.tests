@@ -1,3 +1,4 @@
+// The helpers that play a world, for its parts' tests too, and the tests of time passing.
 import ./bowl { Bowl }
 import ./helpers { Recipe, recipe_for }
 import ./plan
@@ -297,399 +298,4 @@ test "the same sounds are heard however the steps fall into frames" (frames: [Fr
     for _ in 0..steps { heard += frame(edit fast, 1) }
     expect frame(edit slow, steps) == heard
   }
-}
-
-// ## The controls
-
-type Takeover = switch_off | arrow | tap | command(Command)
-
-type ChefsSteps = Int where 1 <= it <= 720
-
-test "Take it out does nothing just after Into the oven, and works two seconds after" {
-  var world = full_dish_in_oven(laptop, 0)
-  steps_later = each(3, 9, 15)
-  expect_no_jolt(edit world, steps_later)
-  world.command(:take_out)
-  expect_no_jolt(edit world, 120 - steps_later)
-  expect world.order.stage == :baking and world.order.souffle.cells[0].temperature > 30_000
-
-  world.command(:take_out)
-  expect_to_stay(edit world, plan.oven_place, 2)
-  expect world.order.stage == :carrying
-}
-
-test "a finger that's still holding the bowl as it's tipped back neither stirs nor pours" {
-  var world = World()
-  world.command(:fill)
-  press_on(edit world, vec2(0, 55))
-  wait(edit world, 2)
-  expect world.order.souffle.rows() > 0
-  world.command(:tip_back)
-  world.drag(Pointer { id: 1, at: vec2(0.6, 0.8) })
-  wait(edit world, 2)
-  expect world.order.bowl == Bowl()
-  world.command(:fill)
-  wait(edit world, 5)
-  expect world.order.souffle.rows() == 0
-
-  world.release(1)
-  press_on(edit world, vec2(0, 55))
-  wait(edit world, 2)
-  expect world.order.souffle.rows() > 0
-}
-
-// He folds for the first six seconds or so, and pours for the next five.
-test "however and whenever the player takes over, the batter only gets what that control asks for" (
-  steps: ChefsSteps,
-  takeover: Takeover,
-) {
-  set_time_limit(120s)
-  var world = World()
-  world.toggle_chef()
-  _ = frame(edit world, steps)
-  left = copy world.order
-  match takeover {
-    :switch_off => world.toggle_chef()
-    :arrow => world.steer(Arrows { up: 1 })
-    :tap => {
-      press_on(edit world, plan.bowl_place)
-      world.release(1)
-    }
-    :command(command) => world.command(command)
-  }
-
-  wait(edit world, 3)
-  expect not world.is_demo
-  if takeover == :command(:fold) and left.stage == :folding {
-    expect world.order.bowl.evenness() > left.bowl.evenness()
-    expect world.order.bowl.evenness() < left.bowl.evenness() + 0.3
-  } else {
-    expect world.order.bowl.air == left.bowl.air and world.order.bowl.whites == left.bowl.whites
-  }
-
-  starts_pouring = takeover == :command(:pour) and not left.keeps_pouring
-  expect world.order.keeps_pouring == starts_pouring
-  if not starts_pouring and takeover != :command(:tip_back) {
-    expect world.order.souffle.rows() == left.souffle.rows()
-  }
-}
-
-// ## Orders and spares
-
-type Waste = fresh_batter | tip_back | throw_away | try_again | serve
-
-type Wastes = List<Waste> where it.size <= 8
-
-// Leaves the chef alone until the fifth verdict, and expects all the stars and no jolt.
-fn expect_a_perfect_evening(edit world: World) {
-  while world.own_total() is none { expect_no_jolt(edit world, 60) }
-  expect world.stars_tonight() == 45
-}
-
-test "an evening adds up its five guests' stars, and then starts afresh" {
-  set_time_limit(120s)
-  var world = World()
-  world.toggle_chef()
-  run_until(edit world, now => now.stars_from(:critic) is not none)
-  expect world.stars_tonight() == 45
-  world.next_guest()
-  expect world.order.guest == :odile and world.stars_tonight() == 0
-}
-
-test "left alone, the chef earns 45 with no knock on each evening, and then repeats it" {
-  set_time_limit(120s)
-  night = Night.all[each(0..4)]
-  var world = world_on(night)
-  world.toggle_chef()
-  for _ in 0..2 {
-    expect_a_perfect_evening(edit world)
-    run_until(edit world, now => now.order.guest == :odile)
-    expect world.evening.night == night and world.evening.spares == night.spares
-  }
-
-  expect world.book.best(night) == 0
-}
-
-test "only Friday and Saturday have trolleys" {
-  set_time_limit(60s)
-  night = Night.all[each(0..4)]
-  var world = world_on(night)
-  dash = Recipe { folds: 0, pour: 3, oven: 185, bake: 5, pause: 0 }
-  deliver(edit world, dash)
-  _ = hear_verdict(edit world)
-  world.next_guest()
-
-  pour_rows(edit world, 5)
-  bake_for(edit world, 5 * 60)
-  world.command(:take_out)
-  world.steer(Arrows { right: 1 })
-  has_rung = frame(edit world, 15 * 60).has(:trolley_bell)
-  is_held_up = world.order.stage == :carrying
-  expect [has_rung, is_held_up] == [night is :friday | :saturday; 2]
-}
-
-test "twenty Saturdays each have five different pairs, which a retry keeps and the chef can cook" {
-  set_time_limit(300s)
-  var world = world_on(:saturday)
-  var seen = Set<(guests.Crust, guests.Middle)>()
-  var menus = Set<List<guests.Wish>>()
-  for count in 0..20 {
-    if count % 4 == 0 {
-      world = World(book: world.book, luck: 1000 * count)
-    } else {
-      choose_from_book(edit world, :saturday)
-    }
-
-    wishes = copy world.evening.wishes
-    pairs = wishes.map(wish => (wish.crust, wish.middle))
-    expect Set.of(pairs).size == 5
-    for pair in pairs { _ = seen.add(pair) }
-    _ = menus.add(wishes)
-
-    pour_rows(edit world, 1)
-    throw_away(edit world)
-    world.toggle_chef()
-    _ = hear_verdict(edit world)
-    world.start_again()
-    expect world.evening.spares == 0 and world.order.wish == wishes[0]
-    expect_a_perfect_evening(edit world)
-    expect world.evening.wishes == wishes
-  }
-
-  expect seen.size == 9 and menus.size == 20
-}
-
-test "trying again gives the stars back, and nobody is skipped unfed" {
-  set_time_limit(60s)
-  var world = World()
-  world.toggle_chef()
-  run_until(edit world, now => now.stars_tonight() > 0)
-  world.start_again()
-  world.next_guest()
-  expect world.order.guest == :odile and world.stars_tonight() == 0
-}
-
-test "on Wednesday, ten retries in a row all work" {
-  set_time_limit(120s)
-  var world = World()
-  for _ in 0..10 {
-    deliver(edit world, Recipe { folds: 0, pour: 3, oven: 185, bake: 2, pause: 0 })
-    _ = hear_verdict(edit world)
-    world.start_again()
-    expect world.order.stage == :folding and world.evening.spares is none
-  }
-}
-
-test "on Wednesday, Fresh batter acts at once on batter that's been tipped back" {
-  var world = poured(2, folds: 1)
-  world.command(:tip_back)
-  world.ask_for_fresh_batter()
-  expect world.pause is none and world.order.bowl == Bowl()
-}
-
-test "tipping back is free, but throwing that batter away still asks and takes a spare" {
-  var world = world_on(:thursday)
-  world.command(:fill)
-  world.command(:tip_back)
-  world.ask_for_fresh_batter()
-  expect world.pause is none and world.evening.spares == 2
-
-  for spares in [2, 1, 0] {
-    pour_rows(edit world, 2)
-    world.command(:tip_back)
-    expect world.pause is none and world.evening.spares == spares
-
-    // Tipping back an empty dish doesn't make the batch new.
-    world.command(:fill)
-    world.command(:tip_back)
-    world.ask_for_fresh_batter()
-    expect world.pause == some(Pause.fresh_batter)
-    world.answer(:throw_away)
-    expect world.evening.spares == max(spares - 1, 0) and world.order.has_poured() == (spares == 0)
-  }
-}
-
-// The test keeps its own count of the batches, and then has the chef finish the evening.
-test "however batter is wasted, seven batches at most are poured, and all five guests are served" (
-  wastes: Wastes,
-) {
-  set_time_limit(300s)
-  var world = world_on(:thursday), spares = 2, batches = 0, is_poured = false
-  for waste in wastes {
-    if world.order.guest.is_last() { break }
-    if waste != :fresh_batter and world.order.souffle.cells.is_empty() {
-      if not is_poured { batches += 1 }
-      is_poured = true
-      pour_rows(edit world, 1)
-    }
-
-    if waste is :try_again | :serve and world.order.stage != :tasting {
-      world.toggle_chef()
-      _ = hear_verdict(edit world)
-      world.toggle_chef()
-    }
-
-    if waste == :tip_back { world.command(:tip_back) }
-    was_empty = world.order.souffle.cells.is_empty()
-    match waste {
-      :fresh_batter | :tip_back | :throw_away => throw_away(edit world)
-      :try_again => world.start_again()
-      :serve => world.next_guest()
-    }
-
-    is_retry = is_poured and waste != :serve
-    is_poured = is_retry and spares == 0
-    expect world.order.has_poured() == is_poured
-    expect world.order.souffle.cells.is_empty() == (not is_poured or was_empty)
-    if is_retry and spares > 0 { spares -= 1 }
-    expect world.evening.spares == spares
-  }
-
-  waiting = 5 - Int(world.order.guest) - (if is_poured { 1 } else { 0 })
-  world.toggle_chef()
-  run_until(edit world, now => now.own_total() is not none)
-  expect batches + waiting == 7 - spares
-}
-
-// ## Questions and the book
-
-test "keeping the batter goes on from the same moment, and throwing it away keeps the guest" {
-  set_time_limit(60s)
-  var world = World()
-  world.toggle_chef()
-  run_until(edit world, now => now.order.guest == :colonel and now.order.stage == :baking)
-  wait(edit world, 10)
-  var unasked = copy world
-  world.ask_for_fresh_batter()
-  world.steer(Arrows { right: 1 })
-  wait(edit world, 60)
-  world.answer(:keep)
-  expect world == unasked
-  expect frame(edit world, 60) == frame(edit unasked, 60) and world == unasked and world.is_demo
-
-  throw_away(edit world)
-  expect world.order.guest == :colonel and world.stars_tonight() == 9
-  expect world.order.stage == :folding and world.order.souffle.cells.is_empty()
-
-  wait(edit world, 2)
-  expect world.order.bowl != Bowl()
-  world.ask_for_fresh_batter()
-  expect world.pause is none and world.order.bowl == Bowl()
-}
-
-test "nothing moves while the book is open, and the arrow keys don't stop the chef" {
-  set_time_limit(60s)
-  var world = World()
-  world.toggle_chef()
-  wait(edit world, 25)
-  unread = copy world
-  world.open_book()
-  world.steer(Arrows { up: 1 })
-  wait(edit world, 60)
-  world.choose(:wednesday)
-  wait(edit world, 60)
-  world.answer(:keep)
-  world.close_book()
-  expect world == unread and world.order.stage == :baking
-}
-
-test "a shut evening can't be chosen, and an open one only asks if there's something to lose" {
-  set_time_limit(120s)
-  var world = World()
-  choose_from_book(edit world, :thursday)
-  expect world.evening.night == :wednesday and world.pause == some(Pause.book)
-
-  world.close_book()
-  fold(edit world, 1)
-  choose_from_book(edit world, :wednesday)
-  expect world.pause is none and world.order.bowl == Bowl()
-
-  pour_rows(edit world, 1)
-  choose_from_book(edit world, :wednesday)
-  expect world.pause == some(Pause.leaving(:wednesday))
-  world.answer(:throw_away)
-
-  earn(edit world, [6])
-  choose_from_book(edit world, :wednesday)
-  expect world.pause == some(Pause.leaving(:wednesday)) and world.stars_tonight() == 6
-  world.answer(:keep)
-  world.close_book()
-
-  earn(edit world, [6, 6, 6, 6])
-  var retrying = copy world
-  retrying.start_again()
-  choose_from_book(edit retrying, :thursday)
-  expect retrying.pause == some(Pause.leaving(:thursday))
-
-  choose_from_book(edit world, :thursday)
-  expect world.pause is none and world.evening.night == :thursday and world.stars_tonight() == 0
-}
-
-// ## Stars
-
-test "an evening is entered each time that its fifth verdict is spoken, and a best never falls" {
-  set_time_limit(120s)
-  var world = World()
-  earn(edit world, [6, 6, 6, 6])
-  deliver_for(edit world, 5)
-  run_until(edit world, now => now.order.verdict is not none)
-  expect world.book == Book()
-  expect hear_verdict(edit world) == 5
-  expect world.book.best(:wednesday) == 29 and not world.book.is_open(:thursday)
-
-  world.start_again()
-  earn(edit world, [6])
-  expect world.book.best(:wednesday) == 30
-  expect world.book.is_open(:thursday) and not world.book.is_open(:friday)
-
-  world.start_again()
-  earn(edit world, [2])
-  expect world.stars_tonight() == 26 and world.book.best(:wednesday) == 30
-}
-
-test "the chef's dishes count in the tally, but not in the book" {
-  set_time_limit(120s)
-  var world = World()
-  world.toggle_chef()
-  expect hear_verdict(edit world) == 9 and world.is_chefs_dish
-  world.toggle_chef()
-  world.next_guest()
-  earn(edit world, [7])
-
-  world.toggle_chef()
-  wait(edit world, 1)
-  deliver(edit world, Recipe { folds: 8, pour: 6, oven: 195, bake: 28, pause: 0 })
-  expect hear_verdict(edit world) == 8 and world.is_chefs_dish
-  world.next_guest()
-  earn(edit world, [7])
-
-  deliver_for(edit world, 6)
-  world.toggle_chef()
-  wait(edit world, 3)
-  world.toggle_chef()
-  expect hear_verdict(edit world) == 6 and not world.is_chefs_dish
-  expect world.stars_tonight() == 37 and world.book.best(:wednesday) == 20
-
-  world.toggle_chef()
-  run_until(edit world, now => now.order.guest == :odile)
-  run_until(edit world, now => now.stars_from(:critic) is not none)
-  expect world.stars_tonight() == 45 and world.evening.night == :wednesday
-  expect world.book.best(:wednesday) == 20 and not world.book.is_open(:thursday)
-}
-
-test "a dish is the chef's after a moment at any stage, and a fresh bowl is only if he stays" {
-  stage = each(order.Stage.folding, :filling, :baking, :carrying)
-  var world = World()
-  if stage != :folding { pour_rows(edit world, 5) }
-  if stage is :baking | :carrying { world.command(:bake) }
-  wait(edit world, 2)
-  if stage == :carrying { world.command(:take_out) }
-  expect world.order.stage == stage and not world.is_chefs_dish
-
-  world.toggle_chef()
-  stays = each(false, true)
-  if not stays { world.toggle_chef() }
-  expect world.is_chefs_dish
-  throw_away(edit world)
-  expect world.is_chefs_dish == stays
 }
