@@ -64,7 +64,7 @@ The dish holds up to 24 by 14 cells of batter, each with one pocket of gas. The 
 - **The solids never change,** in any cell, or in the bowl and the dish together. The bowl counts as the cells that are still to be poured. That folding keeps its whites and its base in proportion is only tested.
 - **All the water is liquid, steam or escaped.** The three always add up to what the batch began with. What has escaped never comes back, even if the batter is tipped back and poured again. The three percentages add up to exactly 100, and each is within 0.1 of the truth, with the bowl's water counted as liquid (measures.stet).
 - **A cell sets only after enough time hot, and never unsets.** It's set just when it has spent 150 ticks, or 7.5 seconds in all, at 80 °C or more.
-  - Ticks come at the same pace in or out of the oven, and stop while a question or the book is open. No button cooks the batter, whether you or the chef presses it (order.stet, demo.stet, world.stet).
+  - Ticks come at the same pace in or out of the oven, and stop while a question or the book is open. No button cooks the batter, whether you or the chef presses it (order.stet, chef.stet, world.stet).
   - Nothing that you can do unsets a cell, short of emptying the dish (world.stet).
 - **A pocket vents only through an open path to the air.** That's a chain of burst pockets up to the top row, each sharing a wall with the last. Every pocket that has such a path does vent (vents.stet).
   - Pockets that are sealed in keep all their water between them, and one that hasn't burst neither gains nor loses any.
@@ -121,7 +121,7 @@ The tests check which sounds are chosen, at any frame rate, but not how it sound
 It's all in site/src.
 
 - **The batter:** cell, grid, heat, vents, souffle and measures. caves has what the proofs need to say that a cave is sealed.
-- **The game:** order takes one soufflé from the bowl to the spoon, with bowl, tray, hazards and guests. night and menu say what each evening brings, evening keeps its stars and spares, and book the bests. world strings orders into evenings, hand keeps the pointer's hold as the view moves, and demo is the chef's own play.
+- **The game:** order takes one soufflé from the bowl to the spoon, with bowl, tray, hazards and guests. night and menu say what each evening brings, evening keeps its stars and spares, and book the bests. world strings orders into evenings, hand keeps the pointer's hold as the view moves, and chef is the chef's own play.
 - **The picture:** scene draws it from far to near. There are no images: section_art, bowl_art, window_art and backdrop have shaders, and everything else is a collage of sketch's shapes.
 - **The page:** app, panel, book_view, advice and sound. shelf saves the book, whose saved type is recorded in saved/.
 

@@ -1,100 +1,109 @@
-// The chef, who keeps up with whatever the player is moving. Nothing in the rules depends on him.
-import math { tau }
-import shading { Vec2, abs, direction, mix, saturate, sin, smoothstep, vec2 }
-import ./bowl_art
-import ./figure { Face, limb }
-import ./order { Order, step_seconds }
-import ./plan
-import ./sketch { Shape, box, disc, line, oval, placed }
+// The chef, left to cook alone. He has the same buttons and steering that a player has.
+import shading { Vec2, abs, vec2 }
+import ./guests { Crust, Middle }
+import ./hazards
+import ./measures { measure }
+import ./order { Controls, Order, OvenSetting, has_the_same_batter }
+import ./tray
 
-const skin = 0xf0b890
-const whites = 0xfffaf0
-const ground: F32 = -10
-
-// `hand` is measured from the floor under him, and `alarm` fades after a jolt.
-pub type Chef {
-  x: F32 = -42,
-  hand: Vec2 = vec2(28, 90),
-  hip: F32 = 38,
-  pace: F32 = 0,
-  pub alarm: F32 = 0,
+// A dish for a far table comes out sooner, so it needs more heat to brown in time.
+table oven_for(crust: Crust, middle: Middle, is_far: Bool) -> OvenSetting {
+  :blond  | :molten   | _     => 172
+  :blond  | :creamy   | false => 155
+  :blond  | :creamy   | true  => 161
+  :blond  | :just_set | false => 140
+  :blond  | :just_set | true  => 144
+  :golden | :molten   | false => 195
+  :golden | :molten   | true  => 202
+  :golden | :creamy   | _     => 178
+  :golden | :just_set | false => 154
+  :golden | :just_set | true  => 160
+  :dark   | :molten   | _     => 230
+  :dark   | :creamy   | false => 198
+  :dark   | :creamy   | true  => 212
+  :dark   | :just_set | false => 170
+  :dark   | :just_set | true  => 186
 }
 
-pub fn Chef.new() -> Chef { Chef {} }
+// Presses whichever button is due, and returns what the chef's hands do in this step.
+pub fn play(edit order: Order) -> Controls {
+  claim has_the_same_batter(old order, order)
+  claim identical(order.verdict, old order.verdict)
+    and (order.stage == :tasting) == (old order.stage == :tasting)
 
-pub fn Chef.follow(edit self, order: Order) {
-  (place, hand) = post(order)
-  speed = ((place - @x) * 9).clamp(-190, 190)
-  @x += speed * step_seconds
-  @pace = mix(@pace, saturate(abs(speed) / 35), 0.2)
-  @hip = mix(@hip, hip_height(order), 0.15)
-  @hand = @hand.mix(hand.map(at => at - vec2(@x, 0)) else vec2(11, @hip + 14), 0.45)
-  @alarm = max(@alarm - step_seconds, 0)
-}
-
-// He crouches to carry the dish low, and to peer into the oven.
-fn hip_height(order: Order) -> F32 {
   match order.stage {
-    :baking => 20
-    :carrying => mix(15, 38, smoothstep(26, 50, order.tray.at.y))
-    else => 38
-  }
-}
-
-// Where he should stand, and what he should be holding.
-fn post(order: Order) -> (F32, Vec2?) {
-  match order.stage {
-    :folding => (plan.bowl_place.x - 42, bowl_art.handhold(order))
-    :filling => (plan.bowl_place.x - 20, bowl_art.handhold(order))
-    :baking => (plan.oven_place.x - 47, none)
-    :carrying => (order.tray.at.x - 33 + order.tray.velocity.x / 9, order.tray.at - vec2(5, 2.5))
-    :tasting => (order.guest.table_x() - 46, none)
-  }
-}
-
-pub fn Chef.shapes(self, order: Order) -> List<Shape> {
-  phase = @x / plan.stride * tau / 2
-  hip = vec2(0, @hip + sin(order.time() * 2) * 0.3 - abs(phase.cos()) * @pace * 2)
-  shoulder = hip + vec2(2 + @pace * 3, 34)
-  joy = order.spoken_verdict().map(verdict => F32(verdict.stars()) / 4.5 - 1)
-    else (0.5 - @alarm * 1.5)
-  face = Face { skin, joy, gape: @alarm, time: order.time() }
-
-  var shapes: List<Shape> = [oval(2, ground - 2, 70, 9, 0).finished(:mist, alpha: 0.7)]
-  shapes += leg(hip, phase, @pace, 4) + leg(hip, phase + tau / 2, @pace, -4)
-  shapes += torso(hip, shoulder)
-  shapes += placed(figure.head(face) + figure.moustache(0x3a2418) + toque(), shoulder + vec2(2, 17))
-  shapes += limb(shoulder - vec2(2, 3), @hand - vec2(2, 0.5), -38, 7.5, whites)
-  shapes.push(oval(@hand.x, @hand.y, 8, 5.5, skin))
-  placed(shapes, vec2(@x, 0))
-}
-
-fn leg(hip: Vec2, phase: F32, pace: F32, stance: F32) -> List<Shape> {
-  swing = direction(-phase)
-  foot = vec2(mix(stance, swing.x * 15, pace), ground + 3 + max(swing.y, 0) * 7 * pace)
-  limb(hip + vec2(stance * 0.7, 0), foot, 46, 10, 0x3d4560)
-    + [oval(foot.x + 3, foot.y - 2.5, 15, 6, 0x2a1814)]
-}
-
-fn torso(hip: Vec2, shoulder: Vec2) -> List<Shape> {
-  middle = hip.mix(shoulder, 0.5)
-  var shapes: List<Shape> = [box(middle.x, hip.y - 6, 26, 46, whites, rounding: 10, taper: 0.14)]
-  for k in 0..3 {
-    shapes.push(disc(middle + vec2(9.5 - F32(k), F32(k) * 7 - 2), 1.7, 0x3d4560))
+    :folding => if is_folded(order) { order.start_filling() } else { order.fold_once() }
+    :filling => if order.souffle.rows() >= 13 {
+      order.bake()
+    } else if not order.keeps_pouring {
+      order.toggle_pouring()
+    }
+    :baking => {
+      order.oven = oven_for(order.wish.crust, order.wish.middle, order.guest.is_far())
+      if measure(order.souffle).soft <= order.soft_at_oven() { order.take_out() }
+    }
+    :carrying if order.is_unbaked() and order.can_bake() => order.bake()
+    :carrying => return Controls { steering: steering(order) }
+    :tasting => {}
   }
 
-  shapes + [
-    box(middle.x, hip.y - 12, 30, 19, 0x3f6fb0, rounding: 2, taper: 0.04),
-    line(shoulder + vec2(-5, 6), shoulder + vec2(7, 5), 4.5, 0xd8402e),
-    oval(shoulder.x + 9, shoulder.y + 1.5, 3.5, 7, 0xd8402e).turned(0.5),
-  ]
+  Controls {}
 }
 
-fn toque() -> List<Shape> {
-  [
-    oval(-8, 18, 12, 12, whites),
-    oval(6, 19, 12, 12, whites),
-    oval(-1, 21, 14, 14, whites),
-    box(-1, 7.8, 18.5, 7.5, whites, rounding: 1.2).turned(0.06),
-  ]
+fn is_folded(order: Order) -> Bool { order.bowl.is_overworked() or order.bowl.is_ready() }
+
+fn steering(order: Order) -> Vec2 {
+  if is_near_trolley(order) { return over_trolley(order) }
+  height: F32 = if is_gust_ahead(order) { tray.lowest } else { 50 }
+  vec2(pace(order, would_meet_door(order)), (height - order.tray.at.y) * 2.5)
+}
+
+fn pace(order: Order, must_wait: Bool) -> F32 {
+  if must_wait { order.tray.velocity.x * 0.48 } else { tray.walking_speed }
+}
+
+// He stays out of the drafts for as long as he can, and lifts the dish a second before the run.
+fn is_near_trolley(order: Order) -> Bool {
+  order.trolley_warnings().any(middle => middle - order.tray.at.x < tray.trolley_range + 90)
+}
+
+// If he's been handed a low dish at the last moment, he stops to lift it.
+fn over_trolley(order: Order) -> Vec2 {
+  is_late = not order.tray.clears_trolleys()
+    and order.trolleys().any(trolley => 0 < trolley.x - order.tray.at.x < 70)
+  lift = (hazards.trolley_top + 12 - order.tray.at.y) * 2.5
+  vec2(pace(order, is_late or would_meet_door(order)), min(lift, 50))
+}
+
+fn is_gust_ahead(order: Order) -> Bool {
+  moments: [F32; 2] = [0.2, 0.8]
+  moments.any(
+    later => hazards.draft_at(vec2(order.tray.at.x + later * 70, 80), order.time() + later) > 0.35
+  )
+}
+
+// Whether walking on from just short of a door would run into it.
+fn would_meet_door(order: Order) -> Bool {
+  if not hazards.doors_at(0).any(door => 36 < door.hinge - order.tray.at.x < 86) { return false }
+
+  // Once he's too close to stop short, he'll cut it finer, since stopping in the doorway is worse.
+  stop = order.tray.at.x + order.tray.velocity.x * 0.4
+  margin: F32 = if hazards.doors_at(0).any(door => 0 < door.hinge - stop < 36) {
+    0.02
+  } else {
+    0.08
+  }
+
+  var trial = copy order.tray
+  for step in 1..=45 {
+    doors = hazards.doors_at(order.time() + F32(step) / 30)
+    _ = trial.carry(vec2(tray.walking_speed, (50 - trial.at.y) * 2.5), [], [], 1.0 / 30)
+    if doors.any(
+      door => abs(door.angle) < hazards.clear_angle + margin and abs(door.edge() - trial.at.x) < 19
+    ) {
+      return true
+    }
+  }
+
+  false
 }

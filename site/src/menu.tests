@@ -1,4 +1,4 @@
-import ./demo
+import ./chef
 import ./order { Controls, Order }
 
 fn slips(night: Night) -> List<Text> {
@@ -29,7 +29,7 @@ test "Wednesday's, Thursday's and Friday's orders are the ones on the card" {
 fn expect_just_in_reach(guest: Guest, wish: Wish, has_trolleys: Bool, seed: Int, idle: Int) {
   var order = Order(guest, wish, 185, seed, has_trolleys: has_trolleys)
   for _ in 0..idle { _ = order.step(Controls {}) }
-  while order.verdict is none { expect order.step(demo.play(edit order)) is none }
+  while order.verdict is none { expect order.step(chef.play(edit order)) is none }
   expect order.verdict is some(verdict)
     and verdict.stars() == 9
     and wish.rise * 5 >= verdict.found.rise * 4

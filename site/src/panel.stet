@@ -29,7 +29,7 @@ pub view TopBar(edit world: World) {
     <button
       class="ghost small"
       aria-label="Watch the chef"
-      aria-pressed={@world.is_demo}
+      aria-pressed={@world.is_chef_cooking}
       on.click={@world.toggle_chef()}
     >
       <Icon name={icons.chef_hat}/><span class="wide-only">"Watch the chef"</span>

@@ -54,7 +54,7 @@ fn scenery(world: World) -> List<Shape> {
     if camera.is_near(guest.table_x()) { shapes += dining(world, guest) }
   }
 
-  shapes += world.chef.shapes(order)
+  shapes += world.chef_figure.shapes(order)
   for trolley in order.trolleys() {
     if camera.is_near(trolley.x) { shapes += dining_art.trolley(trolley) }
   }
@@ -75,7 +75,7 @@ fn foreground(world: World) -> List<Shape> {
   var shapes = bowl_art.utensils(world.order) + tasting.ruler(world.order)
   shapes += tasting.spoon(tasting.pose_of(world.order), world.order.guest.table_x())
   shapes += world.puffs.shapes()
-  if not world.is_demo { shapes += guides.shapes(world.order) }
+  if not world.is_chef_cooking { shapes += guides.shapes(world.order) }
   for x in plan.windows {
     if world.camera.is_near(x) { shapes += window_art.draft(x, world.order.time()) }
   }

@@ -3,9 +3,9 @@
 import shading { Vec2, vec2 }
 import ./book { Book, has_lost_nothing }
 import ./camera { Camera }
-import ./chef { Chef }
+import ./chef
+import ./chef_art { ChefFigure }
 import ./cues { Cue, Heard }
-import ./demo
 import ./evening { Evening, Serving }
 import ./framing
 import ./guests { Guest, Verdict }
@@ -31,10 +31,10 @@ pub type World {
   pub camera: Camera,
   pointer: Pointer? = none,
   arrows: Arrows = Arrows {},
-  pub readonly is_demo: Bool = false,
+  pub readonly is_chef_cooking: Bool = false,
   pub readonly pause: Pause? = none,
   pub shows_heat: Bool = false,
-  pub readonly chef: Chef = Chef(),
+  pub readonly chef_figure: ChefFigure = ChefFigure(),
   pub readonly puffs: Puffs = Puffs(),
   // The sounds that the page has yet to play.
   unplayed: List<Cue> = [],
@@ -52,7 +52,7 @@ pub type World {
   }
   // The chef never cooks while the player is holding the pointer or steering, and he stops as soon
   // as the player changes anything about the order.
-  claim if @is_demo { @pointer is none and @arrows == Arrows {} }
+  claim if @is_chef_cooking { @pointer is none and @arrows == Arrows {} }
   claim every pub method except [
     step,
     next_guest,
@@ -60,19 +60,19 @@ pub type World {
     ask_for_fresh_batter,
     answer,
     choose,
-  ] { identical(@order, old @order) or not @is_demo }
+  ] { identical(@order, old @order) or not @is_chef_cooking }
   // However the player takes over, none of the chef's folding or pouring is left to come. After
   // that, only the player's own commands can start more.
   claim every pub method except [command] {
-    if not @is_demo and (old @is_demo or is_idle(old @order)) { is_idle(@order) }
+    if not @is_chef_cooking and (old @is_chef_cooking or is_idle(old @order)) { is_idle(@order) }
   }
   // The order is for the first guest whose stars haven't been put by.
   claim @order.guest == @evening.guest() and @order.wish == @evening.wishes[@evening.served.size]
   // A dish is the chef's once he has had charge of it short of the table, and only then.
-  claim if @is_demo and @order.stage != :tasting { @is_chefs_dish }
+  claim if @is_chef_cooking and @order.stage != :tasting { @is_chefs_dish }
   claim every pub method {
     had_it = @orders_taken == old @orders_taken and old @is_chefs_dish
-    @is_chefs_dish == (had_it or (@is_demo and @order.stage != :tasting))
+    @is_chefs_dish == (had_it or (@is_chef_cooking and @order.stage != :tasting))
   }
   // Stars are only put by with the verdict that gave them, and never change hands afterward.
   claim every pub method {
@@ -117,11 +117,11 @@ pub fn World.step(edit self) {
   } else if @orders_taken == old @orders_taken {
     is_one_step_on(old @order, @order) and stays_set(old @order.souffle.cells, @order.souffle.cells)
   } else {
-    old @is_demo and has_been_served(old @order) and has_begun_afresh(old self, self)
+    old @is_chef_cooking and has_been_served(old @order) and has_begun_afresh(old self, self)
   }
 
   // With the chef off and nothing asked for, no fold is made and no batter is poured.
-  claim if not old @is_demo and is_idle(old @order) and is_hands_off(old self) {
+  claim if not old @is_chef_cooking and is_idle(old @order) and is_hands_off(old self) {
     has_not_folded_or_poured(old @order, @order)
   }
 
@@ -137,8 +137,8 @@ pub fn World.step(edit self) {
 
   if @pause is not none { return }
   aim = @move_hand()
-  controls = if @is_demo {
-    demo.play(edit @order)
+  controls = if @is_chef_cooking {
+    chef.play(edit @order)
   } else {
     Controls {
       pressed: @hand?.place,
@@ -151,18 +151,18 @@ pub fn World.step(edit self) {
   jolt = @order.step(controls)
   @react(jolt)
   framing.follow(edit @camera, @order)
-  if @is_demo and was_tasted and @order.stage_time() > 10 { @next_guest() }
+  if @is_chef_cooking and was_tasted and @order.stage_time() > 10 { @next_guest() }
   if @own_total() is some(total) { @book.enter(@evening.night, total) }
 }
 
 // Brings everything that's only for show up to date with the order.
 fn World.react(edit self, jolt: Jolt?) {
   if jolt is some(felt) {
-    @chef.alarm = min(@chef.alarm + felt.force / 150, 1)
+    @chef_figure.alarm = min(@chef_figure.alarm + felt.force / 150, 1)
     @puffs.add_crumbs(@order.tray.crown(), felt.force)
   }
 
-  @chef.follow(@order)
+  @chef_figure.follow(@order)
   @puffs.step(@order)
   before = replace(edit @heard, cues.listen(@order))
   if cues.between(before, @heard, jolt) is some(cue) { @unplayed.push(cue) }

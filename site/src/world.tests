@@ -1,5 +1,4 @@
 // The helpers that play a world, for its parts' tests too, and the tests of time passing.
-import ./bowl { Bowl }
 import ./helpers { Recipe, recipe_for }
 import ./plan
 
@@ -230,7 +229,7 @@ test "whatever the player has done, the chef can finish the order" (moves: [Move
     wait(edit world, 1)
   }
 
-  if not world.is_demo { world.toggle_chef() }
+  if not world.is_chef_cooking { world.toggle_chef() }
   run_until(edit world, now => now.order.verdict is not none)
 }
 
@@ -246,7 +245,7 @@ test "whatever the player has done, all that's on the counter can be tipped back
     tipped.command(:tip_back)
     if world.order.stage != :filling {
       var taken_over = copy world
-      if world.is_demo { taken_over.toggle_chef() }
+      if world.is_chef_cooking { taken_over.toggle_chef() }
       expect tipped == taken_over
       continue
     }

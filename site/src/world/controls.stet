@@ -18,15 +18,15 @@ type Touch = press(Vec2) | lift(Vec2, Camera)
 pub fn World.toggle_chef(edit self) {
   @drop_pointer()
   @arrows = Arrows {}
-  if @is_demo { return @take_over() }
-  @is_demo = true
+  if @is_chef_cooking { return @take_over() }
+  @is_chef_cooking = true
   if @order.stage != :tasting { @is_chefs_dish = true }
 }
 
 fn World.take_over(edit self) {
-  if not @is_demo { return }
+  if not @is_chef_cooking { return }
   @order.stop_work()
-  @is_demo = false
+  @is_chef_cooking = false
 }
 
 // ## The panel and the keys
@@ -39,12 +39,12 @@ pub fn World.command(edit self, command: Command) {
 
   // Tipping back leaves the batter just as light and as even as it was folded.
   claim if command == :tip_back { identical(@order.bowl, old @order.bowl) }
-  claim not @is_demo
+  claim not @is_chef_cooking
 
   // Pour switches whatever it showed. Only Fold once leaves a fold to come, and only Pour any
   // pouring, unless the player had already asked for them.
   claim if command == :pour { @order.keeps_pouring != old @order.keeps_pouring }
-  claim if old @is_demo or is_idle(old @order) {
+  claim if old @is_chef_cooking or is_idle(old @order) {
     (command == :fold or not has_folds_to_come(@order))
       and (command == :pour or not @order.keeps_pouring)
   }

@@ -59,7 +59,7 @@ test "however and whenever the player takes over, the batter only gets what that
   }
 
   wait(edit world, 3)
-  expect not world.is_demo
+  expect not world.is_chef_cooking
   if takeover == :command(:fold) and left.stage == :folding {
     expect world.order.bowl.evenness() > left.bowl.evenness()
     expect world.order.bowl.evenness() < left.bowl.evenness() + 0.3

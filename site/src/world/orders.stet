@@ -60,8 +60,8 @@ fn World.take_order(edit self, take evening: Evening) {
   @orders_taken += 1
   @pause = none
   @order = evening.order(@order.oven, @orders_taken)
-  (@evening, @is_chefs_dish) = (evening, @is_demo)
-  (@chef, @puffs) = (Chef(), Puffs())
+  (@evening, @is_chefs_dish) = (evening, @is_chef_cooking)
+  (@chef_figure, @puffs) = (ChefFigure(), Puffs())
 }
 
 // ## What the claims mean

@@ -12,7 +12,9 @@ test "keeping the batter goes on from the same moment, and throwing it away keep
   wait(edit world, 60)
   world.answer(:keep)
   expect world == unasked
-  expect frame(edit world, 60) == frame(edit unasked, 60) and world == unasked and world.is_demo
+  expect frame(edit world, 60) == frame(edit unasked, 60)
+    and world == unasked
+    and world.is_chef_cooking
 
   throw_away(edit world)
   expect world.order.guest == :colonel and world.stars_tonight() == 9
