@@ -25,7 +25,7 @@ pub fn hint(order: Order, found: Measures) -> Str {
     :baking if found.crust > crust.best + crust.leeway + 7 => too_brown(crust)
     :baking if order.is_done() => "Now! Grab the dish. It will go on setting as you walk."
     :baking => oven_hint(crust)
-    :carrying if order.is_unbaked() => "It's still raw. Let go of it in the oven."
+    :carrying if order.is_raw() => "It's still raw. Let go of it in the oven."
     :carrying if order.tray.stagger > 0 => match order.tray.blow {
       :door => "Ouch! Wait for the door to swing clear."
       :trolley(_) => "Ouch! Lift the dish over the trolley."

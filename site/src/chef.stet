@@ -42,7 +42,7 @@ pub fn play(edit order: Order) -> Controls {
       order.oven = oven_for(order.wish.crust, order.wish.middle, order.guest.is_far())
       if measure(order.souffle).soft <= order.soft_at_oven() { order.take_out() }
     }
-    :carrying if order.is_unbaked() and order.can_bake() => order.bake()
+    :carrying if order.is_raw() and order.can_bake() => order.bake()
     :carrying => return Controls { steering: steering(order) }
     :tasting => {}
   }

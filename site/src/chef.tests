@@ -1,8 +1,9 @@
-import ./guests { Guest, Verdict, Wish, usual_wish }
+import ./guests { Guest, Verdict, Wish }
+import ./menu { wednesday_wish }
 
 // The chef cooks. If there's a `speed`, he then goes straight to the table at that speed.
 fn served(guest: Guest, speed: F32? = none) -> (Verdict, List<tray.Jolt>) {
-  var order = Order(guest, usual_wish(guest), 190, 1), jolts = List<tray.Jolt>()
+  var order = Order(guest, wednesday_wish(guest), 190, 1), jolts = List<tray.Jolt>()
   for _ in 0..180 * 60 {
     var controls = play(edit order)
     if speed is some(pace) { controls.steering.x = pace }
@@ -28,7 +29,7 @@ test "both charging and dawdling cost height" {
 
 test "running up to the table lands the dish with a jolt" {
   set_time_limit(60s)
-  var order = Order(:odile, usual_wish(:odile), 190, 1), last: tray.Jolt? = none
+  var order = Order(:odile, wednesday_wish(:odile), 190, 1), last: tray.Jolt? = none
   while order.stage != :carrying { _ = order.step(play(edit order)) }
   while order.stage == :carrying { last = order.step(Controls { steering: vec2(150, 0) }) }
   expect last is some(jolt) and jolt.cause == :landing and jolt.force > 150
@@ -36,7 +37,7 @@ test "running up to the table lands the dish with a jolt" {
 
 test "the spoon opens the middle, after the guest has judged it" {
   set_time_limit(60s)
-  var order = Order(:odile, usual_wish(:odile), 190, 1), before = copy order
+  var order = Order(:odile, wednesday_wish(:odile), 190, 1), before = copy order
   while order.verdict is none {
     before = order
     _ = order.step(play(edit order))
@@ -61,7 +62,7 @@ test "the chef can bring any crust and middle to any table, past the trolleys" {
 
 // The Critic's dish, which comes out of the oven after this many steps.
 fn taken_out_after(steps: Int) -> Order {
-  var order = Order(:critic, usual_wish(:critic), 190, 1, has_trolleys: true)
+  var order = Order(:critic, wednesday_wish(:critic), 190, 1, has_trolleys: true)
   order.start_filling()
   order.toggle_pouring()
   while not order.can_bake() { _ = order.step(Controls {}) }

@@ -10,9 +10,7 @@ const kitchen_end: F32 = 165
 
 // The dish is dragged to the oven in one still view, so that the oven doesn't move as it's aimed
 // at. Any other dish that's being carried is followed.
-pub fn is_bound_for_oven(order: Order) -> Bool {
-  order.is_unbaked() and order.tray.at.x < kitchen_end
-}
+pub fn is_bound_for_oven(order: Order) -> Bool { order.is_raw() and order.tray.at.x < kitchen_end }
 
 pub fn camera_for(order: Order) -> Camera {
   kitchen = Camera { center: vec2(78, 76), span: vec2(160, 96) }

@@ -30,14 +30,6 @@ pub table Guest | label: Str        | flavor: Flavor {
 // What a guest has ordered. `rise` is the height that they hope for, in millimeters.
 pub data Wish { crust: Crust, middle: Middle, rise: Int }
 
-pub table usual_wish(guest: Guest) -> Wish {
-  :odile     => Wish { crust: :golden, middle: :creamy, rise: 46 }
-  :colonel   => Wish { crust: :golden, middle: :molten, rise: 40 }
-  :margot    => Wish { crust: :golden, middle: :creamy, rise: 38 }
-  :professor => Wish { crust: :golden, middle: :just_set, rise: 42 }
-  :critic    => Wish { crust: :golden, middle: :creamy, rise: 34 }
-}
-
 pub fn Guest.is_last(self) -> Bool { Int(self) == Guest.all.size - 1 }
 
 pub fn Guest.table_x(self) -> F32 { plan.tables[Int(self)] }
@@ -77,7 +69,9 @@ pub fn Wish.height_aim(self) -> Aim { Aim { from: @rise } }
 pub fn Wish.set_aim(self) -> Aim { aim_around(100 - @middle.soft, middle_leeway) }
 
 pub type Stars = Int where 0 <= it <= 3
+
 pub data Mark { stars: Stars, remark: Text }
+
 pub data Verdict { found: Measures, height: Mark, crust: Mark, middle: Mark }
 
 pub fn Verdict.stars(self) -> Int { @height.stars + @crust.stars + @middle.stars }

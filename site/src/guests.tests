@@ -1,8 +1,9 @@
 import ./heat
+import ./menu { wednesday_wish }
 import ./souffle { Souffle }
 
 fn stars_given(found: Measures) -> (Int, Int, Int) {
-  verdict = judge(found, usual_wish(:odile))
+  verdict = judge(found, wednesday_wish(:odile))
   (verdict.height.stars, verdict.crust.stars, verdict.middle.stars)
 }
 
@@ -14,20 +15,21 @@ test "full marks reach to the edges of what was ordered, and no further" {
 
 test "raw batter and a cinder get nothing" {
   expect stars_given(Measures { rise: -5 }) == (0, 0, 0)
-  cinder = judge(Measures { rise: 5, crust: 900, soft: 0, raw: 0 }, usual_wish(:colonel))
+  cinder = judge(Measures { rise: 5, crust: 900, soft: 0, raw: 0 }, wednesday_wish(:colonel))
   expect cinder.stars() == 0 and cinder.crust.remark == "Is this coal?"
 }
 
 test "one guest's perfect middle is another's soup" {
   found = Measures { rise: 40, crust: 100, soft: 42, raw: 0 }
-  expect judge(found, usual_wish(:colonel)).stars() == 9
-  expect judge(found, usual_wish(:professor)).middle == Mark { stars: 0, remark: "More of a soup." }
+  expect judge(found, wednesday_wish(:colonel)).stars() == 9
+  expect judge(found, wednesday_wish(:professor)).middle
+    == Mark { stars: 0, remark: "More of a soup." }
 }
 
 // These are what the professor finds after 20 and 22 seconds at 185 °C.
 test "a raw center doesn't beat one that was baked a little longer" {
-  raw = judge(Measures { rise: 40, soft: 57, raw: 6 }, usual_wish(:professor)).middle
-  runny = judge(Measures { rise: 40, soft: 51, raw: 0 }, usual_wish(:professor)).middle
+  raw = judge(Measures { rise: 40, soft: 57, raw: 6 }, wednesday_wish(:professor)).middle
+  runny = judge(Measures { rise: 40, soft: 51, raw: 0 }, wednesday_wish(:professor)).middle
   expect runny == Mark { stars: 0, remark: "More of a soup." }
   expect raw == Mark { stars: 0, remark: "The center is raw." }
 }
@@ -51,12 +53,13 @@ test "a dish with a few soft cells is a little firm, and only one with none is d
   set_time_limit(60s)
   nearly = dish_with_unset(each(1, 3, 4))
   expect 100 - nearly.soft == 99 and nearly.raw == 0
-  expect judge(nearly, usual_wish(:professor)).middle == Mark { stars: 2, remark: "A little firm." }
-  expect judge(nearly, usual_wish(:odile)).middle == Mark { stars: 0, remark: "Far too firm." }
+  expect judge(nearly, wednesday_wish(:professor)).middle
+    == Mark { stars: 2, remark: "A little firm." }
+  expect judge(nearly, wednesday_wish(:odile)).middle == Mark { stars: 0, remark: "Far too firm." }
 
   dry = dish_with_unset(0)
   expect 100 - dry.soft == 100
-  expect judge(dry, usual_wish(:professor)).middle
+  expect judge(dry, wednesday_wish(:professor)).middle
     == Mark { stars: 1, remark: "Dry right through." }
 }
 

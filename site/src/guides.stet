@@ -32,7 +32,7 @@ fn folding_loop(time: F32, alpha: F32) -> List<Shape> {
 
 // Points the way whenever the chef is standing still with something that's been in the oven.
 fn signpost(order: Order) -> List<Shape> {
-  if order.tray.velocity.length() > 12 or order.is_unbaked() { return [] }
+  if order.tray.velocity.length() > 12 or order.is_raw() { return [] }
   way = vec2((order.guest.table_x() - order.tray.at.x).sign() * 1.5, 0)
   arrows(order.tray.at + vec2(0, 10) + way * 14, way, order.time())
 }

@@ -1,7 +1,15 @@
 // What each guest orders on each night. The heights are a little under what the chef reaches.
 import random
-import ./guests { Crust, Guest, Middle, Wish, usual_wish }
+import ./guests { Crust, Guest, Middle, Wish }
 import ./night { Night }
+
+pub table wednesday_wish(guest: Guest) -> Wish {
+  :odile     => Wish { crust: :golden, middle: :creamy, rise: 46 }
+  :colonel   => Wish { crust: :golden, middle: :molten, rise: 40 }
+  :margot    => Wish { crust: :golden, middle: :creamy, rise: 38 }
+  :professor => Wish { crust: :golden, middle: :just_set, rise: 42 }
+  :critic    => Wish { crust: :golden, middle: :creamy, rise: 34 }
+}
 
 table thursday_wish(guest: Guest) -> Wish {
   :odile     => Wish { crust: :dark, middle: :molten, rise: 45 }
@@ -45,9 +53,9 @@ pub fn wishes_for(night: Night, seed: Int) -> List<Wish> {
   var chance = random.new(seed)
   drawn = chance.sample(pairs, Guest.all.size)
   Guest.all.map(guest => match night {
-    :wednesday => usual_wish(guest)
+    :wednesday => wednesday_wish(guest)
     :thursday => thursday_wish(guest)
-    :friday => past_trolleys(guest, usual_wish(guest).crust, usual_wish(guest).middle)
+    :friday => past_trolleys(guest, wednesday_wish(guest).crust, wednesday_wish(guest).middle)
     :saturday => past_trolleys(guest, drawn[Int(guest)].0, drawn[Int(guest)].1)
   })
 }

@@ -150,11 +150,10 @@ pub fn Order.soft_at_oven(self) -> Int { @guest.soft_at_oven(@wish) }
 // A batch counts as poured from its first row on, even if it's been tipped back since.
 pub fn Order.has_poured(self) -> Bool { @has_tipped_batter_back or not @souffle.cells.is_empty() }
 
-pub fn Order.is_unbaked(self) -> Bool { @souffle.cells.all(c => c.is_raw()) }
+// Whether the dish is raw, which it is until any of its cells has begun to cook.
+pub fn Order.is_raw(self) -> Bool { @souffle.cells.all(c => c.is_raw()) }
 
-pub fn Order.is_raw_over_counter(self) -> Bool {
-  plan.is_over_dish_place(@tray.at) and @is_unbaked()
-}
+pub fn Order.is_raw_over_counter(self) -> Bool { plan.is_over_dish_place(@tray.at) and @is_raw() }
 
 pub fn Order.is_on_dish(self, place: Vec2) -> Bool {
   (place - @tray.at - vec2(0, 12)).length() < 19
@@ -311,7 +310,7 @@ fn Order.let_go(edit self, pointer: Vec2) {
   // The dish trails the pointer, so it's enough for either of them to have reached the counter or
   // the oven. If one is at each, the pointer decides.
   is_in_kitchen = @tray.at.x < plan.doors[0] - hazards.door_width
-  if @is_unbaked() and plan.is_over_dish_place(pointer) {
+  if @is_raw() and plan.is_over_dish_place(pointer) {
     @return_to_counter()
   } else if @is_at_oven() or (is_in_kitchen and plan.is_over_oven(pointer)) {
     @begin(:baking)

@@ -1,5 +1,5 @@
 import ./cues
-import ./guests { usual_wish }
+import ./menu { wednesday_wish }
 
 fn run(edit order: Order, seconds: F32, controls: Controls = Controls {}) {
   for _ in 0..(seconds * 60).to_int_clamped() { _ = order.step(controls) }
@@ -8,7 +8,7 @@ fn run(edit order: Order, seconds: F32, controls: Controls = Controls {}) {
 fn pressing(x: F32, y: F32) -> Controls { Controls { pressed: vec2(x, y) } }
 
 fn poured_for(seconds: F32) -> Order {
-  var order = Order(:odile, usual_wish(:odile), 190, 1)
+  var order = Order(:odile, wednesday_wish(:odile), 190, 1)
   order.start_filling()
   run(edit order, seconds, controls: pressing(0, 90))
   run(edit order, 1)
@@ -23,7 +23,7 @@ test "batter pours only while the pointer is held, and a splash isn't enough to 
 }
 
 test "holding the pointer on the dish pours to the end without picking it up" {
-  var order = Order(:odile, usual_wish(:odile), 190, 1)
+  var order = Order(:odile, wednesday_wish(:odile), 190, 1)
   order.start_filling()
   run(edit order, 8, controls: pressing(46, 58))
   expect order.souffle.in_bowl == 0 and order.stage == :filling
@@ -114,7 +114,7 @@ test "folds that were cut short by filling don't go on after tipping back, but n
   steps: u8,
 ) {
   set_time_limit(120s)
-  var order = Order(:odile, usual_wish(:odile), 190, 1)
+  var order = Order(:odile, wednesday_wish(:odile), 190, 1)
   for _ in 0..3 { order.fold_once() }
   for _ in 0..steps / 2 { _ = order.step(Controls {}) }
   folded = copy order.bowl
@@ -145,7 +145,7 @@ fn put_back_warm(oven: OvenSetting) -> Order {
   var baking = poured_for(9), warmest: Order? = none
   baking.oven = oven
   baking.bake()
-  while baking.is_unbaked() {
+  while baking.is_raw() {
     run(edit baking, 0.05)
     var order = copy baking
     run(edit order, 0.02, controls: pressing(122, 58))
@@ -171,7 +171,7 @@ test "the warmest dish that can be put back on the counter can be tipped back, a
 
 test "water that a warm dish lost at the kitchen door is still gone when it's poured again" {
   set_time_limit(60s)
-  var order = Order(:odile, usual_wish(:odile), coolest_oven, 1)
+  var order = Order(:odile, wednesday_wish(:odile), coolest_oven, 1)
   for _ in 0..8 {
     order.fold_once()
     run(edit order, 1)
@@ -261,7 +261,7 @@ test "a half-baked dish that cools and goes back in the oven carries on from whe
 }
 
 test "nothing more is poured once the dish has left the counter, even with Pour left on" {
-  var order = Order(:odile, usual_wish(:odile), 190, 1)
+  var order = Order(:odile, wednesday_wish(:odile), 190, 1)
   order.start_filling()
   order.toggle_pouring()
   while not order.can_bake() { _ = order.step(Controls {}) }
@@ -301,7 +301,7 @@ test "the dish comes out at rest in the oven, within 1.5 seconds, however soon i
 
 // A baked dish that has just been taken out, on an evening with trolleys.
 fn among_trolleys(guest: Guest, steps_later: Int) -> Order {
-  var order = Order(guest, usual_wish(guest), 190, 1, has_trolleys: true)
+  var order = Order(guest, wednesday_wish(guest), 190, 1, has_trolleys: true)
   order.start_filling()
   run(edit order, 2.5, controls: pressing(0, 90))
   order.bake()

@@ -1,8 +1,8 @@
-import ./guests { usual_wish }
+import ./menu { wednesday_wish }
 import ./order { Controls }
 
 test "no steam is seen until some escapes, and then it's over the dish" {
-  var baking = Order(:odile, usual_wish(:odile), 220, 1), puffs = Puffs()
+  var baking = Order(:odile, wednesday_wish(:odile), 220, 1), puffs = Puffs()
   baking.start_filling()
   baking.toggle_pouring()
   for step in 0..25 * 60 {
