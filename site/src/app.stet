@@ -5,13 +5,14 @@ import graphics
 import shading { vec2 }
 import ./book { Book }
 import ./book_view { BookDialog, LeavingQuestion }
+import ./hand { Pointer }
 import ./order { Order }
 import ./panel { FreshBatterQuestion, Panel, Signs, TopBar }
 import ./scene
 import ./shelf
 import ./souffle { Souffle }
 import ./sound
-import ./world { Arrows, Pointer, World }
+import ./world { Arrows, World }
 
 // Time only reaches the batter through the frame loop, so no button can give it an extra tick. A
 // new batch only comes with a new order.

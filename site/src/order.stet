@@ -12,28 +12,35 @@ import ./souffle { Souffle, has_lived_one_tick, has_only_been_handled, stays_set
 import ./tray { Jolt, Tray }
 
 pub const steps_per_second = 60
+
 pub const step_seconds: F32 = 1 / F32(steps_per_second)
 
 pub const fewest_rows = 5
+
 const steps_per_row = 18
 
 // The seconds after the dish arrives at which the spoon goes in, and the guest speaks.
 pub const spoon_time: F32 = 2
+
 pub const verdict_time: F32 = 5.8
 
 // The briskest walk takes a little over two seconds to go this far.
 const warning_distance: F32 = 210
 
 pub const coolest_oven = 140
+
 pub const hottest_oven = 250
+
 pub type OvenSetting = Int where coolest_oven <= it <= hottest_oven
 
 pub type Stage = folding | filling | baking | carrying | tasting
 
-// What the player's hands are doing. `pressed` is the place in the world where the pointer is held
-// down, and `aim` is where it's seen to be, or to be let go, if that's somewhere else. `steering`
-// is the velocity that the keys ask for.
-pub data Controls { pressed: Vec2? = none, aim: Vec2? = none, steering: Vec2 = Vec2.zero() }
+// What the hand does in one step, at a place in the room. A press stirs or pours. A pull picks the
+// dish up if need be, and draws it toward the place. Letting go of the dish is aimed at the place.
+pub type Gesture = idle | press(Vec2) | pull(Vec2) | let_go(Vec2)
+
+// `steering` is the velocity that the keys ask for.
+pub data Controls { gesture: Gesture = :idle, steering: Vec2 = Vec2.zero() }
 
 pub type Order {
   pub readonly guest: Guest,
@@ -57,10 +64,6 @@ pub type Order {
   // The folds that were asked for by the button, and how far the spatula has got through them.
   folds_asked: F32 = 0,
   folds_done: F32 = 0,
-  // Where on the dish the pointer has hold.
-  pub readonly grip: Vec2? = none,
-  // Where the pointer was aimed in the last step, if it was held down.
-  aimed: Vec2? = none,
   seed: Int,
 }
   // No cell is set until the order has had 7.5 seconds.
@@ -163,6 +166,10 @@ pub fn Order.can_bake(self) -> Bool {
   (@stage == :filling and @souffle.rows() >= fewest_rows) or (@stage == :carrying and @is_at_oven())
 }
 
+pub fn Order.can_pick_up(self) -> Bool {
+  (@stage == :filling and @can_bake()) or @has_settled_in_oven()
+}
+
 pub fn Order.can_put_down(self) -> Bool { @stage == :carrying and @is_raw_over_counter() }
 
 pub fn Order.trolleys(self) -> List<Trolley> {
@@ -242,17 +249,18 @@ pub fn Order.step(edit self, controls: Controls) -> Jolt? {
 
   // Nothing is folded or poured unless a button or the pointer has asked for it.
   claim if is_idle(old self) {
-    is_idle(self) and (controls.pressed is not none or has_not_folded_or_poured(old self, self))
+    is_idle(self) and (controls.gesture is :press(_) or has_not_folded_or_poured(old self, self))
   }
 
   @steps += 1
-  @update_grip(controls)
-  @pour(@stage == :filling and (@keeps_pouring or controls.pressed is not none))
+  if controls.gesture is :pull(_) and @can_pick_up() { @begin(:carrying) }
+  if controls.gesture is :let_go(aim) { @let_go(aim) }
+  @pour(@stage == :filling and (@keeps_pouring or controls.gesture is :press(_)))
 
   var jolt: Jolt? = none
   match @stage {
     :folding => {
-      @fold(controls.pressed)
+      @fold(controls.gesture)
 
       // The dish may have been tipped back before it had settled on the counter.
       @tray.glide(plan.dish_place, step_seconds)
@@ -286,24 +294,6 @@ fn Order.climate(self) -> Climate {
   hazards.climate_at(@tray.crown(), @time())
 }
 
-// Pressing on the dish picks it up, and letting go can put it in the oven or back on the counter.
-fn Order.update_grip(edit self, controls: Controls) {
-  last = replace(edit @aimed, controls.pressed.map(place => controls.aim else place))
-  at = controls.pressed else {
-    if @grip.take() is not none and last is some(place) { @let_go(controls.aim else place) }
-    return
-  }
-
-  if @grip is not none { return }
-  can_lift = @stage == :carrying or @has_settled_in_oven() or (@can_bake() and last is none)
-  if can_lift and @is_on_dish(at) {
-    @grip = at - @tray.at
-    @begin(:carrying)
-  } else if @stage == :carrying {
-    @grip = vec2(0, 10)
-  }
-}
-
 fn Order.let_go(edit self, pointer: Vec2) {
   if @stage != :carrying { return }
 
@@ -326,9 +316,9 @@ fn Order.return_to_counter(edit self) {
   @begin(:filling)
 }
 
-fn Order.fold(edit self, pressed: Vec2?) {
+fn Order.fold(edit self, gesture: Gesture) {
   var goal = @bowl.spatula
-  if pressed is some(at) {
+  if gesture is :press(at) {
     goal = at - plan.bowl_place
   } else if @folds_done < @folds_asked {
     @folds_done = min(@folds_done + step_seconds * 1.3, @folds_asked)
@@ -357,7 +347,7 @@ fn Order.carry(edit self, controls: Controls) -> Jolt? {
   }
 
   var wanted = controls.steering
-  if controls.pressed is some(at) and @grip is some(grip) { wanted = (at - grip - @tray.at) * 2.5 }
+  if controls.gesture is :pull(place) { wanted = (place - @tray.at) * 2.5 }
   @tray.carry(wanted, hazards.doors_at(@time()), @trolleys(), step_seconds)
 }
 

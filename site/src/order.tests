@@ -1,16 +1,39 @@
 import ./cues
+import ./hand { Grip }
 import ./menu { wednesday_wish }
 
 fn run(edit order: Order, seconds: F32, controls: Controls = Controls {}) {
   for _ in 0..(seconds * 60).to_int_clamped() { _ = order.step(controls) }
 }
 
-fn pressing(x: F32, y: F32) -> Controls { Controls { pressed: vec2(x, y) } }
+const tipping_the_bowl = Controls { gesture: :press(vec2(0, 90)) }
+
+// A pointer that goes straight to places in the room, with no view to move under it.
+data Finger { grip: Grip = :open, at: Vec2 = Vec2.zero() }
+
+// The finger is held at a place for one step, or lifts if there's none.
+fn Finger.step(edit self, edit order: Order, place: Vec2?) -> Jolt? {
+  @at = place else @at
+  gesture = if place is none { @grip.let_go(@at) } else { @grip.hold(@at, order) }
+  order.step(Controls { gesture })
+}
+
+fn Finger.hold(edit self, edit order: Order, seconds: F32, place: Vec2?) {
+  for _ in 0..(seconds * 60).to_int_clamped() { _ = @step(edit order, place) }
+}
+
+fn Finger.lift(edit self, edit order: Order, seconds: F32) { @hold(edit order, seconds, none) }
+
+// Goes to one place, moves evenly to another, and lets go without a pause.
+fn Finger.drag(edit self, edit order: Order, from: Vec2, to: Vec2, steps: Int) {
+  for step in 0..=steps { _ = @step(edit order, from.mix(to, F32(step) / F32(steps))) }
+  _ = @step(edit order, none)
+}
 
 fn poured_for(seconds: F32) -> Order {
   var order = Order(:odile, wednesday_wish(:odile), 190, 1)
   order.start_filling()
-  run(edit order, seconds, controls: pressing(0, 90))
+  run(edit order, seconds, controls: tipping_the_bowl)
   run(edit order, 1)
   order
 }
@@ -23,38 +46,29 @@ test "batter pours only while the pointer is held, and a splash isn't enough to 
 }
 
 test "holding the pointer on the dish pours to the end without picking it up" {
-  var order = Order(:odile, wednesday_wish(:odile), 190, 1)
+  var order = Order(:odile, wednesday_wish(:odile), 190, 1), finger = Finger {}
   order.start_filling()
-  run(edit order, 8, controls: pressing(46, 58))
+  finger.hold(edit order, 8, vec2(46, 58))
   expect order.souffle.in_bowl == 0 and order.stage == :filling
 }
 
 test "the dish is dragged into the oven, and only heats once it's let go" {
-  var order = poured_for(9)
-  run(edit order, 0.1, controls: pressing(46, 58))
-  run(edit order, 4, controls: pressing(122, 58))
+  var order = poured_for(9), finger = Finger {}
+  finger.hold(edit order, 0.1, vec2(46, 58))
+  finger.hold(edit order, 4, vec2(122, 58))
   expect order.stage == :carrying and order.souffle.cells[0].temperature == 20_000
 
-  run(edit order, 5)
+  finger.lift(edit order, 5)
   hot = order.souffle.cells[0].temperature
   expect order.stage == :baking and hot > 70_000
 
-  run(edit order, 5, controls: pressing(122, 58))
+  finger.hold(edit order, 5, vec2(122, 58))
   expect order.stage == :carrying and order.souffle.cells[0].temperature < hot
 }
 
-// Presses at one place, moves evenly to another, and lets go without a pause.
-fn drag(edit order: Order, from: Vec2, to: Vec2, steps: Int) {
-  for step in 0..=steps {
-    _ = order.step(Controls { pressed: from.mix(to, F32(step) / F32(steps)) })
-  }
-
-  _ = order.step(Controls {})
-}
-
 test "a drag of one second gets the dish into the oven" {
-  var order = poured_for(9)
-  drag(edit order, vec2(46, 56), vec2(122, 56), 60)
+  var order = poured_for(9), finger = Finger {}
+  finger.drag(edit order, vec2(46, 56), vec2(122, 56), 60)
   expect order.stage == :baking
 }
 
@@ -69,27 +83,27 @@ test "letting go over the oven puts the dish in, at any pace" (
   steps: u8,
 ) {
   set_time_limit(120s)
-  var order = poured_for(2.5)
+  var order = poured_for(2.5), finger = Finger {}
   on_dish = plan.dish_place + point_in(vec2(26, 15), from)
-  drag(edit order, on_dish, plan.oven_place + point_in(plan.oven_size, to), Int(steps) + 1)
+  finger.drag(edit order, on_dish, plan.oven_place + point_in(plan.oven_size, to), Int(steps) + 1)
   expect order.stage == :baking
 }
 
 test "a dish can't be thrown into the oven from beyond the kitchen door" {
-  var order = poured_for(2.5)
-  run(edit order, 0.1, controls: pressing(46, 56))
-  run(edit order, 12, controls: pressing(290, 56))
+  var order = poured_for(2.5), finger = Finger {}
+  finger.hold(edit order, 0.1, vec2(46, 56))
+  finger.hold(edit order, 12, vec2(290, 56))
   expect order.tray.at.x > 280
-  drag(edit order, vec2(290, 56), vec2(122, 56), 5)
+  finger.drag(edit order, vec2(290, 56), vec2(122, 56), 5)
   expect order.stage == :carrying
 }
 
 test "a half-filled dish can be topped up after a press has picked it up" {
-  var order = poured_for(2.5)
+  var order = poured_for(2.5), finger = Finger {}
   expect order.souffle.rows() == 6
-  run(edit order, 1, controls: pressing(46, 56))
-  run(edit order, 1)
-  run(edit order, 5, controls: pressing(24, 87))
+  finger.hold(edit order, 1, vec2(46, 56))
+  finger.lift(edit order, 1)
+  finger.hold(edit order, 5, vec2(24, 87))
   expect order.souffle.rows() == 14
 }
 
@@ -97,16 +111,16 @@ test "raw batter that's put back on the counter can be topped up, wherever it ha
   stops: [(u8, u8); 2],
 ) {
   set_time_limit(120s)
-  var order = poured_for(2.5)
-  run(edit order, 0.1, controls: pressing(46, 56))
+  var order = poured_for(2.5), finger = Finger {}
+  finger.hold(edit order, 0.1, vec2(46, 56))
   for stop in stops {
-    run(edit order, 1, controls: Controls { pressed: vec2(78, 28) + point_in(vec2(160, 96), stop) })
+    finger.hold(edit order, 1, vec2(78, 28) + point_in(vec2(160, 96), stop))
   }
 
-  run(edit order, 2, controls: pressing(46, 56))
-  run(edit order, 1)
+  finger.hold(edit order, 2, vec2(46, 56))
+  finger.lift(edit order, 1)
   expect order.souffle.rows() == 6 and (order.tray.at - plan.dish_place).length() < 0.5
-  run(edit order, 1, controls: pressing(24, 87))
+  finger.hold(edit order, 1, vec2(24, 87))
   expect order.souffle.rows() > 6
 }
 
@@ -119,7 +133,7 @@ test "folds that were cut short by filling don't go on after tipping back, but n
   for _ in 0..steps / 2 { _ = order.step(Controls {}) }
   folded = copy order.bowl
   order.start_filling()
-  run(edit order, 1.6, controls: pressing(0, 90))
+  run(edit order, 1.6, controls: tipping_the_bowl)
   order.tip_back()
   run(edit order, 3)
   expect order.stage == :folding and order.souffle == Souffle()
@@ -135,7 +149,7 @@ test "streaky batter pours the same cells each time, so tipping it back doesn't 
   first = copy order.souffle
   order.tip_back()
   order.start_filling()
-  run(edit order, 9, controls: pressing(0, 90))
+  run(edit order, 9, controls: tipping_the_bowl)
   expect order.souffle.cells.map(c => (c.air, c.wall)) == first.cells.map(c => (c.air, c.wall))
 }
 
@@ -147,11 +161,11 @@ fn put_back_warm(oven: OvenSetting) -> Order {
   baking.bake()
   while baking.is_raw() {
     run(edit baking, 0.05)
-    var order = copy baking
-    run(edit order, 0.02, controls: pressing(122, 58))
+    var order = copy baking, finger = Finger {}
+    finger.hold(edit order, 0.02, vec2(122, 58))
     if order.stage != :carrying { continue }
-    while order.tray.at.x > 54 { run(edit order, 0.02, controls: pressing(46, 64)) }
-    run(edit order, 0.02)
+    while order.tray.at.x > 54 { finger.hold(edit order, 0.02, vec2(46, 64)) }
+    finger.lift(edit order, 0.02)
     if order.stage == :filling { warmest = order }
   }
 
@@ -171,30 +185,30 @@ test "the warmest dish that can be put back on the counter can be tipped back, a
 
 test "water that a warm dish lost at the kitchen door is still gone when it's poured again" {
   set_time_limit(60s)
-  var order = Order(:odile, wednesday_wish(:odile), coolest_oven, 1)
+  var order = Order(:odile, wednesday_wish(:odile), coolest_oven, 1), finger = Finger {}
   for _ in 0..8 {
     order.fold_once()
     run(edit order, 1)
   }
 
   order.start_filling()
-  run(edit order, 9, controls: pressing(0, 90))
+  run(edit order, 9, controls: tipping_the_bowl)
   order.bake()
   run(edit order, 2)
-  run(edit order, 0.1, controls: pressing(122, 58))
+  finger.hold(edit order, 0.1, vec2(122, 58))
   for _ in 0..4 {
-    run(edit order, 1, controls: pressing(260, 58))
-    run(edit order, 1, controls: pressing(160, 58))
+    finger.hold(edit order, 1, vec2(260, 58))
+    finger.hold(edit order, 1, vec2(160, 58))
   }
 
-  run(edit order, 6, controls: pressing(46, 58))
-  run(edit order, 1)
+  finger.hold(edit order, 6, vec2(46, 58))
+  finger.lift(edit order, 1)
   lost = measures.water_in(order.souffle).escaped
   expect order.stage == :filling and lost > 0
 
   order.tip_back()
   order.start_filling()
-  run(edit order, 9, controls: pressing(0, 90))
+  run(edit order, 9, controls: tipping_the_bowl)
   expect order.souffle.in_bowl == 0 and order.souffle.cells.sum(c => c.escaped) == lost
   expect order.souffle.cells.sum(c => c.liquid + c.steam) == 3_360_000 - lost
 }
@@ -215,9 +229,9 @@ test "nothing can be tipped back once the dish has left the counter" {
 }
 
 test "a press beside the oven doesn't take the dish out" {
-  var order = poured_for(9)
+  var order = poured_for(9), finger = Finger {}
   order.bake()
-  run(edit order, 3, controls: pressing(170, 58))
+  finger.hold(edit order, 3, vec2(170, 58))
   expect order.stage == :baking
 }
 
@@ -226,15 +240,16 @@ test "a press beside the oven doesn't take the dish out" {
 fn run_timed(
   edit order: Order,
   edit hot_steps: [Int],
+  edit finger: Finger,
   seconds: Int,
-  controls: Controls = Controls {},
+  place: Vec2? = none,
 ) {
   for _ in 0..seconds * 60 {
     for index, c in order.souffle.cells {
       if c.temperature >= 80_000 { hot_steps[index] += 1 }
     }
 
-    _ = order.step(controls)
+    _ = finger.step(edit order, place)
     expect order.souffle.cells.map(c => c.is_set) == hot_steps.map(steps => steps >= 450)
   }
 }
@@ -243,30 +258,30 @@ fn set_count(order: Order) -> Int { order.souffle.cells.count(c => c.is_set) }
 
 test "a half-baked dish that cools and goes back in the oven carries on from where it stopped" {
   set_time_limit(60s)
-  var order = poured_for(9), hot_steps = List.filled(grid.cell_count, 0)
+  var order = poured_for(9), finger = Finger {}, hot_steps = List.filled(grid.cell_count, 0)
   order.bake()
-  run_timed(edit order, edit hot_steps, 18)
+  run_timed(edit order, edit hot_steps, edit finger, 18)
 
   is_by_hand = each(false, true)
-  hand = if is_by_hand { pressing(122, 58) } else { Controls {} }
+  place = if is_by_hand { some(vec2(122, 58)) } else { none }
   if not is_by_hand { order.take_out() }
-  run_timed(edit order, edit hot_steps, 40, controls: hand)
+  run_timed(edit order, edit hot_steps, edit finger, 40, place: place)
   half_baked = set_count(order)
   expect order.stage == :carrying and order.souffle.cells.all(c => c.temperature < 80_000)
   expect 0 < half_baked < grid.cell_count / 2 and hot_steps.any(steps => 0 < steps < 450)
 
   if not is_by_hand { order.bake() }
-  run_timed(edit order, edit hot_steps, 40)
+  run_timed(edit order, edit hot_steps, edit finger, 40)
   expect order.stage == :baking and set_count(order) == grid.cell_count
 }
 
 test "nothing more is poured once the dish has left the counter, even with Pour left on" {
-  var order = Order(:odile, wednesday_wish(:odile), 190, 1)
+  var order = Order(:odile, wednesday_wish(:odile), 190, 1), finger = Finger {}
   order.start_filling()
   order.toggle_pouring()
   while not order.can_bake() { _ = order.step(Controls {}) }
-  if each(false, true) { order.bake() } else { run(edit order, 0.1, controls: pressing(46, 56)) }
-  run(edit order, 3, controls: pressing(80, 80))
+  if each(false, true) { order.bake() } else { finger.hold(edit order, 0.1, vec2(46, 56)) }
+  finger.hold(edit order, 3, vec2(80, 80))
   expect order.souffle.rows() == 5
 }
 
@@ -278,23 +293,24 @@ test "the dish comes out at rest in the oven, within 1.5 seconds, however soon i
   is_by_hand: Bool,
 ) {
   set_time_limit(120s)
-  var order = poured_for(2.5)
-  run(edit order, 0.1, controls: pressing(46, 56))
+  var order = poured_for(2.5), finger = Finger {}
+  finger.hold(edit order, 0.1, vec2(46, 56))
   place = vec2(100, 28) + point_in(vec2(130, 96), stop)
-  run(edit order, F32(steps) / 128, controls: Controls { pressed: place })
-  drag(edit order, vec2(122, 60), vec2(122, 60), 1)
+  finger.hold(edit order, F32(steps) / 128, place)
+  finger.drag(edit order, vec2(122, 60), vec2(122, 60), 1)
   expect order.stage == :baking
 
   for _ in 0..90 {
     if order.stage != :baking { break }
     if not is_by_hand { order.take_out() }
     on_dish = if is_by_hand { some(order.tray.at + vec2(0, 10)) } else { none }
-    expect order.step(Controls { pressed: on_dish }) is none
+    expect finger.step(edit order, on_dish) is none
   }
 
   expect order.stage == :carrying
   for _ in 0..120 {
-    expect order.step(Controls { pressed: order.grip.map(grip => order.tray.at + grip) }) is none
+    held = if finger.grip is :on_dish(offset) { some(order.tray.at + offset) } else { none }
+    expect finger.step(edit order, held) is none
     expect (order.tray.at - plan.oven_place).length() < 1
   }
 }
@@ -303,7 +319,7 @@ test "the dish comes out at rest in the oven, within 1.5 seconds, however soon i
 fn among_trolleys(guest: Guest, steps_later: Int) -> Order {
   var order = Order(guest, wednesday_wish(guest), 190, 1, has_trolleys: true)
   order.start_filling()
-  run(edit order, 2.5, controls: pressing(0, 90))
+  run(edit order, 2.5, controls: tipping_the_bowl)
   order.bake()
   run(edit order, 5 + F32(steps_later) / 60)
   order.take_out()

@@ -9,7 +9,7 @@ import ./cues { Cue, Heard }
 import ./evening { Evening, Serving }
 import ./framing
 import ./guests { Guest, Verdict }
-import ./hand { Dish, Hand, Hold }
+import ./hand { Hand, Pointer, is_hands_off }
 import ./night { Night }
 import ./order {
   Controls, Order, OvenSetting, has_folds_to_come, has_not_folded_or_poured, is_idle,
@@ -21,7 +21,6 @@ import ./tray { Jolt }
 
 part world/controls, world/orders, world/pauses, world/stars
 
-// `pointer` is the one that's held down.
 pub type World {
   pub readonly evening: Evening,
   pub readonly order: Order,
@@ -29,7 +28,7 @@ pub type World {
   pub readonly is_chefs_dish: Bool = false,
   pub readonly book: Book,
   pub camera: Camera,
-  pointer: Pointer? = none,
+  hand: Hand = Hand(),
   arrows: Arrows = Arrows {},
   pub readonly is_chef_cooking: Bool = false,
   pub readonly pause: Pause? = none,
@@ -39,9 +38,6 @@ pub type World {
   // The sounds that the page has yet to play.
   unplayed: List<Cue> = [],
   heard: Heard = Heard {},
-  // Where the pointer had hold in the last step, and the touches that no step has seen yet.
-  hand: Hand? = none,
-  touches: List<Touch> = [],
   orders_taken: Int = 1,
   // What Saturday's orders are drawn by. It's different on each visit.
   luck: Int,
@@ -52,7 +48,7 @@ pub type World {
   }
   // The chef never cooks while the player is holding the pointer or steering, and he stops as soon
   // as the player changes anything about the order.
-  claim if @is_chef_cooking { @pointer is none and @arrows == Arrows {} }
+  claim if @is_chef_cooking { @hand.pointer is none and @arrows == Arrows {} }
   claim every pub method except [
     step,
     next_guest,
@@ -121,7 +117,7 @@ pub fn World.step(edit self) {
   }
 
   // With the chef off and nothing asked for, no fold is made and no batter is poured.
-  claim if not old @is_chef_cooking and is_idle(old @order) and is_hands_off(old self) {
+  claim if not old @is_chef_cooking and is_idle(old @order) and is_hands_off(old @hand) {
     has_not_folded_or_poured(old @order, @order)
   }
 
@@ -136,16 +132,10 @@ pub fn World.step(edit self) {
   }
 
   if @pause is not none { return }
-  aim = @move_hand()
-  controls = if @is_chef_cooking {
-    chef.play(edit @order)
-  } else {
-    Controls {
-      pressed: @hand?.place,
-      aim,
-      steering: vec2(F32(@arrows.right) * tray.walking_speed, F32(@arrows.up) * 50),
-    }
-  }
+  var controls = if @is_chef_cooking { chef.play(edit @order) } else { @arrows.controls() }
+
+  // The hand takes its step even for the chef, since it may have the dish to let go of.
+  controls.gesture = @hand.step(@order, @camera)
 
   was_tasted = @order.verdict is not none
   jolt = @order.step(controls)

@@ -147,7 +147,7 @@ pub fn seen_at(world: World, place: Vec2) -> Vec2 {
   (place - world.camera.center) / world.camera.size() * vec2(1, -1) + 0.5
 }
 
-pub fn pointer_at(world: World) -> Vec2 { world.pointer?.at else panic("it wasn't pressed") }
+pub fn pointer_at(world: World) -> Vec2 { world.hand.pointer?.at else panic("it wasn't pressed") }
 
 pub fn press_on(edit world: World, place: Vec2) {
   world.press(Pointer { id: 1, at: seen_at(world, place) })

@@ -1,7 +1,8 @@
 // What the GPU draws, read back a pixel at a time.
 import shading { vec2 }
 import test_tabs { BrowserTab, TestColor, becomes_true, css, role, wait }
-import ../world { Arrows, Pointer }
+import ../hand { Pointer }
+import ../world { Arrows }
 import ./helpers/shots {
   Shot, is_black, is_blue, is_bright, is_brown, is_chalk, is_chestnut, is_crumb, is_golden, is_red,
   is_white, is_yellow, look,

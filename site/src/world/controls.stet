@@ -7,16 +7,14 @@ pub type Command = fold | fill | pour | tip_back | bake | heat(OvenSetting) | ta
 // The way that the arrow keys point. Each is -1, 0 or 1.
 pub data Arrows { right: Int = 0, up: Int = 0 }
 
-// A mouse or a finger. `at` runs from (0, 0) to (1, 1) across the picture.
-pub data Pointer { id: Int, at: Vec2 }
-
-// A press or a lift, at a point of the picture. A lift is aimed by the view that the player saw.
-type Touch = press(Vec2) | lift(Vec2, Camera)
+fn Arrows.controls(self) -> Controls {
+  Controls { steering: vec2(F32(@right) * tray.walking_speed, F32(@up) * 50) }
+}
 
 // ## The chef
 
 pub fn World.toggle_chef(edit self) {
-  @drop_pointer()
+  @hand.drop_pointer()
   @arrows = Arrows {}
   if @is_chef_cooking { return @take_over() }
   @is_chef_cooking = true
@@ -60,7 +58,7 @@ pub fn World.command(edit self, command: Command) {
       @order.tip_back()
 
       // A finger that was holding the bowl would go on to stir it, and then to pour it again.
-      @drop_pointer()
+      @hand.drop_pointer()
     }
     :bake => @order.bake()
     :heat(degrees) => @order.oven = degrees
@@ -69,7 +67,7 @@ pub fn World.command(edit self, command: Command) {
       @order.put_down()
 
       // A finger that was holding the dish would go on to pour.
-      @drop_pointer()
+      @hand.drop_pointer()
     }
   }
 }
@@ -86,87 +84,34 @@ pub fn World.press(edit self, pointer: Pointer) {
   claim if is_held_by_another(old self, pointer.id) {
     identical(self, old self)
   } else {
-    identical(@pointer, some(pointer))
+    identical(@hand.pointer, some(pointer))
   }
 
-  if @pointer is some(held) and held.id != pointer.id { return }
   @take_over()
-  if @pointer is none { @touches.push(:press(pointer.at)) }
-  @pointer = pointer
+  @hand.press(pointer)
 }
 
 pub fn World.drag(edit self, pointer: Pointer) {
-  claim if (old @pointer) is none or is_held_by_another(old self, pointer.id) {
+  claim if (old @hand.pointer) is none or is_held_by_another(old self, pointer.id) {
     identical(self, old self)
   } else {
-    identical(@pointer, some(pointer))
+    identical(@hand.pointer, some(pointer))
   }
 
-  if @pointer?.id == pointer.id { @pointer = pointer }
+  @hand.move(pointer)
 }
 
 pub fn World.release(edit self, id: Int) {
-  claim if is_held_by_another(old self, id) { identical(self, old self) } else { @pointer is none }
-
-  held = @pointer else return
-  if held.id != id { return }
-  @pointer = none
-
-  // A tap that's over before a step has seen it does nothing.
-  if @touches.last() == some(Touch.press(held.at)) {
-    _ = @touches.pop()
+  claim if is_held_by_another(old self, id) {
+    identical(self, old self)
   } else {
-    @touches.push(:lift(held.at, @camera))
-  }
-}
-
-// The pointer has to press again before it does anything more.
-fn World.drop_pointer(edit self) { (@pointer, @hand, @touches) = (none, none, []) }
-
-// Each press and lift gets a step to itself, whatever else the pointer did in the same frame.
-// Returns where the pointer is aimed, if it's down or has just lifted.
-fn World.move_hand(edit self) -> Vec2? {
-  if not @touches.is_empty() {
-    match @touches.remove(0) {
-      :press(at) => @hand = @new_hand(at)
-      :lift(at, view) => {
-        var lifted = try @hand.take()
-        lifted.follow(at, view, hold_on(@order))
-        return lifted.aim()
-      }
-    }
-  } else if @pointer is some(held) and edit @hand is some(hand) {
-    hand.follow(held.at, @camera, hold_on(@order))
-  } else {
-    @hand = none
+    @hand.pointer is none
   }
 
-  @hand.map(hand => hand.aim())
-}
-
-// A dish that's grabbed stops where it was pressed. One that's picked up from the counter or led
-// from afar stops under the pointer, in the middle of the view that follows it.
-fn World.new_hand(self, at: Vec2) -> Hand {
-  is_on_dish = @order.is_on_dish(@camera.to_world(at))
-  is_grab = @order.stage == :baking or (is_on_dish and not @order.is_raw_over_counter())
-  Hand(at, @camera, is_on_dish, if is_grab { at.x } else { 0.5 })
-}
-
-fn hold_on(order: Order) -> Hold {
-  match order.stage {
-    :carrying if framing.is_bound_for_oven(order) => :in_kitchen
-    :carrying => :followed(Dish {
-      x: order.tray.at.x,
-      grip: order.grip?.x else 0,
-      is_resting: order.tray.is_resting(),
-    })
-    else => :empty
-  }
+  @hand.release(id, @camera)
 }
 
 // The first finger down is in charge until it lifts.
 spec fn is_held_by_another(world: World, id: Int) -> Bool {
-  world.pointer is some(held) and held.id != id
+  world.hand.pointer is some(held) and held.id != id
 }
-
-spec fn is_hands_off(world: World) -> Bool { world.pointer is none and world.touches.is_empty() }

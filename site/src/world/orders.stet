@@ -61,6 +61,7 @@ fn World.take_order(edit self, take evening: Evening) {
   @pause = none
   @order = evening.order(@order.oven, @orders_taken)
   (@evening, @is_chefs_dish) = (evening, @is_chef_cooking)
+  @hand.lose_grip()
   (@chef_figure, @puffs) = (ChefFigure(), Puffs())
 }
 
