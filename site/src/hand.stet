@@ -182,7 +182,7 @@ fn Drag.follow(edit self, at: Vec2, view: Camera, hold: Hold) {
   }
 
   @view = view
-  if at != @at { @drag_to(at, hold) }
+  if at != @at { @move_to(at, hold) }
 }
 
 // How far to the right of its stop the pointer is seen to be, in the world's units.
@@ -190,30 +190,53 @@ fn Drag.lead(self) -> F32 {
   if (@at.x - @stop).abs() * @view.aspect <= slip { 0 } else { (@at.x - @stop) * @view.size().x }
 }
 
-fn Drag.drag_to(edit self, at: Vec2, hold: Hold) {
+fn Drag.move_to(edit self, at: Vec2, hold: Hold) {
   (x_before, lead_before) = (@place.x, @lead())
+
+  // The hand goes as far as the pointer did. For a pointer that has only slipped, that's all.
   seen = @view.to_world(at)
   moved = seen - @view.to_world(@at)
   (@at, @place) = (at, @place + moved)
   if ((at - @pressed_at) * vec2(@view.aspect, 1)).length() > slip { @is_dragged = true }
   if not @is_dragged { return }
 
-  (gap, closed) = ((seen - @place).length(), moved.length() * catching_up)
   match hold {
     :empty => @place = seen
-    :in_kitchen => @place = if gap <= closed { seen } else { @place.mix(seen, closed / gap) }
-    :followed(dish, grip_x) => if @lead() != 0 {
-      still = @view.center.x + grip_x
-      @place.x = still + changed_pull(x_before - still, lead_before, @lead())
-    } else if lead_before != 0 {
-      @place.x = dish.at.x + grip_x
-    }
+    :in_kitchen => @catch_up(seen, moved.length() * catching_up)
+    :followed(dish, grip_x) => @walk(dish, grip_x, x_before, lead_before)
   }
 }
 
-// How far ahead the hand pulls once the pointer's lead has changed. The view may have zoomed since
-// the pointer went out, so on its way back it gives up a share of the pull, and not a distance.
-fn changed_pull(pull: F32, lead_before: F32, lead: F32) -> F32 {
-  if lead * lead_before <= 0 { return lead }
-  if lead.abs() < lead_before.abs() { pull * lead / lead_before } else { pull + lead - lead_before }
+// In the kitchen, a drag brings the dish back under the pointer.
+fn Drag.catch_up(edit self, seen: Vec2, distance: F32) {
+  gap = (seen - @place).length()
+  @place = if gap <= distance { seen } else { @place.mix(seen, distance / gap) }
+}
+
+// A followed dish walks to whichever side of its stop the pointer is on, and stops when the pointer
+// is back there.
+fn Drag.walk(edit self, dish: Tray, grip_x: F32, x_before: F32, lead_before: F32) {
+  lead = @lead()
+  if lead == 0 {
+    // The pointer is at the stop. If it has just come back, the dish is held where it is.
+    if lead_before != 0 { @place.x = dish.at.x + grip_x }
+    return
+  }
+
+  // The pull is how far the hand is from where it would keep the dish in the middle of the view.
+  middle = @view.center.x + grip_x
+  pull_before = x_before - middle
+  pull = if lead * lead_before <= 0 {
+    // The pointer has just left the stop, or crossed to its other side.
+    lead
+  } else if lead.abs() >= lead_before.abs() {
+    // It's going further out, and pulls that much harder.
+    pull_before + lead - lead_before
+  } else {
+    // It's on its way back. The view may have zoomed since it went out, so it gives up a share of
+    // the pull and not a distance, and has none left as it reaches the stop.
+    pull_before * lead / lead_before
+  }
+
+  @place.x = middle + pull
 }
