@@ -4,7 +4,7 @@ import ./order { Controls }
 fn in_oven(crust: Crust) -> Order {
   var order = Order(:odile, Wish { crust, middle: :creamy, rise: 40 }, 190, 1)
   order.start_filling()
-  order.toggle_pouring()
+  order.set_pouring(true)
   while not order.can_bake() { _ = order.step(Controls {}) }
   order.bake()
   order

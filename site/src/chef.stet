@@ -33,11 +33,7 @@ pub fn play(edit order: Order) -> Controls {
 
   match order.stage {
     :folding => if is_folded(order) { order.start_filling() } else { order.fold_once() }
-    :filling => if order.souffle.rows() >= 13 {
-      order.bake()
-    } else if not order.keeps_pouring {
-      order.toggle_pouring()
-    }
+    :filling => if order.souffle.rows() >= 13 { order.bake() } else { order.set_pouring(true) }
     :baking => {
       order.oven = oven_for(order.wish.crust, order.wish.middle, order.guest.is_far())
       if measure(order.souffle).soft <= order.soft_at_oven() { order.take_out() }

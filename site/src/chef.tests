@@ -64,7 +64,7 @@ test "the chef can bring any crust and middle to any table, past the trolleys" {
 fn taken_out_after(steps: Int) -> Order {
   var order = Order(:critic, wednesday_wish(:critic), 190, 1, has_trolleys: true)
   order.start_filling()
-  order.toggle_pouring()
+  order.set_pouring(true)
   while not order.can_bake() { _ = order.step(Controls {}) }
   order.bake()
   for _ in 0..steps { _ = order.step(Controls {}) }

@@ -198,7 +198,7 @@ pub fn Order.start_filling(edit self) {
   if @stage == :folding { @begin(:filling) }
 }
 
-pub fn Order.toggle_pouring(edit self) { @keeps_pouring = not @keeps_pouring }
+pub fn Order.set_pouring(edit self, is_on: Bool) { @keeps_pouring = is_on }
 
 // Switches Pour off, and forgets the folds that were still to come.
 pub fn Order.stop_work(edit self) { (@keeps_pouring, @folds_asked) = (false, @folds_done) }
@@ -231,8 +231,9 @@ pub fn Order.take_out(edit self) {
   if @has_settled_in_oven() { @begin(:carrying) }
 }
 
+// This is letting go of the dish just where it is.
 pub fn Order.put_down(edit self) {
-  if @can_put_down() { @return_to_counter() }
+  if @can_put_down() { @let_go(@tray.at) }
 }
 
 // ## Time passing
@@ -294,26 +295,22 @@ fn Order.climate(self) -> Climate {
   hazards.climate_at(@tray.crown(), @time())
 }
 
-fn Order.let_go(edit self, pointer: Vec2) {
+// Letting go puts the dish back on the counter or in the oven, or else leaves it being carried.
+fn Order.let_go(edit self, aim: Vec2) {
   if @stage != :carrying { return }
 
   // The dish trails the pointer, so it's enough for either of them to have reached the counter or
   // the oven. If one is at each, the pointer decides.
   is_in_kitchen = @tray.at.x < plan.doors[0] - hazards.door_width
-  if @is_raw() and plan.is_over_dish_place(pointer) {
-    @return_to_counter()
-  } else if @is_at_oven() or (is_in_kitchen and plan.is_over_oven(pointer)) {
+  is_for_oven = @is_at_oven() or (is_in_kitchen and plan.is_over_oven(aim))
+  is_for_counter =
+    plan.is_over_dish_place(aim) or (plan.is_over_dish_place(@tray.at) and not is_for_oven)
+  if is_for_counter and @is_raw() {
+    @keeps_pouring = false
+    @begin(:filling)
+  } else if is_for_oven {
     @begin(:baking)
-  } else {
-    @put_down()
   }
-}
-
-fn Order.return_to_counter(edit self) {
-  proved require @stage == :carrying
-
-  @keeps_pouring = false
-  @begin(:filling)
 }
 
 fn Order.fold(edit self, gesture: Gesture) {

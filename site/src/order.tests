@@ -278,7 +278,7 @@ test "a half-baked dish that cools and goes back in the oven carries on from whe
 test "nothing more is poured once the dish has left the counter, even with Pour left on" {
   var order = Order(:odile, wednesday_wish(:odile), 190, 1), finger = Finger {}
   order.start_filling()
-  order.toggle_pouring()
+  order.set_pouring(true)
   while not order.can_bake() { _ = order.step(Controls {}) }
   if each(false, true) { order.bake() } else { finger.hold(edit order, 0.1, vec2(46, 56)) }
   finger.hold(edit order, 3, vec2(80, 80))

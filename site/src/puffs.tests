@@ -4,7 +4,7 @@ import ./order { Controls }
 test "no steam is seen until some escapes, and then it's over the dish" {
   var baking = Order(:odile, wednesday_wish(:odile), 220, 1), puffs = Puffs()
   baking.start_filling()
-  baking.toggle_pouring()
+  baking.set_pouring(true)
   for step in 0..25 * 60 {
     if step == 6 * 60 { baking.bake() }
     _ = baking.step(Controls {})

@@ -12,7 +12,7 @@ import ./guests { Guest, Verdict }
 import ./hand { Hand, Pointer, is_hands_off }
 import ./night { Night }
 import ./order {
-  Controls, Order, OvenSetting, has_folds_to_come, has_not_folded_or_poured, is_idle,
+  Controls, Order, OvenSetting, Stage, has_folds_to_come, has_not_folded_or_poured, is_idle,
   is_one_step_on,
 }
 import ./puffs { Puffs }

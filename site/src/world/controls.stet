@@ -47,29 +47,26 @@ pub fn World.command(edit self, command: Command) {
       and (command == :pour or not @order.keeps_pouring)
   }
 
-  was_pouring = @order.keeps_pouring
+  // A press means what the panel showed, which is from before the chef's work is stopped.
+  (stage, shows_pouring) = (@order.stage, @order.keeps_pouring)
   @take_over()
   match command {
     :fold => @order.fold_once()
     :fill => @order.start_filling()
-    // If the chef was pouring, taking over has switched it off already.
-    :pour => if @order.keeps_pouring == was_pouring { @order.toggle_pouring() }
-    :tip_back => if @order.stage == :filling {
-      @order.tip_back()
-
-      // A finger that was holding the bowl would go on to stir it, and then to pour it again.
-      @hand.drop_pointer()
-    }
+    :pour => @order.set_pouring(not shows_pouring)
+    :tip_back => @order.tip_back()
     :bake => @order.bake()
     :heat(degrees) => @order.oven = degrees
     :take_out => @order.take_out()
-    :put_down => if @order.can_put_down() {
-      @order.put_down()
-
-      // A finger that was holding the dish would go on to pour.
-      @hand.drop_pointer()
-    }
+    :put_down => @order.put_down()
   }
+
+  if is_a_step_back(stage, @order.stage) { @hand.drop_pointer() }
+}
+
+// After these, a pointer that was still held would go on to stir or to pour without being asked.
+fn is_a_step_back(from: Stage, to: Stage) -> Bool {
+  (from, to) is (:filling, :folding) | (:carrying, :filling)
 }
 
 pub fn World.steer(edit self, arrows: Arrows) {
