@@ -20,7 +20,7 @@ pub fn hint(order: Order, found: Measures) -> Str {
     :folding if order.bowl.speed > bowl.gentle_speed => "Gently! Beating tires the foam."
     :folding if order.bowl.is_ready() => "Light and even. It's ready for the dish."
     :folding => "Drag in loops: down through the batter, then up into the air."
-    :filling if order.souffle.rows() >= 12 => "That's plenty. Drag the dish into the oven."
+    :filling if order.has_plenty() => "That's plenty. Drag the dish into the oven."
     :filling => "Hold the bowl to pour. A full dish rises higher, but cooks more slowly."
     :baking if found.crust > crust.best + crust.leeway + 7 => too_brown(crust)
     :baking if order.is_done() => "Now! Grab the dish. It will go on setting as you walk."

@@ -23,6 +23,14 @@ const reach: F32 = 13
 pub const most_air: F32 = 400
 pub const gentle_speed: F32 = 120
 
+// The Air gauge turns green at this percentage of the most air, which is 368. The batter is only
+// ready at 95%, so the gauge is green a little before the hint says so, or the chef stops folding.
+pub const light_percent = 92
+const ready_air: F32 = 380
+
+// The Evenness gauge turns green here, and the batter is ready once it's past the same mark.
+pub const even_percent = 85
+
 // The foam stands this much stirring before it starts to break down.
 const patience: F32 = 400
 
@@ -70,7 +78,7 @@ pub fn Bowl.move_spatula(edit self, toward: Vec2, seconds: F32) {
   }
 }
 
-pub fn Bowl.is_ready(self) -> Bool { @air > 380 and @evenness() > 0.85 }
+pub fn Bowl.is_ready(self) -> Bool { @air > ready_air and @evenness() > F32(even_percent) / 100 }
 
 pub fn Bowl.is_overworked(self) -> Bool { @work > patience }
 

@@ -56,7 +56,7 @@ pub fn ChefFigure.shapes(self, order: Order) -> List<Shape> {
   phase = @x / plan.stride * tau / 2
   hip = vec2(0, @hip + sin(order.time() * 2) * 0.3 - abs(phase.cos()) * @pace * 2)
   shoulder = hip + vec2(2 + @pace * 3, 34)
-  joy = order.spoken_verdict().map(verdict => F32(verdict.stars()) / 4.5 - 1)
+  joy = order.spoken_verdict().map(verdict => figure.joy_for(verdict.stars()))
     else (0.5 - @alarm * 1.5)
   face = Face { skin, joy, gape: @alarm, time: order.time() }
 

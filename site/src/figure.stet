@@ -7,6 +7,9 @@ const ink = 0x2a1814
 // `joy` runs from -1, which is dismay, to 1, and `gape` is how far the mouth is open.
 pub data Face { skin: u32, joy: F32, gape: F32 = 0, time: F32 }
 
+// No stars is dismay, and all nine is delight.
+pub fn joy_for(stars: Int) -> F32 { F32(stars) / 4.5 - 1 }
+
 // A head around the origin.
 pub fn head(face: Face) -> List<Shape> {
   skull: List<Shape> = [

@@ -69,9 +69,7 @@ pub fn Wish.height_aim(self) -> Aim { Aim { from: @rise } }
 pub fn Wish.set_aim(self) -> Aim { aim_around(100 - @middle.soft, middle_leeway) }
 
 pub type Stars = Int where 0 <= it <= 3
-
 pub data Mark { stars: Stars, remark: Text }
-
 pub data Verdict { found: Measures, height: Mark, crust: Mark, middle: Mark }
 
 pub fn Verdict.stars(self) -> Int { @height.stars + @crust.stars + @middle.stars }

@@ -11,8 +11,7 @@ pub fn shapes(order: Order) -> List<Shape> {
   match order.stage {
     :folding =>
       folding_loop(order.time(), smoothstep(260, 150, order.bowl.air) * (1 - order.bowl.evenness()))
-    :filling if order.souffle.rows() >= 12 =>
-      arrows(order.tray.at + vec2(18, 9), vec2(1, 0), order.time())
+    :filling if order.has_plenty() => arrows(order.tray.at + vec2(18, 9), vec2(1, 0), order.time())
     :carrying =>
       arrows(vec2(order.guest.table_x(), 74), vec2(0, -1.5), order.time()) + signpost(order)
     else => []

@@ -76,7 +76,6 @@ fn track_to(edit world: World, place: Vec2, steps: Int) {
 
 // A move to a point of the picture. One of no steps is over before the next frame.
 data Stroke { to: (u8, u8), steps: StrokeSteps }
-
 type StrokeSteps = Int where 0 <= it <= 40
 
 fn wander(edit world: World, strokes: [Stroke]) {

@@ -2,7 +2,6 @@
 import shading { Vec2, abs, saturate, vec2 }
 import ./bowl { Bowl }
 import ./cell
-import ./grid
 import ./guests { Guest, Verdict, Wish }
 import ./hazards { Trolley }
 import ./heat { Climate }
@@ -12,25 +11,24 @@ import ./souffle { Souffle, has_lived_one_tick, has_only_been_handled, stays_set
 import ./tray { Jolt, Tray }
 
 pub const steps_per_second = 60
-
 pub const step_seconds: F32 = 1 / F32(steps_per_second)
 
-pub const fewest_rows = 5
+// A dish can be baked with the fewest rows. With plenty, the hint, the arrows and the Poured gauge
+// all send it to the oven.
+const fewest_rows = 5
+pub const plenty_of_rows = 12
 
 const steps_per_row = 18
 
 // The seconds after the dish arrives at which the spoon goes in, and the guest speaks.
 pub const spoon_time: F32 = 2
-
 pub const verdict_time: F32 = 5.8
 
 // The briskest walk takes a little over two seconds to go this far.
 const warning_distance: F32 = 210
 
 pub const coolest_oven = 140
-
 pub const hottest_oven = 250
-
 pub type OvenSetting = Int where coolest_oven <= it <= hottest_oven
 
 pub type Stage = folding | filling | baking | carrying | tasting
@@ -161,6 +159,8 @@ pub fn Order.is_raw_over_counter(self) -> Bool { plan.is_over_dish_place(@tray.a
 pub fn Order.is_on_dish(self, place: Vec2) -> Bool {
   (place - @tray.at - vec2(0, 12)).length() < 19
 }
+
+pub fn Order.has_plenty(self) -> Bool { @souffle.rows() >= plenty_of_rows }
 
 pub fn Order.can_bake(self) -> Bool {
   (@stage == :filling and @souffle.rows() >= fewest_rows) or (@stage == :carrying and @is_at_oven())

@@ -1,4 +1,5 @@
 import ./cues
+import ./grid
 import ./hand { Grip }
 import ./menu { wednesday_wish }
 

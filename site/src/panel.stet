@@ -6,7 +6,7 @@ import ./bowl
 import ./grid
 import ./guests { Aim, Guest, Mark, Verdict }
 import ./measures { Measures, measure, water_shares }
-import ./order { Order, coolest_oven, hottest_oven }
+import ./order { Order, coolest_oven, hottest_oven, plenty_of_rows }
 import ./shelf
 import ./sound
 import ./world { World }
@@ -204,12 +204,18 @@ view Gauges(order: Order, found: Measures) {
       :folding => {
         air = (order.bowl.air * 100 / bowl.most_air).to_int_clamped()
         evenness = (order.bowl.evenness() * 100).to_int_clamped()
-        <Gauge label="Air" reading="{air}%" value={air} aim={Aim { from: 92 }}/>
-        <Gauge label="Evenness" reading="{evenness}%" value={evenness} aim={Aim { from: 85 }}/>
+        <Gauge label="Air" reading="{air}%" value={air} aim={Aim { from: bowl.light_percent }}/>
+        <Gauge
+          label="Evenness"
+          reading="{evenness}%"
+          value={evenness}
+          aim={Aim { from: bowl.even_percent }}
+        />
       }
       :filling => {
-        poured = order.souffle.rows() * 100 / grid.most_rows
-        <Gauge label="Poured" reading="{poured}%" value={poured} aim={Aim { from: 85 }}/>
+        poured = percent_full(order.souffle.rows())
+        plenty = percent_full(plenty_of_rows)
+        <Gauge label="Poured" reading="{poured}%" value={poured} aim={Aim { from: plenty }}/>
       }
       else => {
         set_aim = if order.stage == :baking {
@@ -240,6 +246,8 @@ view Gauges(order: Order, found: Measures) {
     }
   </div>
 }
+
+fn percent_full(rows: Int) -> Int { rows * 100 / grid.most_rows }
 
 fn share(thousandths: Int) -> Text { "{thousandths / 10}.{thousandths % 10}%" }
 

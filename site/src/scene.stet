@@ -5,6 +5,7 @@ import shading { black }
 import ./backdrop
 import ./bowl_art
 import ./dining_art
+import ./figure
 import ./guest_art
 import ./guests { Guest }
 import ./guides
@@ -66,7 +67,7 @@ fn scenery(world: World) -> List<Shape> {
 fn dining(world: World, guest: Guest) -> List<Shape> {
   time = world.order.time()
   pose = if guest == world.order.guest { tasting.pose_of(world.order) } else { tasting.waiting }
-  joy = world.stars_from(guest).map(stars => F32(stars) / 4.5 - 1) else 0.2
+  joy = world.stars_from(guest).map(figure.joy_for) else 0.2
   guest_art.seated(guest, joy, pose.gape, pose.hand, time)
     + dining_art.table_at(guest.table_x(), time)
 }

@@ -49,7 +49,6 @@ pub fn expect_on_counter(edit world: World, rows: Int) {
 
 // The picture's size in pixels, in windows of 1280 by 720 and 390 by 780.
 pub const laptop = vec2(1280, 553)
-
 pub const phone = vec2(390, 472)
 
 fn fold(edit world: World, times: Int) {

@@ -2,7 +2,6 @@ import ../bowl { Bowl }
 import ../plan
 
 type Takeover = switch_off | arrow | tap | command(Command)
-
 type ChefsSteps = Int where 1 <= it <= 720
 
 test "Take it out does nothing just after Into the oven, and works two seconds after" {

@@ -2,7 +2,6 @@ import ../bowl { Bowl }
 import ../helpers { Recipe }
 
 type Waste = fresh_batter | tip_back | throw_away | try_again | serve
-
 type Wastes = List<Waste> where it.size <= 8
 
 // Leaves the chef alone until the fifth verdict, and expects all the stars and no jolt.

@@ -6,7 +6,6 @@ import ../../night { Night }
 // ## Opening the page
 
 pub const thursday_open = `{"bests":[30,null,null,null]}`
-
 pub const friday_open = `{"bests":[30,30,null,null]}`
 
 // The software GPU is slow, so the page gets few frames, and only draws when a test looks.
