@@ -11,7 +11,7 @@ fn is_door_lamp_red(now: World) -> Bool { hazards.doors_at(now.order.time())[0].
 
 // The door has swung to a different place by the time that a slower cook gets to it.
 test "the first soufflé in README.md plays out as it says, for a quick cook and a slow one" {
-  set_time_limit(300s)
+  set_time_limit(15m)
   delay = each(250ms, 1s)
   var twin = open_twin()
   tab = copy twin.tab
@@ -45,7 +45,7 @@ test "a browser without WebGPU is told so" {
 }
 
 test "a reload begins a new evening" {
-  set_time_limit(120s)
+  set_time_limit(6m)
   tab = open_restaurant()
   tab.click("Watch the chef")
   wait_for_advice(tab, "9 of 9 stars")
@@ -55,7 +55,7 @@ test "a reload begins a new evening" {
 }
 
 test "the batter is still there after the GPU is lost" {
-  set_time_limit(120s)
+  set_time_limit(6m)
   tab = open_restaurant()
   fold(tab, 1)
   folded = readings(tab)

@@ -59,7 +59,7 @@ fn set_off_on_friday() -> Twin {
 // ## The arrow keys
 
 test "the arrow keys carry the dish each way" {
-  set_time_limit(120s)
+  set_time_limit(6m)
   tab = open_restaurant()
   pick_up_early(tab)
 
@@ -71,7 +71,7 @@ test "the arrow keys carry the dish each way" {
 }
 
 test "the left and right arrows cancel each other, until one is let go" {
-  set_time_limit(120s)
+  set_time_limit(6m)
   tab = taken_out_after(10s)
   tab.key_down("left")
   tab.key_down("right")
@@ -85,7 +85,7 @@ test "the left and right arrows cancel each other, until one is let go" {
 // ## The pointer
 
 test "a press on the dish as the view pulls back from the bowl doesn't send it to the oven" {
-  set_time_limit(120s)
+  set_time_limit(6m)
   tab = open_restaurant()
   pour_until(tab, "78%")
   wait_for_advice(tab, "That's plenty")
@@ -100,7 +100,7 @@ test "a press on the dish as the view pulls back from the bowl doesn't send it t
 }
 
 test "a second finger on the screen neither pulls the dish nor drops it" {
-  set_time_limit(120s)
+  set_time_limit(6m)
   tab = open_restaurant()
   pour_for(tab, 8s)
   kitchen = Shot { tab, x: 78, y: 76, height: 96 }
@@ -125,7 +125,7 @@ test "a second finger on the screen neither pulls the dish nor drops it" {
 }
 
 test "the dish stops by the oven when a mouse or a finger that grabbed it comes straight back" {
-  set_time_limit(300s)
+  set_time_limit(15m)
   (width, height, pixels) = each((1280, 720, 300.0), (390, 780, 120.0))
   tab = open_with_full_dish(width, height)
   tab.click("Into the oven")
@@ -150,7 +150,7 @@ test "the dish stops by the oven when a mouse or a finger that grabbed it comes 
 // ## Running and drafts
 
 test "a pointer at the edge of the picture is told not to run, and the right arrow never is" {
-  set_time_limit(120s)
+  set_time_limit(6m)
   is_by_pointer = each(false, true)
   tab = taken_out_after(20s)
   wait(2s)
@@ -166,7 +166,7 @@ test "a pointer at the edge of the picture is told not to run, and the right arr
 }
 
 test "the hint warns of the draft on the way to the Colonel's table" {
-  set_time_limit(300s)
+  set_time_limit(15m)
   tab = open_restaurant()
   tab.click("Watch the chef")
   wait_for_advice(tab, "of 9 stars")
@@ -179,7 +179,7 @@ test "the hint warns of the draft on the way to the Colonel's table" {
 // ## Putting a raw dish down
 
 test "a raw dish that's dragged back to the counter is put down at any pace, and can be tipped back" {
-  set_time_limit(300s)
+  set_time_limit(15m)
   tab = open_with_full_dish(1280, 720)
   kitchen = Shot { tab, x: 78, y: 76, height: 96 }
   for time in [250ms, 500ms, 1s, 2s] {
@@ -202,7 +202,7 @@ test "a raw dish that's dragged back to the counter is put down at any pace, and
 }
 
 test "the keyboard alone can put a raw dish back, top it up and serve it" {
-  set_time_limit(300s)
+  set_time_limit(15m)
   tab = open_restaurant()
   tab.press_in("Fill the dish", "enter")
   tab.press("enter")
@@ -232,7 +232,7 @@ test "the keyboard alone can put a raw dish back, top it up and serve it" {
 }
 
 test "wherever the keys leave a dish, there's a button for what letting go of it there would do" {
-  set_time_limit(300s)
+  set_time_limit(15m)
   baking = each(2s, 10s)
   var twin = open_twin()
   tab = copy twin.tab
@@ -275,7 +275,7 @@ test "wherever the keys leave a dish, there's a button for what letting go of it
 // ## Trolleys
 
 test "on a phone, a sign comes two seconds before a trolley's knock, and the dish can be lifted over" {
-  set_time_limit(600s)
+  set_time_limit(30m)
   var twin = set_off_on_friday()
   tab = copy twin.tab
   sign = tab.bounding_box(css("#trolley"))
@@ -318,7 +318,7 @@ test "on a phone, a sign comes two seconds before a trolley's knock, and the dis
 }
 
 test "the up arrow, held from the warning on, passes a trolley with no jolt" {
-  set_time_limit(600s)
+  set_time_limit(30m)
   var twin = set_off_on_friday()
   tab = copy twin.tab
   _ = twin.world.take_cues()

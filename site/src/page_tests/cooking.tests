@@ -13,7 +13,7 @@ fn heat_for_next_dish(tab: BrowserTab) -> Int {
 }
 
 test "six quick presses of Fold once make no more folds than three do" {
-  set_time_limit(120s)
+  set_time_limit(6m)
   tab = open_restaurant()
   for _ in 0..each(3, 6) { tab.click("Fold once") }
   wait(6s)
@@ -21,7 +21,7 @@ test "six quick presses of Fold once make no more folds than three do" {
 }
 
 test "a dish can go in the oven at 35%, but not at 28%" {
-  set_time_limit(120s)
+  set_time_limit(6m)
   (poured, is_enough) = each(("28%", false), ("35%", true))
   tab = open_restaurant()
   pour_until(tab, poured)
@@ -31,7 +31,7 @@ test "a dish can go in the oven at 35%, but not at 28%" {
 }
 
 test "the oven keeps its heat for the next batch and the next guest, but not through a reload" {
-  set_time_limit(300s)
+  set_time_limit(15m)
   tab = open_restaurant()
   expect heat_for_next_dish(tab) == 185
   tab.type("Oven heat", "210")

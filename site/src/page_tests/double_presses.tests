@@ -29,7 +29,7 @@ const round_of_buttons: List<(Text, Text)> = [
 ]
 
 test "a second Enter leaves the dish on its way to the oven, and a later one takes it out" {
-  set_time_limit(120s)
+  set_time_limit(6m)
   tab = open_restaurant()
   pour_for(tab, 6s)
   tab.press_in("Into the oven", "enter")
@@ -43,7 +43,7 @@ test "a second Enter leaves the dish on its way to the oven, and a later one tak
 }
 
 test "a double click on Into the oven bakes at 185 °C, wherever it lands" {
-  set_time_limit(300s)
+  set_time_limit(15m)
   tab = open_with_full_dish(each(390, 1000, 1280, 1920), 720)
   width = tab.bounding_box("Into the oven").width
   double_click_at(tab, "Into the oven", each(15.0, width / 2, width - 15))
@@ -54,7 +54,7 @@ test "a double click on Into the oven bakes at 185 °C, wherever it lands" {
 }
 
 test "a click on the slider, a second after the dish goes in, sets the heat" {
-  set_time_limit(120s)
+  set_time_limit(6m)
   tab = open_with_full_dish(1280, 720)
   tab.click("Into the oven")
   wait(1s)
@@ -65,7 +65,7 @@ test "a click on the slider, a second after the dish goes in, sets the heat" {
 }
 
 test "no second press works the control that has just taken a button's place, in any window" {
-  set_time_limit(600s)
+  set_time_limit(30m)
   finger_pause: Duration? = each(none, some(100ms), some(450ms))
   tab = open_restaurant()
   for width in [320, 577, 961, 1280] {

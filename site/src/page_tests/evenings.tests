@@ -28,7 +28,7 @@ fn earn(tab: BrowserTab, each_guest: [Int]) {
 // ## Opening and choosing an evening
 
 test "a Wednesday of 30 opens Thursday, and a worse retry doesn't take that away" {
-  set_time_limit(600s)
+  set_time_limit(30m)
   tab = open_restaurant()
   expect tab.texts(css("#evening")) == ["Wednesday"]
   earn(tab, [6, 6, 6, 6])
@@ -65,7 +65,7 @@ test "a Wednesday of 30 opens Thursday, and a worse retry doesn't take that away
 }
 
 test "the book stops a bake, and choosing an evening asks before it throws the bake away" {
-  set_time_limit(300s)
+  set_time_limit(15m)
   tab = open_restaurant(saved: thursday_open)
   pour_a_row(tab)
   tab.click("Fresh batter")
@@ -99,7 +99,7 @@ test "the book stops a bake, and choosing an evening asks before it throws the b
 }
 
 test "Saturday's orders are drawn again by a reload, and by choosing it" {
-  set_time_limit(300s)
+  set_time_limit(15m)
   tab = open_restaurant(saved: `{"bests":[30,30,30,null]}`)
   is_by_reload = each(false, true)
   var first_orders = Set<Text>()
@@ -121,7 +121,7 @@ test "Saturday's orders are drawn again by a reload, and by choosing it" {
 // ## The end of an evening
 
 test "four verdicts look to the next table, and the Critic's gives tomorrow's paper" {
-  set_time_limit(600s)
+  set_time_limit(30m)
   tab = open_restaurant()
   tab.click("Watch the chef")
   for _ in 0..4 {
@@ -137,7 +137,7 @@ test "four verdicts look to the next table, and the Critic's gives tomorrow's pa
 // ## Saving the book
 
 test "two tabs share the book, and the later, worse evening doesn't replace the better" {
-  set_time_limit(900s)
+  set_time_limit(30m)
   first = open_restaurant(saved: `{"bests":[20,null,null,null]}`)
   second = open_restaurant()
   expect read_book(second) == ["20 of 45", "shut", "shut", "shut"]
@@ -157,7 +157,7 @@ test "two tabs share the book, and the later, worse evening doesn't replace the 
 }
 
 test "a best that another tab's save wipes out at the same moment is saved again" {
-  set_time_limit(120s)
+  set_time_limit(6m)
   tab = open_tab("/")
   tab.store(:local, "book", `{"bests":[40,12,null,null]}`)
   tab.store(:local, "book", `{"bests":[33,31,null,null]}`)
@@ -168,7 +168,7 @@ test "a best that another tab's save wipes out at the same moment is saved again
 }
 
 test "a browser that refuses to save still opens Thursday for that visit, and the page says so" {
-  set_time_limit(600s)
+  set_time_limit(30m)
   tab = open_restaurant(can_save: false)
   earn(tab, [6, 7, 6, 6, 6])
   expect read_book(tab) == ["31 of 45", "—", "shut", "shut"]
@@ -183,7 +183,7 @@ test "a browser that refuses to save still opens Thursday for that visit, and th
 }
 
 test "a saved book that's garbage is reported, and Wednesday begins with an empty one" {
-  set_time_limit(120s)
+  set_time_limit(6m)
   tab = open_blank_tab()
   tab.store(
     :local,

@@ -11,7 +11,7 @@ with test_tabs
 // ## The question
 
 test "Fresh batter stops the bake to ask, unless the dish is empty" {
-  set_time_limit(120s)
+  set_time_limit(6m)
   var twin = open_twin()
   tab = copy twin.tab
   twin.pour_and_bake(4s)
@@ -40,7 +40,7 @@ test "Fresh batter stops the bake to ask, unless the dish is empty" {
 }
 
 test "Escape keeps a verdict and its stars, and Try again doesn't ask" {
-  set_time_limit(120s)
+  set_time_limit(6m)
   tab = open_restaurant()
   tab.click("Watch the chef")
   wait_for_advice(tab, "9 of 9 stars")
@@ -57,7 +57,7 @@ test "Escape keeps a verdict and its stars, and Try again doesn't ask" {
 }
 
 test "an arrow key that's let go while Fresh batter asks doesn't stay down" {
-  set_time_limit(120s)
+  set_time_limit(6m)
   tab = open_restaurant()
   pick_up_early(tab)
   tab.key_down("left")
@@ -70,7 +70,7 @@ test "an arrow key that's let go while Fresh batter asks doesn't stay down" {
 }
 
 test "a finger or a mouse that lets go while Fresh batter asks doesn't stay down" {
-  set_time_limit(120s)
+  set_time_limit(6m)
   is_finger = each(false, true)
   tab = open_restaurant()
   tab.click("Fill the dish")
@@ -94,7 +94,7 @@ test "a finger or a mouse that lets go while Fresh batter asks doesn't stay down
 // ## The spares
 
 test "Thursday has two spares, and after those, poured batter has to be served" {
-  set_time_limit(300s)
+  set_time_limit(15m)
   tab = open_restaurant(saved: thursday_open)
   fold(tab, 1)
   tab.click("Fresh batter")

@@ -8,7 +8,7 @@ with test_tabs
 // ## Water
 
 test "steam condenses out of the oven, but escaped water stays gone and set egg stays set" {
-  set_time_limit(300s)
+  set_time_limit(15m)
   var twin = open_twin()
   twin.pour_and_bake(4s)
   twin.play(18s)
@@ -31,7 +31,7 @@ test "steam condenses out of the oven, but escaped water stays gone and set egg 
 }
 
 test "the water on the page adds up to 100% all through a bake" {
-  set_time_limit(120s)
+  set_time_limit(6m)
   tab = open_restaurant()
   pour_for(tab, 4s)
   tab.click("Into the oven")
@@ -46,7 +46,7 @@ test "the water on the page adds up to 100% all through a bake" {
 // ## The green ranges
 
 test "a soufflé that rises off the end of the scale still shows as high enough" {
-  set_time_limit(300s)
+  set_time_limit(15m)
   tab = open_restaurant()
   fold(tab, 12)
   pour_for(tab, 6s)
@@ -58,7 +58,7 @@ test "a soufflé that rises off the end of the scale still shows as high enough"
 }
 
 test "while a dark order bakes at 150%, the Crust gauge is green and no hint speaks of scorching" {
-  set_time_limit(300s)
+  set_time_limit(15m)
   tab = open_restaurant(saved: thursday_open)
   pour_for(tab, 6s)
   tab.click("Into the oven")

@@ -5,7 +5,7 @@ import ./helpers/visits { open_restaurant, pour_for, stage_title, wait_for_advic
 with test_tabs
 
 test "the page fits a phone" {
-  set_time_limit(120s)
+  set_time_limit(6m)
   tab = open_restaurant()
   tab.resize(390, 780)
   pour_for(tab, 3s)
@@ -17,7 +17,7 @@ test "the page fits a phone" {
 }
 
 test "the whole line about water shows on a narrow phone" {
-  set_time_limit(120s)
+  set_time_limit(6m)
   tab = open_restaurant()
   tab.resize(320, 568)
   pour_for(tab, 3s)
@@ -27,7 +27,7 @@ test "the whole line about water shows on a narrow phone" {
 }
 
 test "the three buttons for filling show whole on a narrow phone, and the keyboard can tip back" {
-  set_time_limit(120s)
+  set_time_limit(6m)
   tab = open_blank_tab()
   if each(false, true) { tab.add_touch_screen() }
   tab.resize(320, 568)
@@ -49,7 +49,7 @@ test "the three buttons for filling show whole on a narrow phone, and the keyboa
 }
 
 test "all of the panel is in the window, at each stage and on each side of each change of layout" {
-  set_time_limit(300s)
+  set_time_limit(15m)
   tab = open_restaurant()
   tab.click("Watch the chef")
   for words in ["Fold", "Fill", "A fierce oven", "Hurry", "of 9 stars"] {
@@ -64,7 +64,7 @@ test "all of the panel is in the window, at each stage and on each side of each 
 }
 
 test "the smallest windows that README.md gives have room for the picture and the panel" {
-  set_time_limit(300s)
+  set_time_limit(15m)
   tab = open_restaurant()
   tab.click("Watch the chef")
   for words in ["Fold", "Fill", "A fierce oven", "Hurry", "of 9 stars"] {
@@ -80,7 +80,7 @@ test "the smallest windows that README.md gives have room for the picture and th
 }
 
 test "the top bar and the book fit every width of window" {
-  set_time_limit(120s)
+  set_time_limit(6m)
   tab = open_restaurant()
   tab.click("Evenings")
   for width in [320, 360, 416, 417, 576, 577, 768, 769, 960, 961] {

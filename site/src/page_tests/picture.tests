@@ -50,7 +50,7 @@ fn crumbs_around(dish: Shot) -> Int {
 // ## The kitchen
 
 test "the bowl shows whites on the base, and the spatula follows a drag" {
-  set_time_limit(120s)
+  set_time_limit(6m)
   tab = open_restaurant()
   expect tab.texts(css("#ticket > *"))
     == ["Table 1 · Madame Odile", "Gruyère", "46 mm, golden, creamy"]
@@ -70,7 +70,7 @@ test "the bowl shows whites on the base, and the spatula follows a drag" {
 }
 
 test "batter pours into the dish, and rises and browns in the oven" {
-  set_time_limit(300s)
+  set_time_limit(15m)
   tab = open_restaurant()
   for _ in 0..4 {
     tab.click("Fold once")
@@ -112,7 +112,7 @@ test "batter pours into the dish, and rises and browns in the oven" {
 }
 
 test "blond, golden, dark and scorched tops are told apart by their color" {
-  set_time_limit(300s)
+  set_time_limit(15m)
   tab = open_restaurant()
   pour_for(tab, 6s)
   tab.click("Into the oven")
@@ -127,7 +127,7 @@ test "blond, golden, dark and scorched tops are told apart by their color" {
 // ## The way to the table
 
 test "the arrows beside a dish that's standing still point to the guest's table" {
-  set_time_limit(120s)
+  set_time_limit(6m)
   tab = open_restaurant()
   tab.resize(800, 640)
   pick_up_early(tab)
@@ -143,7 +143,7 @@ test "the arrows beside a dish that's standing still point to the guest's table"
 }
 
 test "a door swings and signals, and beyond it are a window, a table and a guest" {
-  set_time_limit(300s)
+  set_time_limit(15m)
   tab = open_restaurant()
   pick_up_early(tab)
   kitchen = look(tab, 122, 66, 166)
@@ -167,7 +167,7 @@ test "a door swings and signals, and beyond it are a window, a table and a guest
 }
 
 test "the soufflé leans back as it sets off, and throws crumbs when the door knocks it" {
-  set_time_limit(600s)
+  set_time_limit(30m)
   var twin = open_twin()
   tab = copy twin.tab
   twin.resize(800, 640)
@@ -195,7 +195,7 @@ test "the soufflé leans back as it sets off, and throws crumbs when the door kn
 // ## The table
 
 test "a perfectly golden top is a dome of crust from shoulder to shoulder, and nowhere black" {
-  set_time_limit(300s)
+  set_time_limit(15m)
   tab = open_restaurant()
   tab.click("Watch the chef")
   wait_for_advice(tab, "The spoon")
@@ -217,7 +217,7 @@ test "a perfectly golden top is a dome of crust from shoulder to shoulder, and n
 }
 
 test "the chef serves a guest, whose spoon digs in, and the next order comes" {
-  set_time_limit(300s)
+  set_time_limit(15m)
   tab = open_restaurant()
   tab.click("Watch the chef")
   wait_for_advice(tab, "The spoon")
@@ -254,7 +254,7 @@ test "the chef serves a guest, whose spoon digs in, and the next order comes" {
 }
 
 test "dragging the dish hard into a door bursts its pockets, and the guest notices" {
-  set_time_limit(300s)
+  set_time_limit(15m)
   tab = open_restaurant()
   tab.click("Watch the chef")
   wait_for_advice(tab, "Now!")

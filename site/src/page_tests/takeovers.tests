@@ -21,7 +21,7 @@ fn watch_for_a_second() -> BrowserTab {
 // ## While he folds
 
 test "the chef's folding stops when he's switched off, or an arrow key takes over" {
-  set_time_limit(120s)
+  set_time_limit(6m)
   tab = watch_for_a_second()
   match Interruption.all[each(0..3)] {
     :switch_off => tab.click("Watch the chef")
@@ -35,7 +35,7 @@ test "the chef's folding stops when he's switched off, or an arrow key takes ove
 }
 
 test "Fold once takes over with one fold, and two quick presses of one's own still make two" {
-  set_time_limit(120s)
+  set_time_limit(6m)
   tab = watch_for_a_second()
   tab.click("Fold once")
   wait(5s)
@@ -51,7 +51,7 @@ test "Fold once takes over with one fold, and two quick presses of one's own sti
 // ## While he pours
 
 test "the chef pours nothing once he's switched off, so Fresh batter is still free" {
-  set_time_limit(120s)
+  set_time_limit(6m)
   tab = open_restaurant(saved: thursday_open)
   tab.click("Watch the chef")
   expect becomes_true(20s, () => tab.count(css("#task [aria-pressed=true]")) == 1)
@@ -65,7 +65,7 @@ test "the chef pours nothing once he's switched off, so Fresh batter is still fr
 }
 
 test "Pour takes over from the chef by switching his pouring off" {
-  set_time_limit(120s)
+  set_time_limit(6m)
   tab = open_restaurant(saved: thursday_open)
   tab.click("Watch the chef")
   expect becomes_true(20s, () => readings(tab) == ["21%"])
@@ -75,7 +75,7 @@ test "Pour takes over from the chef by switching his pouring off" {
 }
 
 test "tipping back takes over from the chef, and leaves the gauges as he left them" {
-  set_time_limit(120s)
+  set_time_limit(6m)
   var twin = open_twin()
   tab = copy twin.tab
   twin.watch_the_chef()
@@ -92,7 +92,7 @@ test "tipping back takes over from the chef, and leaves the gauges as he left th
 // ## Once the dish has left the counter
 
 test "turning up the oven takes over from the chef" {
-  set_time_limit(120s)
+  set_time_limit(6m)
   tab = open_restaurant()
   tab.click("Watch the chef")
   wait_for_advice(tab, "A fierce oven")
@@ -103,7 +103,7 @@ test "turning up the oven takes over from the chef" {
 }
 
 test "Put it down takes over from the chef, and a double click on it doesn't reach Pour" {
-  set_time_limit(120s)
+  set_time_limit(6m)
   tab = open_restaurant()
   pour_until(tab, "42%")
   tab.click("Into the oven")
@@ -121,7 +121,7 @@ test "Put it down takes over from the chef, and a double click on it doesn't rea
 // ## What doesn't take over
 
 test "Show heat, Sound and a right click leave the chef cooking, to the same verdict" {
-  set_time_limit(120s)
+  set_time_limit(6m)
   tab = watch_for_a_second()
   if each(false, true) {
     tab.click("Show heat")

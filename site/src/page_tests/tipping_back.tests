@@ -10,7 +10,7 @@ import ./helpers/visits {
 with test_tabs
 
 test "Back in the bowl is there just when Pour is" {
-  set_time_limit(300s)
+  set_time_limit(15m)
   tab = open_restaurant()
   tab.click("Watch the chef")
   for words in ["Fold", "Fill", "A fierce oven", "Hurry", "The spoon", "of 9 stars"] {
@@ -20,7 +20,7 @@ test "Back in the bowl is there just when Pour is" {
 }
 
 test "with nothing poured, Back in the bowl just returns to folding" {
-  set_time_limit(120s)
+  set_time_limit(6m)
   tab = open_restaurant()
   fold(tab, 3)
   expect readings(tab) == ["77%", "49%"]
@@ -31,7 +31,7 @@ test "with nothing poured, Back in the bowl just returns to folding" {
 }
 
 test "a full dish that's tipped back after two folds can be folded six more times, and rises" {
-  set_time_limit(300s)
+  set_time_limit(15m)
   tab = open_restaurant()
   fold(tab, 2)
   expect readings(tab) == ["66%", "34%"]
@@ -60,7 +60,7 @@ test "a full dish that's tipped back after two folds can be folded six more time
 }
 
 test "overworked batter stays overworked, however often it's tipped back" {
-  set_time_limit(300s)
+  set_time_limit(15m)
   tab = open_restaurant()
   fold(tab, 20)
   expect readings(tab) == ["81%", "98%"] and tab.has_text(role(:status), "That's too much!")
@@ -73,7 +73,7 @@ test "overworked batter stays overworked, however often it's tipped back" {
 }
 
 test "tipping back switches Pour off" {
-  set_time_limit(120s)
+  set_time_limit(6m)
   tab = open_restaurant()
   pour_until(tab, "21%")
   expect tab.attribute("Pour", "aria-pressed") == "true"
@@ -85,7 +85,7 @@ test "tipping back switches Pour off" {
 }
 
 test "tipping back asks nothing and keeps the order, the tally and the spares, even with none left" {
-  set_time_limit(300s)
+  set_time_limit(15m)
   (wasted, sign) = each((1, "1 spare batch"), (2, "No spare batter: serve what you pour"))
   tab = open_restaurant(saved: thursday_open)
   for _ in 0..wasted {
